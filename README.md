@@ -1,0 +1,2 @@
+# Strided
+Adds, multiplies, converts and reduces many-dimensional views of raw buffers, for a caller in Rust.

@@ -1,0 +1,1 @@
+// Arithmetic on many-dimensional views of buffers that the caller owns.
