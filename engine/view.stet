@@ -1,0 +1,69 @@
+// How a caller describes an argument, and the reasons that a call can be refused.
+
+import ./layout { Axis, Layout }
+
+// The type of a view's elements. They're little-endian, and needn't be aligned.
+pub table Element | size: Size | is_float: Bool {
+  i8              | 1          | false
+  i16             | 2          | false
+  i32             | 4          | false
+  i64             | 8          | false
+  u8              | 1          | false
+  u16             | 2          | false
+  u32             | 4          | false
+  u64             | 8          | false
+  f32             | 4          | true
+  f64             | 8          | true
+}
+
+// An array inside a buffer of bytes. With no axes, it's a single element.
+pub data View {
+  element: Element,
+  // The byte at which the element whose indexes are all zero begins.
+  offset: Size,
+  // The length of each axis, outermost first.
+  shape: [Size],
+  // The distance in bytes between neighbors along each axis. It may be negative, or zero.
+  strides: [Int],
+}
+
+// The argument that a problem is about.
+pub type Argument = output | left | right | input
+
+// Why a call wrote nothing.
+pub type Problem =
+  // The view doesn't have one stride for each axis.
+  | wrong_stride_count(Argument)
+  // The view has more than 2^63 - 1 elements.
+  | too_many_elements(Argument)
+  // Some element of the view isn't wholly inside its buffer.
+  | out_of_bounds(Argument)
+
+Problem is Shown {
+  fn text(self) -> Text {
+    match self {
+      :wrong_stride_count(which) => "the {which} view doesn't have one stride for each axis"
+      :too_many_elements(which) => "the {which} view has too many elements to count"
+      :out_of_bounds(which) => "the {which} view reaches outside its buffer"
+    }
+  }
+}
+
+// Checks the view against its buffer. Unless the layout that this returns is empty, the buffer's
+// size bounds each of its addresses, and each stride of an axis that has several elements.
+pub fn View.layout(self, buffer_size: Size, which: Argument) -> Layout fails Problem {
+  claim if succeeds { result.is_inside(@element.size, buffer_size) }
+  claim if succeeds {
+    result.start == @offset
+      and result.axes.size == @shape.size == @strides.size
+      and every i, axis in result.axes { axis.length == @shape[i] and axis.stride == @strides[i] }
+  }
+
+  if @strides.size != @shape.size { fail :wrong_stride_count(which) }
+
+  axes = List.filled_by(@shape.size, i => Axis { length: @shape[i], stride: @strides[i] })
+  layout = Layout { start: @offset, axes }
+  if layout.count() is none { fail :too_many_elements(which) }
+  if not layout.is_inside(@element.size, buffer_size) { fail :out_of_bounds(which) }
+  layout
+}
