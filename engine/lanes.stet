@@ -1,0 +1,151 @@
+// Arithmetic on one number, and how each type of number is kept in bytes. Nothing here branches,
+// so that the loops that call it become vector code.
+
+// An answer, whose value means nothing if it overflows.
+pub data Checked<T> { value: T, overflows: Bool }
+
+pub trait Lane: Plain {
+  const size: Int
+
+  load(bytes: [u8], at: Int) -> Self
+    require 0 <= at, at + Self.size <= bytes.size
+
+  store(self, edit bytes: [u8], at: Int)
+    require 0 <= at, at + Self.size <= bytes.size
+
+  plus(self, other: Self) -> Checked<Self>
+  times(self, other: Self) -> Checked<Self>
+}
+
+// The integers of up to 32 bits. An Int has room to work on them exactly, so they share one Lane.
+pub trait Narrow: Plain {
+  const width: Int
+
+  read(bytes: [u8], at: Int) -> Self
+    require 0 <= at, at + Self.width <= bytes.size
+
+  write(self, edit bytes: [u8], at: Int)
+    require 0 <= at, at + Self.width <= bytes.size
+
+  widened(self) -> Int
+  wrapped(n: Int) -> Self
+}
+
+i8 is Narrow {
+  width = 1
+  fn read(bytes: [u8], at: Int) -> i8 { i8.wrap(bytes[at]) }
+  fn write(self, edit bytes: [u8], at: Int) { bytes[at] = u8.wrap(self) }
+  fn widened(self) -> Int { self }
+  fn wrapped(n: Int) -> i8 { i8.wrap(n) }
+}
+
+i16 is Narrow {
+  width = 2
+  fn read(bytes: [u8], at: Int) -> i16 { i16.wrap(bytes.load_le16(at)) }
+  fn write(self, edit bytes: [u8], at: Int) { bytes.store_le16(at, u16.wrap(self)) }
+  fn widened(self) -> Int { self }
+  fn wrapped(n: Int) -> i16 { i16.wrap(n) }
+}
+
+i32 is Narrow {
+  width = 4
+  fn read(bytes: [u8], at: Int) -> i32 { i32.wrap(bytes.load_le32(at)) }
+  fn write(self, edit bytes: [u8], at: Int) { bytes.store_le32(at, u32.wrap(self)) }
+  fn widened(self) -> Int { self }
+  fn wrapped(n: Int) -> i32 { i32.wrap(n) }
+}
+
+u8 is Narrow {
+  width = 1
+  fn read(bytes: [u8], at: Int) -> u8 { bytes[at] }
+  fn write(self, edit bytes: [u8], at: Int) { bytes[at] = self }
+  fn widened(self) -> Int { self }
+  fn wrapped(n: Int) -> u8 { u8.wrap(n) }
+}
+
+u16 is Narrow {
+  width = 2
+  fn read(bytes: [u8], at: Int) -> u16 { bytes.load_le16(at) }
+  fn write(self, edit bytes: [u8], at: Int) { bytes.store_le16(at, self) }
+  fn widened(self) -> Int { self }
+  fn wrapped(n: Int) -> u16 { u16.wrap(n) }
+}
+
+u32 is Narrow {
+  width = 4
+  fn read(bytes: [u8], at: Int) -> u32 { bytes.load_le32(at) }
+  fn write(self, edit bytes: [u8], at: Int) { bytes.store_le32(at, self) }
+  fn widened(self) -> Int { self }
+  fn wrapped(n: Int) -> u32 { u32.wrap(n) }
+}
+
+pub data Small<T: Narrow> { number: T }
+
+inline fn narrowed<T: Narrow>(n: Int) -> Checked<Small<T>> {
+  number = T.wrapped(n)
+  Checked { value: Small { number }, overflows: number.widened() != n }
+}
+
+pub Small<T: Narrow> is Lane {
+  size = T.width
+  fn load(bytes: [u8], at: Int) -> Small<T> { Small { number: T.read(bytes, at) } }
+  fn store(self, edit bytes: [u8], at: Int) { @number.write(edit bytes, at) }
+
+  fn plus(self, other: Small<T>) -> Checked<Small<T>> {
+    narrowed<T>(@number.widened() + other.number.widened())
+  }
+
+  fn times(self, other: Small<T>) -> Checked<Small<T>> {
+    // Only a product of two u32s can wrap, and it's then negative, which no u32 is.
+    narrowed<T>(@number.widened() *% other.number.widened())
+  }
+}
+
+Int is Lane {
+  size = 8
+  fn load(bytes: [u8], at: Int) -> Int { Int.wrap(bytes.load_le64(at)) }
+  fn store(self, edit bytes: [u8], at: Int) { bytes.store_le64(at, u64.wrap(self)) }
+
+  fn plus(self, other: Int) -> Checked<Int> {
+    value = self +% other
+    Checked { value, overflows: (value < self) != (other < 0) }
+  }
+
+  fn times(self, other: Int) -> Checked<Int> {
+    Checked { value: self *% other, overflows: @checked_mul(other) is none }
+  }
+}
+
+u64 is Lane {
+  size = 8
+  fn load(bytes: [u8], at: Int) -> u64 { bytes.load_le64(at) }
+  fn store(self, edit bytes: [u8], at: Int) { bytes.store_le64(at, self) }
+
+  fn plus(self, other: u64) -> Checked<u64> {
+    value = self +% other
+    Checked { value, overflows: value < self }
+  }
+
+  fn times(self, other: u64) -> Checked<u64> {
+    Checked { value: self *% other, overflows: @mul_high(other) != 0 }
+  }
+}
+
+// A float never overflows, since it has infinities.
+inline fn unchecked<T: Plain>(value: T) -> Checked<T> { Checked { value, overflows: false } }
+
+F32 is Lane {
+  size = 4
+  fn load(bytes: [u8], at: Int) -> F32 { F32.from_bits(bytes.load_le32(at)) }
+  fn store(self, edit bytes: [u8], at: Int) { bytes.store_le32(at, @bits()) }
+  fn plus(self, other: F32) -> Checked<F32> { unchecked(self + other) }
+  fn times(self, other: F32) -> Checked<F32> { unchecked(self * other) }
+}
+
+F64 is Lane {
+  size = 8
+  fn load(bytes: [u8], at: Int) -> F64 { F64.from_bits(bytes.load_le64(at)) }
+  fn store(self, edit bytes: [u8], at: Int) { bytes.store_le64(at, @bits()) }
+  fn plus(self, other: F64) -> Checked<F64> { unchecked(self + other) }
+  fn times(self, other: F64) -> Checked<F64> { unchecked(self * other) }
+}
