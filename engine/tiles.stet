@@ -1,0 +1,126 @@
+// Cuts a walk into tiles that fit in the processor's fastest cache. A tile spans the innermost loop
+// and one other, and all of its inputs are read before any of its outputs is written.
+
+import ./blocks { Block }
+import ./layout { Axis }
+import ./walk { Loop, Walk }
+
+// The most elements in a tile. It's a parameter so that tests can cut small arrays into many.
+pub type Capacity = Int where 1 <= it <= 1 << 16
+
+// Three tiles of eight-byte elements then take 24 KB.
+pub const usual_capacity: Capacity = 1024
+
+const cache_line = 64
+
+pub data Tile<n> { starts: [Int; n], down: Loop<n>, across: Loop<n> }
+
+pub fn Tile.count(self) -> Size { @down.length * @across.length }
+
+// One operand's part of the tile, whose elements have `size` bytes.
+pub fn Tile.block(self, operand: Size, size: Size) -> Block {
+  require operand < n
+
+  Block {
+    start: @starts[operand],
+    size,
+    down: Axis { length: @down.length, stride: @down.strides[operand] },
+    across: Axis { length: @across.length, stride: @across.strides[operand] },
+  }
+}
+
+// A tile of just the element that's at `index` in row-major order.
+pub fn Tile.item(self, index: Size) -> Tile<n> {
+  (row, column) = (index / @across.length, index % @across.length)
+  var starts = @starts
+  for operand in 0..n {
+    starts[operand] += row * @down.strides[operand] + column * @across.strides[operand]
+  }
+
+  Tile { starts, down: Loop { ..@down, length: 1 }, across: Loop { ..@across, length: 1 } }
+}
+
+// Each tile takes up to `rows` passes of the loop at `down`, and `columns` of the innermost.
+pub type Tiling<n> { walk: Walk<n>, down: Size, rows: Size, columns: Size }
+
+// Tiles that, one after another, visit the positions in just the order that the walk does.
+pub fn Tiling.in_order(take walk: Walk<n>, capacity: Capacity) -> Tiling<n> {
+  padded = with_two_loops(walk)
+  down = padded.loops.size - 2
+  cut(padded, down, capacity, capacity)
+}
+
+// Tiles that visit the positions in whichever order is quickest.
+pub fn Tiling.in_any_order(take walk: Walk<n>, capacity: Capacity) -> Tiling<n> {
+  padded = with_two_loops(walk)
+  if crossing_loop(padded) is some(down) {
+    // A square uses whole cache lines of both the output and a transposed input.
+    rows = min(padded.loops[down].length, capacity.isqrt())
+    return cut(padded, down, capacity / rows, capacity)
+  }
+
+  // If the two inner loops are short, as in a long list of small matrices, a longer one fills a
+  // tile.
+  last = padded.loops.size - 1
+  is_small = padded.loops[last - 1].length * padded.loops[last].length < capacity / 16
+  longest =
+    padded.loops[..last].find_max_by(nested => nested.length) else panic("there are two loops")
+  cut(padded, if is_small { longest } else { last - 1 }, capacity, capacity)
+}
+
+fn with_two_loops<n>(take walk: Walk<n>) -> Walk<n> {
+  var padded = take walk
+  while padded.loops.size < 2 { padded.loops.insert(0, Loop { length: 1, strides: [0; n] }) }
+  padded
+}
+
+// If an operand jumps between cache lines in the innermost loop, an outer one in which it doesn't.
+fn crossing_loop<n>(walk: Walk<n>) -> Int? {
+  last = walk.loops.size - 1
+  for operand in 0..n {
+    if walk.loops[last].strides[operand].abs() < cache_line { continue }
+
+    found =
+      walk.loops[..last].find_last_where(nested => 0 < nested.strides[operand].abs() < cache_line)
+    if found is not none { return found }
+  }
+
+  none
+}
+
+fn cut<n>(take walk: Walk<n>, down: Size, max_columns: Size, capacity: Capacity) -> Tiling<n> {
+  columns = min(walk.loops[walk.loops.size - 1].length, max_columns)
+  rows = min(walk.loops[down].length, capacity / columns)
+  Tiling { walk, down, rows, columns }
+}
+
+// How many passes of a loop one tile takes.
+fn Tiling.step(self, depth: Int) -> Size {
+  if depth == @walk.loops.size - 1 { @columns } else if depth == @down { @rows } else { 1 }
+}
+
+// The number of tiles.
+pub fn Tiling.count(self) -> Int {
+  var count = 1
+  for depth, nested in @walk.loops { count *= nested.length.ceil_div(@step(depth)) }
+  count
+}
+
+// The tiles are numbered in row-major order, and can be asked for in any.
+pub fn Tiling.tile(self, number: Int) -> Tile<n> {
+  last = @walk.loops.size - 1
+  var tile = Tile { starts: @walk.starts, down: @walk.loops[@down], across: @walk.loops[last] }
+  var rest = number
+  for depth, nested in reverse @walk.loops {
+    step = @step(depth)
+    steps = nested.length.ceil_div(step)
+    first = rest % steps * step
+    rest /= steps
+
+    for operand in 0..n { tile.starts[operand] += first * nested.strides[operand] }
+    if depth == last { tile.across.length = min(step, nested.length - first) }
+    if depth == @down { tile.down.length = min(step, nested.length - first) }
+  }
+
+  tile
+}

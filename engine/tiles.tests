@@ -1,0 +1,46 @@
+import ./addresses { Length, addresses_of }
+
+type Loops = List<(Length, Bool)> where it.size <= 4
+
+// A walk in which each position has an address of its own. Some strides cross cache lines.
+fn walk_of(loops: Loops) -> Walk<1> {
+  var walk = Walk { starts: [7], loops: [] }
+  for depth, (length, is_far) in loops {
+    stride = 3.pow(depth) * if is_far { -1000 } else { 1 }
+    walk.loops.push(Loop { length, strides: [stride] })
+  }
+
+  walk
+}
+
+fn visits(tiling: Tiling<1>, capacity: Capacity) -> List<Int> {
+  var addresses = List<Int>()
+  for number in 0..tiling.count() {
+    tile = tiling.tile(number)
+    expect 1 <= tile.count() <= capacity
+    for index in 0..tile.count() { addresses.push(tile.item(index).starts[0]) }
+  }
+
+  addresses
+}
+
+test "tiles visit each position once, and in the walk's order if asked" (loops: Loops) {
+  walk = walk_of(loops)
+  expected = addresses_of(walk.layout(0))
+  for capacity in [1, 2, 4, 7, 160] {
+    expect visits(Tiling.in_order(walk, capacity), capacity) == expected
+    expect visits(Tiling.in_any_order(walk, capacity), capacity).sorted() == expected.sorted()
+  }
+}
+
+fn first_tile(loops: [(Int, [Int; 2])]) -> (Int, Int) {
+  walk = Walk { starts: [0, 0], loops: loops.map(((length, strides)) => Loop { length, strides }) }
+  tile = Tiling.in_any_order(walk, 1024).tile(0)
+  (tile.down.length, tile.across.length)
+}
+
+test "a tile's shape suits the memory that it covers" {
+  expect first_tile([(9, [16_000, 0]), (2000, [8, 8])]) == (1, 1024)
+  expect first_tile([(2000, [16_000, 8]), (2000, [8, 16_000])]) == (32, 32)
+  expect first_tile([(2000, [72, 72]), (3, [24, 8]), (3, [8, 24])]) == (341, 3)
+}
