@@ -1,1 +1,20 @@
-// Arithmetic on many-dimensional views of buffers that the caller owns.
+// Arithmetic on many-dimensional views of buffers that the caller owns. Each call writes the view
+// `output` of `buffer`. It either writes all of it, or fails and writes nothing.
+
+import ./engine/elementwise
+import ./engine/tiles { usual_capacity }
+import ./engine/view { Input, Problem, View }
+
+// Writes `left + right`. The inputs are stretched to the output's shape, and have its element type.
+export fn add(edit buffer: [u8], output: View, left: Input, right: Input) fails Problem {
+  claim if fails { buffer == old buffer }
+
+  elementwise.combine(:add, edit buffer, output, left, right, usual_capacity)
+}
+
+// Writes `left * right`. The inputs are stretched to the output's shape, and have its element type.
+export fn multiply(edit buffer: [u8], output: View, left: Input, right: Input) fails Problem {
+  claim if fails { buffer == old buffer }
+
+  elementwise.combine(:multiply, edit buffer, output, left, right, usual_capacity)
+}

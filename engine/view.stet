@@ -27,6 +27,22 @@ pub data View {
   strides: [Int],
 }
 
+// The buffer that an input's view is of.
+pub type Buffer =
+  // The one that the call writes. Rust can't lend it twice, so this is how views overlap.
+  | same_as_output
+  | separate([u8])
+
+pub data Input { buffer: Buffer, view: View }
+
+// The input's bytes, given those of the output's buffer.
+pub fn Input.bytes(self, output: [u8]) -> [u8] {
+  match @buffer {
+    :same_as_output => output
+    :separate(bytes) => bytes
+  }
+}
+
 // The argument that a problem is about.
 pub type Argument = output | left | right | input
 
@@ -38,6 +54,16 @@ pub type Problem =
   | too_many_elements(Argument)
   // Some element of the view isn't wholly inside its buffer.
   | out_of_bounds(Argument)
+  // The view's element type doesn't go with the output's.
+  | wrong_element(Argument)
+  // The view's shape doesn't go with the output's.
+  | wrong_shape(Argument)
+  // Two of the output's elements may share a byte.
+  | output_overlaps_itself
+  // No order was found in which the output is written without spoiling an input.
+  | unsafe_overlap
+  // The answer at this position of the output doesn't fit. It's the first such, in row-major order.
+  | overflow(List<Size>)
 
 Problem is Shown {
   fn text(self) -> Text {
@@ -45,6 +71,11 @@ Problem is Shown {
       :wrong_stride_count(which) => "the {which} view doesn't have one stride for each axis"
       :too_many_elements(which) => "the {which} view has too many elements to count"
       :out_of_bounds(which) => "the {which} view reaches outside its buffer"
+      :wrong_element(which) => "the {which} view's element type doesn't go with the output's"
+      :wrong_shape(which) => "the {which} view's shape doesn't go with the output's"
+      :output_overlaps_itself => "the output's elements may overlap each other"
+      :unsafe_overlap => "the output may overwrite an input before it's read"
+      :overflow(position) => "the answer at {position} doesn't fit the output's element type"
     }
   }
 }

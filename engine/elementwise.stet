@@ -1,0 +1,52 @@
+// The operations in which each answer comes from one element of each input.
+
+import ./blocks { Reader }
+import ./kernels { Operation }
+import ./layout { Layout, Span }
+import ./plan { Plan }
+import ./tiles { Capacity }
+import ./view { Argument, Input, Problem, View }
+import ./walk
+
+pub fn combine(
+  operation: Operation,
+  edit buffer: [u8],
+  output: View,
+  left: Input,
+  right: Input,
+  capacity: Capacity,
+) fails Problem {
+  claim if fails { buffer == old buffer }
+
+  out_layout = output.layout(buffer.size, :output)
+  left_layout = stretchable_layout(left, buffer, out_layout, :left)
+  right_layout = stretchable_layout(right, buffer, out_layout, :right)
+  element = output.element
+  if left.view.element != element { fail :wrong_element(:left) }
+  if right.view.element != element { fail :wrong_element(:right) }
+  if out_layout.is_empty() { return }
+
+  var plan = Plan<3>.new([out_layout, left_layout, right_layout], element.size)
+  plan.protect(1, left, left_layout, one_element(left))
+  plan.protect(2, right, right_layout, one_element(right))
+
+  var left_reader = Reader.new(), right_reader = Reader.new()
+  plan.write(edit buffer, capacity, not element.is_float, (current, tile, edit answers) => {
+    (left_block, right_block) = (tile.block(1, element.size), tile.block(2, element.size))
+    left_reader.load(left.bytes(current), left_block)
+    right_reader.load(right.bytes(current), right_block)
+
+    left_run = left_reader.run(left.bytes(current), left_block)
+    right_run = right_reader.run(right.bytes(current), right_block)
+    kernels.combine(operation, element, left_run, right_run, edit answers)
+  })
+}
+
+fn stretchable_layout(input: Input, buffer: [u8], output: Layout, which: Argument) -> Layout
+    fails Problem {
+  layout = input.view.layout(input.bytes(buffer).size, which)
+  if not walk.can_stretch(layout, output) { fail :wrong_shape(which) }
+  layout
+}
+
+fn one_element(input: Input) -> Span { Span { low: 0, high: input.view.element.size - 1 } }

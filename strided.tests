@@ -1,0 +1,84 @@
+// Worked examples. Most use u8 elements, so that a buffer can be read as it's written.
+
+fn at(offset: Size, shape: [Size], strides: [Int]) -> View {
+  View { element: :u8, offset, shape, strides }
+}
+
+fn given(bytes: [u8], view: View) -> Input { Input { buffer: :separate(bytes), view } }
+
+fn in_place(view: View) -> Input { Input { buffer: :same_as_output, view } }
+
+fn counting(count: Size) -> List<u8> { List.filled_by(count, i => u8(i + 1)) }
+
+test "a column and a row stretch to make a table" {
+  var out = List.filled(6, u8(0))
+  add(
+    edit out,
+    at(0, [2, 3], [3, 1]),
+    given([10, 20], at(0, [2, 1], [1, 1])),
+    given([1, 2, 3], at(0, [3], [1])),
+  )
+  expect out == [11, 12, 13, 21, 22, 23]
+}
+
+test "inputs can be reversed and transposed" {
+  var out = List.filled(4, u8(0))
+  numbers = counting(4)
+  multiply(
+    edit out,
+    at(0, [2, 2], [2, 1]),
+    given(numbers, at(3, [2, 2], [-2, -1])),
+    given(numbers, at(0, [2, 2], [1, 2])),
+  )
+  expect out == [4 * 1, 3 * 3, 2 * 2, 1 * 4]
+}
+
+test "an output that's shifted either way sees the old values" {
+  (head, tail) = (at(0, [4], [1]), at(1, [4], [1]))
+  var forward = counting(5), backward = counting(5)
+  add(edit forward, head, in_place(head), in_place(tail))
+  add(edit backward, tail, in_place(head), in_place(tail))
+  expect forward == [3, 5, 7, 9, 5] and backward == [1, 3, 5, 7, 9]
+}
+
+test "an overlap with no safe order is refused" {
+  var data = counting(5)
+  (all, reversed) = (at(0, [5], [1]), at(4, [5], [-1]))
+  expect add(edit data, all, in_place(all), in_place(reversed)) fails :unsafe_overlap
+  expect add(
+    edit data,
+    at(1, [3], [1]),
+    in_place(at(0, [3], [1])),
+    in_place(at(2, [3], [1])),
+  ) fails :unsafe_overlap
+  expect add(edit data, at(0, [5], [0]), in_place(all), in_place(all)) fails :output_overlaps_itself
+  expect data == counting(5)
+}
+
+test "the first overflow is in the order of the shape, and not of memory" {
+  var data: List<u8> = [1, 200, 200, 1]
+  transposed = at(0, [2, 2], [1, 2])
+  expect add(edit data, transposed, in_place(transposed), in_place(transposed)) fails :overflow([
+    0, 1,
+  ])
+  expect data == [1, 200, 200, 1]
+}
+
+test "arguments that don't go together are named" {
+  var data = counting(4)
+  (pair, triple) = (at(0, [2], [1]), at(0, [3], [1]))
+  signed = View { ..pair, element: :i8 }
+  expect add(edit data, pair, in_place(pair), in_place(triple)) fails :wrong_shape(:right)
+  expect add(edit data, pair, in_place(signed), in_place(pair)) fails :wrong_element(:left)
+  expect add(edit data, pair, in_place(pair), in_place(signed)) fails :wrong_element(:right)
+  expect add(edit data, pair, given([1], pair), in_place(pair)) fails :out_of_bounds(:left)
+  expect add(edit data, at(3, [2], [1]), in_place(pair), in_place(pair)) fails :out_of_bounds(
+    :output
+  )
+}
+
+test "an empty output needs no buffer" {
+  var nothing = List<u8>()
+  empty = at(9, [3, 0], [0, 0])
+  expect add(edit nothing, empty, in_place(empty), given([1], at(0, [], []))) succeeds
+}
