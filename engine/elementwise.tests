@@ -1,0 +1,62 @@
+import random { Rng }
+import ./model { Outcome, value_at }
+import ./samples { any_bytes, any_home, any_operand, any_output, any_shape, capacities, one_of }
+import ./values
+import ./view { Element }
+
+// What a drawn call turned out to try.
+type Kind = plain | overlapped | overflowed | refused
+
+// Expects `call` to do as the model does with every size of tile, unless it's fair to refuse it.
+fn compare(
+  buffer: [u8],
+  output: View,
+  inputs: [Input],
+  expected: Outcome,
+  call: fn(edit [u8], Capacity) fails Problem,
+) -> Kind {
+  for capacity in capacities {
+    outcome = model.observed(buffer, (edit bytes) => call(edit bytes, capacity))
+    if outcome == :refused(:unsafe_overlap)
+        and inputs.any(input => model.may_be_refused(output, input)) {
+      return :refused
+    }
+
+    expect outcome == expected
+  }
+
+  if expected is :overflowed(_) { return :overflowed }
+  if inputs.any(input => model.shares_a_byte(output, input)) { :overlapped } else { :plain }
+}
+
+fn try_combining(edit rng: Rng) -> Kind {
+  operation = one_of(edit rng, Operation.all)
+  element = one_of(edit rng, Element.all)
+  shape = any_shape(edit rng)
+  out = any_output(edit rng, element, shape)
+  a = any_operand(edit rng, element, out)
+  b = any_operand(edit rng, element, out)
+  (a_home, b_home) = (any_home(edit rng, a), any_home(edit rng, b))
+  buffer = any_bytes(edit rng, element, max(out.end(), max(a.end(), b.end())))
+  (output, left, right) = (out.view(), a.input(a_home), b.input(b_home))
+
+  expected = model.expected(buffer, output, position => {
+    (x, y) = (value_at(left, buffer, position), value_at(right, buffer, position))
+    if operation is :add { values.sum_of(x, y) } else { values.product_of(x, y) }
+  })
+
+  compare(buffer, output, [left, right], expected, (edit bytes, capacity) => {
+    combine(operation, edit bytes, output, left, right, capacity)
+  })
+}
+
+test "adding and multiplying agree with the model" (seed: Int) {
+  var rng = random.new(seed)
+  for _ in 0..10 { _ = try_combining(edit rng) }
+}
+
+test "the drawn sums and products are of every kind" {
+  var rng = random.new(1)
+  kinds = List.filled_by(1000, _ => try_combining(edit rng))
+  for kind in Kind.all { expect kinds.count(seen => seen == kind) >= 25 }
+}
