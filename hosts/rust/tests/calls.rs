@@ -1,0 +1,123 @@
+//! Compares the built library, with its vector code and full-sized tiles, with Rust's arithmetic.
+
+use simulator::{bytes_mut, Layout, Number};
+use std::fmt::Debug;
+use stet_strided::borrowed::{add, multiply, InputRef, ViewRef};
+use stet_strided::{stet, Argument, Problem};
+
+/// More than two tiles, and not a whole number of vectors.
+const COUNT: usize = 2_503;
+
+fn outcome(result: Result<(), stet::Error<Problem>>) -> Result<(), Problem> {
+    result.map_err(|error| match error {
+        stet::Error::Failed(problem) => problem,
+        stet::Error::Call(error) => panic!("the call was stopped: {error}"),
+    })
+}
+
+/// Numbers of both signs, on each side of every power of two.
+fn edges() -> Vec<i128> {
+    let near = |bits: u32| [-1, 0, 1].map(|step| (1i128 << bits) + step);
+    (0..=64).flat_map(near).flat_map(|n| [n, -n]).collect()
+}
+
+type Call = fn(&mut [u8], &ViewRef, &InputRef, &InputRef) -> Result<(), stet::Error<Problem>>;
+
+fn check_edges<T>(call: Call, exact: fn(T, T) -> Option<T>)
+where
+    T: Number + TryFrom<i128> + Default + PartialEq + Debug,
+{
+    let edges: Vec<T> = edges().into_iter().filter_map(|n| n.try_into().ok()).collect();
+    let row = Layout::new::<T>(0, &[67], &[1]);
+    for (i, &a) in edges.iter().enumerate() {
+        for (j, &b) in edges.iter().enumerate() {
+            // The pair takes its turn in each lane, among zeros.
+            let at = (i + j) % 67;
+            let among_zeros =
+                |n| std::array::from_fn::<T, 67, _>(|k| if k == at { n } else { T::default() });
+            let (left, right, mut out) = (among_zeros(a), among_zeros(b), [a; 67]);
+            let got = call(bytes_mut(&mut out), &row.view(), &row.of(&left), &row.of(&right));
+            let expected = match exact(a, b) {
+                Some(answer) => (Ok(()), among_zeros(answer)),
+                None => (Err(Problem::Overflow(vec![at])), [a; 67]),
+            };
+            assert_eq!((outcome(got), out), expected);
+        }
+    }
+}
+
+#[test]
+fn integers_are_exact_or_overflow() {
+    macro_rules! check {
+        ($($type:ty),*) => {$(
+            check_edges(add, <$type>::checked_add);
+            check_edges(multiply, <$type>::checked_mul);
+        )*};
+    }
+    check!(i8, i16, i32, i64, u8, u16, u32, u64);
+}
+
+#[test]
+fn a_shifted_output_sees_the_old_values() {
+    let old: Vec<f32> = (0..COUNT + 1500).map(|i| (i as f32).sqrt()).collect();
+    for shift in [1, 7, 1024, 1500] {
+        let (head, tail) =
+            (Layout::new::<f32>(0, &[COUNT], &[1]), Layout::new::<f32>(shift, &[COUNT], &[1]));
+        for (output, offset) in [(&head, 0), (&tail, shift)] {
+            let (mut data, mut expected) = (old.clone(), old.clone());
+            for i in 0..COUNT {
+                expected[offset + i] = old[i] * old[shift + i];
+            }
+            multiply(bytes_mut(&mut data), &output.view(), &head.in_place(), &tail.in_place())
+                .unwrap();
+            assert_eq!(data, expected);
+        }
+    }
+}
+
+#[test]
+fn a_matrix_is_added_to_its_transpose_but_not_in_place() {
+    let mut matrix: Vec<f64> = (0..75 * 75).map(|i| f64::from(i) / 7.0).collect();
+    let (plain, turned) =
+        (Layout::new::<f64>(0, &[75, 75], &[75, 1]), Layout::new::<f64>(0, &[75, 75], &[1, 75]));
+    let expected: Vec<f64> =
+        (0..75 * 75).map(|i| matrix[i] + matrix[i % 75 * 75 + i / 75]).collect();
+
+    let refused = add(bytes_mut(&mut matrix), &plain.view(), &plain.in_place(), &turned.in_place());
+    assert_eq!(outcome(refused), Err(Problem::UnsafeOverlap));
+
+    let mut out = vec![0.0; 75 * 75];
+    add(bytes_mut(&mut out), &plain.view(), &plain.of(&matrix), &turned.of(&matrix)).unwrap();
+    assert_eq!(out, expected);
+}
+
+#[test]
+fn a_view_that_leaves_its_buffer_is_refused() {
+    let row = Layout::new::<i32>(0, &[3], &[1]);
+    let got = add(bytes_mut(&mut [0; 3]), &row.view(), &row.in_place(), &row.of(&[1, 2]));
+    assert_eq!(outcome(got), Err(Problem::OutOfBounds(Argument::Right)));
+}
+
+#[test]
+fn threads_can_share_an_input() {
+    let shared: Vec<i32> = (0..COUNT as i32).collect();
+    let (row, reversed) =
+        (Layout::new::<i32>(0, &[COUNT], &[1]), Layout::new::<i32>(COUNT - 1, &[COUNT], &[-1]));
+    std::thread::scope(|scope| {
+        for start in 0..4 {
+            let (shared, row, reversed) = (&shared, &row, &reversed);
+            scope.spawn(move || {
+                let mut totals = vec![start; COUNT];
+                for _ in 0..200 {
+                    add(bytes_mut(&mut totals), &row.view(), &row.in_place(), &reversed.of(shared))
+                        .unwrap();
+                }
+                assert!(totals
+                    .iter()
+                    .rev()
+                    .zip(shared)
+                    .all(|(total, n)| *total == start + 200 * n));
+            });
+        }
+    });
+}

@@ -1,0 +1,8 @@
+#!/bin/sh
+# Builds the library for Rust, and runs the caller and its tests. It runs in the package's folder.
+set -e
+
+stet build --lib rust strided.stet -o dist/rust
+cargo test --release --offline --quiet --manifest-path hosts/rust/Cargo.toml
+cargo run --release --offline --quiet --manifest-path hosts/rust/Cargo.toml > dist/demo.txt
+diff hosts/rust/demo.txt dist/demo.txt
