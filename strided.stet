@@ -18,3 +18,11 @@ export fn multiply(edit buffer: [u8], output: View, left: Input, right: Input) f
 
   elementwise.combine(:multiply, edit buffer, output, left, right, usual_capacity)
 }
+
+// Writes `input`, stretched to the output's shape, as the output's element type. A float becomes an
+// integer by dropping its fraction, and any number becomes a float by rounding to the nearest.
+export fn convert(edit buffer: [u8], output: View, input: Input) fails Problem {
+  claim if fails { buffer == old buffer }
+
+  elementwise.convert(edit buffer, output, input, usual_capacity)
+}

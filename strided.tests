@@ -82,3 +82,32 @@ test "an empty output needs no buffer" {
   empty = at(9, [3, 0], [0, 0])
   expect add(edit nothing, empty, in_place(empty), given([1], at(0, [], []))) succeeds
 }
+
+test "an array widens and narrows in its own buffer" {
+  var data: List<u8> = [1, 2, 3, 9, 9, 9]
+  (narrow, wide) = (at(0, [3], [1]), View { ..at(0, [3], [2]), element: :u16 })
+  convert(edit data, wide, in_place(narrow))
+  expect data == [1, 0, 2, 0, 3, 0]
+  convert(edit data, narrow, in_place(wide))
+  expect data[..3] == [1, 2, 3]
+}
+
+test "a float loses its fraction, and a NaN overflows" {
+  floats = [F32(-0.9), 255.9, F32.nan()].flat_map(x => x.bits().le_bytes().list())
+  var out: List<u8> = [7, 7, 7]
+  expect convert(
+    edit out,
+    at(0, [3], [1]),
+    given(floats, View { ..at(0, [3], [4]), element: :f32 }),
+  ) fails :overflow([2])
+  convert(edit out, at(0, [2], [1]), given(floats, View { ..at(0, [2], [4]), element: :f32 }))
+  expect out == [0, 255, 7]
+}
+
+test "converting to the same type keeps every bit of a NaN" {
+  nan = u32(0xffc0_1234).le_bytes()
+  one = View { ..at(0, [], []), element: :f32 }
+  var out = List.filled(4, u8(0))
+  convert(edit out, one, given(nan, one))
+  expect out == nan
+}

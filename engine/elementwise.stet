@@ -42,6 +42,30 @@ pub fn combine(
   })
 }
 
+pub fn convert(edit buffer: [u8], output: View, input: Input, capacity: Capacity) fails Problem {
+  claim if fails { buffer == old buffer }
+
+  out_layout = output.layout(buffer.size, :output)
+  in_layout = stretchable_layout(input, buffer, out_layout, :input)
+  if out_layout.is_empty() { return }
+
+  (from, to) = (input.view.element, output.element)
+  var plan = Plan<2>.new([out_layout, in_layout], to.size)
+  plan.protect(1, input, in_layout, one_element(input))
+
+  var reader = Reader.new()
+  plan.write(
+    edit buffer,
+    capacity,
+    not kernels.always_fits(from, to),
+    (current, tile, edit answers) => {
+      block = tile.block(1, from.size)
+      reader.load(input.bytes(current), block)
+      kernels.convert(from, reader.run(input.bytes(current), block), to, edit answers)
+    },
+  )
+}
+
 fn stretchable_layout(input: Input, buffer: [u8], output: Layout, which: Argument) -> Layout
     fails Problem {
   layout = input.view.layout(input.bytes(buffer).size, which)

@@ -60,3 +60,29 @@ test "the drawn sums and products are of every kind" {
   kinds = List.filled_by(1000, _ => try_combining(edit rng))
   for kind in Kind.all { expect kinds.count(seen => seen == kind) >= 25 }
 }
+
+fn try_converting(edit rng: Rng) -> Kind {
+  (from, to) = (one_of(edit rng, Element.all), one_of(edit rng, Element.all))
+  shape = any_shape(edit rng)
+  out = any_output(edit rng, to, shape)
+  source = any_operand(edit rng, from, out)
+  home = any_home(edit rng, source)
+  buffer = any_bytes(edit rng, from, max(out.end(), source.end()))
+  (output, input) = (out.view(), source.input(home))
+
+  expected = model.expected(buffer, output, position => value_at(input, buffer, position))
+  compare(buffer, output, [input], expected, (edit bytes, capacity) => {
+    convert(edit bytes, output, input, capacity)
+  })
+}
+
+test "converting agrees with the model" (seed: Int) {
+  var rng = random.new(seed)
+  for _ in 0..10 { _ = try_converting(edit rng) }
+}
+
+test "the drawn conversions are of every kind" {
+  var rng = random.new(1)
+  kinds = List.filled_by(1000, _ => try_converting(edit rng))
+  for kind in Kind.all { expect kinds.count(seen => seen == kind) >= 25 }
+}

@@ -7,66 +7,78 @@ spec fn is_exact(value: Int, overflows: Bool, answer: Int, low: Int, high: Int) 
   if low <= answer <= high { not overflows and value == answer } else { overflows }
 }
 
-pub proof fn i8_is_exact(a: Small<i8>, b: Small<i8>) {
-  claim is_exact(a.plus(b).value.number, a.plus(b).overflows, a.number + b.number, -128, 127)
-  claim is_exact(a.times(b).value.number, a.times(b).overflows, a.number * b.number, -128, 127)
+spec fn is_i8(got: Checked<Small<i8>>, answer: Int) -> Bool {
+  is_exact(got.value.number, got.overflows, answer, -128, 127)
 }
 
-pub proof fn i16_is_exact(a: Small<i16>, b: Small<i16>) {
-  claim is_exact(a.plus(b).value.number, a.plus(b).overflows, a.number + b.number, -32_768, 32_767)
-  claim is_exact(
-    a.times(b).value.number,
-    a.times(b).overflows,
-    a.number * b.number,
-    -32_768,
-    32_767,
-  )
+pub proof fn i8_is_exact(a: Small<i8>, b: Small<i8>, signed: Int, unsigned: u64) {
+  claim is_i8(a.plus(b), a.number + b.number) and is_i8(a.times(b), a.number * b.number)
+  claim is_i8(Small<i8>.from_int(signed), signed) and is_i8(Small<i8>.from_u64(unsigned), unsigned)
 }
 
-pub proof fn i32_is_exact(a: Small<i32>, b: Small<i32>) {
-  claim is_exact(
-    a.plus(b).value.number,
-    a.plus(b).overflows,
-    a.number + b.number,
-    -(1 << 31),
-    (1 << 31) - 1,
-  )
-  claim is_exact(
-    a.times(b).value.number,
-    a.times(b).overflows,
-    a.number * b.number,
-    -(1 << 31),
-    (1 << 31) - 1,
-  )
+spec fn is_i16(got: Checked<Small<i16>>, answer: Int) -> Bool {
+  is_exact(got.value.number, got.overflows, answer, -32_768, 32_767)
 }
 
-pub proof fn u8_is_exact(a: Small<u8>, b: Small<u8>) {
-  claim is_exact(a.plus(b).value.number, a.plus(b).overflows, a.number + b.number, 0, 255)
-  claim is_exact(a.times(b).value.number, a.times(b).overflows, a.number * b.number, 0, 255)
+pub proof fn i16_is_exact(a: Small<i16>, b: Small<i16>, signed: Int, unsigned: u64) {
+  claim is_i16(a.plus(b), a.number + b.number) and is_i16(a.times(b), a.number * b.number)
+  claim is_i16(Small<i16>.from_int(signed), signed)
+    and is_i16(Small<i16>.from_u64(unsigned), unsigned)
 }
 
-pub proof fn u16_is_exact(a: Small<u16>, b: Small<u16>) {
-  claim is_exact(a.plus(b).value.number, a.plus(b).overflows, a.number + b.number, 0, 65_535)
-  claim is_exact(a.times(b).value.number, a.times(b).overflows, a.number * b.number, 0, 65_535)
+spec fn is_i32(got: Checked<Small<i32>>, answer: Int) -> Bool {
+  is_exact(got.value.number, got.overflows, answer, -(1 << 31), (1 << 31) - 1)
 }
 
-pub proof fn u32_is_exact(a: Small<u32>, b: Small<u32>) {
-  claim is_exact(a.plus(b).value.number, a.plus(b).overflows, a.number + b.number, 0, (1 << 32) - 1)
-  claim is_exact(
-    a.times(b).value.number,
-    a.times(b).overflows,
-    a.number * b.number,
-    0,
-    (1 << 32) - 1,
-  )
+pub proof fn i32_is_exact(a: Small<i32>, b: Small<i32>, signed: Int, unsigned: u64) {
+  claim is_i32(a.plus(b), a.number + b.number) and is_i32(a.times(b), a.number * b.number)
+  claim is_i32(Small<i32>.from_int(signed), signed)
+    and is_i32(Small<i32>.from_u64(unsigned), unsigned)
 }
 
-pub proof fn i64_is_exact(a: Int, b: Int) {
-  claim is_exact(a.plus(b).value, a.plus(b).overflows, a + b, Int.min_value(), Int.max_value())
-  claim is_exact(a.times(b).value, a.times(b).overflows, a * b, Int.min_value(), Int.max_value())
+spec fn is_u8(got: Checked<Small<u8>>, answer: Int) -> Bool {
+  is_exact(got.value.number, got.overflows, answer, 0, 255)
 }
 
-pub proof fn u64_is_exact(a: u64, b: u64) {
-  claim is_exact(a.plus(b).value, a.plus(b).overflows, a + b, 0, u64.max_value())
-  claim is_exact(a.times(b).value, a.times(b).overflows, a * b, 0, u64.max_value())
+pub proof fn u8_is_exact(a: Small<u8>, b: Small<u8>, signed: Int, unsigned: u64) {
+  claim is_u8(a.plus(b), a.number + b.number) and is_u8(a.times(b), a.number * b.number)
+  claim is_u8(Small<u8>.from_int(signed), signed) and is_u8(Small<u8>.from_u64(unsigned), unsigned)
+}
+
+spec fn is_u16(got: Checked<Small<u16>>, answer: Int) -> Bool {
+  is_exact(got.value.number, got.overflows, answer, 0, 65_535)
+}
+
+pub proof fn u16_is_exact(a: Small<u16>, b: Small<u16>, signed: Int, unsigned: u64) {
+  claim is_u16(a.plus(b), a.number + b.number) and is_u16(a.times(b), a.number * b.number)
+  claim is_u16(Small<u16>.from_int(signed), signed)
+    and is_u16(Small<u16>.from_u64(unsigned), unsigned)
+}
+
+spec fn is_u32(got: Checked<Small<u32>>, answer: Int) -> Bool {
+  is_exact(got.value.number, got.overflows, answer, 0, (1 << 32) - 1)
+}
+
+pub proof fn u32_is_exact(a: Small<u32>, b: Small<u32>, signed: Int, unsigned: u64) {
+  claim is_u32(a.plus(b), a.number + b.number) and is_u32(a.times(b), a.number * b.number)
+  claim is_u32(Small<u32>.from_int(signed), signed)
+    and is_u32(Small<u32>.from_u64(unsigned), unsigned)
+}
+
+spec fn is_i64(got: Checked<Int>, answer: Int) -> Bool {
+  is_exact(got.value, got.overflows, answer, Int.min_value(), Int.max_value())
+}
+
+pub proof fn i64_is_exact(a: Int, b: Int, signed: Int, unsigned: u64) {
+  claim is_i64(a.plus(b), a + b) and is_i64(a.times(b), a * b)
+  claim is_i64(Int.from_int(signed), signed) and is_i64(Int.from_u64(unsigned), unsigned)
+}
+
+spec fn is_u64(got: Checked<u64>, answer: Int) -> Bool {
+  is_exact(got.value, got.overflows, answer, 0, u64.max_value())
+}
+
+pub proof fn u64_is_exact(a: u64, b: u64, signed: Int, unsigned: u64) {
+  claim is_u64(a.plus(b), a + b) and is_u64(a.times(b), a * b)
+  claim is_u64(u64.from_int(signed), signed) and is_u64(u64.from_u64(unsigned), unsigned)
 }

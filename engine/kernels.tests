@@ -26,3 +26,15 @@ test "an overflow is seen anywhere in a run" {
   left[each(0..70)] = 254
   expect not combine(:add, :u8, left, right, edit out)
 }
+
+test "edge values convert exactly, or are flagged" {
+  (from, to) = (each(Element.all), each(Element.all))
+  var out = List.filled(to.size, u8(0)), all_fit = true
+  for run in edges_of(from) {
+    expected = encode(to, decode(from, run))
+    expect convert(from, run, to, edit out) == (expected is not none)
+    if expected is some(bytes) { expect out == bytes } else { all_fit = false }
+  }
+
+  expect always_fits(from, to) == all_fit
+}

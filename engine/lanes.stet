@@ -1,8 +1,10 @@
-// Arithmetic on one number, and how each type of number is kept in bytes. Nothing here branches,
-// so that the loops that call it become vector code.
+// Arithmetic on one number, and how each type of number is kept in bytes. An overflow is a flag and
+// not an early exit, so that the loops that call these can become vector code.
 
 // An answer, whose value means nothing if it overflows.
 pub data Checked<T> { value: T, overflows: Bool }
+
+inline fn fitting<T: Plain>(value: T) -> Checked<T> { Checked { value, overflows: false } }
 
 pub trait Lane: Plain {
   const size: Int
@@ -15,11 +17,19 @@ pub trait Lane: Plain {
 
   plus(self, other: Self) -> Checked<Self>
   times(self, other: Self) -> Checked<Self>
+
+  // A conversion goes through whichever of Int, u64 and F64 holds every value of its source.
+  convert<U: Lane>(self) -> Checked<U>
+  from_int(n: Int) -> Checked<Self>
+  from_u64(n: u64) -> Checked<Self>
+  from_float(x: F64) -> Checked<Self>
 }
 
 // The integers of up to 32 bits. An Int has room to work on them exactly, so they share one Lane.
 pub trait Narrow: Plain {
   const width: Int
+  const low: Int
+  const high: Int
 
   read(bytes: [u8], at: Int) -> Self
     require 0 <= at, at + Self.width <= bytes.size
@@ -33,6 +43,8 @@ pub trait Narrow: Plain {
 
 i8 is Narrow {
   width = 1
+  low = i8.min_value()
+  high = i8.max_value()
   fn read(bytes: [u8], at: Int) -> i8 { i8.wrap(bytes[at]) }
   fn write(self, edit bytes: [u8], at: Int) { bytes[at] = u8.wrap(self) }
   fn widened(self) -> Int { self }
@@ -41,6 +53,8 @@ i8 is Narrow {
 
 i16 is Narrow {
   width = 2
+  low = i16.min_value()
+  high = i16.max_value()
   fn read(bytes: [u8], at: Int) -> i16 { i16.wrap(bytes.load_le16(at)) }
   fn write(self, edit bytes: [u8], at: Int) { bytes.store_le16(at, u16.wrap(self)) }
   fn widened(self) -> Int { self }
@@ -49,6 +63,8 @@ i16 is Narrow {
 
 i32 is Narrow {
   width = 4
+  low = i32.min_value()
+  high = i32.max_value()
   fn read(bytes: [u8], at: Int) -> i32 { i32.wrap(bytes.load_le32(at)) }
   fn write(self, edit bytes: [u8], at: Int) { bytes.store_le32(at, u32.wrap(self)) }
   fn widened(self) -> Int { self }
@@ -57,6 +73,8 @@ i32 is Narrow {
 
 u8 is Narrow {
   width = 1
+  low = 0
+  high = u8.max_value()
   fn read(bytes: [u8], at: Int) -> u8 { bytes[at] }
   fn write(self, edit bytes: [u8], at: Int) { bytes[at] = self }
   fn widened(self) -> Int { self }
@@ -65,6 +83,8 @@ u8 is Narrow {
 
 u16 is Narrow {
   width = 2
+  low = 0
+  high = u16.max_value()
   fn read(bytes: [u8], at: Int) -> u16 { bytes.load_le16(at) }
   fn write(self, edit bytes: [u8], at: Int) { bytes.store_le16(at, self) }
   fn widened(self) -> Int { self }
@@ -73,6 +93,8 @@ u16 is Narrow {
 
 u32 is Narrow {
   width = 4
+  low = 0
+  high = u32.max_value()
   fn read(bytes: [u8], at: Int) -> u32 { bytes.load_le32(at) }
   fn write(self, edit bytes: [u8], at: Int) { bytes.store_le32(at, self) }
   fn widened(self) -> Int { self }
@@ -99,7 +121,24 @@ pub Small<T: Narrow> is Lane {
     // Only a product of two u32s can wrap, and it's then negative, which no u32 is.
     narrowed<T>(@number.widened() *% other.number.widened())
   }
+
+  fn convert<U: Lane>(self) -> Checked<U> { U.from_int(@number.widened()) }
+  fn from_int(n: Int) -> Checked<Small<T>> { narrowed<T>(n) }
+
+  fn from_u64(n: u64) -> Checked<Small<T>> {
+    Checked { value: Small { number: T.wrapped(Int.wrap(n)) }, overflows: n > T.high }
+  }
+
+  fn from_float(x: F64) -> Checked<Small<T>> {
+    fits = (x > F64(T.low - 1)) & (x < F64(T.high + 1))
+    Checked {
+      value: Small { number: T.wrapped(x.to_int_clamped(T.low, T.high)) },
+      overflows: not fits,
+    }
+  }
 }
+
+const two_to_63 = 9_223_372_036_854_775_808.0
 
 Int is Lane {
   size = 8
@@ -113,6 +152,14 @@ Int is Lane {
 
   fn times(self, other: Int) -> Checked<Int> {
     Checked { value: self *% other, overflows: @checked_mul(other) is none }
+  }
+
+  fn convert<U: Lane>(self) -> Checked<U> { U.from_int(self) }
+  fn from_int(n: Int) -> Checked<Int> { fitting(n) }
+  fn from_u64(n: u64) -> Checked<Int> { Checked { value: Int.wrap(n), overflows: Int.wrap(n) < 0 } }
+
+  fn from_float(x: F64) -> Checked<Int> {
+    Checked { value: x.to_int_clamped(), overflows: not ((x >= -two_to_63) & (x < two_to_63)) }
   }
 }
 
@@ -129,23 +176,38 @@ u64 is Lane {
   fn times(self, other: u64) -> Checked<u64> {
     Checked { value: self *% other, overflows: @mul_high(other) != 0 }
   }
+
+  fn convert<U: Lane>(self) -> Checked<U> { U.from_u64(self) }
+  fn from_int(n: Int) -> Checked<u64> { Checked { value: u64.wrap(n), overflows: n < 0 } }
+  fn from_u64(n: u64) -> Checked<u64> { fitting(n) }
+
+  fn from_float(x: F64) -> Checked<u64> {
+    fits = (x > -1.0) & (x < 2.0 * two_to_63)
+    Checked { value: if fits { u64(x) } else { 0 }, overflows: not fits }
+  }
 }
 
 // A float never overflows, since it has infinities.
-inline fn unchecked<T: Plain>(value: T) -> Checked<T> { Checked { value, overflows: false } }
-
 F32 is Lane {
   size = 4
   fn load(bytes: [u8], at: Int) -> F32 { F32.from_bits(bytes.load_le32(at)) }
   fn store(self, edit bytes: [u8], at: Int) { bytes.store_le32(at, @bits()) }
-  fn plus(self, other: F32) -> Checked<F32> { unchecked(self + other) }
-  fn times(self, other: F32) -> Checked<F32> { unchecked(self * other) }
+  fn plus(self, other: F32) -> Checked<F32> { fitting(self + other) }
+  fn times(self, other: F32) -> Checked<F32> { fitting(self * other) }
+  fn convert<U: Lane>(self) -> Checked<U> { U.from_float(self) }
+  fn from_int(n: Int) -> Checked<F32> { fitting(F32(n)) }
+  fn from_u64(n: u64) -> Checked<F32> { fitting(F32(n)) }
+  fn from_float(x: F64) -> Checked<F32> { fitting(F32(x)) }
 }
 
 F64 is Lane {
   size = 8
   fn load(bytes: [u8], at: Int) -> F64 { F64.from_bits(bytes.load_le64(at)) }
   fn store(self, edit bytes: [u8], at: Int) { bytes.store_le64(at, @bits()) }
-  fn plus(self, other: F64) -> Checked<F64> { unchecked(self + other) }
-  fn times(self, other: F64) -> Checked<F64> { unchecked(self * other) }
+  fn plus(self, other: F64) -> Checked<F64> { fitting(self + other) }
+  fn times(self, other: F64) -> Checked<F64> { fitting(self * other) }
+  fn convert<U: Lane>(self) -> Checked<U> { U.from_float(self) }
+  fn from_int(n: Int) -> Checked<F64> { fitting(F64(n)) }
+  fn from_u64(n: u64) -> Checked<F64> { fitting(F64(n)) }
+  fn from_float(x: F64) -> Checked<F64> { fitting(x) }
 }

@@ -3,17 +3,17 @@
 import ./layout { Axis, Layout }
 
 // The type of a view's elements. They're little-endian, and needn't be aligned.
-pub table Element | size: Size | is_float: Bool {
-  i8              | 1          | false
-  i16             | 2          | false
-  i32             | 4          | false
-  i64             | 8          | false
-  u8              | 1          | false
-  u16             | 2          | false
-  u32             | 4          | false
-  u64             | 8          | false
-  f32             | 4          | true
-  f64             | 8          | true
+pub table Element | size: Size | is_float: Bool | is_signed: Bool {
+  i8              | 1          | false          | true
+  i16             | 2          | false          | true
+  i32             | 4          | false          | true
+  i64             | 8          | false          | true
+  u8              | 1          | false          | false
+  u16             | 2          | false          | false
+  u32             | 4          | false          | false
+  u64             | 8          | false          | false
+  f32             | 4          | true           | true
+  f64             | 8          | true           | true
 }
 
 // An array inside a buffer of bytes. With no axes, it's a single element.

@@ -2,7 +2,7 @@
 
 use simulator::{bytes_mut, Layout, Number};
 use std::fmt::Debug;
-use stet_strided::borrowed::{add, multiply, InputRef, ViewRef};
+use stet_strided::borrowed::{add, convert, multiply, InputRef, ViewRef};
 use stet_strided::{stet, Argument, Problem};
 
 /// More than two tiles, and not a whole number of vectors.
@@ -55,6 +55,51 @@ fn integers_are_exact_or_overflow() {
         )*};
     }
     check!(i8, i16, i32, i64, u8, u16, u32, u64);
+}
+
+/// Converts a row of each value, long enough to use the vector code and what's left after it.
+fn check_conversion<T: Number, U>(values: &[T], exact: impl Fn(T) -> Option<U>)
+where
+    U: Number + Default + Debug,
+{
+    let (from, to) = (Layout::new::<T>(0, &[67], &[1]), Layout::new::<U>(0, &[67], &[1]));
+    for &value in values {
+        let mut out = [U::default(); 67];
+        let got = convert(bytes_mut(&mut out), &to.view(), &from.of(&[value; 67]));
+        let expected = match exact(value) {
+            Some(answer) => (Ok(()), [answer; 67]),
+            None => (Err(Problem::Overflow(vec![0])), [U::default(); 67]),
+        };
+        // As text, a NaN equals a NaN, and the two zeros differ.
+        assert_eq!(format!("{:?}", (outcome(got), out)), format!("{expected:?}"));
+    }
+}
+
+#[test]
+fn every_conversion_agrees_with_rust() {
+    macro_rules! check_from {
+        ($values:expr, $whole:expr) => {
+            check_conversion(&$values, |x| Some(x as f32));
+            check_conversion(&$values, |x| Some(x as f64));
+            check_from!($values, $whole, i8, i16, i32, i64, u8, u16, u32, u64);
+        };
+        ($values:expr, $whole:expr, $($to:ty),*) => {
+            $(check_conversion(&$values, |x| <$to>::try_from($whole(x)?).ok());)*
+        };
+    }
+    macro_rules! check_integers {
+        ($($from:ty),*) => {$(
+            let values: Vec<$from> = edges().into_iter().filter_map(|n| n.try_into().ok()).collect();
+            check_from!(values, |n| Some(i128::from(n)));
+        )*};
+    }
+    check_integers!(i8, i16, i32, i64, u8, u16, u32, u64);
+
+    let near = edges().into_iter().flat_map(|n| [n as f64, n as f64 + 0.5]);
+    let doubles: Vec<f64> = near.chain([-0.0, 1e300, f64::NEG_INFINITY, f64::NAN]).collect();
+    let singles: Vec<f32> = doubles.iter().map(|&x| x as f32).collect();
+    check_from!(doubles, |x: f64| x.is_finite().then_some(x as i128));
+    check_from!(singles, |x: f32| x.is_finite().then_some(x as i128));
 }
 
 #[test]
