@@ -38,7 +38,7 @@ pub fn combine(
 
     left_run = left_reader.run(left.bytes(current), left_block)
     right_run = right_reader.run(right.bytes(current), right_block)
-    kernels.combine(operation, element, left_run, right_run, edit answers)
+    kernels.combine(operation, :plain(element), left_run, right_run, edit answers)
   })
 }
 
@@ -61,7 +61,12 @@ pub fn convert(edit buffer: [u8], output: View, input: Input, capacity: Capacity
     (current, tile, edit answers) => {
       block = tile.block(1, from.size)
       reader.load(input.bytes(current), block)
-      kernels.convert(from, reader.run(input.bytes(current), block), to, edit answers)
+      kernels.convert(
+        :plain(from),
+        reader.run(input.bytes(current), block),
+        :plain(to),
+        edit answers,
+      )
     },
   )
 }

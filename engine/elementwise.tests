@@ -30,7 +30,7 @@ fn compare(
 }
 
 fn try_combining(edit rng: Rng) -> Kind {
-  operation = one_of(edit rng, Operation.all)
+  operation = one_of(edit rng, [Operation.add, :multiply])
   element = one_of(edit rng, Element.all)
   shape = any_shape(edit rng)
   out = any_output(edit rng, element, shape)

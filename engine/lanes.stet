@@ -4,7 +4,7 @@
 // An answer, whose value means nothing if it overflows.
 pub data Checked<T> { value: T, overflows: Bool }
 
-inline fn fitting<T: Plain>(value: T) -> Checked<T> { Checked { value, overflows: false } }
+pub inline fn fitting<T: Plain>(value: T) -> Checked<T> { Checked { value, overflows: false } }
 
 pub trait Lane: Plain {
   const size: Int
@@ -17,6 +17,8 @@ pub trait Lane: Plain {
 
   plus(self, other: Self) -> Checked<Self>
   times(self, other: Self) -> Checked<Self>
+  lesser(self, other: Self) -> Self
+  greater(self, other: Self) -> Self
 
   // A conversion goes through whichever of Int, u64 and F64 holds every value of its source.
   convert<U: Lane>(self) -> Checked<U>
@@ -26,7 +28,7 @@ pub trait Lane: Plain {
 }
 
 // The integers of up to 32 bits. An Int has room to work on them exactly, so they share one Lane.
-pub trait Narrow: Plain {
+pub trait Narrow: Plain + Ordered {
   const width: Int
   const low: Int
   const high: Int
@@ -122,6 +124,8 @@ pub Small<T: Narrow> is Lane {
     narrowed<T>(@number.widened() *% other.number.widened())
   }
 
+  fn lesser(self, other: Small<T>) -> Small<T> { Small { number: min(@number, other.number) } }
+  fn greater(self, other: Small<T>) -> Small<T> { Small { number: max(@number, other.number) } }
   fn convert<U: Lane>(self) -> Checked<U> { U.from_int(@number.widened()) }
   fn from_int(n: Int) -> Checked<Small<T>> { narrowed<T>(n) }
 
@@ -154,6 +158,8 @@ Int is Lane {
     Checked { value: self *% other, overflows: @checked_mul(other) is none }
   }
 
+  fn lesser(self, other: Int) -> Int { min(self, other) }
+  fn greater(self, other: Int) -> Int { max(self, other) }
   fn convert<U: Lane>(self) -> Checked<U> { U.from_int(self) }
   fn from_int(n: Int) -> Checked<Int> { fitting(n) }
   fn from_u64(n: u64) -> Checked<Int> { Checked { value: Int.wrap(n), overflows: Int.wrap(n) < 0 } }
@@ -177,6 +183,8 @@ u64 is Lane {
     Checked { value: self *% other, overflows: @mul_high(other) != 0 }
   }
 
+  fn lesser(self, other: u64) -> u64 { min(self, other) }
+  fn greater(self, other: u64) -> u64 { max(self, other) }
   fn convert<U: Lane>(self) -> Checked<U> { U.from_u64(self) }
   fn from_int(n: Int) -> Checked<u64> { Checked { value: u64.wrap(n), overflows: n < 0 } }
   fn from_u64(n: u64) -> Checked<u64> { fitting(n) }
@@ -187,6 +195,41 @@ u64 is Lane {
   }
 }
 
+// The running totals of integer reductions. They have room for any sum of 2^63 elements.
+i128 is Lane {
+  size = 16
+
+  fn load(bytes: [u8], at: Int) -> i128 {
+    (i128(Int.load(bytes, at + 8)) << 64) | u64.load(bytes, at)
+  }
+
+  fn store(self, edit bytes: [u8], at: Int) {
+    u64.wrap(self).store(edit bytes, at)
+    Int(self >> 64).store(edit bytes, at + 8)
+  }
+
+  fn plus(self, other: i128) -> Checked<i128> { fitting(self + other) }
+
+  // A product of integers only shrinks by becoming zero. So one that's too large even for a total
+  // is kept as a number that no element can hold, which a later zero still cancels.
+  fn times(self, other: i128) -> Checked<i128> {
+    fitting(@checked_mul(other) else i128.max_value())
+  }
+
+  fn lesser(self, other: i128) -> i128 { min(self, other) }
+  fn greater(self, other: i128) -> i128 { max(self, other) }
+
+  fn convert<U: Lane>(self) -> Checked<U> {
+    if Int.of(self) is some(n) { return U.from_int(n) }
+    if u64.of(self) is some(n) { return U.from_u64(n) }
+    Checked { ..U.from_int(0), overflows: true }
+  }
+
+  fn from_int(n: Int) -> Checked<i128> { fitting(i128(n)) }
+  fn from_u64(n: u64) -> Checked<i128> { fitting(i128(n)) }
+  fn from_float(_x: F64) -> Checked<i128> { panic("a total of floats is a float") }
+}
+
 // A float never overflows, since it has infinities.
 F32 is Lane {
   size = 4
@@ -194,6 +237,8 @@ F32 is Lane {
   fn store(self, edit bytes: [u8], at: Int) { bytes.store_le32(at, @bits()) }
   fn plus(self, other: F32) -> Checked<F32> { fitting(self + other) }
   fn times(self, other: F32) -> Checked<F32> { fitting(self * other) }
+  fn lesser(self, other: F32) -> F32 { min(self, other) }
+  fn greater(self, other: F32) -> F32 { max(self, other) }
   fn convert<U: Lane>(self) -> Checked<U> { U.from_float(self) }
   fn from_int(n: Int) -> Checked<F32> { fitting(F32(n)) }
   fn from_u64(n: u64) -> Checked<F32> { fitting(F32(n)) }
@@ -206,6 +251,8 @@ F64 is Lane {
   fn store(self, edit bytes: [u8], at: Int) { bytes.store_le64(at, @bits()) }
   fn plus(self, other: F64) -> Checked<F64> { fitting(self + other) }
   fn times(self, other: F64) -> Checked<F64> { fitting(self * other) }
+  fn lesser(self, other: F64) -> F64 { min(self, other) }
+  fn greater(self, other: F64) -> F64 { max(self, other) }
   fn convert<U: Lane>(self) -> Checked<U> { U.from_float(self) }
   fn from_int(n: Int) -> Checked<F64> { fitting(F64(n)) }
   fn from_u64(n: u64) -> Checked<F64> { fitting(F64(n)) }
