@@ -2,6 +2,7 @@
 // `output` of `buffer`. It either writes all of it, or fails and writes nothing.
 
 import ./engine/elementwise
+import ./engine/reduction { Reduction }
 import ./engine/tiles { usual_capacity }
 import ./engine/view { Input, Problem, View }
 
@@ -25,4 +26,13 @@ export fn convert(edit buffer: [u8], output: View, input: Input) fails Problem {
   claim if fails { buffer == old buffer }
 
   elementwise.convert(edit buffer, output, input, usual_capacity)
+}
+
+// Reduces `input` along `axes`. The output has the input's shape, with those axes either left out
+// or of length one. The two element types may differ, if both are integers or both are floats.
+export fn reduce(edit buffer: [u8], output: View, input: Input, how: Reduction, axes: [Size])
+    fails Problem {
+  claim if fails { buffer == old buffer }
+
+  reduction.reduce(how, edit buffer, output, input, axes, usual_capacity)
 }

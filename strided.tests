@@ -111,3 +111,55 @@ test "converting to the same type keeps every bit of a NaN" {
   convert(edit out, one, given(nan, one))
   expect out == nan
 }
+
+test "a matrix is reduced along any of its axes" {
+  numbers = counting(6)
+  matrix = given(numbers, at(0, [2, 3], [3, 1]))
+  var out = List.filled(3, u8(0))
+  reduce(edit out, at(0, [3], [1]), matrix, :product, [0])
+  expect out == [4, 10, 18]
+  reduce(edit out, at(0, [2, 1], [1, 1]), matrix, :max, [1])
+  expect out == [3, 6, 18]
+  reduce(edit out, at(2, [], []), matrix, :sum, [1, 0])
+  expect out == [3, 6, 21]
+}
+
+test "the sums of rows can replace any one column" {
+  var data = counting(6)
+  column = each(0, 1, 2)
+  reduce(edit data, at(column, [2], [3]), in_place(at(0, [2, 3], [3, 1])), :sum, [1])
+  expect data[column] == 6 and data[3 + column] == 15
+}
+
+test "a sum overflows by its answer, in the output's type" {
+  rows = given([127, 1, 0xff, 127, 1, 0], View { ..at(0, [2, 3], [3, 1]), element: :i8 })
+  var out: List<u8> = [9, 9]
+  expect reduce(edit out, View { ..at(0, [2], [1]), element: :i8 }, rows, :sum, [
+    1,
+  ]) fails :overflow([1])
+  expect out == [9, 9]
+  reduce(edit out, at(0, [2], [1]), rows, :sum, [1])
+  expect out == [127, 128]
+}
+
+test "no elements have a sum and a product, but no least" {
+  (pair, nothing) = (at(0, [2], [1]), in_place(at(0, [2, 0], [1, 1])))
+  var out: List<u8> = [9, 9]
+  reduce(edit out, pair, nothing, :sum, [1])
+  expect out == [0, 0]
+  reduce(edit out, pair, nothing, :product, [1])
+  expect out == [1, 1]
+  expect reduce(edit out, pair, nothing, :min, [1]) fails :nothing_to_compare
+}
+
+test "a reduction's axes, shape and type are checked" {
+  var data = counting(8)
+  (pair, matrix) = (at(0, [2], [1]), in_place(at(2, [2, 3], [3, 1])))
+  expect reduce(edit data, pair, matrix, :sum, [2]) fails :wrong_axis(2)
+  expect reduce(edit data, pair, matrix, :sum, [1, 1]) fails :wrong_axis(1)
+  expect reduce(edit data, pair, matrix, :sum, [0]) fails :wrong_shape(:input)
+  expect reduce(edit data, at(0, [1, 2], [1, 1]), matrix, :sum, [1]) fails :wrong_shape(:input)
+  expect reduce(edit data, View { ..at(0, [2], [4]), element: :f32 }, matrix, :sum, [
+    1,
+  ]) fails :wrong_element(:input)
+}

@@ -6,7 +6,17 @@ import ./layout { Axis }
 // `size` is the number of bytes in an element.
 pub data Block { start: Int, size: Size, down: Axis, across: Axis }
 
-pub fn Block.byte_count(self) -> Size { @down.length * @across.length * @size }
+pub fn Block.count(self) -> Size { @down.length * @across.length }
+pub fn Block.byte_count(self) -> Size { @count() * @size }
+
+// Passes `visit` each element's index and address, in row-major order.
+pub inline fn Block.each_address(self, visit: fn(Int, Int)) {
+  for row in 0..@down.length {
+    for column in 0..@across.length {
+      visit(row * @across.length + column, @start + row * @down.stride + column * @across.stride)
+    }
+  }
+}
 
 // Whether the block is already a run in its buffer.
 pub fn Block.is_run(self) -> Bool {

@@ -58,6 +58,10 @@ pub type Problem =
   | wrong_element(Argument)
   // The view's shape doesn't go with the output's.
   | wrong_shape(Argument)
+  // A reduction names this axis twice, or the input doesn't have it.
+  | wrong_axis(Size)
+  // A min or a max is along an axis of length zero.
+  | nothing_to_compare
   // Two of the output's elements may share a byte.
   | output_overlaps_itself
   // No order was found in which the output is written without spoiling an input.
@@ -73,6 +77,8 @@ Problem is Shown {
       :out_of_bounds(which) => "the {which} view reaches outside its buffer"
       :wrong_element(which) => "the {which} view's element type doesn't go with the output's"
       :wrong_shape(which) => "the {which} view's shape doesn't go with the output's"
+      :wrong_axis(axis) => "axis {axis} is named twice, or the input doesn't have it"
+      :nothing_to_compare => "there are no elements to take a min or a max of"
       :output_overlaps_itself => "the output's elements may overlap each other"
       :unsafe_overlap => "the output may overwrite an input before it's read"
       :overflow(position) => "the answer at {position} doesn't fit the output's element type"

@@ -1,0 +1,229 @@
+// The operations in which each answer comes from all the elements along some axes of the input.
+
+import ./blocks { Block, Reader }
+import ./elementwise
+import ./kernels { Format, Operation }
+import ./layout { Axis, Layout, Span }
+import ./plan { Plan }
+import ./tiles { Capacity, Tile, Tiling }
+import ./view { Element, Input, Problem, View }
+import ./walk { Walk }
+
+// How the elements along the reduced axes become one.
+pub type Reduction = sum | product | min | max
+
+table operation_of(reduction: Reduction) -> Operation {
+  :sum     => :add
+  :product => :multiply
+  :min     => :min
+  :max     => :max
+}
+
+pub fn reduce(
+  reduction: Reduction,
+  edit buffer: [u8],
+  output: View,
+  input: Input,
+  axes: [Size],
+  capacity: Capacity,
+) fails Problem {
+  claim if fails { buffer == old buffer }
+
+  out_layout = output.layout(buffer.size, :output)
+  in_layout = input.view.layout(input.bytes(buffer).size, :input)
+  (kept, reduced) = split(in_layout, axes, out_layout)
+  (from, to) = (input.view.element, output.element)
+  if from.is_float != to.is_float { fail :wrong_element(:input) }
+  if out_layout.is_empty() { return }
+  if reduced.is_empty() {
+    identity = Input { buffer: :separate([identity_of(reduction)]), view: single_byte }
+    return elementwise.convert(edit buffer, output, identity, capacity)
+  }
+
+  var plan = Plan<2>.new([out_layout, kept], to.size)
+  span = reduced.span()
+  plan.protect(1, input, in_layout, Span { low: span.low, high: span.high + from.size - 1 })
+
+  count = reduced.count() else panic("the whole input has a count")
+  var totals = Totals.new(reduction, from, reduced, count, capacity)
+  plan.write(
+    edit buffer,
+    capacity,
+    can_overflow(reduction, from, to, count),
+    (current, tile, edit answers) => {
+      totals.gather(input.bytes(current), tile)
+      kernels.convert(totals.format, totals.run(tile), :plain(to), edit answers)
+    },
+  )
+}
+
+// Parts the input's axes into those that are kept, which have to have the output's shape, and those
+// that are reduced. An element's address is the sum of its addresses in the two.
+fn split(input: Layout, axes: [Size], output: Layout) -> (Layout, Layout) fails Problem {
+  var is_reduced = List.filled(input.axes.size, false)
+  for axis in axes {
+    if axis >= is_reduced.size or is_reduced[axis] { fail :wrong_axis(axis) }
+    is_reduced[axis] = true
+  }
+
+  var kept = Layout { start: input.start, axes: [] }, reduced = Layout { start: 0, axes: [] }
+  for i, axis in input.axes {
+    if not is_reduced[i] {
+      kept.axes.push(axis)
+      continue
+    }
+
+    reduced.axes.push(axis)
+    if output.axes.size == input.axes.size { kept.axes.push(Axis { length: 1, stride: 0 }) }
+  }
+
+  is_same_shape = kept.axes.size == output.axes.size
+    and kept.axes.size.all_below(i => kept.axes[i].length == output.axes[i].length)
+  if not is_same_shape { fail :wrong_shape(:input) }
+  (kept, reduced)
+}
+
+const single_byte = View { element: :u8, offset: 0, shape: [], strides: [] }
+
+// The answer for no elements.
+fn identity_of(reduction: Reduction) -> u8 fails Problem {
+  match reduction {
+    :sum => 0
+    :product => 1
+    :min | :max => fail :nothing_to_compare
+  }
+}
+
+// Whether an integer type has room for every sum of `count` elements of another.
+fn holds_sum(total: Element, element: Element, count: Int) -> Bool {
+  sign_bit = Int(total.is_signed and not element.is_signed)
+  kernels.always_fits(element, total)
+    and 8 * element.size + sign_bit + (count - 1).bit_width() <= 8 * total.size
+}
+
+fn can_overflow(reduction: Reduction, from: Element, to: Element, count: Int) -> Bool {
+  not to.is_float and match reduction {
+    :sum => not holds_sum(to, from, count)
+    :product => true
+    :min | :max => not kernels.always_fits(from, to)
+  }
+}
+
+// A format in which no step along the way can overflow.
+fn total_format(reduction: Reduction, element: Element, count: Int) -> Format {
+  if reduction is :min | :max { return :plain(element) }
+  if element.is_float { return :plain(:f64) }
+  if reduction is :sum and holds_sum(:i64, element, count) { :plain(:i64) } else { :wide }
+}
+
+// Works out the totals of one tile of the output at a time. The input is the tile's operand 1.
+type Totals {
+  operation: Operation,
+  format: Format,
+  // The reduced axes, whose addresses count from a kept element's.
+  terms: Tiling<1>,
+  source: Source,
+  totals: List<u8> = [],
+  spare: List<u8> = [],
+}
+
+fn Totals.new(
+  reduction: Reduction,
+  element: Element,
+  reduced: Layout,
+  count: Int,
+  capacity: Capacity,
+) -> Totals {
+  // Rounding depends on the order, so floats keep to the shape's, and not to their memory's.
+  walk = Walk.of([reduced])
+  is_rounded = element.is_float and reduction is :sum | :product
+  terms = Tiling.in_order(if is_rounded { walk } else { walk.by_address() }, capacity)
+
+  format = total_format(reduction, element, count)
+  source = Source { element, format, reader: Reader.new() }
+  Totals { operation: operation_of(reduction), format, terms, source }
+}
+
+// The totals that were last gathered.
+fn Totals.run(self, tile: Tile<2>) -> [u8] { @totals[..tile.count() * @format.size()] }
+
+// Each total takes its terms in the same order either way, so the choice is only about speed.
+fn Totals.gather(edit self, bytes: [u8], tile: Tile<2>) {
+  @totals.grow_to(tile.count() * @format.size(), 0)
+  outputs = tile.block(1, @source.element.size)
+  for number in 0..@terms.count() {
+    terms = @terms.tile(number).block(0, outputs.size)
+    if is_quicker_along(terms, outputs) {
+      @fold_along(bytes, outputs, terms, number == 0)
+    } else {
+      @combine_across(bytes, outputs, terms, number == 0)
+    }
+  }
+}
+
+// Whether the inner loop should go along one total's terms, and not across the totals.
+fn is_quicker_along(terms: Block, outputs: Block) -> Bool {
+  if min(terms.count(), outputs.count()) < 16 { return terms.count() > outputs.count() }
+  terms.across.stride.abs() < outputs.across.stride.abs()
+}
+
+fn Totals.fold_along(edit self, bytes: [u8], outputs: Block, terms: Block, is_first: Bool) {
+  size = @format.size()
+  outputs.each_address((index, address) => {
+    block = Block { ..terms, start: address + terms.start }
+    @source.load(bytes, block)
+    run = @source.run(bytes, block)
+    edit total = @totals[index * size..][..size]
+    if is_first { total.copy_from(run[..size]) }
+    kernels.fold(@operation, @format, if is_first { run[size..] } else { run }, edit total)
+  })
+}
+
+fn Totals.combine_across(edit self, bytes: [u8], outputs: Block, terms: Block, is_first: Bool) {
+  @spare.grow_to(@totals.size, 0)
+  terms.each_address((index, address) => {
+    block = Block { ..outputs, start: outputs.start + address }
+    @source.load(bytes, block)
+    run = @source.run(bytes, block)
+    if is_first and index == 0 {
+      @spare[..run.size].copy_from(run)
+    } else if not kernels.combine(
+      @operation,
+      @format,
+      @totals[..run.size],
+      run,
+      edit @spare[..run.size],
+    ) {
+      panic("the format has room for every total")
+    }
+
+    swap(edit @totals, edit @spare)
+  })
+}
+
+// Presents blocks of the input as runs in the totals' format.
+type Source { element: Element, format: Format, reader: Reader, widened: List<u8> = [] }
+
+fn Source.load(edit self, bytes: [u8], block: Block) {
+  @reader.load(bytes, block)
+  if @format == :plain(@element) { return }
+
+  size = block.count() * @format.size()
+  @widened.grow_to(size, 0)
+  if not kernels.convert(
+    :plain(@element),
+    @reader.run(bytes, block),
+    @format,
+    edit @widened[..size],
+  ) {
+    panic("the format has room for every element")
+  }
+}
+
+fn Source.run(self, bytes: [u8], block: Block) -> [u8] {
+  if @format == :plain(@element) {
+    @reader.run(bytes, block)
+  } else {
+    @widened[..block.count() * @format.size()]
+  }
+}
