@@ -1,33 +1,8 @@
 import random { Rng }
-import ./model { Outcome, value_at }
-import ./samples { any_bytes, any_home, any_operand, any_output, any_shape, capacities, one_of }
+import ./model { Kind, compare, value_at }
+import ./samples { any_bytes, any_home, any_operand, any_output, any_shape, one_of }
 import ./values
 import ./view { Element }
-
-// What a drawn call turned out to try.
-type Kind = plain | overlapped | overflowed | refused
-
-// Expects `call` to do as the model does with every size of tile, unless it's fair to refuse it.
-fn compare(
-  buffer: [u8],
-  output: View,
-  inputs: [Input],
-  expected: Outcome,
-  call: fn(edit [u8], Capacity) fails Problem,
-) -> Kind {
-  for capacity in capacities {
-    outcome = model.observed(buffer, (edit bytes) => call(edit bytes, capacity))
-    if outcome == :refused(:unsafe_overlap)
-        and inputs.any(input => model.may_be_refused(output, input)) {
-      return :refused
-    }
-
-    expect outcome == expected
-  }
-
-  if expected is :overflowed(_) { return :overflowed }
-  if inputs.any(input => model.shares_a_byte(output, input)) { :overlapped } else { :plain }
-}
 
 fn try_combining(edit rng: Rng) -> Kind {
   operation = one_of(edit rng, [Operation.add, :multiply])

@@ -1,6 +1,7 @@
 // What each call should do, written from the spec's words. It reads every input before it writes
 // anything, goes one position at a time, and calls nothing of the library's.
 
+import ./tiles { Capacity }
 import ./values { Value, decode, encode, size_of }
 import ./view { Input, Problem, View }
 
@@ -45,7 +46,7 @@ pub fn expected(buffer: [u8], output: View, answer: fn([Size]) -> Value?) -> Out
   :wrote(after)
 }
 
-pub fn observed(buffer: [u8], call: fn(edit [u8]) fails Problem) -> Outcome {
+fn observed(buffer: [u8], call: fn(edit [u8]) fails Problem) -> Outcome {
   var after = copy buffer
   call(edit after) catch problem {
     expect after == buffer
@@ -62,12 +63,12 @@ fn bytes_of(view: View) -> List<Int> {
   })
 }
 
-pub fn shares_a_byte(output: View, input: Input) -> Bool {
+fn shares_a_byte(output: View, input: Input) -> Bool {
   input.buffer is :same_as_output and Set.of(bytes_of(output)).has_any(Set.of(bytes_of(input.view)))
 }
 
 // The library may refuse what it can't show to be safe, but not views whose ends don't even meet.
-pub fn may_be_refused(output: View, input: Input) -> Bool {
+fn may_be_refused(output: View, input: Input) -> Bool {
   if input.buffer is :separate(_) { return false }
 
   (written, read) = (bytes_of(output).sorted(), bytes_of(input.view).sorted())
@@ -75,4 +76,31 @@ pub fn may_be_refused(output: View, input: Input) -> Bool {
     and not read.is_empty()
     and written[0] <= read[read.size - 1]
     and read[0] <= written[written.size - 1]
+}
+
+// Many tiles of one element, tiles that end partway along a row, and one tile for everything.
+const capacities = [1, 3, 8, 1024]
+
+// What a drawn call turned out to try.
+pub type Kind = plain | overlapped | overflowed | refused
+
+// Expects `call` to do as the model does with every size of tile, unless it's fair to refuse it.
+pub fn compare(
+  buffer: [u8],
+  output: View,
+  inputs: [Input],
+  wanted: Outcome,
+  call: fn(edit [u8], Capacity) fails Problem,
+) -> Kind {
+  for capacity in capacities {
+    outcome = observed(buffer, (edit bytes) => call(edit bytes, capacity))
+    if outcome == :refused(:unsafe_overlap) and inputs.any(input => may_be_refused(output, input)) {
+      return :refused
+    }
+
+    expect outcome == wanted
+  }
+
+  if wanted is :overflowed(_) { return :overflowed }
+  if inputs.any(input => shares_a_byte(output, input)) { :overlapped } else { :plain }
 }

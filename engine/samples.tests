@@ -4,9 +4,6 @@ import random { Rng }
 import ./values { edges_of, encode, is_real, size_of }
 import ./view { Element, Input, View }
 
-// Many tiles of one element, tiles that end partway along a row, and one tile for everything.
-pub const capacities = [1, 3, 8, 1024]
-
 pub data Sample { element: Element, offset: Size, shape: List<Size>, strides: List<Int> }
 
 pub fn Sample.view(self) -> View {

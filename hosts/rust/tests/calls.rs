@@ -2,8 +2,8 @@
 
 use simulator::{bytes_mut, Layout, Number};
 use std::fmt::Debug;
-use stet_strided::borrowed::{add, convert, multiply, InputRef, ViewRef};
-use stet_strided::{stet, Argument, Problem};
+use stet_strided::borrowed::{add, convert, multiply, reduce, InputRef, ViewRef};
+use stet_strided::{stet, Argument, Problem, Reduction};
 
 /// More than two tiles, and not a whole number of vectors.
 const COUNT: usize = 2_503;
@@ -134,6 +134,64 @@ fn a_matrix_is_added_to_its_transpose_but_not_in_place() {
     let mut out = vec![0.0; 75 * 75];
     add(bytes_mut(&mut out), &plain.view(), &plain.of(&matrix), &turned.of(&matrix)).unwrap();
     assert_eq!(out, expected);
+}
+
+/// Reduces each row of a matrix that's laid out by rows, and then by columns.
+fn check_rows<T: Number, U>(rows: &[Vec<T>], how: Reduction, exact: impl Fn(&[T]) -> U)
+where
+    U: Number + Default + Debug,
+{
+    let (height, width) = (rows.len(), rows[0].len());
+    let expected: Vec<U> = rows.iter().map(|row| exact(row)).collect();
+    let by_columns = (0..width).flat_map(|i| rows.iter().map(move |row| row[i])).collect();
+    let column = Layout::new::<U>(0, &[height], &[1]);
+    for (data, strides) in [(rows.concat(), [width as i64, 1]), (by_columns, [1, height as i64])] {
+        let matrix = Layout::new::<T>(0, &[height, width], &strides);
+        let mut out = vec![U::default(); height];
+        reduce(bytes_mut(&mut out), &column.view(), &matrix.of(&data), how, &[1]).unwrap();
+        assert_eq!(format!("{out:?}"), format!("{expected:?}"));
+    }
+}
+
+fn scrambled_rows<T>(number: impl Fn(i64) -> T) -> Vec<Vec<T>> {
+    let scrambled = |i: usize| (i as i64).pow(2).wrapping_mul(0x1e37_79b9_7f4a_7c15) >> 12;
+    (0..67).map(|row| (0..COUNT).map(|i| number(scrambled(row * COUNT + i))).collect()).collect()
+}
+
+#[test]
+fn integer_reductions_agree_with_rust() {
+    macro_rules! check {
+        ($($type:ty => $total:ty),*) => {$(
+            let rows = scrambled_rows(|n| (n & if <$type>::MIN == 0 { i64::MAX >> 12 } else { -1 }) as $type);
+            check_rows(&rows, Reduction::Sum, |row| row.iter().map(|&n| n as $total).sum::<$total>());
+            check_rows(&rows, Reduction::Min, |row| *row.iter().min().unwrap());
+            check_rows(&rows, Reduction::Max, |row| *row.iter().max().unwrap());
+        )*};
+    }
+    check!(i8 => i32, i16 => i32, i32 => i64, i64 => i64, u8 => u32, u16 => u32, u32 => u64, u64 => u64);
+}
+
+#[test]
+fn float_reductions_round_as_a_plain_loop_does_in_any_layout() {
+    macro_rules! check {
+        ($($type:ty),*) => {$(
+            let mut rows = scrambled_rows(|n| 1.0 + n as $type / 3e16);
+            let widened = |row: &[$type]| row.iter().map(|&x| f64::from(x)).collect::<Vec<_>>().into_iter();
+            check_rows(&rows, Reduction::Sum, |row| widened(row).sum::<f64>() as $type);
+            check_rows(&rows, Reduction::Product, |row| widened(row).product::<f64>() as $type);
+
+            // A NaN wins wherever it is, and of two zeros, the negative one is the lesser.
+            for i in 0..20 {
+                rows[i][i * 131] = <$type>::NAN;
+                rows[20 + i] = (0..COUNT).map(|k| if k == i * 131 { -0.0 } else { 0.0 }).collect();
+                rows[40 + i] = rows[20 + i].iter().map(|x| -x).collect();
+            }
+            let nan_in = |row: &[$type]| row.iter().copied().find(|x| x.is_nan());
+            check_rows(&rows, Reduction::Min, |row| nan_in(row).or(row.iter().copied().min_by(<$type>::total_cmp)).unwrap());
+            check_rows(&rows, Reduction::Max, |row| nan_in(row).or(row.iter().copied().max_by(<$type>::total_cmp)).unwrap());
+        )*};
+    }
+    check!(f32, f64);
 }
 
 #[test]
