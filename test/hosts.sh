@@ -6,3 +6,6 @@ stet build --lib rust strided.stet -o dist/rust
 cargo test --release --offline --quiet --manifest-path hosts/rust/Cargo.toml
 cargo run --release --offline --quiet --manifest-path hosts/rust/Cargo.toml > dist/demo.txt
 diff hosts/rust/demo.txt dist/demo.txt
+
+# The benchmark compares its answers too, here on 16 million elements.
+cargo run --release --offline --quiet --manifest-path hosts/rust/Cargo.toml --bin bench 4000
