@@ -27,7 +27,8 @@ pub trait Lane: Plain {
   from_float(x: F64) -> Checked<Self>
 }
 
-// The integers of up to 32 bits. An Int has room to work on them exactly, so they share one Lane.
+// The integers of up to 32 bits. They share one Lane, and only give what depends on their width.
+// Their arithmetic avoids Ints, which would fit fewer of them in a vector.
 pub trait Narrow: Plain + Ordered {
   const width: Int
   const low: Int
@@ -41,6 +42,8 @@ pub trait Narrow: Plain + Ordered {
 
   widened(self) -> Int
   wrapped(n: Int) -> Self
+  wrapping_sum(self, other: Self) -> Self
+  product(self, other: Self) -> Checked<Self>
 }
 
 i8 is Narrow {
@@ -51,6 +54,12 @@ i8 is Narrow {
   fn write(self, edit bytes: [u8], at: Int) { bytes[at] = u8.wrap(self) }
   fn widened(self) -> Int { self }
   fn wrapped(n: Int) -> i8 { i8.wrap(n) }
+  fn wrapping_sum(self, other: i8) -> i8 { self +% other }
+
+  fn product(self, other: i8) -> Checked<i8> {
+    exact = i16(self) * other
+    Checked { value: i8.wrap(exact), overflows: i8.wrap(exact) != exact }
+  }
 }
 
 i16 is Narrow {
@@ -61,6 +70,12 @@ i16 is Narrow {
   fn write(self, edit bytes: [u8], at: Int) { bytes.store_le16(at, u16.wrap(self)) }
   fn widened(self) -> Int { self }
   fn wrapped(n: Int) -> i16 { i16.wrap(n) }
+  fn wrapping_sum(self, other: i16) -> i16 { self +% other }
+
+  fn product(self, other: i16) -> Checked<i16> {
+    exact = i32(self) * other
+    Checked { value: i16.wrap(exact), overflows: i16.wrap(exact) != exact }
+  }
 }
 
 i32 is Narrow {
@@ -71,6 +86,12 @@ i32 is Narrow {
   fn write(self, edit bytes: [u8], at: Int) { bytes.store_le32(at, u32.wrap(self)) }
   fn widened(self) -> Int { self }
   fn wrapped(n: Int) -> i32 { i32.wrap(n) }
+  fn wrapping_sum(self, other: i32) -> i32 { self +% other }
+
+  fn product(self, other: i32) -> Checked<i32> {
+    exact = Int(self) * other
+    Checked { value: i32.wrap(exact), overflows: i32.wrap(exact) != exact }
+  }
 }
 
 u8 is Narrow {
@@ -81,6 +102,12 @@ u8 is Narrow {
   fn write(self, edit bytes: [u8], at: Int) { bytes[at] = self }
   fn widened(self) -> Int { self }
   fn wrapped(n: Int) -> u8 { u8.wrap(n) }
+  fn wrapping_sum(self, other: u8) -> u8 { self +% other }
+
+  fn product(self, other: u8) -> Checked<u8> {
+    exact = u16(self) * other
+    Checked { value: u8.wrap(exact), overflows: u8.wrap(exact) != exact }
+  }
 }
 
 u16 is Narrow {
@@ -91,6 +118,12 @@ u16 is Narrow {
   fn write(self, edit bytes: [u8], at: Int) { bytes.store_le16(at, self) }
   fn widened(self) -> Int { self }
   fn wrapped(n: Int) -> u16 { u16.wrap(n) }
+  fn wrapping_sum(self, other: u16) -> u16 { self +% other }
+
+  fn product(self, other: u16) -> Checked<u16> {
+    exact = u32(self) * other
+    Checked { value: u16.wrap(exact), overflows: u16.wrap(exact) != exact }
+  }
 }
 
 u32 is Narrow {
@@ -101,14 +134,15 @@ u32 is Narrow {
   fn write(self, edit bytes: [u8], at: Int) { bytes.store_le32(at, self) }
   fn widened(self) -> Int { self }
   fn wrapped(n: Int) -> u32 { u32.wrap(n) }
+  fn wrapping_sum(self, other: u32) -> u32 { self +% other }
+
+  fn product(self, other: u32) -> Checked<u32> {
+    exact = u64(self) * other
+    Checked { value: u32.wrap(exact), overflows: u32.wrap(exact) != exact }
+  }
 }
 
 pub data Small<T: Narrow> { number: T }
-
-inline fn narrowed<T: Narrow>(n: Int) -> Checked<Small<T>> {
-  number = T.wrapped(n)
-  Checked { value: Small { number }, overflows: number.widened() != n }
-}
 
 pub Small<T: Narrow> is Lane {
   size = T.width
@@ -116,18 +150,26 @@ pub Small<T: Narrow> is Lane {
   fn store(self, edit bytes: [u8], at: Int) { @number.write(edit bytes, at) }
 
   fn plus(self, other: Small<T>) -> Checked<Small<T>> {
-    narrowed<T>(@number.widened() + other.number.widened())
+    number = @number.wrapping_sum(other.number)
+    Checked {
+      value: Small { number },
+      overflows: (number < @number) != (other.number < T.wrapped(0)),
+    }
   }
 
   fn times(self, other: Small<T>) -> Checked<Small<T>> {
-    // Only a product of two u32s can wrap, and it's then negative, which no u32 is.
-    narrowed<T>(@number.widened() *% other.number.widened())
+    product = @number.product(other.number)
+    Checked { value: Small { number: product.value }, overflows: product.overflows }
   }
 
   fn lesser(self, other: Small<T>) -> Small<T> { Small { number: min(@number, other.number) } }
   fn greater(self, other: Small<T>) -> Small<T> { Small { number: max(@number, other.number) } }
   fn convert<U: Lane>(self) -> Checked<U> { U.from_int(@number.widened()) }
-  fn from_int(n: Int) -> Checked<Small<T>> { narrowed<T>(n) }
+
+  fn from_int(n: Int) -> Checked<Small<T>> {
+    number = T.wrapped(n)
+    Checked { value: Small { number }, overflows: number.widened() != n }
+  }
 
   fn from_u64(n: u64) -> Checked<Small<T>> {
     Checked { value: Small { number: T.wrapped(Int.wrap(n)) }, overflows: n > T.high }
