@@ -1,6 +1,7 @@
 // Moves small rectangles of elements between a strided buffer and a run, where they lie side by
 // side in row-major order.
 
+import ./lanes { Lane, Small }
 import ./layout { Axis }
 
 // `size` is the number of bytes in an element.
@@ -75,30 +76,65 @@ fn Block.is_quicker_down(self) -> Bool {
 
 fn copy_block(from: [u8], source: Block, edit to: [u8], target: Block, is_down: Bool) {
   (a, b) = if is_down { (source.transposed(), target.transposed()) } else { (source, target) }
-  for row in 0..a.down.length {
-    (at, into) = (a.start + row * a.down.stride, b.start + row * b.down.stride)
-    if a.across.stride == a.size and b.across.stride == a.size {
-      width = a.across.length * a.size
-      to[into..into + width].copy_from(from[at..at + width])
-      continue
-    }
 
-    match a.size {
-      1 => each_pair(at, a.across, into, b.across, (i, j) => to[j] = from[i])
-      2 => each_pair(at, a.across, into, b.across, (i, j) => to.store_le16(j, from.load_le16(i)))
-      4 => each_pair(at, a.across, into, b.across, (i, j) => to.store_le32(j, from.load_le32(i)))
-      8 => each_pair(at, a.across, into, b.across, (i, j) => to.store_le64(j, from.load_le64(i)))
-      else => panic("an element has 1, 2, 4 or 8 bytes")
+  // Elements move as unsigned integers, so that a float keeps all its bits.
+  match a.size {
+    1 => copy_rows<Small<u8>>(from, a, edit to, b)
+    2 => copy_rows<Small<u16>>(from, a, edit to, b)
+    4 => copy_rows<Small<u32>>(from, a, edit to, b)
+    8 => copy_rows<u64>(from, a, edit to, b)
+    else => panic("an element has 1, 2, 4 or 8 bytes")
+  }
+}
+
+simd fn copy_rows<T: Lane>(from: [u8], source: Block, edit to: [u8], target: Block) {
+  count = source.across.length
+  width = count * T.size
+  (from_stride, to_stride) = (source.across.stride, target.across.stride)
+  for row in 0..source.down.length {
+    (at, into) = (source.start + row * source.down.stride, target.start + row * target.down.stride)
+    if to_stride != T.size {
+      copy_strided<T>(from, at, from_stride, edit to, into, to_stride, count)
+    } else if from_stride == T.size {
+      to[into..][..width].copy_from(from[at..][..width])
+    } else if from_stride == -T.size {
+      copy_reversed<T>(from[at + T.size - width..][..width], edit to[into..][..width])
+    } else if from_stride == 0 {
+      fill(T.load(from, at), edit to[into..][..width])
+    } else {
+      copy_strided<T>(from, at, from_stride, edit to, into, T.size, count)
     }
   }
 }
 
-// Passes `move` the addresses along two axes of the same length.
-inline fn each_pair(a_start: Int, a: Axis, b_start: Int, b: Axis, move: fn(Int, Int)) {
-  var a_at = a_start, b_at = b_start
-  for _ in 0..a.length {
-    move(a_at, b_at)
-    a_at += a.stride
-    b_at += b.stride
+inline fn copy_reversed<T: Lane>(from: [u8], edit to: [u8]) {
+  require from.size == to.size
+
+  count = to.size / T.size
+  for i in 0..count {
+    T.load(from, (count - 1 - i) * T.size).store(edit to, i * T.size)
+  }
+}
+
+inline fn fill<T: Lane>(value: T, edit to: [u8]) {
+  for i in 0..to.size / T.size { value.store(edit to, i * T.size) }
+}
+
+inline fn copy_strided<T: Lane>(
+  from: [u8],
+  from_start: Int,
+  from_stride: Int,
+  edit to: [u8],
+  to_start: Int,
+  to_stride: Int,
+  count: Size,
+) {
+  var at = from_start, into = to_start
+  for _ in 0..count {
+    T.load(from, at).store(edit to, into)
+
+    // An address and a stride are both far below 2^62, so these can't wrap.
+    at = at +% from_stride
+    into = into +% to_stride
   }
 }
