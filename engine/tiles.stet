@@ -53,9 +53,10 @@ pub fn Tiling.in_order(take walk: Walk<n>, capacity: Capacity) -> Tiling<n> {
 // Tiles that visit the positions in whichever order is quickest.
 pub fn Tiling.in_any_order(take walk: Walk<n>, capacity: Capacity) -> Tiling<n> {
   padded = with_two_loops(walk)
-  if crossing_loop(padded) is some(down) {
-    // A square uses whole cache lines of both the output and a transposed input.
-    rows = min(padded.loops[down].length, capacity.isqrt())
+  if crossing_loop(padded) is some((down, stride)) {
+    // These are enough rows to use whole cache lines of a transposed input. Any more would shorten
+    // the other operands' rows, which makes a large call about a third slower.
+    rows = min(min(padded.loops[down].length, cache_line.ceil_div(stride)), capacity.isqrt())
     return cut(padded, down, capacity / rows, capacity)
   }
 
@@ -74,15 +75,17 @@ fn with_two_loops<n>(take walk: Walk<n>) -> Walk<n> {
   padded
 }
 
-// If an operand jumps between cache lines in the innermost loop, an outer one in which it doesn't.
-fn crossing_loop<n>(walk: Walk<n>) -> Int? {
+// If an operand jumps between cache lines in the innermost loop, this finds an outer loop in which
+// it doesn't. It gives that loop's depth, and the size of the operand's stride there.
+fn crossing_loop<n>(walk: Walk<n>) -> (Int, Int)? {
   last = walk.loops.size - 1
   for operand in 0..n {
     if walk.loops[last].strides[operand].abs() < cache_line { continue }
 
-    found =
-      walk.loops[..last].find_last_where(nested => 0 < nested.strides[operand].abs() < cache_line)
-    if found is not none { return found }
+    for depth in reverse 0..last {
+      stride = walk.loops[depth].strides[operand].abs()
+      if 0 < stride < cache_line { return (depth, stride) }
+    }
   }
 
   none

@@ -41,6 +41,6 @@ fn first_tile(loops: [(Int, [Int; 2])]) -> (Int, Int) {
 
 test "a tile's shape suits the memory that it covers" {
   expect first_tile([(9, [16_000, 0]), (2000, [8, 8])]) == (1, 1024)
-  expect first_tile([(2000, [16_000, 8]), (2000, [8, 16_000])]) == (32, 32)
+  expect first_tile([(2000, [16_000, 8]), (2000, [8, 16_000])]) == (8, 128)
   expect first_tile([(2000, [72, 72]), (3, [24, 8]), (3, [8, 24])]) == (341, 3)
 }
