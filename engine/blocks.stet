@@ -19,6 +19,12 @@ pub inline fn Block.each_address(self, visit: fn(Int, Int)) {
   }
 }
 
+pub fn Block.is_inside(self, buffer_size: Size) -> Bool {
+  (down, across) = ((@down.length - 1) * @down.stride, (@across.length - 1) * @across.stride)
+  @start + min(0, down) + min(0, across) >= 0
+    and @start + max(0, down) + max(0, across) + @size <= buffer_size
+}
+
 // Whether the block is already a run in its buffer.
 pub fn Block.is_run(self) -> Bool {
   (@across.length == 1 or @across.stride == @size)
@@ -40,6 +46,8 @@ pub fn Reader.new() -> Reader { Reader {} }
 
 // Gathers the block, unless it's a run already.
 pub fn Reader.load(edit self, bytes: [u8], block: Block) {
+  require block.is_inside(bytes.size)
+
   // A stretched input asks for one block many times. The copy can't be stale, since a call never
   // overwrites a byte that it has still to read.
   if block.is_run() or @held == block { return }
@@ -51,7 +59,7 @@ pub fn Reader.load(edit self, bytes: [u8], block: Block) {
 
 // The elements of the block that was last loaded.
 pub fn Reader.run(self, bytes: [u8], block: Block) -> [u8] {
-  require block.is_run() or @held == block
+  require if block.is_run() { block.is_inside(bytes.size) } else { @held == block }
 
   if block.is_run() {
     bytes[block.start..][..block.byte_count()]
@@ -62,6 +70,8 @@ pub fn Reader.run(self, bytes: [u8], block: Block) -> [u8] {
 
 // Spreads a run out into a block. The bytes between the block's elements are left alone.
 pub fn scatter(run: [u8], edit bytes: [u8], block: Block) {
+  require run.size == block.byte_count(), block.is_inside(bytes.size)
+
   copy_block(run, block.packed(), edit bytes, block, block.is_quicker_down())
 }
 

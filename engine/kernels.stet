@@ -71,6 +71,8 @@ inline fn combine_by<T: Lane>(
 // Works each item of `run` into the one item of `total`, from first to last. The caller chooses a
 // format that has room, since testing each step for overflow would rule out vector code.
 pub fn fold(operation: Operation, format: Format, run: [u8], edit total: [u8]) {
+  require total.size == format.size()
+
   match format {
     :plain(:i8) => fold_as<Small<i8>>(operation, run, edit total)
     :plain(:i16) => fold_as<Small<i16>>(operation, run, edit total)
@@ -105,6 +107,8 @@ inline fn fold_by<T: Lane>(run: [u8], edit total: [u8], f: fn(T, T) -> T) {
 
 // Converts each item of `run`, and returns whether every answer fits.
 pub fn convert(from: Format, run: [u8], to: Format, edit out: [u8]) -> Bool {
+  require run.size * to.size() == out.size * from.size()
+
   if from == to {
     out.copy_from(run)
     return true
