@@ -1,7 +1,6 @@
 // A nest of loops that goes through several layouts in step. Each layout is an operand, and the
 // first, which is usually the output, sets the shape.
 
-import arrays
 import ./layout { Axis, Layout }
 
 pub data Loop<n> { length: Size, strides: [Int; n] }
@@ -24,12 +23,14 @@ pub fn can_stretch(layout: Layout, to: Layout) -> Bool {
 pub fn Walk.of(layouts: [read Layout; n]) -> Walk<n> {
   require n > 0
 
-  var walk = Walk { starts: arrays.map(layouts, layout => layout.start), loops: [] }
+  var walk = Walk { starts: [0; n], loops: [] }
+  for operand, layout in layouts { walk.starts[operand] = layout.start }
   for i, axis in layouts[0].axes {
     if axis.length == 1 { continue }
 
     from_end = layouts[0].axes.size - i
-    strides = arrays.map(layouts, layout => stretched_stride(layout, from_end))
+    var strides = [0; n]
+    for operand, layout in layouts { strides[operand] = stretched_stride(layout, from_end) }
     walk.loops.push(Loop { length: axis.length, strides })
   }
 
