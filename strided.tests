@@ -1,5 +1,7 @@
 // Worked examples. Most use u8 elements, so that a buffer can be read as it's written.
 
+import ./engine/view { Element }
+
 fn at(offset: Size, shape: [Size], strides: [Int]) -> View {
   View { element: :u8, offset, shape, strides }
 }
@@ -162,4 +164,39 @@ test "a reduction's axes, shape and type are checked" {
   expect reduce(edit data, View { ..at(0, [2], [4]), element: :f32 }, matrix, :sum, [
     1,
   ]) fails :wrong_element(:input)
+}
+
+test "a view can have any number of axes" {
+  shape = List.filled_by(500, i => Size(if i % 100 == 7 { 2 } else { 1 }))
+  strides = List.filled_by(500, i => if i % 100 == 7 { 16 >> (i / 100) } else { Int.min_value() })
+  var data = counting(32)
+  tall = at(0, shape, strides)
+  add(edit data, tall, in_place(tall), in_place(tall))
+  expect data == counting(32).map(n => 2 * n)
+}
+
+// Any numbers at all, as a caller with a bug might give.
+data Wild { element: Element, offset: Size, axes: List<(Size, Int)> }
+
+test "no view makes a call panic" (a: Wild, b: Wild, axes: List<Size>) {
+  (a_shape, a_strides) = (a.axes.map(axis => axis.0), a.axes.map(axis => axis.1))
+  (b_shape, b_strides) = (b.axes.map(axis => axis.0), b.axes.map(axis => axis.1))
+  output = View { element: a.element, offset: a.offset, shape: a_shape, strides: a_strides }
+  input =
+    in_place(View { element: b.element, offset: b.offset, shape: b_shape, strides: b_strides })
+
+  var data = counting(200)
+  add(edit data, output, in_place(output), input) catch _ {}
+  convert(edit data, output, input) catch _ {}
+
+  // A stride of zero lets a few bytes stand for years of work.
+  if b_shape.sum(length => length.bit_width()) < 16 {
+    reduce(edit data, output, input, :sum, axes) catch _ {}
+  }
+}
+
+test "a problem says what went wrong, and where" {
+  expect "{Problem.overflow([2, 0])}"
+    == "the answer at [2, 0] doesn't fit the output's element type"
+  expect "{Problem.out_of_bounds(:left)}" == "the left view reaches outside its buffer"
 }

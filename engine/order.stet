@@ -17,6 +17,11 @@ pub table both(a: Order, b: Order) -> Order? {
   _           | _           => none
 }
 
+// Sharing an order never sends an input in a direction that it didn't ask for.
+pub proof fn both_are_served(a: Order, b: Order) {
+  claim if both(a, b) is some(order) { (a is :any or a == order) and (b is :any or b == order) }
+}
+
 // Whether the output's elements, of `size` bytes, follow one another with no byte shared.
 pub fn is_spread_out(output: Layout, size: Size) -> Bool { least_step(output.axes) >= size }
 
@@ -111,6 +116,20 @@ pub proof fn no_input_is_overwritten(
   distances_subtract(lead.axes, input.axes, output.axes, second)
   distance_is_bounded(lead.axes, first)
   distance_is_bounded(lead.axes, second)
+}
+
+// Working in place is never refused, so the law above isn't met by refusing everything.
+pub proof fn in_place_is_accepted(output: Layout, size: Size) {
+  claim if is_spread_out(output, size) {
+    safe_order(output, size, output, Span { low: 0, high: size - 1 }) == :any
+  }
+
+  still_has_no_span(difference(output, output).axes)
+}
+
+proof fn still_has_no_span(axes: [Axis]) {
+  require every axis in axes { axis.stride == 0 }
+  claim least_distance(axes) == 0 and greatest_distance(axes) == 0
 }
 
 spec fn step_bound(axes: [Axis]) -> Int {

@@ -1,0 +1,85 @@
+//! Sizes that only the built library can get through in good time.
+
+use simulator::{bytes_mut, Layout, Number};
+use std::fmt::Debug;
+use stet_strided::borrowed::{add, convert, reduce};
+use stet_strided::{stet, Problem, Reduction};
+
+#[test]
+fn a_call_needs_under_a_megabyte_however_large_its_arrays() {
+    let n = 2000;
+    let matrix = Layout::new::<i64>(0, &[n, n], &[n as i64, 1]);
+    let turned = Layout::new::<i64>(0, &[n, n], &[1, n as i64]);
+    let first_row = Layout::new::<i64>(0, &[n], &[1]);
+    let (ones, mut data) = (vec![1i64; n * n], vec![2i64; n * n]);
+    stet::Limits::new().memory(1 << 20).run(|| {
+        let buffer = bytes_mut(&mut data);
+        add(buffer, &matrix.view(), &matrix.in_place(), &turned.of(&ones)).unwrap();
+        reduce(buffer, &first_row.view(), &matrix.in_place(), Reduction::Sum, &[0]).unwrap();
+    });
+    assert!(data[..n].iter().all(|&sum| sum == 6000) && data[n..].iter().all(|&item| item == 3));
+}
+
+#[test]
+fn the_first_of_several_overflows_is_named_and_nothing_is_written() {
+    // The later position comes first in memory, many tiles away.
+    let turned = Layout::new::<i32>(0, &[1500, 1100], &[1, 1500]);
+    let mut data = vec![1; 1500 * 1100];
+    (data[700 + 1090 * 1500], data[701 + 3 * 1500]) = (i32::MAX, i32::MIN);
+    let before = data.clone();
+    let got = add(bytes_mut(&mut data), &turned.view(), &turned.in_place(), &turned.in_place());
+    assert!(matches!(got, Err(stet::Error::Failed(Problem::Overflow(at))) if at == [700, 1090]));
+    assert!(data == before);
+}
+
+#[test]
+fn a_sum_of_billions_of_terms_is_exact() {
+    // This is the first count at which the total passes what an i64 holds.
+    let count = (1 << 31) + 1;
+    let (terms, one) = (Layout::new::<u32>(0, &[count], &[0]), Layout::new::<u64>(0, &[], &[]));
+    let mut total = [0u64];
+    reduce(bytes_mut(&mut total), &one.view(), &terms.of(&[u32::MAX]), Reduction::Sum, &[0])
+        .unwrap();
+    assert_eq!(total[0], count as u64 * u64::from(u32::MAX));
+}
+
+#[test]
+fn addresses_go_past_four_gigabytes() {
+    // Only the pages that are touched take any memory.
+    let mut data = vec![0u8; (1 << 32) + 2];
+    data[1 << 32] = 5;
+    let (evens, odds) = (
+        Layout::new::<u8>(0, &[3], &[1 << 31]),
+        Layout::new::<u8>((1 << 32) + 1, &[3], &[-1 << 31]),
+    );
+    add(&mut data, &odds.view(), &evens.in_place(), &evens.in_place()).unwrap();
+    assert_eq!((data[1], data[(1 << 32) + 1]), (10, 0));
+}
+
+/// Copies a matrix between every pair of a few layouts, each of which has its own inner loop.
+fn check_copies<T: Number + From<u8> + PartialEq + Debug>() {
+    let (rows, columns) = (45, 131);
+    let layouts = [(0, 131, 1), (130, 140, -1), (0, 1, 45), (44 * 400, -400, 3), (0, 1, 0)];
+    let source: Vec<T> = (0..18_000).map(|i| T::from((i % 251) as u8)).collect();
+    let layout =
+        |(start, down, across)| Layout::new::<T>(start as usize, &[rows, columns], &[down, across]);
+    let at = |(start, down, across): (i64, i64, i64), i: usize| {
+        (start + (i / columns) as i64 * down + (i % columns) as i64 * across) as usize
+    };
+    for from in layouts {
+        for &to in &layouts[..4] {
+            let (mut out, mut expected) = (vec![T::from(255); 18_000], vec![T::from(255); 18_000]);
+            (0..rows * columns).for_each(|i| expected[at(to, i)] = source[at(from, i)]);
+            convert(bytes_mut(&mut out), &layout(to).view(), &layout(from).of(&source)).unwrap();
+            assert!(out == expected, "from {from:?} to {to:?}");
+        }
+    }
+}
+
+#[test]
+fn elements_of_every_size_move_between_layouts() {
+    check_copies::<u8>();
+    check_copies::<i16>();
+    check_copies::<f32>();
+    check_copies::<u64>();
+}
