@@ -61,8 +61,8 @@ pub proof fn apart_is_separate(
     are_separate(a.address(in_a), a_size, b.address(in_b), b_size)
   }
 
-  distance_is_bounded(a.axes, in_a)
-  distance_is_bounded(b.axes, in_b)
+  distance_is_bounded(a.axes, in_a)  // The first test needs each element inside its span,
+  distance_is_bounded(b.axes, in_b)  // in both views.
   prove every period: Int {
     if period > 0 and keep_to_bands(a, a_size, b, b_size, period) {
       are_separate(a.address(in_a), a_size, b.address(in_b), b_size)

@@ -56,10 +56,7 @@ pub fn Layout.span(self) -> Span {
   claim result.high == @start + greatest_distance(@axes)
 
   var low = i128(@start), high = i128(@start)
-  for done, axis in reverse @axes {
-    invariant low == @start + least_distance(@axes[done..])
-    invariant high == @start + greatest_distance(@axes[done..])
-
+  for axis in reverse @axes {
     reach = i128(axis.length - 1) * axis.stride
     low += min(0, reach)
     high += max(0, reach)

@@ -51,7 +51,6 @@ fn least_step(axes: [Axis]) -> i128 {
 
   var step = i128(Int.max_value()), inner_width: i128 = 0
   for done, axis in reverse axes {
-    invariant step == step_bound(axes[done..])
     invariant inner_width == greatest_distance(axes[done..]) - least_distance(axes[done..])
 
     step = min(step, axis.stride - inner_width)
@@ -114,8 +113,8 @@ pub proof fn no_input_is_overwritten(
   lead = difference(input, output)
   distances_subtract(lead.axes, input.axes, output.axes, first)
   distances_subtract(lead.axes, input.axes, output.axes, second)
-  distance_is_bounded(lead.axes, first)
-  distance_is_bounded(lead.axes, second)
+  distance_is_bounded(lead.axes, first)   // This is for descending.
+  distance_is_bounded(lead.axes, second)  // This is for ascending.
 }
 
 // Working in place is never refused, so the law above isn't met by refusing everything.
@@ -123,13 +122,6 @@ pub proof fn in_place_is_accepted(output: Layout, size: Size) {
   claim if is_spread_out(output, size) {
     safe_order(output, size, output, Span { low: 0, high: size - 1 }) == :any
   }
-
-  still_has_no_span(difference(output, output).axes)
-}
-
-proof fn still_has_no_span(axes: [Axis]) {
-  require every axis in axes { axis.stride == 0 }
-  claim least_distance(axes) == 0 and greatest_distance(axes) == 0
 }
 
 spec fn step_bound(axes: [Axis]) -> Int {
@@ -150,8 +142,8 @@ proof fn address_rises(axes: [Axis], first: [Int], second: [Int]) {
     distance(axes, first) + step_bound(axes) <= distance(axes, second)
   }
 
-  distance_is_bounded(axes[1..], first[1..])
-  distance_is_bounded(axes[1..], second[1..])
+  distance_is_bounded(axes[1..], first[1..])  // The inner axes start no higher than their greatest,
+  distance_is_bounded(axes[1..], second[1..])  // and end no lower than their least.
   if first[0] == second[0] { address_rises(axes[1..], first[1..], second[1..]) }
 }
 
