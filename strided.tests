@@ -175,6 +175,12 @@ test "a view can have any number of axes" {
   expect data == counting(32).map(n => 2 * n)
 }
 
+test "an output that repeats one byte more times than a buffer can be long is refused" {
+  var data = counting(2)
+  endless = at(0, [(1 << 54) + 1, 4], [0, 0])
+  expect convert(edit data, endless, in_place(at(1, [], []))) fails :output_overlaps_itself
+}
+
 // Any numbers at all, as a caller with a bug might give.
 data Wild { element: Element, offset: Size, axes: List<(Size, Int)> }
 

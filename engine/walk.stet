@@ -67,8 +67,11 @@ pub fn Walk.by_address(take self) -> Walk<n> {
 fn Walk.merge(edit self) {
   for i in reverse 1..@loops.size {
     (outer, inner) = (@loops[i - 1], @loops[i])
+
+    // With strides of zero, two lengths can make more than any buffer's size.
+    length = Size.of(outer.length * inner.length) else continue
     if n.all_below(operand => outer.strides[operand] == inner.length * inner.strides[operand]) {
-      @loops[i - 1] = Loop { length: outer.length * inner.length, strides: inner.strides }
+      @loops[i - 1] = Loop { length, strides: inner.strides }
       _ = @loops.remove(i)
     }
   }
