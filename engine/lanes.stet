@@ -250,7 +250,9 @@ i128 is Lane {
     Int(self >> 64).store(edit bytes, at + 8)
   }
 
-  fn plus(self, other: i128) -> Checked<i128> { fitting(self + other) }
+  fn plus(self, other: i128) -> Checked<i128> {
+    fitting(@checked_add(other) else panic("a sum has fewer than 2^63 terms, of 64 bits each"))
+  }
 
   // A product of integers only shrinks by becoming zero. So one that's too large even for a total
   // is kept as a number that no element can hold, which a later zero still cancels.
