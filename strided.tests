@@ -133,6 +133,13 @@ test "the sums of rows can replace any one column" {
   expect data[column] == 6 and data[3 + column] == 15
 }
 
+test "a reduction counts the last byte of the last element that it reads" {
+  // Each answer lands on the high byte of the row before it, and the low byte of a row after it.
+  var data = List.filled(8, u8(0))
+  pairs = in_place(View { ..at(0, [5, 2], [1, 2]), element: :u16 })
+  expect reduce(edit data, at(2, [5], [1]), pairs, :max, [1]) fails :unsafe_overlap
+}
+
 test "a sum overflows by its answer, in the output's type" {
   rows = given([127, 1, 0xff, 127, 1, 0], View { ..at(0, [2, 3], [3, 1]), element: :i8 })
   var out: List<u8> = [9, 9]
