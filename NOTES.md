@@ -15,3 +15,17 @@ SPEC.md is silent on these. Each is followed by what the library does today.
 3. A call that's refused, or that overflows, writes nothing.
 4. A call reads only inside the buffers that it's given, and changes only the bytes of the output's elements.
 5. The answer depends on the arguments' values and shapes, and never on their strides or on the order of the loops.
+
+## Other rules
+- A view may have any number of axes, and up to 2^63 - 1 elements. An offset or a length over 2^56 is rejected by the crate as an invalid argument.
+- An empty view touches nothing, so its offset and strides aren't checked. Nor is the stride of an axis of length one. An empty output's shapes and types are still checked.
+- An input may have more axes than the output, if the extra ones are leading and of length one.
+- An output's axes have to nest: each stride has to clear all the shorter ones' elements, as in any sliced, reversed or transposed dense array. Other outputs are refused as overlapping themselves, even if their elements happen to miss each other.
+- The only orders that are tried for an overlap are by rising and by falling address in the output.
+- Overlap is examined before any value is read, so an unsafe call is refused whether or not it would overflow.
+- An integer sum or product overflows only if its final value does. So 127 + 1 - 1 fits an i8, and a product that has a zero is zero.
+- Float sums and products are worked out in f64, in the row-major order of the reduced axes, and are then rounded once to the output's type. So a sum over all of a transposed array is slower than one in memory's order.
+- The sum of no elements is 0, and their product is 1. Their min or max is refused, unless the output is empty too.
+- Floats never overflow. They round to the nearest, and may become infinite.
+- A min or a max is NaN if any element is, and counts -0.0 as less than 0.0.
+- Converting to the same type copies every bit. Other operations needn't keep a NaN's sign or payload.

@@ -1,2 +1,60 @@
 # Strided
-Adds, multiplies, converts and reduces many-dimensional views of raw buffers, for a caller in Rust.
+Adds, multiplies, converts and reduces many-dimensional views of raw buffers, for a caller in Rust. You keep your allocations, and describe each argument by its element type, shape and strides. A call either writes its whole output, or says why it can't and writes nothing.
+
+    stet release strided.stet --lib rust -o dist/rust
+    cargo run --release --manifest-path hosts/rust/Cargo.toml
+
+The first line writes the crate `stet_strided`, which you add as a path dependency. The second runs a small particle simulator. Its src/lib.rs has helpers that you can copy, to lend a `Vec<f64>` as bytes and to count strides in elements.
+
+```rust
+use stet_strided::borrowed::{add, reduce, BufferRef, InputRef, ViewRef};
+use stet_strided::{stet, Element, Problem, Reduction};
+
+fn main() -> Result<(), stet::Error<Problem>> {
+    let mut data: Vec<u8> = vec![1, 2, 3, 4, 5, 6];
+    let view = |shape, strides| ViewRef { element: Element::U8, offset: 0, shape, strides };
+    let matrix = view(&[2, 3], &[3, 1]);
+    let itself = InputRef { buffer: BufferRef::SameAsOutput, view: matrix.clone() };
+
+    // Add a row to each row of the matrix, in place.
+    let row = InputRef { buffer: BufferRef::Separate(&[10, 20, 130]), view: view(&[3], &[1]) };
+    add(&mut data, &matrix, &itself, &row)?;
+    assert_eq!(data, [11, 22, 133, 14, 25, 136]);
+
+    // The last column's sum doesn't fit a u8, so none of the sums is written.
+    let sums = reduce(&mut data, &view(&[3], &[1]), &itself, Reduction::Sum, &[0]);
+    assert!(matches!(sums, Err(stet::Error::Failed(Problem::Overflow(at))) if at == [2]));
+    assert_eq!(data, [11, 22, 133, 14, 25, 136]);
+    Ok(())
+}
+```
+Use the functions in `borrowed`. The ones at the crate's root do the same, but their inputs own their buffers.
+
+## The calls
+Each begins with the buffer to write and the output's view. **Offsets and strides are in bytes.** Elements are `i8` to `i64`, `u8` to `u64`, `f32` or `f64`, little-endian and at any alignment.
+
+| Call | Writes | Element types |
+|-|-|-|
+| `add`, `multiply` | the sum or product of two inputs | all the same |
+| `convert` | a copy of an input | any two |
+| `reduce` | the sum, product, min or max along some axes | both integers, or both floats |
+
+**Broadcasting.** Inputs are lined up with the output at their last axes, and an axis that's missing or of length one is stretched. `reduce` stretches nothing. Its output has the input's shape, with the reduced axes either left out or of length one.
+
+**Overlap.** An input that's in the output's buffer says `SameAsOutput`. The answers are always as if every input had been read first. Working in place, shifting, packing, widening, and using other fields or blocks of the same buffer are accepted. Reversing or transposing an array onto itself is refused as `UnsafeOverlap`, and so is `u[i] = u[i - 1] + u[i + 1]`. Write those to another buffer.
+
+**Overflow.** Every integer answer is exact. If one doesn't fit the output's type, the call fails with `Overflow` and the first such position, in row-major order.
+
+## What's proved
+- A call that fails with a `Problem` leaves its buffer as it was.
+- Every element of a view that's accepted is inside its buffer.
+- The three tests of overlap are sound. An output that's accepted has no two elements that share a byte, views that are called apart share none, and in the order that's chosen for an input, nothing that's written at one position is read at a later one. An input that's exactly the output passes that last test.
+- For each integer type, adding or multiplying two numbers, or narrowing a 64-bit one, gives the exact answer if it fits, and is flagged if it doesn't.
+
+## What's only tested
+The loops aren't proved. That covers stretching, merging and sorting the axes, handing the right views to the overlap tests, following the order that they choose, moving elements to and from bytes, reductions, floats, and finding the first overflow. All of it is compared with a plain model on drawn views, and the built crate is compared with Rust's own arithmetic. Every access to a buffer is also checked at run time, so a bug there would stop the call with a `CallError`, perhaps with the output partly written.
+
+## Speed
+    cargo run --release --manifest-path hosts/rust/Cargo.toml --bin bench
+
+That times the library beside plain Rust loops, on 16 million elements. At that size, float operations take 0.7 to 1.6 times as long as the loop. Integer ones take 1 to 3.5 times as long as an unchecked loop, mostly because they go over their inputs once for overflow before they write. Arrays that fit in the cache fall further behind, and a call has a fixed cost of about half a microsecond. A call uses one thread, and under a megabyte of memory however long its axes are.
