@@ -9,3 +9,7 @@ diff hosts/rust/demo.txt dist/demo.txt
 
 # The benchmark compares its answers too, here on 16 million elements.
 cargo run --release --offline --quiet --manifest-path hosts/rust/Cargo.toml --bin bench 4000
+
+# Three steps of the load that the library is tuned for. Its checksums are from before the tuning.
+cargo run --release --offline --quiet --manifest-path hosts/rust/Cargo.toml --bin load 3 > dist/load.txt
+diff hosts/rust/load.txt dist/load.txt
