@@ -1,20 +1,27 @@
 // Layouts for tests, and their addresses worked out the slow way.
 
-import ./layout { Axis, Layout }
+import ./layout { Layout }
 
 pub type Length = Int where 1 <= it <= 3
 pub type Stride = Int where -12 <= it <= 12
 
+// Owns what a layout borrows.
+pub data Laid { start: Int, lengths: List<Size>, strides: List<Int> }
+
+pub fn Laid.layout(self) -> Layout {
+  Layout { start: @start, lengths: @lengths, strides: @strides }
+}
+
 // Each pair is an axis's length and its stride.
-pub fn laid_out(start: Int, axes: [(Int, Int)]) -> Layout {
-  Layout { start, axes: axes.map(((length, stride)) => Axis { length, stride }) }
+pub fn laid_out(start: Int, axes: [(Int, Int)]) -> Laid {
+  Laid { start, lengths: axes.map(axis => Size(axis.0)), strides: axes.map(axis => axis.1) }
 }
 
 // The address of each element, in row-major order.
 pub fn addresses_of(layout: Layout) -> List<Int> {
   var addresses: List<Int> = [layout.start]
-  for axis in layout.axes {
-    addresses = addresses.flat_map(at => List.filled_by(axis.length, i => at + i * axis.stride))
+  for axis, length in layout.lengths {
+    addresses = addresses.flat_map(at => List.filled_by(length, i => at + i * layout.strides[axis]))
   }
 
   addresses

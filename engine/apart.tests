@@ -1,34 +1,64 @@
-import ./addresses { Length, Stride, addresses_of, laid_out }
+import ./addresses { Laid, Length, Stride, addresses_of, laid_out }
+
+fn apart(a: Laid, a_size: Size, b: Laid, b_size: Size) -> Bool {
+  are_apart(a.layout(), a_size, b.layout(), b_size)
+}
 
 test "the two ends of an array are apart, unless they meet" {
-  expect are_apart(laid_out(0, [(4, 8)]), 8, laid_out(56, [(4, -8)]), 8)
-  expect not are_apart(laid_out(0, [(4, 8)]), 8, laid_out(55, [(4, -8)]), 8)
+  expect apart(laid_out(0, [(4, 8)]), 8, laid_out(56, [(4, -8)]), 8)
+  expect not apart(laid_out(0, [(4, 8)]), 8, laid_out(55, [(4, -8)]), 8)
 }
 
 test "two fields of a struct are apart, whichever way they run" {
-  expect are_apart(laid_out(0, [(9, 12)]), 8, laid_out(104, [(9, -12)]), 4)
-  expect not are_apart(laid_out(0, [(9, 12)]), 8, laid_out(105, [(9, -12)]), 4)
-  expect not are_apart(laid_out(0, [(9, 12)]), 8, laid_out(103, [(9, -12)]), 4)
+  expect apart(laid_out(0, [(9, 12)]), 8, laid_out(104, [(9, -12)]), 4)
+  expect not apart(laid_out(0, [(9, 12)]), 8, laid_out(105, [(9, -12)]), 4)
+  expect not apart(laid_out(0, [(9, 12)]), 8, laid_out(103, [(9, -12)]), 4)
 }
 
 test "blocks that are side by side in a matrix are apart, even if one is transposed" {
   left = laid_out(0, [(4, 64), (4, 8)])
-  expect are_apart(left, 8, laid_out(32, [(4, 8), (4, 64)]), 8)
-  expect not are_apart(left, 8, laid_out(24, [(4, 8), (4, 64)]), 8)
+  expect apart(left, 8, laid_out(32, [(4, 8), (4, 64)]), 8)
+  expect not apart(left, 8, laid_out(24, [(4, 8), (4, 64)]), 8)
 }
 
 test "every second row of one block is apart from every third row of another" {
-  expect are_apart(laid_out(0, [(6, 128), (4, 8)]), 8, laid_out(32, [(4, 192), (4, 8)]), 8)
+  expect apart(laid_out(0, [(6, 128), (4, 8)]), 8, laid_out(32, [(4, 192), (4, 8)]), 8)
 }
 
 type Axes = List<(Length, Stride)> where it.size <= 2
 
-fn drawn(start: Int, axes: Axes) -> Layout {
+fn drawn(start: Int, axes: Axes) -> Laid {
   laid_out(start, axes.map(((length, stride)) => (length, stride)))
 }
 
 test "views that share a byte are never apart" (a_axes: Axes, b_axes: Axes, start: Stride) {
   (a, b) = (drawn(0, a_axes), drawn(start, b_axes))
-  touch = addresses_of(a).any(p => addresses_of(b).any(q => p < q + 1 and q < p + 2))
-  expect not (touch and are_apart(a, 2, b, 1))
+  touch =
+    addresses_of(a.layout()).any(p => addresses_of(b.layout()).any(q => p < q + 1 and q < p + 2))
+  expect not (touch and apart(a, 2, b, 1))
+}
+
+// The plain way to list the periods, which needs memory.
+fn periods(a: Laid, b: Laid) -> List<Int> {
+  strides = a.strides + b.strides
+  var periods = List<Int>()
+  for i, length in a.lengths + b.lengths {
+    if length > 1 { periods.push(strides[i].abs()) }
+  }
+
+  periods.sort()
+  periods.reverse()
+  for i in 1..periods.size { periods[i] = periods[i].gcd(periods[i - 1]) }
+  periods
+}
+
+test "every common divisor of the longest strides is tried" (a_axes: Axes, b_axes: Axes) {
+  for start in -12..=12 {
+    (a, b) = (drawn(0, a_axes), drawn(start, b_axes))
+    (p, q) = (addresses_of(a.layout()).sorted(), addresses_of(b.layout()).sorted())
+    ends_meet = p[0] <= q[q.size - 1] and q[0] <= p[p.size - 1]
+    have_bands = periods(a, b)
+      .any(period => period > 0 and keep_to_bands(a.layout(), 1, b.layout(), 1, period))
+    expect apart(a, 1, b, 1) == (have_bands or not ends_meet)
+  }
 }

@@ -2,7 +2,8 @@
 // side in row-major order.
 
 import ./lanes { Lane, Small }
-import ./layout { Axis }
+
+pub data Axis { length: Size, stride: Int }
 
 // `size` is the number of bytes in an element.
 pub data Block { start: Int, size: Size, down: Axis, across: Axis }

@@ -1,5 +1,4 @@
-import ./addresses { addresses_of }
-import ./layout { Layout }
+import ./addresses { addresses_of, laid_out }
 
 fn any_block(size: Size) -> Block {
   down = Axis { length: each(1, 2, 9), stride: size * each(-9, 1, 9, 20) }
@@ -8,7 +7,8 @@ fn any_block(size: Size) -> Block {
 }
 
 fn starts_of(block: Block) -> List<Int> {
-  addresses_of(Layout { start: block.start, axes: [block.down, block.across] })
+  axes = [block.down, block.across].map(axis => (Int(axis.length), axis.stride))
+  addresses_of(laid_out(block.start, axes).layout())
 }
 
 test "a reader gives a block's elements in row-major order" {

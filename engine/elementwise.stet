@@ -6,7 +6,7 @@ import ./layout { Layout, Span }
 import ./plan { Plan }
 import ./tiles { Capacity }
 import ./view { Argument, Input, Problem, View }
-import ./walk
+import ./walk { any_loops, few_loops }
 
 pub fn combine(
   operation: Operation,
@@ -18,15 +18,32 @@ pub fn combine(
 ) fails Problem {
   claim if fails { buffer == old buffer }
 
+  if output.shape.size <= few_loops {
+    combine_in<few_loops>(operation, edit buffer, output, left, right, capacity)
+  } else {
+    combine_in<any_loops>(operation, edit buffer, output, left, right, capacity)
+  }
+}
+
+fn combine_in<room>(
+  operation: Operation,
+  edit buffer: [u8],
+  output: View,
+  left: Input,
+  right: Input,
+  capacity: Capacity,
+) fails Problem {
+  claim if fails { buffer == old buffer }
+
   out_layout = output.layout(buffer.size, :output)
-  left_layout = stretchable_layout(left, buffer, out_layout, :left)
-  right_layout = stretchable_layout(right, buffer, out_layout, :right)
+  left_layout = stretchable_layout(left, buffer.size, out_layout, :left)
+  right_layout = stretchable_layout(right, buffer.size, out_layout, :right)
   element = output.element
   if left.view.element != element { fail :wrong_element(:left) }
   if right.view.element != element { fail :wrong_element(:right) }
   if out_layout.is_empty() { return }
 
-  var plan = Plan<3>.new([out_layout, left_layout, right_layout], element.size)
+  var plan = Plan<3, room>.new([out_layout, left_layout, right_layout], element.size)
   plan.protect(1, left, left_layout, one_element(left))
   plan.protect(2, right, right_layout, one_element(right))
 
@@ -45,12 +62,23 @@ pub fn combine(
 pub fn convert(edit buffer: [u8], output: View, input: Input, capacity: Capacity) fails Problem {
   claim if fails { buffer == old buffer }
 
+  if output.shape.size <= few_loops {
+    convert_in<few_loops>(edit buffer, output, input, capacity)
+  } else {
+    convert_in<any_loops>(edit buffer, output, input, capacity)
+  }
+}
+
+fn convert_in<room>(edit buffer: [u8], output: View, input: Input, capacity: Capacity)
+    fails Problem {
+  claim if fails { buffer == old buffer }
+
   out_layout = output.layout(buffer.size, :output)
-  in_layout = stretchable_layout(input, buffer, out_layout, :input)
+  in_layout = stretchable_layout(input, buffer.size, out_layout, :input)
   if out_layout.is_empty() { return }
 
   (from, to) = (input.view.element, output.element)
-  var plan = Plan<2>.new([out_layout, in_layout], to.size)
+  var plan = Plan<2, room>.new([out_layout, in_layout], to.size)
   plan.protect(1, input, in_layout, one_element(input))
 
   var reader = Reader.new()
@@ -71,9 +99,13 @@ pub fn convert(edit buffer: [u8], output: View, input: Input, capacity: Capacity
   )
 }
 
-fn stretchable_layout(input: Input, buffer: [u8], output: Layout, which: Argument) -> Layout
-    fails Problem {
-  layout = input.view.layout(input.bytes(buffer).size, which)
+inline fn stretchable_layout(
+  input: Input,
+  buffer_size: Size,
+  output: Layout,
+  which: Argument,
+) -> Layout fails Problem {
+  layout = input.view.layout(input.buffer_size(buffer_size), which)
   if not walk.can_stretch(layout, output) { fail :wrong_shape(which) }
   layout
 }

@@ -2,7 +2,7 @@
 // layouts here come from a walk that's sorted by the output's addresses.
 
 import ./layout {
-  Axis, Layout, Span, distance, distance_is_bounded, greatest_distance, is_position, least_distance,
+  Layout, Span, distance, distance_is_bounded, greatest_distance, is_position, least_distance,
 }
 
 // Ascending is the walk's own order, and descending is its reverse.
@@ -23,17 +23,17 @@ pub proof fn both_are_served(a: Order, b: Order) {
 }
 
 // Whether the output's elements, of `size` bytes, follow one another with no byte shared.
-pub fn is_spread_out(output: Layout, size: Size) -> Bool { least_step(output.axes) >= size }
+pub inline fn is_spread_out(output: Layout, size: Size) -> Bool { least_step(output) >= size }
 
 // The order in which no write lands on a byte that's still to be read, if one can be shown. At each
 // position, `reads` is the first and the last byte that's read, counted from the input's address.
-pub fn safe_order(output: Layout, size: Size, input: Layout, reads: Span) -> Order? {
-  require input.axes.size == output.axes.size
+pub inline fn safe_order(output: Layout, size: Size, input: Layout, reads: Span) -> Order? {
+  require input.lengths.size == output.lengths.size
 
   // What's been written is at least a step away from the place that's being written now. So it's
   // enough that the input never lags, or never leads, that place by too much.
-  step = least_step(output.axes)
-  lead = difference(input, output).span()
+  step = least_step(output)
+  lead = lead_of(input, output)
   can_ascend = lead.low + reads.low >= size - step
   can_descend = lead.high + reads.high < step
 
@@ -46,30 +46,32 @@ pub fn safe_order(output: Layout, size: Size, input: Layout, reads: Span) -> Ord
 }
 
 // A lower bound on how far the address rises from any position to a later one.
-fn least_step(axes: [Axis]) -> i128 {
-  claim result == step_bound(axes)
+inline fn least_step(layout: Layout) -> Int {
+  tested claim result == step_bound(layout.lengths, layout.strides)
 
-  var step = i128(Int.max_value()), inner_width: i128 = 0
-  for done, axis in reverse axes {
-    invariant inner_width == greatest_distance(axes[done..]) - least_distance(axes[done..])
-
-    step = min(step, axis.stride - inner_width)
-    inner_width += (i128(axis.length - 1) * axis.stride).abs()
+  var step = Int.max_value(), inner_width = 0
+  for i, length in reverse layout.lengths {
+    step = min(step, layout.strides[i] - inner_width)
+    inner_width += ((length - 1) * layout.strides[i]).abs()
   }
 
   step
 }
 
-// The layout whose addresses say how far `a` is ahead of `b` at each position.
-fn difference(a: Layout, b: Layout) -> Layout {
-  require a.axes.size == b.axes.size
-  claim result.start == a.start - b.start and is_difference(result.axes, a.axes, b.axes)
+// The least and the most that `a` is ahead of `b` by, at any of `b`'s positions.
+inline fn lead_of(a: Layout, b: Layout) -> Span {
+  require a.lengths.size == b.lengths.size
+  tested claim result.low == a.start - b.start + least_lead(b.lengths, a.strides, b.strides)
+  tested claim result.high == a.start - b.start - least_lead(b.lengths, b.strides, a.strides)
 
-  axes = List.filled_by(b.axes.size, i => {
-    Axis { length: b.axes[i].length, stride: a.axes[i].stride - b.axes[i].stride }
-  })
+  var low = a.start - b.start, high = a.start - b.start
+  for i, length in reverse b.lengths {
+    gain = (length - 1) * (a.strides[i] - b.strides[i])
+    low += min(0, gain)
+    high += max(0, gain)
+  }
 
-  Layout { start: a.start - b.start, axes }
+  Span { low, high }
 }
 
 // Whether a walk comes to `first` before it comes to `second`.
@@ -80,11 +82,11 @@ pub spec fn precedes(first: [Int], second: [Int]) -> Bool {
 
 // No two elements of an output that was accepted share a byte.
 pub proof fn outputs_are_distinct(output: Layout, size: Size, first: [Int], second: [Int]) {
-  require size > 0, is_position(output.axes, first), is_position(output.axes, second)
+  require size > 0, is_position(output.lengths, first), is_position(output.lengths, second)
   require precedes(first, second)
   claim if is_spread_out(output, size) { output.address(first) + size <= output.address(second) }
 
-  address_rises(output.axes, first, second)
+  address_rises(output.lengths, output.strides, first, second)
 }
 
 // In the order that was chosen, nothing that's written at one position is read at a later one.
@@ -96,8 +98,10 @@ pub proof fn no_input_is_overwritten(
   first: [Int],
   second: [Int],
 ) {
-  require size > 0, input.axes.size == output.axes.size
-  require is_position(output.axes, first), is_position(output.axes, second), precedes(first, second)
+  require size > 0, input.lengths.size == output.lengths.size
+  require is_position(output.lengths, first),
+    is_position(output.lengths, second),
+    precedes(first, second)
 
   claim if is_spread_out(output, size)
       and safe_order(output, size, input, reads) is some(:any | :ascending) {
@@ -109,12 +113,9 @@ pub proof fn no_input_is_overwritten(
     input.address(first) + reads.high < output.address(second)
   }
 
-  address_rises(output.axes, first, second)
-  lead = difference(input, output)
-  distances_subtract(lead.axes, input.axes, output.axes, first)
-  distances_subtract(lead.axes, input.axes, output.axes, second)
-  distance_is_bounded(lead.axes, first)   // This is for descending.
-  distance_is_bounded(lead.axes, second)  // This is for ascending.
+  address_rises(output.lengths, output.strides, first, second)
+  lead_is_bounded(output.lengths, input.strides, output.strides, second)  // This is for ascending.
+  lead_is_bounded(output.lengths, output.strides, input.strides, first)   // This is for descending.
 }
 
 // Working in place is never refused, so the law above isn't met by refusing everything.
@@ -124,33 +125,39 @@ pub proof fn in_place_is_accepted(output: Layout, size: Size) {
   }
 }
 
-spec fn step_bound(axes: [Axis]) -> Int {
-  if axes.size == 0 { return Int.max_value() }
-  inner = axes[1..]
-  min(step_bound(inner), axes[0].stride - (greatest_distance(inner) - least_distance(inner)))
+spec fn step_bound(lengths: [Size], strides: [Int]) -> Int {
+  if lengths.size == 0 or strides.size == 0 { return Int.max_value() }
+  min(step_bound(lengths[1..], strides[1..]), strides[0] - width_of(lengths[1..], strides[1..]))
 }
 
-spec fn is_difference(lead: [Axis], a: [Axis], b: [Axis]) -> Bool {
-  lead.size == a.size == b.size and every i, axis in lead {
-    axis.length == b[i].length and axis.stride == a[i].stride - b[i].stride
+spec fn width_of(lengths: [Size], strides: [Int]) -> Int {
+  greatest_distance(lengths, strides) - least_distance(lengths, strides)
+}
+
+// The least that a distance by the strides `a` can exceed one by the strides `b`.
+spec fn least_lead(lengths: [Size], a: [Int], b: [Int]) -> Int {
+  if lengths.size == 0 or a.size == 0 or b.size == 0 { return 0 }
+  min(0, (lengths[0] - 1) * (a[0] - b[0])) + least_lead(lengths[1..], a[1..], b[1..])
+}
+
+proof fn address_rises(lengths: [Size], strides: [Int], first: [Int], second: [Int]) {
+  require is_position(lengths, first), is_position(lengths, second), precedes(first, second)
+  require strides.size == lengths.size
+  claim if step_bound(lengths, strides) > 0 {
+    distance(strides, first) + step_bound(lengths, strides) <= distance(strides, second)
+  }
+
+  // The inner axes start no higher than their greatest, and end no lower than their least.
+  distance_is_bounded(lengths[1..], strides[1..], first[1..])
+  distance_is_bounded(lengths[1..], strides[1..], second[1..])
+  if first[0] == second[0] {
+    address_rises(lengths[1..], strides[1..], first[1..], second[1..])
   }
 }
 
-proof fn address_rises(axes: [Axis], first: [Int], second: [Int]) {
-  require is_position(axes, first), is_position(axes, second), precedes(first, second)
-  claim if step_bound(axes) > 0 {
-    distance(axes, first) + step_bound(axes) <= distance(axes, second)
-  }
+proof fn lead_is_bounded(lengths: [Size], a: [Int], b: [Int], position: [Int]) {
+  require is_position(lengths, position), a.size == lengths.size, b.size == lengths.size
+  claim least_lead(lengths, a, b) <= distance(a, position) - distance(b, position)
 
-  distance_is_bounded(axes[1..], first[1..])  // The inner axes start no higher than their greatest,
-  distance_is_bounded(axes[1..], second[1..])  // and end no lower than their least.
-  if first[0] == second[0] { address_rises(axes[1..], first[1..], second[1..]) }
-}
-
-proof fn distances_subtract(lead: [Axis], a: [Axis], b: [Axis], position: [Int]) {
-  require is_difference(lead, a, b), is_position(b, position)
-  claim is_position(lead, position)
-  claim distance(lead, position) == distance(a, position) - distance(b, position)
-
-  if b.size > 0 { distances_subtract(lead[1..], a[1..], b[1..], position[1..]) }
+  if lengths.size > 0 { lead_is_bounded(lengths[1..], a[1..], b[1..], position[1..]) }
 }

@@ -1,18 +1,18 @@
-import ./addresses { laid_out }
+import ./addresses { Laid, laid_out }
 
 // The order for an output and an input whose elements are both eight bytes long.
-fn order_of(output: Layout, input: Layout) -> Order? {
-  safe_order(output, 8, input, Span { low: 0, high: 7 })
+fn order_of(output: Laid, input: Laid) -> Order? {
+  safe_order(output.layout(), 8, input.layout(), Span { low: 0, high: 7 })
 }
 
-fn row(start: Int, stride: Int) -> Layout { laid_out(start, [(10, stride)]) }
+fn row(start: Int, stride: Int) -> Laid { laid_out(start, [(10, stride)]) }
 
 test "an output can't write a byte twice" {
-  expect is_spread_out(laid_out(0, []), 8)
-  expect is_spread_out(laid_out(0, [(2, 24), (3, 8)]), 8)
-  expect not is_spread_out(laid_out(0, [(2, 23), (3, 8)]), 8)
-  expect not is_spread_out(row(0, 7), 8)
-  expect not is_spread_out(row(0, 0), 8)
+  expect is_spread_out(laid_out(0, []).layout(), 8)
+  expect is_spread_out(laid_out(0, [(2, 24), (3, 8)]).layout(), 8)
+  expect not is_spread_out(laid_out(0, [(2, 23), (3, 8)]).layout(), 8)
+  expect not is_spread_out(row(0, 7).layout(), 8)
+  expect not is_spread_out(row(0, 0).layout(), 8)
 }
 
 test "a shift goes in the direction that reads ahead of its writes" {

@@ -8,35 +8,37 @@ import ./tiles { Capacity, Tile, Tiling }
 import ./view { Input, Problem }
 import ./walk { Walk }
 
-// The output is operand 0 of both walks, and its elements have `size` bytes.
-pub type Plan<n> {
-  output: read Layout,
+// The output is operand 0, and its elements have `size` bytes.
+pub type Plan<n, room> {
+  layouts: [Layout; n],
   size: Size,
-  row_major: Walk<n>,
-  by_address: Walk<n>,
+  by_address: Walk<n, room>,
   order: Order = :any,
 }
 
 // The layouts are the output's and then the inputs', as `Walk.of` needs them.
-pub fn Plan.new(layouts: [read Layout; n], size: Size) -> Plan<n> fails Problem {
+pub inline fn Plan.new(layouts: [Layout; n], size: Size) -> Plan<n, room> fails Problem {
   require n > 0
 
-  row_major = Walk.of(layouts)
-  by_address = row_major.by_address()
+  var by_address = Walk<n, room>.of(layouts)
+  by_address.sort_by_address()
+  by_address.merge()
   if not order.is_spread_out(by_address.layout(0), size) { fail :output_overlaps_itself }
-  Plan { output: layouts[0], size, row_major, by_address }
+  Plan { layouts, size, by_address }
 }
 
 // Narrows the order to one that's safe for an input. `whole` is all of that input, and `reads` is
 // the first and the last byte that each position reads, counted from the operand's address.
-pub fn Plan.protect(edit self, operand: Size, input: Input, whole: Layout, reads: Span)
+pub inline fn Plan.protect(edit self, operand: Size, input: Input, whole: Layout, reads: Span)
     fails Problem {
   require operand < n
 
   if input.buffer is :separate(_) { return }
 
   needed = order.safe_order(@by_address.layout(0), @size, @by_address.layout(operand), reads)
-  if needed == :any or apart.are_apart(@output, @size, whole, input.view.element.size) { return }
+  if needed == :any or apart.are_apart(@layouts[0], @size, whole, input.view.element.size) {
+    return
+  }
 
   @order = order.both(@order, needed else fail :unsafe_overlap) else fail :unsafe_overlap
 }
@@ -96,14 +98,16 @@ fn Plan.first_overflow(
   capacity: Capacity,
   compute: fn([u8], Tile<n>, edit [u8]) -> Bool,
 ) -> List<Size> {
-  tiling = Tiling.in_order(@row_major, capacity)
+  var row_major = Walk<n, room>.of(@layouts)
+  row_major.merge()
+  tiling = Tiling.in_order(row_major, capacity)
   var answers = List.filled(capacity * @size, u8(0)), passed = 0
   for number in 0..tiling.count() {
     tile = tiling.tile(number)
     if not compute(buffer, tile, edit answers[..tile.count() * @size]) {
       for index in 0..tile.count() {
         if not compute(buffer, tile.item(index), edit answers[..@size]) {
-          return position_of(passed + index, @output)
+          return position_of(passed + index, @layouts[0])
         }
       }
     }
@@ -117,9 +121,9 @@ fn Plan.first_overflow(
 // The position that's at `index` in row-major order.
 fn position_of(index: Int, layout: Layout) -> List<Size> {
   var position = List<Size>(), rest = index
-  for axis in reverse layout.axes {
-    position.push(rest % axis.length)
-    rest /= axis.length
+  for length in reverse layout.lengths {
+    position.push(rest % length)
+    rest /= length
   }
 
   position.reverse()

@@ -3,11 +3,11 @@
 import ./blocks { Block, Reader }
 import ./elementwise
 import ./kernels { Format, Operation }
-import ./layout { Axis, Layout, Span }
+import ./layout { Layout, Span }
 import ./plan { Plan }
 import ./tiles { Capacity, Tile, Tiling }
 import ./view { Element, Input, Problem, View }
-import ./walk { Walk }
+import ./walk { Walk, any_loops, few_loops }
 
 // How the elements along the reduced axes become one.
 pub type Reduction = sum | product | min | max
@@ -29,9 +29,27 @@ pub fn reduce(
 ) fails Problem {
   claim if fails { buffer == old buffer }
 
+  if input.view.shape.size <= few_loops {
+    reduce_in<few_loops>(reduction, edit buffer, output, input, axes, capacity)
+  } else {
+    reduce_in<any_loops>(reduction, edit buffer, output, input, axes, capacity)
+  }
+}
+
+fn reduce_in<room>(
+  reduction: Reduction,
+  edit buffer: [u8],
+  output: View,
+  input: Input,
+  axes: [Size],
+  capacity: Capacity,
+) fails Problem {
+  claim if fails { buffer == old buffer }
+
   out_layout = output.layout(buffer.size, :output)
-  in_layout = input.view.layout(input.bytes(buffer).size, :input)
-  (kept, reduced) = split(in_layout, axes, out_layout)
+  in_layout = input.view.layout(input.buffer_size(buffer.size), :input)
+  (kept_axes, reduced_axes) = split(in_layout, axes, out_layout)
+  (kept, reduced) = (kept_axes.layout(in_layout.start), reduced_axes.layout(0))
   (from, to) = (input.view.element, output.element)
   if from.is_float != to.is_float { fail :wrong_element(:input) }
   if out_layout.is_empty() { return }
@@ -40,12 +58,12 @@ pub fn reduce(
     return elementwise.convert(edit buffer, output, identity, capacity)
   }
 
-  var plan = Plan<2>.new([out_layout, kept], to.size)
+  var plan = Plan<2, room>.new([out_layout, kept], to.size)
   span = reduced.span()
   plan.protect(1, input, in_layout, Span { low: span.low, high: span.high + from.size - 1 })
 
   count = reduced.count() else panic("the whole input has a count")
-  var totals = Totals.new(reduction, from, reduced, count, capacity)
+  var totals = Totals<room>.new(reduction, from, reduced, count, capacity)
   plan.write(
     edit buffer,
     capacity,
@@ -57,29 +75,39 @@ pub fn reduce(
   )
 }
 
+// Some of the input's axes.
+type Axes { lengths: List<Size> = [], strides: List<Int> = [] }
+
+fn Axes.push(edit self, length: Size, stride: Int) {
+  @lengths.push(length)
+  @strides.push(stride)
+}
+
+fn Axes.layout(self, start: Int) -> Layout {
+  Layout { start, lengths: @lengths, strides: @strides }
+}
+
 // Parts the input's axes into those that are kept, which have to have the output's shape, and those
 // that are reduced. An element's address is the sum of its addresses in the two.
-fn split(input: Layout, axes: [Size], output: Layout) -> (Layout, Layout) fails Problem {
-  var is_reduced = List.filled(input.axes.size, false)
+fn split(input: Layout, axes: [Size], output: Layout) -> (Axes, Axes) fails Problem {
+  var is_reduced = List.filled(input.lengths.size, false)
   for axis in axes {
     if axis >= is_reduced.size or is_reduced[axis] { fail :wrong_axis(axis) }
     is_reduced[axis] = true
   }
 
-  var kept = Layout { start: input.start, axes: [] }, reduced = Layout { start: 0, axes: [] }
-  for i, axis in input.axes {
+  var kept = Axes {}, reduced = Axes {}
+  for i, length in input.lengths {
     if not is_reduced[i] {
-      kept.axes.push(axis)
+      kept.push(length, input.strides[i])
       continue
     }
 
-    reduced.axes.push(axis)
-    if output.axes.size == input.axes.size { kept.axes.push(Axis { length: 1, stride: 0 }) }
+    reduced.push(length, input.strides[i])
+    if output.lengths.size == input.lengths.size { kept.push(1, 0) }
   }
 
-  is_same_shape = kept.axes.size == output.axes.size
-    and kept.axes.size.all_below(i => kept.axes[i].length == output.axes[i].length)
-  if not is_same_shape { fail :wrong_shape(:input) }
+  if kept.lengths != output.lengths { fail :wrong_shape(:input) }
   (kept, reduced)
 }
 
@@ -117,11 +145,11 @@ fn total_format(reduction: Reduction, element: Element, count: Int) -> Format {
 }
 
 // Works out the totals of one tile of the output at a time. The input is the tile's operand 1.
-type Totals {
+type Totals<room> {
   operation: Operation,
   format: Format,
   // The reduced axes, whose addresses count from a kept element's.
-  terms: Tiling<1>,
+  terms: Tiling<1, room>,
   source: Source,
   totals: List<u8> = [],
   spare: List<u8> = [],
@@ -133,11 +161,13 @@ fn Totals.new(
   reduced: Layout,
   count: Int,
   capacity: Capacity,
-) -> Totals {
+) -> Totals<room> {
   // Rounding depends on the order, so floats keep to the shape's, and not to their memory's.
-  walk = Walk.of([reduced])
+  var walk = Walk<1, room>.of([reduced])
   is_rounded = element.is_float and reduction is :sum | :product
-  terms = Tiling.in_order(if is_rounded { walk } else { walk.by_address() }, capacity)
+  if not is_rounded { walk.sort_by_address() }
+  walk.merge()
+  terms = Tiling.in_order(walk, capacity)
 
   format = total_format(reduction, element, count)
   source = Source { element, format, reader: Reader.new() }

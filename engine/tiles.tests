@@ -3,17 +3,17 @@ import ./addresses { Length, addresses_of }
 type Loops = List<(Length, Bool)> where it.size <= 4
 
 // A walk in which each position has an address of its own. Some strides cross cache lines.
-fn walk_of(loops: Loops) -> Walk<1> {
-  var walk = Walk { starts: [7], loops: [] }
+fn walk_of(loops: Loops) -> Walk<1, 4> {
+  var walk = Walk<1, 4> { starts: [7], depth: loops.size }
   for depth, (length, is_far) in loops {
     stride = 3.pow(depth) * if is_far { -1000 } else { 1 }
-    walk.loops.push(Loop { length, strides: [stride] })
+    (walk.lengths[depth], walk.strides[0][depth]) = (length, stride)
   }
 
   walk
 }
 
-fn visits(tiling: Tiling<1>, capacity: Capacity) -> List<Int> {
+fn visits(tiling: Tiling<1, 4>, capacity: Capacity) -> List<Int> {
   var addresses = List<Int>()
   for number in 0..tiling.count() {
     tile = tiling.tile(number)
@@ -34,7 +34,12 @@ test "tiles visit each position once, and in the walk's order if asked" (loops: 
 }
 
 fn first_tile(loops: [(Int, [Int; 2])]) -> (Int, Int) {
-  walk = Walk { starts: [0, 0], loops: loops.map(((length, strides)) => Loop { length, strides }) }
+  var walk = Walk<2, 4> { depth: loops.size }
+  for depth, (length, strides) in loops {
+    walk.lengths[depth] = length
+    for operand in 0..2 { walk.strides[operand][depth] = strides[operand] }
+  }
+
   tile = Tiling.in_any_order(walk, 1024).tile(0)
   (tile.down.length, tile.across.length)
 }

@@ -1,6 +1,6 @@
 // How a caller describes an argument, and the reasons that a call can be refused.
 
-import ./layout { Axis, Layout }
+import ./layout { Layout }
 
 // The type of a view's elements. They're little-endian, and needn't be aligned.
 pub table Element | size: Size | is_float: Bool | is_signed: Bool {
@@ -36,11 +36,16 @@ pub type Buffer =
 pub data Input { buffer: Buffer, view: View }
 
 // The input's bytes, given those of the output's buffer.
-pub fn Input.bytes(self, output: [u8]) -> [u8] {
+pub inline fn Input.bytes(self, output: [u8]) -> [u8] {
   match @buffer {
     :same_as_output => output
     :separate(bytes) => bytes
   }
+}
+
+// The size of the input's buffer, given that of the output's.
+pub inline fn Input.buffer_size(self, output: Size) -> Size {
+  if @buffer is :separate(bytes) { bytes.size } else { output }
 }
 
 // The argument that a problem is about.
@@ -88,19 +93,22 @@ Problem is Shown {
 
 // Checks the view against its buffer. Unless the layout that this returns is empty, the buffer's
 // size bounds each of its addresses, and each stride of an axis that has several elements.
-pub fn View.layout(self, buffer_size: Size, which: Argument) -> Layout fails Problem {
-  claim if succeeds { result.is_inside(@element.size, buffer_size) }
-  claim if succeeds {
-    result.start == @offset
-      and result.axes.size == @shape.size == @strides.size
-      and every i, axis in result.axes { axis.length == @shape[i] and axis.stride == @strides[i] }
+pub inline fn View.layout(self, buffer_size: Size, which: Argument) -> Layout fails Problem {
+  tested claim if succeeds {
+    result.is_empty() or result.is_inside(@element.size, buffer_size)
+  }
+
+  tested claim if succeeds {
+    result.start == @offset and result.lengths == @shape and result.strides == @strides
   }
 
   if @strides.size != @shape.size { fail :wrong_stride_count(which) }
 
-  axes = List.filled_by(@shape.size, i => Axis { length: @shape[i], stride: @strides[i] })
-  layout = Layout { start: @offset, axes }
+  layout = Layout { start: @offset, lengths: @shape, strides: @strides }
   if layout.count() is none { fail :too_many_elements(which) }
-  if not layout.is_inside(@element.size, buffer_size) { fail :out_of_bounds(which) }
+  if not layout.is_inside(@element.size, buffer_size) and not layout.is_empty() {
+    fail :out_of_bounds(which)
+  }
+
   layout
 }
