@@ -1,10 +1,12 @@
 // The operations in which each answer comes from one element of each input.
 
-import ./blocks { Reader }
-import ./kernels { Operation }
+import ./combining { Combiner }
+import ./converting
+import ./kernels
 import ./layout { Layout, Span }
+import ./operands { Operation }
 import ./plan { Plan }
-import ./tiles { Capacity }
+import ./tiles { Capacity, most_in }
 import ./view { Argument, Input, Problem, View }
 import ./walk { any_loops, few_loops }
 
@@ -47,16 +49,22 @@ fn combine_in<room>(
   plan.protect(1, left, left_layout, one_element(left))
   plan.protect(2, right, right_layout, one_element(right))
 
-  var left_reader = Reader.new(), right_reader = Reader.new()
-  plan.write(edit buffer, capacity, not element.is_float, (current, tile, edit answers) => {
-    (left_block, right_block) = (tile.block(1, element.size), tile.block(2, element.size))
-    left_reader.load(left.bytes(current), left_block)
-    right_reader.load(right.bytes(current), right_block)
-
-    left_run = left_reader.run(left.bytes(current), left_block)
-    right_run = right_reader.run(right.bytes(current), right_block)
-    kernels.combine(operation, :plain(element), left_run, right_run, edit answers)
-  })
+  most = most_in(capacity, element.size)
+  combiner = Combiner { operation, element, few: most_in(capacity, 8) / 16 }
+  plan.write(
+    edit buffer,
+    [:same_as_output, left.buffer, right.buffer],
+    most,
+    not element.is_float,
+    (edit scratch, tile, buffers) => {
+      (a, b) = (tile.source(1, buffers), tile.source(2, buffers))
+      combiner.fits(edit scratch, tile.shape, tile.blocks[0], a, b)
+    },
+    (edit scratch, edit out, tile, buffers) => {
+      (a, b) = (tile.source(1, buffers), tile.source(2, buffers))
+      combiner.write(edit scratch, tile.shape, edit out, tile.blocks[0], a, b)
+    },
+  )
 }
 
 pub fn convert(edit buffer: [u8], output: View, input: Input, capacity: Capacity) fails Problem {
@@ -81,20 +89,17 @@ fn convert_in<room>(edit buffer: [u8], output: View, input: Input, capacity: Cap
   var plan = Plan<2, room>.new([out_layout, in_layout], to.size)
   plan.protect(1, input, in_layout, one_element(input))
 
-  var reader = Reader.new()
   plan.write(
     edit buffer,
-    capacity,
+    [:same_as_output, input.buffer],
+    most_in(capacity, max(from.size, to.size)),
     not kernels.always_fits(from, to),
-    (current, tile, edit answers) => {
-      block = tile.block(1, from.size)
-      reader.load(input.bytes(current), block)
-      kernels.convert(
-        :plain(from),
-        reader.run(input.bytes(current), block),
-        :plain(to),
-        edit answers,
-      )
+    (edit scratch, tile, buffers) => {
+      converting.fits(edit scratch, :plain(from), to, tile.shape, tile.source(1, buffers))
+    },
+    (edit scratch, edit out, tile, buffers) => {
+      source = tile.source(1, buffers)
+      converting.write(edit scratch, :plain(from), to, tile.shape, edit out, tile.blocks[0], source)
     },
   )
 }

@@ -79,7 +79,7 @@ fn may_be_refused(output: View, input: Input) -> Bool {
 }
 
 // Many tiles of one element, tiles that end partway along a row, and one tile for everything.
-const capacities = [1, 3, 8, 1024]
+const capacities = [1, 3, 8, 24, 64, 256, 32_768]
 
 // What a drawn call turned out to try.
 pub type Kind = plain | overlapped | overflowed | refused

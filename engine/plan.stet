@@ -1,12 +1,14 @@
 // What every operation shares: examining the views, looking for overflow, and writing the output.
 
 import ./apart
-import ./blocks
+import ./blocks { Source }
 import ./layout { Layout, Span }
 import ./order { Order }
+import ./scratch { Scratch }
 import ./tiles { Capacity, Tile, Tiling }
-import ./view { Input, Problem }
+import ./view { Buffer, Input, Problem }
 import ./walk { Walk }
+import ./writing
 
 // The output is operand 0, and its elements have `size` bytes.
 pub type Plan<n, room> {
@@ -43,76 +45,130 @@ pub inline fn Plan.protect(edit self, operand: Size, input: Input, whole: Layout
   @order = order.both(@order, needed else fail :unsafe_overlap) else fail :unsafe_overlap
 }
 
-// Writes the whole output, or none of it. `compute` is given the output's buffer and a tile. It
-// puts that tile's answers in a run, and returns whether they all fit.
-pub fn Plan.write(
+// Writes the whole output, or none of it. `buffers` has each operand's, and a tile has up to `most`
+// elements. `fits` says whether all of a tile's answers do, and `write` puts them in a buffer.
+pub inline fn Plan.write(
   self,
   edit buffer: [u8],
-  capacity: Capacity,
+  buffers: [Buffer; n],
+  most: Size,
   can_overflow: Bool,
-  compute: fn([u8], Tile<n>, edit [u8]) -> Bool,
+  fits: fn(edit Scratch, Tile<n>, [Buffer; n]) -> Bool,
+  write: fn(edit Scratch, edit [u8], Tile<n>, [Buffer; n]),
 ) fails Problem {
   require n > 0
-  claim if fails { buffer == old buffer }
+  tested claim if fails { buffer == old buffer }
 
-  tiling = if @order is :any {
-    Tiling.in_any_order(@by_address, capacity)
-  } else {
-    Tiling.in_order(@by_address, capacity)
-  }
-
-  count = tiling.count()
-  var answers = List<u8>()
-
-  // The answers aren't kept, since that would take as much memory as the output. So each tile is
-  // computed twice, apart from the one that's checked last and written first.
-  if can_overflow {
-    for done in reverse 0..count {
-      tile = tiling.tile(@tile_number(done, count))
-      answers.grow_to(tile.count() * @size, 0)
-      if not compute(buffer, tile, edit answers[..tile.count() * @size]) {
-        fail :overflow(@first_overflow(buffer, capacity, compute))
+  var scratch = Scratch {}
+  if @order is :any and @by_address.depth <= 3 {
+    tile = Tile.of(@by_address)
+    if tile.shape.count() <= most {
+      if can_overflow and not fits(edit scratch, tile, resolved(buffers, buffer)) {
+        fail :overflow(@first_overflow(resolved(buffers, buffer), most, fits))
       }
+
+      return write(edit scratch, edit buffer, tile, buffers)
     }
   }
 
-  for done in 0..count {
-    tile = tiling.tile(@tile_number(done, count))
-    answers.grow_to(tile.count() * @size, 0)
-    edit run = answers[..tile.count() * @size]
-    is_ready = can_overflow and done == 0
-    if not is_ready and not compute(buffer, tile, edit run) { panic("overflow was ruled out") }
-    blocks.scatter(run, edit buffer, tile.block(0, @size))
+  // The answers aren't kept, since that would take as much memory as the output.
+  if can_overflow
+      and not all_fit(edit scratch, @by_address, resolved(buffers, buffer), most, fits) {
+    fail :overflow(@first_overflow(resolved(buffers, buffer), most, fits))
+  }
+
+  if @order is :any {
+    write_tiles(edit scratch, edit buffer, @by_address, buffers, most, write)
+  } else {
+    @write_in_order(edit scratch, edit buffer, buffers, most, write)
   }
 }
 
-// The tile that's written after `done` others.
-fn Plan.tile_number(self, done: Int, count: Int) -> Int {
-  if @order is :descending { count - 1 - done } else { done }
+// The same buffers with bytes of their own, given those of the output's.
+inline fn resolved<n>(buffers: [Buffer; n], out: [u8]) -> [Buffer; n] {
+  var own = buffers
+  for operand in 0..n { own[operand] = :separate(buffers[operand].bytes(out)) }
+  own
+}
+
+// This goes from the last tile to the first, so that those that are written first are in the cache.
+fn all_fit<n, room>(
+  edit scratch: Scratch,
+  walk: Walk<n, room>,
+  buffers: [Buffer; n],
+  most: Size,
+  fits: fn(edit Scratch, Tile<n>, [Buffer; n]) -> Bool,
+) -> Bool {
+  tiling = Tiling.in_any_order(walk, most)
+  for number in reverse 0..tiling.count() {
+    if not fits(edit scratch, tiling.tile(number), buffers) { return false }
+  }
+
+  true
+}
+
+fn write_tiles<n, room>(
+  edit scratch: Scratch,
+  edit buffer: [u8],
+  walk: Walk<n, room>,
+  buffers: [Buffer; n],
+  most: Size,
+  write: fn(edit Scratch, edit [u8], Tile<n>, [Buffer; n]),
+) {
+  tiling = Tiling.in_any_order(walk, most)
+  for number in 0..tiling.count() {
+    write(edit scratch, edit buffer, tiling.tile(number), buffers)
+  }
+}
+
+// The inner loops keep to no order. So each tile's answers are set aside until all of its inputs
+// have been read, and only the tiles have to follow the plan's order.
+fn Plan.write_in_order(
+  self,
+  edit scratch: Scratch,
+  edit buffer: [u8],
+  buffers: [Buffer; n],
+  most: Size,
+  write: fn(edit Scratch, edit [u8], Tile<n>, [Buffer; n]),
+) {
+  require n > 0
+
+  tiling = Tiling.in_order(@by_address, most)
+  count = tiling.count()
+  var answers = List<u8>()
+  for done in 0..count {
+    var tile = tiling.tile(if @order is :descending { count - 1 - done } else { done })
+    target = replace(edit tile.blocks[0], tile.shape.packed(@size))
+    answers.grow_to(tile.shape.count() * @size, 0)
+    write(edit scratch, edit answers, tile, resolved(buffers, buffer))
+
+    source = Source { buffer: :separate(answers), block: tile.blocks[0] }
+    writing.copy_block(@size, tile.shape, edit buffer, target, source)
+  }
 }
 
 // The quick order finds some overflow, so this looks again in the caller's order for the first.
 fn Plan.first_overflow(
   self,
-  buffer: [u8],
-  capacity: Capacity,
-  compute: fn([u8], Tile<n>, edit [u8]) -> Bool,
+  buffers: [Buffer; n],
+  most: Size,
+  fits: fn(edit Scratch, Tile<n>, [Buffer; n]) -> Bool,
 ) -> List<Size> {
   var row_major = Walk<n, room>.of(@layouts)
   row_major.merge()
-  tiling = Tiling.in_order(row_major, capacity)
-  var answers = List.filled(capacity * @size, u8(0)), passed = 0
+  tiling = Tiling.in_order(row_major, most)
+  var scratch = Scratch {}, passed = 0
   for number in 0..tiling.count() {
     tile = tiling.tile(number)
-    if not compute(buffer, tile, edit answers[..tile.count() * @size]) {
-      for index in 0..tile.count() {
-        if not compute(buffer, tile.item(index), edit answers[..@size]) {
+    if not fits(edit scratch, tile, buffers) {
+      for index in 0..tile.shape.count() {
+        if not fits(edit scratch, tile.item(index), buffers) {
           return position_of(passed + index, @layouts[0])
         }
       }
     }
 
-    passed += tile.count()
+    passed += tile.shape.count()
   }
 
   panic("an overflow that was seen in one order is there in another")

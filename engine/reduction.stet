@@ -1,11 +1,13 @@
 // The operations in which each answer comes from all the elements along some axes of the input.
 
-import ./blocks { Block, Reader }
+import ./blocks { Block, Shape, Source }
+import ./converting
 import ./elementwise
 import ./kernels { Format, Operation }
 import ./layout { Layout, Span }
 import ./plan { Plan }
-import ./tiles { Capacity, Tile, Tiling }
+import ./scratch { Reader }
+import ./tiles { Capacity, Tile, Tiling, most_in }
 import ./view { Element, Input, Problem, View }
 import ./walk { Walk, any_loops, few_loops }
 
@@ -63,14 +65,28 @@ fn reduce_in<room>(
   plan.protect(1, input, in_layout, Span { low: span.low, high: span.high + from.size - 1 })
 
   count = reduced.count() else panic("the whole input has a count")
-  var totals = Totals<room>.new(reduction, from, reduced, count, capacity)
+  totals = Totals<room>.new(reduction, from, reduced, count, capacity)
   plan.write(
     edit buffer,
-    capacity,
+    [:same_as_output, input.buffer],
+    most_in(capacity, 32),
     can_overflow(reduction, from, to, count),
-    (current, tile, edit answers) => {
-      totals.gather(input.bytes(current), tile)
-      kernels.convert(totals.format, totals.run(tile), :plain(to), edit answers)
+    (edit scratch, tile, buffers) => {
+      run = totals.of(buffers[1].bytes([]), tile)
+      converting.fits(edit scratch, totals.format, to, tile.shape, totals.source_of(run, tile))
+    },
+    (edit scratch, edit out, tile, buffers) => {
+      run = totals.of(buffers[1].bytes(out), tile)
+      source = totals.source_of(run, tile)
+      converting.write(
+        edit scratch,
+        totals.format,
+        to,
+        tile.shape,
+        edit out,
+        tile.blocks[0],
+        source,
+      )
     },
   )
 }
@@ -150,7 +166,7 @@ type Totals<room> {
   format: Format,
   // The reduced axes, whose addresses count from a kept element's.
   terms: Tiling<1, room>,
-  source: Source,
+  source: Widener,
   totals: List<u8> = [],
   spare: List<u8> = [],
 }
@@ -167,93 +183,95 @@ fn Totals.new(
   is_rounded = element.is_float and reduction is :sum | :product
   if not is_rounded { walk.sort_by_address() }
   walk.merge()
-  terms = Tiling.in_order(walk, capacity)
+  terms = Tiling.in_order(walk, most_in(capacity, 32))
 
   format = total_format(reduction, element, count)
-  source = Source { element, format, reader: Reader.new() }
+  source = Widener { element, format }
   Totals { operation: operation_of(reduction), format, terms, source }
 }
 
-// The totals that were last gathered.
-fn Totals.run(self, tile: Tile<2>) -> [u8] { @totals[..tile.count() * @format.size()] }
+fn Totals.source_of(self, run: [u8], tile: Tile<2>) -> Source {
+  Source { buffer: :separate(run), block: tile.shape.packed(@format.size()) }
+}
 
 // Each total takes its terms in the same order either way, so the choice is only about speed.
-fn Totals.gather(edit self, bytes: [u8], tile: Tile<2>) {
-  @totals.grow_to(tile.count() * @format.size(), 0)
-  outputs = tile.block(1, @source.element.size)
+fn Totals.of(self, bytes: [u8], tile: Tile<2>) -> List<u8> {
+  var work = copy self
+  work.totals.grow_to(tile.shape.count() * @format.size(), 0)
+  outputs = Tile { shape: tile.shape, blocks: [tile.blocks[1]] }
   for number in 0..@terms.count() {
-    terms = @terms.tile(number).block(0, outputs.size)
+    terms = @terms.tile(number)
     if is_quicker_along(terms, outputs) {
-      @fold_along(bytes, outputs, terms, number == 0)
+      work.fold_along(bytes, outputs, terms, number == 0)
     } else {
-      @combine_across(bytes, outputs, terms, number == 0)
+      work.combine_across(bytes, outputs, terms, number == 0)
     }
   }
+
+  take work.totals
 }
 
 // Whether the inner loop should go along one total's terms, and not across the totals.
-fn is_quicker_along(terms: Block, outputs: Block) -> Bool {
-  if min(terms.count(), outputs.count()) < 16 { return terms.count() > outputs.count() }
-  terms.across.stride.abs() < outputs.across.stride.abs()
+fn is_quicker_along(terms: Tile<1>, outputs: Tile<1>) -> Bool {
+  (term_count, output_count) = (terms.shape.count(), outputs.shape.count())
+  if min(term_count, output_count) < 16 { return term_count > output_count }
+  terms.blocks[0].column.abs() < outputs.blocks[0].column.abs()
 }
 
-fn Totals.fold_along(edit self, bytes: [u8], outputs: Block, terms: Block, is_first: Bool) {
+fn Totals.fold_along(edit self, bytes: [u8], outputs: Tile<1>, terms: Tile<1>, is_first: Bool) {
   size = @format.size()
-  outputs.each_address((index, address) => {
-    block = Block { ..terms, start: address + terms.start }
-    @source.load(bytes, block)
-    run = @source.run(bytes, block)
+  for index in 0..outputs.shape.count() {
+    start = terms.blocks[0].start + outputs.blocks[0].address(outputs.shape, index)
+    source = Source { buffer: :separate(bytes), block: Block { ..terms.blocks[0], start } }
+    @source.load(terms.shape, source)
+    run = @source.run(terms.shape, source)
     edit total = @totals[index * size..][..size]
     if is_first { total.copy_from(run[..size]) }
     kernels.fold(@operation, @format, if is_first { run[size..] } else { run }, edit total)
-  })
+  }
 }
 
-fn Totals.combine_across(edit self, bytes: [u8], outputs: Block, terms: Block, is_first: Bool) {
+fn Totals.combine_across(edit self, bytes: [u8], outputs: Tile<1>, terms: Tile<1>, is_first: Bool) {
   @spare.grow_to(@totals.size, 0)
-  terms.each_address((index, address) => {
-    block = Block { ..outputs, start: outputs.start + address }
-    @source.load(bytes, block)
-    run = @source.run(bytes, block)
+  for index in 0..terms.shape.count() {
+    start = outputs.blocks[0].start + terms.blocks[0].address(terms.shape, index)
+    source = Source { buffer: :separate(bytes), block: Block { ..outputs.blocks[0], start } }
+    @source.load(outputs.shape, source)
+    run = @source.run(outputs.shape, source)
     if is_first and index == 0 {
-      @spare[..run.size].copy_from(run)
-    } else if not kernels.combine(
-      @operation,
-      @format,
-      @totals[..run.size],
-      run,
-      edit @spare[..run.size],
-    ) {
+      @spare.copy_from(run)
+    } else if not kernels.combine(@operation, @format, @totals, run, edit @spare) {
       panic("the format has room for every total")
     }
 
     swap(edit @totals, edit @spare)
-  })
+  }
 }
 
 // Presents blocks of the input as runs in the totals' format.
-type Source { element: Element, format: Format, reader: Reader, widened: List<u8> = [] }
+type Widener {
+  element: Element,
+  format: Format,
+  reader: Reader = Reader {},
+  widened: List<u8> = [],
+}
 
-fn Source.load(edit self, bytes: [u8], block: Block) {
-  @reader.load(bytes, block)
+fn Widener.load(edit self, shape: Shape, source: Source) {
+  @reader.load(@element.size, shape, [], source)
   if @format == :plain(@element) { return }
 
-  size = block.count() * @format.size()
+  size = shape.count() * @format.size()
   @widened.grow_to(size, 0)
-  if not kernels.convert(
-    :plain(@element),
-    @reader.run(bytes, block),
-    @format,
-    edit @widened[..size],
-  ) {
+  run = @reader.run(@element.size, shape, [], source)
+  if not kernels.convert(:plain(@element), run, @format, edit @widened[..size]) {
     panic("the format has room for every element")
   }
 }
 
-fn Source.run(self, bytes: [u8], block: Block) -> [u8] {
+fn Widener.run(self, shape: Shape, source: Source) -> [u8] {
   if @format == :plain(@element) {
-    @reader.run(bytes, block)
+    @reader.run(@element.size, shape, [], source)
   } else {
-    @widened[..block.count() * @format.size()]
+    @widened[..shape.count() * @format.size()]
   }
 }

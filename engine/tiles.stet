@@ -1,89 +1,102 @@
-// Cuts a walk into tiles that fit in the processor's fastest cache. A tile spans the innermost loop
-// and one other, and all of its inputs are read before any of its outputs is written.
+// Cuts a walk into tiles that fit in the processor's fastest cache. A tile spans the three
+// innermost loops.
 
-import ./blocks { Axis, Block }
+import ./blocks { Block, Shape, Source }
+import ./view { Buffer }
 import ./walk { Walk }
 
-// The most elements in a tile. It's a parameter so that tests can cut small arrays into many.
-pub type Capacity = Int where 1 <= it <= 1 << 16
+// The most bytes of one operand in a tile, though a tile always has an element. It's a parameter so
+// that tests can cut small arrays into many.
+pub type Capacity = Int where 1 <= it <= 1 << 20
 
-// Three tiles of eight-byte elements then take 24 KB.
-pub const usual_capacity: Capacity = 1024
+pub const usual_capacity: Capacity = 32 * 1024
+
+// The most elements of `size` bytes in a tile. A size is a power of two.
+pub inline fn most_in(capacity: Capacity, size: Size) -> Size {
+  max(1, capacity >> size.trailing_zeros())
+}
 
 const cache_line = 64
 
-pub data Loop<n> { length: Size, strides: [Int; n] }
+// A block of each operand.
+pub data Tile<n> { shape: Shape, blocks: [Block; n] }
 
-pub data Tile<n> { starts: [Int; n], down: Loop<n>, across: Loop<n> }
-
-pub fn Tile.count(self) -> Size { @down.length * @across.length }
-
-// One operand's part of the tile, whose elements have `size` bytes.
-pub fn Tile.block(self, operand: Size, size: Size) -> Block {
+pub inline fn Tile.source(self, operand: Size, buffers: [Buffer; n]) -> Source {
   require operand < n
 
-  Block {
-    start: @starts[operand],
-    size,
-    down: Axis { length: @down.length, stride: @down.strides[operand] },
-    across: Axis { length: @across.length, stride: @across.strides[operand] },
+  Source { buffer: buffers[operand], block: @blocks[operand] }
+}
+
+// The walk's three innermost loops, in the first pass of any others.
+pub inline fn Tile.of<n, room>(walk: Walk<n, room>) -> Tile<n> {
+  var tile = Tile { shape: Shape { columns: 1 }, blocks: [Block { column: 0 }; n] }
+  for operand in 0..n { tile.blocks[operand].start = walk.starts[operand] }
+  if walk.depth < 1 { return tile }
+
+  tile.shape.columns = walk.lengths[walk.depth - 1]
+  for operand in 0..n {
+    tile.blocks[operand].column = walk.strides[operand][walk.depth - 1]
   }
+
+  if walk.depth < 2 { return tile }
+
+  tile.shape.rows = walk.lengths[walk.depth - 2]
+  for operand in 0..n {
+    tile.blocks[operand].row = walk.strides[operand][walk.depth - 2]
+  }
+
+  if walk.depth < 3 { return tile }
+
+  tile.shape.planes = walk.lengths[walk.depth - 3]
+  for operand in 0..n {
+    tile.blocks[operand].plane = walk.strides[operand][walk.depth - 3]
+  }
+
+  tile
 }
 
 // A tile of just the element that's at `index` in row-major order.
 pub fn Tile.item(self, index: Size) -> Tile<n> {
-  (row, column) = (index / @across.length, index % @across.length)
-  var starts = @starts
-  for operand in 0..n {
-    starts[operand] += row * @down.strides[operand] + column * @across.strides[operand]
-  }
-
-  Tile { starts, down: Loop { ..@down, length: 1 }, across: Loop { ..@across, length: 1 } }
+  var item = Tile { shape: Shape { columns: 1 }, blocks: @blocks }
+  for edit block in item.blocks { block.start = block.address(@shape, index) }
+  item
 }
 
-// Each tile takes up to `rows` passes of the loop at `down`, and `columns` of the innermost.
-pub type Tiling<n, room> { walk: Walk<n, room>, down: Size, rows: Size, columns: Size }
+// Each tile takes up to `steps[i]` passes of loop i.
+pub type Tiling<n, room> { walk: Walk<n, room>, steps: [Size; room] }
 
-// Tiles that, one after another, visit the positions in just the order that the walk does.
-pub fn Tiling.in_order(take walk: Walk<n, room>, capacity: Capacity) -> Tiling<n, room> {
-  padded = with_two_loops(walk)
-  down = padded.depth - 2
-  cut(padded, down, capacity, capacity)
-}
+// Tiles of up to `most` elements that, one after another, visit the positions in just the order
+// that the walk does.
+pub fn Tiling.in_order(walk: Walk<n, room>, most: Size) -> Tiling<n, room> { cut(walk, most, most) }
 
-// Tiles that visit the positions in whichever order is quickest.
-pub fn Tiling.in_any_order(take walk: Walk<n, room>, capacity: Capacity) -> Tiling<n, room> {
-  padded = with_two_loops(walk)
-  if crossing_loop(padded) is some((down, stride)) {
+// Tiles of up to `most` elements that visit the positions in whichever order is quickest.
+pub fn Tiling.in_any_order(take walk: Walk<n, room>, most: Size) -> Tiling<n, room> {
+  var turned = take walk
+  if crossing_loop(turned) is some((depth, stride)) {
     // These are enough rows to use whole cache lines of a transposed input. Any more would shorten
-    // the other operands' rows, which makes a large call about a third slower.
-    rows = min(min(padded.lengths[down], cache_line.ceil_div(stride)), capacity.isqrt())
-    return cut(padded, down, capacity / rows, capacity)
+    // the other operands' rows.
+    rows = min(min(turned.lengths[depth], cache_line.ceil_div(stride)), most.isqrt())
+    turned.move_inward(depth, turned.depth - 2)
+    return cut(turned, most / rows, most)
   }
 
-  // If the two inner loops are short, as in a long list of small matrices, a longer one fills a
-  // tile.
-  last = padded.depth - 1
-  is_small = padded.lengths[last - 1] * padded.lengths[last] < capacity / 16
-  longest = padded.lengths[..last].find_max_by(length => length) else panic("there are two loops")
-  cut(padded, if is_small { longest } else { last - 1 }, capacity, capacity)
-}
-
-fn with_two_loops<n, room>(take walk: Walk<n, room>) -> Walk<n, room> {
-  var padded = take walk
-  while padded.depth < 2 {
-    padded.lengths[padded.depth] = 1
-    for operand in 0..n { padded.strides[operand][padded.depth] = 0 }
-    padded.swap_loops(0, padded.depth)
-    padded.depth += 1
+  // If the inner loops are short, as in a long list of small arrays, a longer one fills a tile.
+  if turned.depth > 3 and Tile.of(turned).shape.count() < most / 16 {
+    outer = turned.lengths[..turned.depth - 2]
+    turned.move_inward(
+      outer.find_max_by(length => length) else panic("it has loops"),
+      turned.depth - 3,
+    )
   }
 
-  padded
+  cut(turned, most, most)
 }
 
 // If an operand jumps between cache lines in the innermost loop, this finds an outer loop in which
 // it doesn't. It gives that loop's depth, and the size of the operand's stride there.
 fn crossing_loop<n, room>(walk: Walk<n, room>) -> (Int, Int)? {
+  if walk.depth < 2 { return none }
+
   last = walk.depth - 1
   for operand in 0..n {
     if walk.strides[operand][last].abs() < cache_line { continue }
@@ -97,50 +110,45 @@ fn crossing_loop<n, room>(walk: Walk<n, room>) -> (Int, Int)? {
   none
 }
 
-fn cut<n, room>(
-  take walk: Walk<n, room>,
-  down: Size,
-  max_columns: Size,
-  capacity: Capacity,
-) -> Tiling<n, room> {
-  columns = min(walk.lengths[walk.depth - 1], max_columns)
-  rows = min(walk.lengths[down], capacity / columns)
-  Tiling { walk, down, rows, columns }
-}
+fn cut<n, room>(walk: Walk<n, room>, most_columns: Size, most: Size) -> Tiling<n, room> {
+  var steps = [Size(1); room], count = 1
+  for depth in reverse max(0, walk.depth - 3)..walk.depth {
+    limit = if depth == walk.depth - 1 { most_columns } else { most / count }
+    steps[depth] = min(walk.lengths[depth], limit)
+    count *= steps[depth]
+  }
 
-// How many passes of a loop one tile takes.
-fn Tiling.step(self, depth: Int) -> Size {
-  if depth == @walk.depth - 1 { @columns } else if depth == @down { @rows } else { 1 }
-}
-
-fn Tiling.loop_at(self, depth: Size) -> Loop<n> {
-  var nested = Loop { length: @walk.lengths[depth], strides: [0; n] }
-  for operand in 0..n { nested.strides[operand] = @walk.strides[operand][depth] }
-  nested
+  Tiling { walk, steps }
 }
 
 // The number of tiles.
 pub fn Tiling.count(self) -> Int {
   var count = 1
-  for depth in 0..@walk.depth { count *= @walk.lengths[depth].ceil_div(@step(depth)) }
+  for depth in 0..@walk.depth { count *= @walk.lengths[depth].ceil_div(@steps[depth]) }
   count
 }
 
 // The tiles are numbered in row-major order, and can be asked for in any.
 pub fn Tiling.tile(self, number: Int) -> Tile<n> {
-  last = @walk.depth - 1
-  var tile = Tile { starts: @walk.starts, down: @loop_at(@down), across: @loop_at(last) }
-  var rest = number
+  var tile = Tile.of(@walk), rest = number
   for depth in reverse 0..@walk.depth {
-    nested = @loop_at(depth)
-    step = @step(depth)
-    steps = nested.length.ceil_div(step)
-    first = rest % steps * step
-    rest /= steps
+    (length, step) = (@walk.lengths[depth], @steps[depth])
+    if step == length { continue }
 
-    for operand in 0..n { tile.starts[operand] += first * nested.strides[operand] }
-    if depth == last { tile.across.length = min(step, nested.length - first) }
-    if depth == @down { tile.down.length = min(step, nested.length - first) }
+    count = length.ceil_div(step)
+    first = rest % count * step
+    rest /= count
+
+    for operand in 0..n {
+      tile.blocks[operand].start += first * @walk.strides[operand][depth]
+    }
+
+    match @walk.depth - depth {
+      1 => tile.shape.columns = min(step, length - first)
+      2 => tile.shape.rows = min(step, length - first)
+      3 => tile.shape.planes = min(step, length - first)
+      else => {}
+    }
   }
 
   tile

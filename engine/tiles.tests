@@ -13,12 +13,12 @@ fn walk_of(loops: Loops) -> Walk<1, 4> {
   walk
 }
 
-fn visits(tiling: Tiling<1, 4>, capacity: Capacity) -> List<Int> {
+fn visits(tiling: Tiling<1, 4>, most: Size) -> List<Int> {
   var addresses = List<Int>()
   for number in 0..tiling.count() {
     tile = tiling.tile(number)
-    expect 1 <= tile.count() <= capacity
-    for index in 0..tile.count() { addresses.push(tile.item(index).starts[0]) }
+    expect 1 <= tile.shape.count() <= most
+    for index in 0..tile.shape.count() { addresses.push(tile.item(index).blocks[0].start) }
   }
 
   addresses
@@ -27,9 +27,9 @@ fn visits(tiling: Tiling<1, 4>, capacity: Capacity) -> List<Int> {
 test "tiles visit each position once, and in the walk's order if asked" (loops: Loops) {
   walk = walk_of(loops)
   expected = addresses_of(walk.layout(0))
-  for capacity in [1, 2, 4, 7, 160] {
-    expect visits(Tiling.in_order(walk, capacity), capacity) == expected
-    expect visits(Tiling.in_any_order(walk, capacity), capacity).sorted() == expected.sorted()
+  for most in [1, 2, 4, 7, 160] {
+    expect visits(Tiling.in_order(walk, most), most) == expected
+    expect visits(Tiling.in_any_order(walk, most), most).sorted() == expected.sorted()
   }
 }
 
@@ -41,11 +41,12 @@ fn first_tile(loops: [(Int, [Int; 2])]) -> (Int, Int) {
   }
 
   tile = Tiling.in_any_order(walk, 1024).tile(0)
-  (tile.down.length, tile.across.length)
+  (tile.shape.planes * tile.shape.rows, tile.shape.columns)
 }
 
 test "a tile's shape suits the memory that it covers" {
   expect first_tile([(9, [16_000, 0]), (2000, [8, 8])]) == (1, 1024)
   expect first_tile([(2000, [16_000, 8]), (2000, [8, 16_000])]) == (8, 128)
-  expect first_tile([(2000, [72, 72]), (3, [24, 8]), (3, [8, 24])]) == (341, 3)
+  expect first_tile([(2000, [72, 72]), (3, [24, 8]), (3, [8, 24])]) == (113 * 3, 3)
+  expect first_tile([(2000, [64, 64]), (2, [32, 8]), (2, [16, 16]), (2, [8, 32])]) == (256 * 2, 2)
 }

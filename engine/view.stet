@@ -35,9 +35,9 @@ pub type Buffer =
 
 pub data Input { buffer: Buffer, view: View }
 
-// The input's bytes, given those of the output's buffer.
-pub inline fn Input.bytes(self, output: [u8]) -> [u8] {
-  match @buffer {
+// The buffer's bytes, given those of the output's.
+pub inline fn Buffer.bytes(self, output: [u8]) -> [u8] {
+  match self {
     :same_as_output => output
     :separate(bytes) => bytes
   }

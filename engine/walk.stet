@@ -82,9 +82,21 @@ fn Walk.turn_around(edit self, i: Size) {
   }
 }
 
-pub fn Walk.swap_loops(edit self, a: Size, b: Size) {
+// Moves a loop inward, and keeps the others in their order.
+pub fn Walk.move_inward(edit self, from: Size, to: Size) {
+  for depth in from..to { @swap_loops(depth, depth + 1) }
+}
+
+fn Walk.swap_loops(edit self, a: Size, b: Size) {
   @lengths.swap(a, b)
   for operand in 0..n { @strides[operand].swap(a, b) }
+}
+
+// The number of positions.
+pub inline fn Walk.count(self) -> Int {
+  var count = 1
+  for depth in 0..@depth { count *= @lengths[depth] }
+  count
 }
 
 // Makes one loop of any two that run together in every operand. The order of visits is unchanged.

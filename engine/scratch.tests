@@ -1,0 +1,36 @@
+import ./addresses { addresses_of, laid_out }
+
+fn starts_of(shape: Shape, block: Block) -> List<Int> {
+  axes = [(shape.planes, block.plane), (shape.rows, block.row), (shape.columns, block.column)]
+  addresses_of(laid_out(block.start, axes.map(((length, stride)) => (length, stride))).layout())
+}
+
+test "a reader gives a block's elements in row-major order" {
+  size = each(1, 2, 4, 8)
+  shape = Shape { planes: each(1, 2), rows: each(1, 2, 9), columns: each(1, 3, 9) }
+  (row, column) = (size * each(-9, 1, 9, 20), size * each(-1, 0, 1, 10))
+  block = Block { start: 90 * size + 1, plane: size, row, column }
+  bytes = List.filled_by(340 * size, i => u8(i % 251))
+  var reader = Reader {}
+  for shown in [block, block, Block { ..block, start: block.start + 1 }] {
+    source = Source { buffer: :same_as_output, block: shown }
+    reader.load(size, shape, bytes, source)
+    expect reader.run(size, shape, bytes, source)
+      == starts_of(shape, shown).flat_map(at => copy bytes[at..at + size])
+  }
+}
+
+test "scattering writes each element, and nothing between them" {
+  size = each(1, 2, 4, 8)
+  (row, column) = each((20, 1), (20, -2), (1, 10), (-1, -10))
+  shape = Shape { rows: each(2, 9), columns: each(3, 9) }
+  block = Block { start: 90 * size, row: row * size, column: column * size }
+
+  run = List.filled_by(shape.count() * size, i => u8(i % 251 + 1))
+  var bytes = List.filled(260 * size, u8(0)), expected = List.filled(260 * size, u8(0))
+  for i, at in starts_of(shape, block) { expected[at..at + size].copy_from(run.chunk(i, size)) }
+
+  source = Source { buffer: :separate(run), block: shape.packed(size) }
+  writing.copy_block(size, shape, edit bytes, block, source)
+  expect bytes == expected
+}

@@ -1,0 +1,193 @@
+// The inner loops of adding, multiplying and copying. They work straight on the caller's buffers.
+// Each element is read before it's written, so an input may be the very block that's being written.
+
+import ./blocks { Block, Rows, Shape, Source, each_element, each_row }
+import ./lanes { Lane, Small }
+import ./operands { Operands, Operation, backward, forward, still }
+import ./view { Element }
+
+// A row that's longer than two vectors of this many bytes is worked on in a loop.
+const widest = 64
+
+// Writes the answers, which have to be known to fit. Their bits then don't depend on their sign.
+pub fn combine(
+  operation: Operation,
+  element: Element,
+  shape: Shape,
+  edit out: [u8],
+  target: Block,
+  left: Source,
+  right: Source,
+) {
+  require left.is_shared() or not right.is_shared()
+
+  match element {
+    :i8 | :u8 => write_as<Small<u8>, 1>(operation, shape, edit out, target, left, right)
+    :i16 | :u16 => write_as<Small<u16>, 2>(operation, shape, edit out, target, left, right)
+    :i32 | :u32 => write_as<Small<u32>, 4>(operation, shape, edit out, target, left, right)
+    :i64 | :u64 => write_as<u64, 8>(operation, shape, edit out, target, left, right)
+    :f32 => write_as<F32, 4>(operation, shape, edit out, target, left, right)
+    :f64 => write_as<F64, 8>(operation, shape, edit out, target, left, right)
+  }
+}
+
+inline fn write_as<T: Lane, size>(
+  operation: Operation,
+  shape: Shape,
+  edit out: [u8],
+  target: Block,
+  left: Source,
+  right: Source,
+) {
+  match operation {
+    :add => write_by<T, size>(shape, edit out, target, left, right, (a, b) => a.plus(b).value)
+    :multiply => write_by<T, size>(shape, edit out, target, left, right, (a, b) => a.times(b).value)
+  }
+}
+
+inline fn write_by<T: Lane, size>(
+  shape: Shape,
+  edit out: [u8],
+  target: Block,
+  left: Source,
+  right: Source,
+  f: fn(T, T) -> T,
+) {
+  if right.is_shared() {
+    write_sharing<T, size, 2>(shape, edit out, target, left, right, f)
+  } else if left.is_shared() {
+    write_sharing<T, size, 1>(shape, edit out, target, left, right, f)
+  } else {
+    write_sharing<T, size, 0>(shape, edit out, target, left, right, f)
+  }
+}
+
+// Copies elements of `size` bytes. They move as integers, so that a float keeps all its bits.
+pub fn copy_block(size: Size, shape: Shape, edit out: [u8], target: Block, source: Source) {
+  match size {
+    1 => copy_as<Small<u8>, 1>(shape, edit out, target, source)
+    2 => copy_as<Small<u16>, 2>(shape, edit out, target, source)
+    4 => copy_as<Small<u32>, 4>(shape, edit out, target, source)
+    8 => copy_as<u64, 8>(shape, edit out, target, source)
+    else => panic("an element has 1, 2, 4 or 8 bytes")
+  }
+}
+
+inline fn copy_as<T: Lane, size>(shape: Shape, edit out: [u8], target: Block, source: Source) {
+  replaced = Source { buffer: :same_as_output, block: target }
+  if source.is_shared() {
+    write_sharing<T, size, 2>(shape, edit out, target, replaced, source, (_, b) => b)
+  } else {
+    write_sharing<T, size, 1>(shape, edit out, target, replaced, source, (_, b) => b)
+  }
+}
+
+// The first `shared` inputs are in the output's buffer.
+inline fn write_sharing<T: Lane, size, shared>(
+  shape: Shape,
+  edit out: [u8],
+  target: Block,
+  left: Source,
+  right: Source,
+  f: fn(T, T) -> T,
+) {
+  width = shape.columns * size
+  if target.column == size and left.block.column == size and width >= 2 * size and width >= 8 {
+    if right.block.column == size {
+      return write_paced<T, size, shared, forward>(shape, edit out, target, left, right, f)
+    } else if right.block.column == 0 {
+      return write_paced<T, size, shared, still>(shape, edit out, target, left, right, f)
+    } else if right.block.column == -size and width >= widest {
+      return write_long<T, widest / size, shared, backward>(shape, edit out, target, left, right, f)
+    }
+  }
+
+  write_scattered<T, shared>(shape, edit out, target, left, right, f)
+}
+
+inline fn write_paced<T: Lane, size, shared, pace>(
+  shape: Shape,
+  edit out: [u8],
+  target: Block,
+  left: Source,
+  right: Source,
+  f: fn(T, T) -> T,
+) {
+  width = shape.columns * size
+  if width > 2 * widest {
+    write_long<T, widest / size, shared, pace>(shape, edit out, target, left, right, f)
+  } else if width > 64 {
+    write_short<T, 64 / size, shared, pace>(shape, edit out, target, left, right, f)
+  } else if width > 32 {
+    write_short<T, 32 / size, shared, pace>(shape, edit out, target, left, right, f)
+  } else if size == 8 or width > 16 {
+    write_short<T, 16 / size, shared, pace>(shape, edit out, target, left, right, f)
+  } else {
+    write_short<T, 8 / size, shared, pace>(shape, edit out, target, left, right, f)
+  }
+}
+
+// Covers each row with two vectors of `count` elements, one at each end. They may overlap.
+simd fn write_short<T: Lane, count, shared, pace>(
+  shape: Shape,
+  edit out: [u8],
+  target: Block,
+  left: Source,
+  right: Source,
+  f: fn(T, T) -> T,
+) {
+  require count <= shape.columns <= 2 * count
+
+  inputs = Operands<T, count, shared, pace>.of(left, right, shape.columns)
+  last = inputs.width - count * T.size
+  outs = Rows.of(target, inputs.width, out.size)
+  each_row(shape, outs, inputs.lefts(out.size), inputs.rights(out.size), (to, a, b) => {
+    head = inputs.answers(out, a, b, 0, f)
+    tail = inputs.answers(out, a, b, last, f)
+    store(head, edit out, to)
+    store(tail, edit out, to + last)
+  })
+}
+
+simd fn write_long<T: Lane, count, shared, pace>(
+  shape: Shape,
+  edit out: [u8],
+  target: Block,
+  left: Source,
+  right: Source,
+  f: fn(T, T) -> T,
+) {
+  require count <= shape.columns
+
+  inputs = Operands<T, count, shared, pace>.of(left, right, shape.columns)
+  last = inputs.width - count * T.size
+  outs = Rows.of(target, inputs.width, out.size)
+  each_row(shape, outs, inputs.lefts(out.size), inputs.rights(out.size), (to, a, b) => {
+    // The last vector may overlap the one before it, so it's read before that one is written.
+    tail = inputs.answers(out, a, b, last, f)
+    for at in 0..last by count * T.size {
+      store(inputs.answers(out, a, b, at, f), edit out, to + at)
+    }
+
+    store(tail, edit out, to + last)
+  })
+}
+
+fn write_scattered<T: Lane, shared>(
+  shape: Shape,
+  edit out: [u8],
+  target: Block,
+  left: Source,
+  right: Source,
+  f: fn(T, T) -> T,
+) {
+  inputs = Operands<T, 1, shared, forward>.of(left, right, 1)
+  outs = Rows.of(target, T.size, out.size)
+  each_element(shape, outs, inputs.lefts(out.size), inputs.rights(out.size), (to, a, b) => {
+    store(inputs.answers(out, a, b, 0, f), edit out, to)
+  })
+}
+
+inline fn store<T: Lane, count>(items: [T; count], edit bytes: [u8], at: Int) {
+  for k in 0..count { items[k].store(edit bytes, at + k * T.size) }
+}
