@@ -2,7 +2,8 @@
 // `output` of `buffer`. It either writes all of it, or fails and writes nothing.
 
 import ./engine/elementwise
-import ./engine/reduction { Reduction }
+import ./engine/folding { Reduction }
+import ./engine/reduction
 import ./engine/tiles { usual_capacity }
 import ./engine/view { Input, Problem, View }
 

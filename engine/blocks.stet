@@ -50,7 +50,7 @@ pub inline fn Rows.of(block: Block, width: Size, buffer_size: Size) -> Rows {
 }
 
 // Read without its sign, an address below zero is past any buffer, so one test covers both ends.
-inline fn Rows.has(self, address: Int) -> Bool { u64.wrap(address) <= u64(@last) }
+pub inline fn Rows.has(self, address: Int) -> Bool { u64.wrap(address) <= u64(@last) }
 
 // Passes `visit` the address of each row in three blocks. It tests that a row is inside its buffer,
 // which spares the loop over the row from testing each element.

@@ -2,26 +2,28 @@
 
 import ./blocks { Block, Shape, Source }
 import ./kernels { Format }
-import ./scratch { Scratch }
+import ./scratch { Reader }
 import ./view { Element }
 import ./writing
 
 // Whether every answer fits. The source brings its own bytes.
 pub fn fits(
-  edit scratch: Scratch,
+  edit reader: Reader,
+  edit spare: List<u8>,
   from: Format,
   to: Element,
   shape: Shape,
   source: Source,
 ) -> Bool {
-  scratch.first.load(from.size(), shape, [], source)
-  scratch.spare.grow_to(shape.count() * to.size, 0)
-  run = scratch.first.run(from.size(), shape, [], source)
-  kernels.convert(from, run, :plain(to), edit scratch.spare[..shape.count() * to.size])
+  reader.load(from.size(), shape, [], source)
+  spare.grow_to(shape.count() * to.size, 0)
+  run = reader.run(from.size(), shape, [], source)
+  kernels.convert(from, run, :plain(to), edit spare[..shape.count() * to.size])
 }
 
 pub fn write(
-  edit scratch: Scratch,
+  edit reader: Reader,
+  edit spare: List<u8>,
   from: Format,
   to: Element,
   shape: Shape,
@@ -33,10 +35,10 @@ pub fn write(
     return writing.copy_block(to.size, shape, edit out, target, source)
   }
 
-  if not fits(edit scratch, from, to, shape, source.resolved(out)) {
+  if not fits(edit reader, edit spare, from, to, shape, source.resolved(out)) {
     panic("overflow was ruled out")
   }
 
-  answers = Source { buffer: :separate(scratch.spare), block: shape.packed(to.size) }
+  answers = Source { buffer: :separate(spare), block: shape.packed(to.size) }
   writing.copy_block(to.size, shape, edit out, target, answers)
 }

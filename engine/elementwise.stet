@@ -95,11 +95,27 @@ fn convert_in<room>(edit buffer: [u8], output: View, input: Input, capacity: Cap
     most_in(capacity, max(from.size, to.size)),
     not kernels.always_fits(from, to),
     (edit scratch, tile, buffers) => {
-      converting.fits(edit scratch, :plain(from), to, tile.shape, tile.source(1, buffers))
+      converting.fits(
+        edit scratch.first,
+        edit scratch.spare,
+        :plain(from),
+        to,
+        tile.shape,
+        tile.source(1, buffers),
+      )
     },
     (edit scratch, edit out, tile, buffers) => {
       source = tile.source(1, buffers)
-      converting.write(edit scratch, :plain(from), to, tile.shape, edit out, tile.blocks[0], source)
+      converting.write(
+        edit scratch.first,
+        edit scratch.spare,
+        :plain(from),
+        to,
+        tile.shape,
+        edit out,
+        tile.blocks[0],
+        source,
+      )
     },
   )
 }

@@ -86,7 +86,7 @@ pub inline fn Operands.answers(
   items
 }
 
-inline fn load<T: Lane, count>(bytes: [u8], at: Int) -> [T; count] {
+pub inline fn load<T: Lane, count>(bytes: [u8], at: Int) -> [T; count] {
   var items = [T.from_int(0).value; count]
   for k in 0..count { items[k] = T.load(bytes, at + k * T.size) }
   items

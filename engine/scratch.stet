@@ -1,9 +1,22 @@
 // The memory that a call works in. Most calls use none of it, and then it's never allocated.
 
 import ./blocks { Block, Shape, Source }
+import ./kernels { Format }
 import ./writing
 
-pub data Scratch { first: Reader = Reader {}, second: Reader = Reader {}, spare: List<u8> = [] }
+pub data Scratch {
+  first: Reader = Reader {},
+  second: Reader = Reader {},
+  spare: List<u8> = [],
+  totals: Totals = Totals {},
+}
+
+// A reduction's totals for the tile whose first terms are the block `held`, side by side.
+pub data Totals { bytes: List<u8> = [], format: Format = :wide, held: (Shape, Block)? = none }
+
+pub fn Totals.source(self, shape: Shape) -> Source {
+  Source { buffer: :separate(@bytes), block: shape.packed(@format.size()) }
+}
 
 // Copies blocks of one input to where their elements lie side by side.
 pub data Reader { bytes: List<u8> = [], held: (Shape, Block)? = none }

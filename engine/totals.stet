@@ -1,0 +1,160 @@
+// Works out the totals of one tile of a reduction's output.
+
+import ./blocks { Block, Shape, Source }
+import ./folding { Fold, Reduction }
+import ./kernels { Format }
+import ./layout { Layout }
+import ./scratch { Totals }
+import ./tiles { Tile, Tiling }
+import ./view { Element }
+import ./walk { Distance, Walk }
+import ./writing
+
+// What every tile of a reduction has in common. In `terms`, operand 0 is the totals and operand 1
+// is the input, whose addresses count from a kept element's.
+pub type Reducer<room> { reduction: Reduction, element: Element, terms: Walk<2, room>, most: Size }
+
+// `reduced` has the input's axes that are being reduced. An inner loop gets up to `most` elements.
+pub fn Reducer.new(
+  reduction: Reduction,
+  element: Element,
+  reduced: Layout,
+  most: Size,
+) -> Reducer<room> {
+  var alone = Walk<1, room>.of([reduced])
+  if not is_rounded(reduction, element) { alone.sort_by_address() }
+
+  var terms = Walk<2, room> {
+    starts: [0, alone.starts[0]],
+    depth: alone.depth,
+    lengths: alone.lengths,
+  }
+
+  terms.strides[1] = alone.strides[0]
+  Reducer { reduction, element, terms, most }
+}
+
+// Rounding depends on the order, so floats keep to the shape's, and not to their memory's.
+fn is_rounded(reduction: Reduction, element: Element) -> Bool {
+  element.is_float and reduction is :sum | :product
+}
+
+// Whether an integer type has room for every sum of `count` elements of another.
+pub fn holds_sum(total: Element, element: Element, count: Int) -> Bool {
+  sign_bit = Int(total.is_signed and not element.is_signed)
+  kernels.always_fits(element, total)
+    and 8 * element.size + sign_bit + (count - 1).bit_width() <= 8 * total.size
+}
+
+// The format to try first. A sum of 64-bit integers seldom needs more, and its loops tell if it
+// does.
+fn Reducer.format(self) -> Format {
+  if @reduction is :min | :max { return :plain(@element) }
+  if @element.is_float { return :plain(:f64) }
+  if @reduction is :product { return :wide }
+  if @element.size == 8 { return :plain(@element) }
+  if holds_sum(:i64, @element, @terms.count()) { :plain(:i64) } else { :wide }
+}
+
+// Leaves the totals of a tile in `totals`. `kept` is where their first terms are in `bytes`.
+pub fn Reducer.work_out(self, edit totals: Totals, shape: Shape, bytes: [u8], kept: Block) {
+  // An output of one tile is asked for twice, to look for overflow and then to write it.
+  if totals.held == (shape, kept) { return }
+
+  for format in [@format(), :wide] {
+    walk = @walk(shape, format, kept)
+    if @fold(edit totals.bytes, format, shape.count(), walk, bytes) {
+      (totals.format, totals.held) = (format, (shape, kept))
+      return
+    }
+  }
+
+  panic("a wide total has room")
+}
+
+// All the loops over a tile's terms. The reduced ones keep their order, and each of the tile's own
+// goes where the input's strides suggest.
+fn Reducer.walk(self, shape: Shape, format: Format, kept: Block) -> Walk<2, room> {
+  packed = shape.packed(format.size())
+  var walk = copy @terms
+  walk.starts[1] += kept.start
+  add_loop(edit walk, shape.planes, packed.plane, kept.plane)
+  add_loop(edit walk, shape.rows, packed.row, kept.row)
+  add_loop(edit walk, shape.columns, packed.column, kept.column)
+  walk.merge()
+  walk
+}
+
+fn add_loop<room>(edit walk: Walk<2, room>, length: Size, in_totals: Distance, in_input: Distance) {
+  if length == 1 { return }
+
+  var depth = walk.depth
+  walk.lengths[depth] = length
+  (walk.strides[0][depth], walk.strides[1][depth]) = (in_totals, in_input)
+  walk.depth += 1
+  while depth > 0 and walk.strides[1][depth - 1].abs() < in_input.abs() {
+    walk.move_inward(depth - 1, depth)
+    depth -= 1
+  }
+}
+
+// Makes `count` totals of the walk's terms, and returns whether the format had room for them.
+fn Reducer.fold(
+  self,
+  edit totals: List<u8>,
+  format: Format,
+  count: Size,
+  walk: Walk<2, room>,
+  bytes: [u8],
+) -> Bool {
+  begin(edit totals, @reduction, format, count)
+  tiling = Tiling.in_order(walk, @most)
+  tiling.count().all_below(number => {
+    Tile { shape, blocks } = tiling.tile(number)
+    fold = Fold { shape, totals: blocks[0], terms: blocks[1], bytes }
+    fold.run(@reduction, :plain(@element), format, edit totals)
+  })
+}
+
+// Sets `count` totals to what they are before their first terms.
+fn begin(edit totals: List<u8>, reduction: Reduction, format: Format, count: Size) {
+  totals.grow_to(count * format.size(), 0)
+  :plain(element) = format else {
+    totals.fill(0)
+    for i in 0..count { totals[16 * i] = u8(reduction is :product) }
+    return
+  }
+
+  identity = identity_bits(reduction, element).le_bytes()
+  source = Source { buffer: :separate(identity), block: Block { column: 0 } }
+  writing.copy_block(
+    element.size,
+    Shape { columns: count },
+    edit totals,
+    Block { column: element.size },
+    source,
+  )
+}
+
+// The value that leaves any other as it is. For a sum of floats that's -0.0, since 0.0 + -0.0 is
+// 0.0.
+fn identity_bits(reduction: Reduction, element: Element) -> u64 {
+  if element.is_float {
+    x = match reduction {
+      :sum => -0.0
+      :product => 1.0
+      :min => F64.infinity()
+      :max => -F64.infinity()
+    }
+
+    return if element is :f32 { F32(x).bits() } else { x.bits() }
+  }
+
+  highest = u64.max_value() >> (64 - 8 * element.size + Int(element.is_signed))
+  match reduction {
+    :sum => 0
+    :product => 1
+    :min => highest
+    :max => ~highest
+  }
+}
