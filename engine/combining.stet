@@ -3,7 +3,7 @@
 import ./blocks { Block, Shape, Source }
 import ./checking
 import ./operands { Operation, has_pace, in_order }
-import ./scratch { Scratch }
+import ./scratch { Staging }
 import ./view { Element }
 import ./writing
 
@@ -13,7 +13,7 @@ pub data Combiner { operation: Operation, element: Element, few: Size }
 // Whether every answer fits. The sources bring their own bytes.
 pub fn Combiner.fits(
   self,
-  edit scratch: Scratch,
+  edit staging: Staging,
   shape: Shape,
   target: Block,
   a: Source,
@@ -25,14 +25,14 @@ pub fn Combiner.fits(
   }
 
   route = Route.of(shape, @element.size, target, left.block, right.block)
-  route.gather(edit scratch, shape, [], left, right)
-  (first, second) = route.sources(scratch, left, right)
+  route.gather(edit staging, shape, [], left, right)
+  (first, second) = route.sources(staging, left, right)
   checking.all_fit(@operation, @element, route.shape, first, second)
 }
 
 pub inline fn Combiner.write(
   self,
-  edit scratch: Scratch,
+  edit staging: Staging,
   shape: Shape,
   edit out: [u8],
   target: Block,
@@ -45,8 +45,8 @@ pub inline fn Combiner.write(
   }
 
   route = Route.of(shape, @element.size, target, left.block, right.block)
-  route.gather(edit scratch, shape, out, left, right)
-  (first, second) = route.sources(scratch, left, right)
+  route.gather(edit staging, shape, out, left, right)
+  (first, second) = route.sources(staging, left, right)
   writing.combine(@operation, @element, route.shape, edit out, target, first, second)
 }
 
@@ -80,15 +80,15 @@ fn Route.of(shape: Shape, size: Size, target: Block, left: Block, right: Block) 
   }
 }
 
-fn Route.gather(self, edit scratch: Scratch, shape: Shape, out: [u8], left: Source, right: Source) {
-  if @gathers_left { scratch.first.gather(@size, shape, out, left) }
-  if @gathers_right { scratch.second.gather(@size, shape, out, right) }
+fn Route.gather(self, edit staging: Staging, shape: Shape, out: [u8], left: Source, right: Source) {
+  if @gathers_left { staging.first.gather(@size, shape, out, left) }
+  if @gathers_right { staging.second.gather(@size, shape, out, right) }
 }
 
-fn Route.sources(self, scratch: Scratch, left: Source, right: Source) -> (Source, Source) {
+fn Route.sources(self, staging: Staging, left: Source, right: Source) -> (Source, Source) {
   in_order(
-    if @gathers_left { scratch.first.source(@size, @shape) } else { left },
-    if @gathers_right { scratch.second.source(@size, @shape) } else { right },
+    if @gathers_left { staging.first.source(@size, @shape) } else { left },
+    if @gathers_right { staging.second.source(@size, @shape) } else { right },
     @size,
   )
 }

@@ -11,10 +11,10 @@ fn combine(
   (shape, block) = (Shape { columns: out.size / element.size }, Block { column: element.size })
   (a, b) = (Source { buffer: :separate(left), block }, Source { buffer: :separate(right), block })
   combiner = Combiner { operation, element, few: 0 }
-  var scratch = Scratch {}
-  if not combiner.fits(edit scratch, shape, block, a, b) { return false }
+  var staging = Staging {}
+  if not combiner.fits(edit staging, shape, block, a, b) { return false }
 
-  combiner.write(edit scratch, shape, edit out, block, a, b)
+  combiner.write(edit staging, shape, edit out, block, a, b)
   true
 }
 

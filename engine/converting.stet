@@ -1,44 +1,100 @@
-// Converts one tile.
+// Converts one tile. The inner loops need rows whose elements are side by side, so a source that
+// has none is gathered first, and a target that has none is scattered afterward.
 
 import ./blocks { Block, Shape, Source }
+import ./copying { Pair, copy_block }
 import ./kernels { Format }
-import ./scratch { Reader }
+import ./scratch { Reader, Staging }
 import ./view { Element }
-import ./writing
+
+pub data Converter { from: Format, to: Element }
 
 // Whether every answer fits. The source brings its own bytes.
-pub fn fits(
-  edit reader: Reader,
-  edit spare: List<u8>,
-  from: Format,
-  to: Element,
-  shape: Shape,
-  source: Source,
-) -> Bool {
-  reader.load(from.size(), shape, [], source)
-  spare.grow_to(shape.count() * to.size, 0)
-  run = reader.run(from.size(), shape, [], source)
-  kernels.convert(from, run, :plain(to), edit spare[..shape.count() * to.size])
+pub fn Converter.fits(self, edit staging: Staging, shape: Shape, source: Source) -> Bool {
+  pair = Pair { shape, target: source.block, source: source.block }.along_source(@from.size())
+  @set_aside(edit staging, pair.shape, Source { ..source, block: pair.source })
 }
 
-pub fn write(
-  edit reader: Reader,
-  edit spare: List<u8>,
-  from: Format,
-  to: Element,
+// Writes the answers, which have to be known to fit.
+pub fn Converter.write(
+  self,
+  edit staging: Staging,
   shape: Shape,
   edit out: [u8],
   target: Block,
   source: Source,
 ) {
-  if from == :plain(to) {
-    return writing.copy_block(to.size, shape, edit out, target, source)
+  if @from == :plain(@to) { return copy_block(@to.size, shape, edit out, target, source) }
+
+  // A tile that has to be transposed is turned on the side whose elements are smaller.
+  as_given = Pair { shape, target, source: source.block }
+  pair = if @to.size <= @from.size() { as_given.along_source(@from.size()) } else { as_given }
+  turned = Source { ..source, block: pair.source }
+  if source.buffer is :separate(bytes) and has_rows(pair.shape, pair.target, @to.size) {
+    if not @convert(edit staging.first, pair.shape, edit out, pair.target, bytes, pair.source) {
+      panic("overflow was ruled out")
+    }
+
+    return
   }
 
-  if not fits(edit reader, edit spare, from, to, shape, source.resolved(out)) {
+  if not @set_aside(edit staging, pair.shape, turned.resolved(out)) {
     panic("overflow was ruled out")
   }
 
-  answers = Source { buffer: :separate(spare), block: shape.packed(to.size) }
-  writing.copy_block(to.size, shape, edit out, target, answers)
+  answers = Source { buffer: :separate(staging.spare), block: pair.shape.packed(@to.size) }
+  copy_block(@to.size, pair.shape, edit out, pair.target, answers)
+}
+
+// Leaves the answers side by side in the spare list, and returns whether they all fit.
+fn Converter.set_aside(self, edit staging: Staging, shape: Shape, source: Source) -> Bool {
+  staging.spare.grow_to(shape.count() * @to.size, 0)
+  bytes = source.buffer.bytes([])
+  @convert(
+    edit staging.first,
+    shape,
+    edit staging.spare,
+    shape.packed(@to.size),
+    bytes,
+    source.block,
+  )
+}
+
+// The target has to have rows.
+fn Converter.convert(
+  self,
+  edit reader: Reader,
+  shape: Shape,
+  edit out: [u8],
+  target: Block,
+  bytes: [u8],
+  source: Block,
+) -> Bool {
+  size = @from.size()
+  if has_rows(shape, source, size) { return @convert_rows(shape, edit out, target, bytes, source) }
+
+  reader.gather(size, shape, [], Source { buffer: :separate(bytes), block: source })
+  @convert_rows(shape, edit out, target, reader.bytes, shape.packed(size))
+}
+
+fn Converter.convert_rows(
+  self,
+  shape: Shape,
+  edit out: [u8],
+  target: Block,
+  bytes: [u8],
+  source: Block,
+) -> Bool {
+  is_one_row = target.is_packed(shape, @to.size) and source.is_packed(shape, @from.size())
+  pair = Pair {
+    shape: if is_one_row { Shape { columns: shape.count() } } else { shape },
+    target,
+    source,
+  }
+
+  kernels.convert(@from, @to, pair, edit out, bytes)
+}
+
+fn has_rows(shape: Shape, block: Block, size: Size) -> Bool {
+  block.column == size or shape.columns == 1
 }

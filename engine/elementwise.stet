@@ -1,7 +1,7 @@
 // The operations in which each answer comes from one element of each input.
 
 import ./combining { Combiner }
-import ./converting
+import ./converting { Converter }
 import ./kernels
 import ./layout { Layout, Span }
 import ./operands { Operation }
@@ -58,11 +58,11 @@ fn combine_in<room>(
     not element.is_float,
     (edit scratch, tile, buffers) => {
       (a, b) = (tile.source(1, buffers), tile.source(2, buffers))
-      combiner.fits(edit scratch, tile.shape, tile.blocks[0], a, b)
+      combiner.fits(edit scratch.staging, tile.shape, tile.blocks[0], a, b)
     },
     (edit scratch, edit out, tile, buffers) => {
       (a, b) = (tile.source(1, buffers), tile.source(2, buffers))
-      combiner.write(edit scratch, tile.shape, edit out, tile.blocks[0], a, b)
+      combiner.write(edit scratch.staging, tile.shape, edit out, tile.blocks[0], a, b)
     },
   )
 }
@@ -89,33 +89,18 @@ fn convert_in<room>(edit buffer: [u8], output: View, input: Input, capacity: Cap
   var plan = Plan<2, room>.new([out_layout, in_layout], to.size)
   plan.protect(1, input, in_layout, one_element(input))
 
+  converter = Converter { from: :plain(from), to }
   plan.write(
     edit buffer,
     [:same_as_output, input.buffer],
     most_in(capacity, max(from.size, to.size)),
     not kernels.always_fits(from, to),
     (edit scratch, tile, buffers) => {
-      converting.fits(
-        edit scratch.first,
-        edit scratch.spare,
-        :plain(from),
-        to,
-        tile.shape,
-        tile.source(1, buffers),
-      )
+      converter.fits(edit scratch.staging, tile.shape, tile.source(1, buffers))
     },
     (edit scratch, edit out, tile, buffers) => {
       source = tile.source(1, buffers)
-      converting.write(
-        edit scratch.first,
-        edit scratch.spare,
-        :plain(from),
-        to,
-        tile.shape,
-        edit out,
-        tile.blocks[0],
-        source,
-      )
+      converter.write(edit scratch.staging, tile.shape, edit out, tile.blocks[0], source)
     },
   )
 }

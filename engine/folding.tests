@@ -1,3 +1,4 @@
+import ./copying { Pair }
 import ./kernels
 
 // Works a run into one total.
@@ -17,10 +18,16 @@ fn bytes_of(numbers: [Int]) -> List<u8> { numbers.flat_map(n => u64.wrap(n).le_b
 
 // Folds i64s in a wide total, and gives the result if an i64 can hold it.
 fn folded_wide(reduction: Reduction, numbers: [Int]) -> Int? {
-  var wide = List.filled(16, u8(0)), out = List.filled(8, u8(0))
-  expect kernels.convert(:plain(:i64), bytes_of(numbers[..1]), :wide, edit wide)
+  var wide = bytes_of([numbers[0], numbers[0] >> 63]), out = List.filled(8, u8(0))
   expect fold(reduction, :plain(:i64), bytes_of(numbers[1..]), :wide, edit wide)
-  if kernels.convert(:wide, wide, :plain(:i64), edit out) { out.le_i64(0) } else { none }
+
+  one = Pair {
+    shape: Shape { columns: 1 },
+    target: Block { column: 0 },
+    source: Block { column: 0 },
+  }
+
+  if kernels.convert(:wide, :i64, one, edit out, wide) { out.le_i64(0) } else { none }
 }
 
 test "a wide total only overflows if its final value does" {

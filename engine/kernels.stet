@@ -1,10 +1,12 @@
-// The inner loops of conversions. Each works on runs, which are elements that lie side by side in
-// bytes.
+// The inner loops of conversions.
 
+import cpu/simd512
+import ./blocks { Rows, each_row }
+import ./copying { Pair }
 import ./lanes { Lane, Small }
 import ./view { Element }
 
-// What a run holds. Only a reduction's totals are wide, which is to say i128s.
+// What a block holds. Only a reduction's totals are wide, which is to say i128s.
 pub type Format = plain(Element) | wide
 
 pub fn Format.size(self) -> Size {
@@ -14,55 +16,57 @@ pub fn Format.size(self) -> Size {
   }
 }
 
-// Converts each item of `run`, and returns whether every answer fits.
-pub fn convert(from: Format, run: [u8], to: Format, edit out: [u8]) -> Bool {
-  require run.size * to.size() == out.size * from.size()
-
-  if from == to {
-    out.copy_from(run)
-    return true
-  }
-
+// Converts a block of `bytes` to one of `out`, and returns whether every answer fits. In both, the
+// elements of a row are side by side.
+pub fn convert(from: Format, to: Element, pair: Pair, edit out: [u8], bytes: [u8]) -> Bool {
   match from {
-    :plain(:i8) => convert_from<Small<i8>>(run, to, edit out)
-    :plain(:i16) => convert_from<Small<i16>>(run, to, edit out)
-    :plain(:i32) => convert_from<Small<i32>>(run, to, edit out)
-    :plain(:i64) => convert_from<Int>(run, to, edit out)
-    :plain(:u8) => convert_from<Small<u8>>(run, to, edit out)
-    :plain(:u16) => convert_from<Small<u16>>(run, to, edit out)
-    :plain(:u32) => convert_from<Small<u32>>(run, to, edit out)
-    :plain(:u64) => convert_from<u64>(run, to, edit out)
-    :plain(:f32) => convert_from<F32>(run, to, edit out)
-    :plain(:f64) => convert_from<F64>(run, to, edit out)
-    :wide => convert_from<i128>(run, to, edit out)
+    :plain(:i8) => convert_from<Small<i8>>(to, pair, edit out, bytes)
+    :plain(:i16) => convert_from<Small<i16>>(to, pair, edit out, bytes)
+    :plain(:i32) => convert_from<Small<i32>>(to, pair, edit out, bytes)
+    :plain(:i64) => convert_from<Int>(to, pair, edit out, bytes)
+    :plain(:u8) => convert_from<Small<u8>>(to, pair, edit out, bytes)
+    :plain(:u16) => convert_from<Small<u16>>(to, pair, edit out, bytes)
+    :plain(:u32) => convert_from<Small<u32>>(to, pair, edit out, bytes)
+    :plain(:u64) => convert_from<u64>(to, pair, edit out, bytes)
+    :plain(:f32) => convert_from<F32>(to, pair, edit out, bytes)
+    :plain(:f64) => convert_from<F64>(to, pair, edit out, bytes)
+    :wide => convert_from<i128>(to, pair, edit out, bytes)
   }
 }
 
-fn convert_from<T: Lane>(run: [u8], to: Format, edit out: [u8]) -> Bool {
+fn convert_from<T: Lane>(to: Element, pair: Pair, edit out: [u8], bytes: [u8]) -> Bool {
   match to {
-    :plain(:i8) => convert_as<T, Small<i8>>(run, edit out)
-    :plain(:i16) => convert_as<T, Small<i16>>(run, edit out)
-    :plain(:i32) => convert_as<T, Small<i32>>(run, edit out)
-    :plain(:i64) => convert_as<T, Int>(run, edit out)
-    :plain(:u8) => convert_as<T, Small<u8>>(run, edit out)
-    :plain(:u16) => convert_as<T, Small<u16>>(run, edit out)
-    :plain(:u32) => convert_as<T, Small<u32>>(run, edit out)
-    :plain(:u64) => convert_as<T, u64>(run, edit out)
-    :plain(:f32) => convert_as<T, F32>(run, edit out)
-    :plain(:f64) => convert_as<T, F64>(run, edit out)
-    :wide => convert_as<T, i128>(run, edit out)
+    :i8 => convert_as<T, Small<i8>>(pair, edit out, bytes)
+    :i16 => convert_as<T, Small<i16>>(pair, edit out, bytes)
+    :i32 => convert_as<T, Small<i32>>(pair, edit out, bytes)
+    :i64 => convert_as<T, Int>(pair, edit out, bytes)
+    :u8 => convert_as<T, Small<u8>>(pair, edit out, bytes)
+    :u16 => convert_as<T, Small<u16>>(pair, edit out, bytes)
+    :u32 => convert_as<T, Small<u32>>(pair, edit out, bytes)
+    :u64 => convert_as<T, u64>(pair, edit out, bytes)
+    :f32 => convert_as<T, F32>(pair, edit out, bytes)
+    :f64 => convert_as<T, F64>(pair, edit out, bytes)
   }
 }
 
-simd fn convert_as<T: Lane, U: Lane>(run: [u8], edit out: [u8]) -> Bool {
-  require run.size / T.size == out.size / U.size
-
+simd fn convert_as<T: Lane, U: Lane>(pair: Pair, edit out: [u8], bytes: [u8]) -> Bool {
+  simd512.enable()
+  columns = pair.shape.columns
+  reads = Rows.of(pair.source, columns * T.size, bytes.size)
   var overflows = false
-  for i in 0..run.size / T.size {
-    answer = T.load(run, i * T.size).convert<U>()
-    answer.value.store(edit out, i * U.size)
-    overflows = overflows | answer.overflows
-  }
+  each_row(
+    pair.shape,
+    Rows.of(pair.target, columns * U.size, out.size),
+    reads,
+    reads,
+    (to, from, _) => {
+      for i in 0..columns {
+        answer = T.load(bytes, from + i * T.size).convert<U>()
+        answer.value.store(edit out, to + i * U.size)
+        overflows = overflows | answer.overflows
+      }
+    },
+  )
 
   not overflows
 }

@@ -2,13 +2,13 @@
 
 import ./apart
 import ./blocks { Source }
+import ./copying
 import ./layout { Layout, Span }
 import ./order { Order }
 import ./scratch { Scratch }
 import ./tiles { Capacity, Tile, Tiling }
 import ./view { Buffer, Input, Problem }
 import ./walk { Walk }
-import ./writing
 
 // The output is operand 0, and its elements have `size` bytes.
 pub type Plan<n, room> {
@@ -143,7 +143,7 @@ fn Plan.write_in_order(
     write(edit scratch, edit answers, tile, resolved(buffers, buffer))
 
     source = Source { buffer: :separate(answers), block: tile.blocks[0] }
-    writing.copy_block(@size, tile.shape, edit buffer, target, source)
+    copying.copy_block(@size, tile.shape, edit buffer, target, source)
   }
 }
 

@@ -1,6 +1,6 @@
 // The operations in which each answer comes from all the elements along some axes of the input.
 
-import ./converting
+import ./converting { Converter }
 import ./elementwise
 import ./folding { Reduction }
 import ./kernels
@@ -63,22 +63,14 @@ fn reduce_in<room>(
     can_overflow(reduction, from, to, count),
     (edit scratch, tile, buffers) => {
       reducer.work_out(edit scratch.totals, tile.shape, buffers[1].bytes([]), tile.blocks[1])
-      (format, source) = (scratch.totals.format, scratch.totals.source(tile.shape))
-      converting.fits(edit scratch.first, edit scratch.spare, format, to, tile.shape, source)
+      converter = Converter { from: scratch.totals.format, to }
+      converter.fits(edit scratch.staging, tile.shape, scratch.totals.source(tile.shape))
     },
     (edit scratch, edit out, tile, buffers) => {
       reducer.work_out(edit scratch.totals, tile.shape, buffers[1].bytes(out), tile.blocks[1])
-      (format, source) = (scratch.totals.format, scratch.totals.source(tile.shape))
-      converting.write(
-        edit scratch.first,
-        edit scratch.spare,
-        format,
-        to,
-        tile.shape,
-        edit out,
-        tile.blocks[0],
-        source,
-      )
+      converter = Converter { from: scratch.totals.format, to }
+      totals = scratch.totals.source(tile.shape)
+      converter.write(edit scratch.staging, tile.shape, edit out, tile.blocks[0], totals)
     },
   )
 }

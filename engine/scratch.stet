@@ -1,15 +1,13 @@
 // The memory that a call works in. Most calls use none of it, and then it's never allocated.
 
 import ./blocks { Block, Shape, Source }
+import ./copying
 import ./kernels { Format }
-import ./writing
 
-pub data Scratch {
-  first: Reader = Reader {},
-  second: Reader = Reader {},
-  spare: List<u8> = [],
-  totals: Totals = Totals {},
-}
+pub data Scratch { staging: Staging = Staging {}, totals: Totals = Totals {} }
+
+// Room for a tile of each input, and for a tile of answers.
+pub data Staging { first: Reader = Reader {}, second: Reader = Reader {}, spare: List<u8> = [] }
 
 // A reduction's totals for the tile whose first terms are the block `held`, side by side.
 pub data Totals { bytes: List<u8> = [], format: Format = :wide, held: (Shape, Block)? = none }
@@ -28,23 +26,11 @@ pub fn Reader.gather(edit self, size: Size, shape: Shape, out: [u8], source: Sou
   if @held == (shape, source.block) { return }
 
   @bytes.grow_to(shape.count() * size, 0)
-  writing.copy_block(size, shape, edit @bytes, shape.packed(size), source.resolved(out))
+  copying.copy_block(size, shape, edit @bytes, shape.packed(size), source.resolved(out))
   @held = (shape, source.block)
 }
 
 // What was last gathered, as a block of this shape.
 pub fn Reader.source(self, size: Size, shape: Shape) -> Source {
   Source { buffer: :separate(@bytes), block: shape.packed(size) }
-}
-
-// Gathers the block, unless its elements are side by side already.
-pub fn Reader.load(edit self, size: Size, shape: Shape, out: [u8], source: Source) {
-  if not source.block.is_packed(shape, size) { @gather(size, shape, out, source) }
-}
-
-// The elements of the block that was last loaded.
-pub fn Reader.run(self, size: Size, shape: Shape, out: [u8], source: Source) -> [u8] {
-  is_packed = source.block.is_packed(shape, size)
-  bytes = if is_packed { source.buffer.bytes(out)[source.block.start..] } else { @bytes[..] }
-  bytes[..shape.count() * size]
 }

@@ -7,16 +7,15 @@ fn starts_of(shape: Shape, block: Block) -> List<Int> {
 
 test "a reader gives a block's elements in row-major order" {
   size = each(1, 2, 4, 8)
-  shape = Shape { planes: each(1, 2), rows: each(1, 2, 9), columns: each(1, 3, 9) }
+  shape = Shape { planes: each(1, 2), rows: each(1, 2, 9, 17), columns: each(1, 3, 9, 17) }
   (row, column) = (size * each(-9, 1, 9, 20), size * each(-1, 0, 1, 10))
-  block = Block { start: 90 * size + 1, plane: size, row, column }
-  bytes = List.filled_by(340 * size, i => u8(i % 251))
+  block = Block { start: 170 * size + 1, plane: size, row, column }
+  bytes = List.filled_by(660 * size, i => u8(i % 251))
   var reader = Reader {}
   for shown in [block, block, Block { ..block, start: block.start + 1 }] {
     source = Source { buffer: :same_as_output, block: shown }
-    reader.load(size, shape, bytes, source)
-    expect reader.run(size, shape, bytes, source)
-      == starts_of(shape, shown).flat_map(at => copy bytes[at..at + size])
+    reader.gather(size, shape, bytes, source)
+    expect reader.bytes == starts_of(shape, shown).flat_map(at => copy bytes[at..at + size])
   }
 }
 
@@ -31,6 +30,6 @@ test "scattering writes each element, and nothing between them" {
   for i, at in starts_of(shape, block) { expected[at..at + size].copy_from(run.chunk(i, size)) }
 
   source = Source { buffer: :separate(run), block: shape.packed(size) }
-  writing.copy_block(size, shape, edit bytes, block, source)
+  copying.copy_block(size, shape, edit bytes, block, source)
   expect bytes == expected
 }

@@ -1,6 +1,7 @@
 // Works out the totals of one tile of a reduction's output.
 
 import ./blocks { Block, Shape, Source }
+import ./copying
 import ./folding { Fold, Reduction }
 import ./kernels { Format }
 import ./layout { Layout }
@@ -8,7 +9,6 @@ import ./scratch { Totals }
 import ./tiles { Tile, Tiling }
 import ./view { Element }
 import ./walk { Distance, Walk }
-import ./writing
 
 // What every tile of a reduction has in common. In `terms`, operand 0 is the totals and operand 1
 // is the input, whose addresses count from a kept element's.
@@ -127,7 +127,7 @@ fn begin(edit totals: List<u8>, reduction: Reduction, format: Format, count: Siz
 
   identity = identity_bits(reduction, element).le_bytes()
   source = Source { buffer: :separate(identity), block: Block { column: 0 } }
-  writing.copy_block(
+  copying.copy_block(
     element.size,
     Shape { columns: count },
     edit totals,

@@ -62,18 +62,13 @@ inline fn write_by<T: Lane, size>(
   }
 }
 
-// Copies elements of `size` bytes. They move as integers, so that a float keeps all its bits.
-pub fn copy_block(size: Size, shape: Shape, edit out: [u8], target: Block, source: Source) {
-  match size {
-    1 => copy_as<Small<u8>, 1>(shape, edit out, target, source)
-    2 => copy_as<Small<u16>, 2>(shape, edit out, target, source)
-    4 => copy_as<Small<u32>, 4>(shape, edit out, target, source)
-    8 => copy_as<u64, 8>(shape, edit out, target, source)
-    else => panic("an element has 1, 2, 4 or 8 bytes")
-  }
-}
-
-inline fn copy_as<T: Lane, size>(shape: Shape, edit out: [u8], target: Block, source: Source) {
+// Copies the source, as an operation whose left input is what it replaces.
+pub inline fn replace_as<T: Lane, size>(
+  shape: Shape,
+  edit out: [u8],
+  target: Block,
+  source: Source,
+) {
   replaced = Source { buffer: :same_as_output, block: target }
   if source.is_shared() {
     write_sharing<T, size, 2>(shape, edit out, target, replaced, source, (_, b) => b)

@@ -1,0 +1,100 @@
+// Copies one block to another. Elements move as integers, so that a float keeps all its bits.
+
+import ./blocks { Block, Rows, Shape, Source }
+import ./lanes { Lane, Small }
+import ./operands { load }
+import ./writing
+
+// Two blocks of one shape.
+pub data Pair { shape: Shape, target: Block, source: Block }
+
+// The same elements, with the axis in which the source has a stride of `size` as the columns.
+pub fn Pair.along_source(self, size: Size) -> Pair {
+  if @source.column == size { return self }
+  if @source.row == size { return @with_rows_as_columns() }
+  if @source.plane == size { @with_planes_as_rows().with_rows_as_columns() } else { self }
+}
+
+fn Pair.with_rows_as_columns(self) -> Pair {
+  Pair {
+    shape: Shape { ..@shape, rows: @shape.columns, columns: @shape.rows },
+    target: Block { ..@target, row: @target.column, column: @target.row },
+    source: Block { ..@source, row: @source.column, column: @source.row },
+  }
+}
+
+fn Pair.with_planes_as_rows(self) -> Pair {
+  Pair {
+    shape: Shape { ..@shape, planes: @shape.rows, rows: @shape.planes },
+    target: Block { ..@target, plane: @target.row, row: @target.plane },
+    source: Block { ..@source, plane: @source.row, row: @source.plane },
+  }
+}
+
+// An element has `size` bytes.
+pub fn copy_block(size: Size, shape: Shape, edit out: [u8], target: Block, source: Source) {
+  match size {
+    1 => copy_as<Small<u8>, 1, 16>(shape, edit out, target, source)
+    2 => copy_as<Small<u16>, 2, 8>(shape, edit out, target, source)
+    4 => copy_as<Small<u32>, 4, 8>(shape, edit out, target, source)
+    8 => copy_as<u64, 8, 4>(shape, edit out, target, source)
+    else => panic("an element has 1, 2, 4 or 8 bytes")
+  }
+}
+
+inline fn copy_as<T: Lane, size, side>(
+  shape: Shape,
+  edit out: [u8],
+  target: Block,
+  source: Source,
+) {
+  if source.buffer is :separate(bytes) and (source.block.column != size or target.column != size) {
+    var pair = Pair { shape, target, source: source.block }.along_source(size)
+    if pair.target.plane == size { pair = pair.with_planes_as_rows() }
+    if pair.source.column == size
+        and pair.target.row == size
+        and min(pair.shape.rows, pair.shape.columns) >= side {
+      return transpose<T, side>(pair, edit out, bytes)
+    }
+  }
+
+  writing.replace_as<T, size>(shape, edit out, target, source)
+}
+
+// Turns squares of `side` elements each way in registers. Those at the far edges may overlap
+// others.
+simd fn transpose<T: Lane, side>(pair: Pair, edit out: [u8], bytes: [u8]) {
+  require pair.shape.rows >= side, pair.shape.columns >= side
+
+  Pair { shape, target, source } = pair
+  (reads, writes) =
+    (Rows.of(source, side * T.size, bytes.size), Rows.of(target, side * T.size, out.size))
+  for plane in 0..shape.planes {
+    for columns_done in 0..shape.columns by side {
+      column = min(columns_done, shape.columns - side)
+      from = source.start + plane * source.plane + column * T.size
+      to = target.start + plane * target.plane + column * target.column
+      for rows_done in 0..shape.rows by side {
+        row = min(rows_done, shape.rows - side)
+        var square = [[T.from_int(0).value; side]; side], at = from + row * source.row
+        for i in 0..side {
+          if not reads.has(at) { panic("a block is inside its buffer") }
+          square[i] = load<T, side>(bytes, at)
+          at += source.row
+        }
+
+        var turned = copy square
+        for i in 0..side {
+          for k in 0..side { turned[i][k] = square[k][i] }
+        }
+
+        at = to + row * T.size
+        for i in 0..side {
+          if not writes.has(at) { panic("a block is inside its buffer") }
+          for k in 0..side { turned[i][k].store(edit out, at + k * T.size) }
+          at += target.column
+        }
+      }
+    }
+  }
+}
