@@ -2,7 +2,7 @@
 
 import ./blocks { Block, Shape, Source }
 import ./checking
-import ./operands { Operation, has_pace, in_order }
+import ./operands { Operation, has_pace, is_turned }
 import ./scratch { Staging }
 import ./view { Element }
 import ./writing
@@ -19,15 +19,10 @@ pub fn Combiner.fits(
   a: Source,
   b: Source,
 ) -> Bool {
-  (left, right) = in_order(a, b, @element.size)
-  if shape.count() <= @few {
-    return checking.all_fit(@operation, @element, shape, left, right)
-  }
-
-  route = Route.of(shape, @element.size, target, left.block, right.block)
-  route.gather(edit staging, shape, [], left, right)
-  (first, second) = route.sources(staging, left, right)
-  checking.all_fit(@operation, @element, route.shape, first, second)
+  route = @route(shape, target, a, b)
+  route.gather(edit staging, shape, [], a, b)
+  (left, right) = route.sources(staging, a, b)
+  checking.all_fit(@operation, @element, route.shape, left, right)
 }
 
 pub inline fn Combiner.write(
@@ -39,56 +34,57 @@ pub inline fn Combiner.write(
   a: Source,
   b: Source,
 ) {
-  (left, right) = in_order(a, b, @element.size)
-  if shape.count() <= @few {
-    return writing.combine(@operation, @element, shape, edit out, target, left, right)
-  }
-
-  route = Route.of(shape, @element.size, target, left.block, right.block)
-  route.gather(edit staging, shape, out, left, right)
-  (first, second) = route.sources(staging, left, right)
-  writing.combine(@operation, @element, route.shape, edit out, target, first, second)
+  route = @route(shape, target, a, b)
+  route.gather(edit staging, shape, out, a, b)
+  (left, right) = route.sources(staging, a, b)
+  writing.combine(@operation, @element, route.shape, edit out, target, left, right)
 }
 
 // The shape that the inner loops are given, and which inputs are gathered for them.
-type Route { shape: Shape, size: Size, gathers_left: Bool, gathers_right: Bool }
+type Route { shape: Shape, size: Size, gathers_a: Bool = false, gathers_b: Bool = false }
+
+inline fn Combiner.route(self, shape: Shape, target: Block, a: Source, b: Source) -> Route {
+  size = @element.size
+  if shape.count() <= @few or target.column != size { return Route { shape, size } }
+  if shape.columns * size >= long_row {
+    for_long_rows(shape, size, a, b)
+  } else {
+    for_short_rows(shape, size, target, a.block, b.block)
+  }
+}
 
 // The bytes in the shortest row that's worth gathering into.
 const long_row = 64
 
-fn Route.of(shape: Shape, size: Size, target: Block, left: Block, right: Block) -> Route {
-  if shape.columns * size >= long_row {
-    has_vectors = target.column == size
-    return Route {
-      shape,
-      size,
-      gathers_left: has_vectors and left.column != size,
-      gathers_right: has_vectors and not has_pace(right, size),
-    }
-  }
-
-  // Short rows are joined into one, if that only takes a gather that later tiles can use again.
-  (is_left_packed, is_right_packed) = (left.is_packed(shape, size), right.is_packed(shape, size))
-  joins = target.is_packed(shape, size)
-    and (is_left_packed or left.repeats_a_row())
-    and (is_right_packed or right.repeats_a_row())
+fn for_long_rows(shape: Shape, size: Size, a: Source, b: Source) -> Route {
+  is_a_left = not is_turned(a, b, size)
   Route {
-    shape: if joins { Shape { columns: shape.count() } } else { shape },
+    shape,
     size,
-    gathers_left: joins and not is_left_packed,
-    gathers_right: joins and not is_right_packed,
+    gathers_a: not has_pace(a.block, size, is_a_left),
+    gathers_b: not has_pace(b.block, size, not is_a_left),
   }
 }
 
-fn Route.gather(self, edit staging: Staging, shape: Shape, out: [u8], left: Source, right: Source) {
-  if @gathers_left { staging.first.gather(@size, shape, out, left) }
-  if @gathers_right { staging.second.gather(@size, shape, out, right) }
+// Short rows are joined into one, if that only takes a gather that later tiles can use again.
+fn for_short_rows(shape: Shape, size: Size, target: Block, a: Block, b: Block) -> Route {
+  (gathers_a, gathers_b) = (not a.is_packed(shape, size), not b.is_packed(shape, size))
+  joins = target.is_packed(shape, size)
+    and (not gathers_a or a.repeats_a_row())
+    and (not gathers_b or b.repeats_a_row())
+  if not joins { return Route { shape, size } }
+  Route { shape: Shape { columns: shape.count() }, size, gathers_a, gathers_b }
 }
 
-fn Route.sources(self, staging: Staging, left: Source, right: Source) -> (Source, Source) {
-  in_order(
-    if @gathers_left { staging.first.source(@size, @shape) } else { left },
-    if @gathers_right { staging.second.source(@size, @shape) } else { right },
-    @size,
-  )
+// A reader knows what it holds by the block alone, so each input keeps to a reader of its own.
+inline fn Route.gather(self, edit staging: Staging, shape: Shape, out: [u8], a: Source, b: Source) {
+  if @gathers_a { staging.first.gather(@size, shape, out, a) }
+  if @gathers_b { staging.second.gather(@size, shape, out, b) }
+}
+
+// The left and the right input of the inner loops.
+inline fn Route.sources(self, staging: Staging, a: Source, b: Source) -> (Source, Source) {
+  first = if @gathers_a { staging.first.source(@size, @shape) } else { a }
+  second = if @gathers_b { staging.second.source(@size, @shape) } else { b }
+  if is_turned(first, second, @size) { (second, first) } else { (first, second) }
 }

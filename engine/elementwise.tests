@@ -61,3 +61,16 @@ test "the drawn conversions are of every kind" {
   kinds = List.filled_by(1000, _ => try_converting(edit rng))
   for kind in Kind.all { expect kinds.count(seen => seen == kind) >= 25 }
 }
+
+test "two inputs with the same view of different buffers aren't taken for each other" {
+  // One input is gathered to look for overflow, and the other to write the answers.
+  forward = View { element: :u8, offset: 0, shape: [300], strides: [1] }
+  backward = View { ..forward, offset: 599, strides: [-1] }
+  var buffer = List.filled(600, u8(1))
+  others = List.filled(600, u8(20))
+  shared = Input { buffer: :same_as_output, view: backward }
+  separate = Input { buffer: :separate(others), view: backward }
+  (left, right) = each((shared, separate), (separate, shared))
+  combine(:add, edit buffer, forward, left, right, 32_768)
+  expect buffer[..300].all(sum => sum == 21)
+}

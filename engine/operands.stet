@@ -11,16 +11,15 @@ pub const forward = 0
 pub const backward = 1
 pub const still = 2
 
-// Whether there's vector code for a right input with this block.
-pub inline fn has_pace(block: Block, size: Size) -> Bool {
-  block.column == size or block.column == -size or block.column == 0
+// Whether there's vector code for an input with this block.
+pub inline fn has_pace(block: Block, size: Size, is_left: Bool) -> Bool {
+  block.column == size or (not is_left and (block.column == -size or block.column == 0))
 }
 
-// The loops expect the left input to be the one that's in the output's buffer, or failing that, the
-// one that goes forward. Both operations give the same answers either way round.
-pub inline fn in_order(a: Source, b: Source, size: Size) -> (Source, Source) {
-  is_turned = if a.is_shared() == b.is_shared() { a.block.column != size } else { b.is_shared() }
-  if is_turned { (b, a) } else { (a, b) }
+// Whether `b` should be the left input. The loops expect that to be the one that's in the output's
+// buffer, or failing that, the one that goes forward. The answers are the same either way round.
+pub inline fn is_turned(a: Source, b: Source, size: Size) -> Bool {
+  if a.is_shared() == b.is_shared() { a.block.column != size } else { b.is_shared() }
 }
 
 // Reads `count` elements at a time, from rows whose output has `width` bytes. The first `shared`
