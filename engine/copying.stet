@@ -2,7 +2,6 @@
 
 import ./blocks { Block, Rows, Shape, Source }
 import ./lanes { Lane, Small }
-import ./operands { load }
 import ./writing
 
 // Two blocks of one shape.
@@ -34,15 +33,15 @@ fn Pair.with_planes_as_rows(self) -> Pair {
 // An element has `size` bytes.
 pub fn copy_block(size: Size, shape: Shape, edit out: [u8], target: Block, source: Source) {
   match size {
-    1 => copy_as<Small<u8>, 1, 16>(shape, edit out, target, source)
-    2 => copy_as<Small<u16>, 2, 8>(shape, edit out, target, source)
-    4 => copy_as<Small<u32>, 4, 8>(shape, edit out, target, source)
-    8 => copy_as<u64, 8, 4>(shape, edit out, target, source)
+    1 => copy_as<u8, Small<u8>, 1, 16>(shape, edit out, target, source)
+    2 => copy_as<u16, Small<u16>, 2, 8>(shape, edit out, target, source)
+    4 => copy_as<u32, Small<u32>, 4, 8>(shape, edit out, target, source)
+    8 => copy_as<u64, u64, 8, 4>(shape, edit out, target, source)
     else => panic("an element has 1, 2, 4 or 8 bytes")
   }
 }
 
-inline fn copy_as<T: Lane, size, side>(
+inline fn copy_as<W: Word, T: Lane, size, side>(
   shape: Shape,
   edit out: [u8],
   target: Block,
@@ -54,7 +53,7 @@ inline fn copy_as<T: Lane, size, side>(
     if pair.source.column == size
         and pair.target.row == size
         and min(pair.shape.rows, pair.shape.columns) >= side {
-      return transpose<T, side>(pair, edit out, bytes)
+      return transpose<W, size, side>(pair, edit out, bytes)
     }
   }
 
@@ -63,38 +62,69 @@ inline fn copy_as<T: Lane, size, side>(
 
 // Turns squares of `side` elements each way in registers. Those at the far edges may overlap
 // others.
-simd fn transpose<T: Lane, side>(pair: Pair, edit out: [u8], bytes: [u8]) {
+simd fn transpose<W: Word, size, side>(pair: Pair, edit out: [u8], bytes: [u8]) {
   require pair.shape.rows >= side, pair.shape.columns >= side
 
   Pair { shape, target, source } = pair
   (reads, writes) =
-    (Rows.of(source, side * T.size, bytes.size), Rows.of(target, side * T.size, out.size))
+    (Rows.of(source, side * size, bytes.size), Rows.of(target, side * size, out.size))
   for plane in 0..shape.planes {
     for columns_done in 0..shape.columns by side {
       column = min(columns_done, shape.columns - side)
-      from = source.start + plane * source.plane + column * T.size
+      from = source.start + plane * source.plane + column * size
       to = target.start + plane * target.plane + column * target.column
       for rows_done in 0..shape.rows by side {
         row = min(rows_done, shape.rows - side)
-        var square = [[T.from_int(0).value; side]; side], at = from + row * source.row
+        var square = [[W.zero(); side]; side], at = from + row * source.row
         for i in 0..side {
           if not reads.has(at) { panic("a block is inside its buffer") }
-          square[i] = load<T, side>(bytes, at)
+          for k in 0..side { square[i][k] = W.get(bytes, at + k * size) }
           at += source.row
         }
 
-        var turned = copy square
+        var turned = [[W.zero(); side]; side]
         for i in 0..side {
           for k in 0..side { turned[i][k] = square[k][i] }
         }
 
-        at = to + row * T.size
+        at = to + row * size
         for i in 0..side {
           if not writes.has(at) { panic("a block is inside its buffer") }
-          for k in 0..side { turned[i][k].store(edit out, at + k * T.size) }
+          for k in 0..side { turned[i][k].put(edit out, at + k * size) }
           at += target.column
         }
       }
     }
   }
+}
+
+// The compiler only keeps a square in registers if it's of bare numbers, which a `Small` isn't.
+trait Word: Plain {
+  zero() -> Self
+  get(bytes: [u8], at: Int) -> Self
+  put(self, edit bytes: [u8], at: Int)
+}
+
+u8 is Word {
+  fn zero() -> u8 { 0 }
+  inline fn get(bytes: [u8], at: Int) -> u8 { bytes[at] }
+  inline fn put(self, edit bytes: [u8], at: Int) { bytes[at] = self }
+}
+
+u16 is Word {
+  fn zero() -> u16 { 0 }
+  inline fn get(bytes: [u8], at: Int) -> u16 { bytes.load_le16(at) }
+  inline fn put(self, edit bytes: [u8], at: Int) { bytes.store_le16(at, self) }
+}
+
+u32 is Word {
+  fn zero() -> u32 { 0 }
+  inline fn get(bytes: [u8], at: Int) -> u32 { bytes.load_le32(at) }
+  inline fn put(self, edit bytes: [u8], at: Int) { bytes.store_le32(at, self) }
+}
+
+u64 is Word {
+  fn zero() -> u64 { 0 }
+  inline fn get(bytes: [u8], at: Int) -> u64 { bytes.load_le64(at) }
+  inline fn put(self, edit bytes: [u8], at: Int) { bytes.store_le64(at, self) }
 }
