@@ -5,6 +5,7 @@ import ./blocks { Block, Rows, Shape, each_element, each_row }
 import ./kernels { Format }
 import ./lanes { Checked, Lane, Narrow, Small, fitting }
 import ./operands { load }
+import ./view { Element }
 
 // How the elements along the reduced axes become one.
 pub type Reduction = sum | product | min | max
@@ -14,8 +15,13 @@ pub data Fold { shape: Shape, totals: Block, terms: Block, bytes: [u8] }
 
 // Returns false if a total of 64-bit integers overflowed on the way. In any other case the caller
 // has to have chosen a format that has room.
-pub fn Fold.run(self, reduction: Reduction, from: Format, to: Format, edit totals: [u8]) -> Bool {
-  :plain(element) = from else return @run_wide<i128>(reduction, edit totals)
+pub fn Fold.run(
+  self,
+  reduction: Reduction,
+  element: Element,
+  to: Format,
+  edit totals: [u8],
+) -> Bool {
   is_wide = to is :wide
   match element {
     :i8 => @run_small<i8, 64>(reduction, is_wide, edit totals)
@@ -28,6 +34,30 @@ pub fn Fold.run(self, reduction: Reduction, from: Format, to: Format, edit total
     :u64 => @run_large<u64>(reduction, is_wide, edit totals)
     :f32 => @run_float<F32>(reduction, edit totals)
     :f64 => @run_float<F64>(reduction, edit totals)
+  }
+}
+
+// Works the totals of some terms into those of others, and returns what `Fold.run` does.
+pub fn merge(reduction: Reduction, format: Format, others: [u8], edit totals: [u8]) -> Bool {
+  if format is :plain(element) {
+    (shape, all) = (Shape { columns: others.size / element.size }, Block { column: element.size })
+    return Fold { shape, totals: all, terms: all, bytes: others }.run(
+      reduction,
+      element,
+      format,
+      edit totals,
+    )
+  }
+
+  merge_as<i128>(reduction, others, edit totals)
+  true
+}
+
+fn merge_as<S: Lane>(reduction: Reduction, others: [u8], edit totals: [u8]) {
+  for at in 0..others.size by S.size {
+    (a, b) = (S.load(totals, at), S.load(others, at))
+    total = if reduction is :sum { a.plus(b) } else { a.times(b) }
+    total.value.store(edit totals, at)
   }
 }
 

@@ -7,6 +7,8 @@ pub data Layout { start: Int, lengths: [Size], strides: [Int] } where lengths.si
 // The lowest and the highest of some addresses.
 pub data Span { low: Int, high: Int }
 
+pub fn Span.meets(self, other: Span) -> Bool { @low <= other.high and other.low <= @high }
+
 // Whether `position` has an index for each axis, inside that axis's length.
 pub spec fn is_position(lengths: [Size], position: [Int]) -> Bool {
   if lengths.size == 0 or position.size == 0 { return lengths.size == position.size }

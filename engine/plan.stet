@@ -6,6 +6,7 @@ import ./copying
 import ./layout { Layout, Span }
 import ./order { Order }
 import ./scratch { Scratch }
+import ./sweeps
 import ./tiles { Capacity, Tile, Tiling }
 import ./view { Buffer, Input, Problem }
 import ./walk { Walk }
@@ -15,6 +16,8 @@ pub type Plan<n, room> {
   layouts: [Layout; n],
   size: Size,
   by_address: Walk<n, room>,
+  // The first and the last byte that each operand touches at a position, counted from its address.
+  reaches: [Span; n],
   order: Order = :any,
 }
 
@@ -26,7 +29,7 @@ pub inline fn Plan.new(layouts: [Layout; n], size: Size) -> Plan<n, room> fails 
   by_address.sort_by_address()
   by_address.merge()
   if not order.is_spread_out(by_address.layout(0), size) { fail :output_overlaps_itself }
-  Plan { layouts, size, by_address }
+  Plan { layouts, size, by_address, reaches: [Span { low: 0, high: size - 1 }; n] }
 }
 
 // Narrows the order to one that's safe for an input. `whole` is all of that input, and `reads` is
@@ -37,6 +40,7 @@ pub inline fn Plan.protect(edit self, operand: Size, input: Input, whole: Layout
 
   if input.buffer is :separate(_) { return }
 
+  @reaches[operand] = reads
   needed = order.safe_order(@by_address.layout(0), @size, @by_address.layout(operand), reads)
   if needed == :any or apart.are_apart(@layouts[0], @size, whole, input.view.element.size) {
     return
@@ -53,8 +57,8 @@ pub inline fn Plan.write(
   buffers: [Buffer; n],
   most: Size,
   can_overflow: Bool,
-  fits: fn(edit Scratch, Tile<n>, [Buffer; n]) -> Bool,
-  write: fn(edit Scratch, edit [u8], Tile<n>, [Buffer; n]),
+  fits: pure fn(edit Scratch, Tile<n>, [Buffer; n]) -> Bool,
+  write: pure fn(edit Scratch, edit [u8], Tile<n>, [Buffer; n]),
 ) fails Problem {
   require n > 0
   tested claim if fails { buffer == old buffer }
@@ -73,12 +77,12 @@ pub inline fn Plan.write(
 
   // The answers aren't kept, since that would take as much memory as the output.
   if can_overflow
-      and not all_fit(edit scratch, @by_address, resolved(buffers, buffer), most, fits) {
+      and not sweeps.all_fit(edit scratch, @by_address, resolved(buffers, buffer), most, fits) {
     fail :overflow(@first_overflow(resolved(buffers, buffer), most, fits))
   }
 
   if @order is :any {
-    write_tiles(edit scratch, edit buffer, @by_address, buffers, most, write)
+    sweeps.write_all(edit scratch, edit buffer, @by_address, buffers, @reaches, most, write)
   } else {
     @write_in_order(edit scratch, edit buffer, buffers, most, write)
   }
@@ -91,36 +95,6 @@ inline fn resolved<n>(buffers: [Buffer; n], out: [u8]) -> [Buffer; n] {
   own
 }
 
-// This goes from the last tile to the first, so that those that are written first are in the cache.
-fn all_fit<n, room>(
-  edit scratch: Scratch,
-  walk: Walk<n, room>,
-  buffers: [Buffer; n],
-  most: Size,
-  fits: fn(edit Scratch, Tile<n>, [Buffer; n]) -> Bool,
-) -> Bool {
-  tiling = Tiling.in_any_order(walk, most)
-  for number in reverse 0..tiling.count() {
-    if not fits(edit scratch, tiling.tile(number), buffers) { return false }
-  }
-
-  true
-}
-
-fn write_tiles<n, room>(
-  edit scratch: Scratch,
-  edit buffer: [u8],
-  walk: Walk<n, room>,
-  buffers: [Buffer; n],
-  most: Size,
-  write: fn(edit Scratch, edit [u8], Tile<n>, [Buffer; n]),
-) {
-  tiling = Tiling.in_any_order(walk, most)
-  for number in 0..tiling.count() {
-    write(edit scratch, edit buffer, tiling.tile(number), buffers)
-  }
-}
-
 // The inner loops keep to no order. So each tile's answers are set aside until all of its inputs
 // have been read, and only the tiles have to follow the plan's order.
 fn Plan.write_in_order(
@@ -129,7 +103,7 @@ fn Plan.write_in_order(
   edit buffer: [u8],
   buffers: [Buffer; n],
   most: Size,
-  write: fn(edit Scratch, edit [u8], Tile<n>, [Buffer; n]),
+  write: pure fn(edit Scratch, edit [u8], Tile<n>, [Buffer; n]),
 ) {
   require n > 0
 
@@ -152,7 +126,7 @@ fn Plan.first_overflow(
   self,
   buffers: [Buffer; n],
   most: Size,
-  fits: fn(edit Scratch, Tile<n>, [Buffer; n]) -> Bool,
+  fits: pure fn(edit Scratch, Tile<n>, [Buffer; n]) -> Bool,
 ) -> List<Size> {
   var row_major = Walk<n, room>.of(@layouts)
   row_major.merge()

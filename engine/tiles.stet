@@ -73,9 +73,7 @@ pub fn Tiling.in_order(walk: Walk<n, room>, most: Size) -> Tiling<n, room> { cut
 pub fn Tiling.in_any_order(take walk: Walk<n, room>, most: Size) -> Tiling<n, room> {
   var turned = take walk
   if crossing_loop(turned) is some((depth, stride)) {
-    // These are enough rows to use whole cache lines of a transposed input. Any more would shorten
-    // the other operands' rows.
-    rows = min(min(turned.lengths[depth], cache_line.ceil_div(stride)), most.isqrt())
+    rows = min(turned.lengths[depth], crossing_rows(stride, most))
     turned.move_inward(depth, turned.depth - 2)
     return cut(turned, most / rows, most)
   }
@@ -90,6 +88,17 @@ pub fn Tiling.in_any_order(take walk: Walk<n, room>, most: Size) -> Tiling<n, ro
   }
 
   cut(turned, most, most)
+}
+
+// These are enough rows to use whole cache lines of a transposed operand, which has this stride
+// from row to row. Many more would shorten the other operands' rows.
+fn crossing_rows(stride: Int, most: Size) -> Size {
+  min((4 * cache_line).ceil_div(stride), most.isqrt())
+}
+
+// A walk that's cut into parts should have a multiple of this many outermost passes in each.
+pub fn outer_grain<n, room>(walk: Walk<n, room>, most: Size) -> Size {
+  if crossing_loop(walk) is some((0, stride)) { crossing_rows(stride, most) } else { 1 }
 }
 
 // If an operand jumps between cache lines in the innermost loop, this finds an outer loop in which

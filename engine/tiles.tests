@@ -46,7 +46,7 @@ fn first_tile(loops: [(Int, [Int; 2])]) -> (Int, Int) {
 
 test "a tile's shape suits the memory that it covers" {
   expect first_tile([(9, [16_000, 0]), (2000, [8, 8])]) == (1, 1024)
-  expect first_tile([(2000, [16_000, 8]), (2000, [8, 16_000])]) == (8, 128)
+  expect first_tile([(2000, [16_000, 8]), (2000, [8, 16_000])]) == (32, 32)
   expect first_tile([(2000, [72, 72]), (3, [24, 8]), (3, [8, 24])]) == (113 * 3, 3)
   expect first_tile([(2000, [64, 64]), (2, [32, 8]), (2, [16, 16]), (2, [8, 32])]) == (256 * 2, 2)
 }

@@ -1,5 +1,6 @@
 // Works out the totals of one tile of a reduction's output.
 
+import parallel
 import ./blocks { Block, Shape, Source }
 import ./copying
 import ./folding { Fold, Reduction }
@@ -98,8 +99,53 @@ fn add_loop<room>(edit walk: Walk<2, room>, length: Size, in_totals: Distance, i
   }
 }
 
-// Makes `count` totals of the walk's terms, and returns whether the format had room for them.
+// The most bytes in the totals of all of a tile's parts, unless that would leave too few parts.
+const room_for_parts = 128 * 1024
+const enough_parts = 4
+
+// Makes `count` totals of the walk's terms, and returns whether the format had room for them. A
+// long walk is cut into parts, which each have their own totals and are shared among the cores.
 fn Reducer.fold(
+  self,
+  edit totals: List<u8>,
+  format: Format,
+  count: Size,
+  walk: Walk<2, room>,
+  bytes: [u8],
+) -> Bool {
+  size = count * format.size()
+  most_parts = min(walk.count() / @most, max(enough_parts, room_for_parts / size))
+  if most_parts < 2 { return @fold_part(edit totals, format, count, walk, bytes) }
+
+  depth = @loop_to_cut(walk) else return @fold_part(edit totals, format, count, walk, bytes)
+  passes = walk.lengths[depth].ceil_div(most_parts)
+  var parts = List.filled(walk.lengths[depth].ceil_div(passes), (false, List<u8>()))
+  parallel.each_index(parts.size, number => {
+    var own = List<u8>()
+    has_room = @fold_part(edit own, format, count, walk.part(depth, number * passes, passes), bytes)
+    parts[number] = (has_room, own)
+  })
+
+  begin(edit totals, @reduction, format, count)
+  parts.all(((has_room, own)) => has_room and folding.merge(@reduction, format, own, edit totals))
+}
+
+// The fewest bytes of the input that a loop has to cross for its parts not to share cache lines.
+const worth_cutting = 1024
+
+// A rounded total has to take all its terms in one part. The others only hold its identity.
+fn Reducer.loop_to_cut(self, walk: Walk<2, room>) -> Size? {
+  for depth in 0..walk.depth {
+    if walk.strides[0][depth] == 0 and is_rounded(@reduction, @element) { continue }
+
+    is_long = walk.lengths[depth] * walk.strides[1][depth].abs() >= min(worth_cutting, @most)
+    if is_long and walk.lengths[depth] >= enough_parts { return depth }
+  }
+
+  none
+}
+
+fn Reducer.fold_part(
   self,
   edit totals: List<u8>,
   format: Format,
@@ -112,7 +158,7 @@ fn Reducer.fold(
   tiling.count().all_below(number => {
     Tile { shape, blocks } = tiling.tile(number)
     fold = Fold { shape, totals: blocks[0], terms: blocks[1], bytes }
-    fold.run(@reduction, :plain(@element), format, edit totals)
+    fold.run(@reduction, @element, format, edit totals)
   })
 }
 

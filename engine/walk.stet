@@ -99,6 +99,16 @@ pub inline fn Walk.count(self) -> Int {
   count
 }
 
+// The walk with up to `passes` passes of one loop, starting at pass `first`.
+pub fn Walk.part(self, depth: Size, first: Size, passes: Size) -> Walk<n, room> {
+  require depth < @depth, first < @lengths[depth]
+
+  var part = copy self
+  part.lengths[depth] = min(passes, @lengths[depth] - first)
+  for operand in 0..n { part.starts[operand] += first * @strides[operand][depth] }
+  part
+}
+
 // Makes one loop of any two that run together in every operand. The order of visits is unchanged.
 pub inline fn Walk.merge(edit self) {
   for i in reverse 1..@depth {

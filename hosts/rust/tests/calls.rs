@@ -203,14 +203,23 @@ fn a_view_that_leaves_its_buffer_is_refused() {
 
 #[test]
 fn threads_can_share_an_input() {
-    let shared: Vec<i32> = (0..COUNT as i32).collect();
+    check_sharing(COUNT);
+}
+
+#[test]
+fn threads_can_make_calls_that_use_several_cores() {
+    check_sharing(1_000_003);
+}
+
+fn check_sharing(count: usize) {
+    let shared: Vec<i32> = (0..count as i32).collect();
     let (row, reversed) =
-        (Layout::new::<i32>(0, &[COUNT], &[1]), Layout::new::<i32>(COUNT - 1, &[COUNT], &[-1]));
+        (Layout::new::<i32>(0, &[count], &[1]), Layout::new::<i32>(count - 1, &[count], &[-1]));
     std::thread::scope(|scope| {
         for start in 0..4 {
             let (shared, row, reversed) = (&shared, &row, &reversed);
             scope.spawn(move || {
-                let mut totals = vec![start; COUNT];
+                let mut totals = vec![start; count];
                 for _ in 0..200 {
                     add(bytes_mut(&mut totals), &row.view(), &row.in_place(), &reversed.of(shared))
                         .unwrap();
