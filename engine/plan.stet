@@ -6,9 +6,9 @@ import ./copying
 import ./layout { Layout, Span }
 import ./order { Order }
 import ./scratch { Scratch }
-import ./sweeps
+import ./sweeps { Sweep }
 import ./tiles { Capacity, Tile, Tiling }
-import ./view { Buffer, Input, Problem }
+import ./view { Buffer, Input, Problem, resolved }
 import ./walk { Walk }
 
 // The output is operand 0, and its elements have `size` bytes.
@@ -38,9 +38,9 @@ pub inline fn Plan.protect(edit self, operand: Size, input: Input, whole: Layout
     fails Problem {
   require operand < n
 
+  @reaches[operand] = reads
   if input.buffer is :separate(_) { return }
 
-  @reaches[operand] = reads
   needed = order.safe_order(@by_address.layout(0), @size, @by_address.layout(operand), reads)
   if needed == :any or apart.are_apart(@layouts[0], @size, whole, input.view.element.size) {
     return
@@ -76,23 +76,16 @@ pub inline fn Plan.write(
   }
 
   // The answers aren't kept, since that would take as much memory as the output.
-  if can_overflow
-      and not sweeps.all_fit(edit scratch, @by_address, resolved(buffers, buffer), most, fits) {
+  sweep = Sweep.new(@by_address, buffers, @reaches, most)
+  if can_overflow and not sweep.all_fit(edit scratch, buffer, fits) {
     fail :overflow(@first_overflow(resolved(buffers, buffer), most, fits))
   }
 
   if @order is :any {
-    sweeps.write_all(edit scratch, edit buffer, @by_address, buffers, @reaches, most, write)
+    sweep.write(edit scratch, edit buffer, write)
   } else {
     @write_in_order(edit scratch, edit buffer, buffers, most, write)
   }
-}
-
-// The same buffers with bytes of their own, given those of the output's.
-inline fn resolved<n>(buffers: [Buffer; n], out: [u8]) -> [Buffer; n] {
-  var own = buffers
-  for operand in 0..n { own[operand] = :separate(buffers[operand].bytes(out)) }
-  own
 }
 
 // The inner loops keep to no order. So each tile's answers are set aside until all of its inputs

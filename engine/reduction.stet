@@ -55,7 +55,8 @@ fn reduce_in<room>(
   plan.protect(1, input, in_layout, Span { low: span.low, high: span.high + from.size - 1 })
 
   count = reduced.count() else panic("the whole input has a count")
-  reducer = Reducer<room>.new(reduction, from, reduced, 8 * most_in(capacity, from.size))
+  outputs = out_layout.count() else panic("the output has a count")
+  reducer = Reducer<room>.new(reduction, from, reduced, outputs, most_in(capacity, from.size))
   plan.write(
     edit buffer,
     [:same_as_output, input.buffer],

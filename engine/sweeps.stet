@@ -3,86 +3,138 @@
 
 import parallel
 import ./layout { Span }
+import ./prefetching
 import ./scratch { Scratch }
-import ./tiles { Tile, Tiling }
+import ./tiles { Tile, Tiling, cache_line }
 import ./view { Buffer }
 import ./walk { Walk }
 
 // A part takes some tens of microseconds, which is long enough to be worth handing out.
-const tiles_in_a_part = 8
+pub const tiles_in_a_part = 8
 
-// How many passes of the outermost loop a part takes, where a tile has up to `most` elements.
-fn passes_in_a_part<n, room>(walk: Walk<n, room>, most: Size) -> Size {
-  require walk.depth > 0
-
-  passes = (tiles_in_a_part * most).ceil_div(walk.count() / walk.lengths[0])
-  passes.round_up(tiles.outer_grain(walk, most))
-}
-
-// Whether `fits` is true of every tile. The buffers bring their own bytes.
-pub fn all_fit<n, room>(
-  edit scratch: Scratch,
+// The walk is sorted by the addresses of operand 0, which is the output.
+pub type Sweep<n, room> {
   walk: Walk<n, room>,
   buffers: [Buffer; n],
+  // The first and the last byte that each operand touches at a position, counted from its address.
+  reaches: [Span; n],
+  // The most elements in a tile.
   most: Size,
-  fits: pure fn(edit Scratch, Tile<n>, [Buffer; n]) -> Bool,
-) -> Bool {
-  if walk.count() <= tiles_in_a_part * most {
-    return part_fits(edit scratch, walk, buffers, most, fits)
+  // A sweep of just one part may well be in the cache already, so it isn't prefetched.
+  is_large: Bool,
+}
+
+pub fn Sweep.new(
+  walk: Walk<n, room>,
+  buffers: [Buffer; n],
+  reaches: [Span; n],
+  most: Size,
+) -> Sweep<n, room> {
+  var fitting = most
+  for operand in 0..n {
+    if is_one_element(reaches[operand]) {
+      fitting = prefetching.most_that_fit(walk, operand, fitting)
+    }
   }
 
-  passes = passes_in_a_part(walk, most)
-  var verdicts = List.filled(walk.lengths[0].ceil_div(passes), false)
+  Sweep {
+    walk,
+    buffers,
+    reaches,
+    most: fitting,
+    is_large: walk.count() > tiles_in_a_part * fitting,
+  }
+}
+
+// A reduction reaches further, and fetches its input for itself.
+fn is_one_element(reach: Span) -> Bool { reach.high - reach.low < 8 }
+
+// How many passes of the outermost loop a part takes.
+fn Sweep.passes_in_a_part(self) -> Size {
+  passes = (tiles_in_a_part * @most).ceil_div(@walk.count() / @walk.lengths[0])
+  passes.round_up(tiles.outer_grain(@walk, @most))
+}
+
+// Fetches the operands from `first` on. Those that begin on one line, as fields of a record do, are
+// only fetched once.
+fn Sweep.fetch(self, tile: Tile<n>, out: [u8], first: Size) {
+  if not @is_large { return }
+
+  for operand in first..n {
+    block = tile.blocks[operand]
+    is_fetched = (operand - first).any_below(i => {
+      @buffers[operand] is :same_as_output
+        and @buffers[first + i] is :same_as_output
+        and (block.start - tile.blocks[first + i].start).abs() < cache_line
+    })
+
+    if is_one_element(@reaches[operand]) and not is_fetched {
+      prefetching.fetch(@buffers[operand].bytes(out), tile.shape, block)
+    }
+  }
+}
+
+// Whether `fits` is true of every tile. It's given buffers that bring their own bytes.
+pub fn Sweep.all_fit(
+  self,
+  edit scratch: Scratch,
+  out: [u8],
+  fits: pure fn(edit Scratch, Tile<n>, [Buffer; n]) -> Bool,
+) -> Bool {
+  if not @is_large { return @part_fits(edit scratch, out, @walk, fits) }
+
+  passes = @passes_in_a_part()
+  var verdicts = List.filled(@walk.lengths[0].ceil_div(passes), false)
   parallel.each_index(verdicts.size, number => {
     var own = Scratch {}
-    verdicts[number] =
-      part_fits(edit own, walk.part(0, number * passes, passes), buffers, most, fits)
+    verdicts[number] = @part_fits(edit own, out, @walk.part(0, number * passes, passes), fits)
   })
 
   not verdicts.has(false)
 }
 
-fn part_fits<n, room>(
+fn Sweep.part_fits(
+  self,
   edit scratch: Scratch,
-  walk: Walk<n, room>,
-  buffers: [Buffer; n],
-  most: Size,
+  out: [u8],
+  part: Walk<n, room>,
   fits: pure fn(edit Scratch, Tile<n>, [Buffer; n]) -> Bool,
 ) -> Bool {
-  tiling = Tiling.in_any_order(walk, most)
-  tiling.count().all_below(number => fits(edit scratch, tiling.tile(number), buffers))
+  tiling = Tiling.in_any_order(part, @most)
+  tiling.count().all_below(number => {
+    tile = tiling.tile(number)
+    @fetch(tile, out, 1)
+    fits(edit scratch, tile, view.resolved(@buffers, out))
+  })
 }
 
-// Passes every tile to `write`. The walk is sorted by the output's addresses, and `reaches` has the
-// first and the last byte that each operand touches at a position, counted from its address there.
-pub fn write_all<n, room>(
+// Passes every tile to `write`.
+pub fn Sweep.write(
+  self,
   edit scratch: Scratch,
-  edit buffer: [u8],
-  walk: Walk<n, room>,
-  buffers: [Buffer; n],
-  reaches: [Span; n],
-  most: Size,
+  edit out: [u8],
   write: pure fn(edit Scratch, edit [u8], Tile<n>, [Buffer; n]),
 ) {
-  if walk.count() > tiles_in_a_part * most and window_of(walk, buffers, reaches) is some(window) {
+  if @is_large and window_of(@walk, @buffers, @reaches) is some(window) {
     (low, end) = (window.low, window.high + 1)
-    write_in_parts(buffer[..low], edit buffer[low..end], buffer[end..], walk, buffers, most, write)
+    @write_in_parts(out[..low], edit out[low..end], out[end..], write)
   } else {
-    write_part(edit scratch, edit buffer, walk, buffers, most, write)
+    @write_part(edit scratch, edit out, @walk, write)
   }
 }
 
-fn write_part<n, room>(
+fn Sweep.write_part(
+  self,
   edit scratch: Scratch,
-  edit buffer: [u8],
-  walk: Walk<n, room>,
-  buffers: [Buffer; n],
-  most: Size,
+  edit out: [u8],
+  part: Walk<n, room>,
   write: pure fn(edit Scratch, edit [u8], Tile<n>, [Buffer; n]),
 ) {
-  tiling = Tiling.in_any_order(walk, most)
+  tiling = Tiling.in_any_order(part, @most)
   for number in 0..tiling.count() {
-    write(edit scratch, edit buffer, tiling.tile(number), buffers)
+    tile = tiling.tile(number)
+    @fetch(tile, out, 0)
+    write(edit scratch, edit out, tile, @buffers)
   }
 }
 
@@ -126,40 +178,38 @@ fn span_of<n, room>(walk: Walk<n, room>, operand: Size, reaches: [Span; n]) -> S
 }
 
 // The output's buffer is given as a window, and what's before and after it.
-fn write_in_parts<n, room>(
+fn Sweep.write_in_parts(
+  self,
   before: [u8],
   edit window: [u8],
   after: [u8],
-  walk: Walk<n, room>,
-  buffers: [Buffer; n],
-  most: Size,
   write: pure fn(edit Scratch, edit [u8], Tile<n>, [Buffer; n]),
 ) {
-  require n > 0, walk.depth > 0
-
-  var moved = copy walk, homes = copy buffers
+  var moved = copy self
   for operand in 0..n {
-    if buffers[operand] is :separate(_) { continue }
+    if @buffers[operand] is :separate(_) { continue }
 
-    if walk.starts[operand] < before.size {
-      homes[operand] = :separate(before)
-    } else if walk.starts[operand] >= before.size + window.size {
-      homes[operand] = :separate(after)
-      moved.starts[operand] -= before.size + window.size
+    if @walk.starts[operand] < before.size {
+      moved.buffers[operand] = :separate(before)
+    } else if @walk.starts[operand] >= before.size + window.size {
+      moved.buffers[operand] = :separate(after)
+      moved.walk.starts[operand] -= before.size + window.size
     } else {
-      moved.starts[operand] -= before.size
+      moved.walk.starts[operand] -= before.size
     }
   }
 
-  passes = passes_in_a_part(walk, most)
-  slice_size = min(passes, walk.lengths[0]) * walk.strides[0][0]
-  parallel.each_index(walk.lengths[0].ceil_div(passes), number => {
-    var part = moved.part(0, number * passes, passes), scratch = Scratch {}
+  passes = @passes_in_a_part()
+  slice_size = min(passes, @walk.lengths[0]) * @walk.strides[0][0]
+  parallel.each_index(@walk.lengths[0].ceil_div(passes), number => {
+    var part = moved.walk.part(0, number * passes, passes), scratch = Scratch {}
     for operand in 0..n {
-      if homes[operand] is :same_as_output { part.starts[operand] = moved.starts[operand] }
+      if moved.buffers[operand] is :same_as_output {
+        part.starts[operand] = moved.walk.starts[operand]
+      }
     }
 
     edit slice = window.chunk_up_to(number, slice_size)
-    write_part(edit scratch, edit slice, part, homes, most, write)
+    moved.write_part(edit scratch, edit slice, part, write)
   })
 }

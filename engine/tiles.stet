@@ -16,7 +16,7 @@ pub inline fn most_in(capacity: Capacity, size: Size) -> Size {
   max(1, capacity >> size.trailing_zeros())
 }
 
-const cache_line = 64
+pub const cache_line = 64
 
 // A block of each operand.
 pub data Tile<n> { shape: Shape, blocks: [Block; n] }

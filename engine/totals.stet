@@ -6,20 +6,29 @@ import ./copying
 import ./folding { Fold, Reduction }
 import ./kernels { Format }
 import ./layout { Layout }
+import ./prefetching
 import ./scratch { Totals }
+import ./sweeps { tiles_in_a_part }
 import ./tiles { Tile, Tiling }
 import ./view { Element }
 import ./walk { Distance, Walk }
 
 // What every tile of a reduction has in common. In `terms`, operand 0 is the totals and operand 1
 // is the input, whose addresses count from a kept element's.
-pub type Reducer<room> { reduction: Reduction, element: Element, terms: Walk<2, room>, most: Size }
+pub type Reducer<room> {
+  reduction: Reduction,
+  element: Element,
+  terms: Walk<2, room>,
+  most: Size,
+  is_large: Bool,
+}
 
 // `reduced` has the input's axes that are being reduced. An inner loop gets up to `most` elements.
 pub fn Reducer.new(
   reduction: Reduction,
   element: Element,
   reduced: Layout,
+  outputs: Int,
   most: Size,
 ) -> Reducer<room> {
   var alone = Walk<1, room>.of([reduced])
@@ -32,7 +41,13 @@ pub fn Reducer.new(
   }
 
   terms.strides[1] = alone.strides[0]
-  Reducer { reduction, element, terms, most }
+  Reducer {
+    reduction,
+    element,
+    terms,
+    most,
+    is_large: alone.count() * outputs > tiles_in_a_part * most,
+  }
 }
 
 // Rounding depends on the order, so floats keep to the shape's, and not to their memory's.
@@ -114,7 +129,8 @@ fn Reducer.fold(
   bytes: [u8],
 ) -> Bool {
   size = count * format.size()
-  most_parts = min(walk.count() / @most, max(enough_parts, room_for_parts / size))
+  most_parts =
+    min(walk.count() / (tiles_in_a_part * @most), max(enough_parts, room_for_parts / size))
   if most_parts < 2 { return @fold_part(edit totals, format, count, walk, bytes) }
 
   depth = @loop_to_cut(walk) else return @fold_part(edit totals, format, count, walk, bytes)
@@ -154,9 +170,10 @@ fn Reducer.fold_part(
   bytes: [u8],
 ) -> Bool {
   begin(edit totals, @reduction, format, count)
-  tiling = Tiling.in_order(walk, @most)
+  tiling = Tiling.in_order(walk, prefetching.most_that_fit(walk, 1, @most))
   tiling.count().all_below(number => {
     Tile { shape, blocks } = tiling.tile(number)
+    if @is_large { prefetching.fetch(bytes, shape, blocks[1]) }
     fold = Fold { shape, totals: blocks[0], terms: blocks[1], bytes }
     fold.run(@reduction, @element, format, edit totals)
   })

@@ -43,6 +43,13 @@ pub inline fn Buffer.bytes(self, output: [u8]) -> [u8] {
   }
 }
 
+// The same buffers with bytes of their own, given those of the output's.
+pub inline fn resolved<n>(buffers: [Buffer; n], out: [u8]) -> [Buffer; n] {
+  var own = buffers
+  for operand in 0..n { own[operand] = :separate(buffers[operand].bytes(out)) }
+  own
+}
+
 // The size of the input's buffer, given that of the output's.
 pub inline fn Input.buffer_size(self, output: Size) -> Size {
   if @buffer is :separate(bytes) { bytes.size } else { output }
