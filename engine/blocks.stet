@@ -50,33 +50,39 @@ pub inline fn Rows.of(block: Block, width: Size, buffer_size: Size) -> Rows {
 }
 
 // Read without its sign, an address below zero is past any buffer, so one test covers both ends.
-pub inline fn Rows.has(self, address: Int) -> Bool { u64.wrap(address) <= u64(@last) }
+pub inline fn Rows.has(self, address: Int) -> Bool {
+  claim result == (0 <= address <= @last)
+
+  u64.wrap(address) <= u64(@last)
+}
 
 // Passes `visit` the address of each row in three blocks. It tests that a row is inside its buffer,
 // which spares the loop over the row from testing each element.
 pub inline fn each_row(shape: Shape, a: Rows, b: Rows, c: Rows, visit: fn(Size, Size, Size)) {
-  for plane in 0..shape.planes {
-    var in_a = a.block.start + plane * a.block.plane
-    var in_b = b.block.start + plane * b.block.plane
-    var in_c = c.block.start + plane * c.block.plane
+  var plane = (a.block.start, b.block.start, c.block.start)
+  for _ in 0..shape.planes {
+    var row = plane
     for _ in 0..shape.rows {
-      if not (a.has(in_a) and b.has(in_b) and c.has(in_c)) { panic("a block is inside its buffer") }
+      if not (a.has(row.0) and b.has(row.1) and c.has(row.2)) {
+        panic("a block is inside its buffer")
+      }
 
-      visit(in_a, in_b, in_c)
-      (in_a, in_b, in_c) = (in_a + a.block.row, in_b + b.block.row, in_c + c.block.row)
+      visit(row.0, row.1, row.2)
+      row = (row.0 + a.block.row, row.1 + b.block.row, row.2 + c.block.row)
     }
+
+    plane = (plane.0 + a.block.plane, plane.1 + b.block.plane, plane.2 + c.block.plane)
   }
 }
 
 // The same, where each element is a row of its own.
 pub inline fn each_element(shape: Shape, a: Rows, b: Rows, c: Rows, visit: fn(Size, Size, Size)) {
-  for plane in 0..shape.planes {
-    inner = Shape { planes: shape.rows, rows: shape.columns, columns: 1 }
-    each_row(inner, a.in_plane(plane), b.in_plane(plane), c.in_plane(plane), visit)
-  }
-}
-
-inline fn Rows.in_plane(self, plane: Size) -> Rows {
-  start = @block.start + plane * @block.plane
-  Rows { block: Block { start, plane: @block.row, row: @block.column, column: 0 }, last: @last }
+  each_row(shape, a, b, c, (in_a, in_b, in_c) => {
+    var at: (Int, Int, Int) = (in_a, in_b, in_c)
+    for _ in 0..shape.columns {
+      if not (a.has(at.0) and b.has(at.1) and c.has(at.2)) { panic("a block is inside its buffer") }
+      visit(at.0, at.1, at.2)
+      at = (at.0 + a.block.column, at.1 + b.block.column, at.2 + c.block.column)
+    }
+  })
 }

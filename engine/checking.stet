@@ -98,7 +98,7 @@ inline fn raise<T: Lane, count>(edit flags: [T; count], more: [T; count]) {
   for k in 0..count { flags[k] = flags[k].greater(more[k]) }
 }
 
-fn scattered_fit<T: Lane + Equal>(
+simd fn scattered_fit<T: Lane + Equal>(
   shape: Shape,
   left: Source,
   right: Source,

@@ -4,6 +4,7 @@ import ./combining { Combiner }
 import ./converting { Converter }
 import ./kernels
 import ./layout { Layout, Span }
+import ./matrices
 import ./operands { Operation }
 import ./plan { Plan }
 import ./tiles { Capacity, most_in }
@@ -20,12 +21,17 @@ pub fn combine(
 ) fails Problem {
   claim if fails { buffer == old buffer }
 
+  if matrices.try_combine(operation, edit buffer, output, left, right, few_in(capacity)) { return }
+
   if output.shape.size <= few_loops {
     combine_in<few_loops>(operation, edit buffer, output, left, right, capacity)
   } else {
     combine_in<any_loops>(operation, edit buffer, output, left, right, capacity)
   }
 }
+
+// A call of up to this many elements spends more time on its views than on its arithmetic.
+inline fn few_in(capacity: Capacity) -> Size { capacity / 128 }
 
 fn combine_in<room>(
   operation: Operation,
@@ -50,7 +56,7 @@ fn combine_in<room>(
   plan.protect(2, right, right_layout, one_element(right))
 
   most = most_in(capacity, element.size)
-  combiner = Combiner { operation, element, few: most_in(capacity, 8) / 16 }
+  combiner = Combiner { operation, element, few: few_in(capacity) }
   plan.write(
     edit buffer,
     [:same_as_output, left.buffer, right.buffer],

@@ -168,7 +168,7 @@ simd fn write_long<T: Lane, count, shared, pace>(
   })
 }
 
-fn write_scattered<T: Lane, shared>(
+simd fn write_scattered<T: Lane, shared>(
   shape: Shape,
   edit out: [u8],
   target: Block,

@@ -1,0 +1,117 @@
+// A short cut for small vectors and matrices, whose arithmetic takes less time than planning it
+// would. It only takes calls that are plainly sound, and leaves the rest to be examined in full.
+
+import ./blocks { Block, Shape, Source }
+import ./checking
+import ./operands { Operation, is_turned }
+import ./view { Input, View }
+import ./writing
+
+// Anything larger than these takes the long way, and within them no sum can overflow.
+type Length = Int where 1 <= it <= 1 << 16
+type Stride = Int where -(1 << 32) <= it <= 1 << 32
+
+// A view of up to two axes. An axis of length one has a stride of zero, and so it's been stretched.
+data Matrix { start: Size, rows: Length, columns: Length, row: Stride, column: Stride }
+
+inline fn Matrix.of(view: View) -> Matrix? {
+  (rows, row, columns, column) = match (view.shape, view.strides) {
+    ([], []) => (1, 0, 1, 0)
+    ([length], [stride]) => (1, 0, length, stride)
+    ([outer, inner], [outer_stride, inner_stride]) => (outer, outer_stride, inner, inner_stride)
+    else => return none
+  }
+
+  Matrix {
+    start: view.offset,
+    rows: try Length.of(rows),
+    columns: try Length.of(columns),
+    row: if rows == 1 { 0 } else { try Stride.of(row) },
+    column: if columns == 1 { 0 } else { try Stride.of(column) },
+  }
+}
+
+inline fn Matrix.low(self) -> Int {
+  @start + min(0, (@rows - 1) * @row) + min(0, (@columns - 1) * @column)
+}
+
+inline fn Matrix.high(self) -> Int {
+  @start + max(0, (@rows - 1) * @row) + max(0, (@columns - 1) * @column)
+}
+
+// Whether this is an output in row-major order, inside its buffer, whose elements share no byte.
+inline fn Matrix.can_be_written(self, size: Size, buffer_size: Size) -> Bool {
+  (@columns == 1 or @column >= size)
+    and (@rows == 1 or @row >= (@columns - 1) * @column + size)
+    and @high() + size <= buffer_size
+}
+
+// Whether this input stretches to the output's shape, and is inside its buffer.
+inline fn Matrix.can_be_read(self, output: Matrix, size: Size, buffer_size: Size) -> Bool {
+  (@rows == output.rows or @rows == 1)
+    and (@columns == output.columns or @columns == 1)
+    and @low() >= 0
+    and @high() + size <= buffer_size
+}
+
+// Whether this input, in the output's buffer, is the output itself or lies to one side of it.
+inline fn Matrix.is_safe_beside(self, output: Matrix, size: Size) -> Bool {
+  self == output or @high() + size <= output.low() or output.high() + size <= @low()
+}
+
+inline fn operand(input: Input, output: Matrix, size: Size, buffer_size: Size) -> Matrix? {
+  matrix = try Matrix.of(input.view)
+  if not matrix.can_be_read(output, size, input.buffer_size(buffer_size)) { return none }
+  if input.buffer is :separate(_) or matrix.is_safe_beside(output, size) { matrix } else { none }
+}
+
+inline fn Matrix.block(self) -> Block { Block { start: @start, row: @row, column: @column } }
+
+// Whether each of an output's rows of `columns` elements takes up where the last left off.
+inline fn Matrix.runs_on(self, columns: Length) -> Bool { @row == columns * @column }
+
+// Writes an output of up to `few` elements and returns true, or else writes nothing.
+pub inline fn try_combine(
+  operation: Operation,
+  edit buffer: [u8],
+  output: View,
+  left: Input,
+  right: Input,
+  few: Size,
+) -> Bool {
+  tested claim result or buffer == old buffer
+
+  (element, size) = (output.element, output.element.size)
+  out = Matrix.of(output) else return false
+  count = out.rows * out.columns
+  if count > few or not out.can_be_written(size, buffer.size) { return false }
+  if left.view.element != element or right.view.element != element { return false }
+
+  a = operand(left, out, size, buffer.size) else return false
+  b = operand(right, out, size, buffer.size) else return false
+  is_one_row = out.runs_on(out.columns) and a.runs_on(out.columns) and b.runs_on(out.columns)
+  shape = if is_one_row {
+    Shape { columns: count }
+  } else {
+    Shape { rows: out.rows, columns: out.columns }
+  }
+
+  (x, y) = (
+    Source { buffer: left.buffer, block: a.block() },
+    Source { buffer: right.buffer, block: b.block() },
+  )
+  (first, second) = if is_turned(x, y, size) { (y, x) } else { (x, y) }
+  if not element.is_float
+      and not checking.all_fit(
+        operation,
+        element,
+        shape,
+        first.resolved(buffer),
+        second.resolved(buffer),
+      ) {
+    return false
+  }
+
+  writing.combine(operation, element, shape, edit buffer, out.block(), first, second)
+  true
+}
