@@ -129,6 +129,12 @@ inline fn Fold.in_order<T: Lane, S: Lane>(
     return @across<T, S>(edit totals, f)
   }
 
+  if @totals.column == 0 and @terms.column == T.size {
+    if @shape.columns == 2 { return @along<T, S, 2>(edit totals, f) }
+    if @shape.columns == 3 { return @along<T, S, 3>(edit totals, f) }
+    if @shape.columns == 4 { return @along<T, S, 4>(edit totals, f) }
+  }
+
   @one_by_one<T, S>(edit totals, f)
 }
 
@@ -225,6 +231,27 @@ inline fn take_in<S: Lane>(
   total.overflows
 }
 
+// Each row belongs to one total, and has just `count` terms.
+simd fn Fold.along<T: Lane, S: Lane, count>(
+  self,
+  edit totals: [u8],
+  f: fn(S, S) -> Checked<S>,
+) -> Bool {
+  terms = Rows.of(@terms, count * T.size, @bytes.size)
+  var overflows = false
+  each_row(@shape, Rows.of(@totals, S.size, totals.size), terms, terms, (to, row, _) => {
+    var total = fitting(S.load(totals, to))
+    for k in 0..count {
+      total = followed_by(total, T.load(@bytes, row + k * T.size).convert<S>().value, f)
+    }
+
+    total.value.store(edit totals, to)
+    overflows = overflows | total.overflows
+  })
+
+  not overflows
+}
+
 // Each column belongs to one total.
 simd fn Fold.across<T: Lane, S: Lane>(self, edit totals: [u8], f: fn(S, S) -> Checked<S>) -> Bool {
   columns = @shape.columns
@@ -242,7 +269,11 @@ simd fn Fold.across<T: Lane, S: Lane>(self, edit totals: [u8], f: fn(S, S) -> Ch
 }
 
 // The same for a few columns, whose totals stay in registers all the way down a plane.
-fn Fold.down<T: Lane, S: Lane, count>(self, edit totals: [u8], f: fn(S, S) -> Checked<S>) -> Bool {
+simd fn Fold.down<T: Lane, S: Lane, count>(
+  self,
+  edit totals: [u8],
+  f: fn(S, S) -> Checked<S>,
+) -> Bool {
   var overflows = false
   for plane in 0..@shape.planes {
     to = @totals.start + plane * @totals.plane
@@ -263,7 +294,11 @@ fn Fold.down<T: Lane, S: Lane, count>(self, edit totals: [u8], f: fn(S, S) -> Ch
   not overflows
 }
 
-fn Fold.one_by_one<T: Lane, S: Lane>(self, edit totals: [u8], f: fn(S, S) -> Checked<S>) -> Bool {
+simd fn Fold.one_by_one<T: Lane, S: Lane>(
+  self,
+  edit totals: [u8],
+  f: fn(S, S) -> Checked<S>,
+) -> Bool {
   (owners, terms) = (Rows.of(@totals, S.size, totals.size), Rows.of(@terms, T.size, @bytes.size))
   var overflows = false
   if @totals.column != 0 {
