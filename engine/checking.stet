@@ -36,9 +36,17 @@ inline fn fit_as<T: Lane + Equal, size>(
 ) -> Bool {
   match operation {
     :add => fit_by<T, size>(shape, left, right, (a, b) => flag<T>(a.plus(b).overflows))
-    :multiply => fit_by<T, size>(shape, left, right, (a, b) => flag<T>(a.times(b).overflows))
+    :multiply if size < 8 =>
+      fit_by<T, size>(shape, left, right, (a, b) => flag<T>(a.times(b).overflows))
+
+    // No vector instruction checks a product of 64-bit numbers, but most are of smaller ones.
+    :multiply => fit_by<T, size>(shape, left, right, (a, b) => flag<T>(is_long(a) | is_long(b)))
+      or scattered_fit<T>(shape, left, right, (a, b) => flag<T>(a.times(b).overflows))
   }
 }
+
+// Whether a number is too large for an i32. A product of two that aren't has under 63 bits.
+inline fn is_long<T: Lane>(number: T) -> Bool { number.convert<Small<i32>>().overflows }
 
 // A flag that's as wide as an element stays in that element's lane of a vector.
 inline fn flag<T: Lane>(is_set: Bool) -> T {

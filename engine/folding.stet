@@ -80,8 +80,8 @@ fn Fold.run_large<T: Lane>(self, reduction: Reduction, is_wide: Bool, edit total
 
 fn Fold.run_float<T: Lane>(self, reduction: Reduction, edit totals: [u8]) -> Bool {
   match reduction {
-    :sum => @in_order<T, F64>(edit totals, (a, b) => a.plus(b))
-    :product => @in_order<T, F64>(edit totals, (a, b) => a.times(b))
+    :sum => @rounded<T>(edit totals, (a, b) => a.plus(b))
+    :product => @rounded<T>(edit totals, (a, b) => a.times(b))
     :min | :max => @compare<T, 16>(reduction, edit totals)
   }
 }
@@ -113,6 +113,49 @@ inline fn Fold.in_any_order<T: Lane, S: Lane, count>(
     @along_by_lanes<T, S, count>(edit totals, is_comparison, f)
   } else {
     @in_order<T, S>(edit totals, f)
+  }
+}
+
+// Each step of a rounded total waits for the last, so several long rows are worked on side by side.
+inline fn Fold.rounded<T: Lane>(self, edit totals: [u8], f: fn(F64, F64) -> Checked<F64>) -> Bool {
+  is_along =
+    @totals.column == 0 and @totals.row != 0 and @terms.column == T.size and @shape.columns > 4
+  done = if is_along { @shape.rows / abreast * abreast } else { 0 }
+  if done > 0 { @along_abreast<T, F64>(edit totals, f) }
+  if done == @shape.rows { return true }
+
+  rest = Fold {
+    shape: Shape { ..@shape, rows: @shape.rows - done },
+    totals: Block { ..@totals, start: @totals.start + done * @totals.row },
+    terms: Block { ..@terms, start: @terms.start + done * @terms.row },
+    bytes: @bytes,
+  }
+
+  rest.in_order<T, F64>(edit totals, f)
+}
+
+const abreast = 4
+
+// Each row belongs to a total of its own. This leaves out the rows that don't fill a group.
+simd fn Fold.along_abreast<T: Lane, S: Lane>(self, edit totals: [u8], f: fn(S, S) -> Checked<S>) {
+  (columns, width) = (@shape.columns, @shape.columns * T.size)
+  for plane in 0..@shape.planes {
+    for group in 0..@shape.rows / abreast {
+      to = @totals.start + plane * @totals.plane + group * abreast * @totals.row
+      at = @terms.start + plane * @terms.plane + group * abreast * @terms.row
+      (a, b) = (@bytes[at..][..width], @bytes[at + @terms.row..][..width])
+      (c, d) = (@bytes[at + 2 * @terms.row..][..width], @bytes[at + 3 * @terms.row..][..width])
+      var sums = [S.from_int(0).value; abreast]
+      for k in 0..abreast { sums[k] = S.load(totals, to + k * @totals.row) }
+      for i in 0..columns {
+        sums[0] = f(sums[0], T.load(a, i * T.size).convert<S>().value).value
+        sums[1] = f(sums[1], T.load(b, i * T.size).convert<S>().value).value
+        sums[2] = f(sums[2], T.load(c, i * T.size).convert<S>().value).value
+        sums[3] = f(sums[3], T.load(d, i * T.size).convert<S>().value).value
+      }
+
+      for k in 0..abreast { sums[k].store(edit totals, to + k * @totals.row) }
+    }
   }
 }
 

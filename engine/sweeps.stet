@@ -9,8 +9,11 @@ import ./tiles { Tile, Tiling, cache_line }
 import ./view { Buffer }
 import ./walk { Walk }
 
-// A part takes some tens of microseconds, which is long enough to be worth handing out.
-pub const tiles_in_a_part = 8
+// A part takes ten microseconds or more, which is long enough to be worth handing out.
+pub const tiles_in_a_part = 4
+
+// A call of no more tiles than this is too short for threads, and may well be in the cache already.
+pub const few_tiles = 16
 
 // The walk is sorted by the addresses of operand 0, which is the output.
 pub type Sweep<n, room> {
@@ -20,7 +23,6 @@ pub type Sweep<n, room> {
   reaches: [Span; n],
   // The most elements in a tile.
   most: Size,
-  // A sweep of just one part may well be in the cache already, so it isn't prefetched.
   is_large: Bool,
 }
 
@@ -37,13 +39,7 @@ pub fn Sweep.new(
     }
   }
 
-  Sweep {
-    walk,
-    buffers,
-    reaches,
-    most: fitting,
-    is_large: walk.count() > tiles_in_a_part * fitting,
-  }
+  Sweep { walk, buffers, reaches, most: fitting, is_large: walk.count() > few_tiles * fitting }
 }
 
 // A reduction reaches further, and fetches its input for itself.

@@ -8,7 +8,7 @@ import ./kernels { Format }
 import ./layout { Layout }
 import ./prefetching
 import ./scratch { Totals }
-import ./sweeps { tiles_in_a_part }
+import ./sweeps { few_tiles, tiles_in_a_part }
 import ./tiles { Tile, Tiling }
 import ./view { Element }
 import ./walk { Distance, Walk }
@@ -41,13 +41,7 @@ pub fn Reducer.new(
   }
 
   terms.strides[1] = alone.strides[0]
-  Reducer {
-    reduction,
-    element,
-    terms,
-    most,
-    is_large: alone.count() * outputs > tiles_in_a_part * most,
-  }
+  Reducer { reduction, element, terms, most, is_large: alone.count() * outputs > few_tiles * most }
 }
 
 // Rounding depends on the order, so floats keep to the shape's, and not to their memory's.
@@ -131,7 +125,7 @@ fn Reducer.fold(
   size = count * format.size()
   most_parts =
     min(walk.count() / (tiles_in_a_part * @most), max(enough_parts, room_for_parts / size))
-  if most_parts < 2 { return @fold_part(edit totals, format, count, walk, bytes) }
+  if not @is_large or most_parts < 2 { return @fold_part(edit totals, format, count, walk, bytes) }
 
   depth = @loop_to_cut(walk) else return @fold_part(edit totals, format, count, walk, bytes)
   passes = walk.lengths[depth].ceil_div(most_parts)
