@@ -75,6 +75,10 @@ inline fn fit_by<T: Lane + Equal, size>(
       return rows_fit<T, 16 / size, forward>(shape, left, right, f)
     }
 
+    if right.block.column == -size {
+      return rows_fit<T, 16 / size, backward>(shape, left, right, f)
+    }
+
     if right.block.column == 0 { return rows_fit<T, 16 / size, still>(shape, left, right, f) }
   }
 

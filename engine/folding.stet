@@ -109,8 +109,11 @@ inline fn Fold.in_any_order<T: Lane, S: Lane, count>(
   is_comparison: Bool,
   f: fn(S, S) -> Checked<S>,
 ) -> Bool {
-  if @totals.column == 0 and @terms.column == T.size and @shape.columns >= count {
+  is_along = @totals.column == 0 and @terms.column == T.size
+  if is_along and @shape.columns >= count {
     @along_by_lanes<T, S, count>(edit totals, is_comparison, f)
+  } else if count > 16 and is_along and @shape.columns >= 16 {
+    @along_by_lanes<T, S, 16>(edit totals, is_comparison, f)
   } else {
     @in_order<T, S>(edit totals, f)
   }

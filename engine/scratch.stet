@@ -25,8 +25,18 @@ pub fn Reader.gather(edit self, size: Size, shape: Shape, out: [u8], source: Sou
   // overwrites a byte that it has still to read.
   if @held == (shape, source.block) { return }
 
-  @bytes.grow_to(shape.count() * size, 0)
-  copying.copy_block(size, shape, edit @bytes, shape.packed(size), source.resolved(out))
+  total = shape.count() * size
+  @bytes.grow_to(total, 0)
+
+  // A row that's stretched is only gathered once, and then doubled until there are enough.
+  distinct = if source.block.repeats_a_row() { Shape { columns: shape.columns } } else { shape }
+  copying.copy_block(size, distinct, edit @bytes, distinct.packed(size), source.resolved(out))
+  var done = distinct.count() * size
+  while done < total {
+    @bytes.copy_items(0, done, min(done, total - done))
+    done *= 2
+  }
+
   @held = (shape, source.block)
 }
 

@@ -8,8 +8,8 @@ fn starts_of(shape: Shape, block: Block) -> List<Int> {
 test "a reader gives a block's elements in row-major order" {
   size = each(1, 2, 4, 8)
   shape = Shape { planes: each(1, 2), rows: each(1, 2, 9, 17), columns: each(1, 3, 9, 17) }
-  (row, column) = (size * each(-9, 1, 9, 20), size * each(-1, 0, 1, 10))
-  block = Block { start: 170 * size + 1, plane: size, row, column }
+  (row, column) = (size * each(-9, 0, 1, 9, 20), size * each(-1, 0, 1, 10))
+  block = Block { start: 170 * size + 1, plane: size * each(0, 1), row, column }
   bytes = List.filled_by(660 * size, i => u8(i % 251))
   var reader = Reader {}
   for shown in [block, block, Block { ..block, start: block.start + 1 }] {

@@ -7,7 +7,7 @@ import ./folding { Fold, Reduction }
 import ./kernels { Format }
 import ./layout { Layout }
 import ./prefetching
-import ./scratch { Totals }
+import ./scratch { Reader, Totals }
 import ./sweeps { few_tiles, tiles_in_a_part }
 import ./tiles { Tile, Tiling }
 import ./view { Element }
@@ -165,12 +165,35 @@ fn Reducer.fold_part(
 ) -> Bool {
   begin(edit totals, @reduction, format, count)
   tiling = Tiling.in_order(walk, prefetching.most_that_fit(walk, 1, @most))
+  var reader = Reader {}
   tiling.count().all_below(number => {
     Tile { shape, blocks } = tiling.tile(number)
     if @is_large { prefetching.fetch(bytes, shape, blocks[1]) }
+
     fold = Fold { shape, totals: blocks[0], terms: blocks[1], bytes }
-    fold.run(@reduction, @element, format, edit totals)
+    if not @is_worth_gathering(fold) { return fold.run(@reduction, @element, format, edit totals) }
+
+    reader.gather(@element.size, shape, [], Source { buffer: :separate(bytes), block: fold.terms })
+    is_one_row = fold.totals.column == 0 and fold.totals.row == 0
+    flat = if is_one_row {
+      Shape { planes: shape.planes, columns: shape.rows * shape.columns }
+    } else {
+      shape
+    }
+
+    gathered = Fold { ..fold, shape: flat, terms: flat.packed(@element.size), bytes: reader.bytes }
+    gathered.run(@reduction, @element, format, edit totals)
   })
+}
+
+// Whether the terms miss out on vector code that would more than pay for a copy of them. They do if
+// they run backward across the totals, or are floats that would be compared one after another.
+fn Reducer.is_worth_gathering(self, fold: Fold) -> Bool {
+  if fold.shape.count() <= @most / 64 { return false }
+  if fold.totals.column != 0 { return fold.terms.column == -@element.size }
+
+  has_long_rows = fold.terms.column == @element.size and fold.shape.columns >= 16
+  @element.is_float and @reduction is :min | :max and fold.totals.row == 0 and not has_long_rows
 }
 
 // Sets `count` totals to what they are before their first terms.

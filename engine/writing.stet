@@ -94,6 +94,8 @@ inline fn write_sharing<T: Lane, size, shared>(
       return write_paced<T, size, shared, still>(shape, edit out, target, left, right, f)
     } else if right.block.column == -size and width >= widest {
       return write_long<T, widest / size, shared, backward>(shape, edit out, target, left, right, f)
+    } else if right.block.column == -size and size < 8 and width >= 16 {
+      return write_long<T, 16 / size, shared, backward>(shape, edit out, target, left, right, f)
     }
   }
 
