@@ -100,7 +100,8 @@ fn Plan.write_in_order(
 ) {
   require n > 0
 
-  tiling = Tiling.in_order(@by_address, most)
+  // The tiles are smaller than usual, since the answers need room in the cache too.
+  tiling = Tiling.in_order(@by_address, max(1, most / 4))
   count = tiling.count()
   var answers = List<u8>()
   for done in 0..count {
