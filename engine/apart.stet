@@ -44,8 +44,8 @@ fn keep_to_bands(a: Layout, a_size: Size, b: Layout, b_size: Size, period: Int) 
 // The layout's span without its steps of whole rows, which leave each element in the same column.
 fn band_of(layout: Layout, period: Int) -> Span {
   require period > 0
-  tested claim result.low == layout.start + least_column(layout.lengths, layout.strides, period)
-  tested claim result.high == layout.start + greatest_column(layout.lengths, layout.strides, period)
+  claim result.low == layout.start + least_column(layout.lengths, layout.strides, period)
+  claim result.high == layout.start + greatest_column(layout.lengths, layout.strides, period)
 
   var low = layout.start, high = layout.start
   for i, length in reverse layout.lengths {

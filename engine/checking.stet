@@ -48,6 +48,11 @@ inline fn fit_as<T: Lane + Equal, size>(
 // Whether a number is too large for an i32. A product of two that aren't has under 63 bits.
 inline fn is_long<T: Lane>(number: T) -> Bool { number.convert<Small<i32>>().overflows }
 
+pub proof fn short_products_fit(a: Int, b: Int, x: u64, y: u64) {
+  claim is_long(a) or is_long(b) or not a.times(b).overflows
+  claim is_long(x) or is_long(y) or not x.times(y).overflows
+}
+
 // A flag that's as wide as an element stays in that element's lane of a vector.
 inline fn flag<T: Lane>(is_set: Bool) -> T {
   if is_set { T.from_int(1).value } else { T.from_int(0).value }

@@ -82,3 +82,30 @@ pub proof fn u64_is_exact(a: u64, b: u64, signed: Int, unsigned: u64) {
   claim is_u64(a.plus(b), a + b) and is_u64(a.times(b), a * b)
   claim is_u64(u64.from_int(signed), signed) and is_u64(u64.from_u64(unsigned), unsigned)
 }
+
+// Signed answers are written by the loops for unsigned ones, which give the same bits.
+pub proof fn i8_is_written_as_u8(a: Small<i8>, b: Small<i8>) {
+  spec x = Small { number: u8.wrap(a.number) }
+  spec y = Small { number: u8.wrap(b.number) }
+  claim u8.wrap(a.plus(b).value.number) == x.plus(y).value.number
+  claim u8.wrap(a.times(b).value.number) == x.times(y).value.number
+}
+
+pub proof fn i16_is_written_as_u16(a: Small<i16>, b: Small<i16>) {
+  spec x = Small { number: u16.wrap(a.number) }
+  spec y = Small { number: u16.wrap(b.number) }
+  claim u16.wrap(a.plus(b).value.number) == x.plus(y).value.number
+  claim u16.wrap(a.times(b).value.number) == x.times(y).value.number
+}
+
+pub proof fn i32_is_written_as_u32(a: Small<i32>, b: Small<i32>) {
+  spec x = Small { number: u32.wrap(a.number) }
+  spec y = Small { number: u32.wrap(b.number) }
+  claim u32.wrap(a.plus(b).value.number) == x.plus(y).value.number
+  claim u32.wrap(a.times(b).value.number) == x.times(y).value.number
+}
+
+pub proof fn i64_is_written_as_u64(a: Int, b: Int) {
+  claim u64.wrap(a.plus(b).value) == u64.wrap(a).plus(u64.wrap(b)).value
+  claim u64.wrap(a.times(b).value) == u64.wrap(a).times(u64.wrap(b)).value
+}

@@ -58,8 +58,8 @@ pub inline fn Layout.count(self) -> Int? {
 
 // The addresses of the lowest and the highest element. The layout has to be inside some buffer.
 pub inline fn Layout.span(self) -> Span {
-  tested claim result.low == @start + least_distance(@lengths, @strides)
-  tested claim result.high == @start + greatest_distance(@lengths, @strides)
+  claim result.low == @start + least_distance(@lengths, @strides)
+  claim result.high == @start + greatest_distance(@lengths, @strides)
 
   var low = @start, high = @start
   for i, length in reverse @lengths {
@@ -74,21 +74,34 @@ pub inline fn Layout.span(self) -> Span {
 // Whether every element, of `size` bytes, is inside a buffer. A caller may give any stride, so this
 // stops as soon as an end is outside. An empty layout touches nothing, and needn't pass.
 pub inline fn Layout.is_inside(self, size: Size, buffer_size: Size) -> Bool {
-  tested claim if result {
-    @start + least_distance(@lengths, @strides) >= 0
-      and @start + greatest_distance(@lengths, @strides) + size <= buffer_size
-  }
+  claim result
+    == (@start + least_distance(@lengths, @strides) >= 0
+      and @start + greatest_distance(@lengths, @strides) + size <= buffer_size)
 
+  proof ends_surround_start(@lengths, @strides)
   if not (0 <= @start <= buffer_size - size) { return false }
 
   var below = @start, above = buffer_size - size - @start
-  for i, length in reverse @lengths {
+  for i, length in @lengths {
+    invariant below >= 0 and above >= 0
+    invariant below + least_distance(@lengths[i..], @strides[i..])
+      == @start + least_distance(@lengths, @strides)
+    invariant above - greatest_distance(@lengths[i..], @strides[i..])
+      == buffer_size - size - @start - greatest_distance(@lengths, @strides)
+
+    proof ends_surround_start(@lengths[i + 1..], @strides[i + 1..])
     reach = (length - 1).checked_mul(@strides[i]) else return false
     if reach < -below or reach > above { return false }
     if reach < 0 { below += reach } else { above -= reach }
   }
 
   true
+}
+
+proof fn ends_surround_start(lengths: [Size], strides: [Int]) {
+  claim least_distance(lengths, strides) <= 0 <= greatest_distance(lengths, strides)
+
+  if lengths.size > 0 and strides.size > 0 { ends_surround_start(lengths[1..], strides[1..]) }
 }
 
 // No element of a layout that was accepted sticks out of its buffer.

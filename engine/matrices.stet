@@ -12,7 +12,8 @@ type Length = Int where 1 <= it <= 1 << 16
 type Stride = Int where -(1 << 32) <= it <= 1 << 32
 
 // A view of up to two axes. An axis of length one has a stride of zero, and so it's been stretched.
-data Matrix { start: Size, rows: Length, columns: Length, row: Stride, column: Stride }
+type Matrix { start: Size, rows: Length, columns: Length, row: Stride, column: Stride }
+  claim (@rows > 1 or @row == 0) and (@columns > 1 or @column == 0)
 
 inline fn Matrix.of(view: View) -> Matrix? {
   (rows, row, columns, column) = match (view.shape, view.strides) {
@@ -79,7 +80,7 @@ pub inline fn try_combine(
   right: Input,
   few: Size,
 ) -> Bool {
-  tested claim result or buffer == old buffer
+  claim result or buffer == old buffer
 
   (element, size) = (output.element, output.element.size)
   out = Matrix.of(output) else return false
@@ -114,4 +115,30 @@ pub inline fn try_combine(
 
   writing.combine(operation, element, shape, edit buffer, out.block(), first, second)
   true
+}
+
+spec fn Matrix.has(self, at: (Int, Int)) -> Bool { 0 <= at.0 < @rows and 0 <= at.1 < @columns }
+
+spec fn Matrix.address(self, at: (Int, Int)) -> Int { @start + at.0 * @row + at.1 * @column }
+
+// The short cut keeps inside its buffers. What it writes at one position shares no byte with what
+// it writes at another, or with what it reads there.
+pub proof fn short_cut_is_safe(
+  out: Matrix,
+  input: Matrix,
+  size: Size,
+  out_size: Size,
+  in_size: Size,
+  here: (Int, Int),
+  there: (Int, Int),
+) {
+  require out.has(here), out.has(there), size > 0
+  require out.can_be_written(size, out_size), input.can_be_read(out, size, in_size)
+
+  spec written = out.address(here)
+  claim 0 <= written <= out_size - size and 0 <= input.address(here) <= in_size - size
+  claim here == there or (written - out.address(there)).abs() >= size
+  claim if input.is_safe_beside(out, size) {
+    here == there or (written - input.address(there)).abs() >= size
+  }
 }

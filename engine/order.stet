@@ -47,10 +47,13 @@ pub inline fn safe_order(output: Layout, size: Size, input: Layout, reads: Span)
 
 // A lower bound on how far the address rises from any position to a later one.
 inline fn least_step(layout: Layout) -> Int {
-  tested claim result == step_bound(layout.lengths, layout.strides)
+  claim result == step_bound(layout.lengths, layout.strides)
 
   var step = Int.max_value(), inner_width = 0
   for i, length in reverse layout.lengths {
+    invariant step == step_bound(layout.lengths[i..], layout.strides[i..])
+    invariant inner_width == width_of(layout.lengths[i..], layout.strides[i..])
+
     step = min(step, layout.strides[i] - inner_width)
     inner_width += ((length - 1) * layout.strides[i]).abs()
   }
@@ -61,8 +64,8 @@ inline fn least_step(layout: Layout) -> Int {
 // The least and the most that `a` is ahead of `b` by, at any of `b`'s positions.
 inline fn lead_of(a: Layout, b: Layout) -> Span {
   require a.lengths.size == b.lengths.size
-  tested claim result.low == a.start - b.start + least_lead(b.lengths, a.strides, b.strides)
-  tested claim result.high == a.start - b.start - least_lead(b.lengths, b.strides, a.strides)
+  claim result.low == a.start - b.start + least_lead(b.lengths, a.strides, b.strides)
+  claim result.high == a.start - b.start - least_lead(b.lengths, b.strides, a.strides)
 
   var low = a.start - b.start, high = a.start - b.start
   for i, length in reverse b.lengths {

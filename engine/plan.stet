@@ -61,7 +61,7 @@ pub inline fn Plan.write(
   write: pure fn(edit Scratch, edit [u8], Tile<n>, [Buffer; n]),
 ) fails Problem {
   require n > 0
-  tested claim if fails { buffer == old buffer }
+  claim if fails { buffer == old buffer }
 
   var scratch = Scratch {}
   if @order is :any and @by_address.depth <= 3 {

@@ -101,11 +101,11 @@ Problem is Shown {
 // Checks the view against its buffer. Unless the layout that this returns is empty, the buffer's
 // size bounds each of its addresses, and each stride of an axis that has several elements.
 pub inline fn View.layout(self, buffer_size: Size, which: Argument) -> Layout fails Problem {
-  tested claim if succeeds {
+  claim if succeeds {
     result.is_empty() or result.is_inside(@element.size, buffer_size)
   }
 
-  tested claim if succeeds {
+  claim if succeeds {
     result.start == @offset and result.lengths == @shape and result.strides == @strides
   }
 
