@@ -83,3 +83,20 @@ fn elements_of_every_size_move_between_layouts() {
     check_copies::<f32>();
     check_copies::<u64>();
 }
+
+#[test]
+fn threads_read_inputs_that_lie_on_both_sides_of_the_output() {
+    let count = 1_000_003;
+    let third = |n| Layout::new::<i64>(n * count, &[count], &[1]);
+    let mut data: Vec<i64> = (0..3 * count as i64).collect();
+    let mut expected = data.clone();
+    (0..count).for_each(|i| expected[count + i] = data[i] + data[2 * count + i]);
+
+    // The runtime may not use its threads until it has timed a loop.
+    for _ in 0..3 {
+        data[count..2 * count].fill(0);
+        add(bytes_mut(&mut data), &third(1).view(), &third(0).in_place(), &third(2).in_place())
+            .unwrap();
+        assert!(data == expected);
+    }
+}

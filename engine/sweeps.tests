@@ -1,0 +1,48 @@
+import ./elementwise
+import ./model { compare, value_at }
+import ./values { sum_of }
+import ./view { Input, View }
+
+// Two of the bytes in each of 40 records, which have five bytes each.
+fn fields(offset: Size) -> View {
+  View { element: :u8, offset, shape: [40, 2], strides: [5, 1] }
+}
+
+// The window for an output at byte 300, with one input in the same buffer.
+fn window_for(input: View) -> Span? {
+  layouts = [fields(300), input].map(view => view.layout(1000, :input) catch _ { panic("it fits") })
+  walk = Walk<2, 4>.of([layouts[0], layouts[1]])
+  window_of(walk, [:same_as_output, :same_as_output], [Span { low: 0, high: 0 }; 2])
+}
+
+test "a window takes in other fields of the output's records, and leaves out what's beside them" {
+  expect window_for(fields(303)) == Span { low: 300, high: 499 }
+  expect window_for(fields(297)) == Span { low: 297, high: 496 }
+  expect window_for(fields(0)) == Span { low: 300, high: 496 }
+  expect window_for(fields(497)) == Span { low: 300, high: 496 }
+}
+
+test "there's no window if a pass would read another's slice" {
+  expect window_for(fields(304)) is none
+  expect window_for(fields(307)) is none
+  expect window_for(View { ..fields(302), strides: [10, 1] }) is none
+}
+
+// These lie before the output, touch its records, are other fields of them, and lie after it.
+const starts = [0, 100, 102, 103, 292, 297, 298, 300, 302, 303, 307, 497, 499, 500, 700]
+
+test "a sum that's written in parts agrees with the model, wherever its inputs are in the buffer" {
+  buffer = List.filled_by(1000, i => u8(i % 127))
+  output = fields(300)
+  left = Input { buffer: :same_as_output, view: fields(each(starts)) }
+  right = Input { buffer: :same_as_output, view: fields(each(starts)) }
+  expected = model.expected(buffer, output, position => {
+    sum_of(value_at(left, buffer, position), value_at(right, buffer, position))
+  })
+
+  kind = compare(buffer, output, [left, right], expected, (edit bytes, capacity) => {
+    elementwise.combine(:add, edit bytes, output, left, right, capacity)
+  })
+
+  expect kind is not :refused
+}
