@@ -5,6 +5,7 @@ import ./blocks { Source }
 import ./copying
 import ./layout { Layout, Span }
 import ./order { Order }
+import ./prefetching
 import ./scratch { Scratch }
 import ./sweeps { Sweep }
 import ./tiles { Capacity, Tile, Tiling }
@@ -67,6 +68,10 @@ pub inline fn Plan.write(
   if @order is :any and @by_address.depth <= 3 {
     tile = Tile.of(@by_address)
     if tile.shape.count() <= most {
+      if prefetching.pays_for_lone_tile(tile, buffers, most) {
+        prefetching.fetch_operands(tile, buffer, buffers, @reaches, 0)
+      }
+
       if can_overflow and not fits(edit scratch, tile, resolved(buffers, buffer)) {
         fail :overflow(@first_overflow(resolved(buffers, buffer), most, fits))
       }

@@ -2,7 +2,9 @@
 // waits for one page at a time. Asking for several pages side by side is about twice as fast.
 
 import ./blocks { Block, Shape }
-import ./tiles { cache_line, usual_capacity }
+import ./layout { Span }
+import ./tiles { Tile, cache_line, usual_capacity }
+import ./view { Buffer }
 import ./walk { Walk }
 
 const page = 4096
@@ -30,6 +32,42 @@ pub fn most_that_fit<n, room>(walk: Walk<n, room>, operand: Size, most: Size) ->
   }
 
   min(most, usual_capacity / max(1, column))
+}
+
+// A reduction reaches further, and fetches its input for itself.
+pub fn is_one_element(reach: Span) -> Bool { reach.high - reach.low < 8 }
+
+// Whether to fetch a call's only tile, which could have held `most` elements. The processor can't
+// foresee the jumps between planes. But work in place tends to follow a call that wrote that place.
+pub inline fn pays_for_lone_tile<n>(tile: Tile<n>, buffers: [Buffer; n], most: Size) -> Bool {
+  require n > 0
+
+  tile.shape.planes > 1 and tile.shape.count() >= most / 4 and not (n - 1).any_below(i => {
+    buffers[i + 1] is :same_as_output and tile.blocks[i + 1] == tile.blocks[0]
+  })
+}
+
+// Fetches the operands from `first` on. Those that begin on one line, as fields of a record do, are
+// only fetched once.
+pub fn fetch_operands<n>(
+  tile: Tile<n>,
+  out: [u8],
+  buffers: [Buffer; n],
+  reaches: [Span; n],
+  first: Size,
+) {
+  for operand in first..n {
+    block = tile.blocks[operand]
+    is_fetched = (operand - first).any_below(i => {
+      buffers[operand] is :same_as_output
+        and buffers[first + i] is :same_as_output
+        and (block.start - tile.blocks[first + i].start).abs() < cache_line
+    })
+
+    if is_one_element(reaches[operand]) and not is_fetched {
+      fetch(buffers[operand].bytes(out), tile.shape, block)
+    }
+  }
 }
 
 data Axis { length: Size, stride: Int }

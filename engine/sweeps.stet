@@ -3,7 +3,7 @@
 
 import parallel
 import ./layout { Span }
-import ./prefetching
+import ./prefetching { is_one_element }
 import ./scratch { Scratch }
 import ./tiles { Tile, Tiling, cache_line }
 import ./view { Buffer }
@@ -42,31 +42,16 @@ pub fn Sweep.new(
   Sweep { walk, buffers, reaches, most: fitting, is_large: walk.count() > few_tiles * fitting }
 }
 
-// A reduction reaches further, and fetches its input for itself.
-fn is_one_element(reach: Span) -> Bool { reach.high - reach.low < 8 }
-
 // How many passes of the outermost loop a part takes.
 fn Sweep.passes_in_a_part(self) -> Size {
   passes = (tiles_in_a_part * @most).ceil_div(@walk.count() / @walk.lengths[0])
   passes.round_up(tiles.outer_grain(@walk, @most))
 }
 
-// Fetches the operands from `first` on. Those that begin on one line, as fields of a record do, are
-// only fetched once.
+// Fetches the operands from `first` on.
 fn Sweep.fetch(self, tile: Tile<n>, out: [u8], first: Size) {
-  if not @is_large { return }
-
-  for operand in first..n {
-    block = tile.blocks[operand]
-    is_fetched = (operand - first).any_below(i => {
-      @buffers[operand] is :same_as_output
-        and @buffers[first + i] is :same_as_output
-        and (block.start - tile.blocks[first + i].start).abs() < cache_line
-    })
-
-    if is_one_element(@reaches[operand]) and not is_fetched {
-      prefetching.fetch(@buffers[operand].bytes(out), tile.shape, block)
-    }
+  if @is_large {
+    prefetching.fetch_operands(tile, out, @buffers, @reaches, first)
   }
 }
 
