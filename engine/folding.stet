@@ -148,16 +148,18 @@ simd fn Fold.along_abreast<T: Lane, S: Lane>(self, edit totals: [u8], f: fn(S, S
       at = @terms.start + plane * @terms.plane + group * abreast * @terms.row
       (a, b) = (@bytes[at..][..width], @bytes[at + @terms.row..][..width])
       (c, d) = (@bytes[at + 2 * @terms.row..][..width], @bytes[at + 3 * @terms.row..][..width])
-      var sums = [S.from_int(0).value; abreast]
-      for k in 0..abreast { sums[k] = S.load(totals, to + k * @totals.row) }
+
+      // In an array, the totals would share a vector, and each would wait for the others.
+      var w = S.load(totals, to), x = S.load(totals, to + @totals.row)
+      var y = S.load(totals, to + 2 * @totals.row), z = S.load(totals, to + 3 * @totals.row)
       for i in 0..columns {
-        sums[0] = f(sums[0], T.load(a, i * T.size).convert<S>().value).value
-        sums[1] = f(sums[1], T.load(b, i * T.size).convert<S>().value).value
-        sums[2] = f(sums[2], T.load(c, i * T.size).convert<S>().value).value
-        sums[3] = f(sums[3], T.load(d, i * T.size).convert<S>().value).value
+        w = f(w, T.load(a, i * T.size).convert<S>().value).value
+        x = f(x, T.load(b, i * T.size).convert<S>().value).value
+        y = f(y, T.load(c, i * T.size).convert<S>().value).value
+        z = f(z, T.load(d, i * T.size).convert<S>().value).value
       }
 
-      for k in 0..abreast { sums[k].store(edit totals, to + k * @totals.row) }
+      for k, total in [w, x, y, z] { total.store(edit totals, to + k * @totals.row) }
     }
   }
 }
