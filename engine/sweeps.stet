@@ -65,14 +65,21 @@ pub fn Sweep.all_fit(
   if not @is_large { return @part_fits(edit scratch, out, @walk, fits) }
 
   passes = @passes_in_a_part()
-  var verdicts = List.filled(@walk.lengths[0].ceil_div(passes), false)
-  parallel.each_index(verdicts.size, number => {
-    var own = Scratch {}
-    verdicts[number] = @part_fits(edit own, out, @walk.part(0, number * passes, passes), fits)
-  })
-
-  not verdicts.has(false)
+  parts = @walk.lengths[0].ceil_div(passes)
+  parallel.fold(
+    parts,
+    min(parts, most_verdicts),
+    true,
+    (edit verdict, number) => {
+      var own = Scratch {}
+      verdict = verdict and @part_fits(edit own, out, @walk.part(0, number * passes, passes), fits)
+    },
+    (edit verdict, take other) => { verdict = verdict and other },
+  )
 }
+
+// Beyond this many, parts share their verdicts, so that a call's memory doesn't grow with its size.
+const most_verdicts = 256
 
 fn Sweep.part_fits(
   self,

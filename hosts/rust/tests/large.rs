@@ -100,3 +100,28 @@ fn threads_read_inputs_that_lie_on_both_sides_of_the_output() {
         assert!(data == expected);
     }
 }
+
+#[test]
+fn looking_for_overflow_keeps_nothing_for_each_part() {
+    // These bytes make 2,048 parts.
+    let mut data = vec![1u8; 1 << 28];
+    let all = Layout::new::<u8>(0, &[data.len()], &[1]);
+    stet::Limits::new().memory(1024).loop_threads(1).run(|| {
+        add(&mut data, &all.view(), &all.in_place(), &all.in_place()).unwrap();
+    });
+    assert!(data.iter().all(|&sum| sum == 2));
+}
+
+#[test]
+fn an_overflow_is_found_in_any_of_the_parts_that_share_a_verdict() {
+    // These bytes make 768 parts of 128 KB, and so three share each verdict.
+    let mut data = vec![1u8; 768 << 17];
+    let all = Layout::new::<u8>(0, &[data.len()], &[1]);
+    for place in [0, 1 << 17, 2 << 17, data.len() - 1] {
+        data[place] = 128;
+        let got = add(&mut data, &all.view(), &all.in_place(), &all.in_place());
+        assert!(matches!(got, Err(stet::Error::Failed(Problem::Overflow(at))) if at == [place]));
+        data[place] = 1;
+    }
+    assert!(data.iter().all(|&item| item == 1));
+}
