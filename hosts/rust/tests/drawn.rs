@@ -220,7 +220,15 @@ fn compare(
     let unfit = places.position(|(at, &value)| !encode(output.element, value, &mut expected[at..]));
     let views: Vec<_> = inputs.iter().map(|input| (input.own.is_some(), input.view())).collect();
     let case = format!("{:?} from {views:?}", output.view());
-    let (kind, wanted) = match call(&mut got) {
+
+    // One thread does just what several do, in a quarter of a megabyte.
+    let mut alone = buffer.to_vec();
+    let lone_outcome = stet::Limits::new().memory(1 << 18).loop_threads(1).run(|| call(&mut alone));
+    let outcome = call(&mut got);
+    assert_eq!(format!("{lone_outcome:?}"), format!("{outcome:?}"), "{case}");
+    assert!(alone == got, "{case}");
+
+    let (kind, wanted) = match outcome {
         Ok(()) if unfit.is_none() => (0, &expected[..]),
         Err(stet::Error::Failed(Problem::Overflow(at))) => {
             let index = at.iter().zip(&output.shape).fold(0, |index, (i, n)| index * n + i);
