@@ -28,7 +28,7 @@ pub fn most_that_fit<n, room>(walk: Walk<n, room>, operand: Size, most: Size) ->
 
   row = if last > 0 { walk.strides[operand][last - 1].abs() } else { 0 }
   if 0 < row <= near {
-    return min(most, walk.lengths[last] * (usual_capacity / row))
+    return min(most, min(most, walk.lengths[last]) * (usual_capacity / row))
   }
 
   min(most, usual_capacity / max(1, column))
