@@ -101,8 +101,9 @@ proof fn bands_are_separate(
     are_separate(a.address(in_a), a_size, b.address(in_b), b_size)
   }
 
+  // Each element is in its band,
   column_is_bounded(a.lengths, a.strides, period, in_a)
-  column_is_bounded(b.lengths, b.strides, period, in_b)
+  column_is_bounded(b.lengths, b.strides, period, in_b)  // in both views.
 
   // The two elements are in one row of the bands, or else one is in an earlier row.
   gap = band_of(b, period).low - band_of(a, period).low

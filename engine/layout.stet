@@ -78,7 +78,6 @@ pub inline fn Layout.is_inside(self, size: Size, buffer_size: Size) -> Bool {
     == (@start + least_distance(@lengths, @strides) >= 0
       and @start + greatest_distance(@lengths, @strides) + size <= buffer_size)
 
-  proof ends_surround_start(@lengths, @strides)
   if not (0 <= @start <= buffer_size - size) { return false }
 
   var below = @start, above = buffer_size - size - @start
@@ -89,19 +88,12 @@ pub inline fn Layout.is_inside(self, size: Size, buffer_size: Size) -> Bool {
     invariant above - greatest_distance(@lengths[i..], @strides[i..])
       == buffer_size - size - @start - greatest_distance(@lengths, @strides)
 
-    proof ends_surround_start(@lengths[i + 1..], @strides[i + 1..])
     reach = (length - 1).checked_mul(@strides[i]) else return false
     if reach < -below or reach > above { return false }
     if reach < 0 { below += reach } else { above -= reach }
   }
 
   true
-}
-
-proof fn ends_surround_start(lengths: [Size], strides: [Int]) {
-  claim least_distance(lengths, strides) <= 0 <= greatest_distance(lengths, strides)
-
-  if lengths.size > 0 and strides.size > 0 { ends_surround_start(lengths[1..], strides[1..]) }
 }
 
 // No element of a layout that was accepted sticks out of its buffer.
@@ -112,7 +104,7 @@ pub proof fn accepted_is_inside(layout: Layout, size: Size, buffer_size: Size, p
   }
 
   distance_is_bounded(layout.lengths, layout.strides, position)
-  has_no_empty_axis(layout.lengths, position)
+  has_no_empty_axis(layout.lengths, position)  // A layout that has a position isn't empty.
 }
 
 pub proof fn has_no_empty_axis(lengths: [Size], position: [Int]) {

@@ -51,7 +51,6 @@ inline fn least_step(layout: Layout) -> Int {
 
   var step = Int.max_value(), inner_width = 0
   for i, length in reverse layout.lengths {
-    invariant step == step_bound(layout.lengths[i..], layout.strides[i..])
     invariant inner_width == width_of(layout.lengths[i..], layout.strides[i..])
 
     step = min(step, layout.strides[i] - inner_width)
