@@ -45,16 +45,36 @@ Each begins with the buffer to write and the output's view. **Offsets and stride
 
 **Overflow.** Every integer answer is exact. If one doesn't fit the output's type, the call fails with `Overflow` and the first such position, in row-major order.
 
+**Threads.** A call on more than about half a megabyte is shared among the cores, and its answers don't depend on how many there are. To use fewer, make it inside `stet::Limits::new().loop_threads(n).run(…)`, or set `STET_CORES`.
+
 ## What's proved
 - A call that fails with a `Problem` leaves its buffer as it was.
 - Every element of a view that's accepted is inside its buffer.
 - The three tests of overlap are sound. An output that's accepted has no two elements that share a byte, views that are called apart share none, and in the order that's chosen for an input, nothing that's written at one position is read at a later one. An input that's exactly the output passes that last test.
-- For each integer type, adding or multiplying two numbers, or narrowing a 64-bit one, gives the exact answer if it fits, and is flagged if it doesn't.
+- Small adds and multiplies of up to two axes have quicker tests, which are sound too. Views that pass them are inside their buffers, and what's written at one position is neither written nor read at another.
+- For each integer type, adding or multiplying two numbers, or narrowing a 64-bit one, gives the exact answer if it fits, and is flagged if it doesn't. Signed answers are written by unsigned arithmetic, which gives the same bits. A 64-bit product of two numbers that each fit an `i32` always fits, and so needs no further check.
 
 ## What's only tested
-The loops aren't proved. That covers stretching, merging and sorting the axes, handing the right views to the overlap tests, following the order that they choose, moving elements to and from bytes, reductions, floats, and finding the first overflow. All of it is compared with a plain model on drawn views, and the built crate is compared with Rust's own arithmetic. Every access to a buffer is also checked at run time, so a bug there would stop the call with a `CallError`, perhaps with the output partly written.
+The loops aren't proved. That covers stretching, merging and sorting the axes, handing the right views to the overlap tests, following the order that they choose, cutting the work into tiles and sharing them among threads, moving elements to and from bytes, reductions, floats, and finding the first overflow. All of it is compared with a plain model on drawn views, and the built crate is compared with a model in Rust, on one thread and on several. Every access to a buffer is also checked at run time, so a bug there would stop the call with a `CallError`, perhaps with the output partly written.
 
 ## Speed
+    cargo run --release --manifest-path hosts/rust/Cargo.toml --bin load
+
+That runs the 30 time steps that the library is tuned for. These are the medians of seven runs, in milliseconds, on a shared Xeon with four cores. The large calls mostly wait for memory, so their times vary with what else the machine is doing.
+
+| Part | Before tuning | One core | Four cores |
+|-|-|-|-|
+| A million particles | 1,480 | 780 | 340 |
+| A grid of 128 by 128 by 128 | 950 | 540 | 190 |
+| 200 patches of 16 by 16 by 16 | 520 | 160 | 190 |
+| Three tables of integers | 570 | 330 | 140 |
+| 20,000 small calls | 310 | 110 | 160 |
+| All | 3,830 | 1,910 | 1,030 |
+
     cargo run --release --manifest-path hosts/rust/Cargo.toml --bin bench
 
-That times the library beside plain Rust loops, on 16 million elements. At that size, float operations take 0.7 to 1.6 times as long as the loop. Integer ones take 1 to 3.5 times as long as an unchecked loop, mostly because they go over their inputs once for overflow before they write. Arrays that fit in the cache fall further behind, and a call has a fixed cost of about half a microsecond. A call uses one thread, and under a megabyte of memory however long its axes are.
+That times the library beside plain, unchecked Rust loops on one thread, with 16 million elements. On four cores it takes 0.1 to 0.7 times as long as the loop. With 40,000 elements, which stay in the cache and on one core, floats take about as long as the loop or less. Integer adds and multiplies there take up to about twice as long, because they go over their inputs once for overflow before they write.
+
+A small add or multiply has a fixed cost of about 0.15 microseconds, and other calls of 0.2 to 0.4. A float sum or product takes each answer's terms in order, so one that has only a few answers uses one core.
+
+A call uses under a quarter of a megabyte of memory for each thread, however long its axes are.
