@@ -39,6 +39,8 @@ pub fn Fold.run(
 
 // Works the totals of some terms into those of others, and returns what `Fold.run` does.
 pub fn merge(reduction: Reduction, format: Format, others: [u8], edit totals: [u8]) -> Bool {
+  require others.size % format.size() == 0, others.size <= totals.size
+
   if format is :plain(element) {
     (shape, all) = (Shape { columns: others.size / element.size }, Block { column: element.size })
     return Fold { shape, totals: all, terms: all, bytes: others }.run(
