@@ -8,12 +8,12 @@ SPEC.md is silent on these. Each is followed by what the library does today.
 - **Does the simulator want integers that wrap?** Every integer operation is checked, and there's no way to turn that off.
 - **Is dropping a float's fraction an overflow?** No. Converting to an integer truncates toward zero, as Rust's `as` does. A NaN, or a result outside the integer's range, is an overflow.
 - **Which overflow is the first?** The first in the row-major order of the output's shape, whatever order the loops run in.
-- **May a call use several cores?** A large one uses all of them, unless the caller limits its threads. Each thread has scratch space of its own, so a limit on memory should come with one on threads.
+- **May a call use several cores?** A large one uses all of them, unless the caller limits its threads.
 
 ## Rules that must always hold
 1. No output depends on an input value that the same call has already overwritten. A call that can't be shown safe is refused.
 2. An integer answer is exact. If one doesn't fit, the call names the first position that overflows.
-3. A call that's refused, or that overflows, writes nothing.
+3. A call that's refused, that overflows, or that's stopped by a limit on its memory or stack, writes nothing. So nothing may be allocated once writing has begun.
 4. A call reads only inside the buffers that it's given, and changes only the bytes of the output's elements.
 5. The answer depends on the arguments' values and shapes, and never on their strides, the order of the loops or the number of threads.
 

@@ -34,6 +34,8 @@ pub inline fn Combiner.write(
   a: Source,
   b: Source,
 ) {
+  claim never allocates
+
   route = @route(shape, target, a, b)
   route.gather(edit staging, shape, out, a, b)
   (left, right) = route.sources(staging, a, b)

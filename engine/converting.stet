@@ -24,6 +24,8 @@ pub fn Converter.write(
   target: Block,
   source: Source,
 ) {
+  claim never allocates
+
   if @from == :plain(@to) { return copy_block(@to.size, shape, edit out, target, source) }
 
   // A tile that has to be transposed is turned on the side whose elements are smaller.
@@ -42,18 +44,22 @@ pub fn Converter.write(
     panic("overflow was ruled out")
   }
 
-  answers = Source { buffer: :separate(staging.spare), block: pair.shape.packed(@to.size) }
+  answers = Source {
+    buffer: :separate(staging.second.room.bytes()),
+    block: pair.shape.packed(@to.size),
+  }
+
   copy_block(@to.size, pair.shape, edit out, pair.target, answers)
 }
 
-// Leaves the answers side by side in the spare list, and returns whether they all fit.
+// Leaves the answers side by side in the second reader's room, and returns whether they all fit.
 fn Converter.set_aside(self, edit staging: Staging, shape: Shape, source: Source) -> Bool {
-  staging.spare.grow_to(shape.count() * @to.size, 0)
+  staging.second.room.make(shape.count() * @to.size)
   bytes = source.buffer.bytes([])
   @convert(
     edit staging.first,
     shape,
-    edit staging.spare,
+    edit staging.second.room.bytes(),
     shape.packed(@to.size),
     bytes,
     source.block,
@@ -74,7 +80,7 @@ fn Converter.convert(
   if has_rows(shape, source, size) { return @convert_rows(shape, edit out, target, bytes, source) }
 
   reader.gather(size, shape, [], Source { buffer: :separate(bytes), block: source })
-  @convert_rows(shape, edit out, target, reader.bytes, shape.packed(size))
+  @convert_rows(shape, edit out, target, reader.room.bytes(), shape.packed(size))
 }
 
 fn Converter.convert_rows(

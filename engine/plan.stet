@@ -1,14 +1,15 @@
 // What every operation shares: examining the views, looking for overflow, and writing the output.
 
+import hint
 import ./apart
 import ./blocks { Source }
 import ./copying
 import ./layout { Layout, Span }
 import ./order { Order }
 import ./prefetching
-import ./scratch { Scratch }
+import ./scratch { Room, Scratch }
 import ./sweeps { Sweep }
-import ./tiles { Capacity, Tile, Tiling }
+import ./tiles { Tile, Tiling, usual_capacity }
 import ./view { Buffer, Input, Problem, resolved }
 import ./walk { Walk }
 
@@ -64,7 +65,6 @@ pub inline fn Plan.write(
   require n > 0
   claim if fails { buffer == old buffer }
 
-  var scratch = Scratch {}
   if @order is :any and @by_address.depth <= 3 {
     tile = Tile.of(@by_address)
     if tile.shape.count() <= most {
@@ -72,32 +72,61 @@ pub inline fn Plan.write(
         prefetching.fetch_operands(tile, buffer, buffers, @reaches, 0)
       }
 
-      if can_overflow and not fits(edit scratch, tile, resolved(buffers, buffer)) {
-        fail :overflow(@first_overflow(resolved(buffers, buffer), most, fits))
-      }
-
-      return write(edit scratch, edit buffer, tile, buffers)
+      if write_if_fits(edit buffer, tile, buffers, can_overflow, fits, write) { return }
+      fail :overflow(@first_overflow(resolved(buffers, buffer), most, fits))
     }
   }
 
   // The answers aren't kept, since that would take as much memory as the output.
   sweep = Sweep.new(@by_address, buffers, @reaches, most)
-  if can_overflow and not sweep.all_fit(edit scratch, buffer, fits) {
+  if not with_room_for_threads(() => not can_overflow or sweep.all_fit(buffer, fits)) {
     fail :overflow(@first_overflow(resolved(buffers, buffer), most, fits))
   }
 
   if @order is :any {
-    sweep.write(edit scratch, edit buffer, write)
+    sweep.write(edit buffer, write)
   } else {
-    @write_in_order(edit scratch, edit buffer, buffers, most, write)
+    @write_in_order(edit buffer, buffers, most, write)
   }
+}
+
+// The runtime takes 64 bytes of a call's memory for each thread, and starts at most 64 of them.
+const room_for_threads = 8 * 1024
+
+// Our own code takes nothing from the heap once it has begun to write. But the runtime may start
+// its threads partway through a loop, when a core falls idle. So their memory is held while
+// `prepare` runs, and then freed for them. A limit that's too low stops the call here.
+inline fn with_room_for_threads(prepare: fn() -> Bool) -> Bool {
+  var held = List<u8>()
+  held.reserve(room_for_threads)
+  is_ready = prepare()
+  held.clear()
+  is_ready
+}
+
+// A call's only tile is written from the scratch space that it was checked in. Like each function
+// that has scratch space, this isn't inlined, so that only one of them is on the stack at a time.
+fn write_if_fits<n>(
+  edit buffer: [u8],
+  tile: Tile<n>,
+  buffers: [Buffer; n],
+  can_overflow: Bool,
+  fits: pure fn(edit Scratch, Tile<n>, [Buffer; n]) -> Bool,
+  write: pure fn(edit Scratch, edit [u8], Tile<n>, [Buffer; n]),
+) -> Bool {
+  claim result or buffer == old buffer
+
+  hint.no_inline()
+  var scratch = Scratch {}
+  if can_overflow and not fits(edit scratch, tile, resolved(buffers, buffer)) { return false }
+  write(edit scratch, edit buffer, tile, buffers)
+  true
 }
 
 // The inner loops keep to no order. So each tile's answers are set aside until all of its inputs
 // have been read, and only the tiles have to follow the plan's order.
 fn Plan.write_in_order(
   self,
-  edit scratch: Scratch,
   edit buffer: [u8],
   buffers: [Buffer; n],
   most: Size,
@@ -105,14 +134,17 @@ fn Plan.write_in_order(
 ) {
   require n > 0
 
+  hint.no_inline()
+
   // The tiles are smaller than usual, since the answers need room in the cache too.
   tiling = Tiling.in_order(@by_address, max(1, most / 4))
   count = tiling.count()
-  var answers = List<u8>()
+  var scratch = Scratch {}, aside = Room<usual_capacity / 4>.unused([])
   for done in 0..count {
     var tile = tiling.tile(if @order is :descending { count - 1 - done } else { done })
     target = replace(edit tile.blocks[0], tile.shape.packed(@size))
-    answers.grow_to(tile.shape.count() * @size, 0)
+    aside.make(tile.shape.count() * @size)
+    edit answers = aside.bytes()
     write(edit scratch, edit answers, tile, resolved(buffers, buffer))
 
     source = Source { buffer: :separate(answers), block: tile.blocks[0] }
@@ -127,6 +159,7 @@ fn Plan.first_overflow(
   most: Size,
   fits: pure fn(edit Scratch, Tile<n>, [Buffer; n]) -> Bool,
 ) -> List<Size> {
+  hint.no_inline()
   var row_major = Walk<n, room>.of(@layouts)
   row_major.merge()
   tiling = Tiling.in_order(row_major, most)

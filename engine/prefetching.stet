@@ -56,6 +56,8 @@ pub fn fetch_operands<n>(
   reaches: [Span; n],
   first: Size,
 ) {
+  claim never allocates
+
   for operand in first..n {
     block = tile.blocks[operand]
     is_fetched = (operand - first).any_below(i => {

@@ -1,23 +1,56 @@
-// The memory that a call works in. Most calls use none of it, and then it's never allocated.
+// The memory that a call works in. It's on the stack, because a limit on the heap could stop a call
+// that had already begun to write.
 
+import hint
 import ./blocks { Block, Shape, Source }
 import ./copying
 import ./kernels { Format }
+import ./tiles { usual_capacity }
+
+// Up to `most` bytes. Most calls use few or none, and then the rest are never cleared.
+pub type Room<most> = unused([u8; 0]) | few([u8; few_bytes]) | all([u8; most])
+
+const few_bytes = 2048
+
+pub type TileRoom = Room<usual_capacity>
+
+pub fn Room.bytes(self) -> edit [u8] {
+  match edit self {
+    :unused(bytes) => bytes[..]
+    :few(bytes) => bytes[..]
+    :all(bytes) => bytes[..]
+  }
+}
+
+// Makes sure of `size` bytes. What the room held may be lost.
+pub fn Room.make(edit self, size: Size) {
+  require size <= most
+  claim @bytes().size >= size
+  claim never allocates
+
+  hint.no_inline()
+  if size <= @bytes().size { return }
+  if size <= few_bytes { self = :few([0; few_bytes]) } else { self = :all([0; most]) }
+}
 
 pub data Scratch { staging: Staging = Staging {}, totals: Totals = Totals {} }
 
-// Room for a tile of each input, and for a tile of answers.
-pub data Staging { first: Reader = Reader {}, second: Reader = Reader {}, spare: List<u8> = [] }
+// Room for a tile of each input. An operation that has one input puts its answers in the second's.
+pub data Staging { first: Reader = Reader {}, second: Reader = Reader {} }
 
 // A reduction's totals for the tile whose first terms are the block `held`, side by side.
-pub data Totals { bytes: List<u8> = [], format: Format = :wide, held: (Shape, Block)? = none }
+pub data Totals {
+  room: TileRoom = :unused([]),
+  format: Format = :wide,
+  held: (Shape, Block)? = none,
+}
 
 pub fn Totals.source(self, shape: Shape) -> Source {
-  Source { buffer: :separate(@bytes), block: shape.packed(@format.size()) }
+  Source { buffer: :separate(@room.bytes()), block: shape.packed(@format.size()) }
 }
 
 // Copies blocks of one input to where their elements lie side by side.
-pub data Reader { bytes: List<u8> = [], held: (Shape, Block)? = none }
+pub data Reader { room: TileRoom = :unused([]), held: (Shape, Block)? = none }
 
 // `out` is the output's buffer, and an element has `size` bytes.
 pub fn Reader.gather(edit self, size: Size, shape: Shape, out: [u8], source: Source) {
@@ -26,14 +59,15 @@ pub fn Reader.gather(edit self, size: Size, shape: Shape, out: [u8], source: Sou
   if @held == (shape, source.block) { return }
 
   total = shape.count() * size
-  @bytes.grow_to(total, 0)
+  @room.make(total)
+  edit bytes = @room.bytes()
 
   // A row that's stretched is only gathered once, and then doubled until there are enough.
   distinct = if source.block.repeats_a_row() { Shape { columns: shape.columns } } else { shape }
-  copying.copy_block(size, distinct, edit @bytes, distinct.packed(size), source.resolved(out))
+  copying.copy_block(size, distinct, edit bytes, distinct.packed(size), source.resolved(out))
   var done = distinct.count() * size
   while done < total {
-    @bytes.copy_items(0, done, min(done, total - done))
+    bytes.copy_items(0, done, min(done, total - done))
     done *= 2
   }
 
@@ -42,5 +76,5 @@ pub fn Reader.gather(edit self, size: Size, shape: Shape, out: [u8], source: Sou
 
 // What was last gathered, as a block of this shape.
 pub fn Reader.source(self, size: Size, shape: Shape) -> Source {
-  Source { buffer: :separate(@bytes), block: shape.packed(size) }
+  Source { buffer: :separate(@room.bytes()), block: shape.packed(size) }
 }

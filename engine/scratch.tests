@@ -15,7 +15,8 @@ test "a reader gives a block's elements in row-major order" {
   for shown in [block, block, Block { ..block, start: block.start + 1 }] {
     source = Source { buffer: :same_as_output, block: shown }
     reader.gather(size, shape, bytes, source)
-    expect reader.bytes == starts_of(shape, shown).flat_map(at => copy bytes[at..at + size])
+    expect reader.room.bytes()[..shape.count() * size]
+      == starts_of(shape, shown).flat_map(at => copy bytes[at..at + size])
   }
 }
 

@@ -1,6 +1,7 @@
 // Goes over every tile of a walk, in any order. A large walk is cut into parts along its outermost
 // loop, and the parts are shared among the cores.
 
+import hint
 import parallel
 import ./layout { Span }
 import ./prefetching { is_one_element }
@@ -58,11 +59,10 @@ fn Sweep.fetch(self, tile: Tile<n>, out: [u8], first: Size) {
 // Whether `fits` is true of every tile. It's given buffers that bring their own bytes.
 pub fn Sweep.all_fit(
   self,
-  edit scratch: Scratch,
   out: [u8],
   fits: pure fn(edit Scratch, Tile<n>, [Buffer; n]) -> Bool,
 ) -> Bool {
-  if not @is_large { return @part_fits(edit scratch, out, @walk, fits) }
+  if not @is_large { return @part_fits(out, @walk, fits) }
 
   passes = @passes_in_a_part()
   parts = @walk.lengths[0].ceil_div(passes)
@@ -71,8 +71,7 @@ pub fn Sweep.all_fit(
     min(parts, most_verdicts),
     true,
     (edit verdict, number) => {
-      var own = Scratch {}
-      verdict = verdict and @part_fits(edit own, out, @walk.part(0, number * passes, passes), fits)
+      verdict = verdict and @part_fits(out, @walk.part(0, number * passes, passes), fits)
     },
     (edit verdict, take other) => { verdict = verdict and other },
   )
@@ -83,11 +82,12 @@ const most_verdicts = 256
 
 fn Sweep.part_fits(
   self,
-  edit scratch: Scratch,
   out: [u8],
   part: Walk<n, room>,
   fits: pure fn(edit Scratch, Tile<n>, [Buffer; n]) -> Bool,
 ) -> Bool {
+  hint.no_inline()
+  var scratch = Scratch {}
   tiling = Tiling.in_any_order(part, @most)
   tiling.count().all_below(number => {
     tile = tiling.tile(number)
@@ -99,7 +99,6 @@ fn Sweep.part_fits(
 // Passes every tile to `write`.
 pub fn Sweep.write(
   self,
-  edit scratch: Scratch,
   edit out: [u8],
   write: pure fn(edit Scratch, edit [u8], Tile<n>, [Buffer; n]),
 ) {
@@ -107,17 +106,18 @@ pub fn Sweep.write(
     (low, end) = (window.low, window.high + 1)
     @write_in_parts(out[..low], edit out[low..end], out[end..], write)
   } else {
-    @write_part(edit scratch, edit out, @walk, write)
+    @write_part(edit out, @walk, write)
   }
 }
 
 fn Sweep.write_part(
   self,
-  edit scratch: Scratch,
   edit out: [u8],
   part: Walk<n, room>,
   write: pure fn(edit Scratch, edit [u8], Tile<n>, [Buffer; n]),
 ) {
+  hint.no_inline()
+  var scratch = Scratch {}
   tiling = Tiling.in_any_order(part, @most)
   for number in 0..tiling.count() {
     tile = tiling.tile(number)
@@ -190,7 +190,7 @@ fn Sweep.write_in_parts(
   passes = @passes_in_a_part()
   slice_size = min(passes, @walk.lengths[0]) * @walk.strides[0][0]
   parallel.each_index(@walk.lengths[0].ceil_div(passes), number => {
-    var part = moved.walk.part(0, number * passes, passes), scratch = Scratch {}
+    var part = moved.walk.part(0, number * passes, passes)
     for operand in 0..n {
       if moved.buffers[operand] is :same_as_output {
         part.starts[operand] = moved.walk.starts[operand]
@@ -198,6 +198,6 @@ fn Sweep.write_in_parts(
     }
 
     edit slice = window.chunk_up_to(number, slice_size)
-    moved.write_part(edit scratch, edit slice, part, write)
+    moved.write_part(edit slice, part, write)
   })
 }

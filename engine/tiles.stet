@@ -7,9 +7,9 @@ import ./walk { Walk }
 
 // The most bytes of one operand in a tile, though a tile always has an element. It's a parameter so
 // that tests can cut small arrays into many.
-pub type Capacity = Int where 1 <= it <= 1 << 20
+pub type Capacity = Int where 1 <= it <= usual_capacity
 
-pub const usual_capacity: Capacity = 32 * 1024
+pub const usual_capacity = 32 * 1024
 
 // The most elements of `size` bytes in a tile. A size is a power of two.
 pub inline fn most_in(capacity: Capacity, size: Size) -> Size {
@@ -67,10 +67,16 @@ pub type Tiling<n, room> { walk: Walk<n, room>, steps: [Size; room] }
 
 // Tiles of up to `most` elements that, one after another, visit the positions in just the order
 // that the walk does.
-pub fn Tiling.in_order(walk: Walk<n, room>, most: Size) -> Tiling<n, room> { cut(walk, most, most) }
+pub fn Tiling.in_order(walk: Walk<n, room>, most: Size) -> Tiling<n, room> {
+  claim never allocates
+
+  cut(walk, most, most)
+}
 
 // Tiles of up to `most` elements that visit the positions in whichever order is quickest.
 pub fn Tiling.in_any_order(take walk: Walk<n, room>, most: Size) -> Tiling<n, room> {
+  claim never allocates
+
   var turned = take walk
   if crossing_loop(turned) is some((depth, stride)) {
     rows = min(turned.lengths[depth], crossing_rows(stride, most))
@@ -139,6 +145,8 @@ pub fn Tiling.count(self) -> Int {
 
 // The tiles are numbered in row-major order, and can be asked for in any.
 pub fn Tiling.tile(self, number: Int) -> Tile<n> {
+  claim never allocates
+
   var tile = Tile.of(@walk), rest = number
   for depth in reverse 0..@walk.depth {
     (length, step) = (@walk.lengths[depth], @steps[depth])

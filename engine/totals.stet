@@ -1,5 +1,6 @@
 // Works out the totals of one tile of a reduction's output.
 
+import hint
 import parallel
 import ./blocks { Block, Shape, Source }
 import ./copying
@@ -7,9 +8,9 @@ import ./folding { Fold, Reduction }
 import ./kernels { Format }
 import ./layout { Layout }
 import ./prefetching
-import ./scratch { Reader, Totals }
+import ./scratch { Reader, Room, Totals }
 import ./sweeps { few_tiles, tiles_in_a_part }
-import ./tiles { Tile, Tiling }
+import ./tiles { Tile, Tiling, cache_line, usual_capacity }
 import ./view { Element }
 import ./walk { Distance, Walk }
 
@@ -73,7 +74,9 @@ pub fn Reducer.work_out(self, edit totals: Totals, shape: Shape, bytes: [u8], ke
 
   for format in [@format(), :wide] {
     walk = @walk(shape, format, kept)
-    if @fold(edit totals.bytes, format, shape.count(), walk, bytes) {
+    size = shape.count() * format.size()
+    totals.room.make(size)
+    if @fold(edit totals.room.bytes()[..size], format, walk, bytes) {
       (totals.format, totals.held) = (format, (shape, kept))
       return
     }
@@ -85,6 +88,8 @@ pub fn Reducer.work_out(self, edit totals: Totals, shape: Shape, bytes: [u8], ke
 // All the loops over a tile's terms. The reduced ones keep their order, and each of the tile's own
 // goes where the input's strides suggest.
 fn Reducer.walk(self, shape: Shape, format: Format, kept: Block) -> Walk<2, room> {
+  claim never allocates
+
   packed = shape.packed(format.size())
   var walk = copy @terms
   walk.starts[1] += kept.start
@@ -108,36 +113,51 @@ fn add_loop<room>(edit walk: Walk<2, room>, length: Size, in_totals: Distance, i
   }
 }
 
-// The most bytes in the totals of all of a tile's parts, unless that would leave too few parts.
-const room_for_parts = 128 * 1024
-const enough_parts = 4
+// These bytes lie between the totals of two parts, so that their cores don't share a cache line.
+const gap = 2 * cache_line
 
-// Makes `count` totals of the walk's terms, and returns whether the format had room for them. A
-// long walk is cut into parts, which each have their own totals and are shared among the cores.
-fn Reducer.fold(
+// The totals of all of a tile's parts are kept together, with room for at least `enough_parts`.
+const enough_parts = 4
+const room_for_parts = enough_parts * (usual_capacity + gap)
+
+// Makes totals of the walk's terms, and returns whether the format had room for them.
+fn Reducer.fold(self, edit totals: [u8], format: Format, walk: Walk<2, room>, bytes: [u8]) -> Bool {
+  most_parts = min(walk.count() / (tiles_in_a_part * @most), room_for_parts / (totals.size + gap))
+  if @is_large and most_parts >= 2 and @loop_to_cut(walk) is some(depth) {
+    passes = walk.lengths[depth].ceil_div(most_parts)
+    return @fold_in_parts(edit totals, format, walk, depth, passes, bytes)
+  }
+
+  @fold_part(edit totals, format, walk, bytes)
+}
+
+// Each part has `passes` passes of the loop at `depth`, and totals of its own. The parts are shared
+// among the cores.
+fn Reducer.fold_in_parts(
   self,
-  edit totals: List<u8>,
+  edit totals: [u8],
   format: Format,
-  count: Size,
   walk: Walk<2, room>,
+  depth: Size,
+  passes: Size,
   bytes: [u8],
 ) -> Bool {
-  size = count * format.size()
-  most_parts =
-    min(walk.count() / (tiles_in_a_part * @most), max(enough_parts, room_for_parts / size))
-  if not @is_large or most_parts < 2 { return @fold_part(edit totals, format, count, walk, bytes) }
-
-  depth = @loop_to_cut(walk) else return @fold_part(edit totals, format, count, walk, bytes)
-  passes = walk.lengths[depth].ceil_div(most_parts)
-  var parts = List.filled(walk.lengths[depth].ceil_div(passes), (false, List<u8>()))
-  parallel.each_index(parts.size, number => {
-    var own = List<u8>()
-    has_room = @fold_part(edit own, format, count, walk.part(depth, number * passes, passes), bytes)
-    parts[number] = (has_room, own)
+  hint.no_inline()
+  (parts, size) = (walk.lengths[depth].ceil_div(passes), totals.size)
+  var space = Room<room_for_parts>.unused([]), has_room = [false; room_for_parts / gap]
+  space.make(parts * (size + gap))
+  edit slots = space.bytes()
+  parallel.each_index(parts, number => {
+    edit own = slots.chunk(number, size + gap)
+    part = walk.part(depth, number * passes, passes)
+    has_room[number] = @fold_part(edit own[..size], format, part, bytes)
   })
 
-  begin(edit totals, @reduction, format, count)
-  parts.all(((has_room, own)) => has_room and folding.merge(@reduction, format, own, edit totals))
+  begin(edit totals, @reduction, format)
+  parts.all_below(number => {
+    own = slots.chunk(number, size + gap)[..size]
+    has_room[number] and folding.merge(@reduction, format, own, edit totals)
+  })
 }
 
 // The fewest bytes of the input that a loop has to cross for its parts not to share cache lines.
@@ -157,13 +177,15 @@ fn Reducer.loop_to_cut(self, walk: Walk<2, room>) -> Size? {
 
 fn Reducer.fold_part(
   self,
-  edit totals: List<u8>,
+  edit totals: [u8],
   format: Format,
-  count: Size,
   walk: Walk<2, room>,
   bytes: [u8],
 ) -> Bool {
-  begin(edit totals, @reduction, format, count)
+  claim never allocates
+
+  hint.no_inline()
+  begin(edit totals, @reduction, format)
   tiling = Tiling.in_order(walk, prefetching.most_that_fit(walk, 1, @most))
   var reader = Reader {}
   tiling.count().all_below(number => {
@@ -181,7 +203,13 @@ fn Reducer.fold_part(
       shape
     }
 
-    gathered = Fold { ..fold, shape: flat, terms: flat.packed(@element.size), bytes: reader.bytes }
+    gathered = Fold {
+      ..fold,
+      shape: flat,
+      terms: flat.packed(@element.size),
+      bytes: reader.room.bytes(),
+    }
+
     gathered.run(@reduction, @element, format, edit totals)
   })
 }
@@ -196,9 +224,9 @@ fn Reducer.is_worth_gathering(self, fold: Fold) -> Bool {
   @element.is_float and @reduction is :min | :max and fold.totals.row == 0 and not has_long_rows
 }
 
-// Sets `count` totals to what they are before their first terms.
-fn begin(edit totals: List<u8>, reduction: Reduction, format: Format, count: Size) {
-  totals.grow_to(count * format.size(), 0)
+// Sets the totals to what they are before their first terms.
+fn begin(edit totals: [u8], reduction: Reduction, format: Format) {
+  count = totals.size / format.size()
   :plain(element) = format else {
     totals.fill(0)
     for i in 0..count { totals[16 * i] = u8(reduction is :product) }

@@ -221,9 +221,9 @@ fn compare(
     let views: Vec<_> = inputs.iter().map(|input| (input.own.is_some(), input.view())).collect();
     let case = format!("{:?} from {views:?}", output.view());
 
-    // One thread does just what several do, in a quarter of a megabyte.
+    // One thread does just what several do, in 16 KB of the heap.
     let mut alone = buffer.to_vec();
-    let lone_outcome = stet::Limits::new().memory(1 << 18).loop_threads(1).run(|| call(&mut alone));
+    let lone_outcome = stet::Limits::new().memory(1 << 14).loop_threads(1).run(|| call(&mut alone));
     let outcome = call(&mut got);
     assert_eq!(format!("{lone_outcome:?}"), format!("{outcome:?}"), "{case}");
     assert!(alone == got, "{case}");

@@ -103,10 +103,10 @@ fn threads_read_inputs_that_lie_on_both_sides_of_the_output() {
 
 #[test]
 fn looking_for_overflow_keeps_nothing_for_each_part() {
-    // These bytes make 2,048 parts.
+    // These bytes make 2,048 parts. Meanwhile the room that's held for threads takes 8,480 bytes.
     let mut data = vec![1u8; 1 << 28];
     let all = Layout::new::<u8>(0, &[data.len()], &[1]);
-    stet::Limits::new().memory(1024).loop_threads(1).run(|| {
+    stet::Limits::new().memory(8480 + 1024).loop_threads(1).run(|| {
         add(&mut data, &all.view(), &all.in_place(), &all.in_place()).unwrap();
     });
     assert!(data.iter().all(|&sum| sum == 2));

@@ -1,0 +1,127 @@
+//! Stops calls by a limit on their memory or stack. Each has to write its whole output, or none of it.
+
+use simulator::{bytes_mut, Layout};
+use stet_strided::borrowed::{add, convert, multiply, reduce};
+use stet_strided::stet::{self, ErrorKind};
+use stet_strided::{Problem, Reduction};
+
+type Outcome = Result<(), stet::Error<Problem>>;
+
+fn numbers(count: usize) -> Vec<f64> {
+    (0..count).map(|i| (i % 1009 + 1) as f64).collect()
+}
+
+/// README.md says that this is enough for a call.
+const ENOUGH: u64 = 16 << 10;
+
+/// Makes the call under many limits, on a buffer of `count` numbers. Some limits only just let a
+/// call begin, and others would stop it partway if its scratch space were on the heap.
+fn check_limits(count: usize, call: impl Fn(&mut [u8]) -> Outcome) {
+    let before = numbers(count);
+    let (mut whole, mut data) = (before.clone(), before.clone());
+    call(bytes_mut(&mut whole)).unwrap();
+    assert!(bytes_mut(&mut whole) != bytes_mut(&mut data));
+
+    let rising = std::iter::successors(Some(1), |bytes| Some(bytes * 3 / 2 + 1));
+    for limit in rising.take_while(|&bytes| bytes < 1 << 20).chain((8192..9600).step_by(100)) {
+        for threads in [1, 4] {
+            data.copy_from_slice(&before);
+            let limits = stet::Limits::new().memory(limit).loop_threads(threads);
+            match limits.run(|| call(bytes_mut(&mut data))) {
+                Ok(()) => assert!(bytes_mut(&mut data) == bytes_mut(&mut whole)),
+                Err(error) => {
+                    assert!(data == before, "written in {limit} bytes on {threads}: {error}");
+                    assert!(is_stopped(&error, ErrorKind::TooLarge) && limit < ENOUGH, "{error}");
+                }
+            }
+        }
+    }
+}
+
+fn is_stopped(error: &stet::Error<Problem>, kind: ErrorKind) -> bool {
+    matches!(error, stet::Error::Call(stop) if stop.kind == kind)
+}
+
+const SIDE: usize = 1500;
+
+fn square(strides: [usize; 2]) -> Layout {
+    Layout::new::<f64>(0, &[SIDE, SIDE], &strides.map(|stride| stride as i64))
+}
+
+#[test]
+fn adding_a_transposed_array_in_place_is_all_or_nothing() {
+    let (dense, turned, other) = (square([SIDE, 1]), square([1, SIDE]), numbers(SIDE * SIDE));
+    check_limits(SIDE * SIDE, |out| add(out, &dense.view(), &dense.in_place(), &turned.of(&other)));
+}
+
+#[test]
+fn so_is_gathering_both_inputs() {
+    let (dense, turned, other) = (square([SIDE, 1]), square([1, SIDE]), numbers(SIDE * SIDE));
+    let input = turned.of(&other);
+    check_limits(SIDE * SIDE, |out| multiply(out, &dense.view(), &input, &input));
+}
+
+#[test]
+fn so_is_a_shift_whose_first_tile_is_its_smallest() {
+    let [head, tail] = [0, 1].map(|at| Layout::new::<f64>(at, &[100 * 1024 + 1], &[1]));
+    check_limits(100 * 1024 + 2, |out| add(out, &tail.view(), &head.in_place(), &tail.in_place()));
+}
+
+#[test]
+fn so_is_a_conversion_that_is_gathered_and_scattered() {
+    let count = 1_000_003;
+    let (from, to) = (Layout::new::<f64>(0, &[count], &[2]), Layout::new::<i32>(2, &[count], &[4]));
+    check_limits(2 * count, |out| convert(out, &to.view(), &from.in_place()));
+}
+
+/// Reduces rows that run backward, which takes the most scratch space.
+fn reduce_down(out: &mut [u8], terms: &[f64], columns: usize, how: Reduction) -> Outcome {
+    let shape = [terms.len() / columns, columns];
+    let backward = Layout::new::<f64>(columns - 1, &shape, &[columns as i64, -1]);
+    reduce(out, &Layout::new::<f32>(0, &[columns], &[2]).view(), &backward.of(terms), how, &[0])
+}
+
+#[test]
+fn so_is_a_reduction() {
+    // These have one tile of answers, a few whose terms are shared out, many such, and just many.
+    let terms = numbers(2_000_000);
+    for columns in [1000, 5000, 40_000, 500_000] {
+        for how in [Reduction::Sum, Reduction::Max] {
+            check_limits(columns, |out| reduce_down(out, &terms, columns, how));
+        }
+    }
+}
+
+#[test]
+fn so_are_calls_that_compete_for_the_cores() {
+    // A call that finds the cores busy begins alone, and may start its threads later.
+    let row = Layout::new::<f64>(0, &[500_000], &[1]);
+    let double = |out: &mut [u8]| add(out, &row.view(), &row.in_place(), &row.in_place());
+    std::thread::scope(|scope| {
+        for _ in 0..4 {
+            scope.spawn(|| (0..10).for_each(|_| check_limits(500_000, double)));
+        }
+    });
+}
+
+#[test]
+fn a_call_that_lacks_the_stack_for_its_scratch_space_never_begins() {
+    let terms = numbers(2_000_000);
+    let mut whole = vec![0; 8 * 40_000];
+    reduce_down(&mut whole, &terms, 40_000, Reduction::Max).unwrap();
+    for kilobytes in (64..=512).step_by(16) {
+        let mut out = vec![0; whole.len()];
+        let outcome = std::thread::scope(|scope| {
+            let call = || reduce_down(&mut out, &terms, 40_000, Reduction::Max);
+            let thread = std::thread::Builder::new().stack_size(kilobytes << 10);
+            thread.spawn_scoped(scope, call).unwrap().join().unwrap()
+        });
+        match outcome {
+            Ok(()) => assert!(out == whole),
+            Err(error) => {
+                assert!(out.iter().all(|&byte| byte == 0));
+                assert!(is_stopped(&error, ErrorKind::TooDeep) && kilobytes < 384, "{error}");
+            }
+        }
+    }
+}
