@@ -53,6 +53,7 @@ Each begins with the buffer to write and the output's view. **Offsets and stride
 - The three tests of overlap are sound. An output that's accepted has no two elements that share a byte, views that are called apart share none, and in the order that's chosen for an input, nothing that's written at one position is read at a later one. An input that's exactly the output passes that last test.
 - Small adds and multiplies of up to two axes have quicker tests, which are sound too. Views that pass them are inside their buffers, and what's written at one position is neither written nor read at another.
 - For each integer type, adding or multiplying two numbers, or narrowing a 64-bit one, gives the exact answer if it fits, and is flagged if it doesn't. Signed answers are written by unsigned arithmetic, which gives the same bits. A 64-bit product of two numbers that each fit an `i32` always fits, and so needs no further check.
+- A conversion, a sum, a min or a max skips the search for overflow only if the output's type holds every answer that it could have. A sum is kept in 64 bits only if it's sure to fit, or if each step is flagged when it doesn't. The 128-bit totals have room for any sum, and a product is either the true one or too large for any element. Narrowing a total gives the true answer, or is flagged.
 
 ## What's only tested
 The loops aren't proved. That covers stretching, merging and sorting the axes, handing the right views to the overlap tests, following the order that they choose, cutting the work into tiles and sharing them among threads, moving elements to and from bytes, reductions, floats, and finding the first overflow. All of it is compared with a plain model on drawn views, and the built crate is compared with a model in Rust, on one thread and on several. Every access to a buffer is also checked at run time, so a bug there would stop the call with a `CallError`, perhaps with the output partly written.

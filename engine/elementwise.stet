@@ -7,6 +7,7 @@ import ./layout { Layout, Span }
 import ./matrices
 import ./operands { Operation }
 import ./plan { Plan }
+import ./ranges { holds_all, is_integer }
 import ./tiles { Capacity, most_in }
 import ./view { Argument, Input, Problem, View }
 import ./walk { any_loops, few_loops }
@@ -42,6 +43,7 @@ fn combine_in<room>(
   capacity: Capacity,
 ) fails Problem {
   claim if fails { buffer == old buffer }
+  claim before Plan.write(can_overflow: is_checked) { is_checked or not is_integer(output.element) }
 
   out_layout = output.layout(buffer.size, :output)
   left_layout = stretchable_layout(left, buffer.size, out_layout, :left)
@@ -86,6 +88,9 @@ pub fn convert(edit buffer: [u8], output: View, input: Input, capacity: Capacity
 fn convert_in<room>(edit buffer: [u8], output: View, input: Input, capacity: Capacity)
     fails Problem {
   claim if fails { buffer == old buffer }
+  claim before Plan.write(can_overflow: is_checked) {
+    is_checked or not is_integer(output.element) or holds_all(output.element, input.view.element, 1)
+  }
 
   out_layout = output.layout(buffer.size, :output)
   in_layout = stretchable_layout(input, buffer.size, out_layout, :input)

@@ -109,3 +109,56 @@ pub proof fn i64_is_written_as_u64(a: Int, b: Int) {
   claim u64.wrap(a.plus(b).value) == u64.wrap(a).plus(u64.wrap(b)).value
   claim u64.wrap(a.times(b).value) == u64.wrap(a).times(u64.wrap(b)).value
 }
+
+// A wide sum never runs out of room, since a view has fewer than 2^63 elements.
+spec fn is_sum_of(total: Int, count: Int) -> Bool {
+  -count * (1 << 63) <= total <= count * ((1 << 64) - 1)
+}
+
+pub proof fn wide_sums_are_exact(a: i128, a_terms: Int, b: i128, b_terms: Int) {
+  require is_sum_of(a, a_terms), is_sum_of(b, b_terms), a_terms + b_terms < 1 << 63
+  claim a.plus(b) returns _
+  claim a.plus(b).value == a + b and is_sum_of(a + b, a_terms + b_terms)
+}
+
+// A wide product is the true one, or else both are too large for any element.
+spec fn stands_for(total: Int, product: Int) -> Bool {
+  total == product or (total.abs() >= 1 << 64 and product.abs() >= 1 << 64)
+}
+
+// The true product may be of any size.
+spec data Product { value: Int }
+
+// That stays so however the terms are grouped.
+pub proof fn wide_products_are_exact(a: i128, x: Product, b: i128, y: Product) {
+  require stands_for(a, x.value), stands_for(b, y.value)
+  claim stands_for(a.times(b).value, x.value * y.value)
+}
+
+// A wide total is narrowed to the true answer, or is flagged if that doesn't fit.
+pub proof fn wide_totals_narrow_exactly(total: i128, answer: Product) {
+  require stands_for(total, answer.value)
+  claim is_i8(total.convert<Small<i8>>(), answer.value)
+  claim is_i16(total.convert<Small<i16>>(), answer.value)
+  claim is_i32(total.convert<Small<i32>>(), answer.value)
+  claim is_i64(total.convert<Int>(), answer.value)
+  claim is_u8(total.convert<Small<u8>>(), answer.value)
+  claim is_u16(total.convert<Small<u16>>(), answer.value)
+  claim is_u32(total.convert<Small<u32>>(), answer.value)
+  claim is_u64(total.convert<u64>(), answer.value)
+}
+
+pub proof fn terms_widen_exactly(signed: Int, unsigned: u64) {
+  claim signed.convert<i128>() == Checked { value: i128(signed), overflows: false }
+  claim unsigned.convert<i128>() == Checked { value: i128(unsigned), overflows: false }
+}
+
+// A wide total is kept in bytes between its steps.
+pub fn wide_totals_read_back(total: i128, edit bytes: [u8], at: Size) -> i128 {
+  require at + 16 <= bytes.size
+  claim result == total
+
+  total.store(edit bytes, at)
+  prove u64.load(bytes, at) == u64.wrap(total) and Int.load(bytes, at + 8) == total >> 64
+  i128.load(bytes, at)
+}

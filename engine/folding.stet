@@ -269,6 +269,22 @@ inline fn halve<S: Lane, count, half>(edit lanes: [S; count], f: fn(S, S) -> Che
   overflows
 }
 
+// A sum that's kept in 64 bits is the true one, or else it's flagged, and is done again in 128. No
+// step drops the flag of an earlier one.
+pub proof fn flagged_sums_are_exact(total: Checked<Int>, term: Int, lanes: [Int; 16]) {
+  spec next = followed_by(total, term, (a, b) => a.plus(b))
+  spec all = joined(lanes, (a, b) => a.plus(b))
+  claim next.overflows or (not total.overflows and next.value == total.value + term)
+  claim all.overflows or all.value == lanes.sum()
+}
+
+pub proof fn flagged_unsigned_sums_are_exact(total: Checked<u64>, term: u64, lanes: [u64; 16]) {
+  spec next = followed_by(total, term, (a, b) => a.plus(b))
+  spec all = joined(lanes, (a, b) => a.plus(b))
+  claim next.overflows or (not total.overflows and next.value == total.value + term)
+  claim all.overflows or all.value == lanes.sum()
+}
+
 // Works a part into the total at `at`, and returns whether either overflows.
 inline fn take_in<S: Lane>(
   part: Checked<S>,

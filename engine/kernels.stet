@@ -4,6 +4,7 @@ import cpu/simd512
 import ./blocks { Rows, each_row }
 import ./copying { Pair }
 import ./lanes { Lane, Small }
+import ./ranges { holds_all, is_integer }
 import ./view { Element }
 
 // What a block holds. Only a reduction's totals are wide, which is to say i128s.
@@ -73,6 +74,8 @@ simd fn convert_as<T: Lane, U: Lane>(pair: Pair, edit out: [u8], bytes: [u8]) ->
 
 // Whether no value of `from` overflows when it's converted.
 pub fn always_fits(from: Element, to: Element) -> Bool {
+  claim result == (not is_integer(to) or holds_all(to, from, 1))
+
   if to.is_float or from == to { return true }
   not from.is_float and from.size < to.size and (to.is_signed or not from.is_signed)
 }

@@ -242,7 +242,7 @@ i128 is Lane {
   size = 16
 
   fn load(bytes: [u8], at: Int) -> i128 {
-    (i128(Int.load(bytes, at + 8)) << 64) | u64.load(bytes, at)
+    (i128(Int.load(bytes, at + 8)) << 64) + u64.load(bytes, at)
   }
 
   fn store(self, edit bytes: [u8], at: Int) {

@@ -6,6 +6,7 @@ import ./folding { Reduction }
 import ./kernels
 import ./layout { Layout, Span }
 import ./plan { Plan }
+import ./ranges { holds_all, is_integer }
 import ./tiles { Capacity, most_in }
 import ./totals { Reducer, holds_sum }
 import ./view { Element, Input, Problem, View }
@@ -124,6 +125,11 @@ fn identity_of(reduction: Reduction) -> u8 fails Problem {
 }
 
 fn can_overflow(reduction: Reduction, from: Element, to: Element, count: Int) -> Bool {
+  // A min or a max is one of the terms. A product is always checked.
+  claim if is_integer(to) and count > 0 and not result {
+    reduction is not :product and holds_all(to, from, if reduction is :sum { count } else { 1 })
+  }
+
   not to.is_float and match reduction {
     :sum => not holds_sum(to, from, count)
     :product => true

@@ -8,6 +8,7 @@ import ./folding { Fold, Reduction }
 import ./kernels { Format }
 import ./layout { Layout }
 import ./prefetching
+import ./ranges { highest, holds_all, is_integer, lowest }
 import ./scratch { Reader, Room, Totals }
 import ./sweeps { few_tiles, tiles_in_a_part }
 import ./tiles { Tile, Tiling, cache_line, usual_capacity }
@@ -52,6 +53,8 @@ fn is_rounded(reduction: Reduction, element: Element) -> Bool {
 
 // Whether an integer type has room for every sum of `count` elements of another.
 pub fn holds_sum(total: Element, element: Element, count: Int) -> Bool {
+  claim if result and is_integer(total) and count > 0 { holds_all(total, element, count) }
+
   sign_bit = Int(total.is_signed and not element.is_signed)
   kernels.always_fits(element, total)
     and 8 * element.size + sign_bit + (count - 1).bit_width() <= 8 * total.size
@@ -60,6 +63,17 @@ pub fn holds_sum(total: Element, element: Element, count: Int) -> Bool {
 // The format to try first. A sum of 64-bit integers seldom needs more, and its loops tell if it
 // does.
 fn Reducer.format(self) -> Format {
+  // An integer sum is kept in 64 bits only if it's sure to fit, or else if each step is checked.
+  claim if is_integer(@element) and @reduction is :sum and result is :plain(total) {
+    if @element is :i64 | :u64 {
+      total == @element
+    } else {
+      total is :i64 and (@terms.count() == 0 or holds_all(:i64, @element, @terms.count()))
+    }
+  }
+
+  claim if is_integer(@element) and @reduction is :product { result is :wide }
+
   if @reduction is :min | :max { return :plain(@element) }
   if @element.is_float { return :plain(:f64) }
   if @reduction is :product { return :wide }
@@ -247,6 +261,18 @@ fn begin(edit totals: [u8], reduction: Reduction, format: Format) {
 // The value that leaves any other as it is. For a sum of floats that's -0.0, since 0.0 + -0.0 is
 // 0.0.
 fn identity_bits(reduction: Reduction, element: Element) -> u64 {
+  // An element's bytes are the lowest of these, so they're compared modulo its range.
+  spec wanted = match reduction {
+    :sum => 0
+    :product => 1
+    :min => highest(element)
+    :max => lowest(element)
+  }
+
+  claim if is_integer(element) {
+    (result - wanted) % (highest(element) - lowest(element) + 1) == 0
+  }
+
   if element.is_float {
     x = match reduction {
       :sum => -0.0
@@ -258,11 +284,11 @@ fn identity_bits(reduction: Reduction, element: Element) -> u64 {
     return if element is :f32 { F32(x).bits() } else { x.bits() }
   }
 
-  highest = u64.max_value() >> (64 - 8 * element.size + Int(element.is_signed))
+  greatest = u64.max_value() >> (64 - 8 * element.size + Int(element.is_signed))
   match reduction {
     :sum => 0
     :product => 1
-    :min => highest
-    :max => ~highest
+    :min => greatest
+    :max => ~greatest
   }
 }
