@@ -23,6 +23,29 @@ pub spec fn distance(strides: [Int], position: [Int]) -> Int {
 
 pub spec fn Layout.address(self, position: [Int]) -> Int { @start + distance(@strides, position) }
 
+// The layout's own position for one in a shape that it's stretched to. The two are lined up at
+// their last axes, and an axis of length one stays at zero.
+pub spec fn Layout.own_position(self, position: [Int]) -> [Int] {
+  claim result.size == @lengths.size
+
+  range_list(0, @lengths.size).map(axis => {
+    wide = axis - @lengths.size + position.size
+    if 0 <= axis < @lengths.size and @lengths[axis] != 1 and wide >= 0 { position[wide] } else { 0 }
+  })
+}
+
+pub spec fn Layout.stretched_address(self, position: [Int]) -> Int {
+  @address(@own_position(position))
+}
+
+// The number of positions.
+pub spec fn count_of(lengths: [Size]) -> Int {
+  claim result >= 0
+  claim (result == 0) == any length in lengths { length == 0 }
+
+  if lengths.size == 0 { 1 } else { lengths[0] * count_of(lengths[1..]) }
+}
+
 pub spec fn least_distance(lengths: [Size], strides: [Int]) -> Int {
   if lengths.size == 0 or strides.size == 0 { return 0 }
   min(0, (lengths[0] - 1) * strides[0]) + least_distance(lengths[1..], strides[1..])
@@ -48,8 +71,12 @@ pub fn Layout.is_empty(self) -> Bool { @lengths.any(length => length == 0) }
 
 // The number of elements, or none if an Int can't hold it.
 pub inline fn Layout.count(self) -> Int? {
+  claim if result is some(count) { count == count_of(@lengths) }
+
   var count = 1
-  for length in @lengths {
+  for i, length in @lengths {
+    invariant count * count_of(@lengths[i..]) == count_of(@lengths)
+
     count = count.checked_mul(length) else return if @is_empty() { 0 } else { none }
   }
 

@@ -1,7 +1,10 @@
 // A nest of loops that goes through several layouts in step. Each layout is an operand, and the
 // first, which is usually the output, sets the shape.
 
-import ./layout { Layout }
+part laws/reordering, laws/stretching
+
+import ./layout { Layout, count_of, distance, is_position }
+import ./positions { Position, count_around, distance_around, position_by_axes }
 
 // How far apart two places in one buffer are.
 pub type Distance = Int where -(1 << 56) <= it <= 1 << 56
@@ -21,6 +24,65 @@ pub data Walk<n, room> {
   strides: [[Distance; room]; n] = [[0; room]; n],
 } where depth <= room
 
+pub spec fn Walk.shape(self) -> [Size] { @lengths[..@depth] }
+
+pub spec fn Walk.steps(self, operand: Int) -> [Int] {
+  if 0 <= operand < n { @strides[operand][..@depth] } else { [] }
+}
+
+pub spec fn Walk.has(self, position: [Int]) -> Bool { is_position(@shape(), position) }
+
+pub spec fn Walk.address(self, operand: Int, position: [Int]) -> Int {
+  if 0 <= operand < n { @starts[operand] + distance(@steps(operand), position) } else { 0 }
+}
+
+// Whether the walk has a position at which every operand is just where it is at one of `other`'s.
+pub spec fn Walk.repeats(self, other: Walk<n, room>, position: [Int]) -> Bool {
+  any own: Position {
+    @has(own.indexes) and every k in 0..n { @address(k, own.indexes) == other.address(k, position) }
+  }
+}
+
+pub spec fn Walk.covers(self, other: Walk<n, room>) -> Bool {
+  every at: Position {
+    if other.has(at.indexes) { @repeats(other, at.indexes) }
+  }
+}
+
+// Whether the walks bring the same addresses together, and have as many positions.
+pub spec fn Walk.is_like(self, other: Walk<n, room>) -> Bool {
+  opaque
+  @covers(other) and other.covers(self) and count_of(@shape()) == count_of(other.shape())
+}
+
+// Whether at its position `own`, every operand is where its layout is at the first layout's `at`.
+pub spec fn Walk.agrees(self, own: [Int], layouts: [Layout; n], at: [Int]) -> Bool {
+  every k in 0..n { @address(k, own) == layouts[k].stretched_address(at) }
+}
+
+pub spec fn Walk.reaches(self, layouts: [Layout; n], at: [Int]) -> Bool {
+  any own: Position { @has(own.indexes) and @agrees(own.indexes, layouts, at) }
+}
+
+pub spec fn Walk.keeps_to(self, layouts: [Layout; n], own: [Int]) -> Bool {
+  n > 0 and any at: Position {
+    is_position(layouts[0].lengths, at.indexes) and @agrees(own, layouts, at.indexes)
+  }
+}
+
+// Whether the walk comes to each of the caller's positions and to no other, and has as many.
+pub spec fn Walk.follows(self, layouts: [Layout; n]) -> Bool {
+  opaque
+  n > 0
+    and count_of(@shape()) == count_of(layouts[0].lengths)
+    and (every at: Position {
+      if is_position(layouts[0].lengths, at.indexes) { @reaches(layouts, at.indexes) }
+    })
+    and every own: Position {
+      if @has(own.indexes) { @keeps_to(layouts, own.indexes) }
+    }
+}
+
 // The rule of broadcasting. Shapes are lined up at their last axes, an axis of length one matches
 // any length, and a missing axis has length one.
 pub inline fn can_stretch(layout: Layout, to: Layout) -> Bool {
@@ -36,10 +98,13 @@ pub inline fn can_stretch(layout: Layout, to: Layout) -> Bool {
 // its shape. They have to have been checked against their buffers, and can't be empty.
 pub inline fn Walk.of(layouts: [Layout; n]) -> Walk<n, room> {
   require n > 0
+  claim result.follows(layouts)
 
   var walk = Walk<n, room> {}
   for operand in 0..n { walk.starts[operand] = layouts[operand].start }
   for i, length in layouts[0].lengths {
+    invariant walk.is_made_up_to(layouts, i)
+
     if length == 1 { continue }
 
     from_end = layouts[0].lengths.size - i
@@ -51,6 +116,7 @@ pub inline fn Walk.of(layouts: [Layout; n]) -> Walk<n, room> {
     walk.depth += 1
   }
 
+  proof made_walk_follows(walk, layouts)
   walk
 }
 
@@ -65,37 +131,77 @@ inline fn stretched_stride(layout: Layout, from_end: Size) -> Int {
 // positive, and the shortest is innermost.
 pub inline fn Walk.sort_by_address(edit self) {
   require n > 0
+  claim @is_like(old self) and @depth == old @depth
 
+  proof like_itself(self)
   for i in 0..@depth {
-    if @strides[0][i] < 0 { @turn_around(i) }
+    invariant @is_like(old self) and @depth == old @depth
+
+    spec unturned = self
+    if @strides[0][i] < 0 {
+      @turn_around(i)
+      proof likeness_carries(old self, unturned, self)
+    }
+
     for k in reverse 0..i {
+      invariant @is_like(old self) and @depth == old @depth
+
       if @strides[0][k] >= @strides[0][k + 1] { break }
-      @swap_loops(k, k + 1)
+
+      spec unswapped = self
+      @swap_with_next(k)
+      proof likeness_carries(old self, unswapped, self)
     }
   }
 }
 
 fn Walk.turn_around(edit self, i: Size) {
+  require i < @depth
+  claim @is_like(old self) and @depth == old @depth
+
   for operand in 0..n {
     @starts[operand] += (@lengths[i] - 1) * @strides[operand][i]
     @strides[operand][i] = -@strides[operand][i]
   }
+
+  proof turning_keeps(old self, self, i)
 }
 
 // Moves a loop inward, and keeps the others in their order.
 pub fn Walk.move_inward(edit self, from: Size, to: Size) {
-  for depth in from..to { @swap_loops(depth, depth + 1) }
+  require to < @depth
+  claim @is_like(old self) and @depth == old @depth
+
+  proof like_itself(self)
+  for depth in from..to {
+    invariant @is_like(old self) and @depth == old @depth
+
+    spec unswapped = self
+    @swap_with_next(depth)
+    proof likeness_carries(old self, unswapped, self)
+  }
 }
 
-fn Walk.swap_loops(edit self, a: Size, b: Size) {
-  @lengths.swap(a, b)
-  for operand in 0..n { @strides[operand].swap(a, b) }
+fn Walk.swap_with_next(edit self, i: Size) {
+  require i + 1 < @depth
+  claim @is_like(old self) and @depth == old @depth
+
+  @lengths.swap(i, i + 1)
+  for operand in 0..n { @strides[operand].swap(i, i + 1) }
+  proof swapping_keeps(old self, self, i)
 }
 
 // The number of positions.
 pub inline fn Walk.count(self) -> Int {
+  claim result == count_of(@shape())
+
   var count = 1
-  for depth in 0..@depth { count *= @lengths[depth] }
+  for depth in 0..@depth {
+    invariant count * count_of(@shape()[depth..]) == count_of(@shape())
+
+    count *= @lengths[depth]
+  }
+
   count
 }
 
@@ -111,18 +217,43 @@ pub fn Walk.part(self, depth: Size, first: Size, passes: Size) -> Walk<n, room> 
 
 // Makes one loop of any two that run together in every operand. The order of visits is unchanged.
 pub inline fn Walk.merge(edit self) {
+  claim @is_like(old self)
+
+  proof like_itself(self)
   for i in reverse 1..@depth {
+    invariant @is_like(old self)
+
     if not @runs_into(i - 1, i) { continue }
 
     // With strides of zero, two lengths can make more than any buffer's size.
-    @lengths[i] = Size.of(@lengths[i - 1] * @lengths[i]) else continue
-    for k in i..@depth {
-      @lengths[k - 1] = @lengths[k]
-      for operand in 0..n { @strides[operand][k - 1] = @strides[operand][k] }
+    length = Size.of(@lengths[i - 1] * @lengths[i]) else continue
+    spec unmerged = self
+    @replace_pair(i - 1, length)
+    proof merging_keeps(unmerged, self, i - 1)
+    proof likeness_carries(old self, unmerged, self)
+  }
+}
+
+// Puts one loop in place of loops `i` and `i + 1`, with the inner one's strides.
+inline fn Walk.replace_pair(edit self, i: Size, length: Size) {
+  require i + 1 < @depth
+  claim @depth == old @depth - 1 and @starts == old @starts and @lengths[i] == length
+  claim agree_around(old self, self, i, i + 2)
+  claim every k in 0..n { @strides[k][i] == (old @strides)[k][i + 1] }
+
+  @lengths[i + 1] = length
+  for d in i + 1..@depth {
+    invariant every e in 0..room {
+      from = if i <= e < d - 1 { e + 1 } else { e }
+      @lengths[e] == (if from == i + 1 { length } else { (old @lengths)[from] })
+        and every k in 0..n { @strides[k][e] == (old @strides)[k][from] }
     }
 
-    @depth -= 1
+    @lengths[d - 1] = @lengths[d]
+    for operand in 0..n { @strides[operand][d - 1] = @strides[operand][d] }
   }
+
+  @depth -= 1
 }
 
 inline fn Walk.runs_into(self, outer: Size, inner: Size) -> Bool {
