@@ -1,16 +1,26 @@
 // Shows that two views of one buffer share no byte, so that no order of work can spoil either.
 
-import ./layout { Layout, Span, distance, distance_is_bounded, is_position }
+import ./layout {
+  Layout, Span, distance, distance_is_bounded, greatest_distance, is_position, least_distance,
+  reaches_are_bounded,
+}
 
 // True only if no element of `a` touches one of `b`. It can miss views that are woven together
 // irregularly, since deciding that in general is a knapsack problem. Neither may be empty.
 pub fn are_apart(a: Layout, a_size: Size, b: Layout, b_size: Size) -> Bool {
+  proved require a.is_bounded(), b.is_bounded()
+  claim never panics
+  claim terminates
+
   (a_span, b_span) = (a.span(), b.span())
   if a_span.high + a_size <= b_span.low or b_span.high + b_size <= a_span.low { return true }
 
   // The widths that are worth trying are the common divisors of the longest strides.
   var stride = Int.max_value(), period = 0
   loop {
+    decreases stride
+    invariant stride > 0 and 0 <= period <= 1 << 56
+
     stride = max(longest_below(a, stride), longest_below(b, stride))
     if stride <= 0 { return false }
 
@@ -21,6 +31,11 @@ pub fn are_apart(a: Layout, a_size: Size, b: Layout, b_size: Size) -> Bool {
 
 // The size of the longest stride that's followed and is shorter than `limit`, or else zero.
 fn longest_below(layout: Layout, limit: Int) -> Int {
+  proved require layout.is_bounded()
+  claim 0 <= result <= 1 << 56 and (result == 0 or result < limit)
+  claim never panics
+
+  proof reaches_are_bounded(layout.lengths, layout.strides)
   var longest = 0
   for i, length in layout.lengths {
     if length > 1 and layout.strides[i].abs() < limit {
@@ -35,6 +50,8 @@ fn longest_below(layout: Layout, limit: Int) -> Int {
 // of columns, as two fields of a struct do, or the left and right halves of a matrix.
 fn keep_to_bands(a: Layout, a_size: Size, b: Layout, b_size: Size, period: Int) -> Bool {
   require period > 0
+  proved require a.is_bounded(), b.is_bounded(), period <= 1 << 56
+  claim never panics
 
   (a_band, b_band) = (band_of(a, period), band_of(b, period))
   shift = (b_band.low - a_band.low).floor_mod(period)
@@ -44,11 +61,20 @@ fn keep_to_bands(a: Layout, a_size: Size, b: Layout, b_size: Size, period: Int) 
 // The layout's span without its steps of whole rows, which leave each element in the same column.
 fn band_of(layout: Layout, period: Int) -> Span {
   require period > 0
+  proved require layout.is_bounded()
+  claim never panics
+  claim -(1 << 56) <= result.low <= result.high <= 1 << 56
   claim result.low == layout.start + least_column(layout.lengths, layout.strides, period)
   claim result.high == layout.start + greatest_column(layout.lengths, layout.strides, period)
 
+  proof reaches_are_bounded(layout.lengths, layout.strides)
   var low = layout.start, high = layout.start
   for i, length in reverse layout.lengths {
+    invariant least_distance(layout.lengths[i..], layout.strides[i..]) <= low - layout.start <= 0
+    invariant 0
+      <= high - layout.start
+      <= greatest_distance(layout.lengths[i..], layout.strides[i..])
+
     reach = (length - 1) * (layout.strides[i] % period)
     low += min(0, reach)
     high += max(0, reach)
@@ -70,7 +96,7 @@ pub proof fn apart_is_separate(
   in_a: [Int],
   in_b: [Int],
 ) {
-  require is_position(a.lengths, in_a), is_position(b.lengths, in_b)
+  require a.is_bounded(), b.is_bounded(), is_position(a.lengths, in_a), is_position(b.lengths, in_b)
   claim if are_apart(a, a_size, b, b_size) {
     are_separate(a.address(in_a), a_size, b.address(in_b), b_size)
   }
@@ -79,7 +105,7 @@ pub proof fn apart_is_separate(
   distance_is_bounded(a.lengths, a.strides, in_a)
   distance_is_bounded(b.lengths, b.strides, in_b)  // in both views.
   prove every period: Int {
-    if period > 0 and keep_to_bands(a, a_size, b, b_size, period) {
+    if 0 < period <= 1 << 56 and keep_to_bands(a, a_size, b, b_size, period) {
       are_separate(a.address(in_a), a_size, b.address(in_b), b_size)
     }
   } by {
@@ -96,7 +122,8 @@ proof fn bands_are_separate(
   in_b: [Int],
   period: Int,
 ) {
-  require is_position(a.lengths, in_a), is_position(b.lengths, in_b), period > 0
+  require is_position(a.lengths, in_a), is_position(b.lengths, in_b)
+  require a.is_bounded(), b.is_bounded(), 0 < period <= 1 << 56
   claim if keep_to_bands(a, a_size, b, b_size, period) {
     are_separate(a.address(in_a), a_size, b.address(in_b), b_size)
   }

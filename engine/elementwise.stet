@@ -42,6 +42,7 @@ fn combine_in<room>(
   right: Input,
   capacity: Capacity,
 ) fails Problem {
+  proved require output.shape.size <= room or room >= any_loops
   claim if fails { buffer == old buffer }
   claim before Plan.write(can_overflow: is_checked) { is_checked or not is_integer(output.element) }
 
@@ -87,6 +88,7 @@ pub fn convert(edit buffer: [u8], output: View, input: Input, capacity: Capacity
 
 fn convert_in<room>(edit buffer: [u8], output: View, input: Input, capacity: Capacity)
     fails Problem {
+  proved require output.shape.size <= room or room >= any_loops
   claim if fails { buffer == old buffer }
   claim before Plan.write(can_overflow: is_checked) {
     is_checked or not is_integer(output.element) or holds_all(output.element, input.view.element, 1)

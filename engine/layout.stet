@@ -47,11 +47,15 @@ pub spec fn count_of(lengths: [Size]) -> Int {
 }
 
 pub spec fn least_distance(lengths: [Size], strides: [Int]) -> Int {
+  claim result <= 0
+
   if lengths.size == 0 or strides.size == 0 { return 0 }
   min(0, (lengths[0] - 1) * strides[0]) + least_distance(lengths[1..], strides[1..])
 }
 
 pub spec fn greatest_distance(lengths: [Size], strides: [Int]) -> Int {
+  claim result >= 0
+
   if lengths.size == 0 or strides.size == 0 { return 0 }
   max(0, (lengths[0] - 1) * strides[0]) + greatest_distance(lengths[1..], strides[1..])
 }
@@ -65,6 +69,33 @@ pub proof fn distance_is_bounded(lengths: [Size], strides: [Int], position: [Int
   if lengths.size > 0 {
     distance_is_bounded(lengths[1..], strides[1..], position[1..])
   }
+}
+
+// Whether the layout has elements, and could be inside a buffer. The arithmetic on one is then
+// safe. It may begin at zero and run backward, as the reduced axes of an input do.
+pub spec fn Layout.is_bounded(self) -> Bool {
+  (least, greatest) = (least_distance(@lengths, @strides), greatest_distance(@lengths, @strides))
+  count_of(@lengths) > 0
+    and -(1 << 56) <= @start + least
+    and @start + greatest <= 1 << 56
+    and greatest - least <= 1 << 56
+}
+
+// The inner axes, and each axis by itself, reach no further than all of them do.
+pub proof fn reaches_are_bounded(lengths: [Size], strides: [Int]) {
+  spec least = least_distance(lengths, strides)
+  spec greatest = greatest_distance(lengths, strides)
+
+  require strides.size == lengths.size
+
+  claim every i in 0..=lengths.size {
+    least <= least_distance(lengths[i..], strides[i..]) <= 0
+      and 0 <= greatest_distance(lengths[i..], strides[i..]) <= greatest
+  }
+
+  claim every i in 0..lengths.size { least <= (lengths[i] - 1) * strides[i] <= greatest }
+
+  if lengths.size > 0 { reaches_are_bounded(lengths[1..], strides[1..]) }
 }
 
 pub fn Layout.is_empty(self) -> Bool { @lengths.any(length => length == 0) }
@@ -85,9 +116,12 @@ pub inline fn Layout.count(self) -> Int? {
 
 // The addresses of the lowest and the highest element. The layout has to be inside some buffer.
 pub inline fn Layout.span(self) -> Span {
+  proved require @is_bounded()
+  claim never panics
   claim result.low == @start + least_distance(@lengths, @strides)
   claim result.high == @start + greatest_distance(@lengths, @strides)
 
+  proof reaches_are_bounded(@lengths, @strides)
   var low = @start, high = @start
   for i, length in reverse @lengths {
     reach = (length - 1) * @strides[i]

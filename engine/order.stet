@@ -3,6 +3,7 @@
 
 import ./layout {
   Layout, Span, distance, distance_is_bounded, greatest_distance, is_position, least_distance,
+  reaches_are_bounded,
 }
 
 // Ascending is the walk's own order, and descending is its reverse.
@@ -23,12 +24,31 @@ pub proof fn both_are_served(a: Order, b: Order) {
 }
 
 // Whether the output's elements, of `size` bytes, follow one another with no byte shared.
-pub inline fn is_spread_out(output: Layout, size: Size) -> Bool { least_step(output) >= size }
+pub inline fn is_spread_out(output: Layout, size: Size) -> Bool {
+  proved require is_walked(output)
+  claim never panics
+
+  least_step(output) >= size
+}
+
+// Whether a layout is as a walk gives it, in which even a stride that's never followed is bounded.
+pub spec fn is_walked(layout: Layout) -> Bool {
+  layout.is_bounded() and every stride in layout.strides { stride.abs() <= 1 << 56 }
+}
+
+pub spec fn is_near(reads: Span) -> Bool {
+  reads.low.abs() <= 1 << 57 and reads.high.abs() <= 1 << 57
+}
 
 // The order in which no write lands on a byte that's still to be read, if one can be shown. At each
 // position, `reads` is the first and the last byte that's read, counted from the input's address.
 pub inline fn safe_order(output: Layout, size: Size, input: Layout, reads: Span) -> Order? {
   require input.lengths.size == output.lengths.size
+  proved require is_walked(output),
+    is_walked(input),
+    input.lengths == output.lengths,
+    is_near(reads)
+  claim never panics
 
   // What's been written is at least a step away from the place that's being written now. So it's
   // enough that the input never lags, or never leads, that place by too much.
@@ -47,8 +67,11 @@ pub inline fn safe_order(output: Layout, size: Size, input: Layout, reads: Span)
 
 // A lower bound on how far the address rises from any position to a later one.
 inline fn least_step(layout: Layout) -> Int {
-  claim result == step_bound(layout.lengths, layout.strides)
+  proved require is_walked(layout)
+  claim result == step_bound(layout.lengths, layout.strides) and result >= -(1 << 57)
+  claim never panics
 
+  proof reaches_are_bounded(layout.lengths, layout.strides)
   var step = Int.max_value(), inner_width = 0
   for i, length in reverse layout.lengths {
     invariant inner_width == width_of(layout.lengths[i..], layout.strides[i..])
@@ -63,11 +86,20 @@ inline fn least_step(layout: Layout) -> Int {
 // The least and the most that `a` is ahead of `b` by, at any of `b`'s positions.
 inline fn lead_of(a: Layout, b: Layout) -> Span {
   require a.lengths.size == b.lengths.size
+  proved require is_walked(a), is_walked(b), a.lengths == b.lengths
+  claim never panics
+  claim result.low >= -(1 << 59) and result.high <= 1 << 59 and result.low <= result.high
   claim result.low == a.start - b.start + least_lead(b.lengths, a.strides, b.strides)
   claim result.high == a.start - b.start - least_lead(b.lengths, b.strides, a.strides)
 
+  proof reaches_are_bounded(a.lengths, a.strides)
+  proof reaches_are_bounded(b.lengths, b.strides)
   var low = a.start - b.start, high = a.start - b.start
   for i, length in reverse b.lengths {
+    spec width = width_of(a.lengths[i..], a.strides[i..]) + width_of(b.lengths[i..], b.strides[i..])
+
+    invariant low <= a.start - b.start <= high and high - low <= width
+
     gain = (length - 1) * (a.strides[i] - b.strides[i])
     low += min(0, gain)
     high += max(0, gain)
@@ -85,7 +117,7 @@ pub spec fn precedes(first: [Int], second: [Int]) -> Bool {
 // No two elements of an output that was accepted share a byte.
 pub proof fn outputs_are_distinct(output: Layout, size: Size, first: [Int], second: [Int]) {
   require size > 0, is_position(output.lengths, first), is_position(output.lengths, second)
-  require precedes(first, second)
+  require precedes(first, second), is_walked(output)
   claim if is_spread_out(output, size) { output.address(first) + size <= output.address(second) }
 
   address_rises(output.lengths, output.strides, first, second)
@@ -100,7 +132,8 @@ pub proof fn no_input_is_overwritten(
   first: [Int],
   second: [Int],
 ) {
-  require size > 0, input.lengths.size == output.lengths.size
+  require size > 0, is_walked(output), is_walked(input), input.lengths == output.lengths
+  require is_near(reads)
   require is_position(output.lengths, first),
     is_position(output.lengths, second),
     precedes(first, second)
@@ -122,6 +155,7 @@ pub proof fn no_input_is_overwritten(
 
 // Working in place is never refused, so the law above isn't met by refusing everything.
 pub proof fn in_place_is_accepted(output: Layout, size: Size) {
+  require is_walked(output)
   claim if is_spread_out(output, size) {
     safe_order(output, size, output, Span { low: 0, high: size - 1 }) == :any
   }

@@ -11,7 +11,7 @@ import ./scratch { Room, Scratch }
 import ./sweeps { Sweep }
 import ./tiles { Tile, Tiling, usual_capacity }
 import ./view { Buffer, Input, Problem, resolved }
-import ./walk { Walk }
+import ./walk { Walk, can_walk, follower_is_bounded, likeness_follows }
 
 // The output is operand 0, and its elements have `size` bytes.
 pub type Plan<n, room> {
@@ -22,14 +22,28 @@ pub type Plan<n, room> {
   reaches: [Span; n],
   order: Order = :any,
 }
+  // The walk that's examined, and then written, has just the caller's addresses.
+  claim can_walk(@layouts, room) and @by_address.follows(@layouts) and @by_address.is_bounded()
 
 // The layouts are the output's and then the inputs', as `Walk.of` needs them.
 pub inline fn Plan.new(layouts: [Layout; n], size: Size) -> Plan<n, room> fails Problem {
   require n > 0
+  proved require can_walk(layouts, room)
+  claim if succeeds {
+    result.layouts == layouts and result.size == size and result.order is :any
+  }
+
+  claim never panics
 
   var by_address = Walk<n, room>.of(layouts)
+  spec as_given = by_address
+  proof follower_is_bounded(as_given, layouts)
   by_address.sort_by_address()
+  proof likeness_follows(layouts, as_given, by_address)
+  spec sorted = by_address
   by_address.merge()
+  proof likeness_follows(layouts, sorted, by_address)
+  proof follower_is_bounded(by_address, layouts)
   if not order.is_spread_out(by_address.layout(0), size) { fail :output_overlaps_itself }
   Plan { layouts, size, by_address, reaches: [Span { low: 0, high: size - 1 }; n] }
 }
@@ -39,6 +53,8 @@ pub inline fn Plan.new(layouts: [Layout; n], size: Size) -> Plan<n, room> fails 
 pub inline fn Plan.protect(edit self, operand: Size, input: Input, whole: Layout, reads: Span)
     fails Problem {
   require operand < n
+  proved require order.is_near(reads), whole.is_bounded()
+  claim never panics
 
   @reaches[operand] = reads
   if input.buffer is :separate(_) { return }

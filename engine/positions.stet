@@ -1,6 +1,6 @@
 // Lemmas about positions, distances and counts, for the proofs of walks, tiles and parts.
 
-import ./layout { count_of, distance, is_position }
+import ./layout { count_of, distance, greatest_distance, is_position, least_distance }
 
 // Claims range over these, since their indexes have no limit.
 pub spec data Position { indexes: List<Int> }
@@ -47,4 +47,47 @@ pub proof fn count_around(lengths: [Size], from: Int, to: Int) {
 
   count_splits(lengths, to)
   count_splits(lengths[..to], from)
+}
+
+// The position with the greatest distance, or with the least.
+spec fn furthest(lengths: [Size], strides: [Int], is_up: Bool) -> [Int] {
+  if lengths.size == 0 or strides.size == 0 { return [] }
+  index = if (strides[0] > 0) == is_up { lengths[0] - 1 } else { 0 }
+  [index] + furthest(lengths[1..], strides[1..], is_up)
+}
+
+proof fn ends_are_reached(lengths: [Size], strides: [Int], is_up: Bool) {
+  require strides.size == lengths.size, count_of(lengths) > 0
+  claim is_position(lengths, furthest(lengths, strides, is_up))
+  claim distance(strides, furthest(lengths, strides, is_up))
+    == if is_up { greatest_distance(lengths, strides) } else { least_distance(lengths, strides) }
+
+  if lengths.size > 0 { ends_are_reached(lengths[1..], strides[1..], is_up) }
+}
+
+// What bounds every position's distance bounds the least and the greatest.
+pub proof fn ends_are_within(lengths: [Size], strides: [Int], low: Int, high: Int) {
+  require strides.size == lengths.size, count_of(lengths) > 0
+  require every at: Position {
+    if is_position(lengths, at.indexes) { low <= distance(strides, at.indexes) <= high }
+  }
+
+  claim low <= least_distance(lengths, strides) and greatest_distance(lengths, strides) <= high
+
+  ends_are_reached(lengths, strides, false)
+  ends_are_reached(lengths, strides, true)
+  lowest = Position { indexes: furthest(lengths, strides, false) }
+  highest = Position { indexes: furthest(lengths, strides, true) }
+  prove low <= distance(strides, lowest.indexes) and distance(strides, highest.indexes) <= high
+}
+
+pub proof fn one_more_axis(lengths: [Size], strides: [Int], length: Size, stride: Int) {
+  require strides.size == lengths.size
+  claim count_of(lengths + [length]) == count_of(lengths) * length
+  claim least_distance(lengths + [length], strides + [stride])
+    == least_distance(lengths, strides) + min(0, (length - 1) * stride)
+  claim greatest_distance(lengths + [length], strides + [stride])
+    == greatest_distance(lengths, strides) + max(0, (length - 1) * stride)
+
+  if lengths.size > 0 { one_more_axis(lengths[1..], strides[1..], length, stride) }
 }

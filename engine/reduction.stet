@@ -4,8 +4,9 @@ import ./converting { Converter }
 import ./elementwise
 import ./folding { Reduction }
 import ./kernels
-import ./layout { Layout, Span }
+import ./layout { Layout, Span, count_of, greatest_distance, least_distance }
 import ./plan { Plan }
+import ./positions { one_more_axis }
 import ./ranges { holds_all, is_integer }
 import ./tiles { Capacity, most_in }
 import ./totals { Reducer, holds_sum }
@@ -37,6 +38,7 @@ fn reduce_in<room>(
   axes: [Size],
   capacity: Capacity,
 ) fails Problem {
+  proved require input.view.shape.size <= room or room >= any_loops
   claim if fails { buffer == old buffer }
 
   out_layout = output.layout(buffer.size, :output)
@@ -79,8 +81,19 @@ fn reduce_in<room>(
 
 // Some of the input's axes.
 type Axes { lengths: List<Size> = [], strides: List<Int> = [] }
+  claim @lengths.size == @strides.size
+
+spec fn Axes.least(self) -> Int { least_distance(@lengths, @strides) }
+
+spec fn Axes.greatest(self) -> Int { greatest_distance(@lengths, @strides) }
 
 fn Axes.push(edit self, length: Size, stride: Int) {
+  claim @lengths == old @lengths + [length] and @strides == old @strides + [stride]
+  claim count_of(@lengths) == count_of(old @lengths) * length
+  claim @least() == (old self).least() + min(0, (length - 1) * stride)
+  claim @greatest() == (old self).greatest() + max(0, (length - 1) * stride)
+
+  proof one_more_axis(@lengths, @strides, length, stride)
   @lengths.push(length)
   @strides.push(stride)
 }
@@ -92,6 +105,17 @@ fn Axes.layout(self, start: Int) -> Layout {
 // Parts the input's axes into those that are kept, which have to have the output's shape, and those
 // that are reduced. An element's address is the sum of its addresses in the two.
 fn split(input: Layout, axes: [Size], output: Layout) -> (Axes, Axes) fails Problem {
+  claim if succeeds {
+    (kept, reduced) = result
+    kept.lengths == output.lengths
+      and max(kept.lengths.size, reduced.lengths.size) <= input.lengths.size
+      and count_of(kept.lengths) * count_of(reduced.lengths) == count_of(input.lengths)
+      and kept.least() + reduced.least() == least_distance(input.lengths, input.strides)
+      and kept.greatest() + reduced.greatest() == greatest_distance(input.lengths, input.strides)
+  }
+
+  claim never panics
+
   var is_reduced = List.filled(input.lengths.size, false)
   for axis in axes {
     if axis >= is_reduced.size or is_reduced[axis] { fail :wrong_axis(axis) }
@@ -100,6 +124,17 @@ fn split(input: Layout, axes: [Size], output: Layout) -> (Axes, Axes) fails Prob
 
   var kept = Axes {}, reduced = Axes {}
   for i, length in input.lengths {
+    spec lengths = input.lengths[i..]
+    spec strides = input.strides[i..]
+
+    invariant kept.lengths.size <= i and reduced.lengths.size <= i
+    invariant count_of(kept.lengths) * count_of(reduced.lengths) * count_of(lengths)
+      == count_of(input.lengths)
+    invariant kept.least() + reduced.least() + least_distance(lengths, strides)
+      == least_distance(input.lengths, input.strides)
+    invariant kept.greatest() + reduced.greatest() + greatest_distance(lengths, strides)
+      == greatest_distance(input.lengths, input.strides)
+
     if not is_reduced[i] {
       kept.push(length, input.strides[i])
       continue

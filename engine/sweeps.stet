@@ -27,12 +27,16 @@ pub type Sweep<n, room> {
   is_large: Bool,
 }
 
+pub spec fn Sweep.is_bounded(self) -> Bool { @walk.is_bounded() }
+
 pub fn Sweep.new(
   walk: Walk<n, room>,
   buffers: [Buffer; n],
   reaches: [Span; n],
   most: Size,
 ) -> Sweep<n, room> {
+  claim result.is_bounded() == walk.is_bounded()
+
   var fitting = most
   for operand in 0..n {
     if is_one_element(reaches[operand]) {
@@ -102,6 +106,8 @@ pub fn Sweep.write(
   edit out: [u8],
   write: pure fn(edit Scratch, edit [u8], Tile<n>, [Buffer; n]),
 ) {
+  proved require @is_bounded()
+
   if @is_large and window_of(@walk, @buffers, @reaches) is some(window) {
     (low, end) = (window.low, window.high + 1)
     @write_in_parts(out[..low], edit out[low..end], out[end..], write)
@@ -132,6 +138,7 @@ fn Sweep.write_part(
 // window.
 fn window_of<n, room>(walk: Walk<n, room>, buffers: [Buffer; n], reaches: [Span; n]) -> Span? {
   require n > 0, walk.depth > 0
+  proved require walk.is_bounded()
 
   (first_pass, stride) = (walk.part(0, 0, 1), walk.strides[0][0])
   written = span_of(walk, 0, reaches)
@@ -160,6 +167,7 @@ fn window_of<n, room>(walk: Walk<n, room>, buffers: [Buffer; n], reaches: [Span;
 
 fn span_of<n, room>(walk: Walk<n, room>, operand: Size, reaches: [Span; n]) -> Span {
   require operand < n
+  proved require walk.is_bounded()
 
   span = walk.layout(operand).span()
   Span { low: span.low + reaches[operand].low, high: span.high + reaches[operand].high }

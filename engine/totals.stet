@@ -13,7 +13,7 @@ import ./scratch { Reader, Room, Totals }
 import ./sweeps { few_tiles, tiles_in_a_part }
 import ./tiles { Tile, Tiling, cache_line, usual_capacity }
 import ./view { Element }
-import ./walk { Distance, Walk }
+import ./walk { Distance, Walk, can_walk, follower_is_bounded }
 
 // What every tile of a reduction has in common. In `terms`, operand 0 is the totals and operand 1
 // is the input, whose addresses count from a kept element's.
@@ -33,7 +33,10 @@ pub fn Reducer.new(
   outputs: Int,
   most: Size,
 ) -> Reducer<room> {
+  proved require can_walk([reduced], room)
+
   var alone = Walk<1, room>.of([reduced])
+  proof follower_is_bounded(alone, [reduced])
   if not is_rounded(reduction, element) { alone.sort_by_address() }
 
   var terms = Walk<2, room> {

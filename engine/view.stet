@@ -1,6 +1,6 @@
 // How a caller describes an argument, and the reasons that a call can be refused.
 
-import ./layout { Layout }
+import ./layout { Layout, count_of }
 
 // The type of a view's elements. They're little-endian, and needn't be aligned.
 pub table Element | size: Size | is_float: Bool | is_signed: Bool {
@@ -108,6 +108,9 @@ pub inline fn View.layout(self, buffer_size: Size, which: Argument) -> Layout fa
   claim if succeeds {
     result.start == @offset and result.lengths == @shape and result.strides == @strides
   }
+
+  claim if succeeds { count_of(@shape) <= Int.max_value() }
+  claim never panics
 
   if @strides.size != @shape.size { fail :wrong_stride_count(which) }
 

@@ -3,8 +3,11 @@
 
 part laws/reordering, laws/stretching
 
-import ./layout { Layout, count_of, distance, is_position }
-import ./positions { Position, count_around, distance_around, position_by_axes }
+import ./layout {
+  Layout, count_of, distance, distance_is_bounded, greatest_distance, is_position, least_distance,
+  reaches_are_bounded,
+}
+import ./positions { Position, count_around, distance_around, ends_are_within, position_by_axes }
 
 // How far apart two places in one buffer are.
 pub type Distance = Int where -(1 << 56) <= it <= 1 << 56
@@ -83,9 +86,31 @@ pub spec fn Walk.follows(self, layouts: [Layout; n]) -> Bool {
     }
 }
 
+pub spec fn Walk.is_bounded(self) -> Bool {
+  every k in 0..n { @layout(k).is_bounded() }
+}
+
+// Whether some layouts have passed the examination that `Walk.of` needs, and a walk has room.
+pub spec fn can_walk(layouts: [Layout], room: Int) -> Bool {
+  layouts.size > 0
+    and count_of(layouts[0].lengths) <= Int.max_value()
+    and (layouts[0].lengths.size <= room or room >= any_loops)
+    and every layout in layouts { layout.is_bounded() and stretches(layout, layouts[0]) }
+}
+
+pub spec fn stretches(layout: Layout, to: Layout) -> Bool {
+  every axis, length in layout.lengths {
+    wide = axis - layout.lengths.size + to.lengths.size
+    length == 1 or (wide >= 0 and length == to.lengths[wide])
+  }
+}
+
 // The rule of broadcasting. Shapes are lined up at their last axes, an axis of length one matches
 // any length, and a missing axis has length one.
 pub inline fn can_stretch(layout: Layout, to: Layout) -> Bool {
+  claim result == stretches(layout, to)
+  claim never panics
+
   extra = layout.lengths.size - to.lengths.size
   for i, length in layout.lengths {
     if length != 1 and (i < extra or length != to.lengths[i - extra]) { return false }
@@ -98,8 +123,11 @@ pub inline fn can_stretch(layout: Layout, to: Layout) -> Bool {
 // its shape. They have to have been checked against their buffers, and can't be empty.
 pub inline fn Walk.of(layouts: [Layout; n]) -> Walk<n, room> {
   require n > 0
+  proved require can_walk(layouts, room)
   claim result.follows(layouts)
+  claim never panics
 
+  proof loops_have_room(layouts[0].lengths, room)
   var walk = Walk<n, room> {}
   for operand in 0..n { walk.starts[operand] = layouts[operand].start }
   for i, length in layouts[0].lengths {
@@ -122,7 +150,10 @@ pub inline fn Walk.of(layouts: [Layout; n]) -> Walk<n, room> {
 
 inline fn stretched_stride(layout: Layout, from_end: Size) -> Int {
   require from_end > 0
+  proved require layout.is_bounded()
+  claim result.abs() <= 1 << 56
 
+  proof reaches_are_bounded(layout.lengths, layout.strides)
   axis = layout.lengths.size - from_end
   if axis < 0 or layout.lengths[axis] == 1 { 0 } else { layout.strides[axis] }
 }
@@ -131,7 +162,9 @@ inline fn stretched_stride(layout: Layout, from_end: Size) -> Int {
 // positive, and the shortest is innermost.
 pub inline fn Walk.sort_by_address(edit self) {
   require n > 0
+  proved require @is_bounded()
   claim @is_like(old self) and @depth == old @depth
+  claim never panics
 
   proof like_itself(self)
   for i in 0..@depth {
@@ -139,6 +172,7 @@ pub inline fn Walk.sort_by_address(edit self) {
 
     spec unturned = self
     if @strides[0][i] < 0 {
+      proof likeness_is_bounded(old self, self)
       @turn_around(i)
       proof likeness_carries(old self, unturned, self)
     }
@@ -157,7 +191,15 @@ pub inline fn Walk.sort_by_address(edit self) {
 
 fn Walk.turn_around(edit self, i: Size) {
   require i < @depth
+  proved require @is_bounded()
   claim @is_like(old self) and @depth == old @depth
+  claim never panics
+
+  prove every k in 0..n {
+    @starts[k].abs() <= 1 << 56 and ((@lengths[i] - 1) * @strides[k][i]).abs() <= 1 << 56
+  } by {
+    reaches_are_bounded(@shape(), @steps(k))
+  }
 
   for operand in 0..n {
     @starts[operand] += (@lengths[i] - 1) * @strides[operand][i]
@@ -208,6 +250,10 @@ pub inline fn Walk.count(self) -> Int {
 // The walk with up to `passes` passes of one loop, starting at pass `first`.
 pub fn Walk.part(self, depth: Size, first: Size, passes: Size) -> Walk<n, room> {
   require depth < @depth, first < @lengths[depth]
+  claim result.depth == @depth and result.strides == @strides
+  claim result.shape() == @shape().with_item_at(depth, min(passes, @lengths[depth] - first))
+  claim every k in 0..n { result.starts[k] == @starts[k] + first * @strides[k][depth] }
+  claim if depth == 0 and passes > 0 and @is_bounded() { result.is_bounded() }
 
   var part = copy self
   part.lengths[depth] = min(passes, @lengths[depth] - first)
@@ -218,15 +264,17 @@ pub fn Walk.part(self, depth: Size, first: Size, passes: Size) -> Walk<n, room> 
 // Makes one loop of any two that run together in every operand. The order of visits is unchanged.
 pub inline fn Walk.merge(edit self) {
   claim @is_like(old self)
+  claim never panics
 
   proof like_itself(self)
   for i in reverse 1..@depth {
-    invariant @is_like(old self)
+    invariant @is_like(old self) and (i <= @depth or i <= 1)
 
     if not @runs_into(i - 1, i) { continue }
 
     // With strides of zero, two lengths can make more than any buffer's size.
-    length = Size.of(@lengths[i - 1] * @lengths[i]) else continue
+    count = @lengths[i - 1].checked_mul(@lengths[i]) else continue
+    length = Size.of(count) else continue
     spec unmerged = self
     @replace_pair(i - 1, length)
     proof merging_keeps(unmerged, self, i - 1)
@@ -258,7 +306,8 @@ inline fn Walk.replace_pair(edit self, i: Size, length: Size) {
 
 inline fn Walk.runs_into(self, outer: Size, inner: Size) -> Bool {
   for operand in 0..n {
-    if @strides[operand][outer] != @lengths[inner] * @strides[operand][inner] { return false }
+    run = @lengths[inner].checked_mul(@strides[operand][inner])
+    if run != @strides[operand][outer] { return false }
   }
 
   true

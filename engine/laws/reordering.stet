@@ -161,3 +161,21 @@ pub proof fn likeness_carries<n, room>(a: Walk<n, room>, b: Walk<n, room>, c: Wa
   require b.is_like(a), c.is_like(b)
   claim c.is_like(a)
 }
+
+pub proof fn likeness_is_bounded<n, room>(a: Walk<n, room>, b: Walk<n, room>) {
+  require a.is_bounded(), b.is_like(a)
+  claim b.is_bounded()
+
+  prove every k in 0..n { b.layout(k).is_bounded() } by {
+    low = a.starts[k] + least_distance(a.shape(), a.steps(k))
+    high = a.starts[k] + greatest_distance(a.shape(), a.steps(k))
+    prove every at: Position {
+      if a.has(at.indexes) { low <= a.address(k, at.indexes) <= high }
+    } by {
+      distance_is_bounded(a.shape(), a.steps(k), at.indexes)
+    }
+
+    prove a.layout(k).is_bounded() and a.covers(b)
+    ends_are_within(b.shape(), b.steps(k), low - b.starts[k], high - b.starts[k])
+  }
+}

@@ -142,3 +142,50 @@ pub proof fn likeness_follows<n, room>(layouts: [Layout; n], a: Walk<n, room>, b
   require n > 0, a.follows(layouts), b.is_like(a)
   claim b.follows(layouts)
 }
+
+proof fn loops_have_room(lengths: [Size], room: Int) {
+  require 0 < count_of(lengths) <= Int.max_value(), lengths.size <= room or room >= any_loops
+  claim without_ones(lengths, lengths).size <= room
+
+  ones_dont_count(lengths)
+}
+
+// A stretched layout only ever gives its own elements.
+pub proof fn stretched_is_own(layout: Layout, to: Layout, position: [Int]) {
+  require stretches(layout, to), is_position(to.lengths, position)
+  claim is_position(layout.lengths, layout.own_position(position))
+
+  position_by_axes(to.lengths, position)
+  position_by_axes(layout.lengths, layout.own_position(position))
+}
+
+// So each operand of a walk stays within its layout's span.
+pub proof fn follower_is_within<n, room>(walk: Walk<n, room>, layouts: [Layout; n], k: Int) {
+  spec layout = layouts[k]
+  spec low = layout.start + least_distance(layout.lengths, layout.strides)
+  spec high = layout.start + greatest_distance(layout.lengths, layout.strides)
+
+  require 0 <= k < n, walk.follows(layouts), stretches(layout, layouts[0])
+  require count_of(layouts[0].lengths) > 0
+
+  claim low <= walk.starts[k] + least_distance(walk.shape(), walk.steps(k))
+  claim walk.starts[k] + greatest_distance(walk.shape(), walk.steps(k)) <= high
+
+  prove every at: Position {
+    if is_position(layouts[0].lengths, at.indexes) {
+      low <= layout.stretched_address(at.indexes) <= high
+    }
+  } by {
+    stretched_is_own(layout, layouts[0], at.indexes)
+    distance_is_bounded(layout.lengths, layout.strides, layout.own_position(at.indexes))
+  }
+
+  ends_are_within(walk.shape(), walk.steps(k), low - walk.starts[k], high - walk.starts[k])
+}
+
+pub proof fn follower_is_bounded<n, room>(walk: Walk<n, room>, layouts: [Layout; n]) {
+  require can_walk(layouts, room), walk.follows(layouts)
+  claim walk.is_bounded()
+
+  prove every k in 0..n { walk.layout(k).is_bounded() } by { follower_is_within(walk, layouts, k) }
+}
