@@ -6,7 +6,7 @@ import ./kernels
 import ./layout { Layout, Span }
 import ./matrices
 import ./operands { Operation }
-import ./plan { Plan }
+import ./plan { Plan, still_spares }
 import ./ranges { holds_all, is_integer }
 import ./tiles { Capacity, most_in }
 import ./view { Argument, Input, Problem, View }
@@ -44,6 +44,10 @@ fn combine_in<room>(
 ) fails Problem {
   proved require output.shape.size <= room or room >= any_loops
   claim if fails { buffer == old buffer }
+  claim before Plan<3, room>.write(examined, _, _, _, _, _, _) {
+    examined.writes(output) and examined.serves(1, left) and examined.serves(2, right)
+  }
+
   claim before Plan.write(can_overflow: is_checked) { is_checked or not is_integer(output.element) }
 
   out_layout = output.layout(buffer.size, :output)
@@ -56,7 +60,9 @@ fn combine_in<room>(
 
   var plan = Plan<3, room>.new([out_layout, left_layout, right_layout], element.size)
   plan.protect(1, left, left_layout, one_element(left))
+  spec earlier = plan
   plan.protect(2, right, right_layout, one_element(right))
+  proof still_spares(earlier, plan, 2, 1, left_layout, element.size)
 
   most = most_in(capacity, element.size)
   combiner = Combiner { operation, element, few: few_in(capacity) }
@@ -90,6 +96,10 @@ fn convert_in<room>(edit buffer: [u8], output: View, input: Input, capacity: Cap
     fails Problem {
   proved require output.shape.size <= room or room >= any_loops
   claim if fails { buffer == old buffer }
+  claim before Plan<2, room>.write(examined, _, _, _, _, _, _) {
+    examined.writes(output) and examined.serves(1, input)
+  }
+
   claim before Plan.write(can_overflow: is_checked) {
     is_checked or not is_integer(output.element) or holds_all(output.element, input.view.element, 1)
   }

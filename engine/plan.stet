@@ -1,17 +1,20 @@
 // What every operation shares: examining the views, looking for overflow, and writing the output.
 
+part laws/sparing
+
 import hint
 import ./apart
 import ./blocks { Source }
 import ./copying
-import ./layout { Layout, Span }
+import ./layout { Layout, Span, greatest_distance, is_position, least_distance }
 import ./order { Order }
+import ./positions { Position }
 import ./prefetching
 import ./scratch { Room, Scratch }
 import ./sweeps { Sweep }
 import ./tiles { Tile, Tiling, usual_capacity }
-import ./view { Buffer, Input, Problem, resolved }
-import ./walk { Walk, can_walk, follower_is_bounded, likeness_follows }
+import ./view { Buffer, Input, Problem, View, resolved }
+import ./walk { Walk, can_walk, follower_is_bounded, likeness_follows, stretched_is_own }
 
 // The output is operand 0, and its elements have `size` bytes.
 pub type Plan<n, room> {
@@ -24,11 +27,78 @@ pub type Plan<n, room> {
 }
   // The walk that's examined, and then written, has just the caller's addresses.
   claim can_walk(@layouts, room) and @by_address.follows(@layouts) and @by_address.is_bounded()
+  claim @size > 0 and order.is_spread_out(@by_address.layout(0), @size)
+
+// Whether the plan's order may come to the position `first` before it comes to `second`.
+spec fn Plan.may_go_from(self, first: [Int], second: [Int]) -> Bool {
+  @by_address.has(first)
+    and @by_address.has(second)
+    and ((@order is not :descending and order.precedes(first, second))
+      or (@order is not :ascending and order.precedes(second, first)))
+}
+
+// Whether the plan never writes on an element of `whole`, of `size` bytes, that's within the
+// operand's reach at a position that may still be to come. This is rule 1 of NOTES.md.
+pub spec fn Plan.spares(self, operand: Int, whole: Layout, size: Int) -> Bool {
+  opaque
+  0 <= operand < n and every first: Position, second: Position, item: Position {
+    written = @by_address.address(0, first.indexes)
+    read = whole.address(item.indexes)
+    offset = read - @by_address.address(operand, second.indexes)
+    if @may_go_from(first.indexes, second.indexes)
+        and is_position(whole.lengths, item.indexes)
+        and @reaches[operand].low <= offset
+        and offset + size - 1 <= @reaches[operand].high {
+      written + @size <= read or read + size <= written
+    }
+  }
+}
+
+// Whether the plan is `earlier`, but for the reach of one operand and perhaps a stricter order.
+spec fn Plan.narrows(self, earlier: Plan<n, room>, operand: Int) -> Bool {
+  @layouts == earlier.layouts
+    and @size == earlier.size
+    and @by_address == earlier.by_address
+    and (earlier.order is :any or @order == earlier.order)
+    and every k in 0..n { k == operand or @reaches[k] == earlier.reaches[k] }
+}
+
+// Whether the plan is for just this caller's view, and spares the view if it's in the output's
+// buffer.
+pub spec fn Plan.serves(self, operand: Int, input: Input) -> Bool {
+  size = input.view.element.size
+  0 <= operand < n
+    and input.view.is_laid_out_as(@layouts[operand])
+    and @reaches[operand] == Span { low: 0, high: size - 1 }
+    and (input.buffer is :separate(_) or @spares(operand, @layouts[operand], size))
+}
+
+// The same for a reduction, whose operand has just the kept axes, and reaches over all the others.
+pub spec fn Plan.serves_in_part(self, operand: Int, input: Input) -> Bool {
+  View { element, offset, shape, strides } = input.view
+  if not (0 <= operand < n) or shape.size != strides.size { return false }
+
+  (kept, reach) = (@layouts[operand], @reaches[operand])
+  whole = Layout { start: offset, lengths: shape, strides }
+  kept.start == offset
+    and least_distance(kept.lengths, kept.strides) + reach.low == least_distance(shape, strides)
+    and greatest_distance(kept.lengths, kept.strides) + reach.high
+      == greatest_distance(shape, strides) + element.size - 1
+    and (input.buffer is :separate(_) or @spares(operand, whole, element.size))
+}
+
+pub spec fn Plan.writes(self, output: View) -> Bool {
+  n > 0 and output.is_laid_out_as(@layouts[0]) and @size == output.element.size
+}
 
 // The layouts are the output's and then the inputs', as `Walk.of` needs them.
 pub inline fn Plan.new(layouts: [Layout; n], size: Size) -> Plan<n, room> fails Problem {
   require n > 0
-  proved require can_walk(layouts, room)
+  proved require can_walk(layouts, room), size > 0
+  claim if succeeds {
+    every reach in result.reaches { reach == Span { low: 0, high: size - 1 } }
+  }
+
   claim if succeeds {
     result.layouts == layouts and result.size == size and result.order is :any
   }
@@ -54,17 +124,25 @@ pub inline fn Plan.protect(edit self, operand: Size, input: Input, whole: Layout
     fails Problem {
   require operand < n
   proved require order.is_near(reads), whole.is_bounded()
+  claim if succeeds { @narrows(old self, operand) and @reaches[operand] == reads }
+  claim if succeeds and input.buffer is :same_as_output {
+    @spares(operand, whole, input.view.element.size)
+  }
+
   claim never panics
 
   @reaches[operand] = reads
   if input.buffer is :separate(_) { return }
 
+  size = input.view.element.size
   needed = order.safe_order(@by_address.layout(0), @size, @by_address.layout(operand), reads)
-  if needed == :any or apart.are_apart(@layouts[0], @size, whole, input.view.element.size) {
+  if needed != :any and apart.are_apart(@layouts[0], @size, whole, size) {
+    proof apart_is_spared(self, operand, whole, size)
     return
   }
 
   @order = order.both(@order, needed else fail :unsafe_overlap) else fail :unsafe_overlap
+  proof order_spares(self, operand, whole, size)
 }
 
 // Writes the whole output, or none of it. `buffers` has each operand's, and a tile has up to `most`

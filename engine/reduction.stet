@@ -41,6 +41,25 @@ fn reduce_in<room>(
   proved require input.view.shape.size <= room or room >= any_loops
   claim if fails { buffer == old buffer }
 
+  // An empty input is never read. Its answers are written by a conversion.
+  spec is_empty = count_of(input.view.shape) == 0
+  claim before Plan<2, room>.write(examined, _, _, _, _, _, _) {
+    is_empty or (examined.writes(output) and examined.serves_in_part(1, input))
+  }
+
+  // The search for overflow is decided by the count of the terms in one answer.
+  claim before can_overflow(how, from, to, count) {
+    how == reduction
+      and from == input.view.element
+      and to == output.element
+      and count > 0
+      and count * count_of(output.shape) == count_of(input.view.shape)
+  }
+
+  claim before Plan.write(can_overflow: is_checked) {
+    is_empty or (last can_overflow returned answer and answer == is_checked)
+  }
+
   out_layout = output.layout(buffer.size, :output)
   in_layout = input.view.layout(input.buffer_size(buffer.size), :input)
   (kept_axes, reduced_axes) = split(in_layout, axes, out_layout)

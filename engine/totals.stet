@@ -6,7 +6,7 @@ import ./blocks { Block, Shape, Source }
 import ./copying
 import ./folding { Fold, Reduction }
 import ./kernels { Format }
-import ./layout { Layout }
+import ./layout { Layout, count_of }
 import ./prefetching
 import ./ranges { highest, holds_all, is_integer, lowest }
 import ./scratch { Reader, Room, Totals }
@@ -25,6 +25,9 @@ pub type Reducer<room> {
   is_large: Bool,
 }
 
+// The number of terms in each total.
+pub spec fn Reducer.term_count(self) -> Int { count_of(@terms.shape()) }
+
 // `reduced` has the input's axes that are being reduced. An inner loop gets up to `most` elements.
 pub fn Reducer.new(
   reduction: Reduction,
@@ -34,6 +37,7 @@ pub fn Reducer.new(
   most: Size,
 ) -> Reducer<room> {
   proved require can_walk([reduced], room)
+  claim result.term_count() == count_of(reduced.lengths)
 
   var alone = Walk<1, room>.of([reduced])
   proof follower_is_bounded(alone, [reduced])
@@ -71,7 +75,7 @@ fn Reducer.format(self) -> Format {
     if @element is :i64 | :u64 {
       total == @element
     } else {
-      total is :i64 and (@terms.count() == 0 or holds_all(:i64, @element, @terms.count()))
+      total is :i64 and (@term_count() == 0 or holds_all(:i64, @element, @term_count()))
     }
   }
 

@@ -98,6 +98,10 @@ Problem is Shown {
   }
 }
 
+pub spec fn View.is_laid_out_as(self, layout: Layout) -> Bool {
+  layout.start == @offset and layout.lengths == @shape and layout.strides == @strides
+}
+
 // Checks the view against its buffer. Unless the layout that this returns is empty, the buffer's
 // size bounds each of its addresses, and each stride of an axis that has several elements.
 pub inline fn View.layout(self, buffer_size: Size, which: Argument) -> Layout fails Problem {
@@ -105,10 +109,7 @@ pub inline fn View.layout(self, buffer_size: Size, which: Argument) -> Layout fa
     result.is_empty() or result.is_inside(@element.size, buffer_size)
   }
 
-  claim if succeeds {
-    result.start == @offset and result.lengths == @shape and result.strides == @strides
-  }
-
+  claim if succeeds { @is_laid_out_as(result) }
   claim if succeeds { count_of(@shape) <= Int.max_value() }
   claim never panics
 
