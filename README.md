@@ -41,7 +41,11 @@ Each begins with the buffer to write and the output's view. **Offsets and stride
 
 **Broadcasting.** Inputs are lined up with the output at their last axes, and an axis that's missing or of length one is stretched. `reduce` stretches nothing. Its output has the input's shape, with the reduced axes either left out or of length one.
 
-**Overlap.** An input that's in the output's buffer says `SameAsOutput`. The answers are always as if every input had been read first. Working in place, shifting, packing, widening, and using other fields or blocks of the same buffer are accepted. Reversing or transposing an array onto itself is refused as `UnsafeOverlap`, and so is `u[i] = u[i - 1] + u[i + 1]`. Write those to another buffer.
+**Overlap.** An input that's in the output's buffer says `SameAsOutput`. The answers are always as if every input had been read first. There are two ways for one to be accepted:
+- It shares no byte with the output, as with other fields, blocks or ghost layers of the same array. That's decided by a search, which always succeeds if the two views' counts of elements multiply to 65,536 or less. It may give up on larger ones whose strides have little in common, and then they count as overlapping.
+- What's read for each answer never begins before that answer's element, or else never ends after it. That covers working in place, shifting, and packing or widening from the same first byte. If the output's elements have gaps between them, a read may stray by the smallest gap. Two inputs that overlap the output can't stray to opposite sides.
+
+Anything else is refused as `UnsafeOverlap`, such as reversing or transposing an array onto itself, or `u[i] = u[i - 1] + u[i + 1]`. Write those to another buffer.
 
 **Overflow.** Every integer answer is exact. If one doesn't fit the output's type, the call fails with `Overflow` and the first such position, in row-major order.
 

@@ -43,6 +43,19 @@ test "an output that's shifted either way sees the old values" {
   expect forward == [3, 5, 7, 9, 5] and backward == [1, 3, 5, 7, 9]
 }
 
+test "alternate fields are written from the others in the rows above and below" {
+  var data = counting(20)
+  (above, below) = (in_place(at(1, [2, 2], [5, 2])), in_place(at(11, [2, 2], [5, 2])))
+  add(edit data, at(5, [2, 2], [5, 2]), above, below)
+  expect data[5..15] == [2 + 12, 7, 4 + 14, 9, 10, 7 + 17, 12, 9 + 19, 14, 15]
+}
+
+test "both ghost columns of a periodic grid are filled in one call" {
+  var data = counting(10)
+  convert(edit data, at(0, [2, 2], [5, 4]), in_place(at(3, [2, 2], [5, -2])))
+  expect data == [4, 2, 3, 4, 2, 9, 7, 8, 9, 7]
+}
+
 test "an overlap with no safe order is refused" {
   var data = counting(5)
   (all, reversed) = (at(0, [5], [1]), at(4, [5], [-1]))

@@ -4,10 +4,22 @@ import ./layout {
   Layout, Span, distance, distance_is_bounded, greatest_distance, is_position, least_distance,
   reaches_are_bounded,
 }
+import ./positions { Position }
+import ./weaving { longest_below }
 
-// True only if no element of `a` touches one of `b`. It can miss views that are woven together
-// irregularly, since deciding that in general is a knapsack problem. Neither may be empty.
+// True only if no element of `a` touches one of `b`. It can miss large views that are woven
+// together irregularly, since deciding that in general is a knapsack problem. Neither may be empty.
 pub fn are_apart(a: Layout, a_size: Size, b: Layout, b_size: Size) -> Bool {
+  proved require a.is_bounded(), b.is_bounded()
+  claim never panics
+  claim terminates
+
+  are_plainly_apart(a, a_size, b, b_size)
+    or weaving.miss_each_other(a, a_size, b, b_size, weaving.most_tries)
+}
+
+// Whether the views' ends don't meet, or the views keep to separate bands.
+fn are_plainly_apart(a: Layout, a_size: Size, b: Layout, b_size: Size) -> Bool {
   proved require a.is_bounded(), b.is_bounded()
   claim never panics
   claim terminates
@@ -27,23 +39,6 @@ pub fn are_apart(a: Layout, a_size: Size, b: Layout, b_size: Size) -> Bool {
     period = if period == 0 { stride } else { period.gcd(stride) }
     if keep_to_bands(a, a_size, b, b_size, period) { return true }
   }
-}
-
-// The size of the longest stride that's followed and is shorter than `limit`, or else zero.
-fn longest_below(layout: Layout, limit: Int) -> Int {
-  proved require layout.is_bounded()
-  claim 0 <= result <= 1 << 56 and (result == 0 or result < limit)
-  claim never panics
-
-  proof reaches_are_bounded(layout.lengths, layout.strides)
-  var longest = 0
-  for i, length in layout.lengths {
-    if length > 1 and layout.strides[i].abs() < limit {
-      longest = max(longest, layout.strides[i].abs())
-    }
-  }
-
-  longest
 }
 
 // Lays the buffer out in rows of `period` bytes, and tests whether the views keep to separate bands
@@ -100,6 +95,11 @@ pub proof fn apart_is_separate(
   claim if are_apart(a, a_size, b, b_size) {
     are_separate(a.address(in_a), a_size, b.address(in_b), b_size)
   }
+
+  // The search's own claim covers this pair.
+  (at_a, at_b) = (Position { indexes: in_a }, Position { indexes: in_b })
+  prove are_separate(a.address(in_a), a_size, b.address(in_b), b_size)
+    or weaving.touch(a, a_size, at_a, b, b_size, at_b)
 
   // The first test needs each element inside its span,
   distance_is_bounded(a.lengths, a.strides, in_a)

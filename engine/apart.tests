@@ -25,17 +25,38 @@ test "every second row of one block is apart from every third row of another" {
   expect apart(laid_out(0, [(6, 128), (4, 8)]), 8, laid_out(32, [(4, 192), (4, 8)]), 8)
 }
 
+test "alternate fields of long rows are apart, even from those of other rows" {
+  evens = laid_out(40, [(1 << 40, 40), (2, 16)])
+  expect apart(evens, 8, laid_out(each(8, 88), [(1 << 40, 40), (2, 16)]), 8)
+  expect not apart(evens, 8, laid_out(each(9, 16, 87), [(1 << 40, 40), (2, 16)]), 8)
+}
+
+test "both ghost layers along any axis of a large grid are apart from the cells that they copy" {
+  (axis, width) = (each(0..4), each(1, 3))
+  strides = [8 << 36, 8 << 24, 8 << 12, 8]
+  others = strides.filter(stride => stride != strides[axis]).map(stride => (4096, stride))
+  (step, inside) = (strides[axis], 4096 - 2 * width)
+  ghosts = laid_out(0, others + [(2, (inside + width) * step), (width, step)])
+  cells = laid_out(inside * step, others + [(2, (width - inside) * step), (width, step)])
+  expect apart(ghosts, 8, cells, 8)
+  expect not apart(ghosts, 8, Laid { ..cells, start: cells.start + step }, 8)
+}
+
 type Axes = List<(Length, Stride)> where it.size <= 2
 
 fn drawn(start: Int, axes: Axes) -> Laid {
   laid_out(start, axes.map(((length, stride)) => (length, stride)))
 }
 
-test "views that share a byte are never apart" (a_axes: Axes, b_axes: Axes, start: Stride) {
+test "small views are apart just when they share no byte" (
+  a_axes: Axes,
+  b_axes: Axes,
+  start: Stride,
+) {
   (a, b) = (drawn(0, a_axes), drawn(start, b_axes))
   touch =
     addresses_of(a.layout()).any(p => addresses_of(b.layout()).any(q => p < q + 1 and q < p + 2))
-  expect not (touch and apart(a, 2, b, 1))
+  expect apart(a, 2, b, 1) == not touch
 }
 
 // The plain way to list the periods, which needs memory.
@@ -59,6 +80,6 @@ test "every common divisor of the longest strides is tried" (a_axes: Axes, b_axe
     ends_meet = p[0] <= q[q.size - 1] and q[0] <= p[p.size - 1]
     have_bands = periods(a, b)
       .any(period => period > 0 and keep_to_bands(a.layout(), 1, b.layout(), 1, period))
-    expect apart(a, 1, b, 1) == (have_bands or not ends_meet)
+    expect are_plainly_apart(a.layout(), 1, b.layout(), 1) == (have_bands or not ends_meet)
   }
 }

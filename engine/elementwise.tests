@@ -1,5 +1,5 @@
 import random { Rng }
-import ./model { Kind, compare, value_at }
+import ./model { Kind, compare, same_place, value_at }
 import ./samples { any_bytes, any_home, any_operand, any_output, any_shape, one_of }
 import ./values
 import ./view { Element }
@@ -20,7 +20,7 @@ fn try_combining(edit rng: Rng) -> Kind {
     if operation is :add { values.sum_of(x, y) } else { values.product_of(x, y) }
   })
 
-  compare(buffer, output, [left, right], expected, (edit bytes, capacity) => {
+  compare(buffer, output, [left, right], same_place, expected, (edit bytes, capacity) => {
     combine(operation, edit bytes, output, left, right, capacity)
   })
 }
@@ -46,7 +46,7 @@ fn try_converting(edit rng: Rng) -> Kind {
   (output, input) = (out.view(), source.input(home))
 
   expected = model.expected(buffer, output, position => value_at(input, buffer, position))
-  compare(buffer, output, [input], expected, (edit bytes, capacity) => {
+  compare(buffer, output, [input], same_place, expected, (edit bytes, capacity) => {
     convert(edit bytes, output, input, capacity)
   })
 }

@@ -67,16 +67,41 @@ fn shares_a_byte(output: View, input: Input) -> Bool {
   input.buffer is :same_as_output and Set.of(bytes_of(output)).has_any(Set.of(bytes_of(input.view)))
 }
 
-// The library may refuse what it can't show to be safe, but not views whose ends don't even meet.
-fn may_be_refused(output: View, input: Input) -> Bool {
-  if input.buffer is :separate(_) { return false }
-
-  (written, read) = (bytes_of(output).sorted(), bytes_of(input.view).sorted())
-  not written.is_empty()
-    and not read.is_empty()
-    and written[0] <= read[read.size - 1]
-    and read[0] <= written[written.size - 1]
+// The fewest bytes that are left free between two of the output's elements.
+fn least_gap(output: View) -> Int? {
+  starts = positions_of(output.shape).map(position => address_of(output, position)).sorted()
+  gaps = List.filled_by(
+    max(0, starts.size - 1),
+    i => starts[i + 1] - starts[i] - size_of(output.element),
+  )
+  gaps.min()
 }
+
+// README.md's rule for which overlaps are accepted. `places` gives the positions of an input that
+// go into the answer at a position of the output.
+fn is_accepted(output: View, inputs: [Input], places: fn([Size]) -> List<List<Size>>) -> Bool {
+  gap = least_gap(output) else return true
+  var is_ever_behind = false, is_ever_ahead = false
+  for input in inputs {
+    if not shares_a_byte(output, input) { continue }
+
+    for position in positions_of(output.shape) {
+      written = address_of(output, position)
+      for place in places(position) {
+        read = address_of(input.view, place)
+        if read < written - gap { is_ever_behind = true }
+        if read + size_of(input.view.element) > written + size_of(output.element) + gap {
+          is_ever_ahead = true
+        }
+      }
+    }
+  }
+
+  not (is_ever_behind and is_ever_ahead)
+}
+
+// An answer that isn't a reduction's comes from the same position of each input.
+pub fn same_place(position: [Size]) -> List<List<Size>> { [copy position] }
 
 // Many tiles of one element, tiles that end partway along a row, and one tile for everything.
 const capacities = [1, 3, 8, 24, 64, 256, 32_768]
@@ -84,23 +109,21 @@ const capacities = [1, 3, 8, 24, 64, 256, 32_768]
 // What a drawn call turned out to try.
 pub type Kind = plain | overlapped | overflowed | refused
 
-// Expects `call` to do as the model does with every size of tile, unless it's fair to refuse it.
+// Expects `call` to do as the model does with every size of tile. `places` is as above.
 pub fn compare(
   buffer: [u8],
   output: View,
   inputs: [Input],
-  wanted: Outcome,
+  places: fn([Size]) -> List<List<Size>>,
+  if_accepted: Outcome,
   call: fn(edit [u8], Capacity) fails Problem,
 ) -> Kind {
+  wanted = if is_accepted(output, inputs, places) { if_accepted } else { :refused(:unsafe_overlap) }
   for capacity in capacities {
-    outcome = observed(buffer, (edit bytes) => call(edit bytes, capacity))
-    if outcome == :refused(:unsafe_overlap) and inputs.any(input => may_be_refused(output, input)) {
-      return :refused
-    }
-
-    expect outcome == wanted
+    expect observed(buffer, (edit bytes) => call(edit bytes, capacity)) == wanted
   }
 
+  if wanted == :refused(:unsafe_overlap) { return :refused }
   if wanted is :overflowed(_) { return :overflowed }
   if inputs.any(input => shares_a_byte(output, input)) { :overlapped } else { :plain }
 }

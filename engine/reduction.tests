@@ -36,6 +36,12 @@ fn without(axes: [Size], items: [Size], filler: Size?) -> List<Size> {
   rest
 }
 
+// The positions of the input that go into the answer at one position of the output.
+fn places_of(shape: [Size], axes: [Size], keeps_axes: Bool, position: [Size]) -> List<List<Size>> {
+  positions_of(shape)
+    .filter(place => without(axes, place, if keeps_axes { 0 } else { none }) == position)
+}
+
 fn try_reducing(edit rng: Rng) -> Kind {
   reduction = one_of(edit rng, Reduction.all)
   from = one_of(edit rng, Element.all)
@@ -52,21 +58,23 @@ fn try_reducing(edit rng: Rng) -> Kind {
   (output, input) = (out.view(), source.input(home))
 
   has_no_answer = reduction is :min | :max and shape.has(0) and not out.shape.has(0)
-  everywhere = positions_of(shape)
   expected = if has_no_answer {
     :refused(:nothing_to_compare)
   } else {
     model.expected(buffer, output, position => {
-      places = everywhere.filter(
-        place => without(axes, place, if keeps_axes { 0 } else { none }) == position
-      )
+      places = places_of(shape, axes, keeps_axes, position)
       plain_reduce(reduction, places.map(place => value_at(input, buffer, place)))
     })
   }
 
-  compare(buffer, output, [input], expected, (edit bytes, capacity) => {
-    reduce(reduction, edit bytes, output, input, axes, capacity)
-  })
+  compare(
+    buffer,
+    output,
+    [input],
+    position => places_of(shape, axes, keeps_axes, position),
+    expected,
+    (edit bytes, capacity) => { reduce(reduction, edit bytes, output, input, axes, capacity) },
+  )
 }
 
 test "reducing agrees with the model" (seed: Int) {

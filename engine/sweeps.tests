@@ -1,5 +1,5 @@
 import ./elementwise
-import ./model { compare, value_at }
+import ./model { compare, same_place, value_at }
 import ./values { sum_of }
 import ./view { Input, View }
 
@@ -40,7 +40,7 @@ test "a sum that's written in parts agrees with the model, wherever its inputs a
     sum_of(value_at(left, buffer, position), value_at(right, buffer, position))
   })
 
-  kind = compare(buffer, output, [left, right], expected, (edit bytes, capacity) => {
+  kind = compare(buffer, output, [left, right], same_place, expected, (edit bytes, capacity) => {
     elementwise.combine(:add, edit bytes, output, left, right, capacity)
   })
 

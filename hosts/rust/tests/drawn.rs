@@ -206,8 +206,34 @@ impl Dice {
 
 type Outcome = Result<(), stet::Error<Problem>>;
 
-/// Expects the call to write `answers`, or name the first that doesn't fit, unless it's fair to
-/// refuse it. Returns 0, 1 or 2 for those three.
+/// README.md's rule for which overlaps are accepted.
+fn is_accepted(output: &Sample, inputs: &[&Sample]) -> bool {
+    let (size, mut starts) = (size_of(output.element), output.addresses(&output.shape));
+    starts.sort_unstable();
+    let Some(gap) = starts.windows(2).map(|pair| pair[1] - pair[0] - size).min() else {
+        return true;
+    };
+
+    let mut is_written = vec![false; output.span().end];
+    starts.iter().for_each(|&at| is_written[at..at + size].fill(true));
+    let (mut is_ever_behind, mut is_ever_ahead) = (false, false);
+    for input in inputs.iter().filter(|input| input.own.is_none()) {
+        // Either the input is stretched, or it's reduced and the output is.
+        let shape: Vec<_> =
+            input.shape.iter().zip(&output.shape).map(|(&m, &n)| m.max(n)).collect();
+        let (reads, in_size) = (input.addresses(&shape), size_of(input.element));
+        if reads.iter().any(|&at| (at..at + in_size).any(|i| is_written.get(i) == Some(&true))) {
+            for (read, written) in reads.into_iter().zip(output.addresses(&shape)) {
+                is_ever_behind |= read + gap < written;
+                is_ever_ahead |= read + in_size > written + size + gap;
+            }
+        }
+    }
+    !(is_ever_behind && is_ever_ahead)
+}
+
+/// Expects the call to write `answers`, or name the first that doesn't fit, or be refused by that
+/// rule. Returns 0, 1 or 2 for those three.
 fn compare(
     buffer: &[u8],
     output: &Sample,
@@ -235,20 +261,16 @@ fn compare(
             assert_eq!(Some(index), unfit, "{case}");
             (1, buffer)
         }
-        Err(stet::Error::Failed(Problem::UnsafeOverlap)) => {
-            let written = output.span();
-            let mut spans = inputs.iter().filter(|input| input.own.is_none()).map(|i| i.span());
-            assert!(spans.any(|read| read.start < written.end && written.start < read.end));
-            (2, buffer)
-        }
+        Err(stet::Error::Failed(Problem::UnsafeOverlap)) => (2, buffer),
         other => panic!("{other:?} for {case}"),
     };
+    assert_eq!(kind != 2, is_accepted(output, inputs), "{case}");
     assert!(got == wanted, "{case}");
     kind
 }
 
-/// Makes 1,000 calls a round, and counts the first round's by kind. The tests' counts are from the
-/// library before it was tuned, so they also show that it refuses no more than it did.
+/// Makes 1,000 calls a round, and counts the first round's by kind. The tests pin those counts, to
+/// show that each kind is well tried.
 fn kinds_of(draw: impl Fn(&mut Dice) -> usize) -> [usize; 3] {
     let rounds = std::env::var("ROUNDS").map_or(1, |rounds| rounds.parse().expect("a number"));
     let kinds: Vec<usize> = (0..1000 * rounds).map(|seed| draw(&mut Dice(seed << 32))).collect();
@@ -270,7 +292,7 @@ fn adding_and_multiplying_agree_with_the_model() {
             call(bytes, &output.view(), &left.input(), &right.input())
         })
     });
-    assert_eq!(kinds, [749, 108, 143]);
+    assert_eq!(kinds, [753, 108, 139]);
 }
 
 #[test]
@@ -320,5 +342,5 @@ fn reducing_agrees_with_the_model() {
             reduce(bytes, &output.view(), &input.input(), how, &axes)
         })
     });
-    assert_eq!(kinds, [847, 78, 75]);
+    assert_eq!(kinds, [848, 78, 74]);
 }
