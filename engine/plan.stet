@@ -12,7 +12,7 @@ import ./positions { Position }
 import ./prefetching
 import ./scratch { Room, Scratch }
 import ./sweeps { Sweep }
-import ./tiles { Tile, Tiling, usual_capacity }
+import ./tiles { Tile, Tiling, tiles_are_in_order, usual_capacity }
 import ./view { Buffer, Input, Problem, View, resolved }
 import ./walk { Walk, can_walk, follower_is_bounded, likeness_follows, stretched_is_own }
 
@@ -159,6 +159,9 @@ pub inline fn Plan.write(
   require n > 0
   claim if fails { buffer == old buffer }
 
+  // Only a plan that's safe in any order is written in any.
+  claim if @order is not :any { write_if_fits never called and Sweep.write never called }
+
   if @order is :any and @by_address.depth <= 3 {
     tile = Tile.of(@by_address)
     if tile.shape.count() <= most {
@@ -227,15 +230,24 @@ fn Plan.write_in_order(
   write: pure fn(edit Scratch, edit [u8], Tile<n>, [Buffer; n]),
 ) {
   require n > 0
+  proved require @order is not :any
+
+  // Each turn is taken once, one after another.
+  claim before Plan<n, room>.tile_in_turn(plan, _, turn) {
+    plan == self and turn == Plan.tile_in_turn.calls.size
+  }
+
+  claim if @ordered_tiling(most) returns tiling {
+    Plan.tile_in_turn.calls.size == tiling.pieces_outside(tiling.walk.depth)
+  }
 
   hint.no_inline()
-
-  // The tiles are smaller than usual, since the answers need room in the cache too.
-  tiling = Tiling.in_order(@by_address, max(1, most / 4))
-  count = tiling.count()
+  tiling = @ordered_tiling(most)
   var scratch = Scratch {}, aside = Room<usual_capacity / 4>.unused([])
-  for done in 0..count {
-    var tile = tiling.tile(if @order is :descending { count - 1 - done } else { done })
+  for turn in 0..tiling.count() {
+    invariant Plan.tile_in_turn.calls.size == turn
+
+    var tile = @tile_in_turn(tiling, turn)
     target = replace(edit tile.blocks[0], tile.shape.packed(@size))
     aside.make(tile.shape.count() * @size)
     edit answers = aside.bytes()
@@ -244,6 +256,47 @@ fn Plan.write_in_order(
     source = Source { buffer: :separate(answers), block: tile.blocks[0] }
     copying.copy_block(@size, tile.shape, edit buffer, target, source)
   }
+}
+
+// The tiles are smaller than usual, since the answers need room in the cache too.
+fn Plan.ordered_tiling(self, most: Size) -> Tiling<n, room> {
+  claim result.walk == @by_address and result.is_within(max(1, most / 4)) and result.keeps_order()
+
+  Tiling.in_order(@by_address, max(1, most / 4))
+}
+
+// The number of the tile that's written after `turn` others.
+spec fn Plan.number_in_turn(self, tiling: Tiling<n, room>, turn: Int) -> Int {
+  if @order is :descending { tiling.pieces_outside(tiling.walk.depth) - 1 - turn } else { turn }
+}
+
+fn Plan.tile_in_turn(self, tiling: Tiling<n, room>, turn: Int) -> Tile<n> {
+  proved require tiling.walk == @by_address,
+    tiling.is_sound(),
+    tiling.keeps_order(),
+    tiling.has_number(turn)
+  claim result == tiling.tile(@number_in_turn(tiling, turn))
+
+  tiling.tile(if @order is :descending { tiling.count() - 1 - turn } else { turn })
+}
+
+// From any position of a tile to any of one that's written later is a way that the plan may go, and
+// so one that it spares its inputs in.
+pub proof fn turns_keep_the_order<n, room>(
+  plan: Plan<n, room>,
+  tiling: Tiling<n, room>,
+  turn: Int,
+  later: Int,
+  first: [Int],
+  second: [Int],
+) {
+  require tiling.walk == plan.by_address, tiling.is_sound(), tiling.keeps_order(), turn < later
+  require tiling.walk.has(first), tiling.number_of(first) == plan.number_in_turn(tiling, turn)
+  require tiling.walk.has(second), tiling.number_of(second) == plan.number_in_turn(tiling, later)
+  claim plan.may_go_from(first, second)
+
+  tiles_are_in_order(tiling, first, second)
+  tiles_are_in_order(tiling, second, first)
 }
 
 // The quick order finds some overflow, so this looks again in the caller's order for the first.

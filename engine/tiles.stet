@@ -1,9 +1,14 @@
 // Cuts a walk into tiles that fit in the processor's fastest cache. A tile spans the three
 // innermost loops.
 
+part laws/cutting
+
 import ./blocks { Block, Shape, Source }
+import ./layout { count_of, distance }
+import ./order { precedes }
+import ./positions { position_by_axes }
 import ./view { Buffer }
-import ./walk { Walk }
+import ./walk { Walk, like_itself }
 
 // The most bytes of one operand in a tile, though a tile always has an element. It's a parameter so
 // that tests can cut small arrays into many.
@@ -29,6 +34,10 @@ pub inline fn Tile.source(self, operand: Size, buffers: [Buffer; n]) -> Source {
 
 // The walk's three innermost loops, in the first pass of any others.
 pub inline fn Tile.of<n, room>(walk: Walk<n, room>) -> Tile<n> {
+  claim result.moves_as(walk) and every k in 0..n { result.blocks[k].start == walk.starts[k] }
+  claim result.shape.columns == inner_length(walk, 1) and result.shape.rows == inner_length(walk, 2)
+  claim result.shape.planes == inner_length(walk, 3)
+
   var tile = Tile { shape: Shape { columns: 1 }, blocks: [Block { column: 0 }; n] }
   for operand in 0..n { tile.blocks[operand].start = walk.starts[operand] }
   if walk.depth < 1 { return tile }
@@ -63,11 +72,21 @@ pub fn Tile.item(self, index: Size) -> Tile<n> {
 }
 
 // Each tile takes up to `steps[i]` passes of loop i.
-pub type Tiling<n, room> { walk: Walk<n, room>, steps: [Size; room] }
+pub type Tiling<n, room> { pub readonly walk: Walk<n, room>, steps: [Size; room] }
+
+// Whether the tiles are sound, and none has more than `most` elements.
+pub spec fn Tiling.is_within(self, most: Int) -> Bool {
+  @is_sound() and @step(@walk.depth - 1) * @step(@walk.depth - 2) * @step(@walk.depth - 3) <= most
+}
 
 // Tiles of up to `most` elements that, one after another, visit the positions in just the order
 // that the walk does.
 pub fn Tiling.in_order(walk: Walk<n, room>, most: Size) -> Tiling<n, room> {
+  claim result.walk == walk
+  claim if most > 0 and count_of(walk.shape()) > 0 {
+    result.is_within(most) and result.keeps_order()
+  }
+
   claim never allocates
 
   cut(walk, most, most)
@@ -75,8 +94,11 @@ pub fn Tiling.in_order(walk: Walk<n, room>, most: Size) -> Tiling<n, room> {
 
 // Tiles of up to `most` elements that visit the positions in whichever order is quickest.
 pub fn Tiling.in_any_order(take walk: Walk<n, room>, most: Size) -> Tiling<n, room> {
+  claim result.walk.is_like(walk)
+  claim if most > 0 and count_of(walk.shape()) > 0 { result.is_within(most) }
   claim never allocates
 
+  proof like_itself(walk)
   var turned = take walk
   if crossing_loop(turned) is some((depth, stride)) {
     rows = min(turned.lengths[depth], crossing_rows(stride, most))
@@ -126,8 +148,28 @@ fn crossing_loop<n, room>(walk: Walk<n, room>) -> (Int, Int)? {
 }
 
 fn cut<n, room>(walk: Walk<n, room>, most_columns: Size, most: Size) -> Tiling<n, room> {
+  spec can_cut = 0 < most_columns <= most and count_of(walk.shape()) > 0
+  claim result.walk == walk
+  claim if can_cut { result.is_within(most) }
+  claim if can_cut and most_columns == most { result.keeps_order() }
+
   var steps = [Size(1); room], count = 1
   for depth in reverse max(0, walk.depth - 3)..walk.depth {
+    spec so_far = Tiling { walk, steps }
+
+    invariant every d in 0..depth { steps[d] == 1 }
+    invariant if can_cut {
+      so_far.is_sound()
+        and 1 <= count <= most
+        and count
+          == so_far.step(walk.depth - 1) * so_far.step(walk.depth - 2) * so_far.step(walk.depth - 3)
+    }
+
+    // Once a loop has been cut, over half of the room is gone.
+    invariant if can_cut and most_columns == most {
+      so_far.keeps_order() and (so_far.takes_all_from(depth) or 2 * count > most)
+    }
+
     limit = if depth == walk.depth - 1 { most_columns } else { most / count }
     steps[depth] = min(walk.lengths[depth], limit)
     count *= steps[depth]
@@ -138,17 +180,29 @@ fn cut<n, room>(walk: Walk<n, room>, most_columns: Size, most: Size) -> Tiling<n
 
 // The number of tiles.
 pub fn Tiling.count(self) -> Int {
+  claim if @is_sound() { result == @pieces_outside(@walk.depth) }
+
   var count = 1
-  for depth in 0..@walk.depth { count *= @walk.lengths[depth].ceil_div(@steps[depth]) }
+  for depth in 0..@walk.depth {
+    invariant if @is_sound() { count == @pieces_outside(depth) }
+
+    count *= @walk.lengths[depth].ceil_div(@steps[depth])
+  }
+
   count
 }
 
 // The tiles are numbered in row-major order, and can be asked for in any.
 pub fn Tiling.tile(self, number: Int) -> Tile<n> {
+  claim if @is_sound() and number >= 0 { @has_placed(number, result, 0) }
   claim never allocates
 
   var tile = Tile.of(@walk), rest = number
   for depth in reverse 0..@walk.depth {
+    invariant if @is_sound() and number >= 0 {
+      rest == @outer_piece(number, depth) and @has_placed(number, tile, depth)
+    }
+
     (length, step) = (@walk.lengths[depth], @steps[depth])
     if step == length { continue }
 
