@@ -11,7 +11,7 @@ import ./order { Order }
 import ./positions { Position }
 import ./prefetching
 import ./scratch { Room, Scratch }
-import ./sweeps { Sweep }
+import ./sweeps { Sweep, are_reaches }
 import ./tiles { Tile, Tiling, tiles_are_in_order, usual_capacity }
 import ./view { Buffer, Input, Problem, View, resolved }
 import ./walk { Walk, can_walk, follower_is_bounded, likeness_follows, stretched_is_own }
@@ -27,6 +27,7 @@ pub type Plan<n, room> {
 }
   // The walk that's examined, and then written, has just the caller's addresses.
   claim can_walk(@layouts, room) and @by_address.follows(@layouts) and @by_address.is_bounded()
+  claim are_reaches(@reaches)
   claim @size > 0 and order.is_spread_out(@by_address.layout(0), @size)
 
 // Whether the plan's order may come to the position `first` before it comes to `second`.
@@ -123,7 +124,7 @@ pub inline fn Plan.new(layouts: [Layout; n], size: Size) -> Plan<n, room> fails 
 pub inline fn Plan.protect(edit self, operand: Size, input: Input, whole: Layout, reads: Span)
     fails Problem {
   require operand < n
-  proved require order.is_near(reads), whole.is_bounded()
+  proved require order.is_near(reads), reads.low <= 0 <= reads.high, whole.is_bounded()
   claim if succeeds { @narrows(old self, operand) and @reaches[operand] == reads }
   claim if succeeds and input.buffer is :same_as_output {
     @spares(operand, whole, input.view.element.size)

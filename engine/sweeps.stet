@@ -1,9 +1,12 @@
 // Goes over every tile of a walk, in any order. A large walk is cut into parts along its outermost
 // loop, and the parts are shared among the cores.
 
+part laws/slicing
+
 import hint
 import parallel
-import ./layout { Span }
+import ./layout { Span, distance, distance_is_bounded, greatest_distance, least_distance }
+import ./positions { Position }
 import ./prefetching { is_one_element }
 import ./scratch { Scratch }
 import ./tiles { Tile, Tiling, cache_line }
@@ -26,6 +29,12 @@ pub type Sweep<n, room> {
   most: Size,
   is_large: Bool,
 }
+  claim are_reaches(@reaches)
+
+// Whether every reach takes in its operand's address.
+pub spec fn are_reaches(reaches: [Span]) -> Bool {
+  every reach in reaches { reach.low <= 0 <= reach.high }
+}
 
 pub spec fn Sweep.is_bounded(self) -> Bool { @walk.is_bounded() }
 
@@ -35,6 +44,7 @@ pub fn Sweep.new(
   reaches: [Span; n],
   most: Size,
 ) -> Sweep<n, room> {
+  proved require are_reaches(reaches)
   claim result.is_bounded() == walk.is_bounded()
 
   var fitting = most
@@ -139,11 +149,22 @@ fn Sweep.write_part(
 fn window_of<n, room>(walk: Walk<n, room>, buffers: [Buffer; n], reaches: [Span; n]) -> Span? {
   require n > 0, walk.depth > 0
   proved require walk.is_bounded()
+  claim if result is some(window) {
+    is_window(walk, buffers, reaches, window.low, window.high + 1)
+  }
 
   (first_pass, stride) = (walk.part(0, 0, 1), walk.strides[0][0])
   written = span_of(walk, 0, reaches)
   var slice = span_of(first_pass, 0, reaches), is_within = [false; n]
   for operand in 0..n {
+    invariant every k in 0..n {
+      if is_within[k] {
+        walk.strides[k][0] == stride
+          and slice.low <= lowest(walk, reaches, k, 1)
+          and highest(walk, reaches, k, 1) <= slice.high
+      }
+    }
+
     if buffers[operand] is :separate(_) or not span_of(walk, operand, reaches).meets(written) {
       continue
     }
@@ -168,6 +189,8 @@ fn window_of<n, room>(walk: Walk<n, room>, buffers: [Buffer; n], reaches: [Span;
 fn span_of<n, room>(walk: Walk<n, room>, operand: Size, reaches: [Span; n]) -> Span {
   require operand < n
   proved require walk.is_bounded()
+  claim result.low == lowest(walk, reaches, operand, 0)
+    and result.high == highest(walk, reaches, operand, 0)
 
   span = walk.layout(operand).span()
   Span { low: span.low + reaches[operand].low, high: span.high + reaches[operand].high }
@@ -181,31 +204,83 @@ fn Sweep.write_in_parts(
   after: [u8],
   write: pure fn(edit Scratch, edit [u8], Tile<n>, [Buffer; n]),
 ) {
+  proved require is_window(@walk, @buffers, @reaches, before.size, before.size + window.size)
+
+  (moved, end) = (@moved(before, window.size, after), before.size + window.size)
+  passes = @passes_in_a_part()
+  slice_size = min(passes, @walk.lengths[0]) * @walk.strides[0][0]
+  parallel.each_index(@walk.lengths[0].ceil_div(passes), number => {
+    loan = Loan {
+      before,
+      after,
+      end,
+      first: number * passes,
+      start: before.size + number * slice_size,
+    }
+
+    part = moved.part_in_slice(loan.first, passes)
+    edit slice = window.chunk_up_to(number, slice_size)
+    prove every k in 0..n, at: Position {
+      if part.has(at.indexes) { @lends(moved, part, loan, slice.size, k, at.indexes) }
+    } by {
+      slice_is_enough(self, moved, part, loan, slice.size, passes, k, at.indexes)
+    }
+
+    @write_slice(moved, part, loan, edit slice, write)
+  })
+}
+
+// What one thread is lent of the output's buffer: what's before the window, what's after its `end`,
+// and a slice from `start` on. Its part begins with the pass `first`.
+data Loan { before: [u8], after: [u8], end: Int, first: Int, start: Int }
+
+inline fn Sweep.write_slice(
+  self,
+  moved: Sweep<n, room>,
+  part: Walk<n, room>,
+  loan: Loan,
+  edit slice: [u8],
+  write: pure fn(edit Scratch, edit [u8], Tile<n>, [Buffer; n]),
+) {
+  // The part has the whole sweep's addresses, and is lent all that it reads and writes.
+  proved require every k in 0..n, at: Position {
+    if part.has(at.indexes) { @lends(moved, part, loan, slice.size, k, at.indexes) }
+  }
+
+  moved.write_part(edit slice, part, write)
+}
+
+// The sweep with each operand of the output's buffer in the piece of it that it begins in.
+fn Sweep.moved(self, before: [u8], window_size: Size, after: [u8]) -> Sweep<n, room> {
+  claim @is_moved_to(result, before, after, before.size + window_size, n)
+
   var moved = copy self
   for operand in 0..n {
+    invariant @is_moved_to(moved, before, after, before.size + window_size, operand)
+
     if @buffers[operand] is :separate(_) { continue }
 
     if @walk.starts[operand] < before.size {
       moved.buffers[operand] = :separate(before)
-    } else if @walk.starts[operand] >= before.size + window.size {
+    } else if @walk.starts[operand] >= before.size + window_size {
       moved.buffers[operand] = :separate(after)
-      moved.walk.starts[operand] -= before.size + window.size
+      moved.walk.starts[operand] -= before.size + window_size
     } else {
       moved.walk.starts[operand] -= before.size
     }
   }
 
-  passes = @passes_in_a_part()
-  slice_size = min(passes, @walk.lengths[0]) * @walk.strides[0][0]
-  parallel.each_index(@walk.lengths[0].ceil_div(passes), number => {
-    var part = moved.walk.part(0, number * passes, passes)
-    for operand in 0..n {
-      if moved.buffers[operand] is :same_as_output {
-        part.starts[operand] = moved.walk.starts[operand]
-      }
-    }
+  moved
+}
 
-    edit slice = window.chunk_up_to(number, slice_size)
-    moved.write_part(edit slice, part, write)
-  })
+// Some passes of the outermost loop. Addresses in the window count from the first one's slice.
+fn Sweep.part_in_slice(self, first: Size, passes: Size) -> Walk<n, room> {
+  claim @has_part(result, first, passes)
+
+  var part = @walk.part(0, first, passes)
+  for operand in 0..n {
+    if @buffers[operand] is :same_as_output { part.starts[operand] = @walk.starts[operand] }
+  }
+
+  part
 }
