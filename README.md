@@ -82,4 +82,4 @@ That times the library beside plain, unchecked Rust loops on one thread, with 16
 
 A small add or multiply has a fixed cost of about 0.15 microseconds, and other calls of 0.2 to 0.4. A float sum or product takes each answer's terms in order, so one that has only a few answers uses one core.
 
-**Memory.** A call's scratch space is on the stack, however long its axes are. So call from a thread that has 384 KB of stack left, as Rust's do by default. With less, the call may be refused as `TooDeep` before it begins. Of the heap, 16 KB is enough for a call of up to 64 axes, on any number of threads. A lower `Limits::memory` may stop it as `TooLarge`, but only before it has written anything, so it's safe to try again.
+**Memory.** A call's scratch space is on the stack, however long its axes are. So call from a thread that has 384 KB of stack left, as Rust's do by default. With less, the call may be refused as `TooDeep` before it begins. Of the heap, 32 KB is enough for a call of up to 64 axes, on any number of threads. A lower `Limits::memory` may stop it as `TooLarge`, but only before it has written anything, so it's safe to try again.

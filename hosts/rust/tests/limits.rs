@@ -11,7 +11,7 @@ fn numbers(count: usize) -> Vec<f64> {
     (0..count).map(|i| (i % 1009 + 1) as f64).collect()
 }
 
-/// README.md says that this is enough for a call.
+/// This is enough for a call on four threads. README.md says twice as much, to allow for 64.
 const ENOUGH: u64 = 16 << 10;
 
 /// Makes the call under many limits, on a buffer of `count` numbers. Some limits only just let a
@@ -93,7 +93,29 @@ fn so_is_a_reduction() {
 }
 
 #[test]
-fn so_are_calls_that_compete_for_the_cores() {
+fn so_is_a_reduction_of_64_axes_that_looks_for_overflow() {
+    let (mut shape, mut strides) = ([1; 64], [1; 64]);
+    (shape[0], shape[63], strides[0]) = (100_000, 2, 2);
+    let (terms, input) = (vec![3i64; 200_000], Layout::new::<i64>(0, &shape, &strides));
+    shape[63] = 1;
+    let output = Layout::new::<i32>(0, &shape, &strides);
+    check_limits(100_000, |out| {
+        reduce(out, &output.view(), &input.of(&terms), Reduction::Sum, &[63])
+    });
+}
+
+#[test]
+fn a_large_call_never_begins_without_the_memory_for_its_threads() {
+    // This doesn't depend on timing, as the next test does. The call needs no other memory.
+    let (row, mut data) = (Layout::new::<f64>(0, &[500_000], &[1]), numbers(500_000));
+    let limits = stet::Limits::new().memory(64 * 64).loop_threads(1);
+    let got =
+        limits.run(|| add(bytes_mut(&mut data), &row.view(), &row.in_place(), &row.in_place()));
+    assert!(is_stopped(&got.unwrap_err(), ErrorKind::TooLarge) && data == numbers(500_000));
+}
+
+#[test]
+fn calls_that_compete_for_the_cores_are_all_or_nothing() {
     // A call that finds the cores busy begins alone, and may start its threads later.
     let row = Layout::new::<f64>(0, &[500_000], &[1]);
     let double = |out: &mut [u8]| add(out, &row.view(), &row.in_place(), &row.in_place());
