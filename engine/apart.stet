@@ -4,7 +4,6 @@ import ./layout {
   Layout, Span, distance, distance_is_bounded, greatest_distance, is_position, least_distance,
   reaches_are_bounded,
 }
-import ./positions { Position }
 import ./weaving { longest_below }
 
 // True only if no element of `a` touches one of `b`. It can miss large views that are woven
@@ -31,7 +30,6 @@ fn are_plainly_apart(a: Layout, a_size: Size, b: Layout, b_size: Size) -> Bool {
   var stride = Int.max_value(), period = 0
   loop {
     decreases stride
-    invariant stride > 0 and 0 <= period <= 1 << 56
 
     stride = max(longest_below(a, stride), longest_below(b, stride))
     if stride <= 0 { return false }
@@ -95,11 +93,6 @@ pub proof fn apart_is_separate(
   claim if are_apart(a, a_size, b, b_size) {
     are_separate(a.address(in_a), a_size, b.address(in_b), b_size)
   }
-
-  // The search's own claim covers this pair.
-  (at_a, at_b) = (Position { indexes: in_a }, Position { indexes: in_b })
-  prove are_separate(a.address(in_a), a_size, b.address(in_b), b_size)
-    or weaving.touch(a, a_size, at_a, b, b_size, at_b)
 
   // The first test needs each element inside its span,
   distance_is_bounded(a.lengths, a.strides, in_a)

@@ -159,6 +159,5 @@ pub fn wide_totals_read_back(total: i128, edit bytes: [u8], at: Size) -> i128 {
   claim result == total
 
   total.store(edit bytes, at)
-  prove u64.load(bytes, at) == u64.wrap(total) and Int.load(bytes, at + 8) == total >> 64
   i128.load(bytes, at)
 }

@@ -108,12 +108,9 @@ pub inline fn Plan.new(layouts: [Layout; n], size: Size) -> Plan<n, room> fails 
 
   var by_address = Walk<n, room>.of(layouts)
   spec as_given = by_address
-  proof follower_is_bounded(as_given, layouts)
   by_address.sort_by_address()
   proof likeness_follows(layouts, as_given, by_address)
-  spec sorted = by_address
   by_address.merge()
-  proof likeness_follows(layouts, sorted, by_address)
   proof follower_is_bounded(by_address, layouts)
   if not order.is_spread_out(by_address.layout(0), size) { fail :output_overlaps_itself }
   Plan { layouts, size, by_address, reaches: [Span { low: 0, high: size - 1 }; n] }
@@ -246,8 +243,6 @@ fn Plan.write_in_order(
   tiling = @ordered_tiling(most)
   var scratch = Scratch {}, aside = Room<usual_capacity / 4>.unused([])
   for turn in 0..tiling.count() {
-    invariant Plan.tile_in_turn.calls.size == turn
-
     var tile = @tile_in_turn(tiling, turn)
     target = replace(edit tile.blocks[0], tile.shape.packed(@size))
     aside.make(tile.shape.count() * @size)
@@ -296,8 +291,8 @@ pub proof fn turns_keep_the_order<n, room>(
   require tiling.walk.has(second), tiling.number_of(second) == plan.number_in_turn(tiling, later)
   claim plan.may_go_from(first, second)
 
-  tiles_are_in_order(tiling, first, second)
-  tiles_are_in_order(tiling, second, first)
+  tiles_are_in_order(tiling, first, second)  // This is for ascending.
+  tiles_are_in_order(tiling, second, first)  // This is for descending.
 }
 
 // The quick order finds some overflow, so this looks again in the caller's order for the first.

@@ -36,8 +36,8 @@ pub proof fn distance_around(strides: [Int], position: [Int], from: Int, to: Int
       + distance(strides[from..to], position[from..to])
       + distance(strides[to..], position[to..])
 
-  distance_splits(strides, position, to)
-  distance_splits(strides[..to], position[..to], from)
+  distance_splits(strides, position, to)                // This splits off the inner axes,
+  distance_splits(strides[..to], position[..to], from)  // and this the outer ones.
 }
 
 pub proof fn count_around(lengths: [Size], from: Int, to: Int) {
@@ -45,8 +45,8 @@ pub proof fn count_around(lengths: [Size], from: Int, to: Int) {
   claim count_of(lengths)
     == count_of(lengths[..from]) * count_of(lengths[from..to]) * count_of(lengths[to..])
 
-  count_splits(lengths, to)
-  count_splits(lengths[..to], from)
+  count_splits(lengths, to)          // This splits off the inner axes,
+  count_splits(lengths[..to], from)  // and this the outer ones.
 }
 
 // The position with the greatest distance, or with the least.
@@ -76,9 +76,6 @@ pub proof fn ends_are_within(lengths: [Size], strides: [Int], low: Int, high: In
 
   ends_are_reached(lengths, strides, false)
   ends_are_reached(lengths, strides, true)
-  lowest = Position { indexes: furthest(lengths, strides, false) }
-  highest = Position { indexes: furthest(lengths, strides, true) }
-  prove low <= distance(strides, lowest.indexes) and distance(strides, highest.indexes) <= high
 }
 
 pub proof fn one_more_axis(lengths: [Size], strides: [Int], length: Size, stride: Int) {

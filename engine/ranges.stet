@@ -42,6 +42,4 @@ pub proof fn sums_are_held(to: Element, from: Element, count: Int, terms: [Int])
   require holds_all(to, from, count), terms.size <= count
   require every term in terms { holds(from, term) }
   claim holds(to, terms.sum())
-
-  prove terms.size * lowest(from) <= terms.sum() <= terms.size * highest(from)
 }

@@ -256,8 +256,6 @@ fn Sweep.moved(self, before: [u8], window_size: Size, after: [u8]) -> Sweep<n, r
 
   var moved = copy self
   for operand in 0..n {
-    invariant @is_moved_to(moved, before, after, before.size + window_size, operand)
-
     if @buffers[operand] is :separate(_) { continue }
 
     if @walk.starts[operand] < before.size {

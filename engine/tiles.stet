@@ -8,7 +8,7 @@ import ./layout { count_of, distance }
 import ./order { precedes }
 import ./positions { position_by_axes }
 import ./view { Buffer }
-import ./walk { Walk, like_itself }
+import ./walk { Walk }
 
 // The most bytes of one operand in a tile, though a tile always has an element. It's a parameter so
 // that tests can cut small arrays into many.
@@ -98,7 +98,6 @@ pub fn Tiling.in_any_order(take walk: Walk<n, room>, most: Size) -> Tiling<n, ro
   claim if most > 0 and count_of(walk.shape()) > 0 { result.is_within(most) }
   claim never allocates
 
-  proof like_itself(walk)
   var turned = take walk
   if crossing_loop(turned) is some((depth, stride)) {
     rows = min(turned.lengths[depth], crossing_rows(stride, most))
@@ -183,12 +182,7 @@ pub fn Tiling.count(self) -> Int {
   claim if @is_sound() { result == @pieces_outside(@walk.depth) }
 
   var count = 1
-  for depth in 0..@walk.depth {
-    invariant if @is_sound() { count == @pieces_outside(depth) }
-
-    count *= @walk.lengths[depth].ceil_div(@steps[depth])
-  }
-
+  for depth in 0..@walk.depth { count *= @walk.lengths[depth].ceil_div(@steps[depth]) }
   count
 }
 

@@ -153,7 +153,6 @@ inline fn stretched_stride(layout: Layout, from_end: Size) -> Int {
   proved require layout.is_bounded()
   claim result.abs() <= 1 << 56
 
-  proof reaches_are_bounded(layout.lengths, layout.strides)
   axis = layout.lengths.size - from_end
   if axis < 0 or layout.lengths[axis] == 1 { 0 } else { layout.strides[axis] }
 }
@@ -166,7 +165,6 @@ pub inline fn Walk.sort_by_address(edit self) {
   claim @is_like(old self) and @depth == old @depth
   claim never panics
 
-  proof like_itself(self)
   for i in 0..@depth {
     invariant @is_like(old self) and @depth == old @depth
 
@@ -178,13 +176,13 @@ pub inline fn Walk.sort_by_address(edit self) {
     }
 
     for k in reverse 0..i {
-      invariant @is_like(old self) and @depth == old @depth
+      invariant @is_like(old self) and @depth == old @depth  // Each swap keeps the addresses.
 
       if @strides[0][k] >= @strides[0][k + 1] { break }
 
       spec unswapped = self
       @swap_with_next(k)
-      proof likeness_carries(old self, unswapped, self)
+      proof likeness_carries(old self, unswapped, self)  // As for the turn above.
     }
   }
 }
@@ -214,9 +212,8 @@ pub fn Walk.move_inward(edit self, from: Size, to: Size) {
   require to < @depth
   claim @is_like(old self) and @depth == old @depth
 
-  proof like_itself(self)
   for depth in from..to {
-    invariant @is_like(old self) and @depth == old @depth
+    invariant @is_like(old self) and @depth == old @depth  // Each swap keeps the addresses.
 
     spec unswapped = self
     @swap_with_next(depth)
@@ -266,9 +263,8 @@ pub inline fn Walk.merge(edit self) {
   claim @is_like(old self)
   claim never panics
 
-  proof like_itself(self)
   for i in reverse 1..@depth {
-    invariant @is_like(old self) and (i <= @depth or i <= 1)
+    invariant @is_like(old self) and (i <= @depth or i <= 1)  // Each merge keeps the addresses.
 
     if not @runs_into(i - 1, i) { continue }
 

@@ -85,16 +85,7 @@ fn Branch.after_steps_of(self, stride: Int, a: Layout, b: Layout, slack: Int) ->
   last = min(steps_of(a, stride), (@lead + slack + reach_below(b, stride)).floor_div(stride))
   if first > last { return none }
 
-  shorter = Branch { limit: stride, lead: @lead - first * stride, count: last - first + 1 }
-  prove every in_a: Position, in_b: Position {
-    if leads_by(a, in_a, b, in_b, @limit, @lead, slack) { shorter.has(a, in_a, b, in_b, slack) }
-  } by {
-    k = steps_ahead(a, in_a.indexes, b, in_b.indexes, stride) - first
-    prove 0 <= k < shorter.count
-    prove leads_by(a, in_a, b, in_b, stride, shorter.lead - k * stride, slack)
-  }
-
-  shorter
+  Branch { limit: stride, lead: @lead - first * stride, count: last - first + 1 }
 }
 
 // The size of the longest stride that's followed and is shorter than `limit`, or else zero.
@@ -104,7 +95,6 @@ pub fn longest_below(layout: Layout, limit: Int) -> Int {
   claim has_none_between(layout.lengths, layout.strides, result, limit)
   claim never panics
 
-  proof reaches_are_bounded(layout.lengths, layout.strides)
   var longest = 0
   for i, length in layout.lengths {
     if length > 1 and layout.strides[i].abs() < limit {

@@ -136,11 +136,8 @@ proof fn touching_is_leading(a: Layout, a_size: Size, b: Layout, b_size: Size, w
   claim every in_a: Position, in_b: Position {
     if touch(a, a_size, in_a, b, b_size, in_b) { whole.has(a, in_a, b, in_b, a_size + b_size - 2) }
   } by {
-    reaches_are_bounded(a.lengths, a.strides)
-    reaches_are_bounded(b.lengths, b.strides)
     whole_climb(a.lengths, a.strides, in_a.indexes, whole.limit)
     whole_climb(b.lengths, b.strides, in_b.indexes, whole.limit)
-    prove leads_by(a, in_a, b, in_b, whole.limit, whole.lead - 0 * whole.limit, a_size + b_size - 2)
   }
 }
 

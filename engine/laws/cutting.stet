@@ -162,8 +162,6 @@ proof fn pieces_agree<n, room>(tiling: Tiling<n, room>, number: Int, position: [
 
   if depth > 0 {
     pieces_agree(tiling, number, position, depth - 1)
-    prove position[depth - 1] / tiling.step(depth - 1)
-      == tiling.outer_piece(number, depth) % tiling.pieces(depth - 1)
   } else {
     outer_piece_is_bounded(tiling, number, 0)
   }
@@ -207,19 +205,8 @@ pub proof fn cells_are_positions<n, room>(tiling: Tiling<n, room>, number: Int, 
     cell_is_offset(tiling, number, cell, k, 0)
   }
 
-  prove every d in 0..position.size {
-    0 <= cell.along(position.size - d) < tiling.extent(number, d) and tiling.first(number, d) >= 0
-  } by {
-    piece_is_inside(tiling, number, d)
-  }
-
   position_by_axes(tiling.walk.shape(), position)
   pieces_agree(tiling, number, position, position.size)
-}
-
-proof fn piece_is_inside<n, room>(tiling: Tiling<n, room>, number: Int, d: Int) {
-  require tiling.is_sound(), number >= 0, 0 <= d < tiling.walk.depth
-  claim 0 <= tiling.first(number, d) < tiling.walk.lengths[d]
 }
 
 proof fn piece_is_bounded<n, room>(tiling: Tiling<n, room>, position: [Int], depth: Int) {
@@ -242,9 +229,6 @@ proof fn number_gives_pieces<n, room>(tiling: Tiling<n, room>, position: [Int], 
   if depth < tiling.walk.depth {
     number_gives_pieces(tiling, position, depth + 1)
     piece_is_bounded(tiling, position, depth)
-    piece_is_bounded(tiling, position, depth + 1)
-    prove tiling.piece_of(position, depth + 1) % tiling.pieces(depth)
-      == position[depth] / tiling.step(depth)
   }
 }
 
@@ -295,11 +279,7 @@ proof fn pieces_rise<n, room>(tiling: Tiling<n, room>, first: [Int], second: [In
 
   position_by_axes(tiling.walk.shape(), first)
   position_by_axes(tiling.walk.shape(), second)
-  if depth > 0 {
-    pieces_rise(tiling, first, second, depth - 1)
-    piece_is_bounded(tiling, first, depth)
-    piece_is_bounded(tiling, second, depth)
-  }
+  if depth > 0 { pieces_rise(tiling, first, second, depth - 1) }
 }
 
 // If the tiling keeps the walk's order, all of a tile's positions come before all of a later
@@ -308,8 +288,6 @@ pub proof fn tiles_are_in_order<n, room>(tiling: Tiling<n, room>, first: [Int], 
   require tiling.is_sound(), tiling.keeps_order(), tiling.walk.has(first), tiling.walk.has(second)
   claim if tiling.number_of(first) < tiling.number_of(second) { precedes(first, second) }
 
-  position_by_axes(tiling.walk.shape(), first)
-  position_by_axes(tiling.walk.shape(), second)
   if not precedes(first, second) { pieces_rise(tiling, second, first, first.size) }
 }
 

@@ -83,9 +83,8 @@ proof fn turning_keeps<n, room>(a: Walk<n, room>, b: Walk<n, room>, i: Int) {
   require is_turned(a, b, i)
   claim b.is_like(a)
 
-  turned_covers(a, b, i)
+  turned_covers(a, b, i)  // A turn undoes itself, so this serves both ways.
   turned_covers(b, a, i)
-  count_is_kept(a, b, i, i + 1)
 }
 
 spec fn is_swapped<n, room>(a: Walk<n, room>, b: Walk<n, room>, i: Int) -> Bool {
@@ -116,7 +115,7 @@ proof fn swapping_keeps<n, room>(a: Walk<n, room>, b: Walk<n, room>, i: Int) {
   require is_swapped(a, b, i)
   claim b.is_like(a)
 
-  swapped_covers(a, b, i)
+  swapped_covers(a, b, i)  // A swap undoes itself, so this serves both ways.
   swapped_covers(b, a, i)
   count_is_kept(a, b, i, i + 2)
 }
@@ -155,8 +154,6 @@ proof fn merging_keeps<n, room>(a: Walk<n, room>, b: Walk<n, room>, i: Int) {
   count_is_kept(a, b, i, i + 2)
 }
 
-pub proof fn like_itself<n, room>(walk: Walk<n, room>) { claim walk.is_like(walk) }
-
 pub proof fn likeness_carries<n, room>(a: Walk<n, room>, b: Walk<n, room>, c: Walk<n, room>) {
   require b.is_like(a), c.is_like(b)
   claim c.is_like(a)
@@ -175,7 +172,6 @@ pub proof fn likeness_is_bounded<n, room>(a: Walk<n, room>, b: Walk<n, room>) {
       distance_is_bounded(a.shape(), a.steps(k), at.indexes)
     }
 
-    prove a.layout(k).is_bounded() and a.covers(b)
     ends_are_within(b.shape(), b.steps(k), low - b.starts[k], high - b.starts[k])
   }
 }

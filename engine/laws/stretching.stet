@@ -124,9 +124,7 @@ proof fn made_walk_follows<n, room>(walk: Walk<n, room>, layouts: [Layout; n]) {
   prove every at: Position {
     if is_position(lengths, at.indexes) { walk.reaches(layouts, at.indexes) }
   } by {
-    own = Position { indexes: without_ones(at.indexes, lengths) }
     made_walk_agrees(walk, layouts, at.indexes)
-    prove walk.has(own.indexes)
   }
 
   prove every own: Position {
@@ -156,7 +154,6 @@ pub proof fn stretched_is_own(layout: Layout, to: Layout, position: [Int]) {
   claim is_position(layout.lengths, layout.own_position(position))
 
   position_by_axes(to.lengths, position)
-  position_by_axes(layout.lengths, layout.own_position(position))
 }
 
 // So each operand of a walk stays within its layout's span.
