@@ -40,6 +40,7 @@ pub fn Fold.run(
 // Works the totals of some terms into those of others, and returns what `Fold.run` does.
 pub fn merge(reduction: Reduction, format: Format, others: [u8], edit totals: [u8]) -> Bool {
   require others.size % format.size() == 0, others.size <= totals.size
+  claim never allocates
 
   if format is :plain(element) {
     (shape, all) = (Shape { columns: others.size / element.size }, Block { column: element.size })

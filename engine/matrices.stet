@@ -42,6 +42,8 @@ inline fn Matrix.high(self) -> Int {
 
 // Whether this is an output in row-major order, inside its buffer, whose elements share no byte.
 inline fn Matrix.can_be_written(self, size: Size, buffer_size: Size) -> Bool {
+  claim never panics
+
   (@columns == 1 or @column >= size)
     and (@rows == 1 or @row >= (@columns - 1) * @column + size)
     and @high() + size <= buffer_size
@@ -61,6 +63,8 @@ inline fn Matrix.is_safe_beside(self, output: Matrix, size: Size) -> Bool {
 }
 
 inline fn operand(input: Input, output: Matrix, size: Size, buffer_size: Size) -> Matrix? {
+  claim never panics
+
   matrix = try Matrix.of(input.view)
   if not matrix.can_be_read(output, size, input.buffer_size(buffer_size)) { return none }
   if input.buffer is :separate(_) or matrix.is_safe_beside(output, size) { matrix } else { none }
