@@ -8,6 +8,7 @@ SPEC.md is silent on these. Each is followed by what the library does today.
 - **Does the simulator want integers that wrap?** Every integer operation is checked, and there's no way to turn that off.
 - **Is dropping a float's fraction an overflow?** No. Converting to an integer truncates toward zero, as Rust's `as` does. A NaN, or a result outside the integer's range, is an overflow.
 - **Which overflow is the first?** The first in the row-major order of the output's shape, whatever order the loops run in.
+- **Can the simulator's threads spare 384 KB of stack?** A call's scratch space is there, so that no limit on memory can stop it partway. A thread with less may be refused, even for a small call.
 - **May a call use several cores?** A large one uses all of them, unless the caller limits its threads.
 
 ## Rules that must always hold

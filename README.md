@@ -51,16 +51,41 @@ Anything else is refused as `UnsafeOverlap`, such as reversing or transposing an
 
 **Threads.** A call on more than about half a megabyte is shared among the cores, and its answers don't depend on how many there are. To use fewer, make it inside `stet::Limits::new().loop_threads(n).run(…)`, or set `STET_CORES`.
 
+**Memory.** A call's scratch space is on the stack, however long its axes are. So call from a thread that has 384 KB of stack left, as Rust's do by default. With less, the call may be refused as `TooDeep` before it begins. Of the heap, 32 KB is enough for a call of up to 64 axes, on any number of threads. A lower `Limits::memory` may stop it as `TooLarge`, but only before it has written anything, so it's safe to try again. Don't build with `--cancelable`, since a time limit could stop a call partway.
+
 ## What's proved
+**Failing**
 - A call that fails with a `Problem` leaves its buffer as it was.
+- The code that cuts, fetches, gathers, works out and writes a tile never allocates.
+
+**Examining the views**
 - Every element of a view that's accepted is inside its buffer.
-- The three tests of overlap are sound. An output that's accepted has no two elements that share a byte, views that are called apart share none, and in the order that's chosen for an input, nothing that's written at one position is read at a later one. An input that's exactly the output passes that last test.
-- Small adds and multiplies of up to two axes have quicker tests, which are sound too. Views that pass them are inside their buffers, and what's written at one position is neither written nor read at another.
+- Checking a view, and stretching, sorting, merging and testing the overlap of accepted ones, never panics.
+- Stretching, sorting and merging keep your addresses. The loops that come of them have as many positions as the output, and bring together just the elements that broadcasting does.
+- No two positions of those loops write the same byte. Views that are called apart share none.
+- Before a call writes, it has a plan for just your output and your inputs. In that plan's order, nothing that's written at one position is read at a later one. For a reduction, this covers the input's elements within a span around each position. That each answer's terms are in its span is only tested.
+- An input that's exactly the output passes the test of order.
+- Small adds and multiplies of up to two axes have quicker tests, which never panic. Views that pass them are inside their buffers, and what's written at one position is neither written nor read at another.
+
+**Cutting up the work**
+- Each position is in exactly one tile, which has that position's addresses. No tile has more elements than it was allowed.
+- A plan that needs an order is never written in any other way than a tile at a time. Each tile is taken once, and all its positions come before the next tile's in that order.
+- A thread's part has the same addresses as it would have had in the whole call. Whatever it touches of the output's buffer is either inside its own slice, or is only read and is outside every thread's.
+
+**Integers**
 - For each integer type, adding or multiplying two numbers, or narrowing a 64-bit one, gives the exact answer if it fits, and is flagged if it doesn't. Signed answers are written by unsigned arithmetic, which gives the same bits. A 64-bit product of two numbers that each fit an `i32` always fits, and so needs no further check.
-- A conversion, a sum, a min or a max skips the search for overflow only if the output's type holds every answer that it could have. A sum is kept in 64 bits only if it's sure to fit, or if each step is flagged when it doesn't. The 128-bit totals have room for any sum, and a product is either the true one or too large for any element. Narrowing a total gives the true answer, or is flagged.
+- A plan is told to skip the search for overflow only if the output is a float, or its type holds every answer that the input's type and the number of terms could give.
+- A sum of smaller integers is kept in 64 bits only if every sum of that many terms fits. In a sum of 64-bit integers, adding a term and joining a vector's lanes are each exact or flagged.
+- A 128-bit total has room for any sum. A product in one is the true product, or else both are too large for any element, however the terms are grouped. Narrowing either gives the true answer if it fits, and is flagged if it doesn't.
 
 ## What's only tested
-The loops aren't proved. That covers stretching, merging and sorting the axes, handing the right views to the overlap tests, following the order that they choose, cutting the work into tiles and sharing them among threads, moving elements to and from bytes, reductions, floats, and finding the first overflow. All of it is compared with a plain model on drawn views, and the built crate is compared with a model in Rust, on one thread and on several. Every access to a buffer is also checked at run time, so a bug there would stop the call with a `CallError`, perhaps with the output partly written.
+- **The inner loops.** That covers moving a tile's elements to and from bytes, setting its answers aside until its inputs are read, passing on every flag of overflow, doing a flagged sum again in 128 bits, which terms of a reduction go into which total, floats, and finding the first overflow.
+- **That nothing is left out** where the order doesn't matter: that every part is handed out, and every tile of it is checked and written.
+- **Which overlaps are accepted.** The proofs would allow more refusals. The models work out the rule under Overlap for themselves, and expect a refusal just when it gives one.
+
+All of that is compared with a plain model on drawn views. The built crate is compared with a model in Rust, on one thread and on several. Every access to a buffer is also checked at run time, so a bug there would stop the call with a `CallError`, perhaps with the output partly written.
+
+**Limits on memory and stack** are tested on the built crate, since no claim can cover the runtime's threads. Large calls are made under limits from a byte to a megabyte, alone and competing for the cores, and on threads with small stacks.
 
 ## Speed
     cargo run --release --manifest-path hosts/rust/Cargo.toml --bin load
@@ -80,6 +105,4 @@ That runs the 30 time steps that the library is tuned for. These are the medians
 
 That times the library beside plain, unchecked Rust loops on one thread, with 16 million elements. On four cores it takes 0.1 to 0.7 times as long as the loop. With 40,000 elements, which stay in the cache and on one core, floats take about as long as the loop or less. Integer adds and multiplies there take up to about twice as long, because they go over their inputs once for overflow before they write.
 
-A small add or multiply has a fixed cost of about 0.15 microseconds, and other calls of 0.2 to 0.4. A float sum or product takes each answer's terms in order, so one that has only a few answers uses one core.
-
-**Memory.** A call's scratch space is on the stack, however long its axes are. So call from a thread that has 384 KB of stack left, as Rust's do by default. With less, the call may be refused as `TooDeep` before it begins. Of the heap, 32 KB is enough for a call of up to 64 axes, on any number of threads. A lower `Limits::memory` may stop it as `TooLarge`, but only before it has written anything, so it's safe to try again.
+A small add or multiply has a fixed cost of about 0.15 microseconds, and other calls of 0.2 to 0.5. A float sum or product takes each answer's terms in order, so one that has only a few answers uses one core.
