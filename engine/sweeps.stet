@@ -158,7 +158,7 @@ fn window_of<n, room>(walk: Walk<n, room>, buffers: [Buffer; n], reaches: [Span;
   var slice = span_of(first_pass, 0, reaches), is_within = [false; n]
   for operand in 0..n {
     invariant every k in 0..n {
-      if is_within[k] {
+      if k == 0 or is_within[k] {
         walk.strides[k][0] == stride
           and slice.low <= lowest(walk, reaches, k, 1)
           and highest(walk, reaches, k, 1) <= slice.high
@@ -204,6 +204,7 @@ fn Sweep.write_in_parts(
   after: [u8],
   write: pure fn(edit Scratch, edit [u8], Tile<n>, [Buffer; n]),
 ) {
+  proved require n > 0, @walk.depth > 0
   proved require is_window(@walk, @buffers, @reaches, before.size, before.size + window.size)
 
   (moved, end) = (@moved(before, window.size, after), before.size + window.size)
@@ -220,12 +221,7 @@ fn Sweep.write_in_parts(
 
     part = moved.part_in_slice(loan.first, passes)
     edit slice = window.chunk_up_to(number, slice_size)
-    prove every k in 0..n, at: Position {
-      if part.has(at.indexes) { @lends(moved, part, loan, slice.size, k, at.indexes) }
-    } by {
-      slice_is_enough(self, moved, part, loan, slice.size, passes, k, at.indexes)
-    }
-
+    proof chunk_is_enough(self, moved, part, loan, slice.size, passes, number, slice_size)
     @write_slice(moved, part, loan, edit slice, write)
   })
 }
@@ -243,9 +239,7 @@ inline fn Sweep.write_slice(
   write: pure fn(edit Scratch, edit [u8], Tile<n>, [Buffer; n]),
 ) {
   // The part has the whole sweep's addresses, and is lent all that it reads and writes.
-  proved require every k in 0..n, at: Position {
-    if part.has(at.indexes) { @lends(moved, part, loan, slice.size, k, at.indexes) }
-  }
+  proved require @lends_all(moved, part, loan, slice.size)
 
   moved.write_part(edit slice, part, write)
 }
@@ -273,7 +267,7 @@ fn Sweep.moved(self, before: [u8], window_size: Size, after: [u8]) -> Sweep<n, r
 
 // Some passes of the outermost loop. Addresses in the window count from the first one's slice.
 fn Sweep.part_in_slice(self, first: Size, passes: Size) -> Walk<n, room> {
-  claim @has_part(result, first, passes)
+  claim @has_part(result, first, passes) and first < @walk.lengths[0]
 
   var part = @walk.part(0, first, passes)
   for operand in 0..n {

@@ -35,7 +35,8 @@ spec fn is_sliced<n, room>(
     and highest(walk, reaches, k, 1) < first_end <= low + stride
 }
 
-// Whether each operand that's in the output's buffer is either sliced, or is outside the window.
+// Whether the output is sliced, and each input in its buffer is either sliced or outside the
+// window.
 spec fn is_window<n, room>(
   walk: Walk<n, room>,
   buffers: [Buffer; n],
@@ -43,7 +44,8 @@ spec fn is_window<n, room>(
   low: Int,
   end: Int,
 ) -> Bool {
-  n > 0 and walk.depth > 0 and every k in 0..n {
+  opaque
+  n > 0 and walk.depth > 0 and is_sliced(walk, reaches, 0, low, end) and every k in 1..n {
     buffers[k] is :separate(_)
       or is_sliced(walk, reaches, k, low, end)
       or highest(walk, reaches, k, 0) < low
@@ -72,10 +74,22 @@ spec fn Sweep.lends(
     (:separate(own), :separate(bytes)) => bytes == own and found == wanted
     (:separate(_), :same_as_output) => false
     (:same_as_output, :same_as_output) => loan.start + found == wanted and 0 <= low and high < size
-    (:same_as_output, :separate(bytes)) => (bytes == before
-        and found == wanted
-        and high < before.size)
-      or (bytes == after and end + found == wanted and 0 <= low)
+    (:same_as_output, :separate(bytes)) => k > 0
+      and ((bytes == before and found == wanted and high < before.size)
+        or (bytes == after and end + found == wanted and 0 <= low))
+  }
+}
+
+spec fn Sweep.lends_all(
+  self,
+  moved: Sweep<n, room>,
+  part: Walk<n, room>,
+  loan: Loan,
+  size: Int,
+) -> Bool {
+  opaque
+  every k in 0..n, at: Position {
+    if part.has(at.indexes) { @lends(moved, part, loan, size, k, at.indexes) }
   }
 }
 
@@ -107,6 +121,7 @@ spec fn Sweep.is_moved_to(
 }
 
 spec fn Sweep.has_part(self, part: Walk<n, room>, first: Int, passes: Int) -> Bool {
+  opaque
   0 <= first
     and part.depth == @walk.depth > 0
     and part.strides == @walk.strides
@@ -150,4 +165,40 @@ proof fn slice_is_enough<n, room>(
   prove part.address(k, at) == part.starts[k] + at[0] * walk.strides[k][0] + inner
   distance_is_bounded(walk.shape(), walk.steps(k), position)
   distance_is_bounded(walk.shape()[1..], walk.steps(k)[1..], at[1..])
+}
+
+// The same for all of part `number`, which has the chunk of the window with that number.
+proof fn chunk_is_enough<n, room>(
+  sweep: Sweep<n, room>,
+  moved: Sweep<n, room>,
+  part: Walk<n, room>,
+  loan: Loan,
+  size: Int,
+  passes: Int,
+  number: Int,
+  slice_size: Int,
+) {
+  spec walk = sweep.walk
+  spec low = loan.before.size
+
+  require n > 0,
+    walk.depth > 0,
+    is_window(walk, sweep.buffers, sweep.reaches, low, loan.end),
+    low <= loan.end
+  require sweep.is_moved_to(moved, loan.before, loan.after, loan.end, n)
+  require moved.has_part(part, loan.first, passes)
+  require number >= 0, passes >= 0, loan.first == number * passes, loan.first < walk.lengths[0]
+  require slice_size == min(passes, walk.lengths[0]) * walk.strides[0][0]
+  require loan.start == low + number * slice_size, size >= min(slice_size, loan.end - loan.start)
+
+  claim sweep.lends_all(moved, part, loan, size)
+
+  // A part that isn't the first has fewer passes than the whole.
+  prove number == 0 or passes < walk.lengths[0]
+  prove loan.start == low + loan.first * walk.strides[0][0]
+  prove every k in 0..n, at: Position {
+    if part.has(at.indexes) { sweep.lends(moved, part, loan, size, k, at.indexes) }
+  } by {
+    slice_is_enough(sweep, moved, part, loan, size, passes, k, at.indexes)
+  }
 }
