@@ -120,7 +120,7 @@ pub fn Sweep.write(
 
   if @is_large and window_of(@walk, @buffers, @reaches) is some(window) {
     (low, end) = (window.low, window.high + 1)
-    @write_in_parts(out[..low], edit out[low..end], out[end..], write)
+    @write_in_parts(out[..low], edit out[low..end], out[end..], @passes_in_a_part(), write)
   } else {
     @write_part(edit out, @walk, write)
   }
@@ -196,19 +196,20 @@ fn span_of<n, room>(walk: Walk<n, room>, operand: Size, reaches: [Span; n]) -> S
   Span { low: span.low + reaches[operand].low, high: span.high + reaches[operand].high }
 }
 
-// The output's buffer is given as a window, and what's before and after it.
+// The output's buffer is given as a window, and what's before and after it. A part has `passes`
+// passes of the outermost loop.
 fn Sweep.write_in_parts(
   self,
   before: [u8],
   edit window: [u8],
   after: [u8],
+  passes: Size,
   write: pure fn(edit Scratch, edit [u8], Tile<n>, [Buffer; n]),
 ) {
   proved require n > 0, @walk.depth > 0
   proved require is_window(@walk, @buffers, @reaches, before.size, before.size + window.size)
 
   (moved, end) = (@moved(before, window.size, after), before.size + window.size)
-  passes = @passes_in_a_part()
   slice_size = min(passes, @walk.lengths[0]) * @walk.strides[0][0]
   parallel.each_index(@walk.lengths[0].ceil_div(passes), number => {
     loan = Loan {
@@ -221,28 +222,20 @@ fn Sweep.write_in_parts(
 
     part = moved.part_in_slice(loan.first, passes)
     edit slice = window.chunk_up_to(number, slice_size)
-    proof chunk_is_enough(self, moved, part, loan, slice.size, passes, number, slice_size)
-    @write_slice(moved, part, loan, edit slice, write)
+
+    // The part has the whole sweep's addresses, and is lent all that it reads and writes. This step
+    // is the rule itself. As a `proved require` in a parallel loop, it takes minutes to prove.
+    prove @lends_all(moved, part, loan, slice.size) by {
+      chunk_is_enough(self, moved, part, loan, slice.size, passes, number, slice_size)
+    }
+
+    moved.write_part(edit slice, part, write)
   })
 }
 
 // What one thread is lent of the output's buffer: what's before the window, what's after its `end`,
 // and a slice from `start` on. Its part begins with the pass `first`.
 data Loan { before: [u8], after: [u8], end: Int, first: Int, start: Int }
-
-inline fn Sweep.write_slice(
-  self,
-  moved: Sweep<n, room>,
-  part: Walk<n, room>,
-  loan: Loan,
-  edit slice: [u8],
-  write: pure fn(edit Scratch, edit [u8], Tile<n>, [Buffer; n]),
-) {
-  // The part has the whole sweep's addresses, and is lent all that it reads and writes.
-  proved require @lends_all(moved, part, loan, slice.size)
-
-  moved.write_part(edit slice, part, write)
-}
 
 // The sweep with each operand of the output's buffer in the piece of it that it begins in.
 fn Sweep.moved(self, before: [u8], window_size: Size, after: [u8]) -> Sweep<n, room> {
