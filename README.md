@@ -74,7 +74,7 @@ Anything else is refused as `UnsafeOverlap`, such as reversing or transposing an
 
 **Integers**
 - For each integer type, adding or multiplying two numbers, or narrowing a 64-bit one, gives the exact answer if it fits, and is flagged if it doesn't. Signed answers are written by unsigned arithmetic, which gives the same bits. A 64-bit product of two numbers that each fit an `i32` always fits, and so needs no further check.
-- A plan is told to skip the search for overflow only if the output is a float, or its type holds every answer that the input's type and the number of terms could give.
+- A plan is told to skip the search for overflow only if the output is a float, or its type holds every answer that the input's type and the number of terms could give. Otherwise a plan of several tiles writes none of them until the search has passed. Nor does the short cut for small adds and multiplies write integers before that. That a plan of one tile waits for its search is only tested.
 - A sum of smaller integers is kept in 64 bits only if every sum of that many terms fits. In a sum of 64-bit integers, adding a term and joining a vector's lanes are each exact or flagged.
 - A 128-bit total has room for any sum. A product in one is the true product, or else both are too large for any element, however the terms are grouped. Narrowing either gives the true answer if it fits, and is flagged if it doesn't.
 

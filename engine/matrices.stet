@@ -4,6 +4,7 @@
 import ./blocks { Block, Shape, Source }
 import ./checking
 import ./operands { Operation, is_turned }
+import ./ranges { is_integer }
 import ./view { Input, View }
 import ./writing
 
@@ -85,6 +86,12 @@ pub inline fn try_combine(
   few: Size,
 ) -> Bool {
   claim result or buffer == old buffer
+
+  // Integers are written only after a search has found that they all fit.
+  claim before writing.combine(_, _, written) {
+    not is_integer(output.element)
+      or checking.all_fit(operation, output.element, written) returned true
+  }
 
   (element, size) = (output.element, output.element.size)
   out = Matrix.of(output) else return false

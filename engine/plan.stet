@@ -160,6 +160,11 @@ pub inline fn Plan.write(
   // Only a plan that's safe in any order is written in any.
   claim if @order is not :any { write_if_fits never called and Sweep.write never called }
 
+  // Answers that can overflow are written only after a search has found that they all fit.
+  claim before Sweep.write { not can_overflow or last Sweep.all_fit returned true }
+  claim before Plan.write_in_order { not can_overflow or last Sweep.all_fit returned true }
+  claim before write_if_fits(can_overflow: is_checked) { is_checked == can_overflow }
+
   if @order is :any and @by_address.depth <= 3 {
     tile = Tile.of(@by_address)
     if tile.shape.count() <= most {
