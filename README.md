@@ -56,7 +56,7 @@ Anything else is refused as `UnsafeOverlap`, such as reversing or transposing an
 ## What's proved
 **Failing**
 - A call that fails with a `Problem` leaves its buffer as it was.
-- The code that cuts, fetches, gathers, works out and writes a tile never allocates.
+- Cutting a tile, fetching it, gathering it, folding its terms and writing its answers never allocate. That the loops around those don't either is only tested, since they may start threads.
 
 **Examining the views**
 - Every element of a view that's accepted is inside its buffer.
