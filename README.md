@@ -63,7 +63,7 @@ Anything else is refused as `UnsafeOverlap`, such as reversing or transposing an
 - Checking a view, and stretching, sorting, merging and testing the overlap of accepted ones, never panics.
 - Stretching, sorting and merging keep your addresses. The loops that come of them have as many positions as the output, and bring together just the elements that broadcasting does.
 - No two positions of those loops write the same byte. Views that are called apart share none.
-- Before a call writes, it has a plan for just your output and your inputs. In that plan's order, nothing that's written at one position is read at a later one. For a reduction, this covers the input's elements within a span around each position. That each answer's terms are in its span is only tested.
+- Before a call writes, it has a plan for just your output and your inputs. In that plan's order, nothing that's written at one position is read at a later one. For a reduction, this covers the input's elements within a span around each position, and the loops over an answer's terms keep within that span. Joining those loops to a tile's is only tested.
 - An input that's exactly the output passes the test of order.
 - Small adds and multiplies of up to two axes have quicker tests, which never panic. Views that pass them are inside their buffers, and what's written at one position is neither written nor read at another.
 

@@ -22,7 +22,7 @@ pub type Plan<n, room> {
   size: Size,
   by_address: Walk<n, room>,
   // The first and the last byte that each operand touches at a position, counted from its address.
-  reaches: [Span; n],
+  pub readonly reaches: [Span; n],
   order: Order = :any,
 }
   // The walk that's examined, and then written, has just the caller's addresses.

@@ -6,14 +6,16 @@ import ./blocks { Block, Shape, Source }
 import ./copying
 import ./folding { Fold, Reduction }
 import ./kernels { Format }
-import ./layout { Layout, count_of }
+import ./layout { Layout, Span, count_of, greatest_distance, least_distance }
 import ./prefetching
 import ./ranges { highest, holds_all, is_integer, lowest }
 import ./scratch { Reader, Room, Totals }
 import ./sweeps { few_tiles, tiles_in_a_part }
 import ./tiles { Tile, Tiling, cache_line, usual_capacity }
 import ./view { Element }
-import ./walk { Distance, Walk, can_walk, follower_is_bounded }
+import ./walk {
+  Distance, Walk, can_walk, follower_is_bounded, follower_is_within, likeness_follows,
+}
 
 // What every tile of a reduction has in common. In `terms`, operand 0 is the totals and operand 1
 // is the input, whose addresses count from a kept element's.
@@ -28,6 +30,14 @@ pub type Reducer<room> {
 // The number of terms in each total.
 pub spec fn Reducer.term_count(self) -> Int { count_of(@terms.shape()) }
 
+// Whether every term of a total is within `reach` of its kept element.
+pub spec fn Reducer.keeps_within(self, reach: Span) -> Bool {
+  least = least_distance(@terms.shape(), @terms.steps(1))
+  greatest = greatest_distance(@terms.shape(), @terms.steps(1))
+  reach.low <= @terms.starts[1] + least
+    and @terms.starts[1] + greatest + @element.size - 1 <= reach.high
+}
+
 // `reduced` has the input's axes that are being reduced. An inner loop gets up to `most` elements.
 pub fn Reducer.new(
   reduction: Reduction,
@@ -38,10 +48,20 @@ pub fn Reducer.new(
 ) -> Reducer<room> {
   proved require can_walk([reduced], room)
   claim result.term_count() == count_of(reduced.lengths)
+  claim result.keeps_within(Span {
+    low: reduced.start + least_distance(reduced.lengths, reduced.strides),
+    high: reduced.start + greatest_distance(reduced.lengths, reduced.strides) + element.size - 1,
+  })
 
   var alone = Walk<1, room>.of([reduced])
   proof follower_is_bounded(alone, [reduced])
-  if not is_rounded(reduction, element) { alone.sort_by_address() }
+  spec as_given = alone
+  if not is_rounded(reduction, element) {
+    alone.sort_by_address()
+    proof likeness_follows([reduced], as_given, alone)
+  }
+
+  proof follower_is_within(alone, [reduced], 0)
 
   var terms = Walk<2, room> {
     starts: [0, alone.starts[0]],
