@@ -166,7 +166,7 @@ pub inline fn Walk.sort_by_address(edit self) {
   claim never panics
 
   for i in 0..@depth {
-    invariant @is_like(old self) and @depth == old @depth
+    invariant @is_like(old self) and @depth == old @depth  // Each pass keeps the addresses.
 
     spec unturned = self
     if @strides[0][i] < 0 {

@@ -195,6 +195,8 @@ proof fn chunk_is_enough<n, room>(
 
   // A part that isn't the first has fewer passes than the whole.
   prove number == 0 or passes < walk.lengths[0]
+
+  // So its slice begins where its first pass does.
   prove loan.start == low + loan.first * walk.strides[0][0]
   prove every k in 0..n, at: Position {
     if part.has(at.indexes) { sweep.lends(moved, part, loan, size, k, at.indexes) }

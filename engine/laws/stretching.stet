@@ -152,8 +152,6 @@ proof fn loops_have_room(lengths: [Size], room: Int) {
 pub proof fn stretched_is_own(layout: Layout, to: Layout, position: [Int]) {
   require stretches(layout, to), is_position(to.lengths, position)
   claim is_position(layout.lengths, layout.own_position(position))
-
-  position_by_axes(to.lengths, position)
 }
 
 // So each operand of a walk stays within its layout's span.
