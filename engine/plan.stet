@@ -2,7 +2,6 @@
 
 part laws/sparing
 
-import hint
 import ./apart
 import ./blocks { Source }
 import ./copying
@@ -205,7 +204,7 @@ inline fn with_room_for_threads(prepare: fn() -> Bool) -> Bool {
 }
 
 // A call's only tile is written from the scratch space that it was checked in. Like each function
-// that has scratch space, this isn't inlined, so that only one of them is on the stack at a time.
+// that has scratch space, this isn't `inline`, so that only one of them is on the stack at a time.
 fn write_if_fits<n>(
   edit buffer: [u8],
   tile: Tile<n>,
@@ -216,7 +215,6 @@ fn write_if_fits<n>(
 ) -> Bool {
   claim result or buffer == old buffer
 
-  hint.no_inline()
   var scratch = Scratch {}
   if can_overflow and not fits(edit scratch, tile, resolved(buffers, buffer)) { return false }
   write(edit scratch, edit buffer, tile, buffers)
@@ -244,7 +242,6 @@ fn Plan.write_in_order(
     Plan.tile_in_turn.calls.size == tiling.pieces_outside(tiling.walk.depth)
   }
 
-  hint.no_inline()
   tiling = @ordered_tiling(most)
   var scratch = Scratch {}, aside = Room<usual_capacity / 4>.unused([])
   for turn in 0..tiling.count() {
@@ -307,7 +304,6 @@ fn Plan.first_overflow(
   most: Size,
   fits: pure fn(edit Scratch, Tile<n>, [Buffer; n]) -> Bool,
 ) -> List<Size> {
-  hint.no_inline()
   var row_major = Walk<n, room>.of(@layouts)
   row_major.merge()
   tiling = Tiling.in_order(row_major, most)

@@ -1,7 +1,6 @@
 // The memory that a call works in. It's on the stack, because a limit on the heap could stop a call
 // that had already begun to write.
 
-import hint
 import ./blocks { Block, Shape, Source }
 import ./copying
 import ./kernels { Format }
@@ -28,7 +27,6 @@ pub fn Room.make(edit self, size: Size) {
   claim @bytes().size >= size
   claim never allocates
 
-  hint.no_inline()
   if size <= @bytes().size { return }
   if size <= few_bytes { self = :few([0; few_bytes]) } else { self = :all([0; most]) }
 }

@@ -3,7 +3,6 @@
 
 part laws/slicing
 
-import hint
 import parallel
 import ./layout { Span, distance, distance_is_bounded, greatest_distance, least_distance }
 import ./positions { Position }
@@ -100,7 +99,6 @@ fn Sweep.part_fits(
   part: Walk<n, room>,
   fits: pure fn(edit Scratch, Tile<n>, [Buffer; n]) -> Bool,
 ) -> Bool {
-  hint.no_inline()
   var scratch = Scratch {}
   tiling = Tiling.in_any_order(part, @most)
   tiling.count().all_below(number => {
@@ -132,7 +130,6 @@ fn Sweep.write_part(
   part: Walk<n, room>,
   write: pure fn(edit Scratch, edit [u8], Tile<n>, [Buffer; n]),
 ) {
-  hint.no_inline()
   var scratch = Scratch {}
   tiling = Tiling.in_any_order(part, @most)
   for number in 0..tiling.count() {

@@ -1,6 +1,5 @@
 // Works out the totals of one tile of a reduction's output.
 
-import hint
 import parallel
 import ./blocks { Block, Shape, Source }
 import ./copying
@@ -183,7 +182,6 @@ fn Reducer.fold_in_parts(
   passes: Size,
   bytes: [u8],
 ) -> Bool {
-  hint.no_inline()
   (parts, size) = (walk.lengths[depth].ceil_div(passes), totals.size)
   var space = Room<room_for_parts>.unused([]), has_room = [false; room_for_parts / gap]
   space.make(parts * (size + gap))
@@ -225,7 +223,6 @@ fn Reducer.fold_part(
 ) -> Bool {
   claim never allocates
 
-  hint.no_inline()
   begin(edit totals, @reduction, format)
   tiling = Tiling.in_order(walk, prefetching.most_that_fit(walk, 1, @most))
   var reader = Reader {}
