@@ -1,14 +1,17 @@
 //! Compares the time that a call takes to name an overflow with the time that it takes to succeed.
 
-use simulator::Layout;
+use simulator::{Layout, Number};
 use std::time::{Duration, Instant};
-use stet_strided::borrowed::add;
-use stet_strided::{stet, Problem};
+use stet_strided::borrowed::{add, convert, multiply, reduce};
+use stet_strided::{stet, Problem, Reduction};
 
 type Outcome = Result<(), stet::Error<Problem>>;
 
 /// Naming an overflow may take this many times as long. The rest of the margin is for noise.
 const MOST_TIMES: u32 = 15;
+
+/// Where bytes are interleaved in pairs, a search of one from each pair can't use vector code.
+const MOST_TIMES_FOR_PAIRS: u32 = 60;
 
 fn timed(call: impl FnOnce() -> Outcome) -> (Duration, Outcome) {
     let start = Instant::now();
@@ -18,7 +21,12 @@ fn timed(call: impl FnOnce() -> Outcome) -> (Duration, Outcome) {
 
 /// `call` is told whether to overflow, which it has to do at `position`. A busy machine may hold up
 /// any one call, so the times are compared up to five times.
-fn check_speed(case: &str, position: &[usize], mut call: impl FnMut(bool) -> Outcome) {
+fn check_speed(
+    case: &str,
+    most_times: u32,
+    position: &[usize],
+    mut call: impl FnMut(bool) -> Outcome,
+) {
     let mut times = vec![];
     for _ in 0..5 {
         let (succeeding, outcome) = timed(|| call(false));
@@ -27,7 +35,7 @@ fn check_speed(case: &str, position: &[usize], mut call: impl FnMut(bool) -> Out
         let is_named =
             matches!(&outcome, Err(stet::Error::Failed(Problem::Overflow(at))) if at == position);
         assert!(is_named, "{case}: {outcome:?}");
-        if failing < MOST_TIMES * succeeding {
+        if failing < most_times * succeeding {
             return;
         }
         times.push((succeeding, failing));
@@ -39,8 +47,70 @@ fn check_speed(case: &str, position: &[usize], mut call: impl FnMut(bool) -> Out
 fn an_overflow_at_the_end_of_a_column_major_grid_is_named_promptly() {
     let grid = Layout::new::<u8>(0, &[256, 256, 256], &[1, 1 << 8, 1 << 16]);
     let mut data = vec![1u8; 1 << 24];
-    check_speed("the grid", &[255, 255, 255], |overflows| {
+    check_speed("the grid", MOST_TIMES, &[255, 255, 255], |overflows| {
         data[(1 << 24) - 1] = if overflows { 200 } else { 1 };
         add(&mut data, &grid.view(), &grid.in_place(), &grid.in_place())
     });
+}
+
+/// The strides of a dense array whose axes lie in memory in this order, from the slowest.
+fn strides_of(shape: &[usize], order: [usize; 3]) -> Vec<i64> {
+    let (mut strides, mut width) = (vec![0; 3], 1);
+    for axis in order.into_iter().rev() {
+        strides[axis] = width;
+        width *= shape[axis] as i64;
+    }
+    strides
+}
+
+fn dense<T: Number>(shape: &[usize], order: [usize; 3]) -> Layout {
+    Layout::new::<T>(0, shape, &strides_of(shape, order))
+}
+
+/// Tries each kind of call on bytes that are all zero, but for one that may be too large.
+fn check_every_call(shape: [usize; 3], order: [usize; 3], position: [usize; 3]) {
+    let case = |call: &str| format!("{call} of {shape:?} in the order {order:?}, at {position:?}");
+    let most_times = if shape[order[2]] == 2 { MOST_TIMES_FOR_PAIRS } else { MOST_TIMES };
+    let strides = strides_of(&shape, order);
+    let place: usize = (0..3).map(|axis| position[axis] * strides[axis] as usize).sum();
+    let count = shape.iter().product();
+    let (mut data, mut out) = (vec![1u8; count], vec![1u8; count]);
+    data.fill(0); // Pages that were never written would all be one page of zeros, in the cache.
+
+    let (grid, signed) = (dense::<u8>(&shape, order), dense::<i8>(&shape, order));
+    let number = |overflows| if overflows { 200 } else { 0 };
+    check_speed(&case("add"), most_times, &position, |overflows| {
+        data[place] = number(overflows);
+        add(&mut out, &grid.view(), &grid.of(&data), &grid.of(&data))
+    });
+    check_speed(&case("multiply"), most_times, &position, |overflows| {
+        data[place] = number(overflows);
+        multiply(&mut out, &grid.view(), &grid.of(&data), &grid.of(&data))
+    });
+    check_speed(&case("convert"), most_times, &position, |overflows| {
+        data[place] = number(overflows);
+        convert(&mut out, &signed.view(), &grid.of(&data))
+    });
+
+    for axis in 0..3 {
+        let (mut kept, mut at) = (shape, position);
+        (kept[axis], at[axis]) = (1, 0);
+        let output = dense::<i8>(&kept, order);
+        for how in [Reduction::Sum, Reduction::Max] {
+            check_speed(&case(&format!("{how:?} along {axis}")), most_times, &at, |overflows| {
+                data[place] = number(overflows);
+                reduce(&mut out, &output.view(), &grid.of(&data), how, &[axis])
+            });
+        }
+    }
+}
+
+#[test]
+fn so_is_an_overflow_in_any_call_however_its_axes_lie_in_memory() {
+    for shape in [[256, 256, 256], [8192, 2, 1024]] {
+        for order in [[0, 1, 2], [0, 2, 1], [1, 0, 2], [1, 2, 0], [2, 0, 1], [2, 1, 0]] {
+            check_every_call(shape, order, shape.map(|length| length - 1));
+            check_every_call(shape, order, shape.map(|length| length * 2 / 3));
+        }
+    }
 }
