@@ -1,5 +1,6 @@
 // Layouts for tests, and their addresses worked out the slow way.
 
+import ./blocks { Block, Shape }
 import ./layout { Layout }
 
 pub type Length = Int where 1 <= it <= 3
@@ -25,4 +26,10 @@ pub fn addresses_of(layout: Layout) -> List<Int> {
   }
 
   addresses
+}
+
+// The same for a block.
+pub fn starts_of(shape: Shape, block: Block) -> List<Int> {
+  axes = [(shape.planes, block.plane), (shape.rows, block.row), (shape.columns, block.column)]
+  addresses_of(laid_out(block.start, axes.map(((length, stride)) => (length, stride))).layout())
 }

@@ -34,12 +34,6 @@ pub fn Block.is_packed(self, shape: Shape, size: Size) -> Bool {
 
 pub fn Block.repeats_a_row(self) -> Bool { @plane == 0 and @row == 0 }
 
-// The address of the element that's at `index` in row-major order.
-pub fn Block.address(self, shape: Shape, index: Size) -> Int {
-  row = index / shape.columns
-  @start + row / shape.rows * @plane + row % shape.rows * @row + index % shape.columns * @column
-}
-
 // Where a block's rows are in their buffer.
 pub type Rows { block: Block, last: Size }
 

@@ -172,14 +172,14 @@ pub inline fn Plan.write(
       }
 
       if write_if_fits(edit buffer, tile, buffers, can_overflow, fits, write) { return }
-      fail :overflow(@first_overflow(resolved(buffers, buffer), most, fits))
+      fail :overflow(@first_overflow(buffer, buffers, most, fits))
     }
   }
 
   // The answers aren't kept, since that would take as much memory as the output.
   sweep = Sweep.new(@by_address, buffers, @reaches, most)
   if not with_room_for_threads(() => not can_overflow or sweep.all_fit(buffer, fits)) {
-    fail :overflow(@first_overflow(resolved(buffers, buffer), most, fits))
+    fail :overflow(@first_overflow(buffer, buffers, most, fits))
   }
 
   if @order is :any {
@@ -297,31 +297,52 @@ pub proof fn turns_keep_the_order<n, room>(
   tiles_are_in_order(tiling, second, first)  // This is for descending.
 }
 
-// The quick order finds some overflow, so this looks again in the caller's order for the first.
+// Some answer overflows, and this finds the first in the caller's order. Going through memory in
+// that order can be hundreds of times slower. So this keeps halving the positions that are left,
+// and searches the earlier half in whichever order is quickest.
 fn Plan.first_overflow(
   self,
+  buffer: [u8],
   buffers: [Buffer; n],
   most: Size,
   fits: pure fn(edit Scratch, Tile<n>, [Buffer; n]) -> Bool,
 ) -> List<Size> {
-  var row_major = Walk<n, room>.of(@layouts)
-  row_major.merge()
-  tiling = Tiling.in_order(row_major, most)
-  var scratch = Scratch {}, passed = 0
-  for number in 0..tiling.count() {
-    tile = tiling.tile(number)
-    if not fits(edit scratch, tile, buffers) {
-      for index in 0..tile.shape.count() {
-        if not fits(edit scratch, tile.item(index), buffers) {
-          return position_of(passed + index, @layouts[0])
-        }
-      }
-    }
+  var rest = Walk<n, room>.of(@layouts), passed = 0
+  proof follower_is_bounded(rest, @layouts)
+  while rest.depth > 0 {
+    invariant rest.is_bounded()
 
-    passed += tile.shape.count()
+    (earlier, later) = rest.halves()
+    if @part_fits(earlier, buffer, buffers, most, fits) {
+      passed += earlier.count()
+      rest = later
+    } else {
+      rest = earlier
+    }
   }
 
-  panic("an overflow that was seen in one order is there in another")
+  if @part_fits(rest, buffer, buffers, most, fits) {
+    panic("an overflow that was seen in the whole is there in one of its halves")
+  }
+
+  position_of(passed, @layouts[0])
+}
+
+// Whether every answer fits at some of the plan's positions.
+fn Plan.part_fits(
+  self,
+  part: Walk<n, room>,
+  buffer: [u8],
+  buffers: [Buffer; n],
+  most: Size,
+  fits: pure fn(edit Scratch, Tile<n>, [Buffer; n]) -> Bool,
+) -> Bool {
+  proved require part.is_bounded()
+
+  var by_address = copy part
+  by_address.sort_by_address()
+  by_address.merge()
+  Sweep.new(by_address, buffers, @reaches, most).all_fit(buffer, fits)
 }
 
 // The position that's at `index` in row-major order.

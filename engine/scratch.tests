@@ -1,9 +1,4 @@
-import ./addresses { addresses_of, laid_out }
-
-fn starts_of(shape: Shape, block: Block) -> List<Int> {
-  axes = [(shape.planes, block.plane), (shape.rows, block.row), (shape.columns, block.column)]
-  addresses_of(laid_out(block.start, axes.map(((length, stride)) => (length, stride))).layout())
-}
+import ./addresses { starts_of }
 
 test "a reader gives a block's elements in row-major order" {
   size = each(1, 2, 4, 8)

@@ -64,13 +64,6 @@ pub inline fn Tile.of<n, room>(walk: Walk<n, room>) -> Tile<n> {
   tile
 }
 
-// A tile of just the element that's at `index` in row-major order.
-pub fn Tile.item(self, index: Size) -> Tile<n> {
-  var item = Tile { shape: Shape { columns: 1 }, blocks: @blocks }
-  for edit block in item.blocks { block.start = block.address(@shape, index) }
-  item
-}
-
 // Each tile takes up to `steps[i]` passes of loop i.
 pub type Tiling<n, room> { pub readonly walk: Walk<n, room>, steps: [Size; room] }
 

@@ -1,4 +1,4 @@
-import ./addresses { Length, addresses_of }
+import ./addresses { Length, addresses_of, starts_of }
 
 type Loops = List<(Length, Bool)> where it.size <= 4
 
@@ -18,7 +18,7 @@ fn visits(tiling: Tiling<1, 4>, most: Size) -> List<Int> {
   for number in 0..tiling.count() {
     tile = tiling.tile(number)
     expect 1 <= tile.shape.count() <= most
-    for index in 0..tile.shape.count() { addresses.push(tile.item(index).blocks[0].start) }
+    addresses.append(starts_of(tile.shape, tile.blocks[0]))
   }
 
   addresses

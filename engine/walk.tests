@@ -59,3 +59,15 @@ test "merging and reordering visit the same pairs of addresses" (loops: Loops) {
   sorted = walk_of(first, second, is_sorted: true)
   expect pairs_of(sorted.layout(0), sorted.layout(1)).sorted() == pairs.sorted()
 }
+
+test "a walk's halves have its addresses in order, and no loop of one pass" (loops: Loops) {
+  first = laid_out(5, loops.map(((length, stride, _)) => (length, stride)))
+  second = laid_out(9, loops.map(((length, _, stride)) => (length, stride)))
+  walk = walk_of(first, second)
+  if walk.depth == 0 { return }
+
+  (earlier, later) = walk.halves()
+  expect [earlier, later].flat_map(half => pairs_of(half.layout(0), half.layout(1)))
+    == pairs_of(first.layout(), second.layout())
+  expect (loops_of(earlier) + loops_of(later)).all(((length, _, _)) => length > 1)
+}
