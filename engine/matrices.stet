@@ -3,6 +3,7 @@
 
 import ./blocks { Block, Shape, Source }
 import ./checking
+import ./layout { count_of, distance }
 import ./operands { Operation, is_turned }
 import ./ranges { is_integer }
 import ./view { Input, View }
@@ -17,6 +18,8 @@ type Matrix { start: Size, rows: Length, columns: Length, row: Stride, column: S
   claim (@rows > 1 or @row == 0) and (@columns > 1 or @column == 0)
 
 inline fn Matrix.of(view: View) -> Matrix? {
+  claim if result is some(matrix) { matrix.stands_for(view) }
+
   (rows, row, columns, column) = match (view.shape, view.strides) {
     ([], []) => (1, 0, 1, 0)
     ([length], [stride]) => (1, 0, length, stride)
@@ -93,6 +96,21 @@ pub inline fn try_combine(
       or checking.all_fit(operation, output.element, written) returned true
   }
 
+  // What's read and written is just the caller's views, and they've passed every test.
+  spec out_size = old buffer.size
+  claim before writing.combine(_, _, written, _, target, one, other) {
+    Matrix.of(output) is some(matrix)
+      and matrix.can_be_written(output.element.size, out_size)
+      and target == matrix.block()
+      and matrix.is_covered_by(written, target)
+      and left.view.element == output.element
+      and right.view.element == output.element
+      and matrix.takes(left, written, out_size)
+      and matrix.takes(right, written, out_size)
+      and ((is_source(one, left) and is_source(other, right))
+        or (is_source(one, right) and is_source(other, left)))
+  }
+
   (element, size) = (output.element, output.element.size)
   out = Matrix.of(output) else return false
   count = out.rows * out.columns
@@ -131,6 +149,40 @@ pub inline fn try_combine(
 spec fn Matrix.has(self, at: (Int, Int)) -> Bool { 0 <= at.0 < @rows and 0 <= at.1 < @columns }
 
 spec fn Matrix.address(self, at: (Int, Int)) -> Int { @start + at.0 * @row + at.1 * @column }
+
+// Whether the matrix has the view's last axes, and its elements at the view's addresses.
+spec fn Matrix.stands_for(self, view: View) -> Bool {
+  missing = 2 - view.shape.size
+  missing >= 0
+    and [@rows, @columns][missing..] == view.shape
+    and @rows * @columns == count_of(view.shape)
+    and every i in 0..@rows, j in 0..@columns {
+      @address((i, j)) == view.offset + distance(view.strides, [i, j][missing..])
+    }
+}
+
+// Whether a block of this shape goes through the matrix's positions, as it is or as one long row.
+spec fn Matrix.is_covered_by(self, shape: Shape, block: Block) -> Bool {
+  shape == Shape { rows: @rows, columns: @columns }
+    or (shape == Shape { columns: @rows * @columns } and block.row == @columns * block.column)
+}
+
+spec fn is_source(source: Source, input: Input) -> Bool {
+  Matrix.of(input.view) is some(matrix)
+    and source == Source { buffer: input.buffer, block: matrix.block() }
+}
+
+// Whether an input of this output has passed the tests that `short_cut_is_safe` is about.
+spec fn Matrix.takes(self, input: Input, shape: Shape, out_size: Size) -> Bool {
+  size = input.view.element.size
+  Matrix.of(input.view) is some(matrix)
+    and @is_covered_by(shape, matrix.block())
+    and match input.buffer {
+      :separate(bytes) => matrix.can_be_read(self, size, bytes.size)
+      :same_as_output =>
+        matrix.can_be_read(self, size, out_size) and matrix.is_safe_beside(self, size)
+    }
+}
 
 // The short cut keeps inside its buffers. What it writes at one position shares no byte with what
 // it writes at another, or with what it reads there.
