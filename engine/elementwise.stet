@@ -48,6 +48,11 @@ fn combine_in<room>(
     examined.writes(output) and examined.serves(1, left) and examined.serves(2, right)
   }
 
+  spec out_size = old buffer.size
+  claim before Plan.write {
+    output.is_inside(out_size) and left.is_inside(out_size) and right.is_inside(out_size)
+  }
+
   claim before Plan.write(can_overflow: is_checked) { is_checked or not is_integer(output.element) }
 
   out_layout = output.layout(buffer.size, :output)
@@ -99,6 +104,9 @@ fn convert_in<room>(edit buffer: [u8], output: View, input: Input, capacity: Cap
   claim before Plan<2, room>.write(examined, _, _, _, _, _, _) {
     examined.writes(output) and examined.serves(1, input)
   }
+
+  spec out_size = old buffer.size
+  claim before Plan.write { output.is_inside(out_size) and input.is_inside(out_size) }
 
   claim before Plan.write(can_overflow: is_checked) {
     is_checked or not is_integer(output.element) or holds_all(output.element, input.view.element, 1)

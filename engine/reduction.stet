@@ -47,6 +47,11 @@ fn reduce_in<room>(
     is_empty or (examined.writes(output) and examined.serves_in_part(1, input))
   }
 
+  spec out_size = old buffer.size
+  claim before Plan.write {
+    output.is_inside(out_size) and (is_empty or input.is_inside(out_size))
+  }
+
   // The plan spares all that's within its reach, and each answer's terms are.
   claim before Plan<2, room>.write(examined, _, _, _, _, _, _) {
     is_empty or (last Reducer<room>.new returned made and made.keeps_within(examined.reaches[1]))

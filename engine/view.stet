@@ -102,6 +102,22 @@ pub spec fn View.is_laid_out_as(self, layout: Layout) -> Bool {
   layout.start == @offset and layout.lengths == @shape and layout.strides == @strides
 }
 
+// Whether every element of the view is inside a buffer of this size.
+pub spec fn View.is_inside(self, buffer_size: Size) -> Bool {
+  @shape.size == @strides.size
+    and Layout { start: @offset, lengths: @shape, strides: @strides }.is_inside(
+      @element.size, buffer_size,
+    )
+}
+
+// The same for an input and its own buffer, given the size of the output's.
+pub spec fn Input.is_inside(self, out_size: Size) -> Bool {
+  match @buffer {
+    :same_as_output => @view.is_inside(out_size)
+    :separate(bytes) => @view.is_inside(bytes.size)
+  }
+}
+
 // Checks the view against its buffer. Unless the layout that this returns is empty, the buffer's
 // size bounds each of its addresses, and each stride of an axis that has several elements.
 pub inline fn View.layout(self, buffer_size: Size, which: Argument) -> Layout fails Problem {
