@@ -5,9 +5,11 @@ SPEC.md is silent on these. Each is followed by what the library does today.
 
 - **Are strides in bytes or in elements?** In bytes, so that a view can be one field of an array of structs.
 - **Should an overlap that has no safe order be copied aside instead?** It's refused, as when an array is reversed or transposed onto itself. The library never makes a copy of a whole argument.
+- **Must views that share no byte be accepted at any size?** The search that shows it is bounded, and may give up. In a table of five columns, copying columns 1 and 3 of every second row, from the bottom up, into columns 0 and 2 is accepted with 200,000 rows, and refused as `UnsafeOverlap` with a million. Nothing is written. A search with no bound would accept it, but could take very long on irregular views.
 - **Does the simulator want integers that wrap?** Every integer operation is checked, and there's no way to turn that off.
 - **Is dropping a float's fraction an overflow?** No. Converting to an integer truncates toward zero, as Rust's `as` does. A NaN, or a result outside the integer's range, is an overflow.
 - **Which overflow is the first?** The first in the row-major order of the output's shape, whatever order the loops run in.
+- **Must a float sum be the same however its array is laid out?** It is, so its terms are taken in row-major order. Summing all of a large column-major array then takes about ten times as long as a row-major one. Going in memory's order would be quicker, and would round differently.
 - **Can the simulator's threads spare 384 KB of stack?** A call's scratch space is there, so that no limit on memory can stop it partway. A thread with less may be refused, even for a small call.
 - **May a call use several cores?** A large one uses all of them, unless the caller limits its threads.
 
@@ -26,7 +28,7 @@ SPEC.md is silent on these. Each is followed by what the library does today.
 - The only orders that are tried for an overlap are by rising and by falling address in the output.
 - Overlap is examined before any value is read, so an unsafe call is refused whether or not it would overflow.
 - An integer sum or product overflows only if its final value does. So 127 + 1 - 1 fits an i8, and a product that has a zero is zero.
-- Float sums and products are worked out in f64, in the row-major order of the reduced axes, and are then rounded once to the output's type. So a sum over all of a transposed array is slower than one in memory's order.
+- Float sums and products are worked out in f64, in the row-major order of the reduced axes, and are then rounded once to the output's type.
 - The sum of no elements is 0, and their product is 1. Their min or max is refused, unless the output is empty too.
 - Floats never overflow. They round to the nearest, and may become infinite.
 - A min or a max is NaN if any element is, and counts -0.0 as less than 0.0.

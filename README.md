@@ -42,30 +42,32 @@ Each begins with the buffer to write and the output's view. **Offsets and stride
 **Broadcasting.** Inputs are lined up with the output at their last axes, and an axis that's missing or of length one is stretched. `reduce` stretches nothing. Its output has the input's shape, with the reduced axes either left out or of length one.
 
 **Overlap.** An input that's in the output's buffer says `SameAsOutput`. The answers are always as if every input had been read first. There are two ways for one to be accepted:
-- It shares no byte with the output, as with other fields, blocks or ghost layers of the same array. That's decided by a search, which always succeeds if the two views' counts of elements multiply to 65,536 or less. It may give up on larger ones whose strides have little in common, and then they count as overlapping.
+- It shares no byte with the output, as with other fields, blocks or ghost layers of the same array. That's decided by a search, which always succeeds if the two views' counts of elements multiply to 65,536 or less. It may give up on larger ones that are interleaved and have different strides, and then they count as overlapping. So a call that's accepted on a small array may be refused on a large one.
 - What's read for each answer never begins before that answer's element, or else never ends after it. That covers working in place, shifting, and packing or widening from the same first byte. If the output's elements have gaps between them, a read may stray by the smallest gap. Two inputs that overlap the output can't stray to opposite sides.
 
 Anything else is refused as `UnsafeOverlap`, such as reversing or transposing an array onto itself, or `u[i] = u[i - 1] + u[i + 1]`. Write those to another buffer.
 
-**Overflow.** Every integer answer is exact. If one doesn't fit the output's type, the call fails with `Overflow` and the first such position, in row-major order.
+**Overflow.** Every integer answer is exact. If one doesn't fit the output's type, the call fails with `Overflow` and the first such position, in row-major order. Finding that usually takes a few times as long as the call would have, or about twenty where bytes are interleaved along a short axis.
 
-**Threads.** A call on more than about half a megabyte is shared among the cores, and its answers don't depend on how many there are. To use fewer, make it inside `stet::Limits::new().loop_threads(n).run(…)`, or set `STET_CORES`.
+**Threads.** A call on more than about half a megabyte is shared among the cores, and its answers don't depend on how many there are. But a shift, or any call whose inputs lie among other rows of its output, writes on one core. To use fewer, make it inside `stet::Limits::new().loop_threads(n).run(…)`, or set `STET_CORES`.
 
 **Memory.** A call's scratch space is on the stack, however long its axes are. So call from a thread that has 384 KB of stack left, as Rust's do by default. With less, the call may be refused as `TooDeep` before it begins. Of the heap, 32 KB is enough for a call of up to 64 axes, on any number of threads. A lower `Limits::memory` may stop it as `TooLarge`, but only before it has written anything, so it's safe to try again. Don't build with `--cancelable`, since a time limit could stop a call partway.
 
 ## What's proved
+The proofs cover examining the views, cutting up the work and the arithmetic on each integer. That a whole call gives the right answers, or names the right overflow, is only tested.
+
 **Failing**
 - A call that fails with a `Problem` leaves its buffer as it was.
 - Cutting a tile, fetching it, gathering it, folding its terms and writing its answers never allocate. That the loops around those don't either is only tested, since they may start threads.
 
 **Examining the views**
-- Every element of a view that's accepted is inside its buffer.
+- Nothing is written until every element of each view has been found to be inside its own buffer.
 - Checking a view, and stretching, sorting, merging and testing the overlap of accepted ones, never panics.
 - Stretching, sorting and merging keep your addresses. The loops that come of them have as many positions as the output, and bring together just the elements that broadcasting does.
 - No two positions of those loops write the same byte. Views that are called apart share none.
 - Before a call writes, it has a plan for just your output and your inputs. In that plan's order, nothing that's written at one position is read at a later one. For a reduction, this covers the input's elements within a span around each position, and the loops over an answer's terms keep within that span. Joining those loops to a tile's is only tested.
 - An input that's exactly the output passes the test of order.
-- Small adds and multiplies of up to two axes have quicker tests, which never panic. Views that pass them are inside their buffers, and what's written at one position is neither written nor read at another.
+- Small adds and multiplies of up to two axes may take a short cut, with quicker tests in place of a plan. It writes only if your views pass them. They're then inside their buffers, and what's written at one position is neither written nor read at another. The tests never panic.
 
 **Cutting up the work**
 - Each position is in exactly one tile, which has that position's addresses. No tile has more elements than it was allowed.
@@ -80,12 +82,15 @@ Anything else is refused as `UnsafeOverlap`, such as reversing or transposing an
 
 ## What's only tested
 - **The inner loops.** That covers moving a tile's elements to and from bytes, setting its answers aside until its inputs are read, passing on every flag of overflow, doing a flagged sum again in 128 bits, which terms of a reduction go into which total, floats, and finding the first overflow.
+- **What one step hands the next:** that a plan is carried out on the buffers that it was made for, with the operation that you asked for, and that the work that's cut up for threads is just the plan's.
 - **That nothing is left out** where the order doesn't matter: that every part is handed out, and every tile of it is checked and written.
 - **Which overlaps are accepted.** The proofs would allow more refusals. The models work out the rule under Overlap for themselves, and expect a refusal just when it gives one.
 
 All of that is compared with a plain model on drawn views. The built crate is compared with a model in Rust, on one thread and on several. Every access to a buffer is also checked at run time, so a bug there would stop the call with a `CallError`, perhaps with the output partly written.
 
-**Limits on memory and stack** are tested on the built crate, since no claim can cover the runtime's threads. Large calls are made under limits from a byte to a megabyte, alone and competing for the cores, and on threads with small stacks.
+**Limits on memory and stack** are tested on the built crate, since no claim can cover the runtime's threads. Large calls are made under limits from a byte to a megabyte, alone and competing for the cores, and on threads with small stacks. They've been run on up to four cores, so the figure for more rests on what the runtime takes for each thread.
+
+**The time to name an overflow** is compared with the time to succeed, for each kind of call and each order of three axes in memory.
 
 ## Speed
     cargo run --release --manifest-path hosts/rust/Cargo.toml --bin load
