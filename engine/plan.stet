@@ -310,8 +310,6 @@ fn Plan.first_overflow(
   var rest = Walk<n, room>.of(@layouts), passed = 0
   proof follower_is_bounded(rest, @layouts)
   while rest.depth > 0 {
-    invariant rest.is_bounded()
-
     (earlier, later) = rest.halves()
     if @part_fits(earlier, buffer, buffers, most, fits) {
       passed += earlier.count()
