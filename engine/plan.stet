@@ -310,26 +310,28 @@ fn Plan.first_overflow(
   var rest = Walk<n, room>.of(@layouts), passed = 0
   proof follower_is_bounded(rest, @layouts)
   while rest.depth > 0 {
-    (earlier, later) = rest.halves()
-    if @part_fits(earlier, buffer, buffers, most, fits) {
+    var earlier = copy rest
+    earlier.keep_half(:earlier)
+    if @part_fits(edit earlier, buffer, buffers, most, fits) {
       passed += earlier.count()
-      rest = later
+      rest.keep_half(:later)
     } else {
-      rest = earlier
+      rest.keep_half(:earlier)
     }
   }
 
-  if @part_fits(rest, buffer, buffers, most, fits) {
+  if @part_fits(edit rest, buffer, buffers, most, fits) {
     panic("an overflow that was seen in the whole is there in one of its halves")
   }
 
   position_of(passed, @layouts[0])
 }
 
-// Whether every answer fits at some of the plan's positions.
+// Whether every answer fits at some of the plan's positions. They're sorted in place, to spare the
+// stack a copy.
 fn Plan.part_fits(
   self,
-  part: Walk<n, room>,
+  edit part: Walk<n, room>,
   buffer: [u8],
   buffers: [Buffer; n],
   most: Size,
@@ -337,10 +339,9 @@ fn Plan.part_fits(
 ) -> Bool {
   proved require part.is_bounded()
 
-  var by_address = copy part
-  by_address.sort_by_address()
-  by_address.merge()
-  Sweep.new(by_address, buffers, @reaches, most).all_fit(buffer, fits)
+  part.sort_by_address()
+  part.merge()
+  Sweep.new(part, buffers, @reaches, most).all_fit(buffer, fits)
 }
 
 // The position that's at `index` in row-major order.

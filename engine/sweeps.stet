@@ -18,9 +18,10 @@ pub const tiles_in_a_part = 4
 // A call of no more tiles than this is too short for threads, and may well be in the cache already.
 pub const few_tiles = 16
 
-// The walk is sorted by the addresses of operand 0, which is the output.
+// The walk is sorted by the addresses of operand 0, which is the output. It's borrowed, since one
+// of many operands and loops would take over 30 KB of the stack.
 pub type Sweep<n, room> {
-  walk: Walk<n, room>,
+  walk: read Walk<n, room>,
   buffers: [Buffer; n],
   // The first and the last byte that each operand touches at a position, counted from its address.
   reaches: [Span; n],
@@ -206,7 +207,8 @@ fn Sweep.write_in_parts(
   proved require n > 0, @walk.depth > 0
   proved require is_window(@walk, @buffers, @reaches, before.size, before.size + window.size)
 
-  (moved, end) = (@moved(before, window.size, after), before.size + window.size)
+  (walk, buffers) = @moved(before, window.size, after)
+  (moved, end) = (Sweep { ..self, walk, buffers }, before.size + window.size)
   slice_size = min(passes, @walk.lengths[0]) * @walk.strides[0][0]
   parallel.each_index(@walk.lengths[0].ceil_div(passes), number => {
     loan = Loan {
@@ -234,25 +236,32 @@ fn Sweep.write_in_parts(
 // and a slice from `start` on. Its part begins with the pass `first`.
 data Loan { before: [u8], after: [u8], end: Int, first: Int, start: Int }
 
-// The sweep with each operand of the output's buffer in the piece of it that it begins in.
-fn Sweep.moved(self, before: [u8], window_size: Size, after: [u8]) -> Sweep<n, room> {
-  claim @is_moved_to(result, before, after, before.size + window_size, n)
+// The sweep's walk and buffers, with each operand of the output's buffer in the piece of it that it
+// begins in.
+fn Sweep.moved(self, before: [u8], window_size: Size, after: [u8]) -> (Walk<n, room>, [Buffer; n]) {
+  claim @is_moved_to(
+    Sweep { ..self, walk: result.0, buffers: result.1 },
+    before,
+    after,
+    before.size + window_size,
+    n,
+  )
 
-  var moved = copy self
+  var walk = copy @walk, buffers = @buffers
   for operand in 0..n {
     if @buffers[operand] is :separate(_) { continue }
 
     if @walk.starts[operand] < before.size {
-      moved.buffers[operand] = :separate(before)
+      buffers[operand] = :separate(before)
     } else if @walk.starts[operand] >= before.size + window_size {
-      moved.buffers[operand] = :separate(after)
-      moved.walk.starts[operand] -= before.size + window_size
+      buffers[operand] = :separate(after)
+      walk.starts[operand] -= before.size + window_size
     } else {
-      moved.walk.starts[operand] -= before.size
+      walk.starts[operand] -= before.size
     }
   }
 
-  moved
+  (walk, buffers)
 }
 
 // Some passes of the outermost loop. Addresses in the window count from the first one's slice.

@@ -258,25 +258,25 @@ pub fn Walk.part(self, depth: Size, first: Size, passes: Size) -> Walk<n, room> 
   part
 }
 
-// The earlier and the later passes of the outermost loop, which has to have several.
-pub fn Walk.halves(self) -> (Walk<n, room>, Walk<n, room>) {
+pub type Half = earlier | later
+
+// Keeps the earlier or the later passes of the outermost loop, which has to have several. If that
+// leaves just one pass, the loop is left out.
+pub fn Walk.keep_half(edit self, half: Half) {
   require @depth > 0, @lengths[0] > 1
-  claim if @is_bounded() { result.0.is_bounded() and result.1.is_bounded() }
+  claim if (old self).is_bounded() { @is_bounded() }
 
-  half = @lengths[0] / 2
-  (@outer_part(0, half), @outer_part(half, @lengths[0] - half))
-}
+  middle = @lengths[0] / 2
+  if half is :earlier {
+    @lengths[0] = middle
+  } else {
+    @lengths[0] -= middle
+    for operand in 0..n { @starts[operand] += middle * @strides[operand][0] }
+  }
 
-// A part of the outermost loop. If it has just one pass, that loop is left out.
-fn Walk.outer_part(self, first: Size, passes: Size) -> Walk<n, room> {
-  require @depth > 0, first < @lengths[0], passes > 0
-  claim if @is_bounded() { result.is_bounded() }
+  if @lengths[0] > 1 { return }
 
-  var part = @part(0, first, passes)
-  if part.lengths[0] > 1 { return part }
-
-  if part.depth == 1 { part.depth = 0 } else { part.replace_pair(0, part.lengths[1]) }
-  part
+  if @depth == 1 { @depth = 0 } else { @replace_pair(0, @lengths[1]) }
 }
 
 // Makes one loop of any two that run together in every operand. The order of visits is unchanged.

@@ -66,7 +66,9 @@ test "a walk's halves have its addresses in order, and no loop of one pass" (loo
   walk = walk_of(first, second)
   if walk.depth == 0 { return }
 
-  (earlier, later) = walk.halves()
+  var earlier = copy walk, later = copy walk
+  earlier.keep_half(:earlier)
+  later.keep_half(:later)
   expect [earlier, later].flat_map(half => pairs_of(half.layout(0), half.layout(1)))
     == pairs_of(first.layout(), second.layout())
   expect (loops_of(earlier) + loops_of(later)).all(((length, _, _)) => length > 1)
