@@ -5,7 +5,8 @@ import ./engine/elementwise
 import ./engine/folding { Reduction }
 import ./engine/reduction
 import ./engine/tiles { usual_capacity }
-import ./engine/view { Input, Problem, View }
+import ./engine/view { Input, Problem, Term, View }
+import ./engine/weighted
 
 // Writes `left + right`. The inputs are stretched to the output's shape, and have its element type.
 export fn add(edit buffer: [u8], output: View, left: Input, right: Input) fails Problem {
@@ -36,4 +37,12 @@ export fn reduce(edit buffer: [u8], output: View, input: Input, how: Reduction, 
   claim if fails { buffer == old buffer }
 
   reduction.reduce(how, edit buffer, output, input, axes, usual_capacity)
+}
+
+// Writes the total of up to 32 terms. Their inputs and weights are stretched to the output's shape.
+// The element types may all differ, if they're all integers or all floats.
+export fn weighted_sum(edit buffer: [u8], output: View, terms: [Term]) fails Problem {
+  claim if fails { buffer == old buffer }
+
+  weighted.sum(edit buffer, output, terms, usual_capacity)
 }

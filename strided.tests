@@ -1,6 +1,7 @@
 // Worked examples. Most use u8 elements, so that a buffer can be read as it's written.
 
-import ./engine/view { Element }
+import ./engine/values { encode }
+import ./engine/view { Element, Sign }
 
 fn at(offset: Size, shape: [Size], strides: [Int]) -> View {
   View { element: :u8, offset, shape, strides }
@@ -186,6 +187,167 @@ test "a reduction's axes, shape and type are checked" {
   ]) fails :wrong_element(:input)
 }
 
+fn plus(input: Input, weight: Input? = none) -> Term { Term { sign: :plus, input, weight } }
+
+fn minus(input: Input, weight: Input? = none) -> Term { Term { sign: :minus, input, weight } }
+
+fn of(element: Element, view: View) -> View { View { ..view, element } }
+
+// A view of one number, which has no axes.
+fn lone(element: Element) -> View { of(element, at(0, [], [])) }
+
+fn wholes(element: Element, numbers: [i128]) -> List<u8> {
+  numbers.flat_map(n => encode(element, :whole(n)) else panic("it fits"))
+}
+
+fn reals(element: Element, numbers: [F64]) -> List<u8> {
+  numbers.flat_map(x => encode(element, :real(x)) else panic("floats always fit"))
+}
+
+test "places move by their speeds, which lie between them" {
+  var data = reals(:f64, [1.0, 10.0, 2.0, 20.0, 3.0, 30.0])
+  (places, speeds) = (of(:f64, at(0, [3], [16])), of(:f64, at(8, [3], [16])))
+  step = reals(:f64, [0.5])
+  terms = [plus(in_place(speeds), given(step, lone(:f64))), plus(in_place(places))]
+  weighted_sum(edit data, places, terms)
+  expect data == reals(:f64, [6.0, 10.0, 12.0, 20.0, 18.0, 30.0])
+}
+
+test "the inputs and weights of a weighted sum have their own types, and are stretched" {
+  (row, column) = (wholes(:i8, [-1, 0, 2]), wholes(:u16, [10, 300]))
+  var out = List.filled(24, u8(0))
+  weighted_sum(edit out, of(:i32, at(0, [2, 3], [12, 4])), [
+    plus(given([1, 2, 3, 4, 5, 250], at(0, [2, 3], [3, 1])), given(row, of(:i8, at(0, [3], [1])))),
+    minus(given(column, of(:u16, at(0, [2, 1], [2, 2])))),
+  ])
+  expect out == wholes(:i32, [-11, -10, -4, -304, -300, 200])
+}
+
+test "only the final value of a weighted sum has to fit" {
+  (by_rows, by_columns) = (at(0, [2, 2], [2, 1]), at(0, [2, 2], [1, 2]))
+  (a, b) = (wholes(:u8, [5, 9, 1, 7]), wholes(:u8, [5, 10, 2, 3]))
+  (first, second) = (plus(given(a, by_rows)), minus(given(b, by_rows)))
+  var out: List<u8> = [9, 9, 9, 9]
+  expect weighted_sum(edit out, by_columns, [first, second]) fails :overflow([0, 1])
+  expect out == [9, 9, 9, 9]
+  weighted_sum(edit out, by_columns, [first, second, plus(given([1], lone(:u8)))])
+  expect out == [1, 0, 0, 5]
+}
+
+test "products and partial totals may pass 128 bits" {
+  (most, half) = (wholes(:u64, [(1 << 64) - 1]), wholes(:u64, [1 << 63]))
+  (m, h) = (given(most, lone(:u64)), given(half, lone(:u64)))
+  var out = List.filled(8, u8(0))
+  weighted_sum(edit out, lone(:i8), [
+    plus(m, m),
+    plus(m, m),
+    minus(m, m),
+    minus(m, m),
+    plus(given([7], lone(:u8))),
+  ])
+  expect out == [7, 0, 0, 0, 0, 0, 0, 0]
+  terms = List.filled(4, plus(h, h))
+  expect weighted_sum(edit out, of(:u64, at(0, [1], [8])), terms) fails :overflow([0])
+  expect out == [7, 0, 0, 0, 0, 0, 0, 0]
+}
+
+// The bytes of a sum of lone floats. Each term is its sign, and its input and any weight.
+fn float_sum(element: Element, terms: [(Sign, List<F64>)]) -> List<u8> {
+  numbers = terms.map(term => term.1.map(x => reals(element, [x])))
+  var out = reals(element, [9.0]), lent = List<Term>()
+  for i, term in terms {
+    weight = if numbers[i].size > 1 { given(numbers[i][1], lone(element)) } else { none }
+    lent.push(Term { sign: term.0, input: given(numbers[i][0], lone(element)), weight })
+  }
+
+  weighted_sum(edit out, lone(element), lent)
+  out
+}
+
+test "floats are taken in the order given, and each product is rounded first" {
+  expect float_sum(:f64, [(:plus, [1e16]), (:plus, [1.0]), (:minus, [1e16])]) == reals(:f64, [0.0])
+  expect float_sum(:f64, [(:plus, [1e16]), (:minus, [1e16]), (:plus, [1.0])]) == reals(:f64, [1.0])
+  (x, y) = (1.0 + F64(2.0).powi(-30), 1.0 + F64(2.0).powi(-29))
+  expect float_sum(:f64, [(:minus, [y]), (:plus, [x, x])]) == reals(:f64, [0.0])
+  expect float_sum(:f32, [(:plus, [16_777_216.0]), (:plus, [1.0]), (:plus, [1.0])])
+    == reals(:f32, [16_777_218.0])
+}
+
+test "a zero keeps its sign, and no term is skipped" {
+  element = each(Element.f32, :f64)
+  expect float_sum(element, []) == reals(element, [0.0])
+  expect float_sum(element, [(:minus, [0.0])]) == reals(element, [-0.0])
+  expect float_sum(element, [(:minus, [-0.0])]) == reals(element, [0.0])
+  expect float_sum(element, [(:plus, [-0.0])]) == reals(element, [-0.0])
+  expect float_sum(element, [(:plus, [1.0]), (:plus, [F64.infinity(), 0.0])])
+    == reals(element, [F64.nan()])
+}
+
+test "a stencil can be written to either side of its middle, but not on it" {
+  (before, two) = (wholes(:i32, [1, 4, 9, 16, 25]), wholes(:i32, [2]))
+  (left, middle, right) =
+    (of(:i32, at(0, [3], [4])), of(:i32, at(4, [3], [4])), of(:i32, at(8, [3], [4])))
+  terms = [
+    plus(in_place(left)),
+    minus(in_place(middle), given(two, lone(:i32))),
+    plus(in_place(right)),
+  ]
+  var down = copy before, up = copy before, refused = copy before
+  weighted_sum(edit down, left, terms)
+  weighted_sum(edit up, right, terms)
+  expect down == wholes(:i32, [2, 2, 2, 16, 25]) and up == wholes(:i32, [1, 4, 2, 2, 2])
+  expect weighted_sum(edit refused, middle, terms) fails :unsafe_overlap
+  expect refused == before
+}
+
+test "a weight that overlaps the output is judged as an input is" {
+  var data = counting(5)
+  (left, middle, right) = (at(0, [3], [1]), at(1, [3], [1]), at(2, [3], [1]))
+  terms = [plus(in_place(left), in_place(right))]
+  expect weighted_sum(edit data, middle, terms) fails :unsafe_overlap
+  weighted_sum(edit data, right, terms)
+  expect data == [1, 2, 1 * 3, 2 * 4, 3 * 5]
+}
+
+test "a refusal names the term, and its input or its weight" {
+  (number, real) = (wholes(:i32, [1]), reals(:f64, [1.0]))
+  (output, one) = (lone(:i32), given(number, lone(:i32)))
+  (float, outside) = (given(real, lone(:f64)), given(number, lone(:i64)))
+  pair = given(number, at(0, [2], [1]))
+  var out = wholes(:i32, [9])
+  expect weighted_sum(edit out, output, [plus(one), plus(one, float)]) fails :wrong_element(
+    :term_weight(1)
+  )
+  expect weighted_sum(edit out, output, [plus(one), plus(one), plus(outside)]) fails :out_of_bounds(
+    :term_input(2)
+  )
+  expect weighted_sum(edit out, output, [plus(float, outside), plus(outside)]) fails :wrong_element(
+    :term_input(0)
+  )
+  expect weighted_sum(edit out, output, [minus(one, pair)]) fails :wrong_shape(:term_weight(0))
+  expect weighted_sum(edit out, lone(:i64), [plus(float)]) fails :out_of_bounds(:output)
+  expect weighted_sum(edit out, at(0, [0], [1]), [plus(float)]) fails :wrong_element(:term_input(0))
+  expect weighted_sum(
+    edit out,
+    at(0, [2], [0]),
+    List.filled(each(0, 1), plus(one)),
+  ) fails :output_overlaps_itself
+  expect out == wholes(:i32, [9])
+}
+
+test "a weighted sum has from no terms to 32" {
+  count = each(0..=33)
+  var out = wholes(:i32, [-1])
+  terms = List.filled(count, plus(given([1], lone(:u8))))
+  if count <= 32 {
+    weighted_sum(edit out, lone(:i32), terms)
+    expect out == wholes(:i32, [count])
+  } else {
+    expect weighted_sum(edit out, lone(:i32), terms) fails :too_many_terms
+    expect out == wholes(:i32, [-1])
+  }
+}
+
 test "a view can have any number of axes" {
   shape = List.filled_by(500, i => Size(if i % 100 == 7 { 2 } else { 1 }))
   strides = List.filled_by(500, i => if i % 100 == 7 { 16 >> (i / 100) } else { Int.min_value() })
@@ -193,6 +355,8 @@ test "a view can have any number of axes" {
   tall = at(0, shape, strides)
   add(edit data, tall, in_place(tall), in_place(tall))
   expect data == counting(32).map(n => 2 * n)
+  weighted_sum(edit data, tall, [plus(in_place(tall)), plus(in_place(tall))])
+  expect data == counting(32).map(n => 4 * n)
 }
 
 test "an output that repeats one byte more times than a buffer can be long is refused" {
@@ -214,6 +378,7 @@ test "no view makes a call panic" (a: Wild, b: Wild, axes: List<Size>) {
   var data = counting(200)
   add(edit data, output, in_place(output), input) catch _ {}
   convert(edit data, output, input) catch _ {}
+  weighted_sum(edit data, output, [plus(input), minus(in_place(output), input)]) catch _ {}
 
   // A stride of zero lets a few bytes stand for years of work.
   if b_shape.sum(length => length.bit_width()) < 16 {
@@ -225,4 +390,9 @@ test "a problem says what went wrong, and where" {
   expect "{Problem.overflow([2, 0])}"
     == "the answer at [2, 0] doesn't fit the output's element type"
   expect "{Problem.out_of_bounds(:left)}" == "the left view reaches outside its buffer"
+  expect "{Problem.out_of_bounds(:term_input(2))}"
+    == "term 2's input view reaches outside its buffer"
+  expect "{Problem.wrong_shape(:term_weight(0))}"
+    == "term 0's weight view's shape doesn't go with the output's"
+  expect "{Problem.too_many_terms}" == "a weighted sum can't have more than 32 terms"
 }

@@ -136,7 +136,7 @@ fn convert_in<room>(edit buffer: [u8], output: View, input: Input, capacity: Cap
   )
 }
 
-inline fn stretchable_layout(
+pub inline fn stretchable_layout(
   input: Input,
   buffer_size: Size,
   output: Layout,
@@ -147,4 +147,4 @@ inline fn stretchable_layout(
   layout
 }
 
-fn one_element(input: Input) -> Span { Span { low: 0, high: input.view.element.size - 1 } }
+pub fn one_element(input: Input) -> Span { Span { low: 0, high: input.view.element.size - 1 } }

@@ -55,8 +55,24 @@ pub inline fn Input.buffer_size(self, output: Size) -> Size {
   if @buffer is :separate(bytes) { bytes.size } else { output }
 }
 
-// The argument that a problem is about.
-pub type Argument = output | left | right | input
+// Whether a term is added or subtracted.
+pub type Sign = plus | minus
+
+// One term of a weighted sum. Its value is its input times its weight, or else its input alone.
+pub data Term { sign: Sign, input: Input, weight: Input? = none }
+
+pub const most_terms = 32
+
+// The argument that a problem is about. Terms are counted from 0.
+pub type Argument = output | left | right | input | term_input(Size) | term_weight(Size)
+
+fn name_of(which: Argument) -> Text {
+  match which {
+    :output | :left | :right | :input => "the {which} view"
+    :term_input(term) => "term {term}'s input view"
+    :term_weight(term) => "term {term}'s weight view"
+  }
+}
 
 // Why a call wrote nothing.
 pub type Problem =
@@ -80,20 +96,23 @@ pub type Problem =
   | unsafe_overlap
   // The answer at this position of the output doesn't fit. It's the first such, in row-major order.
   | overflow(List<Size>)
+  // A weighted sum has more than 32 terms.
+  | too_many_terms
 
 Problem is Shown {
   fn text(self) -> Text {
     match self {
-      :wrong_stride_count(which) => "the {which} view doesn't have one stride for each axis"
-      :too_many_elements(which) => "the {which} view has too many elements to count"
-      :out_of_bounds(which) => "the {which} view reaches outside its buffer"
-      :wrong_element(which) => "the {which} view's element type doesn't go with the output's"
-      :wrong_shape(which) => "the {which} view's shape doesn't go with the output's"
+      :wrong_stride_count(which) => "{name_of(which)} doesn't have one stride for each axis"
+      :too_many_elements(which) => "{name_of(which)} has too many elements to count"
+      :out_of_bounds(which) => "{name_of(which)} reaches outside its buffer"
+      :wrong_element(which) => "{name_of(which)}'s element type doesn't go with the output's"
+      :wrong_shape(which) => "{name_of(which)}'s shape doesn't go with the output's"
       :wrong_axis(axis) => "axis {axis} is named twice, or the input doesn't have it"
       :nothing_to_compare => "there are no elements to take a min or a max of"
       :output_overlaps_itself => "the output's elements may overlap each other"
       :unsafe_overlap => "the output may overwrite an input before it's read"
       :overflow(position) => "the answer at {position} doesn't fit the output's element type"
+      :too_many_terms => "a weighted sum can't have more than {most_terms} terms"
     }
   }
 }

@@ -1,0 +1,107 @@
+// The operation in which each answer is the total of several terms, which may have weights.
+
+import ./converting { Converter }
+import ./elementwise { one_element, stretchable_layout }
+import ./layout { Layout }
+import ./plan { Plan }
+import ./tiles { Capacity, most_in }
+import ./view { Argument, Buffer, Input, Problem, Term, View, most_terms }
+import ./walk { any_loops, few_loops }
+import ./weighing { Terms, input_of, weight_of }
+
+// A plan has a fixed number of operands, and takes time for each. Most sums fit the smaller one.
+const few_terms = 8
+const few_operands = 1 + 2 * few_terms
+const most_operands = 1 + 2 * most_terms
+
+pub fn sum(edit buffer: [u8], output: View, terms: [Term], capacity: Capacity) fails Problem {
+  claim if fails { buffer == old buffer }
+
+  if terms.size > most_terms { fail :too_many_terms }
+  if terms.is_empty() {
+    return elementwise.convert(edit buffer, output, zero(), capacity)
+  }
+
+  if output.shape.size > few_loops {
+    sum_in<most_operands, any_loops>(edit buffer, output, terms, capacity)
+  } else if terms.size > few_terms {
+    sum_in<most_operands, few_loops>(edit buffer, output, terms, capacity)
+  } else {
+    sum_in<few_operands, few_loops>(edit buffer, output, terms, capacity)
+  }
+}
+
+const zero_byte: [u8] = [0]
+
+fn zero() -> Input {
+  Input {
+    buffer: :separate(zero_byte),
+    view: View { element: :u8, offset: 0, shape: [], strides: [] },
+  }
+}
+
+fn sum_in<n, room>(edit buffer: [u8], output: View, terms: [Term], capacity: Capacity)
+    fails Problem {
+  proved require output.shape.size <= room or room >= any_loops
+  require 2 * terms.size < n
+  claim if fails { buffer == old buffer }
+
+  // An operand that no term uses stays in one place, and so never stops two loops from merging.
+  out_layout = output.layout(buffer.size, :output)
+  var layouts = [Layout { start: 0, lengths: [], strides: [] }; n]
+  var buffers = [Buffer.separate([]); n]
+  (layouts[0], buffers[0]) = (out_layout, :same_as_output)
+  for i, term in terms {
+    layouts[input_of(i)] = layout_of(term.input, buffer.size, output, out_layout, :term_input(i))
+    buffers[input_of(i)] = term.input.buffer
+    if term.weight is some(weight) {
+      layouts[weight_of(i)] = layout_of(weight, buffer.size, output, out_layout, :term_weight(i))
+      buffers[weight_of(i)] = weight.buffer
+    }
+  }
+
+  if out_layout.is_empty() { return }
+
+  to = output.element
+  var plan = Plan<n, room>.new(layouts, to.size)
+  for i, term in terms {
+    plan.protect(input_of(i), term.input, layouts[input_of(i)], one_element(term.input))
+    if term.weight is some(weight) {
+      plan.protect(weight_of(i), weight, layouts[weight_of(i)], one_element(weight))
+    }
+  }
+
+  plan.write(
+    edit buffer,
+    buffers,
+    most_in(capacity, 16),
+    not to.is_float,
+    (edit scratch, tile, lent) => {
+      Terms { terms, shape: tile.shape, blocks: tile.blocks, buffers: lent, out: [] }.work_out(
+        edit scratch
+      )
+      converter = Converter { from: scratch.totals.format, to }
+      converter.fits(edit scratch.staging, tile.shape, scratch.totals.source(tile.shape))
+    },
+    (edit scratch, edit out, tile, lent) => {
+      Terms { terms, shape: tile.shape, blocks: tile.blocks, buffers: lent, out }.work_out(
+        edit scratch
+      )
+      converter = Converter { from: scratch.totals.format, to }
+      totals = scratch.totals.source(tile.shape)
+      converter.write(edit scratch.staging, tile.shape, edit out, tile.blocks[0], totals)
+    },
+  )
+}
+
+fn layout_of(
+  input: Input,
+  buffer_size: Size,
+  output: View,
+  out_layout: Layout,
+  which: Argument,
+) -> Layout fails Problem {
+  layout = stretchable_layout(input, buffer_size, out_layout, which)
+  if input.view.element.is_float != output.element.is_float { fail :wrong_element(which) }
+  layout
+}
