@@ -1,8 +1,8 @@
 //! What a Rust program needs to describe its own vectors to the library.
 
 use std::mem::{size_of, size_of_val};
-use stet_strided::borrowed::{BufferRef, InputRef, ViewRef};
-use stet_strided::Element;
+use stet_strided::borrowed::{BufferRef, InputRef, TermRef, ViewRef};
+use stet_strided::{Element, Sign};
 
 /// A type of number that the library works on.
 ///
@@ -72,4 +72,14 @@ impl Layout {
     pub fn in_place(&self) -> InputRef<'_> {
         InputRef { buffer: BufferRef::SameAsOutput, view: self.view() }
     }
+}
+
+/// A term of a weighted sum that's added. The weight is an input, or `None`.
+pub fn plus<'a>(input: InputRef<'a>, weight: impl Into<Option<InputRef<'a>>>) -> TermRef<'a> {
+    TermRef { sign: Sign::Plus, input, weight: weight.into() }
+}
+
+/// The same, for one that's subtracted.
+pub fn minus<'a>(input: InputRef<'a>, weight: impl Into<Option<InputRef<'a>>>) -> TermRef<'a> {
+    TermRef { sign: Sign::Minus, input, weight: weight.into() }
 }

@@ -1,7 +1,7 @@
 //! Moves a few particles, with all of the arithmetic done by the library.
 
-use simulator::{bytes_mut, Layout};
-use stet_strided::borrowed::{add, multiply};
+use simulator::{bytes_mut, minus, plus, Layout};
+use stet_strided::borrowed::{add, weighted_sum};
 
 fn main() -> Result<(), Box<dyn std::error::Error>> {
     // Each row is a particle: x, y, and then its speed along each.
@@ -15,12 +15,14 @@ fn main() -> Result<(), Box<dyn std::error::Error>> {
     let pair = Layout::new::<f64>(0, &[2], &[1]);
     let scalar = Layout::new::<f64>(0, &[], &[]);
 
-    // The drag and the gravity are stretched to cover every particle.
+    // The drag, the gravity and the time step are stretched to cover every particle.
+    let (drag, gravity, dt) = (scalar.of(&[0.5]), pair.of(&[0.0, 8.0]), scalar.of(&[1.0]));
+    let new_speeds = [plus(speeds.in_place(), drag), minus(gravity, dt.clone())];
+    let new_places = [plus(places.in_place(), None), plus(speeds.in_place(), dt)];
     for _ in 0..4 {
         let buffer = bytes_mut(&mut particles);
-        multiply(buffer, &speeds.view(), &speeds.in_place(), &scalar.of(&[0.5]))?;
-        add(buffer, &speeds.view(), &speeds.in_place(), &pair.of(&[0.0, -8.0]))?;
-        add(buffer, &places.view(), &places.in_place(), &speeds.in_place())?;
+        weighted_sum(buffer, &speeds.view(), &new_speeds)?;
+        weighted_sum(buffer, &places.view(), &new_places)?;
     }
     for particle in particles.chunks(4) {
         println!("at {:?}, moving {:?}", &particle[..2], &particle[2..]);
