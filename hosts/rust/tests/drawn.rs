@@ -2,9 +2,10 @@
 //! vector code and its threads. The model reads every input first, and goes a position at a time.
 //! Set ROUNDS to draw more than one round of calls.
 
-use stet_strided::borrowed::{add, convert, multiply, reduce, BufferRef, InputRef, ViewRef};
+use stet_strided::borrowed::{add, convert, multiply, reduce, weighted_sum};
+use stet_strided::borrowed::{BufferRef, InputRef, TermRef, ViewRef};
 use stet_strided::Element::{self, *};
-use stet_strided::{stet, Problem, Reduction};
+use stet_strided::{stet, Problem, Reduction, Sign};
 
 const ELEMENTS: [Element; 10] = [I8, I16, I32, I64, U8, U16, U32, U64, F32, F64];
 
@@ -343,4 +344,99 @@ fn reducing_agrees_with_the_model() {
         })
     });
     assert_eq!(kinds, [848, 78, 74]);
+}
+
+/// An integer total, as a number of times 2^64 and the rest. It has room for any 32 products.
+#[derive(Clone, Copy, Default)]
+struct Long {
+    high: i128,
+    low: i128,
+}
+
+impl Long {
+    fn take_in(&mut self, sign: Sign, input: i128, weight: i128) {
+        let size = input.unsigned_abs() * weight.unsigned_abs();
+        let way = input.signum() * weight.signum() * if sign == Sign::Plus { 1 } else { -1 };
+        self.high += way * (size >> 64) as i128;
+        self.low += way * i128::from(size as u64);
+    }
+
+    fn value(self) -> Value {
+        Whole(self.high.saturating_mul(1 << 64).saturating_add(self.low))
+    }
+}
+
+/// The ticket's rule, given each term's sign, input and weight at one position.
+fn total_of(element: Element, terms: impl Iterator<Item = (Sign, Value, Option<Value>)>) -> Value {
+    let (mut whole, mut real) = (Long::default(), None);
+    for (sign, input, weight) in terms {
+        match (input, weight.map_or(input, |weight| apply(Reduction::Product, input, weight))) {
+            (Real(_), Real(value)) => {
+                real = Some(match (real, sign) {
+                    (None, Sign::Plus) => value,
+                    (None, Sign::Minus) => -value,
+                    (Some(total), Sign::Plus) => total + value,
+                    (Some(total), Sign::Minus) => total - value,
+                })
+            }
+            (Whole(n), _) => {
+                whole.take_in(sign, n, if let Some(Whole(w)) = weight { w } else { 1 })
+            }
+            _ => unreachable!("both are of one kind"),
+        }
+    }
+    match element {
+        F32 | F64 => Real(real.unwrap_or(0.0)),
+        _ => whole.value(),
+    }
+}
+
+#[test]
+fn weighted_sums_agree_with_the_model() {
+    let kinds = kinds_of(|dice| {
+        let kin = dice.one_of(&[&ELEMENTS[..8], &ELEMENTS[8..]]);
+        let (element, shape) = (dice.one_of(kin), dice.shape());
+        let output = dice.array(element, &shape);
+
+        // The terms share a few views, so that some cancel, and a long sum isn't always refused.
+        let mut views = vec![];
+        for _ in 0..1 + dice.below(4) {
+            let other = dice.one_of(kin);
+            let own = dice.one_of(&[element, other]);
+            views.push(match dice.below(4) {
+                0 => {
+                    let number = dice.array(own, &vec![1; shape.len()]);
+                    dice.house(number, &output)
+                }
+                _ => dice.operand(own, &output),
+            });
+        }
+        let mut picks = vec![];
+        for _ in 0..dice.one_of(&[1, 2, 2, 2, 2, 3, 3, 4, 7, 9, 32]) {
+            let (input, weight) = (dice.below(views.len()), dice.below(views.len()));
+            let sign = dice.one_of(&[Sign::Plus, Sign::Plus, Sign::Minus]);
+            picks.push((sign, input, dice.one_of(&[None, Some(weight)])));
+        }
+
+        let is_used = |&k: &usize| picks.iter().any(|pick| pick.1 == k || pick.2 == Some(k));
+        let used: Vec<_> = (0..views.len()).filter(is_used).map(|k| &views[k]).collect();
+        let buffer = dice.buffer(&output, &views.iter().collect::<Vec<_>>());
+        let values: Vec<_> = views.iter().map(|view| view.values(&buffer, &shape)).collect();
+        let values = &values;
+        let terms_at = |i: usize| {
+            picks.iter().map(move |&(sign, a, b)| (sign, values[a][i], b.map(|b| values[b][i])))
+        };
+        let answers: Vec<_> =
+            (0..values[0].len()).map(|i| total_of(element, terms_at(i))).collect();
+        let term = |&(sign, a, b): &(Sign, usize, Option<usize>)| TermRef {
+            sign,
+            input: views[a].input(),
+            weight: b.map(|b| views[b].input()),
+        };
+        let terms: Vec<_> = picks.iter().map(term).collect();
+        compare(&buffer, &output, &used, &answers, |bytes| {
+            weighted_sum(bytes, &output.view(), &terms)
+        })
+    });
+    assert_eq!(kinds, [669, 207, 124]);
 }
