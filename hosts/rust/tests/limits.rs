@@ -1,9 +1,9 @@
 //! Stops calls by a limit on their memory or stack. Each has to write its whole output, or none of it.
 
-use simulator::{bytes_mut, Layout};
-use stet_strided::borrowed::{add, convert, multiply, reduce};
+use simulator::{bytes, bytes_mut, minus, plus, Layout};
+use stet_strided::borrowed::{add, convert, multiply, reduce, weighted_sum};
 use stet_strided::stet::{self, ErrorKind};
-use stet_strided::{Problem, Reduction};
+use stet_strided::{Buffer, Element, Input, Problem, Reduction, Sign, Term, View};
 
 type Outcome = Result<(), stet::Error<Problem>>;
 
@@ -126,24 +126,120 @@ fn calls_that_compete_for_the_cores_are_all_or_nothing() {
     });
 }
 
-#[test]
-fn a_call_that_lacks_the_stack_for_its_scratch_space_never_begins() {
-    let terms = numbers(2_000_000);
-    let mut whole = vec![0; 8 * 40_000];
-    reduce_down(&mut whole, &terms, 40_000, Reduction::Max).unwrap();
+/// Makes the call on threads that have more and more stack, in a buffer of `size` zeros.
+fn check_stacks(size: usize, call: impl Fn(&mut [u8]) -> Outcome + Sync) {
+    let mut whole = vec![0; size];
+    let wanted = format!("{:?}", call(&mut whole));
     for kilobytes in (64..=512).step_by(16) {
-        let mut out = vec![0; whole.len()];
+        let mut out = vec![0; size];
         let outcome = std::thread::scope(|scope| {
-            let call = || reduce_down(&mut out, &terms, 40_000, Reduction::Max);
             let thread = std::thread::Builder::new().stack_size(kilobytes << 10);
-            thread.spawn_scoped(scope, call).unwrap().join().unwrap()
+            thread.spawn_scoped(scope, || call(&mut out)).unwrap().join().unwrap()
         });
         match outcome {
-            Ok(()) => assert!(out == whole),
-            Err(error) => {
+            Err(error @ stet::Error::Call(_)) => {
                 assert!(out.iter().all(|&byte| byte == 0));
                 assert!(is_stopped(&error, ErrorKind::TooDeep) && kilobytes < 384, "{error}");
             }
+            _ => assert!(out == whole && format!("{outcome:?}") == wanted),
         }
     }
+}
+
+#[test]
+fn a_call_that_lacks_the_stack_for_its_scratch_space_never_begins() {
+    let terms = numbers(2_000_000);
+    reduce_down(&mut [0; 8 * 40_000], &terms, 40_000, Reduction::Max).unwrap();
+    check_stacks(8 * 40_000, |out| reduce_down(out, &terms, 40_000, Reduction::Max));
+}
+
+/// A view of 64 axes, seven of which have several elements. It's column-major if `is_turned`.
+fn tall(element: Element, size: i64, offset: usize, is_turned: bool) -> View {
+    let mut shape = vec![1; 64];
+    shape[57..].copy_from_slice(&[2, 2, 2, 2, 8, 16, 24]);
+    let faster = |axis| if is_turned { &shape[..axis] } else { &shape[axis + 1..] };
+    let strides =
+        (0..64).map(|axis| size * faster(axis).iter().product::<usize>() as i64).collect();
+    View { element, offset, shape, strides }
+}
+
+const TALL: usize = 16 * 8 * 16 * 24;
+
+/// Thirty-two weighted terms that all but cancel, in which no two axes merge. The last has a weight
+/// in the output's buffer, `offset` bytes along.
+fn longest_sum(numbers: &[i32], offset: usize) -> Vec<Term> {
+    let own = |is_turned| Input {
+        buffer: Buffer::Separate(bytes(numbers).to_vec()),
+        view: tall(Element::I32, 4, 0, is_turned),
+    };
+    let term = |sign| Term { sign, input: own(true), weight: Some(own(false)) };
+    let mut terms: Vec<_> = (0..32).map(|i| term([Sign::Plus, Sign::Minus][i % 2])).collect();
+    let view = tall(Element::U8, 8, offset, false);
+    terms[31].weight = Some(Input { buffer: Buffer::SameAsOutput, view });
+    terms
+}
+
+#[test]
+fn a_sum_of_32_weighted_terms_and_64_axes_needs_no_more_memory_or_stack() {
+    // At an offset of 8, the output has to be written in order.
+    for offset in [0, 8] {
+        let terms = longest_sum(&[3; TALL], offset);
+        let output = tall(Element::I64, 8, 0, false);
+        let call = |out: &mut [u8]| stet_strided::weighted_sum(out, &output, &terms);
+        check_limits(TALL + 1, call);
+        check_stacks(8 * (TALL + 1), call);
+    }
+}
+
+#[test]
+fn nor_does_naming_its_overflow() {
+    let mut numbers = vec![3; TALL];
+    numbers[TALL - 1] = i32::MAX;
+    let (terms, output) = (longest_sum(&numbers, 0), tall(Element::I32, 8, 0, false));
+    let limits = || stet::Limits::new().memory(ENOUGH);
+    let call = |out: &mut [u8]| limits().run(|| stet_strided::weighted_sum(out, &output, &terms));
+    let last: Vec<_> = output.shape.iter().map(|length| length - 1).collect();
+    let got = call(&mut vec![0; 8 * TALL]);
+    assert!(matches!(got, Err(stet::Error::Failed(Problem::Overflow(at))) if at == last));
+    check_stacks(8 * TALL, call);
+}
+
+#[test]
+fn a_heat_step_is_the_same_on_any_threads_and_within_the_limits() {
+    let place = |at: usize| [at / (130 * 130), at / 130 % 130, at % 130];
+    let cells = 0..130 * 130 * 130;
+    let squares = |at| place(at).iter().map(|i| i * i).sum::<usize>() as f64;
+    let grid: Vec<f64> = cells.clone().map(squares).collect();
+    let is_inner = |at| place(at).iter().all(|i| (1..=128).contains(i));
+    let expected: Vec<f64> = cells.map(|at| if is_inner(at) { 6.0 } else { -1.0 }).collect();
+
+    let first = 130 * 130 + 130 + 1;
+    let block = |at| Layout::new::<f64>(at, &[128; 3], &[130 * 130, 130, 1]);
+    let neighbors = [130 * 130, 130, 1].map(|step| [block(first - step), block(first + step)]);
+    let (middle, one) = (block(first), Layout::new::<f64>(0, &[], &[]));
+    let mut terms: Vec<_> = neighbors.iter().flatten().map(|n| plus(n.of(&grid), None)).collect();
+    terms.push(minus(middle.of(&grid), one.of(&[6.0])));
+    for threads in [1, 64] {
+        let mut next = vec![-1.0; grid.len()];
+        std::thread::scope(|scope| {
+            let call = || {
+                let limits = stet::Limits::new().memory(32 << 10).loop_threads(threads);
+                limits.run(|| weighted_sum(bytes_mut(&mut next), &middle.view(), &terms)).unwrap()
+            };
+            std::thread::Builder::new().stack_size(384 << 10).spawn_scoped(scope, call).unwrap();
+        });
+        assert!(next == expected);
+    }
+}
+
+#[test]
+fn weighted_sums_that_compete_for_the_cores_are_all_or_nothing() {
+    let (row, one) = (Layout::new::<f64>(0, &[100_000], &[1]), Layout::new::<f32>(0, &[], &[]));
+    let terms = [plus(row.in_place(), row.in_place()), minus(row.in_place(), one.of(&[0.5f32]))];
+    let call = |out: &mut [u8]| weighted_sum(out, &row.view(), &terms);
+    std::thread::scope(|scope| {
+        for _ in 0..4 {
+            scope.spawn(|| (0..3).for_each(|_| check_limits(100_000, call)));
+        }
+    });
 }
