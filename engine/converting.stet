@@ -53,7 +53,7 @@ pub fn Converter.write(
 }
 
 // Leaves the answers side by side in the second reader's room, and returns whether they all fit.
-fn Converter.set_aside(self, edit staging: Staging, shape: Shape, source: Source) -> Bool {
+pub fn Converter.set_aside(self, edit staging: Staging, shape: Shape, source: Source) -> Bool {
   staging.second.room.make(shape.count() * @to.size)
   bytes = source.buffer.bytes([])
   @convert(

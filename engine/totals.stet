@@ -263,7 +263,7 @@ fn Reducer.is_worth_gathering(self, fold: Fold) -> Bool {
 }
 
 // Sets the totals to what they are before their first terms.
-fn begin(edit totals: [u8], reduction: Reduction, format: Format) {
+pub fn begin(edit totals: [u8], reduction: Reduction, format: Format) {
   count = totals.size / format.size()
   :plain(element) = format else {
     totals.fill(0)

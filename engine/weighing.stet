@@ -1,8 +1,12 @@
 // Works out the totals of one tile of a weighted sum.
 
+import ./accumulating { Factor, Pass }
 import ./blocks { Block, Shape, Source }
+import ./converting { Converter }
+import ./kernels { Format }
 import ./lanes { Lane, Small }
-import ./scratch { Scratch }
+import ./scratch { Scratch, Staging }
+import ./totals { begin }
 import ./view { Buffer, Element, Term }
 import ./wide { WideSum }
 
@@ -17,43 +21,82 @@ pub data Terms { terms: [Term], shape: Shape, blocks: [Block], buffers: [Buffer]
 // Leaves the totals in the scratch space. Every term is read before any answer is written.
 pub fn Terms.work_out(self, edit scratch: Scratch) {
   edit totals = scratch.totals
-  totals.format = if @terms[0].input.view.element.is_float { :plain(:f64) } else { :wide }
+  total: Element = if @terms[0].input.view.element.is_float { :f64 } else { :i64 }
+  totals.format = :plain(total)
+  size = @shape.count() * total.size
+  totals.room.make(size)
+  if @add_up(total, edit totals.room.bytes()[..size], edit scratch.staging) { return }
+
+  totals.format = :wide
   totals.room.make(@shape.count() * totals.format.size())
-  if totals.format is :wide {
-    @one_by_one<i128>(edit totals.room.bytes(), place => @wide_total(place))
-  } else {
-    @one_by_one<F64>(edit totals.room.bytes(), place => @float_total(place))
+  @add_up_widely(edit totals.room.bytes())
+}
+
+// Takes the terms in order, each for the whole tile. Returns false if 64 bits weren't enough.
+fn Terms.add_up(self, total: Element, edit totals: [u8], edit staging: Staging) -> Bool {
+  // Floats begin as -0.0. Adding to that changes no number, and subtracting from it negates any.
+  begin(edit totals, :sum, :plain(total))
+  for i, term in @terms {
+    var weight: Factor? = none
+    if term.weight is some(given) {
+      factor = @factor(weight_of(i))
+      if given.view.element == total {
+        weight = factor
+      } else {
+        block = @widen(edit staging, factor, given.view.element, total) else return false
+        weight = Factor { bytes: staging.second.room.bytes(), block }
+      }
+    }
+
+    pass = Pass { shape: @shape, sign: term.sign, input: @factor(input_of(i)), weight }
+    if not pass.run(term.input.view.element, edit totals) { return false }
+  }
+
+  true
+}
+
+inline fn Terms.factor(self, operand: Size) -> Factor {
+  Factor { bytes: @buffers[operand].bytes(@out), block: @blocks[operand] }
+}
+
+// Converts weights into the second reader's room, and returns their block there if they all fit.
+// Along an axis that they're stretched on, that's only done once.
+fn Terms.widen(self, edit staging: Staging, weight: Factor, from: Element, to: Element) -> Block? {
+  Factor { bytes, block } = weight
+  distinct = Shape {
+    planes: if block.plane == 0 { 1 } else { @shape.planes },
+    rows: if block.row == 0 { 1 } else { @shape.rows },
+    columns: if block.column == 0 { 1 } else { @shape.columns },
+  }
+
+  // A reader knows what it holds by the block alone, and this one serves every term.
+  staging.first.held = none
+  source = Source { buffer: :separate(bytes), block }
+  if not Converter { from: :plain(from), to }.set_aside(edit staging, distinct, source) {
+    return none
+  }
+
+  packed = distinct.packed(to.size)
+  Block {
+    plane: if block.plane == 0 { 0 } else { packed.plane },
+    row: if block.row == 0 { 0 } else { packed.row },
+    column: if block.column == 0 { 0 } else { packed.column },
   }
 }
 
 // One position of a tile.
 data Place { plane: Int, row: Int, column: Int }
 
-inline fn Terms.one_by_one<S: Lane>(self, edit totals: [u8], total_at: fn(Place) -> S) {
+fn Terms.add_up_widely(self, edit totals: [u8]) {
   var at = 0
   for plane in 0..@shape.planes {
     for row in 0..@shape.rows {
       for column in 0..@shape.columns {
-        total_at(Place { plane, row, column }).store(edit totals, at)
-        at += S.size
+        @wide_total(Place { plane, row, column }).store(edit totals, at)
+        at += Format.wide.size()
       }
     }
   }
-}
-
-fn Terms.float_total(self, place: Place) -> F64 {
-  // Adding to -0.0 changes no number, and subtracting from it negates any.
-  var total = -0.0
-  for i, term in @terms {
-    var value = @number<F64>(input_of(i), term.input.view.element, place)
-    if term.weight is some(weight) {
-      value *= @number<F64>(weight_of(i), weight.view.element, place)
-    }
-
-    total = if term.sign is :plus { total + value } else { total - value }
-  }
-
-  total
 }
 
 fn Terms.wide_total(self, place: Place) -> i128 {
@@ -74,7 +117,7 @@ fn Terms.wide_total(self, place: Place) -> i128 {
 
 // An operand's element at one place. An S has to hold every value of its type.
 inline fn Terms.number<S: Lane>(self, operand: Size, element: Element, place: Place) -> S {
-  (bytes, block) = (@buffers[operand].bytes(@out), @blocks[operand])
+  Factor { bytes, block } = @factor(operand)
   at = block.start + place.plane * block.plane + place.row * block.row + place.column * block.column
   match element {
     :i8 => Small<i8>.load(bytes, at).convert<S>().value

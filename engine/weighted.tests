@@ -132,3 +132,31 @@ test "terms with the same view of different buffers aren't taken for each other"
   output = View { ..backward, offset: 0, strides: [size] }
   expect check(List.filled(100 * size, u8(0)), output, terms) is :plain
 }
+
+test "totals that only just pass 64 bits, or only just don't, agree with the model" {
+  edges: List<i128> = [
+    -(1 << 63),
+    -(1 << 32),
+    -1,
+    1,
+    1 << 31,
+    (1 << 63) - 1,
+    1 << 63,
+    (1 << 64) - 1,
+  ]
+  numbers = [each(edges), each(edges), each(edges)]
+  elements = numbers.map(n => if n < 1 << 63 { Element.i64 } else { :u64 })
+  homes =
+    List.filled_by(3, k => values.encode(elements[k], :whole(numbers[k])) else panic("it fits"))
+  lone = View { element: each(Element.i64, :u64), offset: 0, shape: [], strides: [] }
+  inputs = List.filled_by(3, k => Input {
+    buffer: :separate(homes[k]),
+    view: View { ..lone, element: elements[k] },
+  })
+
+  sign = each(Sign.all)
+  _ = check([0; 8], lone, [
+    Term { sign: :minus, input: inputs[0] },
+    Term { sign, input: inputs[1], weight: inputs[2] },
+  ])
+}
