@@ -84,6 +84,19 @@ fn Terms.widen(self, edit staging: Staging, weight: Factor, from: Element, to: E
   }
 }
 
+// What a term of floats multiplies its inputs by, sign and all, if that's one number for the whole
+// tile. Adding that product gives the same bits as adding or subtracting the term does.
+pub fn Terms.scale(self, i: Size) -> F64? {
+  var size = 1.0
+  if @terms[i].weight is some(weight) {
+    block = @blocks[weight_of(i)]
+    if block.column != 0 or not block.repeats_a_row() { return none }
+    size = @number<F64>(weight_of(i), weight.view.element, Place { plane: 0, row: 0, column: 0 })
+  }
+
+  if @terms[i].sign is :plus { size } else { -size }
+}
+
 // One position of a tile.
 data Place { plane: Int, row: Int, column: Int }
 

@@ -1,6 +1,7 @@
 // The operation in which each answer is the total of several terms, which may have weights.
 
 import ./converting { Converter }
+import ./direct
 import ./elementwise { one_element, stretchable_layout }
 import ./layout { Layout }
 import ./plan { Plan }
@@ -74,7 +75,7 @@ fn sum_in<n, room>(edit buffer: [u8], output: View, terms: [Term], capacity: Cap
   plan.write(
     edit buffer,
     buffers,
-    most_in(capacity, 16),
+    most_in(capacity, if to.is_float { 8 } else { 16 }),
     not to.is_float,
     (edit scratch, tile, lent) => {
       Terms { terms, shape: tile.shape, blocks: tile.blocks, buffers: lent, out: [] }.work_out(
@@ -84,6 +85,8 @@ fn sum_in<n, room>(edit buffer: [u8], output: View, terms: [Term], capacity: Cap
       converter.fits(edit scratch.staging, tile.shape, scratch.totals.source(tile.shape))
     },
     (edit scratch, edit out, tile, lent) => {
+      if direct.try_write(to, terms, tile.shape, tile.blocks, lent, edit out) { return }
+
       Terms { terms, shape: tile.shape, blocks: tile.blocks, buffers: lent, out }.work_out(
         edit scratch
       )

@@ -160,3 +160,57 @@ test "totals that only just pass 64 bits, or only just don't, agree with the mod
     Term { sign, input: inputs[1], weight: inputs[2] },
   ])
 }
+
+test "rows of floats that have one number for each weight agree with the model" {
+  (element, columns) = (each(Element.f32, :f64), each(3, 15, 16, 17, 31, 32, 33, 70))
+  (count, shift) = (each(1, 2, 3, 9), each(-1, 0, 1))
+  var rng = random.new(columns * 100 + count * 3 + shift)
+  size = values.size_of(element)
+  output = View {
+    element,
+    offset: size,
+    shape: [2, columns],
+    strides: [(columns + 1) * size, size],
+  }
+
+  homes = List.filled_by(2 * count + 1, _ => any_bytes(edit rng, element, (2 * columns + 3) * size))
+
+  var terms = List<Term>()
+  for i in 0..count {
+    (own, number) = (Buffer.separate(homes[2 * i]), View { ..output, shape: [], strides: [] })
+    shifted = Input {
+      buffer: :same_as_output,
+      view: View { ..output, offset: size + shift * size },
+    }
+
+    terms.push(Term {
+      sign: one_of(edit rng, Sign.all),
+      input: if i == count - 1 { shifted } else { Input { buffer: own, view: output } },
+      weight: if rng.below(3) == 0 {
+        none
+      } else {
+        Input { buffer: :separate(homes[2 * i + 1]), view: number }
+      },
+    })
+  }
+
+  expect check(homes[2 * count], output, terms) is :overlapped
+}
+
+test "zeros, infinities and NaNs keep to the rule in short rows and in long ones" {
+  specials = [0.0, -0.0, -1.5, F64.infinity(), F64.nan()]
+  element = each(Element.f32, :f64)
+  size = values.size_of(element)
+  numbers = List
+    .filled_by(20, i => specials[i % 5])
+    .flat_map(x => values.encode(element, :real(x)) else panic("it fits"))
+  row = View { element, offset: 0, shape: [each(5, 20)], strides: [size] }
+  input = Input { buffer: :separate(numbers), view: row }
+  weight = Input {
+    ..input,
+    view: View { element, offset: each(0..5) * size, shape: [], strides: [] },
+  }
+
+  terms = [Term { sign: each(Sign.all), input, weight }, Term { sign: each(Sign.all), input }]
+  expect check(numbers, row, terms + List.filled(each(0, 1), terms[0])) is :plain
+}

@@ -45,7 +45,8 @@ inline fn write_as<T: Lane, size>(
   }
 }
 
-inline fn write_by<T: Lane, size>(
+// Writes `f` of each pair of elements. The right input is only shared if the left is.
+pub inline fn write_by<T: Lane, size>(
   shape: Shape,
   edit out: [u8],
   target: Block,
@@ -185,6 +186,6 @@ simd fn write_scattered<T: Lane, shared>(
   })
 }
 
-inline fn store<T: Lane, count>(items: [T; count], edit bytes: [u8], at: Int) {
+pub inline fn store<T: Lane, count>(items: [T; count], edit bytes: [u8], at: Int) {
   for k in 0..count { items[k].store(edit bytes, at + k * T.size) }
 }
