@@ -1,8 +1,8 @@
 //! Compares the time that a call takes to name an overflow with the time that it takes to succeed.
 
-use simulator::{Layout, Number};
+use simulator::{minus, plus, Layout, Number};
 use std::time::{Duration, Instant};
-use stet_strided::borrowed::{add, convert, multiply, reduce};
+use stet_strided::borrowed::{add, convert, multiply, reduce, weighted_sum};
 use stet_strided::{stet, Problem, Reduction};
 
 type Outcome = Result<(), stet::Error<Problem>>;
@@ -90,6 +90,11 @@ fn check_every_call(shape: [usize; 3], order: [usize; 3], position: [usize; 3]) 
     check_speed(&case("convert"), most_times, &position, |overflows| {
         data[place] = number(overflows);
         convert(&mut out, &signed.view(), &grid.of(&data))
+    });
+    check_speed(&case("weighted sum"), most_times, &position, |overflows| {
+        data[place] = number(overflows);
+        let terms = [plus(grid.of(&data), grid.of(&data)), minus(grid.of(&data), None)];
+        weighted_sum(&mut out, &grid.view(), &terms)
     });
 
     for axis in 0..3 {
