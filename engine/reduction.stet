@@ -10,7 +10,7 @@ import ./positions { one_more_axis }
 import ./ranges { holds_all, is_integer }
 import ./tiles { Capacity, most_in }
 import ./totals { Reducer, holds_sum }
-import ./view { Element, Input, Problem, View }
+import ./view { Element, Input, Problem, View, single_byte }
 import ./walk { any_loops, few_loops }
 
 pub fn reduce(
@@ -176,8 +176,6 @@ fn split(input: Layout, axes: [Size], output: Layout) -> (Axes, Axes) fails Prob
   if kept.lengths != output.lengths { fail :wrong_shape(:input) }
   (kept, reduced)
 }
-
-const single_byte = View { element: :u8, offset: 0, shape: [], strides: [] }
 
 // The answer for no elements.
 fn identity_of(reduction: Reduction) -> u8 fails Problem {

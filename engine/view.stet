@@ -27,6 +27,8 @@ pub data View {
   strides: [Int],
 }
 
+pub const single_byte = View { element: :u8, offset: 0, shape: [], strides: [] }
+
 // The buffer that an input's view is of.
 pub type Buffer =
   // The one that the call writes. Rust can't lend it twice, so this is how views overlap.

@@ -6,6 +6,7 @@ import ./converting { Converter }
 import ./kernels { Format }
 import ./lanes { Lane, Small }
 import ./scratch { Scratch, Staging }
+import ./tiles { Tile }
 import ./totals { begin }
 import ./view { Buffer, Element, Term }
 import ./wide { WideSum }
@@ -17,6 +18,10 @@ pub inline fn weight_of(term: Size) -> Size { 2 + 2 * term }
 
 // A tile of every term. `blocks` and `buffers` are by operand, and `out` is the output's buffer.
 pub data Terms { terms: [Term], shape: Shape, blocks: [Block], buffers: [Buffer], out: [u8] }
+
+pub inline fn Terms.of<n>(terms: [Term], tile: Tile<n>, buffers: [Buffer; n], out: [u8]) -> Terms {
+  Terms { terms, shape: tile.shape, blocks: tile.blocks, buffers, out }
+}
 
 // Leaves the totals in the scratch space. Every term is read before any answer is written.
 pub fn Terms.work_out(self, edit scratch: Scratch) {
@@ -87,14 +92,14 @@ fn Terms.widen(self, edit staging: Staging, weight: Factor, from: Element, to: E
 // What a term of floats multiplies its inputs by, sign and all, if that's one number for the whole
 // tile. Adding that product gives the same bits as adding or subtracting the term does.
 pub fn Terms.scale(self, i: Size) -> F64? {
-  var size = 1.0
+  var scale = 1.0
   if @terms[i].weight is some(weight) {
     block = @blocks[weight_of(i)]
     if block.column != 0 or not block.repeats_a_row() { return none }
-    size = @number<F64>(weight_of(i), weight.view.element, Place { plane: 0, row: 0, column: 0 })
+    scale = @number<F64>(weight_of(i), weight.view.element, Place { plane: 0, row: 0, column: 0 })
   }
 
-  if @terms[i].sign is :plus { size } else { -size }
+  if @terms[i].sign is :plus { scale } else { -scale }
 }
 
 // One position of a tile.

@@ -6,7 +6,7 @@ import ./elementwise { one_element, stretchable_layout }
 import ./layout { Layout }
 import ./plan { Plan }
 import ./tiles { Capacity, most_in }
-import ./view { Argument, Buffer, Input, Problem, Term, View, most_terms }
+import ./view { Argument, Buffer, Input, Problem, Term, View, most_terms, single_byte }
 import ./walk { any_loops, few_loops }
 import ./weighing { Terms, input_of, weight_of }
 
@@ -20,7 +20,8 @@ pub fn sum(edit buffer: [u8], output: View, terms: [Term], capacity: Capacity) f
 
   if terms.size > most_terms { fail :too_many_terms }
   if terms.is_empty() {
-    return elementwise.convert(edit buffer, output, zero(), capacity)
+    zero = Input { buffer: :separate([0]), view: single_byte }
+    return elementwise.convert(edit buffer, output, zero, capacity)
   }
 
   if output.shape.size > few_loops {
@@ -29,15 +30,6 @@ pub fn sum(edit buffer: [u8], output: View, terms: [Term], capacity: Capacity) f
     sum_in<most_operands, few_loops>(edit buffer, output, terms, capacity)
   } else {
     sum_in<few_operands, few_loops>(edit buffer, output, terms, capacity)
-  }
-}
-
-const zero_byte: [u8] = [0]
-
-fn zero() -> Input {
-  Input {
-    buffer: :separate(zero_byte),
-    view: View { element: :u8, offset: 0, shape: [], strides: [] },
   }
 }
 
@@ -72,24 +64,22 @@ fn sum_in<n, room>(edit buffer: [u8], output: View, terms: [Term], capacity: Cap
     }
   }
 
+  // A total is an F64, or an integer that may need 128 bits.
+  most = most_in(capacity, if to.is_float { 8 } else { 16 })
   plan.write(
     edit buffer,
     buffers,
-    most_in(capacity, if to.is_float { 8 } else { 16 }),
+    most,
     not to.is_float,
     (edit scratch, tile, lent) => {
-      Terms { terms, shape: tile.shape, blocks: tile.blocks, buffers: lent, out: [] }.work_out(
-        edit scratch
-      )
+      Terms.of(terms, tile, lent, []).work_out(edit scratch)
       converter = Converter { from: scratch.totals.format, to }
       converter.fits(edit scratch.staging, tile.shape, scratch.totals.source(tile.shape))
     },
     (edit scratch, edit out, tile, lent) => {
       if direct.try_write(to, terms, tile.shape, tile.blocks, lent, edit out) { return }
 
-      Terms { terms, shape: tile.shape, blocks: tile.blocks, buffers: lent, out }.work_out(
-        edit scratch
-      )
+      Terms.of(terms, tile, lent, out).work_out(edit scratch)
       converter = Converter { from: scratch.totals.format, to }
       totals = scratch.totals.source(tile.shape)
       converter.write(edit scratch.staging, tile.shape, edit out, tile.blocks[0], totals)
