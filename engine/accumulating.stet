@@ -74,6 +74,29 @@ inline fn step<S: Total>(total: S, sign: Sign, term: Checked<S>) -> Checked<S> {
   Checked { value: next.value, overflows: next.overflows | term.overflows }
 }
 
+// A step in 64 bits gives the true total, or else it's flagged, and its tile is done again widely.
+pub proof fn flagged_steps_are_exact(
+  total: Int,
+  sign: Sign,
+  signed: Int,
+  unsigned: u64,
+  weight: Int,
+) {
+  claim is_true_or_flagged(step(total, sign, signed.convert<Int>()), total, sign, signed)
+  claim is_true_or_flagged(step(total, sign, unsigned.convert<Int>()), total, sign, unsigned)
+  claim is_true_or_flagged(step(total, sign, product(signed, weight)), total, sign, signed * weight)
+  claim is_true_or_flagged(
+    step(total, sign, product(unsigned, weight)),
+    total,
+    sign,
+    unsigned * weight,
+  )
+}
+
+spec fn is_true_or_flagged(next: Checked<Int>, total: Int, sign: Sign, term: Int) -> Bool {
+  next.overflows or next.value == if sign is :plus { total + term } else { total - term }
+}
+
 inline fn Pass.weighted<T: Lane, S: Lane>(
   self,
   edit totals: [u8],

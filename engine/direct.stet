@@ -4,6 +4,7 @@
 import ./blocks { Block, Shape, Source }
 import ./lanes { Lane }
 import ./operands { is_turned, load }
+import ./ranges { is_integer }
 import ./view { Buffer, Element, Term, most_terms }
 import ./weighing { Terms, input_of }
 import ./writing
@@ -17,6 +18,10 @@ pub fn try_write(
   buffers: [Buffer],
   edit out: [u8],
 ) -> Bool {
+  claim result or out == old out
+  claim if result { not is_integer(element) }
+  claim never allocates
+
   if not element.is_float or terms.any(term => term.input.view.element != element) { return false }
 
   var scales = [0.0; most_terms]
@@ -97,4 +102,14 @@ inline fn Scaled.answers<T: Lane, count>(
   var answers = [T.from_int(0).value; count]
   for k in 0..count { answers[k] = T.from_float(totals[k]).value }
   answers
+}
+
+// Beginning with -0.0, scaling a term by its sign and turning two terms around all keep the bits
+// that the rule for floats gives. Every NaN has the same bits here.
+pub proof fn scaling_keeps_the_bits(total: F64, input: F64, weight: F64) {
+  claim (-0.0 + input).bits() == input.bits() and (-0.0 - input).bits() == (-input).bits()
+  claim (input * 1.0).bits() == input.bits()
+  claim (total + input * -1.0).bits() == (total - input).bits()
+  claim (total + input * -weight).bits() == (total - input * weight).bits()
+  claim (total + input).bits() == (input + total).bits()
 }

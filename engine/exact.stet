@@ -122,7 +122,7 @@ pub proof fn wide_sums_are_exact(a: i128, a_terms: Int, b: i128, b_terms: Int) {
 }
 
 // A wide product is the true one, or else both are too large for any element.
-spec fn stands_for(total: Int, product: Int) -> Bool {
+pub spec fn stands_for(total: Int, product: Int) -> Bool {
   total == product or (total.abs() >= 1 << 64 and product.abs() >= 1 << 64)
 }
 

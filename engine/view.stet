@@ -139,6 +139,10 @@ pub spec fn Input.is_inside(self, out_size: Size) -> Bool {
   }
 }
 
+pub spec fn Term.is_inside(self, out_size: Size) -> Bool {
+  @input.is_inside(out_size) and if @weight is some(weight) { weight.is_inside(out_size) }
+}
+
 // Checks the view against its buffer. Unless the layout that this returns is empty, the buffer's
 // size bounds each of its addresses, and each stride of an axis that has several elements.
 pub inline fn View.layout(self, buffer_size: Size, which: Argument) -> Layout fails Problem {

@@ -3,12 +3,13 @@
 import ./accumulating { Factor, Pass }
 import ./blocks { Block, Shape, Source }
 import ./converting { Converter }
+import ./exact { stands_for }
 import ./kernels { Format }
 import ./lanes { Lane, Small }
 import ./scratch { Scratch, Staging }
 import ./tiles { Tile }
 import ./totals { begin }
-import ./view { Buffer, Element, Term }
+import ./view { Buffer, Element, Term, most_terms }
 import ./wide { WideSum }
 
 // The operands that a term's input and weight are. Operand 0 is the output.
@@ -25,6 +26,8 @@ pub inline fn Terms.of<n>(terms: [Term], tile: Tile<n>, buffers: [Buffer; n], ou
 
 // Leaves the totals in the scratch space. Every term is read before any answer is written.
 pub fn Terms.work_out(self, edit scratch: Scratch) {
+  claim never allocates
+
   edit totals = scratch.totals
   total: Element = if @terms[0].input.view.element.is_float { :f64 } else { :i64 }
   totals.format = :plain(total)
@@ -117,9 +120,29 @@ fn Terms.add_up_widely(self, edit totals: [u8]) {
   }
 }
 
+// The true total of the first `count` terms of integers.
+spec fn Terms.true_total(self, place: Place, count: Int) -> Int {
+  if not (0 < count <= @terms.size) { return 0 }
+
+  (i, term) = (count - 1, @terms[count - 1])
+  input = @number<i128>(1 + 2 * i, term.input.view.element, place)
+  weight = if term.weight is some(given) {
+    @number<i128>(2 + 2 * i, given.view.element, place)
+  } else {
+    1
+  }
+
+  @true_total(place, i) + if term.sign is :plus { input * weight } else { -(input * weight) }
+}
+
 fn Terms.wide_total(self, place: Place) -> i128 {
+  require @terms.size <= most_terms
+  claim stands_for(result, @true_total(place, @terms.size))
+
   var total = WideSum.new()
   for i, term in @terms {
+    invariant total.is_of(i) and total.value() == @true_total(place, i)
+
     input = @number<i128>(input_of(i), term.input.view.element, place)
     weight = if term.weight is some(given) {
       @number<i128>(weight_of(i), given.view.element, place)

@@ -4,7 +4,8 @@ import ./converting { Converter }
 import ./direct
 import ./elementwise { one_element, stretchable_layout }
 import ./layout { Layout }
-import ./plan { Plan }
+import ./plan { Plan, still_serves }
+import ./ranges { is_integer }
 import ./tiles { Capacity, most_in }
 import ./view { Argument, Buffer, Input, Problem, Term, View, most_terms, single_byte }
 import ./walk { any_loops, few_loops }
@@ -17,6 +18,7 @@ const most_operands = 1 + 2 * most_terms
 
 pub fn sum(edit buffer: [u8], output: View, terms: [Term], capacity: Capacity) fails Problem {
   claim if fails { buffer == old buffer }
+  claim if terms.size > 32 { fails }
 
   if terms.size > most_terms { fail :too_many_terms }
   if terms.is_empty() {
@@ -38,6 +40,16 @@ fn sum_in<n, room>(edit buffer: [u8], output: View, terms: [Term], capacity: Cap
   proved require output.shape.size <= room or room >= any_loops
   require 2 * terms.size < n
   claim if fails { buffer == old buffer }
+  claim before Plan<n, room>.write(examined, _, _, _, _, _, _) {
+    examined.writes(output) and every i in 0..terms.size { serves_term(examined, i, terms[i]) }
+  }
+
+  spec out_size = old buffer.size
+  claim before Plan.write {
+    output.is_inside(out_size) and every term in terms { term.is_inside(out_size) }
+  }
+
+  claim before Plan.write(can_overflow: is_checked) { is_checked or not is_integer(output.element) }
 
   // An operand that no term uses stays in one place, and so never stops two loops from merging.
   out_layout = output.layout(buffer.size, :output)
@@ -45,6 +57,10 @@ fn sum_in<n, room>(edit buffer: [u8], output: View, terms: [Term], capacity: Cap
   var buffers = [Buffer.separate([]); n]
   (layouts[0], buffers[0]) = (out_layout, :same_as_output)
   for i, term in terms {
+    invariant layouts[0] == out_layout
+    invariant every k in 0..i { is_examined(terms[k], k, layouts) }
+    invariant out_layout.is_empty() or every k in 0..i { terms[k].is_inside(out_size) }
+
     layouts[input_of(i)] = layout_of(term.input, buffer.size, output, out_layout, :term_input(i))
     buffers[input_of(i)] = term.input.buffer
     if term.weight is some(weight) {
@@ -58,9 +74,17 @@ fn sum_in<n, room>(edit buffer: [u8], output: View, terms: [Term], capacity: Cap
   to = output.element
   var plan = Plan<n, room>.new(layouts, to.size)
   for i, term in terms {
+    invariant plan.layouts == layouts and plan.writes(output)
+    invariant every k in 0..i { serves_term(plan, k, terms[k]) }
+
+    spec untouched = plan
     plan.protect(input_of(i), term.input, layouts[input_of(i)], one_element(term.input))
+    proof terms_stay_served(untouched, plan, input_of(i), terms, i)
     if term.weight is some(weight) {
+      spec earlier = plan
       plan.protect(weight_of(i), weight, layouts[weight_of(i)], one_element(weight))
+      proof terms_stay_served(earlier, plan, weight_of(i), terms, i)
+      proof still_serves(earlier, plan, weight_of(i), input_of(i), term.input)
     }
   }
 
@@ -97,4 +121,33 @@ fn layout_of(
   layout = stretchable_layout(input, buffer_size, out_layout, which)
   if input.view.element.is_float != output.element.is_float { fail :wrong_element(which) }
   layout
+}
+
+// Whether the plan is for just this term's input and weight, and spares both.
+spec fn serves_term<n, room>(plan: Plan<n, room>, i: Int, term: Term) -> Bool {
+  plan.serves(1 + 2 * i, term.input)
+    and if term.weight is some(weight) { plan.serves(2 + 2 * i, weight) }
+}
+
+spec fn is_examined(term: Term, i: Int, layouts: [Layout]) -> Bool {
+  0 <= i
+    and 2 + 2 * i < layouts.size
+    and term.input.view.is_laid_out_as(layouts[1 + 2 * i])
+    and if term.weight is some(weight) { weight.view.is_laid_out_as(layouts[2 + 2 * i]) }
+}
+
+// Protecting a later operand leaves the first `count` terms protected.
+proof fn terms_stay_served<n, room>(
+  earlier: Plan<n, room>,
+  plan: Plan<n, room>,
+  operand: Int,
+  terms: [Term],
+  count: Int,
+) {
+  require plan.narrows(earlier, operand), 0 <= count <= terms.size, 2 * count < operand
+  require every k in 0..count { serves_term(earlier, k, terms[k]) }
+  claim every k in 0..count { serves_term(plan, k, terms[k]) } by {
+    still_serves(earlier, plan, operand, 1 + 2 * k, terms[k].input)
+    if terms[k].weight is some(weight) { still_serves(earlier, plan, operand, 2 + 2 * k, weight) }
+  }
 }

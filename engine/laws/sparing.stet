@@ -66,3 +66,17 @@ pub proof fn still_spares<n, room>(
   require plan.narrows(earlier, other), other != operand
   claim if earlier.spares(operand, whole, size) { plan.spares(operand, whole, size) }
 }
+
+// The same for all that `Plan.serves` says of an input.
+pub proof fn still_serves<n, room>(
+  earlier: Plan<n, room>,
+  plan: Plan<n, room>,
+  other: Int,
+  operand: Int,
+  input: Input,
+) {
+  require plan.narrows(earlier, other), other != operand, earlier.serves(operand, input)
+  claim plan.serves(operand, input)
+
+  still_spares(earlier, plan, other, operand, earlier.layouts[operand], input.view.element.size)
+}
