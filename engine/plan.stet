@@ -17,7 +17,7 @@ import ./walk { Walk, can_walk, follower_is_bounded, likeness_follows, stretched
 
 // The output is operand 0, and its elements have `size` bytes.
 pub type Plan<n, room> {
-  pub readonly layouts: [Layout; n],
+  layouts: [Layout; n],
   size: Size,
   by_address: Walk<n, room>,
   // The first and the last byte that each operand touches at a position, counted from its address.
@@ -55,7 +55,7 @@ pub spec fn Plan.spares(self, operand: Int, whole: Layout, size: Int) -> Bool {
 }
 
 // Whether the plan is `earlier`, but for the reach of one operand and perhaps a stricter order.
-pub spec fn Plan.narrows(self, earlier: Plan<n, room>, operand: Int) -> Bool {
+spec fn Plan.narrows(self, earlier: Plan<n, room>, operand: Int) -> Bool {
   @layouts == earlier.layouts
     and @size == earlier.size
     and @by_address == earlier.by_address

@@ -74,16 +74,12 @@ fn sum_in<n, room>(edit buffer: [u8], output: View, terms: [Term], capacity: Cap
   to = output.element
   var plan = Plan<n, room>.new(layouts, to.size)
   for i, term in terms {
-    invariant plan.layouts == layouts and plan.writes(output)
     invariant every k in 0..i { serves_term(plan, k, terms[k]) }
 
-    spec untouched = plan
     plan.protect(input_of(i), term.input, layouts[input_of(i)], one_element(term.input))
-    proof terms_stay_served(untouched, plan, input_of(i), terms, i)
     if term.weight is some(weight) {
       spec earlier = plan
       plan.protect(weight_of(i), weight, layouts[weight_of(i)], one_element(weight))
-      proof terms_stay_served(earlier, plan, weight_of(i), terms, i)
       proof still_serves(earlier, plan, weight_of(i), input_of(i), term.input)
     }
   }
@@ -134,20 +130,4 @@ spec fn is_examined(term: Term, i: Int, layouts: [Layout]) -> Bool {
     and 2 + 2 * i < layouts.size
     and term.input.view.is_laid_out_as(layouts[1 + 2 * i])
     and if term.weight is some(weight) { weight.view.is_laid_out_as(layouts[2 + 2 * i]) }
-}
-
-// Protecting a later operand leaves the first `count` terms protected.
-proof fn terms_stay_served<n, room>(
-  earlier: Plan<n, room>,
-  plan: Plan<n, room>,
-  operand: Int,
-  terms: [Term],
-  count: Int,
-) {
-  require plan.narrows(earlier, operand), 0 <= count <= terms.size, 2 * count < operand
-  require every k in 0..count { serves_term(earlier, k, terms[k]) }
-  claim every k in 0..count { serves_term(plan, k, terms[k]) } by {
-    still_serves(earlier, plan, operand, 1 + 2 * k, terms[k].input)
-    if terms[k].weight is some(weight) { still_serves(earlier, plan, operand, 2 + 2 * k, weight) }
-  }
 }
