@@ -33,7 +33,5 @@ None.
 - Floats never overflow. They round to the nearest, and may become infinite.
 - A min or a max is NaN if any element is, and counts -0.0 as less than 0.0.
 - Converting to the same type copies every bit. Other operations needn't keep a NaN's sign or payload.
-- A weighted sum has up to 32 terms, and with none it's zero (+0.0 for floats). More are refused as `TooManyTerms`, before any view is looked at.
-- Its inputs and weights may each have their own element type, if they and the output are all integers or all floats. Only an integer answer has to fit, and not its products or partial totals.
-- If several of its views are wrong, the refusal names the first: the output, and then each term's input and weight in turn. Terms are counted from 0.
-- All of its inputs and weights that overlap the output have to be safe in one and the same order. Every term sees the values from before the call.
+- A weighted sum of more than 32 terms is refused before any view is looked at. If several of its views are wrong, the refusal names the first: the output, and then each term's input and weight in turn.
+- A weighted sum of no terms is +0.0 if the output is a float.

@@ -1,10 +1,10 @@
 # Strided
-Adds, multiplies, converts and reduces many-dimensional views of raw buffers, for a caller in Rust. You keep your allocations, and describe each argument by its element type, shape and strides. A call either writes its whole output, or says why it can't and writes nothing.
+Adds, multiplies, converts and reduces many-dimensional views of raw buffers, and makes weighted sums of them, for a caller in Rust. You keep your allocations, and describe each argument by its element type, shape and strides. A call either writes its whole output, or says why it can't and writes nothing.
 
     stet release strided.stet --lib rust -o dist/rust
     cargo run --release --manifest-path hosts/rust/Cargo.toml
 
-The first line writes the crate `stet_strided`, which you add as a path dependency. The second runs a small particle simulator. Its src/lib.rs has helpers that you can copy, to lend a `Vec<f64>` as bytes and to count strides in elements.
+The first line writes the crate `stet_strided`, which you add as a path dependency. The second runs a small particle simulator. Its src/lib.rs has helpers that you can copy, to lend a `Vec<f64>` as bytes, to count strides in elements and to make terms.
 
 ```rust
 use stet_strided::borrowed::{add, reduce, BufferRef, InputRef, ViewRef};
@@ -38,12 +38,13 @@ Each begins with the buffer to write and the output's view. **Offsets and stride
 | `add`, `multiply` | the sum or product of two inputs | all the same |
 | `convert` | a copy of an input | any two |
 | `reduce` | the sum, product, min or max along some axes | both integers, or both floats |
+| `weighted_sum` | the total of up to 32 terms | all integers, or all floats |
 
-**Broadcasting.** Inputs are lined up with the output at their last axes, and an axis that's missing or of length one is stretched. `reduce` stretches nothing. Its output has the input's shape, with the reduced axes either left out or of length one.
+**Broadcasting.** Inputs and weights are lined up with the output at their last axes, and an axis that's missing or of length one is stretched. `reduce` stretches nothing. Its output has the input's shape, with the reduced axes either left out or of length one.
 
-**Overlap.** An input that's in the output's buffer says `SameAsOutput`. The answers are always as if every input had been read first. There are two ways for one to be accepted:
+**Overlap.** An input that's in the output's buffer says `SameAsOutput`, and a weight counts as an input. The answers are always as if every input had been read first. There are two ways for one to be accepted:
 - It shares no byte with the output, as with other fields, blocks or ghost layers of the same array. That's decided by a search, which always succeeds if the two views' counts of elements multiply to 65,536 or less. It may give up on larger ones that are interleaved and have different strides, and then they count as overlapping. So a call that's accepted on a small array may be refused on a large one.
-- What's read for each answer never begins before that answer's element, or else never ends after it. That covers working in place, shifting, and packing or widening from the same first byte. If the output's elements have gaps between them, a read may stray by the smallest gap. Two inputs that overlap the output can't stray to opposite sides.
+- What's read for each answer never begins before that answer's element, or else never ends after it. That covers working in place, shifting, and packing or widening from the same first byte. If the output's elements have gaps between them, a read may stray by the smallest gap. No two inputs that overlap the output can stray to opposite sides.
 
 Anything else is refused as `UnsafeOverlap`, such as reversing or transposing an array onto itself, or `u[i] = u[i - 1] + u[i + 1]`. Write those to another buffer.
 
@@ -51,16 +52,42 @@ Anything else is refused as `UnsafeOverlap`, such as reversing or transposing an
 
 **Threads.** A call on more than about half a megabyte is shared among the cores, and its answers don't depend on how many there are. But a shift, or any call whose inputs lie among other rows of its output, writes on one core. To use fewer, make it inside `stet::Limits::new().loop_threads(n).run(…)`, or set `STET_CORES`.
 
-**Memory.** A call's scratch space is on the stack, however long its axes are. So call from a thread that has 384 KB of stack left, as Rust's do by default. With less, the call may be refused as `TooDeep` before it begins. Of the heap, 32 KB is enough for a call of up to 64 axes, on any number of threads. A lower `Limits::memory` may stop it as `TooLarge`, but only before it has written anything, so it's safe to try again. Don't build with `--cancelable`, since a time limit could stop a call partway.
+**Memory.** A call's scratch space is on the stack, however long its axes are. So call from a thread that has 384 KB of stack left, as Rust's do by default. With less, the call may be refused as `TooDeep` before it begins. Of the heap, 32 KB is enough for a call of up to 64 axes, on any number of threads. Both figures cover 32 weighted terms. A lower `Limits::memory` may stop it as `TooLarge`, but only before it has written anything, so it's safe to try again. Don't build with `--cancelable`, since a time limit could stop a call partway.
+
+## Weighted sums
+Each term is added or subtracted, and has an input and perhaps a weight. Its value is the input times the weight, or the input alone. A weight is a view like any other, so it may be one number, a row or a whole array. This moves three particles by half of their speeds, with the simulator's helpers:
+
+```rust
+use simulator::{bytes_mut, plus, Layout};
+use stet_strided::borrowed::weighted_sum;
+use stet_strided::{stet, Problem};
+
+fn main() -> Result<(), stet::Error<Problem>> {
+    // Each pair is a place and a speed.
+    let mut data = vec![1.0, 10.0, 2.0, 20.0, 3.0, 30.0];
+    let [places, speeds] = [0, 1].map(|first| Layout::new::<f64>(first, &[3], &[2]));
+    let number = Layout::new::<f64>(0, &[], &[]);
+
+    // `plus(input, None)` is short for `TermRef { sign: Sign::Plus, input, weight: None }`.
+    let terms = [plus(places.in_place(), None), plus(speeds.in_place(), number.of(&[0.5]))];
+    weighted_sum(bytes_mut(&mut data), &places.view(), &terms)?;
+    assert_eq!(data, [6.0, 10.0, 12.0, 20.0, 18.0, 30.0]);
+    Ok(())
+}
+```
+- **Integers.** Only the final value has to fit the output's type. A product or a partial total may be of any size, or negative.
+- **Floats** are worked out in `f64`, in the order of the terms. The total starts as the first, negated if it's subtracted. Each product is rounded before it's added or subtracted, and the total is rounded once to the output's type. No term is skipped, so zero times infinity is NaN. In `f64`, NaNs aside, that gives the same bits as `multiply` and then `add`, term by term.
+- **Overlap.** Every term sees the values from before the call, so the output may be in any of them, or in several.
+- **Refusals** name a view as `Argument::TermInput(n)` or `Argument::TermWeight(n)`, counting terms from 0. More than 32 terms are refused as `TooManyTerms`. With none, every answer is zero.
 
 ## What's proved
 The proofs cover examining the views, cutting up the work and the arithmetic on each integer. That a whole call gives the right answers, or names the right overflow, is only tested.
 
 **Failing**
 - A call that fails with a `Problem` leaves its buffer as it was.
-- Cutting a tile, fetching it, gathering it, folding its terms and writing its answers never allocate. That the loops around those don't either is only tested, since they may start threads.
+- Cutting a tile, fetching it, gathering it, folding or weighing its terms and writing its answers never allocate. That the loops around those don't either is only tested, since they may start threads.
 
-**Examining the views**
+**Examining the views,** which include each input and weight of a weighted sum
 - Nothing is written until every element of each view has been found to be inside its own buffer.
 - Checking a view, and stretching, sorting, merging and testing the overlap of accepted ones, never panics.
 - Stretching, sorting and merging keep your addresses. The loops that come of them have as many positions as the output, and bring together just the elements that broadcasting does.
@@ -80,8 +107,14 @@ The proofs cover examining the views, cutting up the work and the arithmetic on 
 - A sum of smaller integers is kept in 64 bits only if every sum of that many terms fits. In a sum of 64-bit integers, adding a term and joining a vector's lanes are each exact or flagged.
 - A 128-bit total has room for any sum. A product in one is the true product, or else both are too large for any element, however the terms are grouped. Narrowing either gives the true answer if it fits, and is flagged if it doesn't.
 
+**Weighted sums**
+- More than 32 terms are refused.
+- Adding a 64-bit integer to a 64-bit total or subtracting it, with or without a weight, is exact or flagged.
+- The wide total that's then used has room for any 32 terms. It comes to their true total, or else both are too large for any element. Reading the terms' elements for it is only tested.
+- The loops for floats take four liberties: they begin with -0.0, use 1 for a missing weight, move a term's sign into its weight, and may swap the terms if there are just two. None of those changes a bit, NaNs aside. That they take no others is only tested.
+
 ## What's only tested
-- **The inner loops.** That covers moving a tile's elements to and from bytes, setting its answers aside until its inputs are read, passing on every flag of overflow, doing a flagged sum again in 128 bits, which terms of a reduction go into which total, floats, and finding the first overflow.
+- **The inner loops.** That covers moving a tile's elements to and from bytes, setting its answers aside until its inputs are read, passing on every flag of overflow, doing a flagged sum again in more bits, which terms of a reduction or a weighted sum go into which total, widening a weighted sum's inputs and weights, floats, and finding the first overflow.
 - **What one step hands the next:** that a plan is carried out on the buffers that it was made for, with the operation that you asked for, and that the work that's cut up for threads is just the plan's.
 - **That nothing is left out** where the order doesn't matter: that every part is handed out, and every tile of it is checked and written.
 - **Which overlaps are accepted.** The proofs would allow more refusals. The models work out the rule under Overlap for themselves, and expect a refusal just when it gives one.
@@ -106,8 +139,23 @@ That runs the 30 time steps that the library is tuned for. These are the medians
 | 20,000 small calls | 310 | 110 | 160 |
 | All | 3,830 | 1,910 | 1,030 |
 
+    cargo run --release --manifest-path hosts/rust/Cargo.toml --bin steps
+
+That times one weighted sum beside the chain of calls that it replaces. The heat step has seven terms on a grid of 128 by 128 by 128, and its chain has seven calls and a spare grid. Moving a million particles has two terms, and its chain has two calls and a spare array. These are medians too, in milliseconds for one step.
+
+| Step | Chain, one core | Sum, one core | Chain, four cores | Sum, four cores |
+|-|-|-|-|-|
+| Heat, `f64` | 28.9 | 6.3 | 6.4 | 2.0 |
+| Heat, `f32` | 14.1 | 5.8 | 2.7 | 1.5 |
+| Particles in rows of seven, `f64` | 24.7 | 9.7 | 6.8 | 2.8 |
+| Particles in rows of seven, `f32` | 16.5 | 9.1 | 4.2 | 2.3 |
+| Particles in two arrays, `f64` | 11.0 | 5.6 | 2.8 | 1.2 |
+| Heat, `i32` | 26.5 | 33.2 | 5.9 | 9.0 |
+
+A sum is quickest when its inputs are floats of the output's type, and each weight is one number. Integers are totaled in 64 bits, once to look for overflow and once to write, so a sum of small ones can be slower than its chain. Where 64 bits aren't enough, a weighted term takes about six times as long as where they are.
+
     cargo run --release --manifest-path hosts/rust/Cargo.toml --bin bench
 
 That times the library beside plain, unchecked Rust loops on one thread, with 16 million elements. On four cores it takes 0.1 to 0.7 times as long as the loop. With 40,000 elements, which stay in the cache and on one core, floats take about as long as the loop or less. Integer adds and multiplies there take up to about twice as long, because they go over their inputs once for overflow before they write.
 
-A small add or multiply has a fixed cost of about 0.15 microseconds, and other calls of 0.2 to 0.5. A float sum or product takes each answer's terms in order, so one that has only a few answers uses one core.
+A small add or multiply has a fixed cost of about 0.15 microseconds, and other calls of 0.2 to 0.5. A weighted sum's is from 0.6 with two terms to 5 with 32. A float sum or product takes each answer's terms in order, so one that has only a few answers uses one core.
