@@ -1,7 +1,8 @@
 # Notes
 
 ## Open questions
-None.
+- **What should a signed type's least value over -1 give?** The ticket for `divide` says that any divisor but zero gives an answer. But -128 over -1 is 128, which no i8 holds, and likewise in i16, i32 and i64. Rule 2 outranks the ticket, so that one pair fails as `Overflow`, and isn't wrapped or clamped.
+- **Which is named if a division has both that overflow and a zero divisor?** The ticket doesn't foresee it. For now it's whichever comes first in row-major order, with its own reason.
 
 ## Rules that must always hold
 1. No output depends on an input value that the same call has already overwritten, whichever input or weight reads it. A call that can't be shown safe is refused.
@@ -11,6 +12,8 @@ None.
 5. The answer depends on the arguments' values and shapes, and never on their strides, the order of the loops or the number of threads.
 6. A weighted sum of floats is worked out in f64, in the order of its terms. It starts as the first, negated if that's subtracted. Each product is rounded before it's added or subtracted, no term is skipped, and the total is rounded once to the output's type.
 7. 384 KB of stack is enough for any call, and 32 KB of heap for one of up to 64 axes, even with 32 weighted terms. Those figures mustn't grow.
+8. A quotient is the left input over the right, whichever is stretched, reversed or in the output's buffer. A float is rounded to the nearest of the output's type, and an integer toward zero.
+9. An integer division that has a zero divisor writes nothing, and names the first position that has no answer. A float's zero divisor is no failure.
 
 ## Other rules
 - Strides are in bytes, so that a view can be one field of an array of structs.
@@ -33,5 +36,6 @@ None.
 - Floats never overflow. They round to the nearest, and may become infinite.
 - A min or a max is NaN if any element is, and counts -0.0 as less than 0.0.
 - Converting to the same type copies every bit. Other operations needn't keep a NaN's sign or payload.
+- A zero divisor is looked for only once the views have been accepted, and only where the output has a position. So an empty output never has one.
 - A weighted sum of more than 32 terms is refused before any view is looked at. If several of its views are wrong, the refusal names the first: the output, and then each term's input and weight in turn.
 - A weighted sum of no terms is +0.0 if the output is a float.
