@@ -2,6 +2,7 @@
 // and otherwise it is the true one.
 
 import ./lanes { Checked, Lane, Narrow, Small }
+import ./quotients { Divisible }
 
 spec fn is_exact(value: Int, overflows: Bool, answer: Int, low: Int, high: Int) -> Bool {
   if low <= answer <= high { not overflows and value == answer } else { overflows }
@@ -83,7 +84,7 @@ pub proof fn u64_is_exact(a: u64, b: u64, signed: Int, unsigned: u64) {
   claim is_u64(u64.from_int(signed), signed) and is_u64(u64.from_u64(unsigned), unsigned)
 }
 
-// Signed answers are written by the loops for unsigned ones, which give the same bits.
+// Signed sums and products are written by the loops for unsigned ones, which give the same bits.
 pub proof fn i8_is_written_as_u8(a: Small<i8>, b: Small<i8>) {
   spec x = Small { number: u8.wrap(a.number) }
   spec y = Small { number: u8.wrap(b.number) }
@@ -108,6 +109,69 @@ pub proof fn i32_is_written_as_u32(a: Small<i32>, b: Small<i32>) {
 pub proof fn i64_is_written_as_u64(a: Int, b: Int) {
   claim u64.wrap(a.plus(b).value) == u64.wrap(a).plus(u64.wrap(b)).value
   claim u64.wrap(a.times(b).value) == u64.wrap(a).times(u64.wrap(b)).value
+}
+
+// A pair has a quotient just when the divisor isn't zero and the true quotient fits. Dividing it
+// then gives that quotient, and doesn't panic.
+spec fn has_answer(a: Int, b: Int, low: Int, high: Int) -> Bool { b != 0 and low <= a / b <= high }
+
+// This says what dropping a fraction is, without dividing. What's left over is smaller than the
+// divisor, and is on the same side of zero as what was divided.
+spec fn is_quotient(quotient: Int, a: Int, b: Int) -> Bool {
+  rest = a - quotient * b
+  if a >= 0 { 0 <= rest < b.abs() } else { -b.abs() < rest <= 0 }
+}
+
+pub proof fn i8_divides_exactly(a: Small<i8>, b: Small<i8>) {
+  claim a.has_quotient(b) == has_answer(a.number, b.number, -128, 127)
+  claim if a.has_quotient(b) {
+    a.over(b) returns _ and is_quotient(a.over(b).number, a.number, b.number)
+  }
+}
+
+pub proof fn i16_divides_exactly(a: Small<i16>, b: Small<i16>) {
+  claim a.has_quotient(b) == has_answer(a.number, b.number, -32_768, 32_767)
+  claim if a.has_quotient(b) {
+    a.over(b) returns _ and is_quotient(a.over(b).number, a.number, b.number)
+  }
+}
+
+pub proof fn i32_divides_exactly(a: Small<i32>, b: Small<i32>) {
+  claim a.has_quotient(b) == has_answer(a.number, b.number, -(1 << 31), (1 << 31) - 1)
+  claim if a.has_quotient(b) {
+    a.over(b) returns _ and is_quotient(a.over(b).number, a.number, b.number)
+  }
+}
+
+pub proof fn u8_divides_exactly(a: Small<u8>, b: Small<u8>) {
+  claim a.has_quotient(b) == has_answer(a.number, b.number, 0, 255)
+  claim if a.has_quotient(b) {
+    a.over(b) returns _ and is_quotient(a.over(b).number, a.number, b.number)
+  }
+}
+
+pub proof fn u16_divides_exactly(a: Small<u16>, b: Small<u16>) {
+  claim a.has_quotient(b) == has_answer(a.number, b.number, 0, 65_535)
+  claim if a.has_quotient(b) {
+    a.over(b) returns _ and is_quotient(a.over(b).number, a.number, b.number)
+  }
+}
+
+pub proof fn u32_divides_exactly(a: Small<u32>, b: Small<u32>) {
+  claim a.has_quotient(b) == has_answer(a.number, b.number, 0, (1 << 32) - 1)
+  claim if a.has_quotient(b) {
+    a.over(b) returns _ and is_quotient(a.over(b).number, a.number, b.number)
+  }
+}
+
+pub proof fn i64_divides_exactly(a: Int, b: Int) {
+  claim a.has_quotient(b) == has_answer(a, b, Int.min_value(), Int.max_value())
+  claim if a.has_quotient(b) { a.over(b) returns _ and is_quotient(a.over(b), a, b) }
+}
+
+pub proof fn u64_divides_exactly(a: u64, b: u64) {
+  claim a.has_quotient(b) == has_answer(a, b, 0, u64.max_value())
+  claim if a.has_quotient(b) { a.over(b) returns _ and is_quotient(a.over(b), a, b) }
 }
 
 // A wide sum never runs out of room, since a view has fewer than 2^63 elements.

@@ -65,6 +65,17 @@ pub fn product_of(a: Value, b: Value) -> Value? {
   }
 }
 
+// This is none for an integer over zero. An F64's quotient has enough bits to round to the nearest
+// F32 as well.
+pub fn quotient_of(a: Value, b: Value) -> Value? {
+  match (a, b) {
+    (:whole(_), :whole(0)) => none
+    (:whole(m), :whole(n)) => Value.whole(m / n)
+    (:real(x), :real(y)) => Value.real(x / y)
+    else => panic("both are of one kind")
+  }
+}
+
 // The encodings of the values at which arithmetic or a conversion is likely to go wrong.
 pub fn edges_of(element: Element) -> List<List<u8>> {
   var values: List<Value> = [:whole(0)]
