@@ -22,6 +22,15 @@ export fn multiply(edit buffer: [u8], output: View, left: Input, right: Input) f
   elementwise.combine(:multiply, edit buffer, output, left, right, usual_capacity)
 }
 
+// Writes `left / right`. The inputs are stretched to the output's shape, and have its element type.
+// An integer is rounded toward zero. It fails over zero, and a signed type's least overflows over
+// -1. A float is rounded to the nearest, and over zero is an infinity or a NaN.
+export fn divide(edit buffer: [u8], output: View, left: Input, right: Input) fails Problem {
+  claim if fails { buffer == old buffer }
+
+  elementwise.divide(edit buffer, output, left, right, usual_capacity)
+}
+
 // Writes `input`, stretched to the output's shape, as the output's element type. A float becomes an
 // integer by dropping its fraction, and any number becomes a float by rounding to the nearest.
 export fn convert(edit buffer: [u8], output: View, input: Input) fails Problem {

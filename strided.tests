@@ -1,6 +1,6 @@
 // Worked examples. Most use u8 elements, so that a buffer can be read as it's written.
 
-import ./engine/values { encode }
+import ./engine/values { encode, range_of }
 import ./engine/view { Element, Sign }
 
 fn at(offset: Size, shape: [Size], strides: [Int]) -> View {
@@ -348,6 +348,104 @@ test "a weighted sum has from no terms to 32" {
   }
 }
 
+// Divides one row by another, into a buffer of its own.
+fn quotients(element: Element, left: [u8], right: [u8]) -> List<u8> {
+  row = of(element, at(0, [left.size / element.size], [element.size]))
+  var out = List.filled(left.size, u8(9))
+  divide(edit out, row, given(left, row), given(right, row))
+  out
+}
+
+test "forces are divided by the masses that lie between them" {
+  var data = reals(:f64, [6.0, -9.0, 3.0, 1.0, 5.0, 4.0])
+  (forces, masses) = (of(:f64, at(0, [2, 2], [24, 8])), of(:f64, at(16, [2, 1], [24, 8])))
+  divide(edit data, forces, in_place(forces), in_place(masses))
+  expect data == reals(:f64, [2.0, -3.0, 3.0, 0.25, 1.25, 4.0])
+}
+
+test "an integer's quotient drops its fraction" {
+  expect quotients(:i32, wholes(:i32, [7, -7, 7, -7, 0]), wholes(:i32, [2, 2, -2, -2, 5]))
+    == wholes(:i32, [3, -3, -3, 3, 0])
+  expect quotients(:u8, [255, 200], [128, 255]) == [1, 0]
+  expect quotients(:u64, wholes(:u64, [(1 << 64) - 1]), wholes(:u64, [3]))
+    == wholes(:u64, [6_148_914_691_236_517_205])
+}
+
+test "a divisor can be replaced by its quotient" {
+  var data = wholes(:i32, [2, 3, 4, 5])
+  (all, sixty) = (of(:i32, at(0, [4], [4])), wholes(:i32, [60]))
+  divide(edit data, all, given(sixty, lone(:i32)), in_place(all))
+  expect data == wholes(:i32, [30, 20, 15, 12])
+}
+
+test "rows are divided by what their first elements were" {
+  var data: List<u8> = [2, 4, 6, 5, 50, 100]
+  matrix = at(0, [2, 3], [3, 1])
+  divide(edit data, matrix, in_place(matrix), in_place(at(0, [2, 1], [3, 1])))
+  expect data == [1, 2, 3, 1, 10, 20]
+}
+
+test "a float over zero is an infinity or a NaN" {
+  (element, infinity, nan) = (each(Element.f32, :f64), F64.infinity(), F64.nan())
+  left = reals(element, [1.0, -1.0, 1.0, 0.0, 0.0, nan])
+  expect quotients(element, left, reals(element, [0.0, 0.0, -0.0, 0.0, -5.0, 0.0]))
+    == reals(element, [infinity, -infinity, -infinity, nan, -0.0, nan])
+}
+
+test "the first zero divisor is in the order of the shape, and not of memory" {
+  by_columns = of(:i16, at(0, [2, 2], [2, 4]))
+  (left, right) = (wholes(:i16, [8, 4, 6, 2]), wholes(:i16, [1, 0, 0, 2]))
+  var out = wholes(:i16, [9, 9, 9, 9])
+  expect divide(
+    edit out,
+    by_columns,
+    given(left, by_columns),
+    given(right, by_columns),
+  ) fails :zero_divisor([0, 1])
+  expect out == wholes(:i16, [9, 9, 9, 9])
+}
+
+test "a zero divisor is named by the output's position, whatever its own axes" {
+  var data = counting(6)
+  matrix = at(0, [2, 3], [3, 1])
+  column = given([0, 1], at(1, [1, 2, 1], [Int.min_value(), -1, Int.max_value()]))
+  expect divide(edit data, matrix, in_place(matrix), column) fails :zero_divisor([1, 0])
+  row = given([1, 1, 0], at(0, [3], [1]))
+  expect divide(edit data, matrix, in_place(matrix), row) fails :zero_divisor([0, 2])
+  expect divide(
+    edit data,
+    lone(:u8),
+    in_place(lone(:u8)),
+    given([0], lone(:u8)),
+  ) fails :zero_divisor([])
+  expect data == counting(6)
+}
+
+test "an empty output divides nothing, even by zero" {
+  var nothing = List<u8>()
+  empty = of(:i16, at(0, [0], [2]))
+  expect divide(edit nothing, empty, in_place(empty), given([0, 0], lone(:i16))) succeeds
+}
+
+test "a signed type's least value overflows over -1, unless a zero divisor comes first" {
+  element = each(Element.i8, :i16, :i32, :i64)
+  (least, greatest) = range_of(element)
+  left = wholes(element, [least + 1, least, least])
+  expect quotients(element, left, wholes(element, [-1, 1, -2]))
+    == wholes(element, [greatest, least, -least / 2])
+  expect quotients(element, left, wholes(element, [-1, -1, 0])) fails :overflow([1])
+  expect quotients(element, left, wholes(element, [-1, 0, -1])) fails :zero_divisor([1])
+}
+
+test "a division's views are checked before its divisors" {
+  var data = List.filled(24, u8(0))
+  (number, single) = (lone(:f64), lone(:f32))
+  expect divide(edit data, number, in_place(number), in_place(single)) fails :wrong_element(:right)
+  (pair, triple, reversed) = (at(0, [2], [1]), at(0, [3], [1]), at(2, [3], [-1]))
+  expect divide(edit data, triple, in_place(pair), in_place(triple)) fails :wrong_shape(:left)
+  expect divide(edit data, triple, in_place(triple), in_place(reversed)) fails :unsafe_overlap
+}
+
 test "a view can have any number of axes" {
   shape = List.filled_by(500, i => Size(if i % 100 == 7 { 2 } else { 1 }))
   strides = List.filled_by(500, i => if i % 100 == 7 { 16 >> (i / 100) } else { Int.min_value() })
@@ -357,6 +455,8 @@ test "a view can have any number of axes" {
   expect data == counting(32).map(n => 2 * n)
   weighted_sum(edit data, tall, [plus(in_place(tall)), plus(in_place(tall))])
   expect data == counting(32).map(n => 4 * n)
+  divide(edit data, tall, given([128], lone(:u8)), in_place(tall))
+  expect data == counting(32).map(n => 32 / n)
 }
 
 test "an output that repeats one byte more times than a buffer can be long is refused" {
@@ -377,6 +477,8 @@ test "no view makes a call panic" (a: Wild, b: Wild, axes: List<Size>) {
 
   var data = counting(200)
   add(edit data, output, in_place(output), input) catch _ {}
+  divide(edit data, output, in_place(output), input) catch _ {}
+  divide(edit data, output, input, in_place(output)) catch _ {}
   convert(edit data, output, input) catch _ {}
   weighted_sum(edit data, output, [plus(input), minus(in_place(output), input)]) catch _ {}
 
@@ -395,4 +497,5 @@ test "a problem says what went wrong, and where" {
   expect "{Problem.wrong_shape(:term_weight(0))}"
     == "term 0's weight view's shape doesn't go with the output's"
   expect "{Problem.too_many_terms}" == "a weighted sum can't have more than 32 terms"
+  expect "{Problem.zero_divisor([0, 1])}" == "the divisor for the answer at [0, 1] is zero"
 }

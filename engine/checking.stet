@@ -1,11 +1,13 @@
-// The inner loops that look for overflow in a sum or a product. They write nothing.
+// The inner loops that look for overflow in a sum, a product or a quotient. They write nothing.
 
 import ./blocks { Shape, Source, each_element, each_row }
 import ./lanes { Lane, Small }
 import ./operands { Operands, Operation, backward, forward, still }
+import ./quotients { Divisible }
 import ./view { Element }
 
-// Whether every answer fits. Both sources have to bring their own bytes.
+// Whether every answer fits, which an integer over zero doesn't. Both sources have to bring their
+// own bytes.
 pub fn all_fit(
   operation: Operation,
   element: Element,
@@ -28,7 +30,7 @@ pub fn all_fit(
   }
 }
 
-inline fn fit_as<T: Lane + Equal, size>(
+inline fn fit_as<T: Divisible + Equal, size>(
   operation: Operation,
   shape: Shape,
   left: Source,
@@ -42,6 +44,8 @@ inline fn fit_as<T: Lane + Equal, size>(
     // No vector instruction checks a product of 64-bit numbers, but most are of smaller ones.
     :multiply => fit_by<T, size>(shape, left, right, (a, b) => flag<T>(is_long(a) | is_long(b)))
       or scattered_fit<T>(shape, left, right, (a, b) => flag<T>(a.times(b).overflows))
+
+    :divide => fit_by<T, size>(shape, left, right, (a, b) => flag<T>(not a.has_quotient(b)))
   }
 }
 

@@ -1,4 +1,5 @@
-// Adds or multiplies one tile. Where an input's layout would rule out vector code, it's gathered.
+// Adds, multiplies or divides one tile. Where an input's layout would rule out vector code, it's
+// gathered.
 
 import ./blocks { Block, Shape, Source }
 import ./checking
@@ -21,7 +22,7 @@ pub fn Combiner.fits(
 ) -> Bool {
   route = @route(shape, target, a, b)
   route.gather(edit staging, shape, [], a, b)
-  (left, right) = route.sources(staging, a, b)
+  (left, right) = route.sources(@operation, staging, a, b)
   checking.all_fit(@operation, @element, route.shape, left, right)
 }
 
@@ -38,7 +39,7 @@ pub inline fn Combiner.write(
 
   route = @route(shape, target, a, b)
   route.gather(edit staging, shape, out, a, b)
-  (left, right) = route.sources(staging, a, b)
+  (left, right) = route.sources(@operation, staging, a, b)
   writing.combine(@operation, @element, route.shape, edit out, target, left, right)
 }
 
@@ -46,10 +47,25 @@ pub inline fn Combiner.write(
 type Route { shape: Shape, size: Size, gathers_a: Bool = false, gathers_b: Bool = false }
 
 inline fn Combiner.route(self, shape: Shape, target: Block, a: Source, b: Source) -> Route {
+  route = @quickest_route(shape, target, a, b)
+  if @operation.commutes() { return route }
+
+  // The loops read the right input from the output's buffer only if they read the left from it.
+  is_left_shared = a.is_shared() and not route.gathers_a
+  Route { ..route, gathers_b: route.gathers_b or (b.is_shared() and not is_left_shared) }
+}
+
+inline fn Combiner.quickest_route(
+  self,
+  shape: Shape,
+  target: Block,
+  a: Source,
+  b: Source,
+) -> Route {
   size = @element.size
   if shape.count() <= @few or target.column != size { return Route { shape, size } }
   if shape.columns * size >= long_row {
-    for_long_rows(shape, size, a, b)
+    for_long_rows(@operation, shape, size, a, b)
   } else {
     for_short_rows(shape, size, target, a.block, b.block)
   }
@@ -58,8 +74,8 @@ inline fn Combiner.route(self, shape: Shape, target: Block, a: Source, b: Source
 // The bytes in the shortest row that's worth gathering into.
 const long_row = 64
 
-fn for_long_rows(shape: Shape, size: Size, a: Source, b: Source) -> Route {
-  is_a_left = not is_turned(a, b, size)
+fn for_long_rows(operation: Operation, shape: Shape, size: Size, a: Source, b: Source) -> Route {
+  is_a_left = not (operation.commutes() and is_turned(a, b, size))
   Route {
     shape,
     size,
@@ -85,8 +101,18 @@ inline fn Route.gather(self, edit staging: Staging, shape: Shape, out: [u8], a: 
 }
 
 // The left and the right input of the inner loops.
-inline fn Route.sources(self, staging: Staging, a: Source, b: Source) -> (Source, Source) {
+inline fn Route.sources(
+  self,
+  operation: Operation,
+  staging: Staging,
+  a: Source,
+  b: Source,
+) -> (Source, Source) {
   first = if @gathers_a { staging.first.source(@size, @shape) } else { a }
   second = if @gathers_b { staging.second.source(@size, @shape) } else { b }
-  if is_turned(first, second, @size) { (second, first) } else { (first, second) }
+  if operation.commutes() and is_turned(first, second, @size) {
+    (second, first)
+  } else {
+    (first, second)
+  }
 }

@@ -108,7 +108,7 @@ pub inline fn try_combine(
       and matrix.takes(left, written, out_size)
       and matrix.takes(right, written, out_size)
       and ((is_source(one, left) and is_source(other, right))
-        or (is_source(one, right) and is_source(other, left)))
+        or (operation is :add | :multiply and is_source(one, right) and is_source(other, left)))
   }
 
   (element, size) = (output.element, output.element.size)
@@ -130,7 +130,10 @@ pub inline fn try_combine(
     Source { buffer: left.buffer, block: a.block() },
     Source { buffer: right.buffer, block: b.block() },
   )
-  (first, second) = if is_turned(x, y, size) { (y, x) } else { (x, y) }
+  (first, second) = if operation.commutes() and is_turned(x, y, size) { (y, x) } else { (x, y) }
+
+  // A divisor that's alone in the output's buffer has to be gathered, which the long way does.
+  if second.is_shared() and not first.is_shared() { return false }
   if not element.is_float
       and not checking.all_fit(
         operation,

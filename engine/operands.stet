@@ -1,9 +1,12 @@
-// How the inner loops of adding and multiplying read their two inputs.
+// How the inner loops of adding, multiplying and dividing read their two inputs.
 
 import ./blocks { Block, Rows, Source }
 import ./lanes { Lane }
 
-pub type Operation = add | multiply
+pub type Operation = add | multiply | divide
+
+// Whether the answers are the same with the inputs either way round.
+pub inline fn Operation.commutes(self) -> Bool { self is :add | :multiply }
 
 // A loop is built for each way in which the right input can move along a row, while the output and
 // the left input go forward.
@@ -17,7 +20,7 @@ pub inline fn has_pace(block: Block, size: Size, is_left: Bool) -> Bool {
 }
 
 // Whether `b` should be the left input. The loops expect that to be the one that's in the output's
-// buffer, or failing that, the one that goes forward. The answers are the same either way round.
+// buffer, or failing that, the one that goes forward. Only inputs that commute may be turned.
 pub inline fn is_turned(a: Source, b: Source, size: Size) -> Bool {
   if a.is_shared() == b.is_shared() { a.block.column != size } else { b.is_shared() }
 }

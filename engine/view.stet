@@ -100,6 +100,9 @@ pub type Problem =
   | overflow(List<Size>)
   // A weighted sum has more than 32 terms.
   | too_many_terms
+  // An integer's divisor is zero at this position of the output. Every position before it, in
+  // row-major order, has an answer.
+  | zero_divisor(List<Size>)
 
 Problem is Shown {
   fn text(self) -> Text {
@@ -115,6 +118,7 @@ Problem is Shown {
       :unsafe_overlap => "the output may overwrite an input before it's read"
       :overflow(position) => "the answer at {position} doesn't fit the output's element type"
       :too_many_terms => "a weighted sum can't have more than {most_terms} terms"
+      :zero_divisor(position) => "the divisor for the answer at {position} is zero"
     }
   }
 }

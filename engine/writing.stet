@@ -1,15 +1,17 @@
-// The inner loops of adding, multiplying and copying. They work straight on the caller's buffers.
-// Each element is read before it's written, so an input may be the very block that's being written.
+// The inner loops of adding, multiplying, dividing and copying. They work straight on the caller's
+// buffers. Each element is read before it's written, so an input may be the very block that's being
+// written.
 
 import ./blocks { Block, Rows, Shape, Source, each_element, each_row }
 import ./lanes { Lane, Small }
 import ./operands { Operands, Operation, backward, forward, still }
+import ./quotients { Divisible }
 import ./view { Element }
 
 // A row that's longer than two vectors of this many bytes is worked on in a loop.
 const widest = 64
 
-// Writes the answers, which have to be known to fit. Their bits then don't depend on their sign.
+// Writes the answers, which have to be known to fit.
 pub fn combine(
   operation: Operation,
   element: Element,
@@ -21,6 +23,9 @@ pub fn combine(
 ) {
   require left.is_shared() or not right.is_shared()
 
+  if operation is :divide { return divide(element, shape, edit out, target, left, right) }
+
+  // The bits of a sum or a product that fits don't depend on its sign.
   match element {
     :i8 | :u8 => write_as<Small<u8>, 1>(operation, shape, edit out, target, left, right)
     :i16 | :u16 => write_as<Small<u16>, 2>(operation, shape, edit out, target, left, right)
@@ -42,6 +47,46 @@ inline fn write_as<T: Lane, size>(
   match operation {
     :add => write_by<T, size>(shape, edit out, target, left, right, (a, b) => a.plus(b).value)
     :multiply => write_by<T, size>(shape, edit out, target, left, right, (a, b) => a.times(b).value)
+    :divide => panic("a quotient depends on its sign, and has loops of its own")
+  }
+}
+
+fn divide(
+  element: Element,
+  shape: Shape,
+  edit out: [u8],
+  target: Block,
+  left: Source,
+  right: Source,
+) {
+  match element {
+    :i8 => divide_integers<Small<i8>>(shape, edit out, target, left, right)
+    :i16 => divide_integers<Small<i16>>(shape, edit out, target, left, right)
+    :i32 => divide_integers<Small<i32>>(shape, edit out, target, left, right)
+    :i64 => divide_integers<Int>(shape, edit out, target, left, right)
+    :u8 => divide_integers<Small<u8>>(shape, edit out, target, left, right)
+    :u16 => divide_integers<Small<u16>>(shape, edit out, target, left, right)
+    :u32 => divide_integers<Small<u32>>(shape, edit out, target, left, right)
+    :u64 => divide_integers<u64>(shape, edit out, target, left, right)
+    :f32 => write_by<F32, 4>(shape, edit out, target, left, right, (a, b) => a.over(b))
+    :f64 => write_by<F64, 8>(shape, edit out, target, left, right, (a, b) => a.over(b))
+  }
+}
+
+// No vector instruction divides integers, so one loop does for every layout.
+inline fn divide_integers<T: Divisible>(
+  shape: Shape,
+  edit out: [u8],
+  target: Block,
+  left: Source,
+  right: Source,
+) {
+  if right.is_shared() {
+    write_scattered<T, 2>(shape, edit out, target, left, right, (a, b) => a.over(b))
+  } else if left.is_shared() {
+    write_scattered<T, 1>(shape, edit out, target, left, right, (a, b) => a.over(b))
+  } else {
+    write_scattered<T, 0>(shape, edit out, target, left, right, (a, b) => a.over(b))
   }
 }
 
