@@ -40,7 +40,7 @@ fn try_both_ways(edit rng: random.Rng) -> Bool {
 
 test "the short cut only takes calls that the long way does, and gives its answers" (seed: Int) {
   var rng = random.new(seed)
-  for _ in 0..30 { _ = try_both_ways(edit rng) }
+  for _ in 0..45 { _ = try_both_ways(edit rng) }
 }
 
 test "the short cut takes many of the drawn calls" {

@@ -106,7 +106,7 @@ pub fn same_place(position: [Size]) -> List<List<Size>> { [copy position] }
 // Many tiles of one element, tiles that end partway along a row, and one tile for everything.
 const capacities = [1, 3, 8, 24, 64, 256, 32_768]
 
-// What a drawn call turned out to try.
+// What a drawn call turned out to try. A zero divisor counts with the overflows.
 pub type Kind = plain | overlapped | overflowed | refused
 
 // Expects `call` to do as the model does with every size of tile. `places` is as above.
@@ -124,6 +124,6 @@ pub fn compare(
   }
 
   if wanted == :refused(:unsafe_overlap) { return :refused }
-  if wanted is :overflowed(_) { return :overflowed }
+  if wanted is :overflowed(_) | :refused(:zero_divisor(_)) { return :overflowed }
   if inputs.any(input => shares_a_byte(output, input)) { :overlapped } else { :plain }
 }
