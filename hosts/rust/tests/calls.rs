@@ -2,7 +2,7 @@
 
 use simulator::{bytes_mut, Layout, Number};
 use std::fmt::Debug;
-use stet_strided::borrowed::{add, convert, multiply, reduce, InputRef, ViewRef};
+use stet_strided::borrowed::{add, convert, divide, multiply, reduce, InputRef, ViewRef};
 use stet_strided::{stet, Argument, Problem, Reduction};
 
 /// More than two tiles, and not a whole number of vectors.
@@ -55,6 +55,60 @@ fn integers_are_exact_or_overflow() {
         )*};
     }
     check!(i8, i16, i32, i64, u8, u16, u32, u64);
+}
+
+fn check_quotients<T>(exact: fn(T, T) -> Option<T>)
+where
+    T: Number + TryFrom<i128> + Default + PartialEq + Debug,
+{
+    let edges: Vec<T> = edges().into_iter().filter_map(|n| n.try_into().ok()).collect();
+    let (row, zero) = (Layout::new::<T>(0, &[67], &[1]), T::default());
+    let one = T::try_from(1).ok().unwrap();
+    for (i, &a) in edges.iter().enumerate() {
+        for (j, &b) in edges.iter().enumerate() {
+            // The pair takes its turn in each lane, among zeros over ones.
+            let at = (i + j) % 67;
+            let among =
+                |rest, n| std::array::from_fn::<T, 67, _>(|k| if k == at { n } else { rest });
+            let (left, right, mut out) = (among(zero, a), among(one, b), [a; 67]);
+            let got = divide(bytes_mut(&mut out), &row.view(), &row.of(&left), &row.of(&right));
+            let expected = match exact(a, b) {
+                Some(answer) => (Ok(()), among(zero, answer)),
+                None if b == zero => (Err(Problem::ZeroDivisor(vec![at])), [a; 67]),
+                None => (Err(Problem::Overflow(vec![at])), [a; 67]),
+            };
+            assert_eq!((outcome(got), out), expected);
+        }
+    }
+}
+
+#[test]
+fn an_integer_quotient_is_exact_or_its_reason_is_named() {
+    macro_rules! check {
+        ($($type:ty),*) => {$(check_quotients(<$type>::checked_div);)*};
+    }
+    check!(i8, i16, i32, i64, u8, u16, u32, u64);
+}
+
+#[test]
+fn a_float_quotient_agrees_with_rust_even_over_one_number() {
+    macro_rules! check {
+        ($($type:ty),*) => {$(
+            let (tiniest, small) = (<$type>::from_bits(1), <$type>::MIN_POSITIVE);
+            let ends = [0.0, tiniest, small, <$type>::MAX, <$type>::INFINITY, <$type>::NAN];
+            let sizes = ends.into_iter().chain((1..60).map(|n| n as $type));
+            let numbers: Vec<$type> = sizes.flat_map(|x| [x, -x]).collect();
+            let (row, one) =
+                (Layout::new::<$type>(0, &[numbers.len()], &[1]), Layout::new::<$type>(0, &[], &[]));
+            for &y in &numbers {
+                let mut out = numbers.clone();
+                divide(bytes_mut(&mut out), &row.view(), &row.in_place(), &one.of(&[y])).unwrap();
+                let expected: Vec<_> = numbers.iter().map(|x| x / y).collect();
+                assert_eq!(format!("{out:?}"), format!("{expected:?}"));
+            }
+        )*};
+    }
+    check!(f32, f64);
 }
 
 /// Converts a row of each value, long enough to use the vector code and what's left after it.

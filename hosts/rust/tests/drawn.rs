@@ -2,7 +2,7 @@
 //! vector code and its threads. The model reads every input first, and goes a position at a time.
 //! Set ROUNDS to draw more than one round of calls.
 
-use stet_strided::borrowed::{add, convert, multiply, reduce, weighted_sum};
+use stet_strided::borrowed::{add, convert, divide, multiply, reduce, weighted_sum};
 use stet_strided::borrowed::{BufferRef, InputRef, TermRef, ViewRef};
 use stet_strided::Element::{self, *};
 use stet_strided::{stet, Problem, Reduction, Sign};
@@ -13,8 +13,10 @@ const ELEMENTS: [Element; 10] = [I8, I16, I32, I64, U8, U16, U32, U64, F32, F64]
 enum Value {
     Whole(i128),
     Real(f64),
+    /// An integer that was divided by zero, which fits nothing.
+    OverZero,
 }
-use Value::{Real, Whole};
+use Value::{OverZero, Real, Whole};
 
 fn size_of(element: Element) -> usize {
     [1, 2, 4, 8, 1, 2, 4, 8, 4, 8][element as usize]
@@ -40,6 +42,7 @@ fn encode(element: Element, value: Value, bytes: &mut [u8]) -> bool {
         (F64, Whole(n)) => (n as f64).to_bits().into(),
         (_, Real(x)) => return !x.is_nan() && encode(element, Whole(x as i128), bytes),
         (_, Whole(n)) => n,
+        (_, OverZero) => return false,
     };
     bytes[..size_of(element)].copy_from_slice(&bits.to_le_bytes()[..size_of(element)]);
     !matches!(decode(element, bytes), Whole(n) if n != bits)
@@ -257,9 +260,11 @@ fn compare(
 
     let (kind, wanted) = match outcome {
         Ok(()) if unfit.is_none() => (0, &expected[..]),
-        Err(stet::Error::Failed(Problem::Overflow(at))) => {
+        Err(stet::Error::Failed(Problem::Overflow(ref at) | Problem::ZeroDivisor(ref at))) => {
             let index = at.iter().zip(&output.shape).fold(0, |index, (i, n)| index * n + i);
             assert_eq!(Some(index), unfit, "{case}");
+            let is_zero = matches!(outcome, Err(stet::Error::Failed(Problem::ZeroDivisor(_))));
+            assert_eq!(is_zero, matches!(answers[index], OverZero), "{case}");
             (1, buffer)
         }
         Err(stet::Error::Failed(Problem::UnsafeOverlap)) => (2, buffer),
@@ -294,6 +299,43 @@ fn adding_and_multiplying_agree_with_the_model() {
         })
     });
     assert_eq!(kinds, [753, 108, 139]);
+}
+
+fn quotient(a: Value, b: Value) -> Value {
+    match (a, b) {
+        (Whole(_), Whole(0)) => OverZero,
+        (Whole(m), Whole(n)) => Whole(m / n),
+        (Real(x), Real(y)) => Real(x / y),
+        _ => unreachable!("both are of one kind"),
+    }
+}
+
+#[test]
+fn dividing_agrees_with_the_model() {
+    let kinds = kinds_of(|dice| {
+        let other = dice.one_of(&ELEMENTS);
+        let (element, shape) = (dice.one_of(&[other, other, other, F32, F64]), dice.shape());
+        let output = dice.array(element, &shape);
+        let (left, mut right) = (dice.operand(element, &output), dice.operand(element, &output));
+        let mut buffer = dice.buffer(&output, &[&left, &right]);
+
+        // A large call would soon stop at a zero, so they're taken out, and a few may be put back.
+        let (places, size) = (right.addresses(&right.shape), size_of(element));
+        let divisors = right.own.as_mut().unwrap_or(&mut buffer);
+        for &at in &places {
+            divisors[at] += 3 * u8::from(matches!(decode(element, &divisors[at..]), Whole(0)));
+        }
+        for _ in 0..dice.one_of(&[0, 0, 0, 0, 1, 3]) {
+            divisors[dice.one_of(&places)..][..size].fill(0);
+        }
+
+        let pairs = left.values(&buffer, &shape).into_iter().zip(right.values(&buffer, &shape));
+        let answers: Vec<_> = pairs.map(|(a, b)| quotient(a, b)).collect();
+        compare(&buffer, &output, &[&left, &right], &answers, |bytes| {
+            divide(bytes, &output.view(), &left.input(), &right.input())
+        })
+    });
+    assert_eq!(kinds, [726, 134, 140]);
 }
 
 #[test]

@@ -2,7 +2,7 @@
 
 use simulator::{bytes_mut, Layout, Number};
 use std::fmt::Debug;
-use stet_strided::borrowed::{add, convert, reduce};
+use stet_strided::borrowed::{add, convert, divide, reduce};
 use stet_strided::{stet, Problem, Reduction};
 
 #[test]
@@ -30,6 +30,35 @@ fn the_first_of_several_overflows_is_named_and_nothing_is_written() {
     let got = add(bytes_mut(&mut data), &turned.view(), &turned.in_place(), &turned.in_place());
     assert!(matches!(got, Err(stet::Error::Failed(Problem::Overflow(at))) if at == [700, 1090]));
     assert!(data == before);
+}
+
+#[test]
+fn a_million_49s_over_49_are_exactly_one_on_any_threads() {
+    let (row, one) = (Layout::new::<f64>(0, &[1_000_000], &[1]), Layout::new::<f64>(0, &[], &[]));
+    for threads in [1, 64] {
+        let mut data = vec![49.0; 1_000_000];
+        stet::Limits::new().loop_threads(threads).run(|| {
+            divide(bytes_mut(&mut data), &row.view(), &row.in_place(), &one.of(&[49.0])).unwrap()
+        });
+        assert!(data.iter().all(|&quotient| quotient == 1.0));
+    }
+}
+
+#[test]
+fn the_first_position_without_a_quotient_is_named_with_its_own_reason() {
+    // The later position comes first in memory, many tiles away.
+    let (turned, one) =
+        (Layout::new::<i32>(0, &[1500, 1100], &[1, 1500]), Layout::new::<i32>(0, &[], &[]));
+    let (zero, overflow) =
+        (Problem::ZeroDivisor(vec![700, 1090]), Problem::Overflow(vec![700, 1090]));
+    for (first, later, wanted) in [(0, 0, &zero), (0, -1, &zero), (-1, 0, &overflow)] {
+        let mut data = vec![2; 1500 * 1100];
+        (data[700 + 1090 * 1500], data[701 + 3 * 1500]) = (first, later);
+        let (before, least) = (data.clone(), one.of(&[i32::MIN]));
+        let got = divide(bytes_mut(&mut data), &turned.view(), &least, &turned.in_place());
+        assert!(matches!(got, Err(stet::Error::Failed(problem)) if problem == *wanted));
+        assert!(data == before);
+    }
 }
 
 #[test]

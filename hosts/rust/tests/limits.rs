@@ -1,7 +1,7 @@
 //! Stops calls by a limit on their memory or stack. Each has to write its whole output, or none of it.
 
 use simulator::{bytes, bytes_mut, minus, plus, Layout};
-use stet_strided::borrowed::{add, convert, multiply, reduce, weighted_sum};
+use stet_strided::borrowed::{add, convert, divide, multiply, reduce, weighted_sum};
 use stet_strided::stet::{self, ErrorKind};
 use stet_strided::{Buffer, Element, Input, Problem, Reduction, Sign, Term, View};
 
@@ -59,6 +59,14 @@ fn so_is_gathering_both_inputs() {
     let (dense, turned, other) = (square([SIDE, 1]), square([1, SIDE]), numbers(SIDE * SIDE));
     let input = turned.of(&other);
     check_limits(SIDE * SIDE, |out| multiply(out, &dense.view(), &input, &input));
+}
+
+#[test]
+fn so_is_replacing_divisors_by_their_quotients() {
+    let (row, one) = (Layout::new::<f64>(0, &[200_000], &[1]), Layout::new::<f64>(0, &[], &[]));
+    let call = |out: &mut [u8]| divide(out, &row.view(), &one.of(&[60.0]), &row.in_place());
+    check_limits(200_000, call);
+    check_stacks(8 * 200_000, call);
 }
 
 #[test]
