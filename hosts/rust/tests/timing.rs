@@ -2,7 +2,8 @@
 
 use simulator::{minus, plus, Layout, Number};
 use std::time::{Duration, Instant};
-use stet_strided::borrowed::{add, convert, multiply, reduce, weighted_sum};
+use stet_strided::borrowed::{add, convert, divide, multiply, reduce, weighted_sum};
+use stet_strided::borrowed::{BufferRef, InputRef};
 use stet_strided::{stet, Problem, Reduction};
 
 type Outcome = Result<(), stet::Error<Problem>>;
@@ -86,6 +87,12 @@ fn check_every_call(shape: [usize; 3], order: [usize; 3], position: [usize; 3]) 
     check_speed(&case("multiply"), most_times, &position, |overflows| {
         data[place] = number(overflows);
         multiply(&mut out, &grid.view(), &grid.of(&data), &grid.of(&data))
+    });
+    let minus_one = Layout::new::<i8>(0, &[], &[]);
+    check_speed(&case("divide"), most_times, &position, |overflows| {
+        data[place] = if overflows { i8::MIN as u8 } else { 0 };
+        let left = InputRef { buffer: BufferRef::Separate(&data), view: signed.view() };
+        divide(&mut out, &signed.view(), &left, &minus_one.of(&[-1i8]))
     });
     check_speed(&case("convert"), most_times, &position, |overflows| {
         data[place] = number(overflows);

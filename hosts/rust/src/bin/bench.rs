@@ -4,7 +4,7 @@
 use simulator::{bytes_mut, Layout, Number};
 use std::hint::black_box;
 use std::time::Instant;
-use stet_strided::borrowed::{add, convert, multiply, reduce};
+use stet_strided::borrowed::{add, convert, divide, multiply, reduce};
 use stet_strided::Reduction::{Max, Sum};
 use stet_strided::{stet, Problem};
 
@@ -98,6 +98,13 @@ fn main() {
         |out| multiply(out, &pairs.view(), &pairs.of(&x), &pair.of(&y)),
         |out| fill(out, x.iter().enumerate().map(|(i, a)| a * y[i % 2])),
     );
+    let masses: Vec<f64> = y.iter().map(|b| b + 1.0).collect();
+    race.run(
+        "f64 divide",
+        count,
+        |out| divide(out, &matrix.view(), &matrix.of(&x), &matrix.of(&masses)),
+        |out| fill(out, x.iter().zip(&masses).map(|(a, b)| a / b)),
+    );
     race.run(
         "f64 to f32",
         count,
@@ -138,6 +145,10 @@ fn main() {
             race.run(&name("multiply"), count,
                 |out| multiply(out, &all.view(), &all.of(&a), &all.of(&b)),
                 |out| fill(out, a.iter().zip(&b).map(|(a, b)| a.wrapping_mul(*b))));
+            let counts: Vec<$type> = b.iter().map(|n| n + 1).collect();
+            race.run(&name("divide"), count,
+                |out| divide(out, &all.view(), &all.of(&a), &all.of(&counts)),
+                |out| fill(out, a.iter().zip(&counts).map(|(a, b)| a / b)));
             race.run(&name("sum"), 1,
                 |out| reduce(out, &total.view(), &all.of(&a), Sum, &[0]),
                 |out| out[0] = a.iter().map(|&n| i64::from(n)).sum::<i64>());
