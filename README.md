@@ -1,5 +1,5 @@
 # Strided
-Adds, multiplies, converts and reduces many-dimensional views of raw buffers, and makes weighted sums of them, for a caller in Rust. You keep your allocations, and describe each argument by its element type, shape and strides. A call either writes its whole output, or says why it can't and writes nothing.
+Adds, multiplies, divides, converts and reduces many-dimensional views of raw buffers, and makes weighted sums of them, for a caller in Rust. You keep your allocations, and describe each argument by its element type, shape and strides. A call either writes its whole output, or says why it can't and writes nothing.
 
     stet release strided.stet --lib rust -o dist/rust
     cargo run --release --manifest-path hosts/rust/Cargo.toml
@@ -36,6 +36,7 @@ Each begins with the buffer to write and the output's view. **Offsets and stride
 | Call | Writes | Element types |
 |-|-|-|
 | `add`, `multiply` | the sum or product of two inputs | all the same |
+| `divide` | the left input over the right | all the same |
 | `convert` | a copy of an input | any two |
 | `reduce` | the sum, product, min or max along some axes | both integers, or both floats |
 | `weighted_sum` | the total of up to 32 terms | all integers, or all floats |
@@ -53,6 +54,35 @@ Anything else is refused as `UnsafeOverlap`, such as reversing or transposing an
 **Threads.** A call on more than about half a megabyte is shared among the cores, and its answers don't depend on how many there are. But a shift, or any call whose inputs lie among other rows of its output, writes on one core. To use fewer, make it inside `stet::Limits::new().loop_threads(n).run(…)`, or set `STET_CORES`.
 
 **Memory.** A call's scratch space is on the stack, however long its axes are. So call from a thread that has 384 KB of stack left, as Rust's do by default. With less, the call may be refused as `TooDeep` before it begins. Of the heap, 32 KB is enough for a call of up to 64 axes, on any number of threads. Both figures cover 32 weighted terms. A lower `Limits::memory` may stop it as `TooLarge`, but only before it has written anything, so it's safe to try again. Don't build with `--cancelable`, since a time limit could stop a call partway.
+
+## Division
+`divide` takes the same arguments as `multiply`, and checks them in the same way. Either input may be stretched, or be in the output's buffer.
+
+```rust
+use simulator::{bytes_mut, Layout};
+use stet_strided::borrowed::divide;
+use stet_strided::{stet, Problem};
+
+fn main() -> Result<(), stet::Error<Problem>> {
+    // Each row is a force along x and y, and then a mass.
+    let mut data = vec![6.0, -9.0, 3.0, 1.0, 5.0, 4.0];
+    let forces = Layout::new::<f64>(0, &[2, 2], &[3, 1]);
+    let masses = Layout::new::<f64>(2, &[2, 1], &[3, 1]);
+    divide(bytes_mut(&mut data), &forces.view(), &forces.in_place(), &masses.in_place())?;
+    assert_eq!(data, [2.0, -3.0, 3.0, 0.25, 1.25, 4.0]);
+
+    // The second cell's count is zero, so none of the means is written.
+    let (mut totals, cells) = (vec![7, 0, -9], Layout::new::<i32>(0, &[3], &[1]));
+    let counts = cells.of(&[2, 0, 4]);
+    let means = divide(bytes_mut(&mut totals), &cells.view(), &cells.in_place(), &counts);
+    assert!(matches!(means, Err(stet::Error::Failed(Problem::ZeroDivisor(at))) if at == [1]));
+    assert_eq!(totals, [7, 0, -9]);
+    Ok(())
+}
+```
+- **Floats** are rounded to the nearest number of the output's type. A zero divisor gives an infinity with the usual sign, or NaN if the left is zero or NaN.
+- **Integers** are rounded toward zero, so -7 over 2 is -3. A zero divisor fails as `ZeroDivisor`, with the output's first such position in row-major order. An empty output divides nothing, and so has none.
+- **One quotient overflows:** a signed type's least value over -1, such as -128 over -1 in `i8`. That fails as `Overflow`. If a call has both that and a zero divisor, it names whichever comes first.
 
 ## Weighted sums
 Each term is added or subtracted, and has an input and perhaps a weight. Its value is the input times the weight, or the input alone. A weight is a view like any other, so it may be one number, a row or a whole array. This moves three particles by half of their speeds, with the simulator's helpers:
@@ -81,7 +111,7 @@ fn main() -> Result<(), stet::Error<Problem>> {
 - **Refusals** name a view as `Argument::TermInput(n)` or `Argument::TermWeight(n)`, counting terms from 0. More than 32 terms are refused as `TooManyTerms`. With none, every answer is zero.
 
 ## What's proved
-The proofs cover examining the views, cutting up the work and the arithmetic on each integer. That a whole call gives the right answers, or names the right overflow, is only tested.
+The proofs cover examining the views, cutting up the work and the arithmetic on each integer. That a whole call gives the right answers, or names the right overflow or zero divisor, is only tested.
 
 **Failing**
 - A call that fails with a `Problem` leaves its buffer as it was.
@@ -94,7 +124,7 @@ The proofs cover examining the views, cutting up the work and the arithmetic on 
 - No two positions of those loops write the same byte. Views that are called apart share none.
 - Before a call writes, it has a plan for just your output and your inputs. In that plan's order, nothing that's written at one position is read at a later one. For a reduction, this covers the input's elements within a span around each position, and the loops over an answer's terms keep within that span. Joining those loops to a tile's is only tested.
 - An input that's exactly the output passes the test of order.
-- Small adds and multiplies of up to two axes may take a short cut, with quicker tests in place of a plan. It writes only if your views pass them. They're then inside their buffers, and what's written at one position is neither written nor read at another. The tests never panic.
+- Small adds, multiplies and divisions of up to two axes may take a short cut, with quicker tests in place of a plan. It writes only if your views pass them. They're then inside their buffers, and what's written at one position is neither written nor read at another. The tests never panic. The short cut never swaps a division's inputs.
 
 **Cutting up the work**
 - Each position is in exactly one tile, which has that position's addresses. No tile has more elements than it was allowed.
@@ -102,8 +132,9 @@ The proofs cover examining the views, cutting up the work and the arithmetic on 
 - A thread's part has the same addresses as it would have had in the whole call. Whatever it touches of the output's buffer is either inside its own slice, or is only read and is outside every thread's.
 
 **Integers**
-- For each integer type, adding or multiplying two numbers, or narrowing a 64-bit one, gives the exact answer if it fits, and is flagged if it doesn't. Signed answers are written by unsigned arithmetic, which gives the same bits. A 64-bit product of two numbers that each fit an `i32` always fits, and so needs no further check.
-- A plan is told to skip the search for overflow only if the output is a float, or its type holds every answer that the input's type and the number of terms could give. Otherwise a plan of several tiles writes none of them until the search has passed. Nor does the short cut for small adds and multiplies write integers before that. That a plan of one tile waits for its search is only tested.
+- For each integer type, adding or multiplying two numbers, or narrowing a 64-bit one, gives the exact answer if it fits, and is flagged if it doesn't. Signed sums and products are written by unsigned arithmetic, which gives the same bits. A 64-bit product of two numbers that each fit an `i32` always fits, and so needs no further check.
+- For each integer type, a pair passes the test for a quotient just when the divisor isn't zero and the true quotient fits. Dividing such a pair never panics, and gives that quotient without its fraction.
+- A plan is told to skip the search for overflow, which also finds zero divisors, only if the output is a float, or its type holds every answer that the input's type and the number of terms could give. Otherwise a plan of several tiles writes none of them until the search has passed. Nor does the short cut for small calls write integers before that. That a plan of one tile waits for its search is only tested.
 - A sum of smaller integers is kept in 64 bits only if every sum of that many terms fits. In a sum of 64-bit integers, adding a term and joining a vector's lanes are each exact or flagged.
 - A 128-bit total has room for any sum. A product in one is the true product, or else both are too large for any element, however the terms are grouped. Narrowing either gives the true answer if it fits, and is flagged if it doesn't.
 
@@ -114,8 +145,8 @@ The proofs cover examining the views, cutting up the work and the arithmetic on 
 - The loops for floats take four liberties: they begin with -0.0, use 1 for a missing weight, move a term's sign into its weight, and may swap the terms if there are just two. None of those changes a bit, NaNs aside. That they take no others is only tested.
 
 ## What's only tested
-- **The inner loops.** That covers moving a tile's elements to and from bytes, setting its answers aside until its inputs are read, passing on every flag of overflow, doing a flagged sum again in more bits, which terms of a reduction or a weighted sum go into which total, widening a weighted sum's inputs and weights, floats, and finding the first overflow.
-- **What one step hands the next:** that a plan is carried out on the buffers that it was made for, with the operation that you asked for, and that the work that's cut up for threads is just the plan's.
+- **The inner loops.** That covers moving a tile's elements to and from bytes, setting its answers aside until its inputs are read, passing on every flag of overflow, doing a flagged sum again in more bits, which terms of a reduction or a weighted sum go into which total, widening a weighted sum's inputs and weights, floats, finding the first overflow, and telling a zero divisor from one.
+- **What one step hands the next:** that a plan is carried out on the buffers that it was made for, with the operation that you asked for and a division's inputs the right way round, and that the work that's cut up for threads is just the plan's.
 - **That nothing is left out** where the order doesn't matter: that every part is handed out, and every tile of it is checked and written.
 - **Which overlaps are accepted.** The proofs would allow more refusals. The models work out the rule under Overlap for themselves, and expect a refusal just when it gives one.
 
@@ -156,6 +187,6 @@ A sum is quickest when its inputs are floats of the output's type, and each weig
 
     cargo run --release --manifest-path hosts/rust/Cargo.toml --bin bench
 
-That times the library beside plain, unchecked Rust loops on one thread, with 16 million elements. On four cores it takes 0.1 to 0.7 times as long as the loop. With 40,000 elements, which stay in the cache and on one core, floats take about as long as the loop or less. Integer adds and multiplies there take up to about twice as long, because they go over their inputs once for overflow before they write.
+That times the library beside plain, unchecked Rust loops on one thread, with 16 million elements. On four cores it takes 0.1 to 0.7 times as long as the loop. With 40,000 elements, which stay in the cache and on one core, floats take about as long as the loop or less. Integer adds and multiplies there take up to about twice as long, because they go over their inputs once for overflow before they write. Integers are divided one at a time, at about the plain loop's speed, or up to about twice its time on one core where the arrays don't fit the cache.
 
 A small add or multiply has a fixed cost of about 0.15 microseconds, and other calls of 0.2 to 0.5. A weighted sum's is from 0.6 with two terms to 5 with 32. A float sum or product takes each answer's terms in order, so one that has only a few answers uses one core.
