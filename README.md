@@ -111,44 +111,47 @@ fn main() -> Result<(), stet::Error<Problem>> {
 - **Refusals** name a view as `Argument::TermInput(n)` or `Argument::TermWeight(n)`, counting terms from 0. More than 32 terms are refused as `TooManyTerms`. With none, every answer is zero.
 
 ## What's proved
-The proofs cover examining the views, cutting up the work and the arithmetic on each integer. That a whole call gives the right answers, or names the right overflow or zero divisor, is only tested.
+The proofs cover separate steps of a call: checking the views, cutting up the work, and most arithmetic on single integers. **That a whole call gives the right answers, or notices and names an overflow or a zero divisor, is only tested.**
+
+A call first makes a *plan*, which is its loops and the order to run them in. It then works on one *tile* at a time, which is a block of elements small enough for the cache.
 
 **Failing**
 - A call that fails with a `Problem` leaves its buffer as it was.
-- Cutting a tile, fetching it, gathering it, folding or weighing its terms and writing its answers never allocate. That the loops around those don't either is only tested, since they may start threads.
+- A weighted sum of more than 32 terms is refused.
+- Cutting out a tile, adding up its terms and writing its answers never allocate. That the loops around those don't either is only tested, since they may start threads.
 
-**Examining the views,** which include each input and weight of a weighted sum
+**Checking the views,** including each input and weight of a weighted sum
 - Nothing is written until every element of each view has been found to be inside its own buffer.
-- Checking a view, and stretching, sorting, merging and testing the overlap of accepted ones, never panics.
-- Stretching, sorting and merging keep your addresses. The loops that come of them have as many positions as the output, and bring together just the elements that broadcasting does.
-- No two positions of those loops write the same byte. Views that are called apart share none.
-- Before a call writes, it has a plan for just your output and your inputs. In that plan's order, nothing that's written at one position is read at a later one. For a reduction, this covers the input's elements within a span around each position, and the loops over an answer's terms keep within that span. Joining those loops to a tile's is only tested.
-- An input that's exactly the output passes the test of order.
-- Small adds, multiplies and divisions of up to two axes may take a short cut, with quicker tests in place of a plan. It writes only if your views pass them. They're then inside their buffers, and what's written at one position is neither written nor read at another. The tests never panic. The short cut never swaps a division's inputs.
+- Checking a view, making the plan and testing for overlap never panic.
+- The plan pairs each element of the output with just the input elements that broadcasting gives it. For `reduce`, which elements go into each answer is only tested, even that they lie along the axes that you named.
+- No two elements of an accepted output share a byte.
+- In the plan's order, no input is overwritten before it's read. For `reduce`, this is proved of the range of bytes that holds each answer's terms. That the inner loops keep to that range is only tested.
+- The test for a safe order always passes an input that's exactly the output.
+- A small add, multiply or divide of up to two axes may take a short cut, with no plan. It too writes only if the views are inside their buffers, the output doesn't overlap itself, and no answer would overwrite another's input. Its tests never panic, and it never swaps a division's inputs.
 
 **Cutting up the work**
-- Each position is in exactly one tile, which has that position's addresses. No tile has more elements than it was allowed.
-- A plan that needs an order is never written in any other way than a tile at a time. Each tile is taken once, and all its positions come before the next tile's in that order.
-- A thread's part has the same addresses as it would have had in the whole call. Whatever it touches of the output's buffer is either inside its own slice, or is only read and is outside every thread's.
+- Each position is in exactly one tile, at the right addresses, and no tile is larger than it's allowed to be.
+- Where an overlap needs an order, the tiles are taken one at a time, once each, in that order.
+- When threads share the writing, each has the right addresses, and none touches bytes that another may write. Sharing out the search for overflow, or the terms of a reduction, is only tested.
 
 **Integers**
-- For each integer type, adding or multiplying two numbers, or narrowing a 64-bit one, gives the exact answer if it fits, and is flagged if it doesn't. Signed sums and products are written by unsigned arithmetic, which gives the same bits. A 64-bit product of two numbers that each fit an `i32` always fits, and so needs no further check.
-- For each integer type, a pair passes the test for a quotient just when the divisor isn't zero and the true quotient fits. Dividing such a pair never panics, and gives that quotient without its fraction.
-- A plan is told to skip the search for overflow, which also finds zero divisors, only if the output is a float, or its type holds every answer that the input's type and the number of terms could give. Otherwise a plan of several tiles writes none of them until the search has passed. Nor does the short cut for small calls write integers before that. That a plan of one tile waits for its search is only tested.
-- A sum of smaller integers is kept in 64 bits only if every sum of that many terms fits. In a sum of 64-bit integers, adding a term and joining a vector's lanes are each exact or flagged.
-- A 128-bit total has room for any sum. A product in one is the true product, or else both are too large for any element, however the terms are grouped. Narrowing either gives the true answer if it fits, and is flagged if it doesn't.
+- In each integer type, adding or multiplying two numbers gives the exact answer if it fits, and reports an overflow if it doesn't. So does converting a 64-bit integer to any integer type.
+- The quicker ways to do that are right too: signed answers are written by unsigned arithmetic, and a 64-bit product isn't checked if both numbers fit an `i32`.
+- In each integer type, the check before a division passes just when the divisor isn't zero and the quotient fits. Dividing then never panics, and gives the quotient rounded toward zero.
+- The search for overflow and zero divisors is skipped only if the output is a float, or its type holds every answer that the inputs' type could give. Otherwise nothing is written until the search has passed. For a plan of just one tile, that wait is only tested.
+- A sum of smaller integers is kept in 64 bits only if it's sure to fit. In a sum of 64-bit integers, or a weighted sum, adding a term to a 64-bit total is exact, or else reports that more bits are needed.
+- The wider totals give the true answer if it fits the output's type, and report an overflow if it doesn't. That holds for any sum, any product, and any 32 weighted terms.
 
-**Weighted sums**
-- More than 32 terms are refused.
-- Adding a 64-bit integer to a 64-bit total or subtracting it, with or without a weight, is exact or flagged.
-- The wide total that's then used has room for any 32 terms. It comes to their true total, or else both are too large for any element. Reading the terms' elements for it is only tested.
-- The loops for floats take four liberties: they begin with -0.0, use 1 for a missing weight, move a term's sign into its weight, and may swap the terms if there are just two. None of those changes a bit, NaNs aside. That they take no others is only tested.
+**Floats**
+- A weighted sum may begin with -0.0, use 1 for a missing weight, move a term's sign into its weight, and swap its terms if there are just two. Those rules of arithmetic are proved to change no bit, NaNs aside. The loops that use them are only tested.
 
 ## What's only tested
-- **The inner loops.** That covers moving a tile's elements to and from bytes, setting its answers aside until its inputs are read, passing on every flag of overflow, doing a flagged sum again in more bits, which terms of a reduction or a weighted sum go into which total, widening a weighted sum's inputs and weights, floats, finding the first overflow, and telling a zero divisor from one.
-- **What one step hands the next:** that a plan is carried out on the buffers that it was made for, with the operation that you asked for and a division's inputs the right way round, and that the work that's cut up for threads is just the plan's.
-- **That nothing is left out** where the order doesn't matter: that every part is handed out, and every tile of it is checked and written.
-- **Which overlaps are accepted.** The proofs would allow more refusals. The models work out the rule under Overlap for themselves, and expect a refusal just when it gives one.
+- **The inner loops.** They read and write the elements, read all of a tile's inputs before overwriting any, add each term to the right total, pass on every overflow, and do a sum again in more bits when that's needed.
+- **The rest of the arithmetic:** every min and max, and all work on floats, including converting one to an integer and noticing that it doesn't fit.
+- **Naming a failure:** which position comes first, and whether it's an overflow or a zero divisor.
+- **What one step hands the next:** that a plan is carried out on the buffers that it was made for, with the operation and the element types that you asked for and a division's inputs the right way round, and that the threads are given just the plan's work.
+- **That nothing is left out** where the order doesn't matter: that every tile is searched and written.
+- **Which overlaps are accepted.** The proofs would allow more refusals. The tests expect a refusal just when the rule under Overlap gives one.
 
 All of that is compared with a plain model on drawn views. The built crate is compared with a model in Rust, on one thread and on several. Every access to a buffer is also checked at run time, so a bug there would stop the call with a `CallError`, perhaps with the output partly written.
 
