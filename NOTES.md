@@ -1,8 +1,7 @@
 # Notes
 
 ## Open questions
-- **What should a signed type's least value over -1 give?** The ticket for `divide` says that any divisor but zero gives an answer. But -128 over -1 is 128, which no i8 holds, and likewise in i16, i32 and i64. Rule 2 outranks the ticket, so that one pair fails as `Overflow`, and isn't wrapped or clamped.
-- **Which is named if a division has both that overflow and a zero divisor?** The ticket doesn't foresee it. For now it's whichever comes first in row-major order, with its own reason.
+None.
 
 ## Rules that must always hold
 1. No output depends on an input value that the same call has already overwritten, whichever input or weight reads it. A call that can't be shown safe is refused.
@@ -14,11 +13,12 @@
 7. 384 KB of stack is enough for any call, and 32 KB of heap for one of up to 64 axes, even with 32 weighted terms. Those figures mustn't grow.
 8. A quotient is the left input over the right, whichever is stretched, reversed or in the output's buffer. A float is rounded to the nearest of the output's type, and an integer toward zero.
 9. An integer division that has a zero divisor writes nothing, and names the first position that has no answer. A float's zero divisor is no failure.
+10. A signed type's least value over -1 is an overflow, and writes nothing. A division that has both that and a zero divisor names whichever comes first in row-major order, with its own reason.
 
 ## Other rules
 - Strides are in bytes, so that a view can be one field of an array of structs.
-- An overlap that has no safe order is refused, and is never copied aside.
-- The search for a byte that two views share is bounded. If it gives up, they count as overlapping. In a table of five columns, copying columns 1 and 3 of every second row, from the bottom up, into columns 0 and 2 is accepted with 200,000 rows, and refused as `UnsafeOverlap` with a million.
+- An overlap that has no safe order is refused, and is never copied aside. That includes dividing an array in place by one of its own middle elements.
+- The search for a byte that two views share is bounded, however large the call. If it gives up, they count as overlapping. In a table of five columns, copying columns 1 and 3 of every second row, from the bottom up, into columns 0 and 2 is accepted with 200,000 rows, and refused as `UnsafeOverlap` with a million.
 - Every integer operation is checked, and there's no way to make one wrap.
 - Converting a float to an integer truncates toward zero. A NaN, or a result outside the integer's range, is an overflow.
 - The first overflow is the first in the row-major order of the output's shape, whatever order the loops run in.

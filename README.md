@@ -83,6 +83,7 @@ fn main() -> Result<(), stet::Error<Problem>> {
 - **Floats** are rounded to the nearest number of the output's type. A zero divisor gives an infinity with the usual sign, or NaN if the left is zero or NaN.
 - **Integers** are rounded toward zero, so -7 over 2 is -3. A zero divisor fails as `ZeroDivisor`, with the output's first such position in row-major order. An empty output divides nothing, and so has none.
 - **One quotient overflows:** a signed type's least value over -1, such as -128 over -1 in `i8`. That fails as `Overflow`. If a call has both that and a zero divisor, it names whichever comes first.
+- **To divide an array in place by one of its own elements, copy the divisor out first,** as when you scale a row by its pivot. Otherwise the call is refused as `UnsafeOverlap`, unless that element is the first or the last in memory.
 
 ## Weighted sums
 Each term is added or subtracted, and has an input and perhaps a weight. Its value is the input times the weight, or the input alone. A weight is a view like any other, so it may be one number, a row or a whole array. This moves three particles by half of their speeds, with the simulator's helpers:

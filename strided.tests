@@ -437,6 +437,28 @@ test "a signed type's least value overflows over -1, unless a zero divisor comes
   expect quotients(element, left, wholes(element, [-1, 0, -1])) fails :zero_divisor([1])
 }
 
+test "a division that has an overflow and a zero divisor names the first, and writes nothing" {
+  (left, right, wanted) = each(
+    (wholes(:i8, [-128, 1]), wholes(:i8, [-1, 0]), Problem.overflow([0])),
+    (wholes(:i8, [1, -128]), wholes(:i8, [0, -1]), Problem.zero_divisor([0])),
+  )
+  pair = of(:i8, at(0, [2], [1]))
+  var out: List<u8> = [9, 9], named: Problem? = none
+  divide(edit out, pair, given(left, pair), given(right, pair)) catch problem { named = problem }
+  expect named == wanted and out == [9, 9]
+}
+
+test "an array is divided in place by its own last element, but not by its middle one" {
+  before = reals(:f64, [1.0, 2.0, 4.0, 8.0, 16.0])
+  (all, middle, last) =
+    (of(:f64, at(0, [5], [8])), of(:f64, at(16, [], [])), of(:f64, at(32, [], [])))
+  var data = copy before
+  expect divide(edit data, all, in_place(all), in_place(middle)) fails :unsafe_overlap
+  expect data == before
+  divide(edit data, all, in_place(all), in_place(last))
+  expect data == reals(:f64, [0.0625, 0.125, 0.25, 0.5, 1.0])
+}
+
 test "a division's views are checked before its divisors" {
   var data = List.filled(24, u8(0))
   (number, single) = (lone(:f64), lone(:f32))
