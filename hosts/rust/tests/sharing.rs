@@ -1,0 +1,123 @@
+//! Checks that a large call keeps the cores busy, and gives the same answers on any number of them.
+
+use simulator::{bytes_mut, Layout};
+use std::ffi::c_long;
+use std::sync::{Mutex, MutexGuard};
+use std::time::{Duration, Instant};
+use stet_strided::borrowed::{add, convert, divide};
+use stet_strided::{stet, Problem};
+
+type Outcome = Result<(), stet::Error<Problem>>;
+
+extern "C" {
+    /// The microseconds for which all of this process's threads have run.
+    fn clock() -> c_long;
+}
+
+/// Each test needs the cores to itself.
+fn take_the_cores() -> MutexGuard<'static, ()> {
+    static CORES: Mutex<()> = Mutex::new(());
+    CORES.lock().unwrap_or_else(|poisoned| poisoned.into_inner())
+}
+
+fn on_threads(count: usize, call: impl FnOnce() -> Outcome) -> Outcome {
+    stet::Limits::new().loop_threads(count).run(call)
+}
+
+/// How many cores the call keeps busy on four threads. It's repeated for a while, since the system
+/// only counts a thread's time every few milliseconds.
+fn busy_cores(mut call: impl FnMut() -> Outcome) -> f64 {
+    // SAFETY: `clock` has no requirements.
+    let used = || unsafe { clock() } as f64 / 1e6;
+    let (start, before) = (Instant::now(), used());
+    while start.elapsed() < Duration::from_millis(60) {
+        on_threads(4, &mut call).unwrap();
+    }
+    (used() - before) / start.elapsed().as_secs_f64()
+}
+
+/// Whether the call keeps nearly as many cores busy as adding one long row does. That allows for a
+/// machine that has few, or has other work. Such work comes and goes, so this tries several times.
+fn is_shared(mut call: impl FnMut() -> Outcome) -> bool {
+    let (row, mut zeros) = (Layout::new::<f64>(0, &[1 << 22], &[1]), vec![0u8; 8 << 22]);
+    (0..8).any(|_| {
+        let free = busy_cores(|| add(&mut zeros, &row.view(), &row.in_place(), &row.in_place()));
+        busy_cores(&mut call) > 0.8 * free
+    })
+}
+
+const RECORDS: usize = 4_000_000;
+
+/// The output, the forces and the masses, for records of eight numbers.
+fn accelerating<T: simulator::Number>() -> [Layout; 3] {
+    [
+        Layout::new::<T>(0, &[3, RECORDS], &[RECORDS as i64, 1]),
+        Layout::new::<T>(0, &[3, RECORDS], &[1, 8]),
+        Layout::new::<T>(6, &[RECORDS], &[8]),
+    ]
+}
+
+fn records() -> impl Iterator<Item = i32> {
+    (0..RECORDS as i32).flat_map(|i| [2 * i, 4 * i + 2, -6, 0, 0, 0, 2, 0])
+}
+
+#[test]
+fn forces_over_masses_fill_three_long_rows_on_all_the_cores() {
+    let _cores = take_the_cores();
+    let records: Vec<f64> = records().map(f64::from).collect();
+    let [rows, forces, masses] = accelerating::<f64>();
+    let call = |out: &mut [f64]| {
+        divide(bytes_mut(out), &rows.view(), &forces.of(&records), &masses.of(&records))
+    };
+
+    let columns = || (0..RECORDS).map(|i| i as f64);
+    let answers = columns().chain(columns().map(|i| 2.0 * i + 1.0)).chain(columns().map(|_| -3.0));
+    let expected: Vec<f64> = answers.chain([0.5; 100]).collect();
+    let mut out = vec![0.0; expected.len()];
+    for threads in 1..=4 {
+        out.fill(0.5);
+        on_threads(threads, || call(&mut out)).unwrap();
+        assert!(out == expected, "on {threads} threads");
+    }
+    assert!(is_shared(|| call(&mut out)));
+}
+
+#[test]
+fn an_array_is_transposed_into_32_rows_on_all_the_cores() {
+    let _cores = take_the_cores();
+    let (rows, columns) = (32, 1_000_000);
+    let numbers: Vec<f64> = (0..rows * columns).map(|k| k as f64).collect();
+    let [dense, turned] =
+        [[columns as i64, 1], [1, 32]].map(|by| Layout::new::<f64>(0, &[rows, columns], &by));
+    let call = |out: &mut [f64]| convert(bytes_mut(out), &dense.view(), &turned.of(&numbers));
+
+    let mut out = vec![0.0; rows * columns];
+    for threads in 1..=4 {
+        out.fill(0.5);
+        on_threads(threads, || call(&mut out)).unwrap();
+        let is_right = |(at, &x): (usize, &f64)| x == (32 * (at % columns) + at / columns) as f64;
+        assert!(out.iter().enumerate().all(is_right), "on {threads} threads");
+    }
+    assert!(is_shared(|| call(&mut out)));
+}
+
+#[test]
+fn the_first_failure_in_three_long_rows_is_named_on_any_threads() {
+    let _cores = take_the_cores();
+    let mut records: Vec<i32> = records().collect();
+    (records[5 * 8 + 2], records[5 * 8 + 6]) = (i32::MIN, -1);
+    let [rows, forces, masses] = accelerating::<i32>();
+    let mut out = vec![7; 3 * RECORDS];
+    for (last_mass, wanted) in
+        [(2, Problem::Overflow(vec![2, 5])), (0, Problem::ZeroDivisor(vec![0, 3_999_999]))]
+    {
+        records[3_999_999 * 8 + 6] = last_mass;
+        for threads in 1..=4 {
+            let (left, right) = (forces.of(&records), masses.of(&records));
+            let got =
+                on_threads(threads, || divide(bytes_mut(&mut out), &rows.view(), &left, &right));
+            assert!(matches!(got, Err(stet::Error::Failed(problem)) if problem == wanted));
+            assert!(out.iter().all(|&item| item == 7));
+        }
+    }
+}
