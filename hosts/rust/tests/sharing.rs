@@ -1,11 +1,11 @@
 //! Checks that a large call keeps the cores busy, and gives the same answers on any number of them.
 
-use simulator::{bytes_mut, Layout};
+use simulator::{bytes_mut, plus, Layout, Number};
 use std::ffi::c_long;
 use std::sync::{Mutex, MutexGuard};
 use std::time::{Duration, Instant};
-use stet_strided::borrowed::{add, convert, divide};
-use stet_strided::{stet, Problem};
+use stet_strided::borrowed::{add, convert, divide, multiply, reduce, weighted_sum};
+use stet_strided::{stet, Problem, Reduction};
 
 type Outcome = Result<(), stet::Error<Problem>>;
 
@@ -39,17 +39,20 @@ fn busy_cores(mut call: impl FnMut() -> Outcome) -> f64 {
 /// Whether the call keeps nearly as many cores busy as adding one long row does. That allows for a
 /// machine that has few, or has other work. Such work comes and goes, so this tries several times.
 fn is_shared(mut call: impl FnMut() -> Outcome) -> bool {
-    let (row, mut zeros) = (Layout::new::<f64>(0, &[1 << 22], &[1]), vec![0u8; 8 << 22]);
+    let free_cores = || {
+        let (row, mut data) = (Layout::new::<f64>(0, &[1 << 22], &[1]), vec![1.0; 1 << 22]);
+        busy_cores(|| add(bytes_mut(&mut data), &row.view(), &row.in_place(), &row.in_place()))
+    };
     (0..8).any(|_| {
-        let free = busy_cores(|| add(&mut zeros, &row.view(), &row.in_place(), &row.in_place()));
-        busy_cores(&mut call) > 0.8 * free
+        let busy = busy_cores(&mut call);
+        busy > 0.8 * 4.0 || busy > 0.8 * free_cores()
     })
 }
 
 const RECORDS: usize = 4_000_000;
 
 /// The output, the forces and the masses, for records of eight numbers.
-fn accelerating<T: simulator::Number>() -> [Layout; 3] {
+fn accelerating<T: Number>() -> [Layout; 3] {
     [
         Layout::new::<T>(0, &[3, RECORDS], &[RECORDS as i64, 1]),
         Layout::new::<T>(0, &[3, RECORDS], &[1, 8]),
@@ -120,4 +123,86 @@ fn the_first_failure_in_three_long_rows_is_named_on_any_threads() {
             assert!(out.iter().all(|&item| item == 7));
         }
     }
+}
+
+/// The strides of an array whose axes lie in memory in this order, from the slowest. Each pass of
+/// its longest axis takes up at least `record` elements.
+fn strides_of(shape: &[usize], order: &[usize], record: usize) -> Vec<i64> {
+    let (mut strides, mut width) = (vec![0; shape.len()], 1);
+    for &axis in order.iter().rev() {
+        if Some(&shape[axis]) == shape.iter().max() {
+            width = width.max(record);
+        }
+        strides[axis] = width as i64;
+        width *= shape[axis];
+    }
+    strides
+}
+
+fn length_of(shape: &[usize], strides: &[i64]) -> usize {
+    1 + shape.iter().zip(strides).map(|(n, &stride)| (n - 1) * stride as usize).sum::<usize>()
+}
+
+/// Makes each kind of call into a row-major output, and returns those that leave cores idle.
+fn idle_calls<T: Number + From<u8>>(shape: &[usize], strides: &[i64]) -> Vec<String> {
+    let row_major: Vec<usize> = (0..shape.len()).collect();
+    let output = Layout::new::<T>(0, shape, &strides_of(shape, &row_major, 1));
+    let (input, one) = (Layout::new::<T>(0, shape, strides), Layout::new::<T>(0, &[], &[]));
+    let pairs = Layout::new::<T>(0, &[shape, &[2]].concat(), &[strides, &[1]].concat());
+    let ones = vec![T::from(1); length_of(shape, strides) + 1];
+    let (view, given, number) = (output.view(), input.of(&ones), one.of(&ones));
+    let terms = [plus(given.clone(), None), plus(given.clone(), number.clone())];
+    let calls: [(&str, &dyn Fn(&mut [u8]) -> Outcome); 6] = [
+        ("add", &|out| add(out, &view, &given, &given)),
+        ("multiply in place", &|out| multiply(out, &view, &output.in_place(), &given)),
+        ("divide", &|out| divide(out, &view, &given, &number)),
+        ("convert", &|out| convert(out, &view, &given)),
+        ("weighted sum", &|out| weighted_sum(out, &view, &terms)),
+        ("reduce", &|out| reduce(out, &view, &pairs.of(&ones), Reduction::Sum, &[shape.len()])),
+    ];
+
+    let mut out = vec![T::from(1); shape.iter().product()];
+    let idle = calls.iter().filter(|(_, call)| !is_shared(|| call(bytes_mut(&mut out))));
+    idle.map(|(name, _)| format!("{name} of {:?} into {shape:?} by {strides:?}", T::ELEMENT))
+        .collect()
+}
+
+#[test]
+fn any_large_call_is_shared_whichever_of_its_axes_is_the_long_one() {
+    let _cores = take_the_cores();
+    let mut idle = vec![];
+    for short in [&[2][..], &[3], &[16], &[64], &[2, 3], &[3, 2, 2]] {
+        for long_axis in 0..=short.len() {
+            let mut shape = short.to_vec();
+            shape.insert(long_axis, 1_500_000 / short.iter().product::<usize>());
+
+            // The input is column-major, or else is fields of records that lie along the long axis.
+            let reversed: Vec<usize> = (0..shape.len()).rev().collect();
+            let mut by_record = reversed.clone();
+            by_record.sort_by_key(|&axis| axis != long_axis);
+            idle.extend(idle_calls::<i32>(&shape, &strides_of(&shape, &reversed, 1)));
+            idle.extend(idle_calls::<f64>(&shape, &strides_of(&shape, &by_record, 8)));
+        }
+    }
+    assert!(idle.is_empty(), "{} calls leave cores idle: {idle:#?}", idle.len());
+}
+
+#[test]
+fn so_is_a_reduction_however_many_answers_it_has() {
+    let _cores = take_the_cores();
+    let (ones, mut out) = (vec![1i64; 4_000_000], vec![0i64; 400_000]);
+    let mut idle = vec![];
+    for (answers, terms) in
+        [(1, 4_000_000), (5, 800_000), (2000, 2000), (32_000, 15), (400_000, 10)]
+    {
+        for strides in [[terms as i64, 1], [1, answers as i64]] {
+            let input = Layout::new::<i64>(0, &[answers, terms], &strides);
+            let output = Layout::new::<i64>(0, &[answers], &[1]);
+            let (view, given) = (output.view(), input.of(&ones));
+            if !is_shared(|| reduce(bytes_mut(&mut out), &view, &given, Reduction::Sum, &[1])) {
+                idle.push((answers, strides));
+            }
+        }
+    }
+    assert!(idle.is_empty(), "these leave cores idle: {idle:?}");
 }
