@@ -1,5 +1,5 @@
-// Goes over every tile of a walk, in any order. A large walk is cut into parts along its outermost
-// loop, and the parts are shared among the cores.
+// Goes over every tile of a walk, in any order. A large walk is cut into parts, which are shared
+// among the cores. For writing, it's cut along its outermost loop.
 
 part laws/slicing
 
@@ -70,22 +70,26 @@ fn Sweep.fetch(self, tile: Tile<n>, out: [u8], first: Size) {
   }
 }
 
-// Whether `fits` is true of every tile. It's given buffers that bring their own bytes.
+// Whether `fits` is true of every tile. It's given buffers that bring their own bytes. Nothing is
+// written, so a part can be any run of tiles, whatever loops they lie along.
 pub fn Sweep.all_fit(
   self,
   out: [u8],
   fits: pure fn(edit Scratch, Tile<n>, [Buffer; n]) -> Bool,
 ) -> Bool {
-  if not @is_large { return @part_fits(out, @walk, fits) }
+  tiling = Tiling.in_any_order(@walk, @most)
+  count = tiling.count()
+  if not @is_large { return @tiles_fit(out, tiling, 0, count, fits) }
 
-  passes = @passes_in_a_part()
-  parts = @walk.lengths[0].ceil_div(passes)
+  run = count.ceil_div(@walk.count().ceil_div(tiles_in_a_part * @most))
+  parts = count.ceil_div(run)
   parallel.fold(
     parts,
     min(parts, most_verdicts),
     true,
     (edit verdict, number) => {
-      verdict = verdict and @part_fits(out, @walk.part(0, number * passes, passes), fits)
+      first = number * run
+      verdict = verdict and @tiles_fit(out, tiling, first, min(run, count - first), fits)
     },
     (edit verdict, take other) => { verdict = verdict and other },
   )
@@ -94,16 +98,17 @@ pub fn Sweep.all_fit(
 // Beyond this many, parts share their verdicts, so that a call's memory doesn't grow with its size.
 const most_verdicts = 256
 
-fn Sweep.part_fits(
+fn Sweep.tiles_fit(
   self,
   out: [u8],
-  part: Walk<n, room>,
+  tiling: Tiling<n, room>,
+  first: Int,
+  count: Int,
   fits: pure fn(edit Scratch, Tile<n>, [Buffer; n]) -> Bool,
 ) -> Bool {
   var scratch = Scratch {}
-  tiling = Tiling.in_any_order(part, @most)
-  tiling.count().all_below(number => {
-    tile = tiling.tile(number)
+  count.all_below(i => {
+    tile = tiling.tile(first + i)
     @fetch(tile, out, 1)
     fits(edit scratch, tile, view.resolved(@buffers, out))
   })
