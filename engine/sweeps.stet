@@ -122,27 +122,41 @@ pub fn Sweep.write(
 ) {
   proved require @is_bounded()
 
-  if @is_large and window_of(@walk, @buffers, @reaches) is some(window) {
-    (low, end) = (window.low, window.high + 1)
-    @write_in_parts(out[..low], edit out[low..end], out[end..], @passes_in_a_part(), write)
-  } else {
-    @write_part(edit out, @walk, write)
-  }
+  if not @is_large { return @write_alone(edit out, write) }
+
+  @share(edit out, @passes_in_a_part(), write, (part, edit slice) => {
+    part.write_alone(edit slice, write)
+  })
 }
 
-fn Sweep.write_part(
+fn Sweep.write_alone(
   self,
   edit out: [u8],
-  part: Walk<n, room>,
   write: pure fn(edit Scratch, edit [u8], Tile<n>, [Buffer; n]),
 ) {
   var scratch = Scratch {}
-  tiling = Tiling.in_any_order(part, @most)
+  tiling = Tiling.in_any_order(@walk, @most)
   for number in 0..tiling.count() {
     tile = tiling.tile(number)
     @fetch(tile, out, 0)
     write(edit scratch, edit out, tile, @buffers)
   }
+}
+
+// Cuts the outermost loop into parts of `passes` passes. Each goes to `write_part` as a sweep of
+// its own, with its own slice of the buffer. If there are no such slices, one thread writes it all.
+fn Sweep.share(
+  self,
+  edit out: [u8],
+  passes: Size,
+  write: pure fn(edit Scratch, edit [u8], Tile<n>, [Buffer; n]),
+  write_part: pure fn(Sweep<n, room>, edit [u8]),
+) {
+  proved require @is_bounded()
+
+  window = window_of(@walk, @buffers, @reaches) else return @write_alone(edit out, write)
+  (low, end) = (window.low, window.high + 1)
+  @write_in_parts(out[..low], edit out[low..end], out[end..], passes, write_part)
 }
 
 // A thread is lent just its own slice of the output's buffer. So this looks for a window that can
@@ -207,13 +221,12 @@ fn Sweep.write_in_parts(
   edit window: [u8],
   after: [u8],
   passes: Size,
-  write: pure fn(edit Scratch, edit [u8], Tile<n>, [Buffer; n]),
+  write_part: pure fn(Sweep<n, room>, edit [u8]),
 ) {
   proved require n > 0, @walk.depth > 0
   proved require is_window(@walk, @buffers, @reaches, before.size, before.size + window.size)
 
-  (walk, buffers) = @moved(before, window.size, after)
-  (moved, end) = (Sweep { ..self, walk, buffers }, before.size + window.size)
+  (moved, end) = (@moved(before, window.size, after), before.size + window.size)
   slice_size = min(passes, @walk.lengths[0]) * @walk.strides[0][0]
   parallel.each_index(@walk.lengths[0].ceil_div(passes), number => {
     loan = Loan {
@@ -224,7 +237,7 @@ fn Sweep.write_in_parts(
       start: before.size + number * slice_size,
     }
 
-    part = moved.part_in_slice(loan.first, passes)
+    part = @part_in_slice(moved, loan.first, passes)
     edit slice = window.chunk_up_to(number, slice_size)
 
     // The part has the whole sweep's addresses, and is lent all that it reads and writes. This step
@@ -233,7 +246,7 @@ fn Sweep.write_in_parts(
       chunk_is_enough(self, moved, part, loan, slice.size, passes, number, slice_size)
     }
 
-    moved.write_part(edit slice, part, write)
+    write_part(Sweep { ..self, walk: part, buffers: moved.buffers }, edit slice)
   })
 }
 
@@ -241,18 +254,14 @@ fn Sweep.write_in_parts(
 // and a slice from `start` on. Its part begins with the pass `first`.
 data Loan { before: [u8], after: [u8], end: Int, first: Int, start: Int }
 
-// The sweep's walk and buffers, with each operand of the output's buffer in the piece of it that it
-// begins in.
-fn Sweep.moved(self, before: [u8], window_size: Size, after: [u8]) -> (Walk<n, room>, [Buffer; n]) {
-  claim @is_moved_to(
-    Sweep { ..self, walk: result.0, buffers: result.1 },
-    before,
-    after,
-    before.size + window_size,
-    n,
-  )
+// Each operand's first address and its buffer, once the output's has been cut in three.
+data Moved<n> { starts: [Int; n], buffers: [Buffer; n] }
 
-  var walk = copy @walk, buffers = @buffers
+// Puts each operand of the output's buffer in the piece of it that it begins in.
+fn Sweep.moved(self, before: [u8], window_size: Size, after: [u8]) -> Moved<n> {
+  claim @is_moved_to(result, before, after, before.size + window_size, n)
+
+  var starts = @walk.starts, buffers = @buffers
   for operand in 0..n {
     if @buffers[operand] is :separate(_) { continue }
 
@@ -260,22 +269,23 @@ fn Sweep.moved(self, before: [u8], window_size: Size, after: [u8]) -> (Walk<n, r
       buffers[operand] = :separate(before)
     } else if @walk.starts[operand] >= before.size + window_size {
       buffers[operand] = :separate(after)
-      walk.starts[operand] -= before.size + window_size
+      starts[operand] -= before.size + window_size
     } else {
-      walk.starts[operand] -= before.size
+      starts[operand] -= before.size
     }
   }
 
-  (walk, buffers)
+  Moved { starts, buffers }
 }
 
 // Some passes of the outermost loop. Addresses in the window count from the first one's slice.
-fn Sweep.part_in_slice(self, first: Size, passes: Size) -> Walk<n, room> {
-  claim @has_part(result, first, passes) and first < @walk.lengths[0]
+fn Sweep.part_in_slice(self, moved: Moved<n>, first: Size, passes: Size) -> Walk<n, room> {
+  claim @has_part(moved, result, first, passes) and first < @walk.lengths[0]
 
   var part = @walk.part(0, first, passes)
   for operand in 0..n {
-    if @buffers[operand] is :same_as_output { part.starts[operand] = @walk.starts[operand] }
+    skipped = if moved.buffers[operand] is :same_as_output { 0 } else { first }
+    part.starts[operand] = moved.starts[operand] + skipped * @walk.strides[operand][0]
   }
 
   part

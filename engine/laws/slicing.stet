@@ -57,7 +57,7 @@ spec fn is_window<n, room>(
 // would have found, in a buffer that holds all that it touches. Its slice has `size` bytes.
 spec fn Sweep.lends(
   self,
-  moved: Sweep<n, room>,
+  moved: Moved<n>,
   part: Walk<n, room>,
   loan: Loan,
   size: Int,
@@ -80,47 +80,44 @@ spec fn Sweep.lends(
   }
 }
 
-spec fn Sweep.lends_all(
-  self,
-  moved: Sweep<n, room>,
-  part: Walk<n, room>,
-  loan: Loan,
-  size: Int,
-) -> Bool {
+spec fn Sweep.lends_all(self, moved: Moved<n>, part: Walk<n, room>, loan: Loan, size: Int) -> Bool {
   opaque
   every k in 0..n, at: Position {
     if part.has(at.indexes) { @lends(moved, part, loan, size, k, at.indexes) }
   }
 }
 
-// Whether `moved` is the sweep with each operand's addresses counted in the piece of the buffer
-// that it begins in.
+// Whether `moved` has each operand's first address counted in the piece of the buffer that it
+// begins in.
 spec fn Sweep.is_moved_to(
   self,
-  moved: Sweep<n, room>,
+  moved: Moved<n>,
   before: [u8],
   after: [u8],
   end: Int,
   count: Int,
 ) -> Bool {
-  moved.walk.depth == @walk.depth
-    and moved.walk.lengths == @walk.lengths
-    and moved.walk.strides == @walk.strides
-    and every k in 0..n {
-      (start, buffer) = (@walk.starts[k], moved.buffers[k])
-      if k >= count or @buffers[k] is :separate(_) {
-        buffer == @buffers[k] and moved.walk.starts[k] == start
-      } else if start < before.size {
-        buffer is :separate(bytes) and bytes == before and moved.walk.starts[k] == start
-      } else if start >= end {
-        buffer is :separate(bytes) and bytes == after and moved.walk.starts[k] == start - end
-      } else {
-        buffer is :same_as_output and moved.walk.starts[k] == start - before.size
-      }
+  every k in 0..n {
+    (start, buffer) = (@walk.starts[k], moved.buffers[k])
+    if k >= count or @buffers[k] is :separate(_) {
+      buffer == @buffers[k] and moved.starts[k] == start
+    } else if start < before.size {
+      buffer is :separate(bytes) and bytes == before and moved.starts[k] == start
+    } else if start >= end {
+      buffer is :separate(bytes) and bytes == after and moved.starts[k] == start - end
+    } else {
+      buffer is :same_as_output and moved.starts[k] == start - before.size
     }
+  }
 }
 
-spec fn Sweep.has_part(self, part: Walk<n, room>, first: Int, passes: Int) -> Bool {
+spec fn Sweep.has_part(
+  self,
+  moved: Moved<n>,
+  part: Walk<n, room>,
+  first: Int,
+  passes: Int,
+) -> Bool {
   opaque
   0 <= first
     and part.depth == @walk.depth > 0
@@ -128,14 +125,14 @@ spec fn Sweep.has_part(self, part: Walk<n, room>, first: Int, passes: Int) -> Bo
     and part.shape()[1..] == @walk.shape()[1..]
     and part.lengths[0] == min(passes, @walk.lengths[0] - first)
     and every k in 0..n {
-      skipped = if @buffers[k] is :same_as_output { 0 } else { first * @walk.strides[k][0] }
-      part.starts[k] == @walk.starts[k] + skipped
+      skipped = if moved.buffers[k] is :same_as_output { 0 } else { first * @walk.strides[k][0] }
+      part.starts[k] == moved.starts[k] + skipped
     }
 }
 
 proof fn slice_is_enough<n, room>(
   sweep: Sweep<n, room>,
-  moved: Sweep<n, room>,
+  moved: Moved<n>,
   part: Walk<n, room>,
   loan: Loan,
   size: Int,
@@ -150,7 +147,7 @@ proof fn slice_is_enough<n, room>(
   require 0 <= k < n, part.has(at), sweep.reaches[k].low <= 0 <= sweep.reaches[k].high
   require is_window(walk, sweep.buffers, sweep.reaches, before.size, end), before.size <= end
   require sweep.is_moved_to(moved, before, loan.after, end, n),
-    moved.has_part(part, loan.first, passes)
+    sweep.has_part(moved, part, loan.first, passes)
   require loan.start == before.size + loan.first * walk.strides[0][0]
   require size >= min(min(passes, walk.lengths[0]) * walk.strides[0][0], end - loan.start)
 
@@ -170,7 +167,7 @@ proof fn slice_is_enough<n, room>(
 // The same for all of part `number`, which has the chunk of the window with that number.
 proof fn chunk_is_enough<n, room>(
   sweep: Sweep<n, room>,
-  moved: Sweep<n, room>,
+  moved: Moved<n>,
   part: Walk<n, room>,
   loan: Loan,
   size: Int,
@@ -186,7 +183,7 @@ proof fn chunk_is_enough<n, room>(
     is_window(walk, sweep.buffers, sweep.reaches, low, loan.end),
     low <= loan.end
   require sweep.is_moved_to(moved, loan.before, loan.after, loan.end, n)
-  require moved.has_part(part, loan.first, passes)
+  require sweep.has_part(moved, part, loan.first, passes)
   require number >= 0, passes >= 0, loan.first == number * passes, loan.first < walk.lengths[0]
   require slice_size == min(passes, walk.lengths[0]) * walk.strides[0][0]
   require loan.start == low + number * slice_size, size >= min(slice_size, loan.end - loan.start)
