@@ -1,9 +1,10 @@
 // Goes over every tile of a walk, in any order. A large walk is cut into parts, which are shared
-// among the cores. For writing, it's cut along its outermost loop.
+// among the cores. For writing, it's cut along its outermost loop, and perhaps an inner one too.
 
 part laws/slicing
 
 import parallel
+import ./cuts { Cut, Sizes }
 import ./layout { Span, distance, distance_is_bounded, greatest_distance, least_distance }
 import ./positions { Position }
 import ./prefetching { is_one_element }
@@ -57,11 +58,7 @@ pub fn Sweep.new(
   Sweep { walk, buffers, reaches, most: fitting, is_large: walk.count() > few_tiles * fitting }
 }
 
-// How many passes of the outermost loop a part takes.
-fn Sweep.passes_in_a_part(self) -> Size {
-  passes = (tiles_in_a_part * @most).ceil_div(@walk.count() / @walk.lengths[0])
-  passes.round_up(tiles.outer_grain(@walk, @most))
-}
+fn Sweep.sizes(self) -> Sizes { Sizes { most: @most, least: tiles_in_a_part * @most } }
 
 // Fetches the operands from `first` on.
 fn Sweep.fetch(self, tile: Tile<n>, out: [u8], first: Size) {
@@ -81,7 +78,7 @@ pub fn Sweep.all_fit(
   count = tiling.count()
   if not @is_large { return @tiles_fit(out, tiling, 0, count, fits) }
 
-  run = count.ceil_div(@walk.count().ceil_div(tiles_in_a_part * @most))
+  run = count.ceil_div(@walk.count().ceil_div(@sizes().least))
   parts = count.ceil_div(run)
   parallel.fold(
     parts,
@@ -124,9 +121,40 @@ pub fn Sweep.write(
 
   if not @is_large { return @write_alone(edit out, write) }
 
-  @share(edit out, @passes_in_a_part(), write, (part, edit slice) => {
-    part.write_alone(edit slice, write)
+  second = cuts.second_cut(@walk, @sizes())
+  @share(edit out, cuts.passes_in_a_part(@walk, 0, @sizes()), write, (part, edit slice) => {
+    if second is some(cut) {
+      part.write_in_sections(edit slice, cut, write)
+    } else {
+      part.write_alone(edit slice, write)
+    }
   })
+}
+
+// A section is one pass of each loop that's outside the cut. The sections are taken in turn, and
+// idle cores join in each.
+fn Sweep.write_in_sections(
+  self,
+  edit out: [u8],
+  cut: Cut,
+  write: pure fn(edit Scratch, edit [u8], Tile<n>, [Buffer; n]),
+) {
+  proved require @is_bounded()
+
+  var count = 1
+  for length in @walk.lengths[..cut.along] { count *= length }
+  for number in 0..count {
+    var walk = copy @walk, rest = number
+    for _ in 0..cut.along {
+      pass = rest % walk.lengths[0]
+      rest /= walk.lengths[0]
+      walk.keep_pass(pass)
+    }
+
+    Sweep { ..self, walk }.share(edit out, cut.passes, write, (piece, edit slice) => {
+      piece.write_alone(edit slice, write)
+    })
+  }
 }
 
 fn Sweep.write_alone(

@@ -92,10 +92,10 @@ pub fn Tiling.in_any_order(take walk: Walk<n, room>, most: Size) -> Tiling<n, ro
   claim never allocates
 
   var turned = take walk
-  if crossing_loop(turned) is some((depth, stride)) {
-    rows = min(turned.lengths[depth], crossing_rows(stride, most))
+  if Crossing.of(turned, most) is some(Crossing { depth, rows }) {
+    columns = most / min(turned.lengths[depth], rows)
     turned.move_inward(depth, turned.depth - 2)
-    return cut(turned, most / rows, most)
+    return cut(turned, columns, most)
   }
 
   // If the inner loops are short, as in a long list of small arrays, a longer one fills a tile.
@@ -110,20 +110,11 @@ pub fn Tiling.in_any_order(take walk: Walk<n, room>, most: Size) -> Tiling<n, ro
   cut(turned, most, most)
 }
 
-// These are enough rows to use whole cache lines of a transposed operand, which has this stride
-// from row to row. Many more would shorten the other operands' rows.
-fn crossing_rows(stride: Int, most: Size) -> Size {
-  min((4 * cache_line).ceil_div(stride), most.isqrt())
-}
+// If an operand jumps between cache lines in the innermost loop, as a transposed one does, this is
+// an outer loop in which it doesn't. A tile's rows are up to `rows` passes of it.
+pub data Crossing { depth: Size, rows: Size }
 
-// A walk that's cut into parts should have a multiple of this many outermost passes in each.
-pub fn outer_grain<n, room>(walk: Walk<n, room>, most: Size) -> Size {
-  if crossing_loop(walk) is some((0, stride)) { crossing_rows(stride, most) } else { 1 }
-}
-
-// If an operand jumps between cache lines in the innermost loop, this finds an outer loop in which
-// it doesn't. It gives that loop's depth, and the size of the operand's stride there.
-fn crossing_loop<n, room>(walk: Walk<n, room>) -> (Int, Int)? {
+pub fn Crossing.of<n, room>(walk: Walk<n, room>, most: Size) -> Crossing? {
   if walk.depth < 2 { return none }
 
   last = walk.depth - 1
@@ -132,7 +123,10 @@ fn crossing_loop<n, room>(walk: Walk<n, room>) -> (Int, Int)? {
 
     for depth in reverse 0..last {
       stride = walk.strides[operand][depth].abs()
-      if 0 < stride < cache_line { return (depth, stride) }
+      if 0 < stride < cache_line {
+        // These are enough to use whole cache lines. Many more would shorten the others' rows.
+        return Crossing { depth, rows: min((4 * cache_line).ceil_div(stride), most.isqrt()) }
+      }
     }
   }
 

@@ -258,6 +258,14 @@ pub fn Walk.part(self, depth: Size, first: Size, passes: Size) -> Walk<n, room> 
   part
 }
 
+// Keeps one pass of the outermost loop, and leaves that loop out.
+pub fn Walk.keep_pass(edit self, pass: Size) {
+  require @depth > 1, pass < @lengths[0]
+
+  for operand in 0..n { @starts[operand] += pass * @strides[operand][0] }
+  @replace_pair(0, @lengths[1])
+}
+
 pub type Half = earlier | later
 
 // Keeps the earlier or the later passes of the outermost loop, which has to have several. If that

@@ -73,3 +73,19 @@ test "a walk's halves have its addresses in order, and no loop of one pass" (loo
     == pairs_of(first.layout(), second.layout())
   expect (loops_of(earlier) + loops_of(later)).all(((length, _, _)) => length > 1)
 }
+
+test "the passes of a walk's outermost loop have its addresses in order" (loops: Loops) {
+  first = laid_out(5, loops.map(((length, stride, _)) => (length, stride)))
+  second = laid_out(9, loops.map(((length, _, stride)) => (length, stride)))
+  walk = walk_of(first, second)
+  if walk.depth < 2 { return }
+
+  var pairs = List<(Int, Int)>()
+  for pass in 0..walk.lengths[0] {
+    var inner = copy walk
+    inner.keep_pass(pass)
+    pairs.append(pairs_of(inner.layout(0), inner.layout(1)))
+  }
+
+  expect pairs == pairs_of(first.layout(), second.layout())
+}
