@@ -2,6 +2,7 @@
 
 import ./blocks { Block, Rows, Shape, Source }
 import ./lanes { Lane, Small }
+import ./walk { Distance }
 import ./writing
 
 // Two blocks of one shape.
@@ -66,8 +67,6 @@ simd fn transpose<W: Word, size, side>(pair: Pair, edit out: [u8], bytes: [u8]) 
   require pair.shape.rows >= side, pair.shape.columns >= side
 
   Pair { shape, target, source } = pair
-  (reads, writes) =
-    (Rows.of(source, side * size, bytes.size), Rows.of(target, side * size, out.size))
   for plane in 0..shape.planes {
     for columns_done in 0..shape.columns by side {
       column = min(columns_done, shape.columns - side)
@@ -75,27 +74,41 @@ simd fn transpose<W: Word, size, side>(pair: Pair, edit out: [u8], bytes: [u8]) 
       to = target.start + plane * target.plane + column * target.column
       for rows_done in 0..shape.rows by side {
         row = min(rows_done, shape.rows - side)
-        var square = [[W.zero(); side]; side], at = from + row * source.row
-        for i in 0..side {
-          if not reads.has(at) { panic("a block is inside its buffer") }
-          for k in 0..side { square[i][k] = W.get(bytes, at + k * size) }
-          at += source.row
-        }
-
+        square = load_square<W, size, side>(bytes, from + row * source.row, source.row)
         var turned = [[W.zero(); side]; side]
         for i in 0..side {
           for k in 0..side { turned[i][k] = square[k][i] }
         }
 
-        at = to + row * size
         for i in 0..side {
-          if not writes.has(at) { panic("a block is inside its buffer") }
-          for k in 0..side { turned[i][k].put(edit out, at + k * size) }
-          at += target.column
+          edit line = out[to + row * size + i * target.column..][..side * size]
+          for k in 0..side { turned[i][k].put(edit line, k * size) }
         }
       }
     }
   }
+}
+
+// The rows between the first and the last needn't be tested, since they lie between those two.
+inline fn load_square<W: Word, size, side>(
+  bytes: [u8],
+  start: Int,
+  stride: Distance,
+) -> [[W; side]; side] {
+  rows = Rows.of(Block { start, row: stride, column: size }, side * size, bytes.size)
+  if not (rows.has(start) and rows.has(start + (side - 1) * stride)) {
+    panic("a block is inside its buffer")
+  }
+
+  var square = [[W.zero(); side]; side], at = start
+  for i in 0..side {
+    invariant at == start + i * stride
+
+    for k in 0..side { square[i][k] = W.get(bytes, at + k * size) }
+    at += stride
+  }
+
+  square
 }
 
 // The compiler only keeps a square in registers if it's of bare numbers, which a `Small` isn't.
