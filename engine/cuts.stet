@@ -20,31 +20,107 @@ pub fn passes_in_a_part<n, room>(walk: Walk<n, room>, depth: Size, sizes: Sizes)
   passes
 }
 
-// The loop at `along` is cut into pieces of `passes` passes. The loops outside it are taken a pass
-// at a time.
-pub data Cut { along: Size, passes: Size }
+// The loop at `along` is cut into pieces of `passes` passes. A *section* is one pass of each loop
+// outside that. But if a crossing loop is among those, a section has several rows `across` it, and
+// each piece is a stripe of them all.
+pub data Cut { along: Size, passes: Size, across: Crossing? = none }
 
-// The runtime has no more threads than this.
-const enough_parts = 64
+pub fn Cut.section_count<n, room>(self, walk: Walk<n, room>) -> Int {
+  var count = 1
+  for depth in 0..@along {
+    count *= walk.lengths[depth].ceil_div(@passes_in_a_section(depth))
+  }
 
-// Each piece sets up its own scratch space, so a very long loop has longer pieces and not more.
-const most_pieces = 256
+  count
+}
 
-// The second cut, if the first leaves too few parts. It's along the outermost loop that gives
-// enough, or else the one that gives the most.
-pub fn second_cut<n, room>(walk: Walk<n, room>, sizes: Sizes) -> Cut? {
-  parts = walk.lengths[0].ceil_div(passes_in_a_part(walk, 0, sizes))
-  var best: Cut? = none, pieces = 1
+fn Cut.passes_in_a_section(self, depth: Size) -> Size {
+  if @across is some(crossing) and crossing.depth == depth { crossing.rows } else { 1 }
+}
+
+// Its outermost loop is the one that's cut, or else its rows are, and that one is next.
+pub fn Cut.section<n, room>(self, walk: Walk<n, room>, number: Int) -> Walk<n, room> {
+  var section = copy walk, rest = number
+  if @across is some(crossing) { section.move_inward(crossing.depth, @along - 1) }
+  for _ in Int(@across is not none)..@along {
+    pass = rest % section.lengths[0]
+    rest /= section.lengths[0]
+    section.keep_pass(pass)
+  }
+
+  if @across is some(crossing) { section.keep_passes(0, rest * crossing.rows, crossing.rows) }
+  section
+}
+
+fn Cut.pieces<n, room>(self, walk: Walk<n, room>) -> Int { walk.lengths[@along] / @passes }
+
+// Whether the pieces would keep four cores busy for most of the time. Five wouldn't.
+fn Cut.is_even<n, room>(self, walk: Walk<n, room>) -> Bool {
+  length = walk.lengths[@along]
+  longest_share = length / (4 * @passes) * @passes + min(length % (4 * @passes), @passes)
+  7 * length >= 6 * 4 * longest_share
+}
+
+// What's done with the parts of the first cut.
+pub type Sharing =
+  // They're shared among the cores.
+  | whole
+  // They're taken one after another, and the pieces of each are shared.
+  | in_turn(Cut)
+  // Both are shared. Idle cores are slow to join a loop that's inside another, so a brief call
+  // would lose by it.
+  | nested(Cut)
+
+// The runtime has up to 64 threads. Each piece sets up its own scratch space, so a very long loop
+// has longer pieces, and from this many to twice as many.
+const many_pieces = 32
+
+// `is_clear` says that the output can be cut along any loop. If not, a second cut may turn out to
+// have no slices, and so the first is always shared.
+pub fn sharing<n, room>(walk: Walk<n, room>, sizes: Sizes, is_clear: Bool) -> Sharing {
+  first = Cut { along: 0, passes: passes_in_a_part(walk, 0, sizes) }
+  second = second_cut(walk, first, sizes) else return :whole
+  if is_clear and second.pieces(walk) >= many_pieces { return :in_turn(second) }
+  if first.is_even(walk) { return :whole }
+  if is_clear and second.is_even(walk) { return :in_turn(second) }
+
+  is_brief = walk.count() < many_pieces * sizes.least
+  if is_brief and first.pieces(walk) > 1 { :whole } else { :nested(second) }
+}
+
+// A thread can be lent a slice of this many rows.
+const most_rows = 64
+
+// Each row of a stripe's tile has a cost of its own, which needs this many elements to be worth it.
+const shortest_row = 32
+
+// It's along the outermost loop that gives many pieces, or else the one that gives the most.
+fn second_cut<n, room>(walk: Walk<n, room>, first: Cut, sizes: Sizes) -> Cut? {
+  var best: Cut? = none, pieces = 1, is_even = first.is_even(walk)
   for along in 1..walk.depth {
-    if parts * pieces >= enough_parts { break }
-    if Crossing.of(walk, sizes.most) is some(crossing) and crossing.depth < along { break }
+    if max(first.pieces(walk), pieces) >= many_pieces { break }
 
-    passes = passes_in_a_part(walk, along, sizes)
-    count = walk.lengths[along] / passes
-    if count > pieces {
-      (best, pieces) = (Cut { along, passes: passes * count.ceil_div(most_pieces) }, count)
+    var cut = Cut { along, passes: passes_in_a_part(walk, along, sizes) }
+    if Crossing.of(walk, sizes.most) is some(crossing) and crossing.depth < along {
+      // Stripes take a little longer than whole rows do, so they're a last resort.
+      rows = min(crossing.rows, walk.lengths[crossing.depth])
+      if is_even or rows > most_rows { break }
+      if longest_row(walk, along) < shortest_row { continue }
+
+      cut = Cut { along, passes: cut.passes.ceil_div(rows), across: crossing }
+    }
+
+    cut.passes *= max(1, cut.pieces(walk) / many_pieces)
+    if cut.pieces(walk) > pieces {
+      (best, pieces, is_even) = (cut, cut.pieces(walk), is_even or cut.is_even(walk))
     }
   }
 
   best
+}
+
+// A row of a tile spans the innermost loop, and one other from `along` on.
+fn longest_row<n, room>(walk: Walk<n, room>, along: Size) -> Int {
+  last = walk.depth - 1
+  walk.lengths[last] * (walk.lengths[along..last].max() else 1)
 }

@@ -49,7 +49,7 @@ pub inline fn pays_for_lone_tile<n>(tile: Tile<n>, buffers: [Buffer; n], most: S
 
 // Only a weighted sum has more operands than this. It reads several side by side as it is, and
 // those of a stencil are much the same bytes. Fetching them first makes it slower.
-const most_operands = 3
+pub const most_operands = 3
 
 // Fetches the operands from `first` on. Those that begin on one line, as fields of a record do, are
 // only fetched once.

@@ -33,6 +33,12 @@ pub fn Room.make(edit self, size: Size) {
 
 pub data Scratch { staging: Staging = Staging {}, totals: Totals = Totals {} }
 
+// What's been gathered or totaled is known by its addresses, so this has to be called whenever they
+// come to stand for other bytes.
+pub fn Scratch.forget(edit self) {
+  (@staging.first.held, @staging.second.held, @totals.held) = (none, none, none)
+}
+
 // Room for a tile of each input. An operation that has one input puts its answers in the second's.
 pub data Staging { first: Reader = Reader {}, second: Reader = Reader {} }
 

@@ -1,14 +1,20 @@
 // Goes over every tile of a walk, in any order. A large walk is cut into parts, which are shared
 // among the cores. For writing, it's cut along its outermost loop, and perhaps an inner one too.
 
-part laws/slicing
+part lending, stripes, laws/slicing
 
+import arrays
 import parallel
+import ./blocks { Block, Shape }
 import ./cuts { Cut, Sizes }
-import ./layout { Span, distance, distance_is_bounded, greatest_distance, least_distance }
+import ./layout {
+  Layout, Span, distance, distance_is_bounded, greatest_distance, least_distance,
+  reaches_are_bounded,
+}
+import ./lines { Line }
 import ./positions { Position }
 import ./prefetching { is_one_element }
-import ./scratch { Scratch }
+import ./scratch { Scratch, TileRoom }
 import ./tiles { Tile, Tiling, cache_line }
 import ./view { Buffer }
 import ./walk { Walk }
@@ -121,9 +127,12 @@ pub fn Sweep.write(
 
   if not @is_large { return @write_alone(edit out, write) }
 
-  second = cuts.second_cut(@walk, @sizes())
-  @share(edit out, cuts.passes_in_a_part(@walk, 0, @sizes()), write, (part, edit slice) => {
-    if second is some(cut) {
+  passes = cuts.passes_in_a_part(@walk, 0, @sizes())
+  sharing = cuts.sharing(@walk, @sizes(), @is_clear())
+  if sharing is :in_turn(cut) { return @write_in_sections(edit out, cut, write) }
+
+  @share(edit out, passes, write, (part, edit slice) => {
+    if sharing is :nested(cut) {
       part.write_in_sections(edit slice, cut, write)
     } else {
       part.write_alone(edit slice, write)
@@ -131,8 +140,25 @@ pub fn Sweep.write(
   })
 }
 
-// A section is one pass of each loop that's outside the cut. The sections are taken in turn, and
-// idle cores join in each.
+// Whether nothing lies among the output's elements, so that it can be cut along any loop.
+fn Sweep.is_clear(self) -> Bool {
+  proved require @is_bounded()
+
+  written = span_of(@walk, 0, 0, @reaches)
+  n.all_below(operand => {
+    @buffers[operand] is :separate(_)
+      or @is_output(operand)
+      or not span_of(@walk, operand, 0, @reaches).meets(written)
+  })
+}
+
+fn Sweep.is_output(self, operand: Size) -> Bool {
+  @walk.starts[operand] == @walk.starts[0]
+    and @walk.strides[operand][..@walk.depth] == @walk.strides[0][..@walk.depth]
+    and @reaches[operand] == @reaches[0]
+}
+
+// Takes the sections in turn, and shares the pieces of each.
 fn Sweep.write_in_sections(
   self,
   edit out: [u8],
@@ -141,19 +167,16 @@ fn Sweep.write_in_sections(
 ) {
   proved require @is_bounded()
 
-  var count = 1
-  for length in @walk.lengths[..cut.along] { count *= length }
-  for number in 0..count {
-    var walk = copy @walk, rest = number
-    for _ in 0..cut.along {
-      pass = rest % walk.lengths[0]
-      rest /= walk.lengths[0]
-      walk.keep_pass(pass)
+  for number in 0..cut.section_count(@walk) {
+    walk = cut.section(@walk, number)
+    section = Sweep { ..self, walk }
+    if cut.across is none {
+      section.share(edit out, cut.passes, write, (piece, edit slice) => {
+        piece.write_alone(edit slice, write)
+      })
+    } else {
+      section.share_stripes(edit out, cut.passes, write)
     }
-
-    Sweep { ..self, walk }.share(edit out, cut.passes, write, (piece, edit slice) => {
-      piece.write_alone(edit slice, write)
-    })
   }
 }
 
@@ -198,9 +221,9 @@ fn window_of<n, room>(walk: Walk<n, room>, buffers: [Buffer; n], reaches: [Span;
     is_window(walk, buffers, reaches, window.low, window.high + 1)
   }
 
-  (first_pass, stride) = (walk.part(0, 0, 1), walk.strides[0][0])
-  written = span_of(walk, 0, reaches)
-  var slice = span_of(first_pass, 0, reaches), is_within = [false; n]
+  stride = walk.strides[0][0]
+  written = span_of(walk, 0, 0, reaches)
+  var slice = span_of(walk, 0, 1, reaches), is_within = [false; n]
   for operand in 0..n {
     invariant every k in 0..n {
       if k == 0 or is_within[k] {
@@ -210,13 +233,13 @@ fn window_of<n, room>(walk: Walk<n, room>, buffers: [Buffer; n], reaches: [Span;
       }
     }
 
-    if buffers[operand] is :separate(_) or not span_of(walk, operand, reaches).meets(written) {
+    if buffers[operand] is :separate(_) or not span_of(walk, operand, 0, reaches).meets(written) {
       continue
     }
 
     if walk.strides[operand][0] != stride { return none }
 
-    touched = span_of(first_pass, operand, reaches)
+    touched = span_of(walk, operand, 1, reaches)
     slice = Span { low: min(slice.low, touched.low), high: max(slice.high, touched.high) }
     is_within[operand] = true
   }
@@ -225,19 +248,22 @@ fn window_of<n, room>(walk: Walk<n, room>, buffers: [Buffer; n], reaches: [Span;
   others_stay_out = n.all_below(operand => {
     buffers[operand] is :separate(_)
       or is_within[operand]
-      or not span_of(walk, operand, reaches).meets(window)
+      or not span_of(walk, operand, 0, reaches).meets(window)
   })
 
   if others_stay_out and slice.high - slice.low < stride { window } else { none }
 }
 
-fn span_of<n, room>(walk: Walk<n, room>, operand: Size, reaches: [Span; n]) -> Span {
-  require operand < n
+// What an operand touches in the first pass of the loops outside `depth`.
+fn span_of<n, room>(walk: Walk<n, room>, operand: Size, depth: Size, reaches: [Span; n]) -> Span {
+  require operand < n, depth <= walk.depth
   proved require walk.is_bounded()
-  claim result.low == lowest(walk, reaches, operand, 0)
-    and result.high == highest(walk, reaches, operand, 0)
+  claim result.low == lowest(walk, reaches, operand, depth)
+    and result.high == highest(walk, reaches, operand, depth)
 
-  span = walk.layout(operand).span()
+  Layout { start, lengths, strides } = walk.layout(operand)
+  proof reaches_are_bounded(lengths, strides)
+  span = Layout { start, lengths: lengths[depth..], strides: strides[depth..] }.span()
   Span { low: span.low + reaches[operand].low, high: span.high + reaches[operand].high }
 }
 

@@ -1,6 +1,9 @@
+import ./copying
 import ./elementwise
 import ./model { Kind, compare, same_place, value_at }
-import ./values { sum_of }
+import ./reduction
+import ./samples { Sample }
+import ./values { quotient_of, sum_of }
 import ./view { Input, View }
 
 // Two of the bytes in each of 40 records, which have five bytes each.
@@ -68,4 +71,75 @@ test "so does one into a few long rows, which are cut too" {
   }
 
   expect compare_adding(buffer, output, left, right) is not :refused
+}
+
+// Rows of 70 bytes with `step` between them, and a gap after each row.
+fn striped(offset: Size, rows: Size, step: Int) -> Sample {
+  Sample { element: :u8, offset, shape: [rows, 70], strides: [300, step] }
+}
+
+// The same number of fields in each of 70 records, which have a cache line each.
+fn records(offset: Size, rows: Size) -> Sample {
+  Sample { element: :u8, offset, shape: [rows, 70], strides: [1, 64] }
+}
+
+// None is zero, and no two that are near each other are the same.
+fn numbers(count: Size) -> List<u8> { List.filled_by(count, i => u8(1 + i * i / 7 % 101)) }
+
+test "a quotient that's written in stripes agrees with the model, wherever its other input is" {
+  (rows, step, buffer) = (each(3, 7), each(1, 2), numbers(12_000))
+  output = striped(4500, rows, step).view()
+
+  // The records lie before the output, or after it, or in a buffer of their own.
+  (offset, home) = each((0, none), (7000, none), (4500, some(buffer)))
+  fields = records(offset, rows).input(home)
+
+  // The other is the output, or the bytes between its elements, or lies between its rows.
+  other = striped(each(4500, 4500 + step - 1, 4650), rows, step).input(none)
+  (left, right) = each((fields, other), (other, fields))
+  expected = model.expected(buffer, output, position => {
+    quotient_of(value_at(left, buffer, position), value_at(right, buffer, position))
+  })
+
+  kind = compare(buffer, output, [left, right], same_place, expected, (edit bytes, capacity) => {
+    elementwise.divide(edit bytes, output, left, right, capacity)
+  })
+
+  expect kind is :plain | :overlapped
+}
+
+test "so does a reduction" {
+  (rows, buffer, terms) = (each(2, 5), numbers(2000), numbers(5000))
+  output = striped(10, rows, each(1, 3)).view()
+  view = View { element: :u8, offset: 0, shape: [rows, 70, 2], strides: [2, 64, 1] }
+  input = Input { buffer: :separate(terms), view }
+  expected = model.expected(buffer, output, position => {
+    sum_of(value_at(input, buffer, position + [0]), value_at(input, buffer, position + [1]))
+  })
+
+  kind = compare(buffer, output, [input], same_place, expected, (edit bytes, capacity) => {
+    reduction.reduce(:sum, edit bytes, output, input, [2], capacity)
+  })
+
+  expect kind is :plain
+}
+
+test "each of a stripe's rows is written to its own slice, however many there are" {
+  (rows, columns) = (each(1, 2, 8, 9, 63, 64), 1300)
+  fields = numbers(64 * columns)
+  var walk = Walk<2, 4> { starts: [5, 0], depth: 2, lengths: [rows, columns, 0, 0] }
+  walk.strides = [[columns + 1, 1, 0, 0], [1, 64, 0, 0]]
+  sweep = Sweep.new(walk, [:same_as_output, :separate(fields)], [Span { low: 0, high: 0 }; 2], 4096)
+  var out = List.filled(5 + 64 * (columns + 1), u8(0)), expected = copy out
+  sweep.share_stripes(edit out, 500, (edit _, edit bytes, tile, buffers) => {
+    copying.copy_block(1, tile.shape, edit bytes, tile.blocks[0], tile.source(1, buffers))
+  })
+
+  for row in 0..rows {
+    for column in 0..columns {
+      expected[5 + row * (columns + 1) + column] = fields[row + 64 * column]
+    }
+  }
+
+  expect out == expected
 }

@@ -98,16 +98,32 @@ pub fn Tiling.in_any_order(take walk: Walk<n, room>, most: Size) -> Tiling<n, ro
     return cut(turned, columns, most)
   }
 
-  // If the inner loops are short, as in a long list of small arrays, a longer one fills a tile.
-  if turned.depth > 3 and Tile.of(turned).shape.count() < most / 16 {
-    outer = turned.lengths[..turned.depth - 2]
-    turned.move_inward(
-      outer.find_max_by(length => length) else panic("it has loops"),
-      turned.depth - 3,
-    )
-  }
-
+  lengthen_planes(edit turned, most)
   cut(turned, most, most)
+}
+
+// Tiles of up to `most` elements, whose rows are all the passes of the outermost loop.
+pub fn Tiling.across(take walk: Walk<n, room>, most: Size) -> Tiling<n, room> {
+  require walk.depth >= 2, 0 < walk.lengths[0] <= most
+  claim result.walk.is_like(walk)
+  claim if count_of(walk.shape()) > 0 { result.is_within(most) }
+  claim never allocates
+
+  columns = most / walk.lengths[0]
+  var turned = take walk
+  turned.move_inward(0, turned.depth - 2)
+  lengthen_planes(edit turned, most)
+  cut(turned, columns, most)
+}
+
+// If the inner loops are short, as in a long list of small arrays, a longer one fills a tile.
+fn lengthen_planes<n, room>(edit walk: Walk<n, room>, most: Size) {
+  claim walk.is_like(old walk)
+
+  if walk.depth <= 3 or Tile.of(walk).shape.count() >= most / 16 { return }
+
+  outer = walk.lengths[..walk.depth - 2]
+  walk.move_inward(outer.find_max_by(length => length) else panic("it has loops"), walk.depth - 3)
 }
 
 // If an operand jumps between cache lines in the innermost loop, as a transposed one does, this is

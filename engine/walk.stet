@@ -253,9 +253,15 @@ pub fn Walk.part(self, depth: Size, first: Size, passes: Size) -> Walk<n, room> 
   claim if depth == 0 and passes > 0 and @is_bounded() { result.is_bounded() }
 
   var part = copy self
-  part.lengths[depth] = min(passes, @lengths[depth] - first)
-  for operand in 0..n { part.starts[operand] += first * @strides[operand][depth] }
+  part.keep_passes(depth, first, passes)
   part
+}
+
+pub inline fn Walk.keep_passes(edit self, depth: Size, first: Size, passes: Size) {
+  require depth < @depth, first < @lengths[depth]
+
+  @lengths[depth] = min(passes, @lengths[depth] - first)
+  for operand in 0..n { @starts[operand] += first * @strides[operand][depth] }
 }
 
 // Keeps one pass of the outermost loop, and leaves that loop out.

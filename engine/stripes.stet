@@ -1,0 +1,141 @@
+// Shares out a few long rows that have to be written side by side, as when each takes one field of
+// some records. A thread that wrote just one row would read all the records for it. So a thread
+// takes a stripe, which is the same stretch of every row, and is lent a slice of each.
+//
+// In these sweeps, loop 0 goes from row to row, and loop 1 is the one that's cut.
+
+part of sweeps
+
+fn Sweep.share_stripes(
+  self,
+  edit out: [u8],
+  passes: Size,
+  write: pure fn(edit Scratch, edit [u8], Tile<n>, [Buffer; n]),
+) {
+  proved require @is_bounded()
+
+  if window_of(@walk, @buffers, @reaches) is some(window) and @keeps_to_stripes(window) {
+    (low, end) = (window.low, window.high + 1)
+    @write_in_stripes(out[..low], edit out[low..end], out[end..], passes, write)
+  } else {
+    @write_alone(edit out, write)
+  }
+}
+
+// Whether a row's slice of the window can be cut again, into one for each pass of loop 1.
+fn Sweep.keeps_to_stripes(self, window: Span) -> Bool {
+  proved require @is_bounded()
+
+  stride = @walk.strides[0][1]
+  n.all_below(operand => {
+    @buffers[operand] is :separate(_)
+      or not (window.low <= @walk.starts[operand] <= window.high)
+      or (@walk.strides[operand][1] == stride
+        and span_of(@walk, operand, 2, @reaches).high < window.low + stride)
+  })
+}
+
+// Some passes of loop 1. An address in the window counts from the stripe's slice of its own row.
+fn Sweep.stripe(self, moved: Moved<n>, first: Size, passes: Size) -> Walk<n, room> {
+  var stripe = @walk.part(1, first, passes)
+  for operand in 0..n {
+    stripe.starts[operand] = moved.starts[operand]
+    if moved.buffers[operand] is :same_as_output {
+      stripe.strides[operand][0] = 0
+    } else {
+      stripe.starts[operand] += first * @walk.strides[operand][1]
+    }
+  }
+
+  stripe
+}
+
+// A tile that's set aside has about this many bytes in each row, and at least 16 times that in all.
+const aside_row = 512
+
+// `lend` passes one row's slice to a function. The inner loops write to just one slice. So they're
+// either given a row of a tile at a time, or write the whole tile aside, to be copied out by rows.
+inline fn Sweep.write_stripe(
+  self,
+  write: pure fn(edit Scratch, edit [u8], Tile<n>, [Buffer; n]),
+  lend: fn(Size, fn(edit [u8])),
+) {
+  (rows, size, is_set_aside) = (@walk.lengths[0], @reaches[0].high + 1, @is_set_aside())
+  most = if is_set_aside { min(@most, max(rows, 16) * aside_row / size) } else { @most }
+  tiling = Tiling.across(@walk, most)
+  var scratch = Scratch {}, aside = TileRoom.unused([])
+  for number in 0..tiling.count() {
+    tile = tiling.tile(number)
+    line = Line.of(tile.shape, tile.blocks[0], size)
+    @fetch(tile, [], 1)
+    if not is_set_aside {
+      for row in 0..rows {
+        lend(row, (edit slice) => @write_row(edit scratch, edit slice, tile, row, write))
+      }
+
+      continue
+    }
+
+    aside.make(tile.shape.count() * size)
+    edit answers = aside.bytes()
+    if @reads_slices() {
+      for row in 0..rows {
+        lend(row, (edit slice) => line.load(slice, edit answers, row))
+      }
+    }
+
+    @write_aside(edit scratch, edit answers, tile, line.aside, write)
+    for row in 0..rows {
+      lend(row, (edit slice) => line.store(edit slice, answers, row))
+    }
+  }
+}
+
+fn Sweep.reads_slices(self) -> Bool { @buffers[1..].any(buffer => buffer is :same_as_output) }
+
+// That pays if there are enough rows to transpose in registers, or a reduction would go over its
+// terms once for each row. Of what's in the slices, only the output itself can be brought along.
+fn Sweep.is_set_aside(self) -> Bool {
+  pays = @walk.lengths[0] >= 4 or not @reaches.all(is_one_element)
+  pays and n.all_below(operand => @buffers[operand] is :separate(_) or @is_output(operand))
+}
+
+fn Sweep.write_row(
+  self,
+  edit scratch: Scratch,
+  edit slice: [u8],
+  tile: Tile<n>,
+  row: Size,
+  write: pure fn(edit Scratch, edit [u8], Tile<n>, [Buffer; n]),
+) {
+  var one = Tile { shape: Shape { ..tile.shape, rows: 1 }, blocks: tile.blocks }
+  for edit block in one.blocks { block.start += row * block.row }
+
+  // Each row has the same addresses in its own slice.
+  if @reads_slices() { scratch.forget() }
+  write(edit scratch, edit slice, one, @buffers)
+
+  // The next tile most likely follows this one.
+  target = one.blocks[0]
+  next = Block { ..target, start: target.start + one.shape.columns * target.column }
+  if n <= prefetching.most_operands { prefetching.fetch(slice, one.shape, next) }
+}
+
+// `answers` stands in for the slices, and has the output as the block `aside`.
+fn Sweep.write_aside(
+  self,
+  edit scratch: Scratch,
+  edit answers: [u8],
+  tile: Tile<n>,
+  aside: Block,
+  write: pure fn(edit Scratch, edit [u8], Tile<n>, [Buffer; n]),
+) {
+  var blocks = tile.blocks
+  for operand in 0..n {
+    if @buffers[operand] is :same_as_output { blocks[operand] = aside }
+  }
+
+  // Each tile has the same addresses there.
+  if @reads_slices() { scratch.forget() }
+  write(edit scratch, edit answers, Tile { shape: tile.shape, blocks }, @buffers)
+}
