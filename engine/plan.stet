@@ -10,7 +10,7 @@ import ./order { Order }
 import ./positions { Position }
 import ./prefetching
 import ./scratch { Room, Scratch }
-import ./sweeps { Sweep, are_reaches }
+import ./sweeps { Effort, Sweep, are_reaches }
 import ./tiles { Tile, Tiling, tiles_are_in_order, usual_capacity }
 import ./view { Buffer, Input, Problem, View, resolved }
 import ./walk { Walk, can_walk, follower_is_bounded, likeness_follows, stretched_is_own }
@@ -23,6 +23,7 @@ pub type Plan<n, room> {
   // The first and the last byte that each operand touches at a position, counted from its address.
   pub readonly reaches: [Span; n],
   order: Order = :any,
+  effort: Effort,
 }
   // The walk that's examined, and then written, has just the caller's addresses.
   claim can_walk(@layouts, room) and @by_address.follows(@layouts) and @by_address.is_bounded()
@@ -92,7 +93,8 @@ pub spec fn Plan.writes(self, output: View) -> Bool {
 }
 
 // The layouts are the output's and then the inputs', as `Walk.of` needs them.
-pub inline fn Plan.new(layouts: [Layout; n], size: Size) -> Plan<n, room> fails Problem {
+pub inline fn Plan.new(layouts: [Layout; n], size: Size, effort: Effort = 1) -> Plan<n, room>
+    fails Problem {
   require n > 0
   proved require can_walk(layouts, room), size > 0
   claim if succeeds {
@@ -112,7 +114,7 @@ pub inline fn Plan.new(layouts: [Layout; n], size: Size) -> Plan<n, room> fails 
   by_address.merge()
   proof follower_is_bounded(by_address, layouts)
   if not order.is_spread_out(by_address.layout(0), size) { fail :output_overlaps_itself }
-  Plan { layouts, size, by_address, reaches: [Span { low: 0, high: size - 1 }; n] }
+  Plan { layouts, size, by_address, reaches: [Span { low: 0, high: size - 1 }; n], effort }
 }
 
 // Narrows the order to one that's safe for an input. `whole` is all of that input, and `reads` is
@@ -177,7 +179,7 @@ pub inline fn Plan.write(
   }
 
   // The answers aren't kept, since that would take as much memory as the output.
-  sweep = Sweep.new(@by_address, buffers, @reaches, most)
+  sweep = Sweep.new(@by_address, buffers, @reaches, most, @effort)
   if not with_room_for_threads(() => not can_overflow or sweep.all_fit(buffer, fits)) {
     fail :overflow(@first_overflow(buffer, buffers, most, fits))
   }
@@ -341,7 +343,7 @@ fn Plan.part_fits(
 
   part.sort_by_address()
   part.merge()
-  Sweep.new(part, buffers, @reaches, most).all_fit(buffer, fits)
+  Sweep.new(part, buffers, @reaches, most, @effort).all_fit(buffer, fits)
 }
 
 // The position that's at `index` in row-major order.

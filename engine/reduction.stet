@@ -8,6 +8,7 @@ import ./layout { Layout, Span, count_of, greatest_distance, least_distance }
 import ./plan { Plan }
 import ./positions { one_more_axis }
 import ./ranges { holds_all, is_integer }
+import ./sweeps { tiles_in_a_part }
 import ./tiles { Capacity, most_in }
 import ./totals { Reducer, holds_sum }
 import ./view { Element, Input, Problem, View, single_byte }
@@ -82,11 +83,13 @@ fn reduce_in<room>(
     return elementwise.convert(edit buffer, output, identity, capacity)
   }
 
-  var plan = Plan<2, room>.new([out_layout, kept], to.size)
+  // A tile counts once for every 32 bytes of terms that each of its answers has.
+  count = reduced.count() else panic("the whole input has a count")
+  effort = (count / (32 / from.size)).clamp(1, tiles_in_a_part)
+  var plan = Plan<2, room>.new([out_layout, kept], to.size, effort)
   span = reduced.span()
   plan.protect(1, input, in_layout, Span { low: span.low, high: span.high + from.size - 1 })
 
-  count = reduced.count() else panic("the whole input has a count")
   outputs = out_layout.count() else panic("the output has a count")
   reducer = Reducer<room>.new(reduction, from, reduced, outputs, most_in(capacity, from.size))
   plan.write(

@@ -25,6 +25,9 @@ pub const tiles_in_a_part = 4
 // A call of no more tiles than this is too short for threads, and may well be in the cache already.
 pub const few_tiles = 16
 
+// How many ordinary tiles one of a call's tiles counts for. A part always has a whole tile.
+pub type Effort = Int where 1 <= it <= tiles_in_a_part
+
 // The walk is sorted by the addresses of operand 0, which is the output. It's borrowed, since one
 // of many operands and loops would take over 30 KB of the stack.
 pub type Sweep<n, room> {
@@ -34,6 +37,7 @@ pub type Sweep<n, room> {
   reaches: [Span; n],
   // The most elements in a tile.
   most: Size,
+  effort: Effort,
   is_large: Bool,
 }
   claim are_reaches(@reaches)
@@ -50,6 +54,7 @@ pub fn Sweep.new(
   buffers: [Buffer; n],
   reaches: [Span; n],
   most: Size,
+  effort: Effort = 1,
 ) -> Sweep<n, room> {
   proved require are_reaches(reaches)
   claim result.is_bounded() == walk.is_bounded()
@@ -61,10 +66,13 @@ pub fn Sweep.new(
     }
   }
 
-  Sweep { walk, buffers, reaches, most: fitting, is_large: walk.count() > few_tiles * fitting }
+  is_large = walk.count() > few_tiles * fitting / effort
+  Sweep { walk, buffers, reaches, most: fitting, effort, is_large }
 }
 
-fn Sweep.sizes(self) -> Sizes { Sizes { most: @most, least: tiles_in_a_part * @most } }
+fn Sweep.sizes(self) -> Sizes {
+  Sizes { most: @most, least: tiles_in_a_part * @most / @effort }
+}
 
 // Fetches the operands from `first` on.
 fn Sweep.fetch(self, tile: Tile<n>, out: [u8], first: Size) {

@@ -202,16 +202,29 @@ fn Reducer.fold_in_parts(
 // The fewest bytes of the input that a loop has to cross for its parts not to share cache lines.
 const worth_cutting = 1024
 
+// A few parts can't be shared evenly. With this many, it hardly matters how they fall.
+const many_parts = 32
+
 // A rounded total has to take all its terms in one part. The others only hold its identity.
 fn Reducer.loop_to_cut(self, walk: Walk<2, room>) -> Size? {
+  var chosen: Size? = none
   for depth in 0..walk.depth {
-    if walk.strides[0][depth] == 0 and is_rounded(@reduction, @element) { continue }
+    (length, is_reduced) = (walk.lengths[depth], walk.strides[0][depth] == 0)
+    if is_reduced and is_rounded(@reduction, @element) { continue }
+    if length < enough_parts or length * walk.strides[1][depth].abs() < min(worth_cutting, @most) {
+      continue
+    }
 
-    is_long = walk.lengths[depth] * walk.strides[1][depth].abs() >= min(worth_cutting, @most)
-    if is_long and walk.lengths[depth] >= enough_parts { return depth }
+    // The outermost loop that will do is best, unless it's short, and a total has many terms
+    // inside.
+    if length >= many_parts {
+      return if is_reduced { depth } else { chosen else depth }
+    }
+
+    chosen = chosen else depth
   }
 
-  none
+  chosen
 }
 
 fn Reducer.fold_part(
