@@ -2,7 +2,7 @@
 // the outermost loop. If that's short, each of its parts is cut again along an inner one.
 
 import ./tiles { Crossing }
-import ./walk { Walk }
+import ./walk { Walk, covering_carries, likeness_covers, passes_are_covered }
 
 // A tile has up to `most` positions, and a part is worth handing out if it has `least`.
 pub data Sizes { most: Size, least: Size }
@@ -40,15 +40,29 @@ fn Cut.passes_in_a_section(self, depth: Size) -> Size {
 
 // Its outermost loop is the one that's cut, or else its rows are, and that one is next.
 pub fn Cut.section<n, room>(self, walk: Walk<n, room>, number: Int) -> Walk<n, room> {
+  // Wherever the section goes, each operand is where the walk has it at one of its positions.
+  claim walk.covers(result)
+
   var section = copy walk, rest = number
   if @across is some(crossing) { section.move_inward(crossing.depth, @along - 1) }
+  proof likeness_covers(walk, section)
   for _ in Int(@across is not none)..@along {
+    invariant walk.covers(section)
+
+    spec wider = section
     pass = rest % section.lengths[0]
     rest /= section.lengths[0]
     section.keep_pass(pass)
+    proof covering_carries(walk, wider, section)
   }
 
-  if @across is some(crossing) { section.keep_passes(0, rest * crossing.rows, crossing.rows) }
+  if @across is some(crossing) {
+    spec wider = section
+    section.keep_passes(0, rest * crossing.rows, crossing.rows)
+    proof passes_are_covered(wider, section, rest * crossing.rows)
+    proof covering_carries(walk, wider, section)
+  }
+
   section
 }
 

@@ -13,6 +13,10 @@ fn Sweep.write_in_stripes(
   passes: Size,
   write: pure fn(edit Scratch, edit [u8], Tile<n>, [Buffer; n]),
 ) {
+  // `stripes_are_lent` needs these.
+  proved require is_window(@walk, @buffers, @reaches, before.size, before.size + window.size)
+  proved require @is_striped(before.size, before.size + window.size)
+
   moved = @moved(before, window.size, after)
   (pitch, size) = (@walk.strides[0][0], passes * @walk.strides[0][1])
   in_eight(

@@ -24,7 +24,9 @@ fn Sweep.share_stripes(
 
 // Whether a row's slice of the window can be cut again, into one for each pass of loop 1.
 fn Sweep.keeps_to_stripes(self, window: Span) -> Bool {
+  require n > 0, @walk.depth > 1
   proved require @is_bounded()
+  claim if result { @is_striped(window.low, window.high + 1) }
 
   stride = @walk.strides[0][1]
   n.all_below(operand => {
@@ -37,6 +39,8 @@ fn Sweep.keeps_to_stripes(self, window: Span) -> Bool {
 
 // Some passes of loop 1. An address in the window counts from the stripe's slice of its own row.
 fn Sweep.stripe(self, moved: Moved<n>, first: Size, passes: Size) -> Walk<n, room> {
+  claim @has_stripe(moved, result, first, passes)
+
   var stripe = @walk.part(1, first, passes)
   for operand in 0..n {
     stripe.starts[operand] = moved.starts[operand]

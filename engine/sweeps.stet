@@ -1,14 +1,14 @@
 // Goes over every tile of a walk, in any order. A large walk is cut into parts, which are shared
 // among the cores. For writing, it's cut along its outermost loop, and perhaps an inner one too.
 
-part lending, stripes, laws/slicing
+part lending, stripes, laws/slicing, laws/striping
 
 import arrays
 import parallel
 import ./blocks { Block, Shape }
 import ./cuts { Cut, Sizes }
 import ./layout {
-  Layout, Span, distance, distance_is_bounded, greatest_distance, least_distance,
+  Layout, Span, distance, distance_is_bounded, greatest_distance, is_position, least_distance,
   reaches_are_bounded,
 }
 import ./lines { Line }
@@ -173,10 +173,10 @@ fn Sweep.write_in_sections(
   cut: Cut,
   write: pure fn(edit Scratch, edit [u8], Tile<n>, [Buffer; n]),
 ) {
-  proved require @is_bounded()
-
   for number in 0..cut.section_count(@walk) {
     walk = cut.section(@walk, number)
+    if not walk.could_be_in_buffers() { panic("a section has only its sweep's addresses") }
+
     section = Sweep { ..self, walk }
     if cut.across is none {
       section.share(edit out, cut.passes, write, (piece, edit slice) => {

@@ -267,9 +267,11 @@ pub inline fn Walk.keep_passes(edit self, depth: Size, first: Size, passes: Size
 // Keeps one pass of the outermost loop, and leaves that loop out.
 pub fn Walk.keep_pass(edit self, pass: Size) {
   require @depth > 1, pass < @lengths[0]
+  claim (old self).covers(self)
 
   for operand in 0..n { @starts[operand] += pass * @strides[operand][0] }
   @replace_pair(0, @lengths[1])
+  proof pass_is_covered(old self, self, pass)
 }
 
 pub type Half = earlier | later
@@ -339,6 +341,19 @@ inline fn Walk.runs_into(self, outer: Size, inner: Size) -> Bool {
   for operand in 0..n {
     run = @lengths[inner].checked_mul(@strides[operand][inner])
     if run != @strides[operand][outer] { return false }
+  }
+
+  true
+}
+
+pub fn Walk.could_be_in_buffers(self) -> Bool {
+  claim if result { @is_bounded() }
+
+  for operand in 0..n {
+    invariant every k in 0..operand { @layout(k).is_bounded() }
+
+    layout = @layout(operand)
+    if layout.is_empty() or not layout.is_inside(1, 1 << 56) { return false }
   }
 
   true

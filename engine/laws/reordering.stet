@@ -175,3 +175,54 @@ pub proof fn likeness_is_bounded<n, room>(a: Walk<n, room>, b: Walk<n, room>) {
     ends_are_within(b.shape(), b.steps(k), low - b.starts[k], high - b.starts[k])
   }
 }
+
+// Each position of `b` is one of `a`'s, in the pass `pass` of its outermost loop.
+proof fn pass_is_covered<n, room>(a: Walk<n, room>, b: Walk<n, room>, pass: Int) {
+  require a.depth == b.depth + 1, 0 <= pass < a.lengths[0], b.shape() == a.shape()[1..]
+  require every k in 0..n {
+    b.steps(k) == a.steps(k)[1..] and b.starts[k] == a.starts[k] + pass * a.strides[k][0]
+  }
+
+  claim a.covers(b)
+
+  prove every at: Position {
+    if b.has(at.indexes) { a.repeats(b, at.indexes) }
+  } by {
+    own = Position { indexes: [pass] + at.indexes }
+    prove own.indexes[1..] == at.indexes
+    prove if b.has(at.indexes) {
+      a.has(own.indexes)
+        and every k in 0..n { a.address(k, own.indexes) == b.address(k, at.indexes) }
+    }
+  }
+}
+
+// The same for several passes, from `first` on.
+pub proof fn passes_are_covered<n, room>(a: Walk<n, room>, b: Walk<n, room>, first: Int) {
+  require a.depth == b.depth > 0, b.strides == a.strides, b.shape()[1..] == a.shape()[1..]
+  require 0 <= first <= a.lengths[0] - b.lengths[0]
+  require every k in 0..n { b.starts[k] == a.starts[k] + first * a.strides[k][0] }
+
+  claim a.covers(b)
+
+  prove every at: Position {
+    if b.has(at.indexes) { a.repeats(b, at.indexes) }
+  } by {
+    if b.has(at.indexes) {
+      own = Position { indexes: [first + at.indexes[0]] + at.indexes[1..] }
+      prove own.indexes[1..] == at.indexes[1..]
+      prove a.has(own.indexes)
+      prove every k in 0..n { a.address(k, own.indexes) == b.address(k, at.indexes) }
+    }
+  }
+}
+
+pub proof fn covering_carries<n, room>(a: Walk<n, room>, b: Walk<n, room>, c: Walk<n, room>) {
+  require a.covers(b), b.covers(c)
+  claim a.covers(c)
+}
+
+pub proof fn likeness_covers<n, room>(a: Walk<n, room>, b: Walk<n, room>) {
+  require b == a or b.is_like(a)
+  claim a.covers(b)
+}
