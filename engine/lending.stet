@@ -186,12 +186,14 @@ fn Sweep.write_in_stripes(
 }
 
 // Cuts slices of `size` bytes from the front, and a last one that has the rest. Any may be empty.
-inline fn in_eight(
+fn in_eight(
   edit bytes: [u8],
   size: Size,
   use: fn(edit [u8], edit [u8], edit [u8], edit [u8], edit [u8], edit [u8], edit [u8], edit [u8]),
 ) {
-  [a, b, c, d, e, f, g] = arrays.map([1, 2, 3, 4, 5, 6, 7], count => min(count * size, bytes.size))
+  end = bytes.size
+  (a, b, c, d) = (min(size, end), min(2 * size, end), min(3 * size, end), min(4 * size, end))
+  (e, f, g) = (min(5 * size, end), min(6 * size, end), min(7 * size, end))
   use(
     edit bytes[..a],
     edit bytes[a..b],

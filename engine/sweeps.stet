@@ -3,7 +3,6 @@
 
 part lending, stripes, laws/slicing, laws/striping
 
-import arrays
 import parallel
 import ./blocks { Block, Shape }
 import ./cuts { Cut, Sizes }
