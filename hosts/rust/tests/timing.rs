@@ -1,6 +1,8 @@
-//! Compares the time that a call takes to name an overflow with the time that it takes to succeed.
+//! Compares the time that a call takes to name an overflow with the time that it takes to succeed,
+//! and the time to sum a column-major array with what README.md says of it.
 
-use simulator::{minus, plus, Layout, Number};
+use simulator::{bytes_mut, minus, plus, Layout, Number};
+use std::ops::RangeInclusive;
 use std::time::{Duration, Instant};
 use stet_strided::borrowed::{add, convert, divide, multiply, reduce, weighted_sum};
 use stet_strided::borrowed::{BufferRef, InputRef};
@@ -125,4 +127,42 @@ fn so_is_an_overflow_in_any_call_however_its_axes_lie_in_memory() {
             check_every_call(shape, order, shape.map(|length| length * 2 / 3));
         }
     }
+}
+
+/// The range that README.md gives for a column-major sum, in times as long as a row-major one.
+fn promised_times() -> RangeInclusive<f64> {
+    let readme = include_str!("../../../README.md");
+    let (_, section) = readme.split_once("**A column-major sum").expect("README.md gives a range");
+    let (range, _) = section.split_once(" times as long").unwrap();
+    let (least, most) = range.rsplit_once("from ").unwrap().1.split_once(" to ").unwrap();
+    least.parse().unwrap()..=most.parse().unwrap()
+}
+
+/// Sums a grid of `f32` ones in both orders. A busy machine may hold up either, so this tries again.
+fn check_column_major_sum(side: usize, axes: usize) {
+    let (shape, all): (Vec<usize>, Vec<usize>) = (0..axes).map(|axis| (side, axis)).unzip();
+    let by_columns: Vec<i64> = (0..axes as u32).map(|axis| side.pow(axis) as i64).collect();
+    let by_rows: Vec<i64> = by_columns.iter().rev().copied().collect();
+    let (ones, one) = (vec![1f32; side.pow(axes as u32)], Layout::new::<f32>(0, &[], &[]));
+    let seconds = |strides: &[i64]| {
+        let (grid, mut total) = (Layout::new::<f32>(0, &shape, strides), [0f32]);
+        let out = bytes_mut(&mut total);
+        let (time, outcome) =
+            timed(|| reduce(out, &one.view(), &grid.of(&ones), Reduction::Sum, &all));
+        assert!(outcome.is_ok() && total[0] == ones.len() as f32);
+        time.as_secs_f64()
+    };
+
+    let mut seen = vec![];
+    let is_within = (0..3).any(|_| {
+        let times = seconds(&by_columns) / seconds(&by_rows);
+        seen.push(times);
+        promised_times().contains(&times)
+    });
+    assert!(is_within, "{shape:?} took {seen:?} times as long");
+}
+
+#[test]
+fn a_column_major_grid_with_sides_of_512_is_summed_in_the_time_that_is_promised() {
+    check_column_major_sum(512, 3);
 }
