@@ -31,7 +31,7 @@ None.
 - The only orders that are tried for an overlap are by rising and by falling address in the output.
 - Overlap is examined before any value is read, so an unsafe call is refused whether or not it would overflow.
 - An integer sum or product overflows only if its final value does. So 127 + 1 - 1 fits an i8, and a product that has a zero is zero.
-- Float sums and products are worked out in f64, in the row-major order of the reduced axes, and are then rounded once to the output's type. That holds in any layout, though summing all of a large column-major array then takes about ten times as long as a row-major one.
+- Float sums and products are worked out in f64, in the row-major order of the reduced axes, and are then rounded once to the output's type. That holds in any layout, even one that it makes many times slower. README.md gives the range for a column-major array, and its worst sizes.
 - The sum of no elements is 0, and their product is 1. Their min or max is refused, unless the output is empty too.
 - Floats never overflow. They round to the nearest, and may become infinite.
 - A min or a max is NaN if any element is, and counts -0.0 as less than 0.0.

@@ -194,3 +194,10 @@ A sum is quickest when its inputs are floats of the output's type, and each weig
 That times the library beside plain, unchecked Rust loops on one thread, with 16 million elements. On four cores it takes 0.1 to 0.7 times as long as the loop. With 40,000 elements, which stay in the cache and on one core, floats take about as long as the loop or less. Integer adds and multiplies there take up to about twice as long, because they go over their inputs once for overflow before they write. Integers are divided one at a time, at about the plain loop's speed, or up to about twice its time on one core where the arrays don't fit the cache.
 
 A small add or multiply has a fixed cost of about 0.15 microseconds, and other calls of 0.2 to 0.5. A weighted sum's is from 0.6 with two terms to 5 with 32. A float sum or product takes each answer's terms in order, so one that has only a few answers uses one core.
+
+**A column-major sum of floats is slow,** since it takes its terms in row-major order too. With up to five axes, summing a whole array takes from 1 to 30 times as long as if it were row-major, and 4 to 20 times is usual once it has outgrown the cache. The worst sizes are large ones whose sides are multiples of a high power of two, such as 384, 512 or 640, because successive terms then compete for the same places in the cache. Two dozen short axes can take 60 times as long. If the order of the terms doesn't matter to you, give the view's axes in reverse, which makes it row-major.
+
+| Side of a grid of `f32` with three axes | 100 | 250 | 256 | 500 | 512 | 640 |
+|-|-|-|-|-|-|-|
+| Row-major, in milliseconds | 2 | 17 | 17 | 200 | 200 | 450 |
+| Column-major | 2 | 93 | 150 | 1,000 | 3,300 | 6,400 |
