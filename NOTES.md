@@ -1,7 +1,7 @@
 # Notes
 
 ## Open questions
-None.
+- **May a shared call take a little longer on one thread?** The ticket on sharing says that no call gets slower, and also that a transpose into a few long rows is shared. With four rows or more, that takes one more copy of each answer, and the library can't tell how many threads it has. For now such a call is shared. It's about three times as quick on four cores. On one, it takes from as long as before to a fifth longer, or a third if it fits in the cache. Where it would take nearly twice as long, it's left as it was, and that's README.md's limit on 8- and 16-bit elements.
 
 ## Rules that must always hold
 1. No output depends on an input value that the same call has already overwritten, whichever input or weight reads it. A call that can't be shown safe is refused.
@@ -14,6 +14,7 @@ None.
 8. A quotient is the left input over the right, whichever is stretched, reversed or in the output's buffer. A float is rounded to the nearest of the output's type, and an integer toward zero.
 9. An integer division that has a zero divisor writes nothing, and names the first position that has no answer. A float's zero divisor is no failure.
 10. A signed type's least value over -1 is an overflow, and writes nothing. A division that has both that and a zero divisor names whichever comes first in row-major order, with its own reason.
+11. Threads that share a call never write the same byte, nor one that another has still to read.
 
 ## Other rules
 - Strides are in bytes, so that a view can be one field of an array of structs.
@@ -23,7 +24,7 @@ None.
 - Converting a float to an integer truncates toward zero. A NaN, or a result outside the integer's range, is an overflow.
 - The first overflow is the first in the row-major order of the output's shape, whatever order the loops run in.
 - A thread with less than 384 KB of stack may be refused, even for a small call.
-- A large call uses all the cores, unless the caller limits its threads.
+- A large call uses all the cores, whichever of its output's axes is the long one, unless the caller limits its threads or README.md makes an exception under Threads. An output that has no long axis at all may use fewer.
 - A view may have any number of axes, and up to 2^63 - 1 elements. An offset or a length over 2^56 is rejected by the crate as an invalid argument.
 - An empty view touches nothing, so its offset and strides aren't checked. Nor is the stride of an axis of length one. An empty output's shapes and types are still checked.
 - An input may have more axes than the output, if the extra ones are leading and of length one.

@@ -51,7 +51,7 @@ Anything else is refused as `UnsafeOverlap`, such as reversing or transposing an
 
 **Overflow.** Every integer answer is exact. If one doesn't fit the output's type, the call fails with `Overflow` and the first such position, in row-major order. Finding that usually takes a few times as long as the call would have, or about twenty where bytes are interleaved along a short axis.
 
-**Threads.** A call on more than about half a megabyte is shared among the cores, and its answers don't depend on how many there are. But a shift, or any call whose inputs lie among other rows of its output, writes on one core. To use fewer, make it inside `stet::Limits::new().loop_threads(n).run(…)`, or set `STET_CORES`.
+**Threads.** A call on more than about half a megabyte, or a megabyte for `reduce`, is shared among the cores, whichever of its output's axes is the long one. Its answers don't depend on how many there are. But a shift, or any call whose inputs lie among other rows of its output, writes on one core, and so does a float sum or product with few answers. There's one other limit: **transposing 8- or 16-bit elements into more than 64 rows uses about one core for every 200 rows.** To use fewer cores, make the call inside `stet::Limits::new().loop_threads(n).run(…)`, or set `STET_CORES`.
 
 **Memory.** A call's scratch space is on the stack, however long its axes are. So call from a thread that has 384 KB of stack left, as Rust's do by default. With less, the call may be refused as `TooDeep` before it begins. Of the heap, 32 KB is enough for a call of up to 64 axes, on any number of threads. Both figures cover 32 weighted terms. A lower `Limits::memory` may stop it as `TooLarge`, but only before it has written anything, so it's safe to try again. Don't build with `--cancelable`, since a time limit could stop a call partway.
 
@@ -134,6 +134,7 @@ A call first makes a *plan*, which is its loops and the order to run them in. It
 - Each position is in exactly one tile, at the right addresses, and no tile is larger than it's allowed to be.
 - Where an overlap needs an order, the tiles are taken one at a time, once each, in that order.
 - When threads share the writing, each has the right addresses, and none touches bytes that another may write. Sharing out the search for overflow, or the terms of a reduction, is only tested.
+- That includes a call that's cut along an inner axis, or into *stripes*, which are the same stretch of several rows. That a stripe is handed each row's own bytes, and copies its answers to them, is only tested.
 
 **Integers**
 - In each integer type, adding or multiplying two numbers gives the exact answer if it fits, and reports an overflow if it doesn't. So does converting a 64-bit integer to any integer type.
@@ -151,12 +152,16 @@ A call first makes a *plan*, which is its loops and the order to run them in. It
 - **The rest of the arithmetic:** every min and max, and all work on floats, including converting one to an integer and noticing that it doesn't fit.
 - **Naming a failure:** which position comes first, and whether it's an overflow or a zero divisor.
 - **What one step hands the next:** that a plan is carried out on the buffers that it was made for, with the operation and the element types that you asked for and a division's inputs the right way round, and that the threads are given just the plan's work.
-- **That nothing is left out** where the order doesn't matter: that every tile is searched and written.
+- **That nothing is left out** where the order doesn't matter: that every tile is searched and written, and only once however the work is cut.
 - **Which overlaps are accepted.** The proofs would allow more refusals. The tests expect a refusal just when the rule under Overlap gives one.
 
 All of that is compared with a plain model on drawn views. The built crate is compared with a model in Rust, on one thread and on several. Every access to a buffer is also checked at run time, so a bug there would stop the call with a `CallError`, perhaps with the output partly written.
 
 **Limits on memory and stack** are tested on the built crate, since no claim can cover the runtime's threads. Large calls are made under limits from a byte to a megabyte, alone and competing for the cores, and on threads with small stacks. They've been run on up to four cores, so the figure for more rests on what the runtime takes for each thread.
+
+**Keeping the cores busy** is tested on four of them, for each kind of call and each place of the long axis. With more, a call that already keeps four busy may leave others idle.
+
+**The time of a column-major sum** is compared with the range under Speed.
 
 **The time to name an overflow** is compared with the time to succeed, for each kind of call and each order of three axes in memory.
 
@@ -192,6 +197,17 @@ A sum is quickest when its inputs are floats of the output's type, and each weig
     cargo run --release --manifest-path hosts/rust/Cargo.toml --bin bench
 
 That times the library beside plain, unchecked Rust loops on one thread, with 16 million elements. On four cores it takes 0.1 to 0.7 times as long as the loop. With 40,000 elements, which stay in the cache and on one core, floats take about as long as the loop or less. Integer adds and multiplies there take up to about twice as long, because they go over their inputs once for overflow before they write. Integers are divided one at a time, at about the plain loop's speed, or up to about twice its time on one core where the arrays don't fit the cache.
+
+These calls have a few long rows of `f64` as their output. The times are in milliseconds.
+
+| Call | One core | Four cores |
+|-|-|-|
+| Forces over masses, from records of eight into [3, 4000000] | 65 | 18 |
+| Adding fields of records into [16, 1000000] | 43 | 12 |
+| Transposing into [32, 1000000] | 43 | 14 |
+| A dense [2, 8000000] over one row | 36 | 10 |
+
+Where an input is transposed into four rows or more, sharing them takes one more copy of each answer. That adds about a tenth to the time on one core, or up to a third if the arrays fit in the cache.
 
 A small add or multiply has a fixed cost of about 0.15 microseconds, and other calls of 0.2 to 0.5. A weighted sum's is from 0.6 with two terms to 5 with 32. A float sum or product takes each answer's terms in order, so one that has only a few answers uses one core.
 
