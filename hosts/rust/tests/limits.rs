@@ -55,6 +55,20 @@ fn adding_a_transposed_array_in_place_is_all_or_nothing() {
 }
 
 #[test]
+fn so_is_a_call_into_a_few_long_rows_however_it_is_cut() {
+    // The rows are cut into stripes or one by one. Where an input is the output's other field, the
+    // threads run loops inside loops.
+    let (columns, other) = (300_000, numbers(8 * 300_000));
+    for (rows, by, field) in [(6, [1, 8], 0), (3, [1, 8], 1), (2, [0, 1], 0), (2, [0, 1], 1)] {
+        let at = |first| Layout::new::<f64>(first, &[rows, columns], &[2 * columns as i64, 2]);
+        let (output, own, input) = (at(0), at(field), Layout::new::<f64>(0, &[rows, columns], &by));
+        let call = |out: &mut [u8]| add(out, &output.view(), &own.in_place(), &input.of(&other));
+        check_limits(2 * rows * columns, call);
+        check_stacks(16 * rows * columns, call);
+    }
+}
+
+#[test]
 fn so_is_gathering_both_inputs() {
     let (dense, turned, other) = (square([SIDE, 1]), square([1, SIDE]), numbers(SIDE * SIDE));
     let input = turned.of(&other);
