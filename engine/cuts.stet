@@ -60,7 +60,6 @@ pub fn Cut.section<n, room>(self, walk: Walk<n, room>, number: Int) -> Walk<n, r
     spec wider = section
     section.keep_passes(0, rest * crossing.rows, crossing.rows)
     proof passes_are_covered(wider, section, rest * crossing.rows)
-    proof covering_carries(walk, wider, section)
   }
 
   section

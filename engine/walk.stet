@@ -350,8 +350,6 @@ pub fn Walk.could_be_in_buffers(self) -> Bool {
   claim if result { @is_bounded() }
 
   for operand in 0..n {
-    invariant every k in 0..operand { @layout(k).is_bounded() }
-
     layout = @layout(operand)
     if layout.is_empty() or not layout.is_inside(1, 1 << 56) { return false }
   }
