@@ -24,7 +24,7 @@
 - Converting a float to an integer truncates toward zero. A NaN, or a result outside the integer's range, is an overflow.
 - The first overflow is the first in the row-major order of the output's shape, whatever order the loops run in.
 - A thread with less than 384 KB of stack may be refused, even for a small call.
-- A large call uses all the cores, whichever of its output's axes is the long one, unless the caller limits its threads or README.md makes an exception under Threads. An output that has no long axis at all may use fewer.
+- A large call that has a long axis uses all the cores, whichever axis that is, unless the caller limits its threads or README.md makes an exception under Threads.
 - A view may have any number of axes, and up to 2^63 - 1 elements. An offset or a length over 2^56 is rejected by the crate as an invalid argument.
 - An empty view touches nothing, so its offset and strides aren't checked. Nor is the stride of an axis of length one. An empty output's shapes and types are still checked.
 - An input may have more axes than the output, if the extra ones are leading and of length one.

@@ -51,7 +51,7 @@ Anything else is refused as `UnsafeOverlap`, such as reversing or transposing an
 
 **Overflow.** Every integer answer is exact. If one doesn't fit the output's type, the call fails with `Overflow` and the first such position, in row-major order. Finding that usually takes a few times as long as the call would have, or about twenty where bytes are interleaved along a short axis.
 
-**Threads.** A call on more than about half a megabyte, or a megabyte for `reduce`, is shared among the cores, whichever of its output's axes is the long one. Its answers don't depend on how many there are. But a shift, or any call whose inputs lie among other rows of its output, writes on one core, and so does a float sum or product with few answers. There's one other limit: **transposing 8- or 16-bit elements into more than 64 rows uses about one core for every 200 rows.** To use fewer cores, make the call inside `stet::Limits::new().loop_threads(n).run(…)`, or set `STET_CORES`.
+**Threads.** A call on more than about half a megabyte, or a megabyte for `reduce`, is shared among all the cores if it has a long axis, whichever that is. Its answers don't depend on how many there are. But a shift, or any call whose inputs lie among other rows of its output, writes on one core, and so does a float sum or product with few answers. There's one other limit: **transposing 8- or 16-bit elements into more than 64 rows uses about one core for every 200 rows.** To use fewer cores, make the call inside `stet::Limits::new().loop_threads(n).run(…)`, or set `STET_CORES`.
 
 **Memory.** A call's scratch space is on the stack, however long its axes are. So call from a thread that has 384 KB of stack left, as Rust's do by default. With less, the call may be refused as `TooDeep` before it begins. Of the heap, 32 KB is enough for a call of up to 64 axes, on any number of threads. Both figures cover 32 weighted terms. A lower `Limits::memory` may stop it as `TooLarge`, but only before it has written anything, so it's safe to try again. Don't build with `--cancelable`, since a time limit could stop a call partway.
 
