@@ -161,7 +161,7 @@ All of that is compared with a plain model on drawn views. The built crate is co
 
 **Keeping the cores busy** is tested on four of them, for each kind of call and each place of the long axis. With more, a call that already keeps four busy may leave others idle.
 
-**The time of a column-major sum** is compared with the range under Speed.
+**The time of a column-major sum** is compared with the range under Speed. `slow/times.sh` tries more shapes for this and for the cores.
 
 **The time to name an overflow** is compared with the time to succeed, for each kind of call and each order of three axes in memory.
 

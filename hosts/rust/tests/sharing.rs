@@ -167,11 +167,11 @@ fn idle_calls<T: Number + From<u8>>(shape: &[usize], strides: &[i64]) -> Vec<Str
         .collect()
 }
 
-#[test]
-fn any_large_call_is_shared_whichever_of_its_axes_is_the_long_one() {
+/// Tries each set of short axes with a long one in every place.
+fn check_beside_a_long_axis(short_axes: &[&[usize]]) {
     let _cores = take_the_cores();
     let mut idle = vec![];
-    for short in [&[2][..], &[3], &[16], &[64], &[2, 3], &[3, 2, 2]] {
+    for short in short_axes {
         for long_axis in 0..=short.len() {
             let mut shape = short.to_vec();
             shape.insert(long_axis, 1_500_000 / short.iter().product::<usize>());
@@ -185,6 +185,17 @@ fn any_large_call_is_shared_whichever_of_its_axes_is_the_long_one() {
         }
     }
     assert!(idle.is_empty(), "{} calls leave cores idle: {idle:#?}", idle.len());
+}
+
+#[test]
+fn any_large_call_is_shared_whichever_of_its_axes_is_the_long_one() {
+    check_beside_a_long_axis(&[&[3], &[64]]);
+}
+
+#[test]
+#[ignore = "slow/times.sh runs this"]
+fn so_is_one_that_has_other_short_axes() {
+    check_beside_a_long_axis(&[&[2], &[16], &[2, 3], &[3, 2, 2]]);
 }
 
 #[test]

@@ -168,6 +168,7 @@ fn a_column_major_grid_with_sides_of_512_is_summed_in_the_time_that_is_promised(
 }
 
 #[test]
+#[ignore = "slow/times.sh runs this"]
 fn so_are_grids_of_other_sizes_and_numbers_of_axes() {
     for (side, axes) in [(4000, 2), (4096, 2), (250, 3), (256, 3), (384, 3), (64, 4), (32, 5)] {
         check_column_major_sum(side, axes);
