@@ -71,6 +71,13 @@ test "an overlap with no safe order is refused" {
   expect data == counting(5)
 }
 
+test "an output whose axes don't nest is refused, even if its elements miss each other" {
+  var data = counting(8)
+  woven = at(0, [2, 3], [3, 2])
+  expect convert(edit data, woven, given([9], lone(:u8))) fails :output_overlaps_itself
+  expect data == counting(8)
+}
+
 test "the first overflow is in the order of the shape, and not of memory" {
   var data: List<u8> = [1, 200, 200, 1]
   transposed = at(0, [2, 2], [1, 2])
@@ -163,6 +170,15 @@ test "a sum overflows by its answer, in the output's type" {
   expect out == [9, 9]
   reduce(edit out, at(0, [2], [1]), rows, :sum, [1])
   expect out == [127, 128]
+}
+
+test "a product of f32s is only rounded at the end" {
+  (huge, tiny) = (F64(2.0).powi(100), F64(2.0).powi(-100))
+  factors = reals(:f32, [huge, huge, tiny, tiny])
+  (count, product) = each((4, 1.0), (2, F64.infinity()))
+  var out = reals(:f32, [9.0])
+  reduce(edit out, lone(:f32), given(factors, of(:f32, at(0, [count], [4]))), :product, [0])
+  expect out == reals(:f32, [product])
 }
 
 test "no elements have a sum and a product, but no least" {

@@ -1,9 +1,10 @@
 //! Compares the built library, with its vector code and full-sized tiles, with Rust's arithmetic.
 
-use simulator::{bytes_mut, Layout, Number};
+use simulator::{bytes, bytes_mut, Layout, Number};
 use std::fmt::Debug;
 use stet_strided::borrowed::{add, convert, divide, multiply, reduce, InputRef, ViewRef};
-use stet_strided::{stet, Argument, Problem, Reduction};
+use stet_strided::stet::{self, ErrorKind};
+use stet_strided::{Argument, Buffer, Element, Input, Problem, Reduction, View};
 
 /// More than two tiles, and not a whole number of vectors.
 const COUNT: usize = 2_503;
@@ -253,6 +254,30 @@ fn a_view_that_leaves_its_buffer_is_refused() {
     let row = Layout::new::<i32>(0, &[3], &[1]);
     let got = add(bytes_mut(&mut [0; 3]), &row.view(), &row.in_place(), &row.of(&[1, 2]));
     assert_eq!(outcome(got), Err(Problem::OutOfBounds(Argument::Right)));
+}
+
+#[test]
+fn an_offset_is_out_of_bounds_up_to_2_to_the_56_and_invalid_beyond() {
+    let (number, mut out) = (|offset| Layout::new::<u8>(offset, &[], &[]), [7]);
+    let mut convert_from = |at| convert(&mut out, &number(0).view(), &number(at).of(&[1u8]));
+    assert_eq!(outcome(convert_from(1 << 56)), Err(Problem::OutOfBounds(Argument::Input)));
+    let got = convert_from((1 << 56) + 1);
+    assert!(matches!(got, Err(stet::Error::Call(stop)) if stop.kind == ErrorKind::InvalidArgument));
+    assert_eq!(out, [7]);
+}
+
+#[test]
+fn the_divide_at_the_root_takes_inputs_that_own_their_buffers() {
+    let pair = View { element: Element::I16, offset: 0, shape: vec![2], strides: vec![2] };
+    let input = |buffer| Input { buffer, view: pair.clone() };
+    let mut data = [1000i16, -1000];
+    let zero_divisor = Err(Problem::ZeroDivisor(vec![1]));
+    for (divisors, wanted) in [([256i16, -256], Ok(())), ([256, 0], zero_divisor)] {
+        let right = input(Buffer::Separate(bytes(&divisors).to_vec()));
+        let left = input(Buffer::SameAsOutput);
+        let got = stet_strided::divide(bytes_mut(&mut data), &pair, &left, &right);
+        assert_eq!((outcome(got), data), (wanted, [3, 3]));
+    }
 }
 
 #[test]

@@ -114,6 +114,25 @@ fn elements_of_every_size_move_between_layouts() {
 }
 
 #[test]
+fn bytes_are_transposed_into_64_or_65_padded_rows_that_run_backward() {
+    // The first is the most rows that are cut into stripes.
+    for rows in [64, 65] {
+        let (columns, pitch) = (20_000, 20_001);
+        let source: Vec<u8> = (0..rows * columns).map(|k| (k % 251) as u8).collect();
+        let input = Layout::new::<u8>(0, &[rows, columns], &[1, rows as i64]);
+        let output = Layout::new::<u8>((rows - 1) * pitch, &[rows, columns], &[-(pitch as i64), 1]);
+        let row = |r| (0..columns).map(move |c| ((r + rows * c) % 251) as u8).chain([255]);
+        let expected: Vec<u8> = (0..rows).rev().flat_map(row).collect();
+        for threads in 1..=4 {
+            let mut out = vec![255; rows * pitch];
+            let limits = stet::Limits::new().loop_threads(threads);
+            limits.run(|| convert(&mut out, &output.view(), &input.of(&source))).unwrap();
+            assert!(out == expected, "{rows} rows on {threads} threads");
+        }
+    }
+}
+
+#[test]
 fn threads_read_inputs_that_lie_on_both_sides_of_the_output() {
     let count = 1_000_003;
     let third = |n| Layout::new::<i64>(n * count, &[count], &[1]);

@@ -226,6 +226,14 @@ fn nor_does_naming_its_overflow() {
     check_stacks(8 * TALL, call);
 }
 
+/// Expects the call to succeed with just the stack and the heap that README.md promises are enough.
+fn within_the_limits(threads: usize, call: impl FnOnce() -> Outcome + Send) {
+    let limited = || stet::Limits::new().memory(32 << 10).loop_threads(threads).run(call).unwrap();
+    std::thread::scope(|scope| {
+        std::thread::Builder::new().stack_size(384 << 10).spawn_scoped(scope, limited).unwrap();
+    });
+}
+
 #[test]
 fn a_heat_step_is_the_same_on_any_threads_and_within_the_limits() {
     let place = |at: usize| [at / (130 * 130), at / 130 % 130, at % 130];
@@ -243,14 +251,28 @@ fn a_heat_step_is_the_same_on_any_threads_and_within_the_limits() {
     terms.push(minus(middle.of(&grid), one.of(&[6.0])));
     for threads in [1, 64] {
         let mut next = vec![-1.0; grid.len()];
-        std::thread::scope(|scope| {
-            let call = || {
-                let limits = stet::Limits::new().memory(32 << 10).loop_threads(threads);
-                limits.run(|| weighted_sum(bytes_mut(&mut next), &middle.view(), &terms)).unwrap()
-            };
-            std::thread::Builder::new().stack_size(384 << 10).spawn_scoped(scope, call).unwrap();
-        });
+        within_the_limits(threads, || weighted_sum(bytes_mut(&mut next), &middle.view(), &terms));
         assert!(next == expected);
+    }
+}
+
+#[test]
+fn a_sum_of_32_weighted_terms_in_stripes_is_the_same_on_any_threads_and_within_the_limits() {
+    let (rows, columns) = (5, 100_000);
+    let records: Vec<i32> = (0..16 * columns).map(|at| (at % 16 + at / 16) as i32).collect();
+    let fields = Layout::new::<i32>(0, &[rows, columns], &[1, 16]);
+    let output = Layout::new::<i32>(0, &[rows, columns], &[columns as i64, 1]);
+    let number = Layout::new::<i32>(0, &[], &[]);
+    let mut terms = vec![plus(fields.of(&records), number.of(&[2])); 16];
+    terms.extend(vec![minus(fields.of(&records), number.of(&[2])); 15]);
+    terms.push(minus(output.in_place(), number.of(&[2])));
+
+    let answer = |at| 2 * (at / columns + at % columns) as i32 - 14;
+    let expected: Vec<i32> = (0..rows * columns).map(answer).collect();
+    for threads in 1..=4 {
+        let mut out = vec![7; rows * columns];
+        within_the_limits(threads, || weighted_sum(bytes_mut(&mut out), &output.view(), &terms));
+        assert!(out == expected, "on {threads} threads");
     }
 }
 
