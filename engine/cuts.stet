@@ -101,8 +101,8 @@ pub fn sharing<n, room>(walk: Walk<n, room>, sizes: Sizes, is_clear: Bool) -> Sh
   if is_brief and first.pieces(walk) > 1 { :whole } else { :nested(second) }
 }
 
-// A thread can be lent a slice of this many rows.
-const most_rows = 64
+// A thread can be lent a slice of this many rows, since lending.stet has a name for each.
+pub const most_rows = 64
 
 // Each row of a stripe's tile has a cost of its own, which needs this many elements to be worth it.
 const shortest_row = 32

@@ -37,6 +37,48 @@ fn Sweep.keeps_to_stripes(self, window: Span) -> Bool {
   })
 }
 
+// The output's buffer is given as a window, and what's before and after it. A stripe has `passes`
+// passes of loop 1.
+fn Sweep.write_in_stripes(
+  self,
+  before: [u8],
+  edit window: [u8],
+  after: [u8],
+  passes: Size,
+  write: pure fn(edit Scratch, edit [u8], Tile<n>, [Buffer; n]),
+) {
+  // `stripes_are_lent` needs these.
+  proved require is_window(@walk, @buffers, @reaches, before.size, before.size + window.size)
+  proved require @is_striped(before.size, before.size + window.size)
+
+  moved = @moved(before, window.size, after)
+  stripes = Stripes {
+    moved,
+    passes,
+    count: @walk.lengths[1].ceil_div(passes),
+    pitch: @walk.strides[0][0],
+    slice_size: passes * @walk.strides[0][1],
+  }
+
+  @lend_rows(edit window, stripes, write)
+}
+
+// There are `count` stripes, of `passes` passes each. In the window, the rows begin `pitch` bytes
+// apart, and a stripe has `slice_size` bytes of each, or what's left of it.
+data Stripes<n> { moved: read Moved<n>, passes: Size, count: Int, pitch: Size, slice_size: Size }
+
+// `lend` passes the stripe's slice of one row to a function.
+inline fn Sweep.write_stripe(
+  self,
+  stripes: Stripes<n>,
+  number: Int,
+  write: pure fn(edit Scratch, edit [u8], Tile<n>, [Buffer; n]),
+  lend: fn(Row, fn(edit [u8])),
+) {
+  walk = @stripe(stripes.moved, number * stripes.passes, stripes.passes)
+  Sweep { ..self, walk, buffers: stripes.moved.buffers }.write_by_rows(write, lend)
+}
+
 // Some passes of loop 1. An address in the window counts from the stripe's slice of its own row.
 fn Sweep.stripe(self, moved: Moved<n>, first: Size, passes: Size) -> Walk<n, room> {
   claim @has_stripe(moved, result, first, passes)
@@ -57,12 +99,12 @@ fn Sweep.stripe(self, moved: Moved<n>, first: Size, passes: Size) -> Walk<n, roo
 // A tile that's set aside has about this many bytes in each row, and at least 16 times that in all.
 const aside_row = 512
 
-// `lend` passes one row's slice to a function. The inner loops write to just one slice. So they're
-// either given a row of a tile at a time, or write the whole tile aside, to be copied out by rows.
-inline fn Sweep.write_stripe(
+// The inner loops write to just one slice. So they're either given a row of a tile at a time, or
+// write the whole tile aside, to be copied out by rows.
+inline fn Sweep.write_by_rows(
   self,
   write: pure fn(edit Scratch, edit [u8], Tile<n>, [Buffer; n]),
-  lend: fn(Size, fn(edit [u8])),
+  lend: fn(Row, fn(edit [u8])),
 ) {
   (rows, size, is_set_aside) = (@walk.lengths[0], @reaches[0].high + 1, @is_set_aside())
   most = if is_set_aside { min(@most, max(rows, 16) * aside_row / size) } else { @most }

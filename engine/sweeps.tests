@@ -125,7 +125,7 @@ test "so does a reduction" {
 }
 
 test "each of a stripe's rows is written to its own slice, however many there are" {
-  (rows, columns) = (each(1, 2, 8, 9, 63, 64), 1300)
+  (rows, columns) = (each(1, 2, 8, 9, 63, cuts.most_rows), 1300)
   fields = numbers(64 * columns)
   var walk = Walk<2, 4> { starts: [5, 0], depth: 2, lengths: [rows, columns, 0, 0] }
   walk.strides = [[columns + 1, 1, 0, 0], [1, 64, 0, 0]]
