@@ -8,7 +8,7 @@ import ./walk { Walk, covering_carries, likeness_covers, passes_are_covered }
 pub data Sizes { most: Size, least: Size }
 
 // How many passes of the loop at `depth` make a part. A crossing loop isn't cut inside a tile.
-pub fn passes_in_a_part<n, room>(walk: Walk<n, room>, depth: Size, sizes: Sizes) -> Size {
+fn passes_in_a_part<n, room>(walk: Walk<n, room>, depth: Size, sizes: Sizes) -> Size {
   var in_a_pass = 1
   for length in walk.lengths[depth + 1..walk.depth] { in_a_pass *= length }
 
@@ -24,6 +24,10 @@ pub fn passes_in_a_part<n, room>(walk: Walk<n, room>, depth: Size, sizes: Sizes)
 // outside that. But if a crossing loop is among those, a section has several rows `across` it, and
 // each piece is a stripe of them all.
 pub data Cut { along: Size, passes: Size, across: Crossing? = none }
+
+pub fn first_cut<n, room>(walk: Walk<n, room>, sizes: Sizes) -> Cut {
+  Cut { along: 0, passes: passes_in_a_part(walk, 0, sizes) }
+}
 
 pub fn Cut.section_count<n, room>(self, walk: Walk<n, room>) -> Int {
   var count = 1
@@ -91,7 +95,7 @@ const many_pieces = 32
 // `is_clear` says that the output can be cut along any loop. If not, a second cut may turn out to
 // have no slices, and so the first is always shared.
 pub fn sharing<n, room>(walk: Walk<n, room>, sizes: Sizes, is_clear: Bool) -> Sharing {
-  first = Cut { along: 0, passes: passes_in_a_part(walk, 0, sizes) }
+  first = first_cut(walk, sizes)
   second = second_cut(walk, first, sizes) else return :whole
   if is_clear and second.pieces(walk) >= many_pieces { return :in_turn(second) }
   if first.is_even(walk) { return :whole }

@@ -6,22 +6,6 @@
 
 part of sweeps
 
-fn Sweep.share_stripes(
-  self,
-  edit out: [u8],
-  passes: Size,
-  write: pure fn(edit Scratch, edit [u8], Tile<n>, [Buffer; n]),
-) {
-  proved require @is_bounded()
-
-  if window_of(@walk, @buffers, @reaches) is some(window) and @keeps_to_stripes(window) {
-    (low, end) = (window.low, window.high + 1)
-    @write_in_stripes(out[..low], edit out[low..end], out[end..], passes, write)
-  } else {
-    @write_alone(edit out, write)
-  }
-}
-
 // Whether a row's slice of the window can be cut again, into one for each pass of loop 1.
 fn Sweep.keeps_to_stripes(self, window: Span) -> Bool {
   require n > 0, @walk.depth > 1

@@ -134,11 +134,10 @@ pub fn Sweep.write(
 
   if not @is_large { return @write_alone(edit out, write) }
 
-  passes = cuts.passes_in_a_part(@walk, 0, @sizes())
   sharing = cuts.sharing(@walk, @sizes(), @is_clear())
   if sharing is :in_turn(cut) { return @write_in_sections(edit out, cut, write) }
 
-  @share(edit out, passes, write, (part, edit slice) => {
+  @share(edit out, cuts.first_cut(@walk, @sizes()), write, (part, edit slice) => {
     if sharing is :nested(cut) {
       part.write_in_sections(edit slice, cut, write)
     } else {
@@ -177,13 +176,7 @@ fn Sweep.write_in_sections(
     if not walk.could_be_in_buffers() { panic("a section has only its sweep's addresses") }
 
     section = Sweep { ..self, walk }
-    if cut.across is none {
-      section.share(edit out, cut.passes, write, (piece, edit slice) => {
-        piece.write_alone(edit slice, write)
-      })
-    } else {
-      section.share_stripes(edit out, cut.passes, write)
-    }
+    section.share(edit out, cut, write, (piece, edit slice) => piece.write_alone(edit slice, write))
   }
 }
 
@@ -201,12 +194,13 @@ fn Sweep.write_alone(
   }
 }
 
-// Cuts the outermost loop into parts of `passes` passes. Each goes to `write_part` as a sweep of
-// its own, with its own slice of the buffer. If there are no such slices, one thread writes it all.
+// Makes the cut, in a sweep that has no loop outside it but a stripe's rows. Each part or piece
+// goes to `write_part` as a sweep of its own, with its own slice of the buffer, and each stripe is
+// lent a slice of every row. If there are no such slices, one thread writes it all.
 fn Sweep.share(
   self,
   edit out: [u8],
-  passes: Size,
+  cut: Cut,
   write: pure fn(edit Scratch, edit [u8], Tile<n>, [Buffer; n]),
   write_part: pure fn(Sweep<n, room>, edit [u8]),
 ) {
@@ -214,7 +208,13 @@ fn Sweep.share(
 
   window = window_of(@walk, @buffers, @reaches) else return @write_alone(edit out, write)
   (low, end) = (window.low, window.high + 1)
-  @write_in_parts(out[..low], edit out[low..end], out[end..], passes, write_part)
+  if cut.across is none {
+    @write_in_parts(out[..low], edit out[low..end], out[end..], cut.passes, write_part)
+  } else if @keeps_to_stripes(window) {
+    @write_in_stripes(out[..low], edit out[low..end], out[end..], cut.passes, write)
+  } else {
+    @write_alone(edit out, write)
+  }
 }
 
 // A thread is lent just its own slice of the output's buffer. So this looks for a window that can

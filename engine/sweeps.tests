@@ -3,6 +3,7 @@ import ./elementwise
 import ./model { Kind, compare, same_place, value_at }
 import ./reduction
 import ./samples { Sample }
+import ./tiles { Crossing }
 import ./values { quotient_of, sum_of }
 import ./view { Input, View }
 
@@ -131,7 +132,8 @@ test "each of a stripe's rows is written to its own slice, however many there ar
   walk.strides = [[columns + 1, 1, 0, 0], [1, 64, 0, 0]]
   sweep = Sweep.new(walk, [:same_as_output, :separate(fields)], [Span { low: 0, high: 0 }; 2], 4096)
   var out = List.filled(5 + 64 * (columns + 1), u8(0)), expected = copy out
-  sweep.share_stripes(edit out, 500, (edit _, edit bytes, tile, buffers) => {
+  cut = Cut { along: 1, passes: 500, across: Crossing { depth: 0, rows } }
+  sweep.write_in_sections(edit out, cut, (edit _, edit bytes, tile, buffers) => {
     copying.copy_block(1, tile.shape, edit bytes, tile.blocks[0], tile.source(1, buffers))
   })
 
