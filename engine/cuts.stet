@@ -1,5 +1,6 @@
 // Chooses where to cut a large walk, so that there's work for every core. The first cut is along
-// the outermost loop. If that's short, each of its parts is cut again along an inner one.
+// the outermost loop. If that's short, each of its parts is cut again along an inner one. The top
+// of sweeps.stet says what parts, sections, pieces and stripes are.
 
 import ./tiles { Crossing }
 import ./walk { Walk, covering_carries, likeness_covers, passes_are_covered }
@@ -20,7 +21,7 @@ fn passes_in_a_part<n, room>(walk: Walk<n, room>, depth: Size, sizes: Sizes) -> 
   passes
 }
 
-// The loop at `along` is cut into pieces of `passes` passes. A *section* is one pass of each loop
+// The loop at `along` is cut into pieces of `passes` passes. A section is one pass of each loop
 // outside that. But if a crossing loop is among those, a section has several rows `across` it, and
 // each piece is a stripe of them all.
 pub data Cut { along: Size, passes: Size, across: Crossing? = none }

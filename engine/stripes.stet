@@ -6,21 +6,6 @@
 
 part of sweeps
 
-// Whether a row's slice of the window can be cut again, into one for each pass of loop 1.
-fn Sweep.keeps_to_stripes(self, window: Span) -> Bool {
-  require n > 0, @walk.depth > 1
-  proved require @is_bounded()
-  claim if result { @is_striped(window.low, window.high + 1) }
-
-  stride = @walk.strides[0][1]
-  n.all_below(operand => {
-    @buffers[operand] is :separate(_)
-      or not (window.low <= @walk.starts[operand] <= window.high)
-      or (@walk.strides[operand][1] == stride
-        and span_of(@walk, operand, 2, @reaches).high < window.low + stride)
-  })
-}
-
 // The output's buffer is given as a window, and what's before and after it. A stripe has `passes`
 // passes of loop 1.
 fn Sweep.write_in_stripes(
@@ -61,23 +46,6 @@ inline fn Sweep.write_stripe(
 ) {
   walk = @stripe(stripes.moved, number * stripes.passes, stripes.passes)
   Sweep { ..self, walk, buffers: stripes.moved.buffers }.write_by_rows(write, lend)
-}
-
-// Some passes of loop 1. An address in the window counts from the stripe's slice of its own row.
-fn Sweep.stripe(self, moved: Moved<n>, first: Size, passes: Size) -> Walk<n, room> {
-  claim @has_stripe(moved, result, first, passes)
-
-  var stripe = @walk.part(1, first, passes)
-  for operand in 0..n {
-    stripe.starts[operand] = moved.starts[operand]
-    if moved.buffers[operand] is :same_as_output {
-      stripe.strides[operand][0] = 0
-    } else {
-      stripe.starts[operand] += first * @walk.strides[operand][1]
-    }
-  }
-
-  stripe
 }
 
 // A tile that's set aside has about this many bytes in each row, and at least 16 times that in all.

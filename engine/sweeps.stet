@@ -1,7 +1,29 @@
-// Goes over every tile of a walk, in any order. A large walk is cut into parts, which are shared
-// among the cores. For writing, it's cut along its outermost loop, and perhaps an inner one too.
+// Goes over every tile of a walk, in any order, and shares a large one among the cores.
+//
+// To share the writing, the walk is cut up, and so is the output's buffer. These are the walk's:
+// - A *part* is some passes of the outermost loop. Usually that's the only cut, and a thread takes
+//   a part at a time.
+// - If there would be too few parts, an inner loop is cut too, in each part or in the whole walk. A
+//   *section* is one pass of the loops outside that one, and a *piece* is some of its passes in one
+//   section. Sections are taken in turn, and the pieces of each are shared just as parts are.
+// - If an input is transposed into a few rows, a section has several rows, and a thread takes the
+//   same stretch of them all. Such a piece is a *stripe*.
+//
+// And these are the buffer's:
+// - The *window* is the run of bytes in which a walk or a section writes. Every thread may read
+//   what's before and after it.
+// - A *slice* is a run of the window that just one thread is lent. A part or a piece has one, and
+//   a stripe has one in each row.
+//
+// In a [3, 1000000] output, a part is one row. So that's also a section, and a piece is a stretch
+// of it. But if an input is transposed, the one section has all three rows, and is cut into
+// stripes.
+//
+// cuts.stet chooses the cuts, and this file makes them. windows.stet works out the addresses,
+// stripes.stet writes a stripe, and lending.stet hands it its slices. searching.stet shares the
+// search for overflow, which needs none of this.
 
-part lending, stripes, laws/slicing, laws/striping
+part lending, searching, stripes, windows, laws/slicing, laws/striping
 
 import parallel
 import ./blocks { Block, Shape }
@@ -80,50 +102,6 @@ fn Sweep.fetch(self, tile: Tile<n>, out: [u8], first: Size) {
   }
 }
 
-// Whether `fits` is true of every tile. It's given buffers that bring their own bytes. Nothing is
-// written, so a part can be any run of tiles, whatever loops they lie along.
-pub fn Sweep.all_fit(
-  self,
-  out: [u8],
-  fits: pure fn(edit Scratch, Tile<n>, [Buffer; n]) -> Bool,
-) -> Bool {
-  tiling = Tiling.in_any_order(@walk, @most)
-  count = tiling.count()
-  if not @is_large { return @tiles_fit(out, tiling, 0, count, fits) }
-
-  run = count.ceil_div(@walk.count().ceil_div(@sizes().least))
-  parts = count.ceil_div(run)
-  parallel.fold(
-    parts,
-    min(parts, most_verdicts),
-    true,
-    (edit verdict, number) => {
-      first = number * run
-      verdict = verdict and @tiles_fit(out, tiling, first, min(run, count - first), fits)
-    },
-    (edit verdict, take other) => { verdict = verdict and other },
-  )
-}
-
-// Beyond this many, parts share their verdicts, so that a call's memory doesn't grow with its size.
-const most_verdicts = 256
-
-fn Sweep.tiles_fit(
-  self,
-  out: [u8],
-  tiling: Tiling<n, room>,
-  first: Int,
-  count: Int,
-  fits: pure fn(edit Scratch, Tile<n>, [Buffer; n]) -> Bool,
-) -> Bool {
-  var scratch = Scratch {}
-  count.all_below(i => {
-    tile = tiling.tile(first + i)
-    @fetch(tile, out, 1)
-    fits(edit scratch, tile, view.resolved(@buffers, out))
-  })
-}
-
 // Passes every tile to `write`.
 pub fn Sweep.write(
   self,
@@ -144,24 +122,6 @@ pub fn Sweep.write(
       part.write_alone(edit slice, write)
     }
   })
-}
-
-// Whether nothing lies among the output's elements, so that it can be cut along any loop.
-fn Sweep.is_clear(self) -> Bool {
-  proved require @is_bounded()
-
-  written = span_of(@walk, 0, 0, @reaches)
-  n.all_below(operand => {
-    @buffers[operand] is :separate(_)
-      or @is_output(operand)
-      or not span_of(@walk, operand, 0, @reaches).meets(written)
-  })
-}
-
-fn Sweep.is_output(self, operand: Size) -> Bool {
-  @walk.starts[operand] == @walk.starts[0]
-    and @walk.strides[operand][..@walk.depth] == @walk.strides[0][..@walk.depth]
-    and @reaches[operand] == @reaches[0]
 }
 
 // Takes the sections in turn, and shares the pieces of each.
@@ -217,63 +177,6 @@ fn Sweep.share(
   }
 }
 
-// A thread is lent just its own slice of the output's buffer. So this looks for a window that can
-// be cut into a slice for each pass of the outermost loop. Each operand that shares the buffer has
-// to either keep to its pass's slice, as a field of the same record does, or stay out of the
-// window.
-fn window_of<n, room>(walk: Walk<n, room>, buffers: [Buffer; n], reaches: [Span; n]) -> Span? {
-  require n > 0, walk.depth > 0
-  proved require walk.is_bounded()
-  claim if result is some(window) {
-    is_window(walk, buffers, reaches, window.low, window.high + 1)
-  }
-
-  stride = walk.strides[0][0]
-  written = span_of(walk, 0, 0, reaches)
-  var slice = span_of(walk, 0, 1, reaches), is_within = [false; n]
-  for operand in 0..n {
-    invariant every k in 0..n {
-      if k == 0 or is_within[k] {
-        walk.strides[k][0] == stride
-          and slice.low <= lowest(walk, reaches, k, 1)
-          and highest(walk, reaches, k, 1) <= slice.high
-      }
-    }
-
-    if buffers[operand] is :separate(_) or not span_of(walk, operand, 0, reaches).meets(written) {
-      continue
-    }
-
-    if walk.strides[operand][0] != stride { return none }
-
-    touched = span_of(walk, operand, 1, reaches)
-    slice = Span { low: min(slice.low, touched.low), high: max(slice.high, touched.high) }
-    is_within[operand] = true
-  }
-
-  window = Span { low: slice.low, high: slice.high + (walk.lengths[0] - 1) * stride }
-  others_stay_out = n.all_below(operand => {
-    buffers[operand] is :separate(_)
-      or is_within[operand]
-      or not span_of(walk, operand, 0, reaches).meets(window)
-  })
-
-  if others_stay_out and slice.high - slice.low < stride { window } else { none }
-}
-
-// What an operand touches in the first pass of the loops outside `depth`.
-fn span_of<n, room>(walk: Walk<n, room>, operand: Size, depth: Size, reaches: [Span; n]) -> Span {
-  require operand < n, depth <= walk.depth
-  proved require walk.is_bounded()
-  claim result.low == lowest(walk, reaches, operand, depth)
-    and result.high == highest(walk, reaches, operand, depth)
-
-  Layout { start, lengths, strides } = walk.layout(operand)
-  proof reaches_are_bounded(lengths, strides)
-  span = Layout { start, lengths: lengths[depth..], strides: strides[depth..] }.span()
-  Span { low: span.low + reaches[operand].low, high: span.high + reaches[operand].high }
-}
-
 // The output's buffer is given as a window, and what's before and after it. A part has `passes`
 // passes of the outermost loop.
 fn Sweep.write_in_parts(
@@ -309,45 +212,4 @@ fn Sweep.write_in_parts(
 
     write_part(Sweep { ..self, walk: part, buffers: moved.buffers }, edit slice)
   })
-}
-
-// What one thread is lent of the output's buffer: what's before the window, what's after its `end`,
-// and a slice from `start` on. Its part begins with the pass `first`.
-data Loan { before: [u8], after: [u8], end: Int, first: Int, start: Int }
-
-// Each operand's first address and its buffer, once the output's has been cut in three.
-data Moved<n> { starts: [Int; n], buffers: [Buffer; n] }
-
-// Puts each operand of the output's buffer in the piece of it that it begins in.
-fn Sweep.moved(self, before: [u8], window_size: Size, after: [u8]) -> Moved<n> {
-  claim @is_moved_to(result, before, after, before.size + window_size, n)
-
-  var starts = @walk.starts, buffers = @buffers
-  for operand in 0..n {
-    if @buffers[operand] is :separate(_) { continue }
-
-    if @walk.starts[operand] < before.size {
-      buffers[operand] = :separate(before)
-    } else if @walk.starts[operand] >= before.size + window_size {
-      buffers[operand] = :separate(after)
-      starts[operand] -= before.size + window_size
-    } else {
-      starts[operand] -= before.size
-    }
-  }
-
-  Moved { starts, buffers }
-}
-
-// Some passes of the outermost loop. Addresses in the window count from the first one's slice.
-fn Sweep.part_in_slice(self, moved: Moved<n>, first: Size, passes: Size) -> Walk<n, room> {
-  claim @has_part(moved, result, first, passes) and first < @walk.lengths[0]
-
-  var part = @walk.part(0, first, passes)
-  for operand in 0..n {
-    skipped = if moved.buffers[operand] is :same_as_output { 0 } else { first }
-    part.starts[operand] = moved.starts[operand] + skipped * @walk.strides[operand][0]
-  }
-
-  part
 }

@@ -87,8 +87,8 @@ spec fn Sweep.lends_all(self, moved: Moved<n>, part: Walk<n, room>, loan: Loan, 
   }
 }
 
-// Whether `moved` has each operand's first address counted in the piece of the buffer that it
-// begins in.
+// Whether `moved` has each operand's first address counted from the start of the window, or of
+// what's before or after it, whichever it begins in.
 spec fn Sweep.is_moved_to(
   self,
   moved: Moved<n>,
