@@ -46,7 +46,7 @@ inline fn Scaled.try_write<T: Lane, size>(self, edit out: [u8]) -> Bool {
     first = Int(is_turned(@source(0), @source(1), size))
     (left, right) = (@source(first), @source(1 - first))
     (x, y) = (@scales[first], @scales[1 - first])
-    writing.write_by<T, size>(@shape, edit out, @blocks[0], left, right, (a, b) => {
+    writing.write_by<T, size>(@shape, edit out, @blocks[0], left, right, true, (a, b) => {
       T.from_float(a.convert<F64>().value * x + b.convert<F64>().value * y).value
     })
 

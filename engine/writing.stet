@@ -23,20 +23,23 @@ pub fn combine(
 ) {
   require left.is_shared() or not right.is_shared()
 
-  if operation is :divide { return divide(element, shape, edit out, target, left, right) }
-
-  // The bits of a sum or a product that fits don't depend on its sign.
   match element {
-    :i8 | :u8 => write_as<Small<u8>, 1>(operation, shape, edit out, target, left, right)
-    :i16 | :u16 => write_as<Small<u16>, 2>(operation, shape, edit out, target, left, right)
-    :i32 | :u32 => write_as<Small<u32>, 4>(operation, shape, edit out, target, left, right)
-    :i64 | :u64 => write_as<u64, 8>(operation, shape, edit out, target, left, right)
-    :f32 => write_as<F32, 4>(operation, shape, edit out, target, left, right)
-    :f64 => write_as<F64, 8>(operation, shape, edit out, target, left, right)
+    :i8 => write_as<Small<i8>, Small<u8>, 1>(operation, shape, edit out, target, left, right)
+    :i16 => write_as<Small<i16>, Small<u16>, 2>(operation, shape, edit out, target, left, right)
+    :i32 => write_as<Small<i32>, Small<u32>, 4>(operation, shape, edit out, target, left, right)
+    :i64 => write_as<Int, u64, 8>(operation, shape, edit out, target, left, right)
+    :u8 => write_as<Small<u8>, Small<u8>, 1>(operation, shape, edit out, target, left, right)
+    :u16 => write_as<Small<u16>, Small<u16>, 2>(operation, shape, edit out, target, left, right)
+    :u32 => write_as<Small<u32>, Small<u32>, 4>(operation, shape, edit out, target, left, right)
+    :u64 => write_as<u64, u64, 8>(operation, shape, edit out, target, left, right)
+    :f32 => write_as<F32, F32, 4>(operation, shape, edit out, target, left, right)
+    :f64 => write_as<F64, F64, 8>(operation, shape, edit out, target, left, right)
   }
 }
 
-inline fn write_as<T: Lane, size>(
+// The elements are Ts. The bits of a sum or a product that fits don't depend on its sign, so signed
+// integers share the loops of `Unsigned`, which for any other type is that type.
+inline fn write_as<T: Divisible, Unsigned: Lane, size>(
   operation: Operation,
   shape: Shape,
   edit out: [u8],
@@ -45,66 +48,60 @@ inline fn write_as<T: Lane, size>(
   right: Source,
 ) {
   match operation {
-    :add => write_by<T, size>(shape, edit out, target, left, right, (a, b) => a.plus(b).value)
-    :multiply => write_by<T, size>(shape, edit out, target, left, right, (a, b) => a.times(b).value)
-    :divide => panic("a quotient depends on its sign, and has loops of its own")
+    :add => add<Unsigned, size>(shape, edit out, target, left, right)
+    :multiply => multiply<Unsigned, size>(shape, edit out, target, left, right)
+    :divide => divide<T, size>(shape, edit out, target, left, right)
   }
 }
 
-fn divide(
-  element: Element,
+// Written in `write_as`, these closures would have their loops built again for each signed type.
+inline fn add<T: Lane, size>(
   shape: Shape,
   edit out: [u8],
   target: Block,
   left: Source,
   right: Source,
 ) {
-  match element {
-    :i8 => divide_integers<Small<i8>>(shape, edit out, target, left, right)
-    :i16 => divide_integers<Small<i16>>(shape, edit out, target, left, right)
-    :i32 => divide_integers<Small<i32>>(shape, edit out, target, left, right)
-    :i64 => divide_integers<Int>(shape, edit out, target, left, right)
-    :u8 => divide_integers<Small<u8>>(shape, edit out, target, left, right)
-    :u16 => divide_integers<Small<u16>>(shape, edit out, target, left, right)
-    :u32 => divide_integers<Small<u32>>(shape, edit out, target, left, right)
-    :u64 => divide_integers<u64>(shape, edit out, target, left, right)
-    :f32 => write_by<F32, 4>(shape, edit out, target, left, right, (a, b) => a.over(b))
-    :f64 => write_by<F64, 8>(shape, edit out, target, left, right, (a, b) => a.over(b))
-  }
+  write_by<T, size>(shape, edit out, target, left, right, true, (a, b) => a.plus(b).value)
 }
 
-// No vector instruction divides integers, so one loop does for every layout.
-inline fn divide_integers<T: Divisible>(
+inline fn multiply<T: Lane, size>(
   shape: Shape,
   edit out: [u8],
   target: Block,
   left: Source,
   right: Source,
 ) {
-  if right.is_shared() {
-    write_scattered<T, 2>(shape, edit out, target, left, right, (a, b) => a.over(b))
-  } else if left.is_shared() {
-    write_scattered<T, 1>(shape, edit out, target, left, right, (a, b) => a.over(b))
-  } else {
-    write_scattered<T, 0>(shape, edit out, target, left, right, (a, b) => a.over(b))
-  }
+  write_by<T, size>(shape, edit out, target, left, right, true, (a, b) => a.times(b).value)
 }
 
-// Writes `f` of each pair of elements. The right input is only shared if the left is.
+inline fn divide<T: Divisible, size>(
+  shape: Shape,
+  edit out: [u8],
+  target: Block,
+  left: Source,
+  right: Source,
+) {
+  write_by<T, size>(shape, edit out, target, left, right, T.has_vectors, (a, b) => a.over(b))
+}
+
+// Writes `f` of each pair of elements. The right input is only shared if the left is. If `f` has no
+// vector instructions, one loop does for every layout.
 pub inline fn write_by<T: Lane, size>(
   shape: Shape,
   edit out: [u8],
   target: Block,
   left: Source,
   right: Source,
+  has_vectors: Bool,
   f: fn(T, T) -> T,
 ) {
   if right.is_shared() {
-    write_sharing<T, size, 2>(shape, edit out, target, left, right, f)
+    write_sharing<T, size, 2>(shape, edit out, target, left, right, has_vectors, f)
   } else if left.is_shared() {
-    write_sharing<T, size, 1>(shape, edit out, target, left, right, f)
+    write_sharing<T, size, 1>(shape, edit out, target, left, right, has_vectors, f)
   } else {
-    write_sharing<T, size, 0>(shape, edit out, target, left, right, f)
+    write_sharing<T, size, 0>(shape, edit out, target, left, right, has_vectors, f)
   }
 }
 
@@ -117,9 +114,9 @@ pub inline fn replace_as<T: Lane, size>(
 ) {
   replaced = Source { buffer: :same_as_output, block: target }
   if source.is_shared() {
-    write_sharing<T, size, 2>(shape, edit out, target, replaced, source, (_, b) => b)
+    write_sharing<T, size, 2>(shape, edit out, target, replaced, source, true, (_, b) => b)
   } else {
-    write_sharing<T, size, 1>(shape, edit out, target, replaced, source, (_, b) => b)
+    write_sharing<T, size, 1>(shape, edit out, target, replaced, source, true, (_, b) => b)
   }
 }
 
@@ -130,10 +127,12 @@ inline fn write_sharing<T: Lane, size, shared>(
   target: Block,
   left: Source,
   right: Source,
+  has_vectors: Bool,
   f: fn(T, T) -> T,
 ) {
   width = shape.columns * size
-  if target.column == size and left.block.column == size and width >= 2 * size and width >= 8 {
+  has_rows = target.column == size and left.block.column == size
+  if has_vectors and has_rows and width >= 2 * size and width >= 8 {
     if right.block.column == size {
       return write_paced<T, size, shared, forward>(shape, edit out, target, left, right, f)
     } else if right.block.column == 0 {
