@@ -28,7 +28,7 @@ export fn multiply(edit buffer: [u8], output: View, left: Input, right: Input) f
 export fn divide(edit buffer: [u8], output: View, left: Input, right: Input) fails Problem {
   claim if fails { buffer == old buffer }
 
-  elementwise.divide(edit buffer, output, left, right, usual_capacity)
+  elementwise.combine(:divide, edit buffer, output, left, right, usual_capacity)
 }
 
 // Writes `input`, stretched to the output's shape, as the output's element type. A float becomes an

@@ -5,13 +5,13 @@ import ./blocks { Block, Shape, Source }
 import ./checking
 import ./operands { Operation, has_pace, is_turned }
 import ./scratch { Staging }
-import ./view { Element }
+import ./view { Element, Problem }
 import ./writing
 
 // A tile of up to `few` elements isn't worth gathering for.
 pub data Combiner { operation: Operation, element: Element, few: Size }
 
-// Whether every answer fits. The sources bring their own bytes.
+// Whether every position has an answer that fits. The sources bring their own bytes.
 pub fn Combiner.fits(
   self,
   edit staging: Staging,
@@ -24,6 +24,12 @@ pub fn Combiner.fits(
   route.gather(edit staging, shape, [], a, b)
   (left, right) = route.sources(@operation, staging, a, b)
   checking.all_fit(@operation, @element, route.shape, left, right)
+}
+
+// Why a position has no answer. The right input's block begins there, and brings its own bytes.
+pub fn Combiner.problem_at(self, take position: List<Size>, right: Source) -> Problem {
+  is_zero = right.buffer.bytes([])[right.block.start..][..@element.size].all(byte => byte == 0)
+  if @operation is :divide and is_zero { :zero_divisor(position) } else { :overflow(position) }
 }
 
 pub inline fn Combiner.write(

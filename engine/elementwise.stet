@@ -12,7 +12,6 @@ import ./tiles { Capacity, most_in }
 import ./view { Argument, Input, Problem, View }
 import ./walk { any_loops, few_loops }
 
-// To this, an integer over zero is one more answer that doesn't fit. `divide` tells the two apart.
 pub fn combine(
   operation: Operation,
   edit buffer: [u8],
@@ -30,29 +29,6 @@ pub fn combine(
   } else {
     combine_in<any_loops>(operation, edit buffer, output, left, right, capacity)
   }
-}
-
-pub fn divide(edit buffer: [u8], output: View, left: Input, right: Input, capacity: Capacity)
-    fails Problem {
-  claim if fails { buffer == old buffer }
-
-  combine(:divide, edit buffer, output, left, right, capacity) catch :overflow(position) {
-    if is_zero_at(right, buffer, position) { fail :zero_divisor(position) }
-    fail :overflow(position)
-  }
-}
-
-// Whether an input of integers is zero at a position of the output that it's been stretched to.
-fn is_zero_at(input: Input, buffer: [u8], position: [Size]) -> Bool {
-  View { element, offset, shape, strides } = input.view
-  var address: Int = offset
-  for axis, length in shape {
-    if length > 1 {
-      address += position[position.size - shape.size + axis] * strides[axis]
-    }
-  }
-
-  input.buffer.bytes(buffer)[address..][..element.size].all(byte => byte == 0)
 }
 
 // A call of up to this many elements spends more time on its views than on its arithmetic.
@@ -108,6 +84,7 @@ fn combine_in<room>(
       (a, b) = (tile.source(1, buffers), tile.source(2, buffers))
       combiner.write(edit scratch.staging, tile.shape, edit out, tile.blocks[0], a, b)
     },
+    (take position, tile, buffers) => combiner.problem_at(position, tile.source(2, buffers)),
   )
 }
 

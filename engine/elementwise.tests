@@ -46,7 +46,7 @@ fn compare_dividing(buffer: [u8], output: View, left: Input, right: Input) -> Ki
   }
 
   compare(buffer, output, [left, right], same_place, expected, (edit bytes, capacity) => {
-    divide(edit bytes, output, left, right, capacity)
+    combine(:divide, edit bytes, output, left, right, capacity)
   })
 }
 

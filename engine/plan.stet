@@ -145,7 +145,8 @@ pub inline fn Plan.protect(edit self, operand: Size, input: Input, whole: Layout
 }
 
 // Writes the whole output, or none of it. `buffers` has each operand's, and a tile has up to `most`
-// elements. `fits` says whether all of a tile's answers do, and `write` puts them in a buffer.
+// elements. `fits` says whether each position of a tile has an answer that fits, and `write` puts
+// those in a buffer. If one hasn't, `problem_at` is given the first such, and a tile of just that.
 pub inline fn Plan.write(
   self,
   edit buffer: [u8],
@@ -154,6 +155,7 @@ pub inline fn Plan.write(
   can_overflow: Bool,
   fits: pure fn(edit Scratch, Tile<n>, [Buffer; n]) -> Bool,
   write: pure fn(edit Scratch, edit [u8], Tile<n>, [Buffer; n]),
+  problem_at: pure fn(take List<Size>, Tile<n>, [Buffer; n]) -> Problem = overflow_at,
 ) fails Problem {
   require n > 0
   claim if fails { buffer == old buffer }
@@ -174,14 +176,14 @@ pub inline fn Plan.write(
       }
 
       if write_if_fits(edit buffer, tile, buffers, can_overflow, fits, write) { return }
-      fail :overflow(@first_overflow(buffer, buffers, most, fits))
+      fail @first_problem(buffer, buffers, most, fits, problem_at)
     }
   }
 
   // The answers aren't kept, since that would take as much memory as the output.
   sweep = Sweep.new(@by_address, buffers, @reaches, most, @effort)
   if not with_room_for_threads(() => not can_overflow or sweep.all_fit(buffer, fits)) {
-    fail :overflow(@first_overflow(buffer, buffers, most, fits))
+    fail @first_problem(buffer, buffers, most, fits, problem_at)
   }
 
   if @order is :any {
@@ -189,6 +191,11 @@ pub inline fn Plan.write(
   } else {
     @write_in_order(edit buffer, buffers, most, write)
   }
+}
+
+// Only a division has any other reason for a position to have no answer.
+pub fn overflow_at<n>(take position: List<Size>, _tile: Tile<n>, _buffers: [Buffer; n]) -> Problem {
+  :overflow(position)
 }
 
 // The runtime takes 64 bytes of a call's memory for each thread, and starts at most 64 of them.
@@ -299,16 +306,17 @@ pub proof fn turns_keep_the_order<n, room>(
   tiles_are_in_order(tiling, second, first)  // This is for descending.
 }
 
-// Some answer overflows, and this finds the first in the caller's order. Going through memory in
-// that order can be hundreds of times slower. So this keeps halving the positions that are left,
+// Some position has no answer, and this finds the first in the caller's order. Going through memory
+// in that order can be hundreds of times slower. So this keeps halving the positions that are left,
 // and searches the earlier half in whichever order is quickest.
-fn Plan.first_overflow(
+fn Plan.first_problem(
   self,
   buffer: [u8],
   buffers: [Buffer; n],
   most: Size,
   fits: pure fn(edit Scratch, Tile<n>, [Buffer; n]) -> Bool,
-) -> List<Size> {
+  problem_at: pure fn(take List<Size>, Tile<n>, [Buffer; n]) -> Problem,
+) -> Problem {
   var rest = Walk<n, room>.of(@layouts), passed = 0
   proof follower_is_bounded(rest, @layouts)
   while rest.depth > 0 {
@@ -323,10 +331,10 @@ fn Plan.first_overflow(
   }
 
   if @part_fits(edit rest, buffer, buffers, most, fits) {
-    panic("an overflow that was seen in the whole is there in one of its halves")
+    panic("a problem that was seen in the whole is there in one of its halves")
   }
 
-  position_of(passed, @layouts[0])
+  problem_at(position_of(passed, @layouts[0]), Tile.of(rest), resolved(buffers, buffer))
 }
 
 // Whether every answer fits at some of the plan's positions. They're sorted in place, to spare the

@@ -103,7 +103,7 @@ test "a quotient that's written in stripes agrees with the model, wherever its o
   })
 
   kind = compare(buffer, output, [left, right], same_place, expected, (edit bytes, capacity) => {
-    elementwise.divide(edit bytes, output, left, right, capacity)
+    elementwise.combine(:divide, edit bytes, output, left, right, capacity)
   })
 
   expect kind is :plain | :overlapped
