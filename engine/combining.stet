@@ -3,7 +3,7 @@
 
 import ./blocks { Block, Shape, Source }
 import ./checking
-import ./operands { Operation, has_pace, is_turned }
+import ./operands { Operation, has_pace }
 import ./scratch { Staging }
 import ./view { Element, Problem }
 import ./writing
@@ -52,13 +52,12 @@ pub inline fn Combiner.write(
 // The shape that the inner loops are given, and which inputs are gathered for them.
 type Route { shape: Shape, size: Size, gathers_a: Bool = false, gathers_b: Bool = false }
 
+// The right input is also gathered if the loops couldn't read it. Once the left has been gathered,
+// it has bytes of its own.
 inline fn Combiner.route(self, shape: Shape, target: Block, a: Source, b: Source) -> Route {
   route = @quickest_route(shape, target, a, b)
-  if @operation.commutes() { return route }
-
-  // The loops read the right input from the output's buffer only if they read the left from it.
-  is_left_shared = a.is_shared() and not route.gathers_a
-  Route { ..route, gathers_b: route.gathers_b or (b.is_shared() and not is_left_shared) }
+  first = if route.gathers_a { a.resolved([]) } else { a }
+  Route { ..route, gathers_b: route.gathers_b or @operation.arranged(first, b, route.size) is none }
 }
 
 inline fn Combiner.quickest_route(
@@ -81,7 +80,7 @@ inline fn Combiner.quickest_route(
 const long_row = 64
 
 fn for_long_rows(operation: Operation, shape: Shape, size: Size, a: Source, b: Source) -> Route {
-  is_a_left = not (operation.commutes() and is_turned(a, b, size))
+  is_a_left = not operation.turns(a, b, size)
   Route {
     shape,
     size,
@@ -116,9 +115,5 @@ inline fn Route.sources(
 ) -> (Source, Source) {
   first = if @gathers_a { staging.first.source(@size, @shape) } else { a }
   second = if @gathers_b { staging.second.source(@size, @shape) } else { b }
-  if operation.commutes() and is_turned(first, second, @size) {
-    (second, first)
-  } else {
-    (first, second)
-  }
+  operation.arranged(first, second, @size) else panic("the route gathers what the loops can't read")
 }

@@ -3,7 +3,7 @@
 
 import ./blocks { Block, Shape, Source }
 import ./lanes { Lane }
-import ./operands { is_turned, load }
+import ./operands { is_better_turned, load }
 import ./ranges { is_integer }
 import ./view { Buffer, Element, Term, most_terms }
 import ./weighing { Terms, input_of }
@@ -43,7 +43,7 @@ inline fn Scaled.source(self, term: Size) -> Source {
 inline fn Scaled.try_write<T: Lane, size>(self, edit out: [u8]) -> Bool {
   // Two terms can come in either order, and take the loops that adding has for every layout.
   if @scales.size == 2 {
-    first = Int(is_turned(@source(0), @source(1), size))
+    first = Int(is_better_turned(@source(0), @source(1), size))
     (left, right) = (@source(first), @source(1 - first))
     (x, y) = (@scales[first], @scales[1 - first])
     writing.write_by<T, size>(@shape, edit out, @blocks[0], left, right, true, (a, b) => {

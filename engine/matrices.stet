@@ -4,7 +4,7 @@
 import ./blocks { Block, Shape, Source }
 import ./checking
 import ./layout { count_of, distance }
-import ./operands { Operation, is_turned }
+import ./operands { Operation }
 import ./ranges { is_integer }
 import ./view { Input, View }
 import ./writing
@@ -130,10 +130,7 @@ pub inline fn try_combine(
     Source { buffer: left.buffer, block: a.block() },
     Source { buffer: right.buffer, block: b.block() },
   )
-  (first, second) = if operation.commutes() and is_turned(x, y, size) { (y, x) } else { (x, y) }
-
-  // A divisor that's alone in the output's buffer has to be gathered, which the long way does.
-  if second.is_shared() and not first.is_shared() { return false }
+  (first, second) = operation.arranged(x, y, size) else return false
   if not element.is_float
       and not checking.all_fit(
         operation,

@@ -5,9 +5,6 @@ import ./lanes { Lane }
 
 pub type Operation = add | multiply | divide
 
-// Whether the answers are the same with the inputs either way round.
-pub inline fn Operation.commutes(self) -> Bool { self is :add | :multiply }
-
 // A loop is built for each way in which the right input can move along a row, while the output and
 // the left input go forward.
 pub const forward = 0
@@ -19,10 +16,26 @@ pub inline fn has_pace(block: Block, size: Size, is_left: Bool) -> Bool {
   block.column == size or (not is_left and (block.column == -size or block.column == 0))
 }
 
-// Whether `b` should be the left input. The loops expect that to be the one that's in the output's
-// buffer, or failing that, the one that goes forward. Only inputs that commute may be turned.
-pub inline fn is_turned(a: Source, b: Source, size: Size) -> Bool {
+// Whether the loops would sooner have `b` as the left input. They expect that to be the one that's
+// in the output's buffer, or failing that, the one that goes forward.
+pub inline fn is_better_turned(a: Source, b: Source, size: Size) -> Bool {
   if a.is_shared() == b.is_shared() { a.block.column != size } else { b.is_shared() }
+}
+
+// Whether the answers are the same with the inputs either way round.
+inline fn Operation.commutes(self) -> Bool { self is :add | :multiply }
+
+// Whether `b` is given to the loops as their left input.
+pub inline fn Operation.turns(self, a: Source, b: Source, size: Size) -> Bool {
+  @commutes() and is_better_turned(a, b, size)
+}
+
+// The loops' left and right input, unless they can't read `b` where it is. They only read the right
+// from the output's buffer if they read the left from it too. So a divisor that's alone there, and
+// can't be turned, has to be gathered first.
+pub inline fn Operation.arranged(self, a: Source, b: Source, size: Size) -> (Source, Source)? {
+  if @turns(a, b, size) { return (b, a) }
+  if b.is_shared() and not a.is_shared() { none } else { (a, b) }
 }
 
 // Reads `count` elements at a time, from rows whose output has `width` bytes. The first `shared`
