@@ -4,7 +4,7 @@
 import ./blocks { Block, Shape, Source }
 import ./copying { Pair, copy_block }
 import ./kernels { Format }
-import ./scratch { Reader, Staging }
+import ./scratch { Reader, Scratch, Staging }
 import ./view { Element }
 
 pub data Converter { from: Format, to: Element }
@@ -50,6 +50,24 @@ pub fn Converter.write(
   }
 
   copy_block(@to.size, pair.shape, edit out, pair.target, answers)
+}
+
+// Whether the totals that have been worked out for a tile all fit the type `to`.
+pub inline fn totals_fit(edit scratch: Scratch, to: Element, shape: Shape) -> Bool {
+  converter = Converter { from: scratch.totals.format, to }
+  converter.fits(edit scratch.staging, shape, scratch.totals.source(shape))
+}
+
+// Writes those totals as that type, which they have to be known to fit.
+pub inline fn write_totals(
+  edit scratch: Scratch,
+  to: Element,
+  shape: Shape,
+  edit out: [u8],
+  target: Block,
+) {
+  converter = Converter { from: scratch.totals.format, to }
+  converter.write(edit scratch.staging, shape, edit out, target, scratch.totals.source(shape))
 }
 
 // Leaves the answers side by side in the second reader's room, and returns whether they all fit.

@@ -7,7 +7,8 @@ import ./lanes { Lane, Small }
 import ./ranges { holds_all, is_integer }
 import ./view { Element }
 
-// What a block holds. Only a reduction's totals are wide, which is to say i128s.
+// What a block holds. Only the totals of a reduction or a weighted sum may be wide, which is to say
+// i128s.
 pub type Format = plain(Element) | wide
 
 pub fn Format.size(self) -> Size {

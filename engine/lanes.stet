@@ -237,7 +237,9 @@ u64 is Lane {
   }
 }
 
-// The running totals of integer reductions. They have room for any sum of 2^63 elements.
+// The wide totals of integer reductions and weighted sums. A reduction works in these, which have
+// room for any sum of 2^63 elements. A weighted sum works in a WideSum, and leaves its result as
+// one.
 i128 is Lane {
   size = 16
 

@@ -1,6 +1,6 @@
 // The operations in which each answer comes from all the elements along some axes of the input.
 
-import ./converting { Converter }
+import ./converting { totals_fit, write_totals }
 import ./elementwise
 import ./folding { Reduction }
 import ./kernels
@@ -99,14 +99,11 @@ fn reduce_in<room>(
     can_overflow(reduction, from, to, count),
     (edit scratch, tile, buffers) => {
       reducer.work_out(edit scratch.totals, tile.shape, buffers[1].bytes([]), tile.blocks[1])
-      converter = Converter { from: scratch.totals.format, to }
-      converter.fits(edit scratch.staging, tile.shape, scratch.totals.source(tile.shape))
+      totals_fit(edit scratch, to, tile.shape)
     },
     (edit scratch, edit out, tile, buffers) => {
       reducer.work_out(edit scratch.totals, tile.shape, buffers[1].bytes(out), tile.blocks[1])
-      converter = Converter { from: scratch.totals.format, to }
-      totals = scratch.totals.source(tile.shape)
-      converter.write(edit scratch.staging, tile.shape, edit out, tile.blocks[0], totals)
+      write_totals(edit scratch, to, tile.shape, edit out, tile.blocks[0])
     },
   )
 }

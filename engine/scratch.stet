@@ -42,7 +42,8 @@ pub fn Scratch.forget(edit self) {
 // Room for a tile of each input. An operation that has one input puts its answers in the second's.
 pub data Staging { first: Reader = Reader {}, second: Reader = Reader {} }
 
-// A reduction's totals for the tile whose first terms are the block `held`, side by side.
+// A tile's totals, side by side, for a reduction or a weighted sum. Only a reduction uses them
+// again, and it knows them by the block of their first terms.
 pub data Totals {
   room: TileRoom = :unused([]),
   format: Format = :wide,

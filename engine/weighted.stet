@@ -1,6 +1,6 @@
 // The operation in which each answer is the total of several terms, which may have weights.
 
-import ./converting { Converter }
+import ./converting { totals_fit, write_totals }
 import ./direct
 import ./elementwise { one_element, stretchable_layout }
 import ./layout { Layout }
@@ -93,16 +93,13 @@ fn sum_in<n, room>(edit buffer: [u8], output: View, terms: [Term], capacity: Cap
     not to.is_float,
     (edit scratch, tile, lent) => {
       Terms.of(terms, tile, lent, []).work_out(edit scratch)
-      converter = Converter { from: scratch.totals.format, to }
-      converter.fits(edit scratch.staging, tile.shape, scratch.totals.source(tile.shape))
+      totals_fit(edit scratch, to, tile.shape)
     },
     (edit scratch, edit out, tile, lent) => {
       if direct.try_write(to, terms, tile.shape, tile.blocks, lent, edit out) { return }
 
       Terms.of(terms, tile, lent, out).work_out(edit scratch)
-      converter = Converter { from: scratch.totals.format, to }
-      totals = scratch.totals.source(tile.shape)
-      converter.write(edit scratch.staging, tile.shape, edit out, tile.blocks[0], totals)
+      write_totals(edit scratch, to, tile.shape, edit out, tile.blocks[0])
     },
   )
 }
