@@ -31,10 +31,14 @@ pub fn Room.make(edit self, size: Size) {
   if size <= few_bytes { self = :few([0; few_bytes]) } else { self = :all([0; most]) }
 }
 
+// A copy of a block, or a reduction's totals, is used again if the same addresses are asked for.
+// Writing answers never makes one stale, since a call never overwrites a byte that it has still to
+// read. But nothing here knows which bytes the addresses were in, and so there's `forget`.
 pub data Scratch { staging: Staging = Staging {}, totals: Totals = Totals {} }
 
-// What's been gathered or totaled is known by its addresses, so this has to be called whenever they
-// come to stand for other bytes.
+// This has to be called whenever the same addresses may come to stand for other bytes. They do when
+// a stripe moves on to another slice, and when one reader serves each weight of a sum in turn. The
+// rooms keep their bytes.
 pub fn Scratch.forget(edit self) {
   (@staging.first.held, @staging.second.held, @totals.held) = (none, none, none)
 }
@@ -42,12 +46,21 @@ pub fn Scratch.forget(edit self) {
 // Room for a tile of each input. An operation that has one input puts its answers in the second's.
 pub data Staging { first: Reader = Reader {}, second: Reader = Reader {} }
 
-// A tile's totals, side by side, for a reduction or a weighted sum. Only a reduction uses them
-// again, and it knows them by the block of their first terms.
-pub data Totals {
-  room: TileRoom = :unused([]),
-  format: Format = :wide,
+// A tile's totals, side by side, for a reduction or a weighted sum.
+pub type Totals {
+  pub room: TileRoom = :unused([]),
+  pub format: Format = :wide,
   held: (Shape, Block)? = none,
+}
+
+// Whether these are a reduction's totals for the tile whose first terms are this block.
+pub inline fn Totals.are_for(self, shape: Shape, first_terms: Block) -> Bool {
+  @held == (shape, first_terms)
+}
+
+// Notes that they now are.
+pub inline fn Totals.keep_for(edit self, shape: Shape, first_terms: Block) {
+  @held = (shape, first_terms)
 }
 
 pub fn Totals.source(self, shape: Shape) -> Source {
@@ -55,12 +68,13 @@ pub fn Totals.source(self, shape: Shape) -> Source {
 }
 
 // Copies blocks of one input to where their elements lie side by side.
-pub data Reader { room: TileRoom = :unused([]), held: (Shape, Block)? = none }
+pub type Reader { pub room: TileRoom = :unused([]), held: (Shape, Block)? = none }
+
+pub inline fn Reader.new() -> Reader { Reader {} }
 
 // `out` is the output's buffer, and an element has `size` bytes.
 pub fn Reader.gather(edit self, size: Size, shape: Shape, out: [u8], source: Source) {
-  // A stretched input asks for one block many times. The copy can't be stale, since a call never
-  // overwrites a byte that it has still to read.
+  // A stretched input asks for one block many times.
   if @held == (shape, source.block) { return }
 
   total = shape.count() * size

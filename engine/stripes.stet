@@ -108,10 +108,7 @@ fn Sweep.write_row(
 ) {
   var one = Tile { shape: Shape { ..tile.shape, rows: 1 }, blocks: tile.blocks }
   for edit block in one.blocks { block.start += row * block.row }
-
-  // Each row has the same addresses in its own slice.
-  if @reads_slices() { scratch.forget() }
-  write(edit scratch, edit slice, one, @buffers)
+  @write_into(edit scratch, edit slice, one, write)
 
   // The next tile most likely follows this one.
   target = one.blocks[0]
@@ -133,7 +130,18 @@ fn Sweep.write_aside(
     if @buffers[operand] is :same_as_output { blocks[operand] = aside }
   }
 
-  // Each tile has the same addresses there.
+  @write_into(edit scratch, edit answers, Tile { shape: tile.shape, blocks }, write)
+}
+
+// `out` has other bytes each time, at the same addresses: another row's slice, or another tile
+// that's been set aside.
+inline fn Sweep.write_into(
+  self,
+  edit scratch: Scratch,
+  edit out: [u8],
+  tile: Tile<n>,
+  write: pure fn(edit Scratch, edit [u8], Tile<n>, [Buffer; n]),
+) {
   if @reads_slices() { scratch.forget() }
-  write(edit scratch, edit answers, Tile { shape: tile.shape, blocks }, @buffers)
+  write(edit scratch, edit out, tile, @buffers)
 }

@@ -110,14 +110,15 @@ fn Reducer.format(self) -> Format {
 // Leaves the totals of a tile in `totals`. `kept` is where their first terms are in `bytes`.
 pub fn Reducer.work_out(self, edit totals: Totals, shape: Shape, bytes: [u8], kept: Block) {
   // An output of one tile is asked for twice, to look for overflow and then to write it.
-  if totals.held == (shape, kept) { return }
+  if totals.are_for(shape, kept) { return }
 
   for format in [@format(), :wide] {
     walk = @walk(shape, format, kept)
     size = shape.count() * format.size()
     totals.room.make(size)
     if @fold(edit totals.room.bytes()[..size], format, walk, bytes) {
-      (totals.format, totals.held) = (format, (shape, kept))
+      totals.format = format
+      totals.keep_for(shape, kept)
       return
     }
   }
@@ -238,7 +239,7 @@ fn Reducer.fold_part(
 
   begin(edit totals, @reduction, format)
   tiling = Tiling.in_order(walk, prefetching.most_that_fit(walk, 1, @most))
-  var reader = Reader {}
+  var reader = Reader.new()
   tiling.count().all_below(number => {
     Tile { shape, blocks } = tiling.tile(number)
     if @is_large { prefetching.fetch(bytes, shape, blocks[1]) }

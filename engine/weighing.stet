@@ -6,7 +6,7 @@ import ./converting { Converter }
 import ./exact { stands_for }
 import ./kernels { Format }
 import ./lanes { Lane, Small }
-import ./scratch { Scratch, Staging }
+import ./scratch { Scratch }
 import ./tiles { Tile }
 import ./totals { begin }
 import ./view { Buffer, Element, Term, most_terms }
@@ -28,22 +28,23 @@ pub inline fn Terms.of<n>(terms: [Term], tile: Tile<n>, buffers: [Buffer; n], ou
 pub fn Terms.work_out(self, edit scratch: Scratch) {
   claim never allocates
 
-  edit totals = scratch.totals
   total: Element = if @terms[0].input.view.element.is_float { :f64 } else { :i64 }
-  totals.format = :plain(total)
-  size = @shape.count() * total.size
-  totals.room.make(size)
-  if @add_up(total, edit totals.room.bytes()[..size], edit scratch.staging) { return }
+  if @add_up(total, edit scratch) { return }
 
+  edit totals = scratch.totals
   totals.format = :wide
   totals.room.make(@shape.count() * totals.format.size())
   @add_up_widely(edit totals.room.bytes())
 }
 
 // Takes the terms in order, each for the whole tile. Returns false if 64 bits weren't enough.
-fn Terms.add_up(self, total: Element, edit totals: [u8], edit staging: Staging) -> Bool {
+fn Terms.add_up(self, total: Element, edit scratch: Scratch) -> Bool {
+  size = @shape.count() * total.size
+  scratch.totals.format = :plain(total)
+  scratch.totals.room.make(size)
+
   // Floats begin as -0.0. Adding to that changes no number, and subtracting from it negates any.
-  begin(edit totals, :sum, :plain(total))
+  begin(edit scratch.totals.room.bytes()[..size], :sum, :plain(total))
   for i, term in @terms {
     var weight: Factor? = none
     if term.weight is some(given) {
@@ -51,13 +52,15 @@ fn Terms.add_up(self, total: Element, edit totals: [u8], edit staging: Staging) 
       if given.view.element == total {
         weight = factor
       } else {
-        block = @widen(edit staging, factor, given.view.element, total) else return false
-        weight = Factor { bytes: staging.second.room.bytes(), block }
+        block = @widen(edit scratch, factor, given.view.element, total) else return false
+        weight = Factor { bytes: scratch.staging.second.room.bytes(), block }
       }
     }
 
     pass = Pass { shape: @shape, sign: term.sign, input: @factor(input_of(i)), weight }
-    if not pass.run(term.input.view.element, edit totals) { return false }
+    if not pass.run(term.input.view.element, edit scratch.totals.room.bytes()[..size]) {
+      return false
+    }
   }
 
   true
@@ -69,7 +72,7 @@ inline fn Terms.factor(self, operand: Size) -> Factor {
 
 // Converts weights into the second reader's room, and returns their block there if they all fit.
 // Along an axis that they're stretched on, that's only done once.
-fn Terms.widen(self, edit staging: Staging, weight: Factor, from: Element, to: Element) -> Block? {
+fn Terms.widen(self, edit scratch: Scratch, weight: Factor, from: Element, to: Element) -> Block? {
   Factor { bytes, block } = weight
   distinct = Shape {
     planes: if block.plane == 0 { 1 } else { @shape.planes },
@@ -77,10 +80,10 @@ fn Terms.widen(self, edit staging: Staging, weight: Factor, from: Element, to: E
     columns: if block.column == 0 { 1 } else { @shape.columns },
   }
 
-  // A reader knows what it holds by the block alone, and this one serves every term.
-  staging.first.held = none
+  // The last weight may have had the same block of another buffer.
+  scratch.forget()
   source = Source { buffer: :separate(bytes), block }
-  if not Converter { from: :plain(from), to }.set_aside(edit staging, distinct, source) {
+  if not Converter { from: :plain(from), to }.set_aside(edit scratch.staging, distinct, source) {
     return none
   }
 
