@@ -3,7 +3,7 @@
 
 import ./blocks { Block, Shape, Source }
 import ./copying { Pair, copy_block }
-import ./kernels { Format }
+import ./conversion_loops { Format }
 import ./scratch { Reader, Scratch, Staging }
 import ./view { Element }
 
@@ -116,7 +116,7 @@ fn Converter.convert_rows(
     source,
   }
 
-  kernels.convert(@from, @to, pair, edit out, bytes)
+  conversion_loops.convert(@from, @to, pair, edit out, bytes)
 }
 
 fn has_rows(shape: Shape, block: Block, size: Size) -> Bool {

@@ -2,9 +2,9 @@
 
 import ./combining { Combiner }
 import ./converting { Converter }
-import ./kernels
+import ./conversion_loops
 import ./layout { Layout, Span }
-import ./matrices
+import ./matrix_short_cut
 import ./operands { Operation }
 import ./plan { Plan, still_spares }
 import ./ranges { holds_all, is_integer }
@@ -22,7 +22,9 @@ pub fn combine(
 ) fails Problem {
   claim if fails { buffer == old buffer }
 
-  if matrices.try_combine(operation, edit buffer, output, left, right, few_in(capacity)) { return }
+  if matrix_short_cut.try_combine(operation, edit buffer, output, left, right, few_in(capacity)) {
+    return
+  }
 
   if output.shape.size <= few_loops {
     combine_in<few_loops>(operation, edit buffer, output, left, right, capacity)
@@ -126,7 +128,7 @@ fn convert_in<room>(edit buffer: [u8], output: View, input: Input, capacity: Cap
     edit buffer,
     [:same_as_output, input.buffer],
     most_in(capacity, max(from.size, to.size)),
-    not kernels.always_fits(from, to),
+    not conversion_loops.always_fits(from, to),
     (edit scratch, tile, buffers) => {
       converter.fits(edit scratch.staging, tile.shape, tile.source(1, buffers))
     },

@@ -2,7 +2,7 @@
 // whose stride is zero along the axes that are being reduced.
 
 import ./blocks { Block, Rows, Shape, each_element, each_row }
-import ./kernels { Format }
+import ./conversion_loops { Format }
 import ./lanes { Checked, Lane, Narrow, Small, fitting }
 import ./operands { load }
 import ./view { Element }

@@ -1,5 +1,5 @@
 import ./copying { Pair }
-import ./kernels
+import ./conversion_loops
 
 // Works a run into one total.
 fn fold(reduction: Reduction, from: Element, run: [u8], to: Format, edit total: [u8]) -> Bool {
@@ -22,7 +22,7 @@ fn folded_wide(reduction: Reduction, numbers: [Int]) -> Int? {
     source: Block { column: 0 },
   }
 
-  if kernels.convert(:wide, :i64, one, edit out, wide) { out.le_i64(0) } else { none }
+  if conversion_loops.convert(:wide, :i64, one, edit out, wide) { out.le_i64(0) } else { none }
 }
 
 test "a wide total only overflows if its final value does" {

@@ -3,7 +3,7 @@
 import ./converting { totals_fit, write_totals }
 import ./elementwise
 import ./folding { Reduction }
-import ./kernels
+import ./conversion_loops
 import ./layout { Layout, Span, count_of, greatest_distance, least_distance }
 import ./plan { Plan }
 import ./positions { one_more_axis }
@@ -195,6 +195,6 @@ fn can_overflow(reduction: Reduction, from: Element, to: Element, count: Int) ->
   not to.is_float and match reduction {
     :sum => not holds_sum(to, from, count)
     :product => true
-    :min | :max => not kernels.always_fits(from, to)
+    :min | :max => not conversion_loops.always_fits(from, to)
   }
 }

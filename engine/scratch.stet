@@ -3,7 +3,7 @@
 
 import ./blocks { Block, Shape, Source }
 import ./copying
-import ./kernels { Format }
+import ./conversion_loops { Format }
 import ./tiles { usual_capacity }
 
 // Up to `most` bytes. Most calls use few or none, and then the rest are never cleared.

@@ -4,7 +4,7 @@ import parallel
 import ./blocks { Block, Shape, Source }
 import ./copying
 import ./folding { Fold, Reduction }
-import ./kernels { Format }
+import ./conversion_loops { Format }
 import ./layout { Layout, Span, count_of, greatest_distance, least_distance }
 import ./prefetching
 import ./ranges { highest, holds_all, is_integer, lowest }
@@ -82,7 +82,7 @@ pub fn holds_sum(total: Element, element: Element, count: Int) -> Bool {
   claim if result and is_integer(total) and count > 0 { holds_all(total, element, count) }
 
   sign_bit = Int(total.is_signed and not element.is_signed)
-  kernels.always_fits(element, total)
+  conversion_loops.always_fits(element, total)
     and 8 * element.size + sign_bit + (count - 1).bit_width() <= 8 * total.size
 }
 

@@ -4,7 +4,7 @@ import ./accumulating { Factor, Pass }
 import ./blocks { Block, Shape, Source }
 import ./converting { Converter }
 import ./exact { stands_for }
-import ./kernels { Format }
+import ./conversion_loops { Format }
 import ./lanes { Lane, Small }
 import ./scratch { Scratch }
 import ./tiles { Tile }

@@ -1,7 +1,7 @@
 // The operation in which each answer is the total of several terms, which may have weights.
 
 import ./converting { totals_fit, write_totals }
-import ./direct
+import ./weighted_short_cut
 import ./elementwise { one_element, stretchable_layout }
 import ./layout { Layout }
 import ./plan { Plan, still_serves }
@@ -96,7 +96,7 @@ fn sum_in<n, room>(edit buffer: [u8], output: View, terms: [Term], capacity: Cap
       totals_fit(edit scratch, to, tile.shape)
     },
     (edit scratch, edit out, tile, lent) => {
-      if direct.try_write(to, terms, tile.shape, tile.blocks, lent, edit out) { return }
+      if weighted_short_cut.try_write(to, terms, tile.shape, tile.blocks, lent, edit out) { return }
 
       Terms.of(terms, tile, lent, out).work_out(edit scratch)
       write_totals(edit scratch, to, tile.shape, edit out, tile.blocks[0])

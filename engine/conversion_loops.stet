@@ -1,4 +1,4 @@
-// The inner loops of conversions.
+// The inner loops of conversions, and the formats that they read.
 
 import cpu/simd512
 import ./blocks { Rows, each_row }
