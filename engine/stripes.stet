@@ -64,7 +64,7 @@ inline fn Sweep.write_by_rows(
   var scratch = Scratch {}, aside = TileRoom.unused([])
   for number in 0..tiling.count() {
     tile = tiling.tile(number)
-    line = Line.of(tile.shape, tile.blocks[0], size)
+    copier = RowCopier.of(tile.shape, tile.blocks[0], size)
     @fetch(tile, [], 1)
     if not is_set_aside {
       for row in 0..rows {
@@ -78,13 +78,13 @@ inline fn Sweep.write_by_rows(
     edit answers = aside.bytes()
     if @reads_slices() {
       for row in 0..rows {
-        lend(row, (edit slice) => line.load(slice, edit answers, row))
+        lend(row, (edit slice) => copier.load(slice, edit answers, row))
       }
     }
 
-    @write_aside(edit scratch, edit answers, tile, line.aside, write)
+    @write_aside(edit scratch, edit answers, tile, copier.aside, write)
     for row in 0..rows {
-      lend(row, (edit slice) => line.store(edit slice, answers, row))
+      lend(row, (edit slice) => copier.store(edit slice, answers, row))
     }
   }
 }

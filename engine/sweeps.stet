@@ -32,9 +32,9 @@ import ./layout {
   Layout, Span, distance, distance_is_bounded, greatest_distance, is_position, least_distance,
   reaches_are_bounded,
 }
-import ./lines { Line }
 import ./positions { Position }
 import ./prefetching { is_one_element }
+import ./row_copying { RowCopier }
 import ./scratch { Scratch, TileRoom }
 import ./tiles { Tile, Tiling, cache_line }
 import ./view { Buffer }
