@@ -34,8 +34,10 @@ pub fn most_that_fit<n, room>(walk: Walk<n, room>, operand: Size, most: Size) ->
   min(most, usual_capacity / max(1, column))
 }
 
-// A reduction reaches further, and fetches its input for itself.
-pub fn is_one_element(reach: Span) -> Bool { reach.high - reach.low < 8 }
+// Whether an operand touches no more than eight bytes at a position. That's true of any element,
+// and also of a reduction's terms if they're as close as a pair of bytes. A reduction that reaches
+// further is left to size and fetch its tiles of terms for itself.
+pub fn is_narrow(reach: Span) -> Bool { reach.high - reach.low < 8 }
 
 // Whether to fetch a call's only tile, which could have held `most` elements. The processor can't
 // foresee the jumps between planes. But work in place tends to follow a call that wrote that place.
@@ -49,7 +51,7 @@ pub inline fn pays_for_lone_tile<n>(tile: Tile<n>, buffers: [Buffer; n], most: S
 
 // Only a weighted sum has more operands than this. It reads several side by side as it is, and
 // those of a stencil are much the same bytes. Fetching them first makes it slower.
-pub const most_operands = 3
+pub const most_operands_to_fetch = 3
 
 // Fetches the operands from `first` on. Those that begin on one line, as fields of a record do, are
 // only fetched once.
@@ -62,7 +64,7 @@ pub fn fetch_operands<n>(
 ) {
   claim never allocates
 
-  if n > most_operands { return }
+  if n > most_operands_to_fetch { return }
 
   for operand in first..n {
     block = tile.blocks[operand]
@@ -72,7 +74,7 @@ pub fn fetch_operands<n>(
         and (block.start - tile.blocks[first + i].start).abs() < cache_line
     })
 
-    if is_one_element(reaches[operand]) and not is_fetched {
+    if is_narrow(reaches[operand]) and not is_fetched {
       fetch(buffers[operand].bytes(out), tile.shape, block)
     }
   }

@@ -91,10 +91,12 @@ inline fn Sweep.write_by_rows(
 
 fn Sweep.reads_slices(self) -> Bool { @buffers[1..].any(buffer => buffer is :same_as_output) }
 
-// That pays if there are enough rows to transpose in registers, or a reduction would go over its
-// terms once for each row. Of what's in the slices, only the output itself can be brought along.
+// Setting a tile aside pays if there are enough rows to transpose in registers, or if an answer
+// reads a wide span of terms, which would otherwise be gone over once for each row. Of what's in
+// the slices, only the output itself can be brought along.
 fn Sweep.is_set_aside(self) -> Bool {
-  pays = @walk.lengths[0] >= 4 or not @reaches.all(is_one_element)
+  has_wide_reach = not @reaches.all(is_narrow)
+  pays = @walk.lengths[0] >= 4 or has_wide_reach
   pays and n.all_below(operand => @buffers[operand] is :separate(_) or @is_output(operand))
 }
 
@@ -113,7 +115,7 @@ fn Sweep.write_row(
   // The next tile most likely follows this one.
   target = one.blocks[0]
   next = Block { ..target, start: target.start + one.shape.columns * target.column }
-  if n <= prefetching.most_operands { prefetching.fetch(slice, one.shape, next) }
+  if n <= prefetching.most_operands_to_fetch { prefetching.fetch(slice, one.shape, next) }
 }
 
 // `answers` stands in for the slices, and has the output as the block `aside`.

@@ -33,7 +33,7 @@ import ./layout {
   reaches_are_bounded,
 }
 import ./positions { Position }
-import ./prefetching { is_one_element }
+import ./prefetching { is_narrow }
 import ./row_copying { RowCopier }
 import ./scratch { Scratch, TileRoom }
 import ./tiles { Tile, Tiling, cache_line }
@@ -82,9 +82,7 @@ pub fn Sweep.new(
 
   var fitting = most
   for operand in 0..n {
-    if is_one_element(reaches[operand]) {
-      fitting = prefetching.most_that_fit(walk, operand, fitting)
-    }
+    if is_narrow(reaches[operand]) { fitting = prefetching.most_that_fit(walk, operand, fitting) }
   }
 
   is_large = walk.count() > few_tiles * fitting / effort

@@ -13,8 +13,8 @@ import ./weighing { Terms, input_of, weight_of }
 
 // A plan has a fixed number of operands, and takes time for each. Most sums fit the smaller one.
 const few_terms = 8
-const few_operands = 1 + 2 * few_terms
-const most_operands = 1 + 2 * most_terms
+const operands_of_few_terms = 1 + 2 * few_terms
+const operands_of_most_terms = 1 + 2 * most_terms
 
 pub fn sum(edit buffer: [u8], output: View, terms: [Term], capacity: Capacity) fails Problem {
   claim if fails { buffer == old buffer }
@@ -27,11 +27,11 @@ pub fn sum(edit buffer: [u8], output: View, terms: [Term], capacity: Capacity) f
   }
 
   if output.shape.size > few_loops {
-    sum_in<most_operands, any_loops>(edit buffer, output, terms, capacity)
+    sum_in<operands_of_most_terms, any_loops>(edit buffer, output, terms, capacity)
   } else if terms.size > few_terms {
-    sum_in<most_operands, few_loops>(edit buffer, output, terms, capacity)
+    sum_in<operands_of_most_terms, few_loops>(edit buffer, output, terms, capacity)
   } else {
-    sum_in<few_operands, few_loops>(edit buffer, output, terms, capacity)
+    sum_in<operands_of_few_terms, few_loops>(edit buffer, output, terms, capacity)
   }
 }
 
