@@ -18,6 +18,11 @@ pub fn laid_out(start: Int, axes: [(Int, Int)]) -> Laid {
   Laid { start, lengths: axes.map(axis => Size(axis.0)), strides: axes.map(axis => axis.1) }
 }
 
+// The same for axes that a test has generated.
+pub fn drawn(start: Int, axes: [(Length, Stride)]) -> Laid {
+  laid_out(start, axes.map(((length, stride)) => (length, stride)))
+}
+
 // The address of each element, in row-major order.
 pub fn addresses_of(layout: Layout) -> List<Int> {
   var addresses: List<Int> = [layout.start]
@@ -32,4 +37,10 @@ pub fn addresses_of(layout: Layout) -> List<Int> {
 pub fn starts_of(shape: Shape, block: Block) -> List<Int> {
   axes = [(shape.planes, block.plane), (shape.rows, block.row), (shape.columns, block.column)]
   addresses_of(laid_out(block.start, axes.map(((length, stride)) => (length, stride))).layout())
+}
+
+// The addresses that two layouts have at each position, in row-major order.
+pub fn pairs_of(first: Layout, second: Layout) -> List<(Int, Int)> {
+  (firsts, seconds) = (addresses_of(first), addresses_of(second))
+  List.filled_by(firsts.size, i => (firsts[i], seconds[i]))
 }

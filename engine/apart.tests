@@ -1,4 +1,4 @@
-import ./addresses { Laid, Length, Stride, addresses_of, laid_out }
+import ./addresses { Laid, Length, Stride, addresses_of, drawn, laid_out }
 
 fn apart(a: Laid, a_size: Size, b: Laid, b_size: Size) -> Bool {
   are_apart(a.layout(), a_size, b.layout(), b_size)
@@ -43,10 +43,6 @@ test "both ghost layers along any axis of a large grid are apart from the cells 
 }
 
 type Axes = List<(Length, Stride)> where it.size <= 2
-
-fn drawn(start: Int, axes: Axes) -> Laid {
-  laid_out(start, axes.map(((length, stride)) => (length, stride)))
-}
 
 test "small views are apart just when they share no byte" (
   a_axes: Axes,

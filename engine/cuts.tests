@@ -1,4 +1,4 @@
-import ./addresses { addresses_of }
+import ./addresses { pairs_of }
 
 // A walk of f64s into a row-major output. Each pair is a loop's length and the input's stride, in
 // elements.
@@ -48,7 +48,7 @@ test "a loop that an input is transposed along is cut between its tiles" {
   expect sharing_of([(128, 1), (100_000, 128)]) is :whole
 }
 
-test "if that loop is too short, its rows are cut into stripes" {
+test "if an input is transposed along a short loop, the rows are cut into stripes" {
   expect sharing_of([(4, 1), (200_000, 8)]) == in_turn(1, 4096, Crossing { depth: 0, rows: 32 })
   expect sharing_of([(2, 0), (4, 1), (200_000, 8)])
     == in_turn(2, 4096, Crossing { depth: 1, rows: 32 })
@@ -60,11 +60,10 @@ test "the sections have each position once" {
   across = each(none, some(Crossing { depth: each(0..along), rows: each(1, 2, 64) }))
   cut = Cut { along, passes: 1, across }
   var pairs = List<(Int, Int)>()
-  for number in 0..cut.section_count(walk) { pairs.append(pairs_of(cut.section(walk, number))) }
-  expect pairs.sorted() == pairs_of(walk)
-}
+  for number in 0..cut.section_count(walk) {
+    section = cut.section(walk, number)
+    pairs.append(pairs_of(section.layout(0), section.layout(1)))
+  }
 
-fn pairs_of(walk: Walk<2, 4>) -> List<(Int, Int)> {
-  (written, read) = (addresses_of(walk.layout(0)), addresses_of(walk.layout(1)))
-  List.filled_by(written.size, i => (written[i], read[i]))
+  expect pairs.sorted() == pairs_of(walk.layout(0), walk.layout(1))
 }

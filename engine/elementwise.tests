@@ -1,4 +1,5 @@
 import random { Rng }
+import ./comparing { compare_combining }
 import ./model { Kind, compare, same_place, value_at }
 import ./samples { Sample, any_bytes, any_home, any_operand, any_output, any_shape, one_of }
 import ./values
@@ -13,16 +14,7 @@ fn try_combining(edit rng: Rng) -> Kind {
   b = any_operand(edit rng, element, out)
   (a_home, b_home) = (any_home(edit rng, a), any_home(edit rng, b))
   buffer = any_bytes(edit rng, element, max(out.end(), max(a.end(), b.end())))
-  (output, left, right) = (out.view(), a.input(a_home), b.input(b_home))
-
-  expected = model.expected(buffer, output, position => {
-    (x, y) = (value_at(left, buffer, position), value_at(right, buffer, position))
-    if operation is :add { values.sum_of(x, y) } else { values.product_of(x, y) }
-  })
-
-  compare(buffer, output, [left, right], same_place, expected, (edit bytes, capacity) => {
-    combine(operation, edit bytes, output, left, right, capacity)
-  })
+  compare_combining(operation, buffer, out.view(), a.input(a_home), b.input(b_home))
 }
 
 test "adding and multiplying agree with the model" (seed: Int) {
@@ -34,20 +26,6 @@ test "the drawn sums and products are of every kind" {
   var rng = random.new(1)
   kinds = List.filled_by(1000, _ => try_combining(edit rng))
   for kind in Kind.all { expect kinds.count(seen => seen == kind) >= 25 }
-}
-
-fn compare_dividing(buffer: [u8], output: View, left: Input, right: Input) -> Kind {
-  var expected = model.expected(buffer, output, position => {
-    values.quotient_of(value_at(left, buffer, position), value_at(right, buffer, position))
-  })
-
-  if expected is :overflowed(position) and value_at(right, buffer, position) is :whole(0) {
-    expected = :refused(:zero_divisor(position))
-  }
-
-  compare(buffer, output, [left, right], same_place, expected, (edit bytes, capacity) => {
-    combine(:divide, edit bytes, output, left, right, capacity)
-  })
 }
 
 // Turns each element that's all zeros into one that's all ones, which is -1 if it's signed.
@@ -73,7 +51,7 @@ fn try_dividing(edit rng: Rng) -> Kind {
     if edit b_home is some(bytes) { remove_zeros(element, edit bytes) }
   }
 
-  compare_dividing(buffer, out.view(), a.input(a_home), b.input(b_home))
+  compare_combining(:divide, buffer, out.view(), a.input(a_home), b.input(b_home))
 }
 
 test "dividing agrees with the model" (seed: Int) {
@@ -117,8 +95,8 @@ test "the left is over the right, whichever is stretched, reversed or in the out
 
   (a, b) = (each_input(element, columns), each_input(element, columns))
   (a_home, b_home) = (each(none, some(numbers.reversed().join([]))), each(none, some(buffer)))
-  expect compare_dividing(buffer, out.view(), a.input(a_home), b.input(b_home)) is :plain
-    | :overlapped
+  kind = compare_combining(:divide, buffer, out.view(), a.input(a_home), b.input(b_home))
+  expect kind is :plain | :overlapped
 }
 
 fn try_converting(edit rng: Rng) -> Kind {

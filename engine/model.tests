@@ -1,8 +1,9 @@
 // What each call should do, written from the spec's words. It reads every input before it writes
 // anything, goes one position at a time, and calls nothing of the library's.
 
+import ./operands { Operation }
 import ./tiles { Capacity }
-import ./values { Value, decode, encode, size_of }
+import ./values { Value, decode, encode, product_of, quotient_of, size_of, sum_of }
 import ./view { Input, Problem, View }
 
 // Every position of a shape, in row-major order.
@@ -44,6 +45,32 @@ pub fn expected(buffer: [u8], output: View, answer: fn([Size]) -> Value?) -> Out
   }
 
   :wrote(after)
+}
+
+// The same for adding, multiplying or dividing two inputs.
+pub fn expected_of_two(
+  operation: Operation,
+  buffer: [u8],
+  output: View,
+  left: Input,
+  right: Input,
+) -> Outcome {
+  outcome = expected(buffer, output, position => {
+    (x, y) = (value_at(left, buffer, position), value_at(right, buffer, position))
+    match operation {
+      :add => sum_of(x, y)
+      :multiply => product_of(x, y)
+      :divide => quotient_of(x, y)
+    }
+  })
+
+  if operation is :divide
+      and outcome is :overflowed(position)
+      and value_at(right, buffer, position) is :whole(0) {
+    return :refused(:zero_divisor(position))
+  }
+
+  outcome
 }
 
 fn observed(buffer: [u8], call: fn(edit [u8]) fails Problem) -> Outcome {

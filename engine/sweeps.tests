@@ -1,10 +1,10 @@
+import ./comparing { compare_combining }
 import ./copying
-import ./elementwise
-import ./model { Kind, compare, same_place, value_at }
+import ./model { compare, same_place, value_at }
 import ./reduction
 import ./samples { Sample }
 import ./tiles { Crossing }
-import ./values { quotient_of, sum_of }
+import ./values { sum_of }
 import ./view { Input, View }
 
 // Two of the bytes in each of 40 records, which have five bytes each.
@@ -32,16 +32,6 @@ test "there's no window if a pass would read another's slice" {
   expect window_for(View { ..fields(302), strides: [10, 1] }) is none
 }
 
-fn compare_adding(buffer: [u8], output: View, left: Input, right: Input) -> Kind {
-  expected = model.expected(buffer, output, position => {
-    sum_of(value_at(left, buffer, position), value_at(right, buffer, position))
-  })
-
-  compare(buffer, output, [left, right], same_place, expected, (edit bytes, capacity) => {
-    elementwise.combine(:add, edit bytes, output, left, right, capacity)
-  })
-}
-
 // These lie before the output, touch its records, are other fields of them, and lie after it.
 const starts = [0, 100, 102, 103, 292, 297, 298, 300, 302, 303, 307, 497, 499, 500, 700]
 
@@ -50,7 +40,7 @@ test "a sum that's written in parts agrees with the model, wherever its inputs a
   output = fields(300)
   left = Input { buffer: :same_as_output, view: fields(each(starts)) }
   right = Input { buffer: :same_as_output, view: fields(each(starts)) }
-  expect compare_adding(buffer, output, left, right) is not :refused
+  expect compare_combining(:add, buffer, output, left, right) is not :refused
 }
 
 // Two planes of three rows, which have room for two fields in each of 40 columns, and then a gap.
@@ -62,7 +52,7 @@ fn long_rows(offset: Size) -> View {
 // after it.
 const row_starts = [0, 1100, 1101, 1190, 1620, 2200]
 
-test "so does one into a few long rows, which are cut too" {
+test "a sum into a few long rows, which are cut into pieces, agrees with the model" {
   buffer = List.filled_by(3300, i => u8(i % 127))
   output = long_rows(1100)
   left = Input { buffer: :same_as_output, view: long_rows(each(row_starts)) }
@@ -71,7 +61,7 @@ test "so does one into a few long rows, which are cut too" {
     view: long_rows(each(0, 1101, 2200)),
   }
 
-  expect compare_adding(buffer, output, left, right) is not :refused
+  expect compare_combining(:add, buffer, output, left, right) is not :refused
 }
 
 // Rows of 70 bytes with `step` between them, and a gap after each row.
@@ -98,18 +88,10 @@ test "a quotient that's written in stripes agrees with the model, wherever its o
   // The other is the output, or the bytes between its elements, or lies between its rows.
   other = striped(each(4500, 4500 + step - 1, 4650), rows, step).input(none)
   (left, right) = each((fields, other), (other, fields))
-  expected = model.expected(buffer, output, position => {
-    quotient_of(value_at(left, buffer, position), value_at(right, buffer, position))
-  })
-
-  kind = compare(buffer, output, [left, right], same_place, expected, (edit bytes, capacity) => {
-    elementwise.combine(:divide, edit bytes, output, left, right, capacity)
-  })
-
-  expect kind is :plain | :overlapped
+  expect compare_combining(:divide, buffer, output, left, right) is :plain | :overlapped
 }
 
-test "so does a reduction" {
+test "a reduction that's written in stripes agrees with the model" {
   (rows, buffer, terms) = (each(2, 5), numbers(2000), numbers(5000))
   output = striped(10, rows, each(1, 3)).view()
   view = View { element: :u8, offset: 0, shape: [rows, 70, 2], strides: [2, 64, 1] }

@@ -1,4 +1,4 @@
-import ./addresses { Laid, Length, Stride, addresses_of, laid_out }
+import ./addresses { Laid, Length, Stride, laid_out, pairs_of }
 
 fn shaped(shape: [Int]) -> Laid { laid_out(0, shape.map(length => (length, 0))) }
 
@@ -44,11 +44,6 @@ test "a reversed and transposed array is walked as one run" {
 }
 
 type Loops = List<(Length, Stride, Stride)> where it.size <= 4
-
-fn pairs_of(first: Layout, second: Layout) -> List<(Int, Int)> {
-  (firsts, seconds) = (addresses_of(first), addresses_of(second))
-  List.filled_by(firsts.size, i => (firsts[i], seconds[i]))
-}
 
 test "merging and reordering visit the same pairs of addresses" (loops: Loops) {
   first = laid_out(5, loops.map(((length, stride, _)) => (length, stride)))

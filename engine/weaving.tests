@@ -1,10 +1,6 @@
-import ./addresses { Laid, Length, Stride, addresses_of, laid_out }
+import ./addresses { Laid, Length, Stride, addresses_of, drawn, laid_out }
 
 type Axes = List<(Length, Stride)> where it.size <= 3
-
-fn drawn(start: Int, axes: Axes) -> Laid {
-  laid_out(start, axes.map(((length, stride)) => (length, stride)))
-}
 
 test "the search is exact if it has two tries for each pair of elements" (
   a_axes: Axes,

@@ -5,7 +5,8 @@ import ./samples { Sample, any_bytes, any_home, any_operand, any_output, any_sha
 import ./values { Value, is_real }
 import ./view { Element, Sign }
 
-// The ticket's rule for floats, given the values of each term's input and weight.
+// Rule 5 of NOTES.md, for a weighted sum of floats, given the values of each term's input and
+// weight.
 fn real_total(terms: [Term], value_of: fn(Input) -> F64) -> F64 {
   var total = 0.0
   for i, term in terms {
