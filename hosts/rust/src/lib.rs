@@ -2,7 +2,10 @@
 
 use std::mem::{size_of, size_of_val};
 use stet_strided::borrowed::{BufferRef, InputRef, TermRef, ViewRef};
-use stet_strided::{Element, Sign};
+use stet_strided::{stet, Element, Problem, Sign};
+
+/// What each of the library's calls returns.
+pub type Outcome = Result<(), stet::Error<Problem>>;
 
 /// A type of number that the library works on.
 ///

@@ -1,6 +1,6 @@
 //! Compares the built library, with its vector code and full-sized tiles, with Rust's arithmetic.
 
-use simulator::{bytes, bytes_mut, Layout, Number};
+use simulator::{bytes, bytes_mut, Layout, Number, Outcome};
 use std::fmt::Debug;
 use stet_strided::borrowed::{add, convert, divide, multiply, reduce, InputRef, ViewRef};
 use stet_strided::stet::{self, ErrorKind};
@@ -9,7 +9,7 @@ use stet_strided::{Argument, Buffer, Element, Input, Problem, Reduction, View};
 /// More than two tiles, and not a whole number of vectors.
 const COUNT: usize = 2_503;
 
-fn outcome(result: Result<(), stet::Error<Problem>>) -> Result<(), Problem> {
+fn outcome(result: Outcome) -> Result<(), Problem> {
     result.map_err(|error| match error {
         stet::Error::Failed(problem) => problem,
         stet::Error::Call(error) => panic!("the call was stopped: {error}"),
@@ -22,57 +22,24 @@ fn edges() -> Vec<i128> {
     (0..=64).flat_map(near).flat_map(|n| [n, -n]).collect()
 }
 
-type Call = fn(&mut [u8], &ViewRef, &InputRef, &InputRef) -> Result<(), stet::Error<Problem>>;
+type Call = fn(&mut [u8], &ViewRef, &InputRef, &InputRef) -> Outcome;
 
-fn check_edges<T>(call: Call, exact: fn(T, T) -> Option<T>)
-where
-    T: Number + TryFrom<i128> + Default + PartialEq + Debug,
-{
-    let edges: Vec<T> = edges().into_iter().filter_map(|n| n.try_into().ok()).collect();
-    let row = Layout::new::<T>(0, &[67], &[1]);
-    for (i, &a) in edges.iter().enumerate() {
-        for (j, &b) in edges.iter().enumerate() {
-            // The pair takes its turn in each lane, among zeros.
-            let at = (i + j) % 67;
-            let among_zeros =
-                |n| std::array::from_fn::<T, 67, _>(|k| if k == at { n } else { T::default() });
-            let (left, right, mut out) = (among_zeros(a), among_zeros(b), [a; 67]);
-            let got = call(bytes_mut(&mut out), &row.view(), &row.of(&left), &row.of(&right));
-            let expected = match exact(a, b) {
-                Some(answer) => (Ok(()), among_zeros(answer)),
-                None => (Err(Problem::Overflow(vec![at])), [a; 67]),
-            };
-            assert_eq!((outcome(got), out), expected);
-        }
-    }
-}
-
-#[test]
-fn integers_are_exact_or_overflow() {
-    macro_rules! check {
-        ($($type:ty),*) => {$(
-            check_edges(add, <$type>::checked_add);
-            check_edges(multiply, <$type>::checked_mul);
-        )*};
-    }
-    check!(i8, i16, i32, i64, u8, u16, u32, u64);
-}
-
-fn check_quotients<T>(exact: fn(T, T) -> Option<T>)
+/// Tries each pair of edges in a row whose other answers are all zero. Its other left inputs are
+/// zero, and its other right inputs are `filler`.
+fn check_edges<T>(call: Call, filler: T, exact: fn(T, T) -> Option<T>)
 where
     T: Number + TryFrom<i128> + Default + PartialEq + Debug,
 {
     let edges: Vec<T> = edges().into_iter().filter_map(|n| n.try_into().ok()).collect();
     let (row, zero) = (Layout::new::<T>(0, &[67], &[1]), T::default());
-    let one = T::try_from(1).ok().unwrap();
     for (i, &a) in edges.iter().enumerate() {
         for (j, &b) in edges.iter().enumerate() {
-            // The pair takes its turn in each lane, among zeros over ones.
+            // The pair takes its turn in each lane.
             let at = (i + j) % 67;
             let among =
                 |rest, n| std::array::from_fn::<T, 67, _>(|k| if k == at { n } else { rest });
-            let (left, right, mut out) = (among(zero, a), among(one, b), [a; 67]);
-            let got = divide(bytes_mut(&mut out), &row.view(), &row.of(&left), &row.of(&right));
+            let (left, right, mut out) = (among(zero, a), among(filler, b), [a; 67]);
+            let got = call(bytes_mut(&mut out), &row.view(), &row.of(&left), &row.of(&right));
             let expected = match exact(a, b) {
                 Some(answer) => (Ok(()), among(zero, answer)),
                 None if b == zero => (Err(Problem::ZeroDivisor(vec![at])), [a; 67]),
@@ -84,9 +51,20 @@ where
 }
 
 #[test]
+fn integers_are_exact_or_overflow() {
+    macro_rules! check {
+        ($($type:ty),*) => {$(
+            check_edges(add, 0, <$type>::checked_add);
+            check_edges(multiply, 0, <$type>::checked_mul);
+        )*};
+    }
+    check!(i8, i16, i32, i64, u8, u16, u32, u64);
+}
+
+#[test]
 fn an_integer_quotient_is_exact_or_its_reason_is_named() {
     macro_rules! check {
-        ($($type:ty),*) => {$(check_quotients(<$type>::checked_div);)*};
+        ($($type:ty),*) => {$(check_edges(divide, 1, <$type>::checked_div);)*};
     }
     check!(i8, i16, i32, i64, u8, u16, u32, u64);
 }

@@ -2,6 +2,7 @@
 //! vector code and its threads. The model reads every input first, and goes a position at a time.
 //! Set ROUNDS to draw more than one round of calls.
 
+use simulator::Outcome;
 use stet_strided::borrowed::{add, convert, divide, multiply, reduce, weighted_sum};
 use stet_strided::borrowed::{BufferRef, InputRef, TermRef, ViewRef};
 use stet_strided::Element::{self, *};
@@ -208,8 +209,6 @@ impl Dice {
     }
 }
 
-type Outcome = Result<(), stet::Error<Problem>>;
-
 /// README.md's rule for which overlaps are accepted.
 fn is_accepted(output: &Sample, inputs: &[&Sample]) -> bool {
     let (size, mut starts) = (size_of(output.element), output.addresses(&output.shape));
@@ -236,15 +235,32 @@ fn is_accepted(output: &Sample, inputs: &[&Sample]) -> bool {
     !(is_ever_behind && is_ever_ahead)
 }
 
-/// Expects the call to write `answers`, or name the first that doesn't fit, or be refused by that
-/// rule. Returns 0, 1 or 2 for those three.
+/// How a drawn call ended.
+#[derive(Clone, Copy, PartialEq)]
+enum Kind {
+    Wrote,
+    /// It named an overflow or a zero divisor.
+    Named,
+    Refused,
+}
+
+/// How many calls were of each kind.
+#[derive(Debug, PartialEq)]
+struct Kinds {
+    wrote: usize,
+    named: usize,
+    refused: usize,
+}
+
+/// Expects the call to write `answers`, or name the first that doesn't fit, or be refused by the
+/// rule for overlaps.
 fn compare(
     buffer: &[u8],
     output: &Sample,
     inputs: &[&Sample],
     answers: &[Value],
     call: impl Fn(&mut [u8]) -> Outcome,
-) -> usize {
+) -> Kind {
     let (mut got, mut expected) = (buffer.to_vec(), buffer.to_vec());
     let mut places = output.addresses(&output.shape).into_iter().zip(answers);
     let unfit = places.position(|(at, &value)| !encode(output.element, value, &mut expected[at..]));
@@ -259,28 +275,29 @@ fn compare(
     assert!(alone == got, "{case}");
 
     let (kind, wanted) = match outcome {
-        Ok(()) if unfit.is_none() => (0, &expected[..]),
+        Ok(()) if unfit.is_none() => (Kind::Wrote, &expected[..]),
         Err(stet::Error::Failed(Problem::Overflow(ref at) | Problem::ZeroDivisor(ref at))) => {
             let index = at.iter().zip(&output.shape).fold(0, |index, (i, n)| index * n + i);
             assert_eq!(Some(index), unfit, "{case}");
             let is_zero = matches!(outcome, Err(stet::Error::Failed(Problem::ZeroDivisor(_))));
             assert_eq!(is_zero, matches!(answers[index], OverZero), "{case}");
-            (1, buffer)
+            (Kind::Named, buffer)
         }
-        Err(stet::Error::Failed(Problem::UnsafeOverlap)) => (2, buffer),
+        Err(stet::Error::Failed(Problem::UnsafeOverlap)) => (Kind::Refused, buffer),
         other => panic!("{other:?} for {case}"),
     };
-    assert_eq!(kind != 2, is_accepted(output, inputs), "{case}");
+    assert_eq!(kind != Kind::Refused, is_accepted(output, inputs), "{case}");
     assert!(got == wanted, "{case}");
     kind
 }
 
 /// Makes 1,000 calls a round, and counts the first round's by kind. The tests pin those counts, to
 /// show that each kind is well tried.
-fn kinds_of(draw: impl Fn(&mut Dice) -> usize) -> [usize; 3] {
+fn kinds_of(draw: impl Fn(&mut Dice) -> Kind) -> Kinds {
     let rounds = std::env::var("ROUNDS").map_or(1, |rounds| rounds.parse().expect("a number"));
-    let kinds: Vec<usize> = (0..1000 * rounds).map(|seed| draw(&mut Dice(seed << 32))).collect();
-    [0, 1, 2].map(|kind| kinds[..1000].iter().filter(|&&seen| seen == kind).count())
+    let kinds: Vec<Kind> = (0..1000 * rounds).map(|seed| draw(&mut Dice(seed << 32))).collect();
+    let count = |kind| kinds[..1000].iter().filter(|&&seen| seen == kind).count();
+    Kinds { wrote: count(Kind::Wrote), named: count(Kind::Named), refused: count(Kind::Refused) }
 }
 
 #[test]
@@ -298,7 +315,7 @@ fn adding_and_multiplying_agree_with_the_model() {
             call(bytes, &output.view(), &left.input(), &right.input())
         })
     });
-    assert_eq!(kinds, [753, 108, 139]);
+    assert_eq!(kinds, Kinds { wrote: 753, named: 108, refused: 139 });
 }
 
 fn quotient(a: Value, b: Value) -> Value {
@@ -335,7 +352,7 @@ fn dividing_agrees_with_the_model() {
             divide(bytes, &output.view(), &left.input(), &right.input())
         })
     });
-    assert_eq!(kinds, [726, 134, 140]);
+    assert_eq!(kinds, Kinds { wrote: 726, named: 134, refused: 140 });
 }
 
 #[test]
@@ -357,7 +374,7 @@ fn converting_agrees_with_the_model() {
             convert(bytes, &output.view(), &input.input())
         })
     });
-    assert_eq!(kinds, [744, 176, 80]);
+    assert_eq!(kinds, Kinds { wrote: 744, named: 176, refused: 80 });
 }
 
 #[test]
@@ -385,7 +402,7 @@ fn reducing_agrees_with_the_model() {
             reduce(bytes, &output.view(), &input.input(), how, &axes)
         })
     });
-    assert_eq!(kinds, [848, 78, 74]);
+    assert_eq!(kinds, Kinds { wrote: 848, named: 78, refused: 74 });
 }
 
 /// An integer total, as a number of times 2^64 and the rest. It has room for any 32 products.
@@ -408,7 +425,7 @@ impl Long {
     }
 }
 
-/// The ticket's rule, given each term's sign, input and weight at one position.
+/// README.md's rules for a weighted sum, given each term's sign, input and weight at one position.
 fn total_of(element: Element, terms: impl Iterator<Item = (Sign, Value, Option<Value>)>) -> Value {
     let (mut whole, mut real) = (Long::default(), None);
     for (sign, input, weight) in terms {
@@ -480,5 +497,5 @@ fn weighted_sums_agree_with_the_model() {
             weighted_sum(bytes, &output.view(), &terms)
         })
     });
-    assert_eq!(kinds, [669, 207, 124]);
+    assert_eq!(kinds, Kinds { wrote: 669, named: 207, refused: 124 });
 }

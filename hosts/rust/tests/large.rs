@@ -6,13 +6,13 @@ use stet_strided::borrowed::{add, convert, divide, reduce};
 use stet_strided::{stet, Problem, Reduction};
 
 #[test]
-fn a_call_on_four_threads_needs_under_a_megabyte_however_large_its_arrays() {
+fn a_call_on_four_threads_needs_only_32_kb_of_heap_however_large_its_arrays() {
     let n = 2000;
     let matrix = Layout::new::<i64>(0, &[n, n], &[n as i64, 1]);
     let turned = Layout::new::<i64>(0, &[n, n], &[1, n as i64]);
     let first_row = Layout::new::<i64>(0, &[n], &[1]);
     let (ones, mut data) = (vec![1i64; n * n], vec![2i64; n * n]);
-    stet::Limits::new().memory(1 << 20).loop_threads(4).run(|| {
+    stet::Limits::new().memory(32 << 10).loop_threads(4).run(|| {
         let buffer = bytes_mut(&mut data);
         add(buffer, &matrix.view(), &matrix.in_place(), &turned.of(&ones)).unwrap();
         reduce(buffer, &first_row.view(), &matrix.in_place(), Reduction::Sum, &[0]).unwrap();

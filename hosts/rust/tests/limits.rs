@@ -1,11 +1,9 @@
 //! Stops calls by a limit on their memory or stack. Each has to write its whole output, or none of it.
 
-use simulator::{bytes, bytes_mut, minus, plus, Layout};
+use simulator::{bytes, bytes_mut, minus, plus, Layout, Outcome};
 use stet_strided::borrowed::{add, convert, divide, multiply, reduce, weighted_sum};
 use stet_strided::stet::{self, ErrorKind};
 use stet_strided::{Buffer, Element, Input, Problem, Reduction, Sign, Term, View};
-
-type Outcome = Result<(), stet::Error<Problem>>;
 
 fn numbers(count: usize) -> Vec<f64> {
     (0..count).map(|i| (i % 1009 + 1) as f64).collect()
@@ -55,7 +53,7 @@ fn adding_a_transposed_array_in_place_is_all_or_nothing() {
 }
 
 #[test]
-fn so_is_a_call_into_a_few_long_rows_however_it_is_cut() {
+fn a_call_into_a_few_long_rows_is_all_or_nothing_however_it_is_cut() {
     // The rows are cut into stripes or one by one. Where an input is the output's other field, the
     // threads run loops inside loops.
     let (columns, other) = (300_000, numbers(8 * 300_000));
@@ -69,14 +67,14 @@ fn so_is_a_call_into_a_few_long_rows_however_it_is_cut() {
 }
 
 #[test]
-fn so_is_gathering_both_inputs() {
+fn gathering_both_inputs_is_all_or_nothing() {
     let (dense, turned, other) = (square([SIDE, 1]), square([1, SIDE]), numbers(SIDE * SIDE));
     let input = turned.of(&other);
     check_limits(SIDE * SIDE, |out| multiply(out, &dense.view(), &input, &input));
 }
 
 #[test]
-fn so_is_replacing_divisors_by_their_quotients() {
+fn replacing_divisors_by_their_quotients_is_all_or_nothing() {
     let (row, one) = (Layout::new::<f64>(0, &[200_000], &[1]), Layout::new::<f64>(0, &[], &[]));
     let call = |out: &mut [u8]| divide(out, &row.view(), &one.of(&[60.0]), &row.in_place());
     check_limits(200_000, call);
@@ -84,13 +82,13 @@ fn so_is_replacing_divisors_by_their_quotients() {
 }
 
 #[test]
-fn so_is_a_shift_whose_first_tile_is_its_smallest() {
+fn a_shift_whose_first_tile_is_its_smallest_is_all_or_nothing() {
     let [head, tail] = [0, 1].map(|at| Layout::new::<f64>(at, &[100 * 1024 + 1], &[1]));
     check_limits(100 * 1024 + 2, |out| add(out, &tail.view(), &head.in_place(), &tail.in_place()));
 }
 
 #[test]
-fn so_is_a_conversion_that_is_gathered_and_scattered() {
+fn a_conversion_that_is_gathered_and_scattered_is_all_or_nothing() {
     let count = 1_000_003;
     let (from, to) = (Layout::new::<f64>(0, &[count], &[2]), Layout::new::<i32>(2, &[count], &[4]));
     check_limits(2 * count, |out| convert(out, &to.view(), &from.in_place()));
@@ -104,7 +102,7 @@ fn reduce_down(out: &mut [u8], terms: &[f64], columns: usize, how: Reduction) ->
 }
 
 #[test]
-fn so_is_a_reduction() {
+fn a_reduction_is_all_or_nothing() {
     // These have one tile of answers, a few whose terms are shared out, many such, and just many.
     let terms = numbers(2_000_000);
     for columns in [1000, 5000, 40_000, 500_000] {
@@ -115,7 +113,7 @@ fn so_is_a_reduction() {
 }
 
 #[test]
-fn so_is_a_reduction_of_64_axes_that_looks_for_overflow() {
+fn a_reduction_of_64_axes_that_looks_for_overflow_is_all_or_nothing() {
     let (mut shape, mut strides) = ([1; 64], [1; 64]);
     (shape[0], shape[63], strides[0]) = (100_000, 2, 2);
     let (terms, input) = (vec![3i64; 200_000], Layout::new::<i64>(0, &shape, &strides));
@@ -214,7 +212,7 @@ fn a_sum_of_32_weighted_terms_and_64_axes_needs_no_more_memory_or_stack() {
 }
 
 #[test]
-fn nor_does_naming_its_overflow() {
+fn naming_an_overflow_in_32_weighted_terms_and_64_axes_needs_no_more_memory_or_stack() {
     let mut numbers = vec![3; TALL];
     numbers[TALL - 1] = i32::MAX;
     let (terms, output) = (longest_sum(&numbers, 0), tall(Element::I32, 8, 0, false));

@@ -1,13 +1,14 @@
 //! Checks that a large call keeps the cores busy, and gives the same answers on any number of them.
 
-use simulator::{bytes_mut, plus, Layout, Number};
+mod common;
+
+use common::strides_of;
+use simulator::{bytes_mut, plus, Layout, Number, Outcome};
 use std::ffi::c_long;
 use std::sync::{Mutex, MutexGuard};
 use std::time::{Duration, Instant};
 use stet_strided::borrowed::{add, convert, divide, multiply, reduce, weighted_sum};
 use stet_strided::{stet, Problem, Reduction};
-
-type Outcome = Result<(), stet::Error<Problem>>;
 
 extern "C" {
     /// The microseconds for which all of this process's threads have run.
@@ -125,20 +126,6 @@ fn the_first_failure_in_three_long_rows_is_named_on_any_threads() {
     }
 }
 
-/// The strides of an array whose axes lie in memory in this order, from the slowest. Each pass of
-/// its longest axis takes up at least `record` elements.
-fn strides_of(shape: &[usize], order: &[usize], record: usize) -> Vec<i64> {
-    let (mut strides, mut width) = (vec![0; shape.len()], 1);
-    for &axis in order.iter().rev() {
-        if Some(&shape[axis]) == shape.iter().max() {
-            width = width.max(record);
-        }
-        strides[axis] = width as i64;
-        width *= shape[axis];
-    }
-    strides
-}
-
 fn length_of(shape: &[usize], strides: &[i64]) -> usize {
     1 + shape.iter().zip(strides).map(|(n, &stride)| (n - 1) * stride as usize).sum::<usize>()
 }
@@ -194,12 +181,12 @@ fn any_large_call_is_shared_whichever_of_its_axes_is_the_long_one() {
 
 #[test]
 #[ignore = "slow/times.sh runs this"]
-fn so_is_one_that_has_other_short_axes() {
+fn a_large_call_is_shared_whatever_short_axes_it_has() {
     check_beside_a_long_axis(&[&[2], &[16], &[2, 3], &[3, 2, 2]]);
 }
 
 #[test]
-fn so_is_a_reduction_however_many_answers_it_has() {
+fn a_large_reduction_is_shared_however_many_answers_it_has() {
     let _cores = take_the_cores();
     let (ones, mut out) = (vec![1i64; 4_000_000], vec![0i64; 400_000]);
     let mut idle = vec![];

@@ -1,14 +1,15 @@
 //! Compares the time that a call takes to name an overflow with the time that it takes to succeed,
 //! and the time to sum a column-major array with what README.md says of it.
 
-use simulator::{bytes_mut, minus, plus, Layout, Number};
+mod common;
+
+use common::strides_of;
+use simulator::{bytes_mut, minus, plus, Layout, Number, Outcome};
 use std::ops::RangeInclusive;
 use std::time::{Duration, Instant};
 use stet_strided::borrowed::{add, convert, divide, multiply, reduce, weighted_sum};
 use stet_strided::borrowed::{BufferRef, InputRef};
 use stet_strided::{stet, Problem, Reduction};
-
-type Outcome = Result<(), stet::Error<Problem>>;
 
 /// Naming an overflow may take this many times as long. The rest of the margin is for noise.
 const MOST_TIMES: u32 = 15;
@@ -56,25 +57,15 @@ fn an_overflow_at_the_end_of_a_column_major_grid_is_named_promptly() {
     });
 }
 
-/// The strides of a dense array whose axes lie in memory in this order, from the slowest.
-fn strides_of(shape: &[usize], order: [usize; 3]) -> Vec<i64> {
-    let (mut strides, mut width) = (vec![0; 3], 1);
-    for axis in order.into_iter().rev() {
-        strides[axis] = width;
-        width *= shape[axis] as i64;
-    }
-    strides
-}
-
 fn dense<T: Number>(shape: &[usize], order: [usize; 3]) -> Layout {
-    Layout::new::<T>(0, shape, &strides_of(shape, order))
+    Layout::new::<T>(0, shape, &strides_of(shape, &order, 1))
 }
 
 /// Tries each kind of call on bytes that are all zero, but for one that may be too large.
 fn check_every_call(shape: [usize; 3], order: [usize; 3], position: [usize; 3]) {
     let case = |call: &str| format!("{call} of {shape:?} in the order {order:?}, at {position:?}");
     let most_times = if shape[order[2]] == 2 { MOST_TIMES_FOR_PAIRS } else { MOST_TIMES };
-    let strides = strides_of(&shape, order);
+    let strides = strides_of(&shape, &order, 1);
     let place: usize = (0..3).map(|axis| position[axis] * strides[axis] as usize).sum();
     let count = shape.iter().product();
     let (mut data, mut out) = (vec![1u8; count], vec![1u8; count]);
@@ -120,7 +111,7 @@ fn check_every_call(shape: [usize; 3], order: [usize; 3], position: [usize; 3]) 
 }
 
 #[test]
-fn so_is_an_overflow_in_any_call_however_its_axes_lie_in_memory() {
+fn an_overflow_in_any_call_is_named_promptly_however_its_axes_lie_in_memory() {
     for shape in [[256, 256, 256], [8192, 2, 1024]] {
         for order in [[0, 1, 2], [0, 2, 1], [1, 0, 2], [1, 2, 0], [2, 0, 1], [2, 1, 0]] {
             check_every_call(shape, order, shape.map(|length| length - 1));
@@ -169,7 +160,7 @@ fn a_column_major_grid_with_sides_of_512_is_summed_in_the_time_that_is_promised(
 
 #[test]
 #[ignore = "slow/times.sh runs this"]
-fn so_are_grids_of_other_sizes_and_numbers_of_axes() {
+fn column_major_grids_of_many_sizes_and_axes_are_summed_in_the_time_that_is_promised() {
     for (side, axes) in [(4000, 2), (4096, 2), (250, 3), (256, 3), (384, 3), (64, 4), (32, 5)] {
         check_column_major_sum(side, axes);
     }

@@ -1,12 +1,11 @@
 //! Times the library beside plain, unchecked Rust loops, and checks that the two agree.
 //! The argument is the side of the square matrices, which has to be even.
 
-use simulator::{bytes_mut, Layout, Number};
+use simulator::{bytes_mut, Layout, Number, Outcome};
 use std::hint::black_box;
 use std::time::Instant;
 use stet_strided::borrowed::{add, convert, divide, multiply, reduce};
 use stet_strided::Reduction::{Max, Sum};
-use stet_strided::{stet, Problem};
 
 struct Race {
     count: usize,
@@ -28,7 +27,7 @@ impl Race {
         &self,
         name: &str,
         outputs: usize,
-        library: impl Fn(&mut [u8]) -> Result<(), stet::Error<Problem>>,
+        library: impl Fn(&mut [u8]) -> Outcome,
         plain: impl Fn(&mut [T]),
     ) {
         let (mut ours, mut theirs) = (vec![T::default(); outputs], vec![T::default(); outputs]);

@@ -2,14 +2,11 @@
 //! It prints a checksum of each part's arrays, and on standard error the time of each kind of call.
 //! The argument is the number of steps.
 
-use simulator::{bytes, bytes_mut, Layout, Number};
+use simulator::{bytes, bytes_mut, Layout, Number, Outcome};
 use std::fmt::Debug;
 use std::time::{Duration, Instant};
 use stet_strided::borrowed::{add, convert, multiply, reduce};
 use stet_strided::Reduction::{Max, Sum};
-use stet_strided::{stet, Problem};
-
-type Outcome = Result<(), stet::Error<Problem>>;
 
 /// The time that each kind of call has taken, by its part and its name.
 #[derive(Default)]

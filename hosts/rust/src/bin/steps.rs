@@ -1,12 +1,9 @@
 //! Times a simulator's steps as one weighted sum, and as the chain of calls that it replaces, and
 //! checks that the two agree. The argument is the number of steps.
 
-use simulator::{bytes, bytes_mut, minus, plus, Layout, Number};
+use simulator::{bytes, bytes_mut, minus, plus, Layout, Number, Outcome};
 use std::time::Instant;
 use stet_strided::borrowed::{add, multiply, weighted_sum, BufferRef, InputRef};
-use stet_strided::{stet, Problem};
-
-type Outcome = Result<(), stet::Error<Problem>>;
 
 fn numbers<T: From<i16>>(count: usize) -> Vec<T> {
     (0..count).map(|i| T::from((i * 7919 % 10_007) as i16)).collect()
