@@ -52,12 +52,10 @@ pub inline fn Combiner.write(
 // The shape that the inner loops are given, and which inputs are gathered for them.
 type Route { shape: Shape, size: Size, gathers_a: Bool = false, gathers_b: Bool = false }
 
-// The right input is also gathered if the loops couldn't read it. Once the left has been gathered,
-// it has bytes of its own.
 inline fn Combiner.route(self, shape: Shape, target: Block, a: Source, b: Source) -> Route {
   route = @quickest_route(shape, target, a, b)
-  first = if route.gathers_a { a.resolved([]) } else { a }
-  Route { ..route, gathers_b: route.gathers_b or @operation.arranged(first, b, route.size) is none }
+  can_read = @operation.can_read(a.is_shared() and not route.gathers_a, b.is_shared())
+  Route { ..route, gathers_b: route.gathers_b or not can_read }
 }
 
 inline fn Combiner.quickest_route(

@@ -30,12 +30,17 @@ pub inline fn Operation.turns(self, a: Source, b: Source, size: Size) -> Bool {
   @commutes() and is_better_turned(a, b, size)
 }
 
-// The loops' left and right input, unless they can't read `b` where it is. They only read the right
-// from the output's buffer if they read the left from it too. So a divisor that's alone there, and
-// can't be turned, has to be gathered first.
+// Whether the loops can read two inputs where they are. They only read the right from the output's
+// buffer if they read the left from it too. So a divisor that's alone there, and can't be turned,
+// has to be gathered first.
+pub inline fn Operation.can_read(self, is_a_shared: Bool, is_b_shared: Bool) -> Bool {
+  @commutes() or is_a_shared or not is_b_shared
+}
+
+// The loops' left and right input, if they can read both.
 pub inline fn Operation.arranged(self, a: Source, b: Source, size: Size) -> (Source, Source)? {
-  if @turns(a, b, size) { return (b, a) }
-  if b.is_shared() and not a.is_shared() { none } else { (a, b) }
+  if not @can_read(a.is_shared(), b.is_shared()) { return none }
+  if @turns(a, b, size) { (b, a) } else { (a, b) }
 }
 
 // Reads `count` elements at a time, from rows whose output has `width` bytes. The first `shared`
