@@ -86,3 +86,8 @@ pub fn plus<'a>(input: InputRef<'a>, weight: impl Into<Option<InputRef<'a>>>) ->
 pub fn minus<'a>(input: InputRef<'a>, weight: impl Into<Option<InputRef<'a>>>) -> TermRef<'a> {
     TermRef { sign: Sign::Minus, input, weight: weight.into() }
 }
+
+/// `cargo test` runs README.md's examples as this item's.
+#[cfg(doctest)]
+#[doc = include_str!("../../../README.md")]
+struct Readme;
